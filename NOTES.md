@@ -1,0 +1,30 @@
+# Notes
+
+## Open questions
+The brief leaves these open. Each says what the app does today.
+
+- **How can a carton be opened without need, if packs are only opened when they have to be?** The book never does it, but a person can. So the storekeeper counts each van in the evening, and the app compares that count with the book.
+- **What if a shop orders a carton, and only loose goods are left?** The sale is allowed, and the app says to hand over the same amount loose. The same goes for a strip, when loose sachets can save opening a carton.
+- **May the count find a pack sealed that the book has as opened?** Yes, since a sale may have been typed and never made, and the app points it out. A count is refused if it has more sealed packs than the van was given that day.
+- **Is the day closed for all vans at once?** No. Vans come back at different times, so each has a day of its own.
+
+## Rules that always hold
+
+### Who may see and do what
+- A **salesperson** sees only their own van and its past days. They enter its sales, and can cancel one. With no van, they see nothing.
+- A **storekeeper** sees every van. They keep the lists of products and vans, give each van its salesperson, start its day, load and unload it, cancel a wrong sale, count it and close its day. They also invite and disable salespeople.
+- An **owner** is a storekeeper who also gives out roles.
+- Nobody joins without an invitation, and a visitor sees nothing.
+
+### The book
+1. A pack is opened only when the loose goods can't cover the sale.
+2. Loose goods never turn back into a sealed pack. If a sale is cancelled, what was opened for it stays open.
+3. A shop gets exactly as much as it ordered, and a van never sells more than it holds.
+4. Salespeople change only their own van's stock, and only by selling or by cancelling a sale.
+5. Once the storekeeper has closed a day, nobody adds a sale to it or changes anything in it.
+6. Stock moves only with an entry in the book. An entry is in the name of whoever made it, and is never rubbed out.
+7. A van starts each day with what was counted on it when its last day was closed.
+8. A product's pack sizes don't change once it has been on a van.
+
+## Other rules
+- Dates and times are India's, wherever the device is.
