@@ -1,0 +1,50 @@
+// The list of products, which storekeepers keep.
+import calls { Edit }
+import unicode
+import server/backend { Staff, Tx }
+import ../share/packs { Packing }
+import ./state { Name, Product, State }
+
+pub data ProductDetails { name: Name, packing: Packing, is_retired: Bool = false }
+pub data ListedProduct { key id: Text, details: ProductDetails }
+
+fn details_of(product: Product) -> ProductDetails {
+  ProductDetails { name: product.name, packing: product.packing, is_retired: product.is_retired }
+}
+
+export query list(_: Staff, db: State) -> List<ListedProduct> {
+  db.products.all()
+    .map(row => ListedProduct { id: row.key(), details: details_of(row.value()) })
+    .sorted_by(listed => unicode.name_key(listed.details.name))
+}
+
+export mutation add(_: Staff, edit db: State, edit tx: Tx, details: ProductDetails) -> Text {
+  id = tx.new_id()
+  save(edit db, id, details)
+  id
+}
+
+export mutation update(
+  _: Staff,
+  edit db: State,
+  id: Text,
+  change: Edit<ProductDetails>,
+) -> ProductDetails {
+  saved = db.products.get(id) else fail calls.not_found("There's no such product.")
+  details = change.over(details_of(saved))
+  save(edit db, id, details)
+  details
+}
+
+fn save(edit db: State, id: Str, details: ProductDetails) {
+  ProductDetails { name, packing, is_retired } = details
+
+  // Salespeople tell products apart by their names alone.
+  for row in db.products.all() {
+    if row.key() != id and unicode.name_key(row.value().name) == unicode.name_key(name) {
+      fail calls.invalid("Another product has that name.", field: "name")
+    }
+  }
+
+  db.products.put(id, Product { name, packing, is_retired })
+}
