@@ -9,7 +9,7 @@ const tea = Product {
 // Returns whether the rules let `user_id` make this edit.
 fn is_allowed(user_id: Str, make_edit: fn(edit State)) -> Bool {
   before = State {}
-  role = if user_id == "keeper" { Role.staff.rank() } else { 0 }
+  role = if user_id == "keeper" { Role.storekeeper.rank() } else { 0 }
   var after = copy before, tx = saved_state.fake_tx(user_id, Moment.epoch(), role)
   make_edit(edit after)
   saved_state.run_rules(before, after, edit tx)

@@ -33,7 +33,7 @@ pub view Lobby(children: view()) in Layout {
 // Goes around the screens that need an account.
 pub view Shell(children: view()) in Layout {
   live name = await Server.account.my_name()
-  live is_storekeeper = await Server.account.is_staff()
+  live is_storekeeper = await Server.account.is_storekeeper()
 
   task live { await Server.follow_changes() }
 
