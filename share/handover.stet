@@ -1,0 +1,94 @@
+// Works out what to hand over for a sale, and whether a pack has to be opened. The page uses this
+// to advise the salesperson as they type, and the server uses it again to decide.
+import ./packs { Count, Packing, Stock, Unit, max_sachets }
+
+pub type Quantity = Int where 1 <= it <= max_sachets, "Enter a whole number, from 1 up."
+
+// What a shop asks for, such as 5 strips.
+pub data Order { quantity: Quantity, unit: Unit }
+
+pub fn Order.sachets(self, packing: Packing) -> Int { @quantity * packing.sachets_in(@unit) }
+pub fn Order.text(self) -> Text { @unit.text(@quantity) }
+
+// What the shop gets. No sale ever needs more than one carton and one strip to be opened.
+pub data Handover { goods: Stock, opens_carton: Bool, opens_strip: Bool }
+
+// Returns none if the van doesn't have enough.
+pub fn plan(stock: Stock, packing: Packing, order: Order) -> Handover? {
+  require stock.total(packing) <= max_sachets
+
+  spec wanted = order.sachets(packing)
+  claim (result is none) == (wanted > stock.total(packing))
+  claim if result is some(handover) { handover.goods.total(packing) == wanted }
+  claim if result is some(handover) { is_possible(handover, stock, packing) }
+
+  // A pack is opened only if the loose goods can't cover what's wanted beyond whole packs.
+  claim if result is some(handover) {
+    handover.opens_carton == (wanted % packing.sachets_per_carton() > stock.loose(packing))
+      and handover.opens_strip == (wanted % packing.sachets_per_strip > stock.sachets)
+  }
+
+  // A shop that asks for cartons gets them sealed, for as long as there are any.
+  claim if result is some(handover) and order.unit is :carton {
+    handover.goods.cartons == min(order.quantity, stock.cartons)
+  }
+
+  // Otherwise, no carton is touched while the loose goods are enough.
+  claim if result is some(handover)
+      and order.unit is not :carton
+      and wanted <= stock.loose(packing) {
+    handover.goods.cartons == 0 and not handover.opens_carton
+  }
+
+  sachets = order.sachets(packing)
+  if sachets > stock.total(packing) { return none }
+
+  (carton_size, strip_size) = (packing.sachets_per_carton(), packing.sachets_per_strip)
+  cartons = draw(sachets, stock.cartons, carton_size, stock.loose(packing), order.unit is :carton)
+  strips_at_hand = stock.strips + (if cartons.opens_one { packing.strips_per_carton } else { 0 })
+  strips = draw(cartons.rest, strips_at_hand, strip_size, stock.sachets, order.unit is not :sachet)
+
+  Handover {
+    goods: Stock { cartons: cartons.whole, strips: strips.whole, sachets: strips.rest },
+    opens_carton: cartons.opens_one,
+    opens_strip: strips.opens_one,
+  }
+}
+
+// Whether the van has these goods to give, once the packs have been opened.
+spec fn is_possible(handover: Handover, stock: Stock, packing: Packing) -> Bool {
+  (cartons_opened, strips_opened) = (Int(handover.opens_carton), Int(handover.opens_strip))
+  handover.goods.cartons + cartons_opened <= stock.cartons
+    and handover.goods.strips + strips_opened
+      <= stock.strips + cartons_opened * packing.strips_per_carton
+    and handover.goods.sachets <= stock.sachets + strips_opened * packing.sachets_per_strip
+}
+
+// What's taken from one level of packs. `rest` is the sachets that have to come from below it.
+data Draw { whole: Int, opens_one: Bool, rest: Int }
+
+// Takes `wanted` sachets from some packs and the `loose` sachets that lie outside them. The loose
+// ones go first, unless the shop `prefers_whole` packs.
+fn draw(wanted: Int, packs: Int, pack_size: Int, loose: Int, prefers_whole: Bool) -> Draw {
+  full_packs = wanted / pack_size
+  opens_one = wanted % pack_size > loose
+  whole = if opens_one or prefers_whole {
+    min(full_packs, packs)
+  } else {
+    max(0, wanted - loose).ceil_div(pack_size)
+  }
+
+  Draw { whole, opens_one, rest: wanted - whole * pack_size }
+}
+
+// The harm that must never happen, put without the rule: if there's any way at all to serve the
+// shop from what's on the van as it stands, then nothing is opened.
+pub proof fn never_opens_in_vain(stock: Stock, packing: Packing, order: Order, other_way: Stock) {
+  require stock.total(packing) <= max_sachets
+  require other_way.total(packing) == order.sachets(packing)
+  require every unit: Unit { other_way.at(unit) <= stock.at(unit) }
+
+  claim plan(stock, packing, order) is some(handover)
+    and not handover.opens_carton
+    and not handover.opens_strip
+}
