@@ -1,5 +1,7 @@
 // Works out what to hand over for a sale, and whether a pack has to be opened. The page uses this
 // to advise the salesperson as they type, and the server uses it again to decide.
+must only panic explicitly
+
 import ./packs { Count, Packing, Stock, Unit, max_sachets }
 
 pub type Quantity = Int where 1 <= it <= max_sachets, "Enter a whole number, from 1 up."
@@ -69,7 +71,13 @@ data Draw { whole: Int, opens_one: Bool, rest: Int }
 
 // Takes `wanted` sachets from some packs and the `loose` sachets that lie outside them. The loose
 // ones go first, unless the shop `prefers_whole` packs.
-fn draw(wanted: Int, packs: Int, pack_size: Int, loose: Int, prefers_whole: Bool) -> Draw {
+fn draw(
+  wanted: Count,
+  packs: Count,
+  pack_size: Quantity,
+  loose: Count,
+  prefers_whole: Bool,
+) -> Draw {
   full_packs = wanted / pack_size
   opens_one = wanted % pack_size > loose
   whole = if opens_one or prefers_whole {

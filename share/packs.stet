@@ -2,9 +2,9 @@
 // a sealed carton isn't the same thing as its contents lying loose.
 
 pub table Unit | plural: Str | heading: Str {
-  carton | "cartons" | "Cartons"
-  strip  | "strips"  | "Strips"
-  sachet | "sachets" | "Sachets"
+  carton       | "cartons"   | "Cartons"
+  strip        | "strips"    | "Strips"
+  sachet       | "sachets"   | "Sachets"
 }
 
 // Says "1 carton" or "3 cartons".
@@ -55,4 +55,27 @@ pub fn Stock.total(self, packing: Packing) -> Int {
 pub fn Stock.text(self) -> Text {
   if @is_empty() { return "nothing" }
   Unit.all.filter(unit => @at(unit) > 0).map(unit => unit.text(@at(unit))).join(" + ")
+}
+
+pub fn Stock.plus(self, more: Stock) -> Stock {
+  Stock {
+    cartons: @cartons + more.cartons,
+    strips: @strips + more.strips,
+    sachets: @sachets + more.sachets,
+  }
+}
+
+// Whether this has at least that much at every level.
+pub fn Stock.has(self, part: Stock) -> Bool {
+  part.cartons <= @cartons and part.strips <= @strips and part.sachets <= @sachets
+}
+
+pub fn Stock.minus(self, part: Stock) -> Stock {
+  require @has(part)
+
+  Stock {
+    cartons: @cartons - part.cartons,
+    strips: @strips - part.strips,
+    sachets: @sachets - part.sachets,
+  }
 }

@@ -1,0 +1,102 @@
+// One product's line in a van's book for one day: what came in, what went out and what's left.
+must only panic explicitly
+
+import ./handover { Handover, Order }
+import ./packs { Count, Packing, Stock, max_sachets }
+
+// How many packs have been opened.
+pub data Opened { cartons: Count = 0, strips: Count = 0 }
+
+pub fn Opened.plus(self, handover: Handover) -> Opened {
+  require @cartons < max_sachets and @strips < max_sachets
+
+  Opened {
+    cartons: @cartons + Int(handover.opens_carton),
+    strips: @strips + Int(handover.opens_strip),
+  }
+}
+
+// At each level, what came in equals what went out plus what's left. Opening a pack is the only
+// thing that moves goods between levels, and it only moves them down.
+pub data Line {
+  packing: Packing,
+  brought_forward: Stock = Stock {},
+  loaded: Stock = Stock {},
+  unloaded: Stock = Stock {},
+  sold: Stock = Stock {},  // as it was handed over
+  opened: Opened = Opened {},
+  left: Stock = Stock {},
+}
+  where brought_forward.total(packing) + loaded.total(packing) <= max_sachets
+    and brought_forward.cartons + loaded.cartons
+      == unloaded.cartons + sold.cartons + opened.cartons + left.cartons
+    and brought_forward.strips + loaded.strips + opened.cartons * packing.strips_per_carton
+      == unloaded.strips + sold.strips + opened.strips + left.strips
+    and brought_forward.sachets + loaded.sachets + opened.strips * packing.sachets_per_strip
+      == unloaded.sachets + sold.sachets + left.sachets
+
+// Starts a line with what was left on the van.
+pub fn Line.new(packing: Packing, brought_forward: Stock) -> Line {
+  require brought_forward.total(packing) <= max_sachets
+
+  Line { packing, brought_forward, left: brought_forward }
+}
+
+// All that the van has been given for the day.
+pub fn Line.given(self) -> Stock { @brought_forward.plus(@loaded) }
+
+// Returns none if that's more than any van could hold.
+pub fn Line.after_loading(self, goods: Stock) -> Line? {
+  claim if result is some(line) { line.left == @left.plus(goods) }
+
+  if @given().total(@packing) + goods.total(@packing) > max_sachets { return none }
+  Line { ..self, loaded: @loaded.plus(goods), left: @left.plus(goods) }
+}
+
+// Goods come off just as they are, so loose strips can't go back to the store as a carton.
+pub fn Line.after_unloading(self, goods: Stock) -> Line? {
+  claim (result is not none) == @left.has(goods)
+  claim if result is some(line) { line.left.plus(goods) == @left }
+
+  if not @left.has(goods) { return none }
+  Line { ..self, unloaded: @unloaded.plus(goods), left: @left.minus(goods) }
+}
+
+// Returns none if the van doesn't have enough.
+pub fn Line.after_selling(self, order: Order) -> (Line, Handover)? {
+  spec wanted = order.sachets(@packing)
+  claim (result is none) == (wanted > @left.total(@packing))
+  claim if result is some((line, _)) { line.left.total(@packing) == @left.total(@packing) - wanted }
+  claim if result is some((line, _)) { line.opens_only_what_is_needed(self) }
+
+  given = try handover.plan(@left, @packing, order)
+  (cartons_opened, strips_opened) = (Int(given.opens_carton), Int(given.opens_strip))
+  left = Stock {
+    cartons: @left.cartons - cartons_opened - given.goods.cartons,
+    strips: @left.strips
+      + cartons_opened * @packing.strips_per_carton
+      - strips_opened
+      - given.goods.strips,
+    sachets: @left.sachets + strips_opened * @packing.sachets_per_strip - given.goods.sachets,
+  }
+
+  (Line { ..self, sold: @sold.plus(given.goods), opened: @opened.plus(given), left }, given)
+}
+
+// The goods come back as they were handed over, and whatever was opened for them stays open.
+pub fn Line.after_cancelling(self, sale: Handover) -> Line {
+  require @sold.has(sale.goods)
+  claim result.left == @left.plus(sale.goods) and result.opened == @opened
+
+  Line { ..self, sold: @sold.minus(sale.goods), left: @left.plus(sale.goods) }
+}
+
+// Whether each pack that has been opened since `earlier` was opened for a sale, and had to be. If a
+// whole pack's worth is still lying loose afterward, then it didn't have to be.
+pub fn Line.opens_only_what_is_needed(self, earlier: Line) -> Bool {
+  is_sale = @sold.total(@packing) > earlier.sold.total(@packing)
+  needed_carton = is_sale and @left.loose(@packing) < @packing.sachets_per_carton()
+  needed_strip = is_sale and @left.sachets < @packing.sachets_per_strip
+  (@opened.cartons <= earlier.opened.cartons or needed_carton)
+    and (@opened.strips <= earlier.opened.strips or needed_strip)
+}

@@ -1,0 +1,64 @@
+import ./packs { Unit }
+
+// The packs are small, so that generated sales often empty a level.
+const tea = Packing { strips_per_carton: 3, sachets_per_strip: 4 }
+
+fn sell(line: Line, quantity: Int, unit: Unit) -> (Line, Handover) {
+  line.after_selling(Order { quantity, unit }) else panic("there's enough")
+}
+
+test "a sale that opens a carton and a strip leaves the rest of both loose" {
+  (line, _) = sell(Line(tea, Stock { cartons: 2 }), 1, :sachet)
+  expect line.left == Stock { cartons: 1, strips: 2, sachets: 3 }
+  expect line.opened == Opened { cartons: 1, strips: 1 }
+}
+
+test "cancelling a sale doesn't seal what was opened for it" {
+  (line, sale) = sell(Line(tea, Stock { cartons: 2 }), 1, :sachet)
+  expect line.after_cancelling(sale).left == Stock { cartons: 1, strips: 2, sachets: 4 }
+}
+
+test "a carton's worth of loose strips can't be unloaded as a carton" {
+  line = Line(tea, Stock { strips: 3 })
+  expect line.after_unloading(Stock { cartons: 1 }) is none
+  expect line.after_unloading(Stock { strips: 3 })?.left == Stock {}
+}
+
+test "an absurd load is refused" {
+  expect Line(tea, Stock {}).after_loading(Stock { cartons: max_sachets }) is none
+}
+
+type Few = Int where 1 <= it <= 14
+
+// This tries every way of picking goods, to see whether any would do without opening a pack.
+fn can_serve_as_it_is(stock: Stock, wanted: Int) -> Bool {
+  for cartons in 0..=stock.cartons {
+    for strips in 0..=stock.strips {
+      if 0 <= wanted - cartons * 12 - strips * 4 <= stock.sachets { return true }
+    }
+  }
+
+  false
+}
+
+test "over a day of sales, a pack is opened just when a search finds no other way" (
+  start: (Few, Few, Few),
+  orders: List<(Few, Unit)>,
+) {
+  var line = Line(tea, Stock { cartons: start.0, strips: start.1 - 1, sachets: start.2 - 1 })
+  var sachets_left = start.0 * 12 + (start.1 - 1) * 4 + start.2 - 1
+  for (quantity, unit) in orders {
+    wanted = quantity * [12, 4, 1][Int(unit)]
+    if wanted > sachets_left {
+      expect line.after_selling(Order { quantity, unit }) is none
+      continue
+    }
+
+    (next, sale) = sell(line, quantity, unit)
+    expect (sale.opens_carton or sale.opens_strip) != can_serve_as_it_is(line.left, wanted)
+    expect next.left.cartons <= line.left.cartons
+    sachets_left -= wanted
+    line = next
+    expect line.left.cartons * 12 + line.left.strips * 4 + line.left.sachets == sachets_left
+  }
+}
