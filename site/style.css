@@ -18,3 +18,9 @@ fieldset[name=code] { display: contents }
 
 /* Two fields side by side. */
 .pair { display: grid; grid-template-columns: 1fr 1fr; gap: 1rem }
+
+/* A grid of vans or of products. */
+.cards { display: grid; grid-template-columns: repeat(auto-fill, minmax(min(19rem, 100%), 1fr)); gap: 1rem; padding: 0; list-style: none }
+.cards > li { display: flex; flex-direction: column; gap: .75rem }
+.cards > li > header { display: flex; gap: .5rem; align-items: start; justify-content: space-between }
+.cards h2 { font-size: 1.1rem; overflow-wrap: anywhere }

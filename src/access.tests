@@ -4,6 +4,7 @@ import server/two_worlds
 import ./account { joined, signed_in }
 import ./main { play }
 import ./people { invited }
+import ./vans { VanDetails }
 
 // This fails if a user can see or change what's another's, or use what's only for storekeepers. It
 // finds each export by itself.
@@ -40,14 +41,22 @@ const only_for_owners = """
 // This is called for each of two users, on one server. If the test can't make an export work, it
 // prints a line to add here, and a release waits for that.
 fn set_up_users(name: Str) -> Customer {
-  (user, signed_out, admin) = (joined(name), joined("old-{name}"), signed_in("admin"))
+  ((user, user_id), signed_out, admin) = (invited(name), joined("old-{name}"), signed_in("admin"))
+  _ = admin.send(Server.vans.add(VanDetails {
+    name: "{name}'s van",
+    route: "",
+    salesperson_id: user_id,
+  }))
+
   expect signed_out.post("/_calls/sign_out", "").status() == 204
   ((clerk, _), (leaver, leaver_id)) =
     (invited("clerk-{name}", :storekeeper), invited("left-{name}", :storekeeper))
   Customer {
     people: [user],
     staff: [copy admin, copy clerk],  // They may see every user's data.
-    staff_only: ["/_calls/people/*", "/_calls/products/*"],
+    staff_only: [
+      "/_calls/people/*", "/_calls/products/*", "/_calls/vans/add", "/_calls/vans/update",
+    ],
     refused: [(signed_out, "/_calls/account/my_name"), (clerk, only_for_owners)],
     leavers: [(leaver, admin.new_call(Server.people.set_disabled(leaver_id, true)))],
   }

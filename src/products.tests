@@ -28,7 +28,7 @@ fn fill_in(tab: BrowserTab, name: Str, strips: Str, sachets: Str) {
 
 test "a storekeeper adds, corrects and retires a product" with test_tabs {
   play(() => {
-    tab = signed_in("admin").open_tab("/")
+    tab = signed_in("admin").open_tab("/products")
     expect tab.is_visible("There are no products yet.")
     fill_in(tab, "Shampoo", "24", "12")
     expect tab.texts(css("tbody td")) == ["Shampoo", "24", "12", "288", "Edit"]
@@ -45,7 +45,7 @@ test "a pack that's too small and a name that's taken are both explained" with t
   play(() => {
     keeper = signed_in("admin")
     _ = keeper.send(Server.products.add(tea))
-    tab = keeper.open_tab("/")
+    tab = keeper.open_tab("/products")
     fill_in(tab, " TEA", "0", "12")
     expect tab.is_visible("Enter a number from 2 to 1,000.")
     tab.type("Strips in a carton", "10")

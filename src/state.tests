@@ -21,7 +21,11 @@ test "only a storekeeper can set someone else's name" {
   expect not is_allowed("sita", current => current.names.put("ravi", "Ravi"))
 }
 
-test "only a storekeeper changes the list of products" {
+test "only a storekeeper changes the lists of products and vans" {
   expect is_allowed("keeper", current => current.products.put("tea", tea))
   expect not is_allowed("ravi", current => current.products.put("tea", tea))
+
+  ravis = Van { name: "Van 2", route: "", salesperson_id: "ravi" }
+  expect is_allowed("keeper", current => current.vans.put("van 2", ravis))
+  expect not is_allowed("ravi", current => current.vans.put("van 2", ravis))
 }

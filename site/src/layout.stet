@@ -41,8 +41,14 @@ pub view Shell(children: view()) in Layout {
     <header>
       <a class="brand" href="/"><Icon name={icons.truck}/>"Van Stock Book"</a>
       <nav>
+        <a href="/" aria-current={current_if(["", "vans"])}>
+          <Icon name={icons.truck}/>
+          if @is_storekeeper { "Vans" } else { "My van" }
+        </a>
         if @is_storekeeper {
-          <a href="/" aria-current={current_if([""])}><Icon name={icons.package}/>"Products"</a>
+          <a href="/products" aria-current={current_if(["products"])}>
+            <Icon name={icons.package}/>"Products"
+          </a>
           <a href="/people" aria-current={current_if(["people"])}>
             <Icon name={icons.users}/>"People"
           </a>

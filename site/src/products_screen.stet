@@ -24,7 +24,7 @@ fn Row.new(listed: ListedProduct) -> Row {
   }
 }
 
-view ProductsScreen() at "/" in Shell {
+view ProductsScreen() at "/products" in Shell {
   live all = await Server.products.list()
   live columns = [
     data_table.column("name", "Product", cell_class: "wrap"),

@@ -1,0 +1,43 @@
+// The first screen. A storekeeper gets every van, and a salesperson gets their own.
+import icons { Icon }
+import ../../src/account
+import ../../src/vans { ListedVan }
+import ./layout { Shell }
+import ./van_card { VanCard }
+import ./van_forms { NewVan }
+
+view HomeScreen() at "/" in Shell {
+  live is_storekeeper = await Server.account.is_storekeeper()
+  live visible = await Server.vans.list()
+
+  if @is_storekeeper {
+    <Fleet all={@visible}/>
+  } else if @visible.first() is some(van) {
+    <h1>{van.details.name}</h1>
+  } else {
+    <h1>"You have no van yet"</h1>
+    <p class="empty">"When the storekeeper gives you one, its stock will appear here."</p>
+  }
+}
+
+view Fleet(all: List<ListedVan>) {
+  var is_adding = false
+
+  <title>"Vans"</title>
+  <header>
+    <h1>"Vans"</h1>
+    <button on.click={@is_adding = true}><Icon name={icons.plus}/>"Add a van"</button>
+  </header>
+  if all.is_empty() {
+    <div class="empty">
+      <p>
+        "To begin, list your " <a href="/products">"products"</a> ", invite your "
+        <a href="/people">"salespeople"</a> ", and then add a van for each of them."
+      </p>
+    </div>
+  }
+  <ul class="cards">
+    for van in all { <VanCard van={van}/> }
+  </ul>
+  if @is_adding { <NewVan on.close={@is_adding = false}/> }
+}

@@ -1,0 +1,77 @@
+// The vans, and who sells from each.
+import calls { Edit }
+import unicode
+import server/backend { Staff, Tx, User }
+import ./access
+import ./account
+import ./state { Name, Note, State, Van }
+
+pub data VanDetails { name: Name, route: Note, salesperson_id: Text?, is_retired: Bool = false }
+
+pub data ListedVan { key id: Text, details: VanDetails, salesperson: Text? }
+
+fn details_of(van: Van) -> VanDetails {
+  Van { name, route, salesperson_id, is_retired } = van
+  VanDetails { name, route, salesperson_id, is_retired }
+}
+
+// A salesperson gets only their own.
+export query list(user: User, db: State) -> List<ListedVan> {
+  var vans = List<ListedVan>()
+  for id in access.visible_van_ids(db, user) {
+    van = access.permit(db, user, :see, id).van
+    salesperson = van.salesperson_id.map(person_id => account.name_of(db, person_id))
+    vans.push(ListedVan { id, details: details_of(van), salesperson })
+  }
+
+  vans.sorted_by(listed => listed.details.is_retired)
+}
+
+export mutation add(_: Staff, edit db: State, edit tx: Tx, details: VanDetails) -> Text {
+  id = tx.new_id()
+  save(edit db, tx, id, details)
+  id
+}
+
+export mutation update(
+  _: Staff,
+  edit db: State,
+  edit tx: Tx,
+  id: Text,
+  change: Edit<VanDetails>,
+) -> VanDetails {
+  saved = db.vans.get(id) else fail calls.not_found("There's no such van.")
+  details = change.over(details_of(saved))
+  save(edit db, tx, id, details)
+  details
+}
+
+fn save(edit db: State, tx: Tx, id: Str, details: VanDetails) {
+  VanDetails { name, route, salesperson_id, is_retired } = details
+  for row in db.vans.all() {
+    if row.key() != id and unicode.name_key(row.value().name) == unicode.name_key(name) {
+      fail calls.invalid("Another van has that name.", field: "name")
+    }
+  }
+
+  if salesperson_id is some(person_id) { check_is_free(db, tx, person_id, id) }
+  db.vans.put(id, Van { name, route, salesperson_id, is_retired })
+}
+
+fn check_is_free(db: State, tx: Tx, person_id: Str, van_id: Str) {
+  if tx.members.get(person_id)?.disabled != false {
+    fail calls.invalid("That person can no longer sign in.", field: "salesperson_id")
+  }
+
+  if db.vans.find(it => it.salesperson, person_id) is some((other_id, other))
+      and other_id != van_id {
+    reason = "{account.name_of(db, person_id)} is on {other.name}. Take them off that van first."
+    fail calls.invalid(reason, field: "salesperson_id")
+  }
+}
+
+// Takes someone who is leaving off their van.
+pub fn release(edit db: State, person_id: Str) {
+  (id, van) = db.vans.find(it => it.salesperson, person_id) else return
+  db.vans.put(id, Van { ..van, salesperson_id: none })
+}
