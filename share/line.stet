@@ -1,6 +1,7 @@
 // One product's line in a van's book for one day: what came in, what went out and what's left.
 must only panic explicitly
 
+import json { Json }
 import ./handover { Handover, Order }
 import ./packs { Count, Packing, Stock, max_sachets }
 
@@ -34,6 +35,9 @@ pub data Line {
       == unloaded.strips + sold.strips + opened.strips + left.strips
     and brought_forward.sachets + loaded.sachets + opened.strips * packing.sachets_per_strip
       == unloaded.sachets + sold.sachets + left.sachets
+
+// Whoever may see a van is sent its lines whole.
+pub Line is Json
 
 // Starts a line with what was left on the van.
 pub fn Line.new(packing: Packing, brought_forward: Stock) -> Line {

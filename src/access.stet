@@ -1,9 +1,12 @@
 // Who may do what with a van. Queries and mutations get their rows from these functions, and don't
 // test the user themselves.
 import calls
-import server/backend { User }
+import time { Date }
+import server/backend { Tx, User }
+import server/private_rows { Private, Reader }
+import ../share/line { Line }
 import ./roles { Role }
-import ./state { State, Van }
+import ./state { Day, Entry, Movement, Stamp, State, Van }
 
 // To keep stock is to start a van's day, load it, unload it and close the day.
 pub type Action = see | sell | cancel_sale | keep_stock
@@ -32,9 +35,13 @@ pub fn visible_van_ids(db: State, user: User) -> List<Text> {
 }
 
 // Shows that the user has been let at this van. Only this module can make one.
-pub check Permit { pub readonly van_id: Text, pub readonly van: Van }
+pub check Permit { pub readonly van_id: Text, pub readonly van: Van, reader: Reader }
 
 pub fn permit(db: State, user: User, action: Action, van_id: Str) -> Permit {
+  claim if succeeds and user.role < Role.storekeeper.rank() {
+    db.vans.row(result.reader.owner)?.salesperson_id == user.id
+  }
+
   // A salesperson can't tell another van from one that doesn't exist.
   missing = if is_storekeeper(user) { "There's no such van." } else { "That isn't your van." }
   van = db.vans.get(van_id) else fail calls.not_found(missing)
@@ -44,5 +51,40 @@ pub fn permit(db: State, user: User, action: Action, van_id: Str) -> Permit {
     fail calls.forbidden("Only {who} can do that.")
   }
 
-  Permit { van_id, van }
+  Permit { van_id, van, reader: private_rows.read_as(van_id) }
+}
+
+// ## A van's rows
+
+pub fn Permit.day(self, db: State, date: Date) -> Day {
+  db.days.get((@van_id, date)) else fail calls.not_found("The van has no page for that day.")
+}
+
+pub fn Permit.line(self, db: State, date: Date, product_id: Str) -> Line? {
+  stored = try db.lines.get((@van_id, date, product_id))
+  stored.read(@reader)
+}
+
+// Each line comes with its product's id.
+pub fn Permit.lines(self, db: State, date: Date) -> List<(Text, Line)> {
+  db.lines.all().under((@van_id, date)).map(row => (row.key().2, @open(row.value())))
+}
+
+fn Permit.open<T: Copy + Owned>(self, stored: Private<T>) -> T {
+  stored.read(@reader) else panic("a row belongs to the van that's in its key")
+}
+
+// Writes an entry in the book, and saves the line as the entry leaves it.
+pub fn Permit.record(
+  self,
+  edit db: State,
+  edit tx: Tx,
+  date: Date,
+  product_id: Str,
+  movement: Movement,
+  line: Line,
+) {
+  entry = Entry { made: Stamp { user_id: tx.user_id, at: tx.now }, movement }
+  db.entries.insert((@van_id, date, product_id, tx.new_id()), Private(@van_id, entry))
+  db.lines.put((@van_id, date, product_id), Private(@van_id, line))
 }

@@ -1,10 +1,14 @@
 import server/access_test { Customer }
-import server/scenarios { anonymous }
+import server/scenarios { TestClient, anonymous }
 import server/two_worlds
 import ./account { joined, signed_in }
+import ./depot { goods, monday }
 import ./main { play }
 import ./people { invited }
+import ./products { ProductDetails, tea }
 import ./vans { VanDetails }
+import ./days
+import ./loading
 
 // This fails if a user can see or change what's another's, or use what's only for storekeepers. It
 // finds each export by itself.
@@ -42,12 +46,7 @@ const only_for_owners = """
 // prints a line to add here, and a release waits for that.
 fn set_up_users(name: Str) -> Customer {
   ((user, user_id), signed_out, admin) = (invited(name), joined("old-{name}"), signed_in("admin"))
-  _ = admin.send(Server.vans.add(VanDetails {
-    name: "{name}'s van",
-    route: "",
-    salesperson_id: user_id,
-  }))
-
+  run_van(admin, name, user_id)
   expect signed_out.post("/_calls/sign_out", "").status() == 204
   ((clerk, _), (leaver, leaver_id)) =
     (invited("clerk-{name}", :storekeeper), invited("left-{name}", :storekeeper))
@@ -56,8 +55,19 @@ fn set_up_users(name: Str) -> Customer {
     staff: [copy admin, copy clerk],  // They may see every user's data.
     staff_only: [
       "/_calls/people/*", "/_calls/products/*", "/_calls/vans/add", "/_calls/vans/update",
+      "/_calls/days/start", "/_calls/loading/*",
     ],
     refused: [(signed_out, "/_calls/account/my_name"), (clerk, only_for_owners)],
     leavers: [(leaver, admin.new_call(Server.people.set_disabled(leaver_id, true)))],
   }
+}
+
+// Gives the salesperson a van, and takes it through a day.
+fn run_van(keeper: TestClient, name: Str, salesperson_id: Text) {
+  product = keeper.send(Server.products.add(ProductDetails { ..tea, name: "{name}'s tea" }))
+  van = keeper.send(Server.vans.add(VanDetails { name: "{name}'s van", route: "", salesperson_id }))
+  keeper.send(Server.days.start(van, monday))
+  keeper.send(Server.loading.load(van, monday, [goods(product, 50, 50, 50)]))
+  keeper.send(Server.loading.unload(van, monday, [goods(product, 1, 0, 0)]))
+  _ = keeper.send(Server.days.book(van, monday))
 }

@@ -1,5 +1,9 @@
 // The depot that most scenes begin with.
+import time { Date }
 import server/scenarios { TestClient }
+import ../share/packs { Count }
+import ./days { Book }
+import ./loading { Goods }
 import ./people { invited }
 import ./products { shampoo, tea }
 import ./vans { VanDetails }
@@ -39,4 +43,27 @@ pub fn new_depot() -> Depot {
     ravi_id,
     sita_id,
   }
+}
+
+// Every scene begins on this day, at half past two in India.
+pub const monday = Date { year: 2027, month: 3, day: 1 }
+
+pub fn goods(product_id: Str, cartons: Count, strips: Count, sachets: Count) -> Goods {
+  Goods { product_id, cartons, strips, sachets }
+}
+
+// Van 1 has started Monday with 3 cartons, 2 strips and 5 sachets of shampoo, and 2 cartons of tea.
+pub fn loaded_depot() -> Depot {
+  depot = new_depot()
+  depot.kiran.send(Server.days.start(depot.van_1, monday))
+  rows = [goods(depot.shampoo, 3, 2, 5), goods(depot.tea, 2, 0, 0)]
+  depot.kiran.send(Server.loading.load(depot.van_1, monday, rows))
+  depot
+}
+
+pub fn Depot.book(self, date: Date = monday) -> Book { @kiran.send(Server.days.book(@van_1, date)) }
+
+// What the book says is on Van 1.
+pub fn Depot.left(self, date: Date = monday) -> List<Text> {
+  @book(date).lines.map(named => "{named.product}: {named.line.left.text()}")
 }

@@ -20,7 +20,7 @@ export query list(_: Staff, db: State) -> List<ListedProduct> {
 
 export mutation add(_: Staff, edit db: State, edit tx: Tx, details: ProductDetails) -> Text {
   id = tx.new_id()
-  save(edit db, id, details)
+  db.products.insert(id, checked(db, id, details))
   id
 }
 
@@ -32,11 +32,17 @@ export mutation update(
 ) -> ProductDetails {
   saved = db.products.get(id) else fail calls.not_found("There's no such product.")
   details = change.over(details_of(saved))
-  save(edit db, id, details)
+  if details.packing != saved.packing and db.has_been_loaded(id) {
+    fail calls.invalid(
+      "Its pack sizes can't change, since it has been on a van. Add a new product instead."
+    )
+  }
+
+  db.products.put(id, checked(db, id, details))
   details
 }
 
-fn save(edit db: State, id: Str, details: ProductDetails) {
+fn checked(db: State, id: Str, details: ProductDetails) -> Product {
   ProductDetails { name, packing, is_retired } = details
 
   // Salespeople tell products apart by their names alone.
@@ -46,5 +52,5 @@ fn save(edit db: State, id: Str, details: ProductDetails) {
     }
   }
 
-  db.products.put(id, Product { name, packing, is_retired })
+  Product { name, packing, is_retired }
 }

@@ -1,9 +1,13 @@
-// What the server saves, and the rules that it follows. Rows are held in memory, and each change is
-// synced to a log on disk before the reply is sent.
+// What the server saves. rules.stet has the rules that every change to it has to keep.
+part rules
+
+import time { Date }
 import server/members
+import server/private_rows { Private }
 import server/saved_state
 import server/store
-import ../share/packs { Packing }
+import ../share/line { Line }
+import ../share/packs { Packing, Stock }
 import ./roles { Role }
 
 // A form shows the message that follows each `where`.
@@ -28,14 +32,50 @@ pub VanIndexes is store.Indexes<Text, Van> {
   }
 }
 
+// Who did something, and when.
+pub data Stamp { user_id: Text, at: Moment }
+
+// One van's day. Its lines and entries are under the same key, which is the van's id and the date.
+pub data Day { started: Stamp }
+pub type DayKey = (Text, Date)
+
+// A line's key adds the product's id to its day's, and an entry's adds its own id to its line's.
+pub type LineKey = (Text, Date, Text)
+pub type EntryKey = (Text, Date, Text, Text)
+
+pub data LineIndexes { product: store.Index<Text> }
+
+pub LineIndexes is store.Indexes<LineKey, Private<Line>> {
+  fn add_keys(edit self, key: LineKey, _line: Private<Line>) { @product.add(key.2) }
+}
+
+pub type Movement = load(Stock) | unload(Stock)
+pub data Entry { made: Stamp, movement: Movement }
+
+// A line or an entry is private to its van, and only access.stet can let someone look inside it.
 pub type State {
-  // By user id. Show these to others, and not email addresses.
-  pub names: store.Table<Text, UserName> = store.Table(),
-  pub products: store.Table<Text, Product> = store.Table(),                      // by id
-  pub vans: store.Table<Text, Van, store.InMemory, VanIndexes> = store.Table(),  // by id
+  pub names: store.Table<Text, UserName> = store.Table(),  // by user id
+  pub products: store.Table<Text, Product> = store.Table(),
+  pub vans: store.Table<Text, Van, store.InMemory, VanIndexes> = store.Table(),
+  pub days: store.Table<DayKey, Day> = store.Table(),
+  pub lines: store.Table<LineKey, Private<Line>, store.InMemory, LineIndexes> = store.Table(),
+  pub entries: store.Table<EntryKey, Private<Entry>, store.OnDisk> = store.Table(),
 }
 
 pub State is store.Tables
+
+// The van's last day before this date.
+pub fn State.date_before(self, van_id: Str, date: Date) -> Date? {
+  @days.all().under(van_id).before((van_id, date)).reversed().limit(1).keys().first()?.1
+}
+
+pub fn State.latest_date(self, van_id: Str) -> Date? {
+  @days.all().under(van_id).reversed().limit(1).keys().first()?.1
+}
+
+pub fn State.has_been_loaded(self, product_id: Str) -> Bool {
+  @lines.count_by(it => it.product, product_id) > 0
+}
 
 pub const database = saved_state.Database<State>.new()
 
@@ -44,30 +84,6 @@ pub const store_options: saved_state.Options = saved_state.Options {
   members: members.Options {
     token_transport: :cookie,
     names: :confirmed_emails,
-    // So that an owner who leaves can be removed by another.
-    top_role: Role.owner.rank(),
+    top_role: Role.owner.rank(),  // so that an owner who leaves can be removed by another
   },
-}
-
-pub State is saved_state.Stored {
-  keeps_members = true
-  keeps_jobs = true
-  staff_role = Role.storekeeper.rank()  // The lowest rank for an export that takes `Staff`.
-
-  // This runs after every change, whichever mutation, job or sign-up made it. If a rule is broken,
-  // nothing is saved.
-  fn rules(before: State, after: State, edit tx: saved_state.Tx) {
-    State { names, products, vans } = after
-    is_storekeeper = tx.role >= Role.storekeeper.rank()
-
-    only_own_name = names.all_changes(before.names, (member_id, _, _) => member_id == tx.user_id)
-    tx.guard_rule("only a storekeeper can set someone else's name", only_own_name or is_storekeeper)
-
-    kept_lists = tx.keeps_rule(
-      "only a storekeeper changes the lists of products and vans",
-      products.all_changes(before.products, (_, _, _) => is_storekeeper)
-        and vans.all_changes(before.vans, (_, _, _) => is_storekeeper),
-    )
-    proved require kept_lists
-  }
 }

@@ -1,31 +1,98 @@
-// These tests break each rule in `State.rules` on purpose. The mutations never do, so nothing else
+// These tests break each rule in rules.stet on purpose. The mutations never do, so nothing else
 // would notice if a rule were weakened or removed.
+
+const monday = Date { year: 2027, month: 3, day: 1 }
 
 const tea = Product {
   name: "Tea",
   packing: Packing { strips_per_carton: 5, sachets_per_strip: 12 },
 }
 
-// Returns whether the rules let `user_id` make this edit.
-fn is_allowed(user_id: Str, make_edit: fn(edit State)) -> Bool {
-  before = State {}
+const tea_key: LineKey = ("van", monday, "tea")
+
+fn stamp(user_id: Str) -> Stamp { Stamp { user_id, at: Moment.epoch() } }
+
+// It's Monday, and Ravi's van has been loaded with 2 cartons and 3 strips of tea.
+fn sample_state() -> State {
+  var sample = State {}
+  sample.products.put("tea", tea)
+  sample.vans.put("van", Van { name: "Van 1", route: "", salesperson_id: "ravi" })
+  sample.days.put(("van", monday), Day { started: stamp("keeper") })
+  put_line(edit sample, Line(tea.packing, Stock {}))
+  load(edit sample, "first", "keeper", Stock { cartons: 2, strips: 3 })
+  sample
+}
+
+fn tea_line(current: State) -> Line { inside(current.lines.get(tea_key)) else never }
+
+fn put_line(edit current: State, changed: Line) {
+  current.lines.put(tea_key, Private("van", changed))
+}
+
+fn put_entry(edit current: State, id: Str, user_id: Str, movement: Movement) {
+  current.entries.put(("van", monday, "tea", id), Private("van", Entry {
+    made: stamp(user_id),
+    movement,
+  }))
+}
+
+fn load(edit current: State, id: Str, user_id: Str, goods: Stock) {
+  put_entry(edit current, id, user_id, :load(goods))
+  put_line(edit current, tea_line(current).after_loading(goods) else never)
+}
+
+// Returns the name of the first rule that stops `user_id` from making this edit, or else "".
+fn broken_by(user_id: Str, make_edit: fn(edit State)) -> Text {
+  before = sample_state()
   role = if user_id == "keeper" { Role.storekeeper.rank() } else { 0 }
   var after = copy before, tx = saved_state.fake_tx(user_id, Moment.epoch(), role)
   make_edit(edit after)
   saved_state.run_rules(before, after, edit tx)
-  tx.broken_rule is none
+  if tx.broken_rule is some(rule) { "{rule.text()}" } else { "" }
 }
 
 test "only a storekeeper can set someone else's name" {
-  expect is_allowed(each("ravi", "keeper"), current => current.names.put("ravi", "Ravi"))
-  expect not is_allowed("sita", current => current.names.put("ravi", "Ravi"))
+  expect broken_by(each("ravi", "keeper"), it => it.names.put("ravi", "Ravi")) == ""
+  expect broken_by("sita", it => it.names.put("ravi", "Ravi")).contains("someone else's name")
 }
 
-test "only a storekeeper changes the lists of products and vans" {
-  expect is_allowed("keeper", current => current.products.put("tea", tea))
-  expect not is_allowed("ravi", current => current.products.put("tea", tea))
+test "only a storekeeper changes products, vans and days" {
+  (user_id, rule) =
+    each(("keeper", ""), ("sita", "only a storekeeper changes products, vans and days"))
+  sitas = Van { name: "Van 1", route: "", salesperson_id: "sita" }
+  expect broken_by(user_id, it => it.products.put("more tea", tea)) == rule
+  expect broken_by(user_id, it => it.vans.put("van", sitas)) == rule
+  expect broken_by(user_id, it => it.days.put(("other van", monday), Day {
+    started: stamp(user_id),
+  })) == rule
+}
 
-  ravis = Van { name: "Van 2", route: "", salesperson_id: "ravi" }
-  expect is_allowed("keeper", current => current.vans.put("van 2", ravis))
-  expect not is_allowed("ravi", current => current.vans.put("van 2", ravis))
+test "a product's pack sizes don't change once it has been on a van" {
+  resized = Product { ..tea, packing: Packing { strips_per_carton: 6, sachets_per_strip: 12 } }
+  expect broken_by("keeper", it => it.products.put("tea", Product { ..tea, name: "Chai" })) == ""
+  expect broken_by("keeper", it => it.products.put("tea", resized)).contains("pack sizes")
+  expect broken_by("keeper", it => it.products.remove("tea")).contains("pack sizes")
+}
+
+test "an entry is in its maker's name, and is never rubbed out" {
+  carton = Stock { cartons: 1 }
+  expect broken_by("keeper", it => load(edit it, "new", "keeper", carton)) == ""
+  expect broken_by("keeper", it => load(edit it, "new", "ravi", carton)).contains("maker's name")
+  expect broken_by("keeper", it => put_entry(edit it, "first", "keeper", :load(carton)))
+    .contains("rubbed out")
+  expect broken_by("keeper", it => it.entries.remove(("van", monday, "tea", "first")))
+    .contains("rubbed out")
+}
+
+test "stock moves only with an entry in the book" {
+  carton = Stock { cartons: 1 }
+  unloaded = tea_line(sample_state()).after_unloading(carton) else never
+  expect broken_by("keeper", it => put_line(edit it, unloaded)).contains("only with an entry")
+  expect broken_by("keeper", it => put_entry(edit it, "new", "keeper", :unload(carton)))
+    .contains("only with an entry")
+}
+
+test "lines and entries are private to their own van" {
+  expect broken_by("keeper", it => it.lines.put(tea_key, Private("other van", tea_line(it))))
+    .contains("private")
 }

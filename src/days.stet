@@ -1,0 +1,69 @@
+// A van's day: starting it, and reading its page of the book.
+import calls
+import time { Date }
+import unicode
+import server/backend { Now, Tx, User }
+import ../share/india
+import ../share/line { Line }
+import ./access { Permit }
+import ./account
+import ./state { Day, Stamp, State }
+
+pub data NamedLine { key product_id: Text, product: Text, line: Line }
+
+pub data Book {
+  van_id: Text,
+  van: Text,
+  route: Text,
+  date: Date,
+  today: Date,
+  lines: List<NamedLine>,
+  may_keep_stock: Bool,
+}
+
+export query book(user: User, db: State, now: Now, van_id: Text, date: Date) -> Book {
+  permit = access.permit(db, user, :see, van_id)
+  _ = permit.day(db, date)
+  Book {
+    van_id,
+    van: permit.van.name,
+    route: permit.van.route,
+    date,
+    today: india.date(now),
+    lines: named_lines(db, permit, date),
+    may_keep_stock: access.may(user, :keep_stock, permit.van),
+  }
+}
+
+pub fn named_lines(db: State, permit: Permit, date: Date) -> List<NamedLine> {
+  permit.lines(db, date)
+    .map(((product_id, line)) => NamedLine {
+      product_id,
+      product: product_name(db, product_id),
+      line,
+    })
+    .sorted_by(named => unicode.name_key(named.product))
+}
+
+pub fn product_name(db: State, id: Str) -> Text {
+  db.products.get(id)?.name else panic("a product that has been loaded is never removed")
+}
+
+// The day that the van can start next, if it can start one.
+pub fn next_date(db: State, permit: Permit, today: Date) -> Date? {
+  if permit.van.is_retired or db.latest_date(permit.van_id) is not none { return none }
+  today
+}
+
+// The page says which date it offered, in case it has been open since yesterday.
+export mutation start(user: User, edit db: State, edit tx: Tx, van_id: Text, date: Date) {
+  permit = access.permit(db, user, :keep_stock, van_id)
+  if permit.van.is_retired { fail calls.invalid("That van is off the road.") }
+  next = next_date(db, permit, india.date(tx.now))
+    else fail calls.invalid("That van's day has already been started.")
+  if date != next {
+    fail calls.invalid("That isn't the van's next day. Please try again.")
+  }
+
+  db.days.insert((van_id, date), Day { started: Stamp { user_id: user.id, at: tx.now } })
+}
