@@ -24,3 +24,31 @@ fieldset[name=code] { display: contents }
 .cards > li { display: flex; flex-direction: column; gap: .75rem }
 .cards > li > header { display: flex; gap: .5rem; align-items: start; justify-content: space-between }
 .cards h2 { font-size: 1.1rem; overflow-wrap: anywhere }
+
+/* Each level has a color of its own wherever it's drawn. */
+.carton { --level: light-dark(#94581c, #e0aa6a) }
+.strip { --level: light-dark(#0d7268, #5fd0c2) }
+.sachet { --level: light-dark(#a82a72, #f28cc4) }
+.pack { flex: none; width: 1.5rem; height: 1.5rem; fill: color-mix(in srgb, var(--level) 22%, transparent); stroke: var(--level); stroke-width: 1.5; stroke-linejoin: round }
+.pack .seam { fill: none }
+.pack .tear { stroke-dasharray: 2 2 }
+
+.tiles { display: grid; grid-template-columns: repeat(3, 1fr); gap: .5rem; margin-top: auto }
+.tile { display: grid; grid-template-columns: auto 1fr; column-gap: .25rem; align-items: center; padding: .5rem .375rem; border-radius: var(--radius); background: color-mix(in srgb, var(--level) 9%, transparent); line-height: 1.15 }
+.tile .pack { grid-row: span 2; width: 2rem; height: 2rem }
+.tile b { font-size: 1.3rem; font-variant-numeric: tabular-nums }
+.tile.none { --level: var(--muted-foreground); color: var(--muted-foreground) }
+
+/* A form that has a row of three fields for each product. */
+.sheet { max-width: none; gap: 0 }
+.sheet-row { display: grid; grid-template-columns: 1fr minmax(0, 22rem); gap: .5rem 1.5rem; align-items: center; padding-block: .875rem; border-top: 1px solid var(--border) }
+.sheet-row h2 { font-size: 1rem }
+.sheet > footer { position: sticky; bottom: 0; margin: 0; padding-block: .75rem; border-top: 1px solid var(--border); background: var(--background) }
+.levels { display: grid; grid-template-columns: repeat(3, minmax(0, 1fr)); gap: .5rem }
+.levels label > span { display: flex; gap: .125rem; align-items: center }
+.levels input { width: 100%; text-align: end }
+
+@media (width < 44rem) {
+  .sheet-row { grid-template-columns: 1fr }
+  .sheet > footer { position: static }
+}

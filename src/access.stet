@@ -29,6 +29,8 @@ pub fn may(user: User, action: Action, van: Van) -> Bool {
   rules(action, is_storekeeper(user), van.salesperson_id == user.id)
 }
 
+pub fn own_van_id(db: State, user: User) -> Text? { db.vans.find(it => it.salesperson, user.id)?.0 }
+
 pub fn visible_van_ids(db: State, user: User) -> List<Text> {
   if is_storekeeper(user) { return db.vans.all().keys() }
   db.vans.all_with_key(it => it.salesperson, user.id).keys()

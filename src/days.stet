@@ -22,6 +22,16 @@ pub data Book {
 }
 
 export query book(user: User, db: State, now: Now, van_id: Text, date: Date) -> Book {
+  read_book(db, user, now, van_id, date)
+}
+
+// The latest day of the van that the user sells from, if they have one and it has had a day.
+export query my_book(user: User, db: State, now: Now) -> Book? {
+  van_id = try access.own_van_id(db, user)
+  read_book(db, user, now, van_id, try db.latest_date(van_id))
+}
+
+fn read_book(db: State, user: User, now: Moment, van_id: Str, date: Date) -> Book {
   permit = access.permit(db, user, :see, van_id)
   _ = permit.day(db, date)
   Book {
@@ -47,6 +57,13 @@ pub fn named_lines(db: State, permit: Permit, date: Date) -> List<NamedLine> {
 
 pub fn product_name(db: State, id: Str) -> Text {
   db.products.get(id)?.name else panic("a product that has been loaded is never removed")
+}
+
+pub data DaySummary { date: Date, products_on_van: Int }
+
+pub fn summary(db: State, permit: Permit, date: Date) -> DaySummary {
+  lines = permit.lines(db, date).map(((_, line)) => line)
+  DaySummary { date, products_on_van: lines.count(line => not line.left.is_empty()) }
 }
 
 // The day that the van can start next, if it can start one.

@@ -1,5 +1,6 @@
 import calls { Edit }
-import server/scenarios
+import test_tabs { css }
+import server/scenarios { becomes_true }
 import ../share/packs { Packing }
 import ./depot { goods, loaded_depot, monday, new_depot }
 import ./main { play }
@@ -64,5 +65,44 @@ test "a product that has been loaded keeps its pack sizes, and a retired one isn
     expect depot.kiran.send(Server.loading.load(depot.van_1, monday, [
       goods(depot.tea, 1, 0, 0),
     ])) fails e and e.message == "Tea is retired, so it can't be loaded."
+  })
+}
+
+// ## Through the page
+
+test "a storekeeper starts the day and loads the van, and its salesperson sees that"
+    with test_tabs {
+  play(() => {
+    depot = new_depot()
+    (office, phone) = (depot.kiran.open_tab("/"), depot.ravi.open_tab("/"))
+    expect phone.is_visible("When the storekeeper loads your van, its stock will appear here.")
+    office.click("Start Mon 1 Mar for Van 1")
+    office.click("Load the van")
+    expect office.is_visible("Enter an amount for at least one product.")
+    office.type("Cartons of Shampoo", "2.5")
+    office.type("Sachets of Shampoo", "7")
+    office.type("Strips of Tea", "1")
+    office.click("Load the van")
+    expect office.count(css(".field-error")) == 1
+    office.type("Cartons of Shampoo", "2")
+    office.click("Load the van")
+
+    tiles: List<Text> = ["2 cartons", "0 strips", "7 sachets", "0 cartons", "1 strip", "0 sachets"]
+    expect office.texts(css(".tile")) == tiles
+    expect becomes_true(15s, () => phone.texts(css(".tile")) == tiles)
+    expect office.is_visible("Load") and not phone.is_visible("Load")
+  })
+}
+
+test "a storekeeper takes back what was loaded by mistake" with test_tabs {
+  play(() => {
+    tab = loaded_depot().kiran.open_tab("/")
+    tab.click("See Van 1's book")
+    tab.click("Unload")
+    expect tab.texts(css(".sheet-row p"))
+      == ["On the van: 3 cartons + 2 strips + 5 sachets.", "On the van: 2 cartons."]
+    tab.type("Cartons of Tea", "1")
+    tab.click("Unload the van")
+    expect tab.texts(css(".tile.carton")) == ["3 cartons", "1 carton"]
   })
 }

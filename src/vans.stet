@@ -1,14 +1,23 @@
 // The vans, and who sells from each.
 import calls { Edit }
+import time { Date }
 import unicode
-import server/backend { Staff, Tx, User }
+import server/backend { Now, Staff, Tx, User }
+import ../share/india
 import ./access
 import ./account
+import ./days { DaySummary }
 import ./state { Name, Note, State, Van }
 
 pub data VanDetails { name: Name, route: Note, salesperson_id: Text?, is_retired: Bool = false }
 
-pub data ListedVan { key id: Text, details: VanDetails, salesperson: Text? }
+pub data ListedVan {
+  key id: Text,
+  details: VanDetails,
+  salesperson: Text?,
+  latest_day: DaySummary?,
+  next_date: Date?,
+}
 
 fn details_of(van: Van) -> VanDetails {
   Van { name, route, salesperson_id, is_retired } = van
@@ -16,12 +25,17 @@ fn details_of(van: Van) -> VanDetails {
 }
 
 // A salesperson gets only their own.
-export query list(user: User, db: State) -> List<ListedVan> {
+export query list(user: User, db: State, now: Now) -> List<ListedVan> {
   var vans = List<ListedVan>()
   for id in access.visible_van_ids(db, user) {
-    van = access.permit(db, user, :see, id).van
-    salesperson = van.salesperson_id.map(person_id => account.name_of(db, person_id))
-    vans.push(ListedVan { id, details: details_of(van), salesperson })
+    permit = access.permit(db, user, :see, id)
+    vans.push(ListedVan {
+      id,
+      details: details_of(permit.van),
+      salesperson: permit.van.salesperson_id.map(person_id => account.name_of(db, person_id)),
+      latest_day: db.latest_date(id).map(date => days.summary(db, permit, date)),
+      next_date: days.next_date(db, permit, india.date(now)),
+    })
   }
 
   vans.sorted_by(listed => listed.details.is_retired)

@@ -4,7 +4,9 @@ import calls { CallError }
 import site
 import ./layout { Lobby }
 import ./account_screen
+import ./day_screen
 import ./home_screen
+import ./loading_screens
 import ./people_screen
 import ./products_screen
 import ./reset_screens

@@ -1,7 +1,9 @@
 // The first screen. A storekeeper gets every van, and a salesperson gets their own.
 import icons { Icon }
 import ../../src/account
+import ../../src/days
 import ../../src/vans { ListedVan }
+import ./day_screen { DayPage }
 import ./layout { Shell }
 import ./van_card { VanCard }
 import ./van_forms { NewVan }
@@ -9,11 +11,15 @@ import ./van_forms { NewVan }
 view HomeScreen() at "/" in Shell {
   live is_storekeeper = await Server.account.is_storekeeper()
   live visible = await Server.vans.list()
+  live my_book = await Server.days.my_book()
 
   if @is_storekeeper {
     <Fleet all={@visible}/>
+  } else if @my_book is some(book) {
+    <DayPage book={book} key={(book.van_id, book.date)}/>
   } else if @visible.first() is some(van) {
     <h1>{van.details.name}</h1>
+    <p class="empty">"When the storekeeper loads your van, its stock will appear here."</p>
   } else {
     <h1>"You have no van yet"</h1>
     <p class="empty">"When the storekeeper gives you one, its stock will appear here."</p>
