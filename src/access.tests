@@ -1,6 +1,9 @@
+import calls { Seen }
 import server/access_test { Customer }
 import server/scenarios { TestClient, anonymous }
 import server/two_worlds
+import ../share/handover { Handover, Order }
+import ../share/packs { Stock, Unit }
 import ./account { joined, signed_in }
 import ./depot { goods, monday }
 import ./main { play }
@@ -9,6 +12,7 @@ import ./products { ProductDetails, tea }
 import ./vans { VanDetails }
 import ./days
 import ./loading
+import ./sales
 
 // This fails if a user can see or change what's another's, or use what's only for storekeepers. It
 // finds each export by itself.
@@ -46,7 +50,7 @@ const only_for_owners = """
 // prints a line to add here, and a release waits for that.
 fn set_up_users(name: Str) -> Customer {
   ((user, user_id), signed_out, admin) = (invited(name), joined("old-{name}"), signed_in("admin"))
-  run_van(admin, name, user_id)
+  run_van(admin, name, user, user_id)
   expect signed_out.post("/_calls/sign_out", "").status() == 204
   ((clerk, _), (leaver, leaver_id)) =
     (invited("clerk-{name}", :storekeeper), invited("left-{name}", :storekeeper))
@@ -63,11 +67,22 @@ fn set_up_users(name: Str) -> Customer {
 }
 
 // Gives the salesperson a van, and takes it through a day.
-fn run_van(keeper: TestClient, name: Str, salesperson_id: Text) {
+fn run_van(keeper: TestClient, name: Str, salesperson: TestClient, salesperson_id: Text) {
   product = keeper.send(Server.products.add(ProductDetails { ..tea, name: "{name}'s tea" }))
   van = keeper.send(Server.vans.add(VanDetails { name: "{name}'s van", route: "", salesperson_id }))
   keeper.send(Server.days.start(van, monday))
   keeper.send(Server.loading.load(van, monday, [goods(product, 50, 50, 50)]))
   keeper.send(Server.loading.unload(van, monday, [goods(product, 1, 0, 0)]))
-  _ = keeper.send(Server.days.book(van, monday))
+  _ = salesperson.send(Server.days.book(van, monday))
+
+  for (unit, handed) in [
+    (Unit.carton, Stock { cartons: 1 }),
+    (Unit.strip, Stock { strips: 1 }),
+    (Unit.sachet, Stock { sachets: 1 }),
+  ] {
+    advice = Seen.of(Handover { goods: handed, opens_carton: false, opens_strip: false })
+    salesperson.send(
+      Server.sales.sell(van, monday, product, Order { quantity: 1, unit }, advice, "{name}'s shop")
+    )
+  }
 }

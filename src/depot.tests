@@ -1,11 +1,15 @@
 // The depot that most scenes begin with.
+import calls { ExportCall, Seen }
 import time { Date }
 import server/scenarios { TestClient }
-import ../share/packs { Count }
+import ../share/handover { Order, Quantity }
+import ../share/packs { Count, Unit }
 import ./days { Book }
 import ./loading { Goods }
 import ./people { invited }
 import ./products { shampoo, tea }
+import ./sales
+import ./state { Note }
 import ./vans { VanDetails }
 
 // Kiran is the storekeeper. Ravi sells from Van 1, and Sita from Van 2.
@@ -66,4 +70,31 @@ pub fn Depot.book(self, date: Date = monday) -> Book { @kiran.send(Server.days.b
 // What the book says is on Van 1.
 pub fn Depot.left(self, date: Date = monday) -> List<Text> {
   @book(date).lines.map(named => "{named.product}: {named.line.left.text()}")
+}
+
+// The call that Van 1's page would make for this sale, given what the van has now.
+pub fn Depot.sale(
+  self,
+  product_id: Str,
+  quantity: Quantity,
+  unit: Unit,
+  shop: Note = "",
+  date: Date = monday,
+) -> ExportCall<()> {
+  named =
+    @book(date).lines.first_where(it => it.product_id == product_id) else panic("it's on the van")
+  order = Order { quantity, unit }
+  (_, advice) = named.line.after_selling(order) else panic("there's enough")
+  Server.sales.sell(@van_1, date, product_id, order, Seen.of(advice), shop)
+}
+
+pub fn Depot.sell(
+  self,
+  product_id: Str,
+  quantity: Quantity,
+  unit: Unit,
+  shop: Note = "",
+  date: Date = monday,
+) {
+  @ravi.send(@sale(product_id, quantity, unit, shop: shop, date: date))
 }

@@ -30,6 +30,43 @@ pub State is saved_state.Stored {
     )
     proved require kept_packing
 
+    kept_own_van = tx.keeps_rule(
+      "salespeople change only their own van's stock",
+      lines.all_changes(
+        before.lines,
+        (key, _, _) => is_storekeeper or before.sells_from(tx.user_id, key.0),
+      )
+        and entries.all_changes(
+          before.entries,
+          (key, _, _) => is_storekeeper or before.sells_from(tx.user_id, key.0),
+        ),
+    )
+    proved require kept_own_van
+
+    kept_loading = tx.keeps_rule(
+      "only a storekeeper loads or unloads a van",
+      lines.all_changes(
+        before.lines,
+        (_, was, now) => is_storekeeper or has_same_supply(inside(was), inside(now)),
+      ),
+    )
+    proved require kept_loading
+
+    kept_opening = tx.keeps_rule(
+      "a pack is opened only when the loose goods can't cover a sale",
+      lines.all_changes(
+        before.lines,
+        (_, was, now) => opens_only_in_need(inside(was), inside(now)),
+      ),
+    )
+    proved require kept_opening
+
+    kept_open = tx.keeps_rule(
+      "loose goods never turn back into a sealed pack",
+      lines.all_changes(before.lines, (_, was, now) => stays_open(inside(was), inside(now))),
+    )
+    proved require kept_open
+
     kept_entries = tx.keeps_rule(
       "an entry is in its maker's name, and is never rubbed out",
       entries.all_changes(before.entries, (_, was, now) => {
@@ -61,6 +98,32 @@ fn inside<T: Copy + Owned>(row: Private<T>?) -> T? {
   stored.read(private_rows.read_as(stored.owner))
 }
 
+fn State.sells_from(self, user_id: Str, van_id: Str) -> Bool {
+  @vans.get(van_id)?.salesperson_id == user_id
+}
+
+fn has_same_supply(was: Line?, now: Line?) -> Bool {
+  (some(earlier), some(later)) = (was, now) else return false
+  (later.brought_forward, later.loaded, later.unloaded)
+    == (earlier.brought_forward, earlier.loaded, earlier.unloaded)
+}
+
+fn opens_only_in_need(was: Line?, now: Line?) -> Bool {
+  later = now else return true
+  earlier = was else return later.opened == Opened {}
+  later.opens_only_what_is_needed(earlier)
+}
+
+// A line's type ties its sealed packs to how many were opened, so it's enough that those numbers
+// never go down.
+fn stays_open(was: Line?, now: Line?) -> Bool {
+  earlier = was else return true
+  later = now else return false
+  later.packing == earlier.packing
+    and later.opened.cartons >= earlier.opened.cartons
+    and later.opened.strips >= earlier.opened.strips
+}
+
 fn is_fairly_written(was: Entry?, now: Entry?, user_id: Str) -> Bool {
   was is none and now?.made.user_id == user_id
 }
@@ -68,14 +131,18 @@ fn is_fairly_written(was: Entry?, now: Entry?, user_id: Str) -> Bool {
 // Whether a line's figures are the sums of its entries.
 fn State.adds_up(self, key: LineKey) -> Bool {
   saved = inside(@lines.get(key)) else return false
-  var loaded = Stock {}, unloaded = Stock {}
+  var loaded = Stock {}, unloaded = Stock {}, sold = Stock {}, opened = Opened {}
   for row in @entries.all().under(key) {
     entry = inside(some(row.value())) else return false
     match entry.movement {
       :load(goods) => loaded = loaded.plus(goods)
       :unload(goods) => unloaded = unloaded.plus(goods)
+      :sale(sale) => {
+        sold = sold.plus(sale.handover.goods)
+        opened = opened.plus(sale.handover)
+      }
     }
   }
 
-  (saved.loaded, saved.unloaded) == (loaded, unloaded)
+  (saved.loaded, saved.unloaded, saved.sold, saved.opened) == (loaded, unloaded, sold, opened)
 }

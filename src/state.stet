@@ -6,7 +6,8 @@ import server/members
 import server/private_rows { Private }
 import server/saved_state
 import server/store
-import ../share/line { Line }
+import ../share/handover { Handover, Order }
+import ../share/line { Line, Opened }
 import ../share/packs { Packing, Stock }
 import ./roles { Role }
 
@@ -49,7 +50,8 @@ pub LineIndexes is store.Indexes<LineKey, Private<Line>> {
   fn add_keys(edit self, key: LineKey, _line: Private<Line>) { @product.add(key.2) }
 }
 
-pub type Movement = load(Stock) | unload(Stock)
+pub data Sale { order: Order, shop: Note, handover: Handover }
+pub type Movement = load(Stock) | unload(Stock) | sale(Sale)
 pub data Entry { made: Stamp, movement: Movement }
 
 // A line or an entry is private to its van, and only access.stet can let someone look inside it.

@@ -12,7 +12,8 @@ const tea_key: LineKey = ("van", monday, "tea")
 
 fn stamp(user_id: Str) -> Stamp { Stamp { user_id, at: Moment.epoch() } }
 
-// It's Monday, and Ravi's van has been loaded with 2 cartons and 3 strips of tea.
+// It's Monday, and Ravi's van has been loaded with 2 cartons and 3 strips of tea. He has sold 4
+// strips, for which he opened a carton, so 1 carton and 4 strips are left.
 fn sample_state() -> State {
   var sample = State {}
   sample.products.put("tea", tea)
@@ -20,6 +21,7 @@ fn sample_state() -> State {
   sample.days.put(("van", monday), Day { started: stamp("keeper") })
   put_line(edit sample, Line(tea.packing, Stock {}))
   load(edit sample, "first", "keeper", Stock { cartons: 2, strips: 3 })
+  sell(edit sample, "second", "ravi", Order { quantity: 4, unit: :strip })
   sample
 }
 
@@ -39,6 +41,12 @@ fn put_entry(edit current: State, id: Str, user_id: Str, movement: Movement) {
 fn load(edit current: State, id: Str, user_id: Str, goods: Stock) {
   put_entry(edit current, id, user_id, :load(goods))
   put_line(edit current, tea_line(current).after_loading(goods) else never)
+}
+
+fn sell(edit current: State, id: Str, user_id: Str, order: Order) {
+  (changed, handover) = tea_line(current).after_selling(order) else never
+  put_entry(edit current, id, user_id, :sale(Sale { order, shop: "", handover }))
+  put_line(edit current, changed)
 }
 
 // Returns the name of the first rule that stops `user_id` from making this edit, or else "".
@@ -72,6 +80,48 @@ test "a product's pack sizes don't change once it has been on a van" {
   expect broken_by("keeper", it => it.products.put("tea", Product { ..tea, name: "Chai" })) == ""
   expect broken_by("keeper", it => it.products.put("tea", resized)).contains("pack sizes")
   expect broken_by("keeper", it => it.products.remove("tea")).contains("pack sizes")
+}
+
+test "salespeople change only their own van's stock" {
+  order = Order { quantity: 1, unit: :sachet }
+  expect broken_by("ravi", it => sell(edit it, "new", "ravi", order)) == ""
+  expect broken_by("sita", it => sell(edit it, "new", "sita", order)).contains("own van")
+  expect broken_by("sita", it => put_entry(edit it, "new", "sita", :load(Stock {})))
+    .contains("own van")
+}
+
+test "only a storekeeper loads or unloads a van" {
+  unloaded = tea_line(sample_state()).after_unloading(Stock { strips: 1 }) else never
+  expect broken_by("ravi", it => load(edit it, "new", "ravi", Stock { cartons: 1 }))
+    .contains("loads or unloads")
+  expect broken_by("ravi", it => put_line(edit it, unloaded)).contains("loads or unloads")
+}
+
+test "a pack is opened only when the loose goods can't cover a sale" {
+  (sold, opened, left) = each(
+    (Stock { strips: 8 }, Opened { cartons: 2 }, Stock { strips: 5 }),
+    (Stock { strips: 4 }, Opened { cartons: 2 }, Stock { strips: 9 }),
+    (
+      Stock { strips: 4, sachets: 12 },
+      Opened { cartons: 1, strips: 2 },
+      Stock { cartons: 1, strips: 2, sachets: 12 },
+    ),
+  )
+  expect broken_by("ravi", it => put_line(edit it, Line { ..tea_line(it), sold, opened, left }))
+    .contains("opened only when")
+}
+
+test "loose goods never turn back into a sealed pack" {
+  as_loaded = Line {
+    ..tea_line(sample_state()),
+    sold: Stock {},
+    opened: Opened {},
+    left: Stock { cartons: 2, strips: 3 },
+  }
+
+  expect broken_by(each("ravi", "keeper"), it => put_line(edit it, as_loaded))
+    .contains("never turn back")
+  expect broken_by("keeper", it => it.lines.remove(tea_key)).contains("never turn back")
 }
 
 test "an entry is in its maker's name, and is never rubbed out" {
