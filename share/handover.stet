@@ -15,6 +15,10 @@ pub fn Order.text(self) -> Text { @unit.text(@quantity) }
 // What the shop gets. No sale ever needs more than one carton and one strip to be opened.
 pub data Handover { goods: Stock, opens_carton: Bool, opens_strip: Bool }
 
+pub fn Handover.packs_opened(self) -> Stock {
+  Stock { cartons: Int(@opens_carton), strips: Int(@opens_strip) }
+}
+
 // Returns none if the van doesn't have enough.
 pub fn plan(stock: Stock, packing: Packing, order: Order) -> Handover? {
   require stock.total(packing) <= max_sachets

@@ -52,3 +52,24 @@ fieldset[name=code] { display: contents }
   .sheet-row { grid-template-columns: 1fr }
   .sheet > footer { position: static }
 }
+
+/* A sale is entered with one thumb at a shop's counter, so its controls are large. */
+.product > header button { min-width: 4.5rem; min-height: 2.75rem }
+.sale { width: 26rem }
+.sale footer button { flex: 1; min-height: 2.75rem }
+.sale footer .primary { flex: 2 }
+.stepper { display: grid; grid-template-columns: 4rem 1fr 4rem; gap: .5rem }
+.stepper :is(button, input) { width: 100%; height: 3.25rem }
+.stepper input { font-size: 1.6rem; font-weight: 650; text-align: center }
+.units { display: flex; width: 100% }
+.units button { flex: 1; height: 2.75rem; padding-inline: .25rem }
+.shop .link { margin-top: .5rem }
+
+/* The advice keeps its height, so that the buttons don't move as the numbers change. */
+.advice { display: grid; gap: .5rem; align-content: start; min-height: 10.25rem }
+.advice ol { display: grid; gap: .25rem; padding: 0; list-style: none }
+.advice li { display: flex; gap: .625rem; align-items: center; margin: 0; padding: .5rem .75rem; border-radius: var(--radius); font-size: 1.05rem; font-weight: 600 }
+.advice li svg { flex: none; width: 1.5rem; height: 1.5rem }
+.advice .keep { background: light-dark(#e2f4e6, #14301c); color: light-dark(#14602c, #8fdca6) }
+.advice .open { background: light-dark(#fdeecb, #3b2c0c); color: light-dark(#714500, #f3cc7a) }
+.advice .give { background: color-mix(in srgb, var(--primary) 13%, transparent); color: var(--primary-text) }

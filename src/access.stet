@@ -6,7 +6,7 @@ import server/backend { Tx, User }
 import server/private_rows { Private, Reader }
 import ../share/line { Line }
 import ./roles { Role }
-import ./state { Day, Entry, Movement, Stamp, State, Van }
+import ./state { Day, Entry, EntryKey, Movement, Stamp, State, Van }
 
 // To keep stock is to start a van's day, load it, unload it and close the day.
 pub type Action = see | sell | cancel_sale | keep_stock
@@ -70,6 +70,15 @@ pub fn Permit.line(self, db: State, date: Date, product_id: Str) -> Line? {
 // Each line comes with its product's id.
 pub fn Permit.lines(self, db: State, date: Date) -> List<(Text, Line)> {
   db.lines.all().under((@van_id, date)).map(row => (row.key().2, @open(row.value())))
+}
+
+// The day's entries, newest first.
+pub fn Permit.entries(self, db: State, date: Date) -> List<(EntryKey, Entry)> {
+  db.entries.all()
+    .under((@van_id, date))
+    .map(row => (row.key(), @open(row.value())))
+    .sorted_by(((key, _)) => copy key.3)
+    .reversed()
 }
 
 fn Permit.open<T: Copy + Owned>(self, stored: Private<T>) -> T {

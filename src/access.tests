@@ -2,8 +2,8 @@ import calls { Seen }
 import server/access_test { Customer }
 import server/scenarios { TestClient, anonymous }
 import server/two_worlds
-import ../share/handover { Handover, Order }
-import ../share/packs { Stock, Unit }
+import ../share/handover { Order }
+import ../share/packs { Unit }
 import ./account { joined, signed_in }
 import ./depot { goods, monday }
 import ./main { play }
@@ -50,10 +50,10 @@ const only_for_owners = """
 // prints a line to add here, and a release waits for that.
 fn set_up_users(name: Str) -> Customer {
   ((user, user_id), signed_out, admin) = (invited(name), joined("old-{name}"), signed_in("admin"))
-  run_van(admin, name, user, user_id)
   expect signed_out.post("/_calls/sign_out", "").status() == 204
   ((clerk, _), (leaver, leaver_id)) =
     (invited("clerk-{name}", :storekeeper), invited("left-{name}", :storekeeper))
+  run_van(admin, name, user, user_id)
   Customer {
     people: [user],
     staff: [copy admin, copy clerk],  // They may see every user's data.
@@ -73,16 +73,9 @@ fn run_van(keeper: TestClient, name: Str, salesperson: TestClient, salesperson_i
   keeper.send(Server.days.start(van, monday))
   keeper.send(Server.loading.load(van, monday, [goods(product, 50, 50, 50)]))
   keeper.send(Server.loading.unload(van, monday, [goods(product, 1, 0, 0)]))
-  _ = salesperson.send(Server.days.book(van, monday))
-
-  for (unit, handed) in [
-    (Unit.carton, Stock { cartons: 1 }),
-    (Unit.strip, Stock { strips: 1 }),
-    (Unit.sachet, Stock { sachets: 1 }),
-  ] {
-    advice = Seen.of(Handover { goods: handed, opens_carton: false, opens_strip: false })
-    salesperson.send(
-      Server.sales.sell(van, monday, product, Order { quantity: 1, unit }, advice, "{name}'s shop")
-    )
+  for unit in Unit.all {
+    seen = Seen.of(salesperson.send(Server.days.book(van, monday)).lines[0].line.left)
+    order = Order { quantity: 1, unit }
+    salesperson.send(Server.sales.sell(van, monday, product, order, seen, "{name}'s shop"))
   }
 }

@@ -18,6 +18,7 @@ pub data Book {
   date: Date,
   today: Date,
   lines: List<NamedLine>,
+  may_sell: Bool,
   may_keep_stock: Bool,
 }
 
@@ -41,6 +42,7 @@ fn read_book(db: State, user: User, now: Moment, van_id: Str, date: Date) -> Boo
     date,
     today: india.date(now),
     lines: named_lines(db, permit, date),
+    may_sell: access.may(user, :sell, permit.van),
     may_keep_stock: access.may(user, :keep_stock, permit.van),
   }
 }

@@ -83,9 +83,14 @@ pub fn Depot.sale(
 ) -> ExportCall<()> {
   named =
     @book(date).lines.first_where(it => it.product_id == product_id) else panic("it's on the van")
-  order = Order { quantity, unit }
-  (_, advice) = named.line.after_selling(order) else panic("there's enough")
-  Server.sales.sell(@van_1, date, product_id, order, Seen.of(advice), shop)
+  Server.sales.sell(
+    @van_1,
+    date,
+    product_id,
+    Order { quantity, unit },
+    Seen.of(named.line.left),
+    shop,
+  )
 }
 
 pub fn Depot.sell(

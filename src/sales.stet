@@ -2,12 +2,13 @@
 import calls { Seen }
 import time { Date }
 import server/backend { Tx, User }
-import ../share/handover { Handover, Order }
+import ../share/handover { Order }
+import ../share/packs { Stock }
 import ./access
 import ./state { Note, Sale, State }
 
-// `advice` is what the salesperson's screen told them to hand over. If the stock has changed so
-// that it's no longer right, nothing is saved, or the book and the van would disagree.
+// The salesperson was told what to hand over from the stock that they had `seen`. If that has
+// changed then the advice may be wrong, so nothing is saved.
 export mutation sell(
   user: User,
   edit db: State,
@@ -16,20 +17,35 @@ export mutation sell(
   date: Date,
   product_id: Text,
   order: Order,
-  advice: Seen<Handover>,
+  seen: Seen<Stock>,
   shop: Note,
 ) {
   permit = access.permit(db, user, :sell, van_id)
   _ = permit.day(db, date)
   on_van =
     permit.line(db, date, product_id) else fail calls.invalid("That product isn't on the van.")
-  (line, handover) = on_van.after_selling(order)
-    else fail calls.invalid("There isn't enough. The van has {on_van.left.text()}.")
-  advice.check_unchanged(
-    handover,
+  seen.check_unchanged(
+    on_van.left,
     message: "The van's stock has just changed. Check what to hand over, and try again.",
   )
-
+  (line, handover) = on_van.after_selling(order)
+    else fail calls.invalid("There isn't enough. The van has {on_van.left.text()}.")
   sale = Sale { order, shop: shop.trim(), handover }
   permit.record(edit db, edit tx, date, product_id, :sale(sale), line)
+}
+
+// A route comes round about once a week, so this many days have all of its shops.
+const recent_days = 7
+
+// The shops that the van has sold to lately, with the latest first.
+export query recent_shops(user: User, db: State, van_id: Text) -> List<Text> {
+  permit = access.permit(db, user, :see, van_id)
+  var shops = Set<Text>()
+  for (_, date) in db.days.all().under(van_id).reversed().limit(recent_days).keys() {
+    for (_, entry) in permit.entries(db, date) {
+      if entry.movement is :sale(sale) and not sale.shop.is_empty() { shops.add(sale.shop) }
+    }
+  }
+
+  shops.keys()
 }

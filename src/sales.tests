@@ -1,10 +1,12 @@
 import tasks
-import server/scenarios { anonymous, kill, start }
+import test_tabs { BrowserTab, css }
+import server/scenarios { anonymous, kill, start, wait }
 import ../share/packs { Stock }
-import ./depot { loaded_depot, monday }
+import ./depot { goods, loaded_depot, monday }
 import ./main { play }
 import ./vans { edit_van }
 import ./days
+import ./loading
 
 with scenarios
 
@@ -22,37 +24,19 @@ test "a van's loose goods are finished before each pack is opened" {
   })
 }
 
-test "a van can't sell more than it has, whatever the page says" {
+test "a van can't sell more than it has" {
   play(() => {
     depot = loaded_depot()
-    advice =
-      Seen.of(Handover { goods: Stock { cartons: 3 }, opens_carton: false, opens_strip: false })
-    selling = Server.sales.sell(
-      depot.van_1,
-      monday,
-      depot.tea,
-      Order { quantity: 3, unit: :carton },
-      advice,
-      "",
-    )
-    expect depot.ravi.send(selling) fails e
+    expect depot.sell(depot.tea, 121, :sachet) fails e
       and e.message == "There isn't enough. The van has 2 cartons."
   })
 }
 
-test "a page can't have a carton opened by saying that it was told to" {
+test "a page can't have a carton opened by saying that there's nothing loose" {
   play(() => {
     depot = loaded_depot()
-    advice =
-      Seen.of(Handover { goods: Stock { strips: 1 }, opens_carton: true, opens_strip: false })
-    selling = Server.sales.sell(
-      depot.van_1,
-      monday,
-      depot.shampoo,
-      Order { quantity: 1, unit: :strip },
-      advice,
-      "",
-    )
+    (order, seen) = (Order { quantity: 1, unit: :strip }, Seen.of(Stock { cartons: 3 }))
+    selling = Server.sales.sell(depot.van_1, monday, depot.shampoo, order, seen, "")
     expect depot.ravi.send(selling) fails e and e.code == "changed_elsewhere"
     expect depot.left()[0] == "Shampoo: 3 cartons + 2 strips + 5 sachets"
   })
@@ -101,5 +85,104 @@ test "a sale is saved once, even if the server crashes or its disk fails" {
     start([])
     same_call.send(selling)
     expect depot.left()[0] == "Shampoo: 3 cartons + 1 strip + 5 sachets"
+  })
+}
+
+// ## Through the page
+
+fn advice_for(tab: BrowserTab, quantity: Str, unit: Str) -> List<Text> {
+  tab.type("How many", quantity)
+  tab.click(unit)
+  tab.texts(css(".advice li, .advice p"))
+}
+
+test "the salesperson is told what to open and what to hand over" with test_tabs {
+  play(() => {
+    tab = loaded_depot().ravi.open_tab("/")
+    tab.click("Sell Shampoo")
+    expect advice_for(tab, "20", "Sachets") == [
+      "Don't open anything",
+      "Hand over 1 strip + 4 sachets",
+      "That leaves 3 cartons + 1 strip + 1 sachet.",
+    ]
+    expect advice_for(tab, "3", "Strips")
+      == ["Open 1 carton", "Hand over 3 strips", "That leaves 2 cartons + 23 strips + 5 sachets."]
+    expect advice_for(tab, "4", "Cartons") == ["There isn't enough on the van for 4 cartons."]
+    expect tab.is_disabled("Record the sale")
+    expect advice_for(tab, each("", "0", "1.5"), "Strips") == ["Enter how many the shop wants."]
+    expect advice_for(tab, "39", "Sachets") == [
+      "Open 1 carton",
+      "Open 1 strip",
+      "Hand over 2 strips + 7 sachets",
+      "That leaves 2 cartons + 23 strips + 14 sachets.",
+    ]
+
+    tab.click("One more")
+    tab.click("Record the sale")
+    expect tab.is_visible(
+      "Recorded. Open 1 carton + 1 strip. Hand over 2 strips + 8 sachets of Shampoo."
+    )
+    expect tab.texts(css(".tile"))
+      == ["2 cartons", "23 strips", "13 sachets", "2 cartons", "0 strips", "0 sachets"]
+  })
+}
+
+test "a carton that can only be made up of loose strips comes with a warning" with test_tabs {
+  play(() => {
+    depot = loaded_depot()
+    depot.kiran.send(Server.loading.load(depot.van_1, monday, [goods(depot.tea, 0, 5, 0)]))
+    tab = depot.ravi.open_tab("/")
+    tab.click("Sell Tea")
+    expect advice_for(tab, "3", "Cartons") == [
+      "Don't open anything",
+      "Hand over 2 cartons + 5 strips",
+      "Tell the shop that it won't all be in sealed cartons.",
+      "That leaves nothing.",
+    ]
+    tab.click("Record the sale")
+    expect tab.is_visible("None left") and not tab.is_visible("Sell Tea")
+  })
+}
+
+test "the last shop is one press away" with test_tabs {
+  play(() => {
+    depot = loaded_depot()
+    depot.sell(depot.tea, 1, :strip, shop: "Balaji Kirana")
+    depot.sell(depot.shampoo, 1, :strip, shop: " Patil Stores ")
+    depot.sell(depot.shampoo, 1, :strip)
+    expect depot.ravi.send(Server.sales.recent_shops(depot.van_1))
+      == ["Patil Stores", "Balaji Kirana"]
+    tab = depot.ravi.open_tab("/")
+    tab.click("Sell Tea")
+    tab.click("Patil Stores again")
+    expect tab.value("Shop, if you like") == "Patil Stores"
+  })
+}
+
+test "a sale is recorded once, whatever the network does" with test_tabs {
+  play(() => {
+    depot = loaded_depot()
+    tab = depot.ravi.open_tab("/")
+    tab.click("Sell Shampoo")
+    tab.set_network(each(:lost_request(1), :lost_reply(1), :repeat(5s)))
+    tab.click("Record the sale")
+    wait(45s)
+    expect depot.left()[0] == "Shampoo: 3 cartons + 1 strip + 5 sachets"
+    expect not tab.is_visible("Record the sale")
+  })
+}
+
+test "a sale is stopped if its advice went out of date on the way" with test_tabs {
+  play(() => {
+    depot = loaded_depot()
+    tab = depot.ravi.open_tab("/")
+    tab.click("Sell Tea")
+    expect tab.is_visible("Open 1 carton")
+    tab.set_network(:late_request(2s))
+    tab.click("Record the sale")
+    depot.kiran.send(Server.loading.load(depot.van_1, monday, [goods(depot.tea, 0, 2, 0)]))
+    wait(15s)
+    expect tab.has_text(css("dialog"), "The van's stock has just changed.")
+    expect tab.is_visible("Don't open anything") and depot.left()[1] == "Tea: 2 cartons + 2 strips"
   })
 }
