@@ -73,3 +73,5 @@ fieldset[name=code] { display: contents }
 .advice .keep { background: light-dark(#e2f4e6, #14301c); color: light-dark(#14602c, #8fdca6) }
 .advice .open { background: light-dark(#fdeecb, #3b2c0c); color: light-dark(#714500, #f3cc7a) }
 .advice .give { background: color-mix(in srgb, var(--primary) 13%, transparent); color: var(--primary-text) }
+
+.sale-text { display: inline-flex; flex-wrap: wrap; gap: .125rem .5rem; align-items: baseline }

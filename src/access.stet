@@ -63,13 +63,16 @@ pub fn Permit.day(self, db: State, date: Date) -> Day {
 }
 
 pub fn Permit.line(self, db: State, date: Date, product_id: Str) -> Line? {
-  stored = try db.lines.get((@van_id, date, product_id))
-  stored.read(@reader)
+  @open(try db.lines.get((@van_id, date, product_id)))
 }
 
 // Each line comes with its product's id.
 pub fn Permit.lines(self, db: State, date: Date) -> List<(Text, Line)> {
   db.lines.all().under((@van_id, date)).map(row => (row.key().2, @open(row.value())))
+}
+
+pub fn Permit.entry(self, db: State, date: Date, product_id: Str, id: Str) -> Entry? {
+  @open(try db.entries.get((@van_id, date, product_id, id)))
 }
 
 // The day's entries, newest first.
@@ -97,5 +100,13 @@ pub fn Permit.record(
 ) {
   entry = Entry { made: Stamp { user_id: tx.user_id, at: tx.now }, movement }
   db.entries.insert((@van_id, date, product_id, tx.new_id()), Private(@van_id, entry))
+  @put_line(edit db, date, product_id, line)
+}
+
+pub fn Permit.put_line(self, edit db: State, date: Date, product_id: Str, line: Line) {
   db.lines.put((@van_id, date, product_id), Private(@van_id, line))
+}
+
+pub fn Permit.put_entry(self, edit db: State, date: Date, product_id: Str, id: Str, entry: Entry) {
+  db.entries.put((@van_id, date, product_id, id), Private(@van_id, entry))
 }

@@ -13,6 +13,7 @@ import ./vans { VanDetails }
 import ./days
 import ./loading
 import ./sales
+import ./entries
 
 // This fails if a user can see or change what's another's, or use what's only for storekeepers. It
 // finds each export by itself.
@@ -78,4 +79,7 @@ fn run_van(keeper: TestClient, name: Str, salesperson: TestClient, salesperson_i
     order = Order { quantity: 1, unit }
     salesperson.send(Server.sales.sell(van, monday, product, order, seen, "{name}'s shop"))
   }
+
+  newest = copy salesperson.send(Server.entries.list(van, monday))[0]
+  salesperson.send(Server.entries.cancel_sale(van, monday, product, newest.id))
 }

@@ -9,6 +9,13 @@ import ./access { Permit }
 import ./account
 import ./state { Day, Stamp, State }
 
+// Who did something, and when.
+pub data Signature { name: Text, at: Moment }
+
+pub fn Signature.new(db: State, stamp: Stamp) -> Signature {
+  Signature { name: account.name_of(db, stamp.user_id), at: stamp.at }
+}
+
 pub data NamedLine { key product_id: Text, product: Text, line: Line }
 
 pub data Book {
@@ -19,6 +26,7 @@ pub data Book {
   today: Date,
   lines: List<NamedLine>,
   may_sell: Bool,
+  may_cancel_sales: Bool,
   may_keep_stock: Bool,
 }
 
@@ -43,6 +51,7 @@ fn read_book(db: State, user: User, now: Moment, van_id: Str, date: Date) -> Boo
     today: india.date(now),
     lines: named_lines(db, permit, date),
     may_sell: access.may(user, :sell, permit.van),
+    may_cancel_sales: access.may(user, :cancel_sale, permit.van),
     may_keep_stock: access.may(user, :keep_stock, permit.van),
   }
 }

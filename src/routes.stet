@@ -4,6 +4,7 @@ import server/http
 import ./account
 import ./account_mail
 import ./days
+import ./entries
 import ./loading
 import ./people
 import ./products
@@ -23,6 +24,7 @@ pub fn config() -> http.Config {
 pub fn add(edit router: backend.Router) {
   account.add_routes(edit router)
   days.add_routes(edit router)
+  entries.add_routes(edit router)
   loading.add_routes(edit router)
   people.add_routes(edit router)
   products.add_routes(edit router)

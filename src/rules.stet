@@ -124,8 +124,14 @@ fn stays_open(was: Line?, now: Line?) -> Bool {
     and later.opened.strips >= earlier.opened.strips
 }
 
+// All that can happen to an entry is that a sale is cancelled, once.
 fn is_fairly_written(was: Entry?, now: Entry?, user_id: Str) -> Bool {
-  was is none and now?.made.user_id == user_id
+  later = now else return false
+  earlier = was else return later.made.user_id == user_id
+  (:sale(sold), :sale(cancelled)) = (earlier.movement, later.movement) else return false
+  later.made == earlier.made
+    and sold == Sale { ..cancelled, cancelled: none }
+    and cancelled.cancelled?.user_id == user_id
 }
 
 // Whether a line's figures are the sums of its entries.
@@ -138,7 +144,7 @@ fn State.adds_up(self, key: LineKey) -> Bool {
       :load(goods) => loaded = loaded.plus(goods)
       :unload(goods) => unloaded = unloaded.plus(goods)
       :sale(sale) => {
-        sold = sold.plus(sale.handover.goods)
+        if sale.cancelled is none { sold = sold.plus(sale.handover.goods) }
         opened = opened.plus(sale.handover)
       }
     }

@@ -50,7 +50,7 @@ pub LineIndexes is store.Indexes<LineKey, Private<Line>> {
   fn add_keys(edit self, key: LineKey, _line: Private<Line>) { @product.add(key.2) }
 }
 
-pub data Sale { order: Order, shop: Note, handover: Handover }
+pub data Sale { order: Order, shop: Note, handover: Handover, cancelled: Stamp? = none }
 pub type Movement = load(Stock) | unload(Stock) | sale(Sale)
 pub data Entry { made: Stamp, movement: Movement }
 

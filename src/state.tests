@@ -49,6 +49,12 @@ fn sell(edit current: State, id: Str, user_id: Str, order: Order) {
   put_line(edit current, changed)
 }
 
+// Saves this in place of Ravi's sale, and gives the van back its goods.
+fn cancel(edit current: State, cancelled: Sale) {
+  put_entry(edit current, "second", "ravi", :sale(cancelled))
+  put_line(edit current, tea_line(current).after_cancelling(cancelled.handover))
+}
+
 // Returns the name of the first rule that stops `user_id` from making this edit, or else "".
 fn broken_by(user_id: Str, make_edit: fn(edit State)) -> Text {
   before = sample_state()
@@ -131,6 +137,16 @@ test "an entry is in its maker's name, and is never rubbed out" {
   expect broken_by("keeper", it => put_entry(edit it, "first", "keeper", :load(carton)))
     .contains("rubbed out")
   expect broken_by("keeper", it => it.entries.remove(("van", monday, "tea", "first")))
+    .contains("rubbed out")
+}
+
+test "a sale can be cancelled in one's own name, but not altered" {
+  entry = inside(sample_state().entries.get(("van", monday, "tea", "second"))) else never
+  :sale(sale) = entry.movement else never
+  cancelled = Sale { ..sale, cancelled: stamp("ravi") }
+  expect broken_by("ravi", it => cancel(edit it, cancelled)) == ""
+  expect broken_by("keeper", it => cancel(edit it, cancelled)).contains("maker's name")
+  expect broken_by("ravi", it => cancel(edit it, Sale { ..cancelled, shop: "Elsewhere" }))
     .contains("rubbed out")
 }
 

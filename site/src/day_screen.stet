@@ -1,7 +1,9 @@
 // One van's page of the book for one day.
 import icons { Icon }
 import time { Date }
+import widgets/tabs
 import ../../src/days { Book }
+import ./entries_table { EntriesTable }
 import ./layout { Shell }
 import ./pack_views { day_text }
 import ./stock_cards { StockCards }
@@ -12,7 +14,14 @@ view DayScreen(van_id: Text, date: Date) at "/vans/{van_id}/{date}" in Shell {
   <DayPage book={@book}/>
 }
 
+table Part | title: Str {
+  stock    | "Stock"
+  entries  | "Entries"
+}
+
 pub view DayPage(book: Book) {
+  var part = Part.stock
+
   <title>"{book.van}, {day_text(book.date)}"</title>
   <header>
     <hgroup>
@@ -24,7 +33,21 @@ pub view DayPage(book: Book) {
     </hgroup>
     if book.may_keep_stock { <StoreButtons book={book}/> }
   </header>
-  <StockCards book={book}/>
+  <tabs.Tabs
+    id="day"
+    aria-label="Parts of the page"
+    items={Part.all}
+    selected={@part}
+    on.select={@part = value}
+  >
+    view label(choice) { {choice.title} }
+  </tabs.Tabs>
+  <tabs.Panel id="day" class="stack">
+    match @part {
+      :stock => <StockCards book={book}/>
+      :entries => <EntriesTable book={book}/>
+    }
+  </tabs.Panel>
 }
 
 view StoreButtons(book: Book) {

@@ -1,0 +1,67 @@
+// The entries in a day's book, and cancelling a sale among them.
+import calls
+import time { Date }
+import server/backend { Tx, User }
+import ../share/handover { Handover, Order }
+import ../share/packs { Stock }
+import ./access
+import ./days { Signature }
+import ./state { Entry, Movement, Sale, Stamp, State }
+
+pub data ShownSale { order: Order, shop: Text, handover: Handover, cancelled: Signature? }
+pub type ShownMovement = load(Stock) | unload(Stock) | sale(ShownSale)
+
+pub data ShownEntry {
+  key id: Text,
+  product_id: Text,
+  product: Text,
+  made: Signature,
+  movement: ShownMovement,
+}
+
+// The newest come first.
+export query list(user: User, db: State, van_id: Text, date: Date) -> List<ShownEntry> {
+  permit = access.permit(db, user, :see, van_id)
+  permit.entries(db, date).map((((_, _, product_id, id), entry)) => ShownEntry {
+    id,
+    product_id,
+    product: days.product_name(db, product_id),
+    made: Signature(db, entry.made),
+    movement: shown(db, entry.movement),
+  })
+}
+
+fn shown(db: State, movement: Movement) -> ShownMovement {
+  match movement {
+    :load(goods) => :load(goods)
+    :unload(goods) => :unload(goods)
+    :sale(Sale { order, shop, handover, cancelled }) => :sale(ShownSale {
+      order,
+      shop,
+      handover,
+      cancelled: cancelled.map(stamp => Signature(db, stamp)),
+    })
+  }
+}
+
+// A sale changes only by being cancelled, so its id is enough to say what the person saw.
+export mutation cancel_sale(
+  user: User,
+  edit db: State,
+  edit tx: Tx,
+  van_id: Text,
+  date: Date,
+  product_id: Text,
+  id: Text,
+) {
+  permit = access.permit(db, user, :cancel_sale, van_id)
+  _ = permit.day(db, date)
+  entry = permit.entry(db, date, product_id, id) else fail calls.not_found("There's no such sale.")
+  :sale(sale) = entry.movement else fail calls.invalid("Only a sale can be cancelled.")
+  if sale.cancelled is not none { fail calls.invalid("That sale has already been cancelled.") }
+
+  line = permit.line(db, date, product_id) else panic("every entry has a line")
+  cancelled = Sale { ..sale, cancelled: Stamp { user_id: user.id, at: tx.now } }
+  permit.put_entry(edit db, date, product_id, id, Entry { ..entry, movement: :sale(cancelled) })
+  permit.put_line(edit db, date, product_id, line.after_cancelling(sale.handover))
+}

@@ -1,0 +1,85 @@
+import calls { ExportCall }
+import tasks
+import test_tabs { css }
+import server/scenarios { wait }
+import ./depot { Depot, goods, loaded_depot, monday }
+import ./loading
+import ./main { play }
+
+with scenarios
+
+// The call that would cancel Van 1's newest entry.
+pub fn cancelling_newest(depot: Depot) -> ExportCall<()> {
+  newest = copy depot.kiran.send(Server.entries.list(depot.van_1, monday))[0]
+  Server.entries.cancel_sale(depot.van_1, monday, newest.product_id, newest.id)
+}
+
+test "a cancelled sale's goods come back, and the carton that was opened for it stays open" {
+  play(() => {
+    depot = loaded_depot()
+    depot.sell(depot.tea, 1, :sachet)
+    depot.ravi.send(cancelling_newest(depot))
+    expect depot.left()[1] == "Tea: 1 carton + 4 strips + 12 sachets"
+  })
+}
+
+test "if two people cancel a sale at once, its goods come back once" {
+  play(() => {
+    simulate(only: [], () => {
+      depot = loaded_depot()
+      depot.sell(depot.tea, 1, :carton)
+      depot.sell(depot.tea, 1, :carton)
+      (cancelling, both) = (cancelling_newest(depot), [copy depot.ravi, copy depot.kiran])
+      replies = tasks.map_index(2, i => both[i].post_call(cancelling))
+      expect replies.count(reply => reply.contains("already been cancelled")) == 1
+      expect depot.left()[1] == "Tea: 1 carton"
+    })
+  })
+}
+
+test "a salesperson can't cancel a load, or touch another van's sales" {
+  play(() => {
+    depot = loaded_depot()
+    expect depot.ravi.send(cancelling_newest(depot)) fails e
+      and e.message == "Only a sale can be cancelled."
+    depot.sell(depot.tea, 1, :carton)
+    expect depot.sita.send(cancelling_newest(depot)) fails e and e.kind is :not_found
+    expect depot.sita.send(Server.entries.list(depot.van_1, monday)) fails e
+      and e.kind is :not_found
+  })
+}
+
+test "the entries are listed newest first, and a sale is struck out when it's cancelled"
+    with test_tabs {
+  play(() => {
+    depot = loaded_depot()
+    wait(1h)
+    depot.sell(depot.tea, 14, :sachet, shop: "Patil Stores")
+    depot.sell(depot.shampoo, 2, :strip)
+    depot.kiran.send(Server.loading.unload(depot.van_1, monday, [goods(depot.shampoo, 1, 0, 0)]))
+    tab = depot.ravi.open_tab("/")
+    tab.click("Entries")
+    expect tab.texts(css("tbody td:nth-child(1)"))
+      == ["Shampoo", "Shampoo", "Tea", "Tea", "Shampoo"]
+    expect tab.texts(css("tbody td:nth-child(2)")) == [
+      "Unloaded 1 carton",
+      "Sold 2 strips",
+      "Sold 14 sachets as 1 strip + 2 sachets Opened 1 carton + 1 strip",
+      "Loaded 2 cartons",
+      "Loaded 3 cartons + 2 strips + 5 sachets",
+    ]
+    expect tab.texts(css("tbody tr:nth-child(3) td"))[2..]
+      == ["Patil Stores", "ravi", "3:30 pm", "Cancel"]
+
+    tab.click("Cancel the sale of 14 sachets of Tea")
+    expect tab.is_visible(
+      "The van gets back 1 strip + 2 sachets. What was opened for it stays open: 1 carton + 1 strip."
+    )
+    tab.click("Cancel the sale")
+    expect tab.texts(css("del")) == ["Sold 14 sachets"]
+      and tab.is_visible("Cancelled by ravi, 3:30 pm")
+    expect not tab.is_visible("Cancel the sale of 14 sachets of Tea")
+    tab.click("Stock")
+    expect tab.texts(css(".tile"))[3..] == ["1 carton", "4 strips", "12 sachets"]
+  })
+}
