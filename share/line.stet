@@ -27,6 +27,8 @@ pub data Line {
   sold: Stock = Stock {},  // as it was handed over
   opened: Opened = Opened {},
   left: Stock = Stock {},
+  cartons_opened_for_cancelled: Count = 0,
+  counted: Stock? = none,  // what the storekeeper found in the evening
 }
   where brought_forward.total(packing) + loaded.total(packing) <= max_sachets
     and brought_forward.cartons + loaded.cartons
@@ -90,9 +92,24 @@ pub fn Line.after_selling(self, order: Order) -> (Line, Handover)? {
 // The goods come back as they were handed over, and whatever was opened for them stays open.
 pub fn Line.after_cancelling(self, sale: Handover) -> Line {
   require @sold.has(sale.goods)
+  require @cartons_opened_for_cancelled < max_sachets
   claim result.left == @left.plus(sale.goods) and result.opened == @opened
 
-  Line { ..self, sold: @sold.minus(sale.goods), left: @left.plus(sale.goods) }
+  Line {
+    ..self,
+    sold: @sold.minus(sale.goods),
+    left: @left.plus(sale.goods),
+    cartons_opened_for_cancelled: @cartons_opened_for_cancelled + Int(sale.opens_carton),
+  }
+}
+
+// A count can differ from the book in most ways. But it can't have more sealed packs than the van
+// was given, since those could only have been made out of loose goods.
+pub fn Line.could_hold(self, count: Stock) -> Bool {
+  count.cartons + @unloaded.cartons <= @given().cartons
+    and count.whole_strips(@packing) + @unloaded.whole_strips(@packing)
+      <= @given().whole_strips(@packing)
+    and count.total(@packing) <= max_sachets
 }
 
 // Whether each pack that has been opened since `earlier` was opened for a sale, and had to be. If a

@@ -24,6 +24,14 @@ test "a carton's worth of loose strips can't be unloaded as a carton" {
   expect line.after_unloading(Stock { strips: 3 })?.left == Stock {}
 }
 
+test "a count can't have more sealed packs than the van was given" {
+  line = Line(tea, Stock { cartons: 2, strips: 3, sachets: 4 })
+      .after_unloading(Stock { cartons: 1 })
+    else never
+  expect line.could_hold(each(Stock {}, Stock { strips: 6, sachets: 9 }, line.left))
+  expect not line.could_hold(each(Stock { cartons: 2 }, Stock { cartons: 1, strips: 4 }))
+}
+
 test "an absurd load is refused" {
   expect Line(tea, Stock {}).after_loading(Stock { cartons: max_sachets }) is none
 }

@@ -46,6 +46,11 @@ pub fn Stock.is_empty(self) -> Bool { self == Stock {} }
 // How many sachets there are outside the sealed cartons.
 pub fn Stock.loose(self, packing: Packing) -> Int { @strips * packing.sachets_per_strip + @sachets }
 
+// How many strips haven't been torn, whether they're in a carton or not.
+pub fn Stock.whole_strips(self, packing: Packing) -> Int {
+  @cartons * packing.strips_per_carton + @strips
+}
+
 // How many sachets there are in all.
 pub fn Stock.total(self, packing: Packing) -> Int {
   @cartons * packing.sachets_per_carton() + @loose(packing)

@@ -1,0 +1,65 @@
+// Compares the evening's count of a product with the book. The book never opens a pack without
+// need, so this is where it comes out if a person has.
+must only panic explicitly
+
+import ./line { Line }
+import ./packs { Count, Stock, max_sachets }
+
+pub data Findings {
+  needless_cartons: Count = 0,   // opened although the book didn't ask for it
+  cancelled_cartons: Count = 0,  // opened for a sale that was cancelled, and not needed since
+  needless_strips: Count = 0,
+  extra_sealed_cartons: Count = 0,
+  surplus: Int = 0,  // in sachets, and negative if the van is short
+}
+
+pub fn Findings.cartons_opened_without_need(self) -> Int { @needless_cartons + @cancelled_cartons }
+
+pub fn compare(line: Line, counted: Stock) -> Findings {
+  claim result.surplus == counted.total(line.packing) - line.left.total(line.packing)
+
+  // Nobody is blamed for a van that matches its book, unless they cancelled a sale.
+  claim if counted == line.left and line.cartons_opened_for_cancelled == 0 { result == Findings {} }
+
+  // Nor are they blamed for more cartons than have lost their seals.
+  claim 0 <= result.needless_cartons <= max(0, line.left.cartons - counted.cartons)
+
+  (packing, left) = (line.packing, line.left)
+  carton_size = packing.sachets_per_carton()
+  unused_loose = min(left.loose(packing), counted.loose(packing))
+  Findings {
+    needless_cartons: packs_emptied(
+      left.cartons - counted.cartons,
+      counted.loose(packing) - left.loose(packing),
+      carton_size,
+    ),
+    cancelled_cartons: min(line.cartons_opened_for_cancelled, unused_loose / carton_size),
+    needless_strips: packs_emptied(
+      left.whole_strips(packing) - counted.whole_strips(packing),
+      counted.sachets - left.sachets,
+      packing.sachets_per_strip,
+    ),
+    extra_sealed_cartons: max(0, counted.cartons - left.cartons),
+    surplus: counted.total(packing) - left.total(packing),
+  }
+}
+
+// A missing pack is taken to have been opened if at least half of what it held has turned up loose.
+// Otherwise it's only reported as a shortage.
+fn packs_emptied(packs_missing: Int, extra_loose: Int, pack_size: Int) -> Int {
+  proved require 0 < pack_size <= max_sachets and extra_loose <= 1 << 50
+
+  if packs_missing <= 0 or extra_loose <= 0 { return 0 }
+  min(packs_missing, (2 * extra_loose + pack_size) / (2 * pack_size))
+}
+
+// If someone opens any number of cartons and strips, and loses nothing, the count finds just those.
+pub proof fn finds_what_was_opened(line: Line, counted: Stock, cartons: Count, strips: Count) {
+  require counted.cartons == line.left.cartons - cartons
+  require counted.strips == line.left.strips + cartons * line.packing.strips_per_carton - strips
+  require counted.sachets == line.left.sachets + strips * line.packing.sachets_per_strip
+
+  claim compare(line, counted).needless_cartons == cartons
+  claim compare(line, counted).needless_strips == strips
+  claim compare(line, counted).surplus == 0
+}

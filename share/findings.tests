@@ -1,0 +1,55 @@
+import ./handover { Order }
+import ./packs { Packing }
+
+const shampoo = Packing { strips_per_carton: 24, sachets_per_strip: 16 }
+
+// The book expects 3 cartons, 2 strips and 5 sachets.
+fn found(cartons: Count, strips: Count, sachets: Count) -> Findings {
+  compare(Line(shampoo, Stock { cartons: 3, strips: 2, sachets: 5 }), Stock {
+    cartons,
+    strips,
+    sachets,
+  })
+}
+
+test "packs that were opened without need are found, though nothing is missing" {
+  expect found(3, 2, 5) == Findings {}
+  expect found(2, 26, 5) == Findings { needless_cartons: 1 }
+  expect found(3, 1, 21) == Findings { needless_strips: 1 }
+  expect found(1, 49, 21) == Findings { needless_cartons: 2, needless_strips: 1 }
+}
+
+test "a carton that has gone is a shortage, and one that's partly there was opened" {
+  expect found(2, 2, 5) == Findings { surplus: -384 }
+  expect found(2, 13, 5) == Findings { surplus: -208 }
+  expect found(2, 14, 5) == Findings { needless_cartons: 1, surplus: -192 }
+  expect found(1, 25, 5) == Findings { needless_cartons: 1, surplus: -400 }
+}
+
+test "extra loose goods don't mean that a pack was opened, if every pack is there" {
+  expect found(3, 26, 5) == Findings { surplus: 384 }
+  expect found(3, 2, 21) == Findings { surplus: 16 }
+}
+
+fn after_selling(line: Line, strips: Int) -> Line {
+  (line.after_selling(Order { quantity: strips, unit: :strip }) else never).0
+}
+
+// A van with 2 cartons and 2 strips sold 3 strips, and that sale was cancelled.
+fn after_a_cancelled_sale() -> Line {
+  line = Line(shampoo, Stock { cartons: 2, strips: 2 })
+  (sold, sale) = line.after_selling(Order { quantity: 3, unit: :strip }) else never
+  sold.after_cancelling(sale)
+}
+
+test "a carton that was opened for a cancelled sale is pointed out, unless it was needed later" {
+  barely_used = after_selling(after_a_cancelled_sale(), 2)
+  expect compare(barely_used, barely_used.left) == Findings { cancelled_cartons: 1 }
+  needed = after_selling(after_a_cancelled_sale(), 3)
+  expect compare(needed, needed.left) == Findings {}
+}
+
+test "if the cancelled sale was only a slip of the thumb, the carton is found sealed" {
+  expect compare(after_a_cancelled_sale(), Stock { cartons: 2, strips: 2 })
+    == Findings { extra_sealed_cartons: 1 }
+}
