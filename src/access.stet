@@ -62,6 +62,16 @@ pub fn Permit.day(self, db: State, date: Date) -> Day {
   db.days.get((@van_id, date)) else fail calls.not_found("The van has no page for that day.")
 }
 
+// Whatever changes a day gets it from here.
+pub fn Permit.open_day(self, db: State, date: Date) -> Day {
+  day = @day(db, date)
+  if day.closing is not none {
+    fail calls.invalid("The storekeeper has closed this day, so nothing in it can change.")
+  }
+
+  day
+}
+
 pub fn Permit.line(self, db: State, date: Date, product_id: Str) -> Line? {
   @open(try db.lines.get((@van_id, date, product_id)))
 }
@@ -101,6 +111,10 @@ pub fn Permit.record(
   entry = Entry { made: Stamp { user_id: tx.user_id, at: tx.now }, movement }
   db.entries.insert((@van_id, date, product_id, tx.new_id()), Private(@van_id, entry))
   @put_line(edit db, date, product_id, line)
+}
+
+pub fn Permit.add_line(self, edit db: State, date: Date, product_id: Str, line: Line) {
+  db.lines.insert((@van_id, date, product_id), Private(@van_id, line))
 }
 
 pub fn Permit.put_line(self, edit db: State, date: Date, product_id: Str, line: Line) {

@@ -10,10 +10,11 @@ import ./main { play }
 import ./people { invited }
 import ./products { ProductDetails, tea }
 import ./vans { VanDetails }
-import ./days
+import ./days { NamedLine }
 import ./loading
 import ./sales
 import ./entries
+import ./closing
 
 // This fails if a user can see or change what's another's, or use what's only for storekeepers. It
 // finds each export by itself.
@@ -55,12 +56,13 @@ fn set_up_users(name: Str) -> Customer {
   ((clerk, _), (leaver, leaver_id)) =
     (invited("clerk-{name}", :storekeeper), invited("left-{name}", :storekeeper))
   run_van(admin, name, user, user_id)
+  close_spare_van(admin, name)
   Customer {
     people: [user],
     staff: [copy admin, copy clerk],  // They may see every user's data.
     staff_only: [
       "/_calls/people/*", "/_calls/products/*", "/_calls/vans/add", "/_calls/vans/update",
-      "/_calls/days/start", "/_calls/loading/*",
+      "/_calls/days/start", "/_calls/loading/*", "/_calls/closing/*",
     ],
     refused: [(signed_out, "/_calls/account/my_name"), (clerk, only_for_owners)],
     leavers: [(leaver, admin.new_call(Server.people.set_disabled(leaver_id, true)))],
@@ -82,4 +84,18 @@ fn run_van(keeper: TestClient, name: Str, salesperson: TestClient, salesperson_i
 
   newest = copy salesperson.send(Server.entries.list(van, monday))[0]
   salesperson.send(Server.entries.cancel_sale(van, monday, product, newest.id))
+}
+
+// The salesperson's own van stays open, so that there's something for others to try to change.
+fn close_spare_van(keeper: TestClient, name: Str) {
+  van = keeper.send(Server.vans.add(VanDetails {
+    name: "{name}'s spare",
+    route: "",
+    salesperson_id: none,
+  }))
+
+  keeper.send(Server.days.start(van, monday))
+  keeper.send(
+    Server.closing.close_day(van, monday, Seen.of(List<NamedLine>()), [], "{name}'s note")
+  )
 }

@@ -18,6 +18,8 @@ pub fn Signature.new(db: State, stamp: Stamp) -> Signature {
 
 pub data NamedLine { key product_id: Text, product: Text, line: Line }
 
+pub data ShownClosing { made: Signature, note: Text }
+
 pub data Book {
   van_id: Text,
   van: Text,
@@ -25,6 +27,7 @@ pub data Book {
   date: Date,
   today: Date,
   lines: List<NamedLine>,
+  closing: ShownClosing?,
   may_sell: Bool,
   may_cancel_sales: Bool,
   may_keep_stock: Bool,
@@ -42,17 +45,20 @@ export query my_book(user: User, db: State, now: Now) -> Book? {
 
 fn read_book(db: State, user: User, now: Moment, van_id: Str, date: Date) -> Book {
   permit = access.permit(db, user, :see, van_id)
-  _ = permit.day(db, date)
+  closing = permit.day(db, date).closing
+  is_open = closing is none
+  today = india.date(now)
   Book {
     van_id,
     van: permit.van.name,
     route: permit.van.route,
     date,
-    today: india.date(now),
+    today,
+    closing: closing.map(it => ShownClosing { made: Signature(db, it.made), note: it.note }),
     lines: named_lines(db, permit, date),
-    may_sell: access.may(user, :sell, permit.van),
-    may_cancel_sales: access.may(user, :cancel_sale, permit.van),
-    may_keep_stock: access.may(user, :keep_stock, permit.van),
+    may_sell: is_open and date <= today and access.may(user, :sell, permit.van),
+    may_cancel_sales: is_open and access.may(user, :cancel_sale, permit.van),
+    may_keep_stock: is_open and access.may(user, :keep_stock, permit.van),
   }
 }
 
@@ -77,10 +83,13 @@ pub fn summary(db: State, permit: Permit, date: Date) -> DaySummary {
   DaySummary { date, products_on_van: lines.count(line => not line.left.is_empty()) }
 }
 
-// The day that the van can start next, if it can start one.
+// The day that the van can start next, if it can start one. That's today, or else tomorrow if today
+// is closed, so that a van can be loaded in the evening.
 pub fn next_date(db: State, permit: Permit, today: Date) -> Date? {
-  if permit.van.is_retired or db.latest_date(permit.van_id) is not none { return none }
-  today
+  if permit.van.is_retired { return none }
+  latest = db.latest_date(permit.van_id) else return today
+  if not db.is_closed(permit.van_id, latest) { return none }
+  if latest < today { today } else { latest.plus_days(1) }
 }
 
 // The page says which date it offered, in case it has been open since yesterday.
@@ -88,10 +97,20 @@ export mutation start(user: User, edit db: State, edit tx: Tx, van_id: Text, dat
   permit = access.permit(db, user, :keep_stock, van_id)
   if permit.van.is_retired { fail calls.invalid("That van is off the road.") }
   next = next_date(db, permit, india.date(tx.now))
-    else fail calls.invalid("That van's day has already been started.")
+    else fail calls.invalid("That van has a day that's still open.")
   if date != next {
     fail calls.invalid("That isn't the van's next day. Please try again.")
   }
 
+  if db.latest_date(van_id) is some(latest) { bring_forward(edit db, permit, latest, date) }
   db.days.insert((van_id, date), Day { started: Stamp { user_id: user.id, at: tx.now } })
+}
+
+fn bring_forward(edit db: State, permit: Permit, from: Date, to: Date) {
+  for (product_id, line) in permit.lines(db, from) {
+    counted = line.counted else panic("closing a day counts every line")
+    if not counted.is_empty() {
+      permit.add_line(edit db, to, product_id, Line(line.packing, counted))
+    }
+  }
 }

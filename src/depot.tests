@@ -4,6 +4,7 @@ import time { Date }
 import server/scenarios { TestClient }
 import ../share/handover { Order, Quantity }
 import ../share/packs { Count, Unit }
+import ./closing
 import ./days { Book }
 import ./loading { Goods }
 import ./people { invited }
@@ -51,6 +52,7 @@ pub fn new_depot() -> Depot {
 
 // Every scene begins on this day, at half past two in India.
 pub const monday = Date { year: 2027, month: 3, day: 1 }
+pub const tuesday = Date { year: 2027, month: 3, day: 2 }
 
 pub fn goods(product_id: Str, cartons: Count, strips: Count, sachets: Count) -> Goods {
   Goods { product_id, cartons, strips, sachets }
@@ -102,4 +104,17 @@ pub fn Depot.sell(
   date: Date = monday,
 ) {
   @ravi.send(@sale(product_id, quantity, unit, shop: shop, date: date))
+}
+
+// The call that would close Van 1's day with a count that matches its book.
+pub fn Depot.closing_as_booked(self, date: Date = monday) -> ExportCall<()> {
+  lines = @book(date).lines
+  counts = lines.map(
+    it => goods(it.product_id, it.line.left.cartons, it.line.left.strips, it.line.left.sachets)
+  )
+  Server.closing.close_day(@van_1, date, Seen.of(lines), counts, "")
+}
+
+pub fn Depot.close(self, counts: List<Goods>, date: Date = monday) {
+  @kiran.send(Server.closing.close_day(@van_1, date, Seen.of(@book(date).lines), counts, ""))
 }

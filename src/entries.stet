@@ -55,7 +55,7 @@ export mutation cancel_sale(
   id: Text,
 ) {
   permit = access.permit(db, user, :cancel_sale, van_id)
-  _ = permit.day(db, date)
+  _ = permit.open_day(db, date)
   entry = permit.entry(db, date, product_id, id) else fail calls.not_found("There's no such sale.")
   :sale(sale) = entry.movement else fail calls.invalid("Only a sale can be cancelled.")
   if sale.cancelled is not none { fail calls.invalid("That sale has already been cancelled.") }

@@ -15,6 +15,11 @@ pub fn Goods.stock(self) -> Stock {
   Stock { cartons: @cartons else 0, strips: @strips else 0, sachets: @sachets else 0 }
 }
 
+// Returns none if the whole row is blank.
+pub fn Goods.entered(self) -> Stock? {
+  if @cartons is none and @strips is none and @sachets is none { none } else { @stock() }
+}
+
 export mutation load(
   user: User,
   edit db: State,
@@ -24,7 +29,7 @@ export mutation load(
   rows: List<Goods>,
 ) {
   permit = access.permit(db, user, :keep_stock, van_id)
-  _ = permit.day(db, date)
+  _ = permit.open_day(db, date)
   for row in filled_in(rows) { load_product(edit db, edit tx, permit, date, row) }
 }
 
@@ -37,7 +42,7 @@ export mutation unload(
   rows: List<Goods>,
 ) {
   permit = access.permit(db, user, :keep_stock, van_id)
-  _ = permit.day(db, date)
+  _ = permit.open_day(db, date)
   for row in filled_in(rows) { unload_product(edit db, edit tx, permit, date, row) }
 }
 

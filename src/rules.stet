@@ -67,6 +67,14 @@ pub State is saved_state.Stored {
     )
     proved require kept_open
 
+    kept_closed = tx.keeps_rule(
+      "a closed day never changes",
+      days.all_old_rows(before.days, day => day.closing is none)
+        and lines.all_changes(before.lines, (key, _, _) => not before.is_closed(key.0, key.1))
+        and entries.all_changes(before.entries, (key, _, _) => not before.is_closed(key.0, key.1)),
+    )
+    proved require kept_closed
+
     kept_entries = tx.keeps_rule(
       "an entry is in its maker's name, and is never rubbed out",
       entries.all_changes(before.entries, (_, was, now) => {
@@ -81,6 +89,15 @@ pub State is saved_state.Stored {
         and entries.all_changes(
           before.entries,
           (key, _, _) => after.adds_up((key.0, key.1, key.2)),
+        ),
+    )
+
+    tx.guard_rule(
+      "a day starts with what was last counted",
+      days.all_changes(before.days, (key, was, _) => was is not none or after.follows_on(key))
+        and lines.all_changes(
+          before.lines,
+          (key, _, now) => inside(now)?.brought_forward == after.last_count(key),
         ),
     )
 
@@ -115,13 +132,14 @@ fn opens_only_in_need(was: Line?, now: Line?) -> Bool {
 }
 
 // A line's type ties its sealed packs to how many were opened, so it's enough that those numbers
-// never go down.
+// never go down, and that the evening's count doesn't seal anything either.
 fn stays_open(was: Line?, now: Line?) -> Bool {
   earlier = was else return true
   later = now else return false
   later.packing == earlier.packing
     and later.opened.cartons >= earlier.opened.cartons
     and later.opened.strips >= earlier.opened.strips
+    and (later.counted == earlier.counted or later.could_hold(later.counted else Stock {}))
 }
 
 // All that can happen to an entry is that a sale is cancelled, once.
@@ -151,4 +169,22 @@ fn State.adds_up(self, key: LineKey) -> Bool {
   }
 
   (saved.loaded, saved.unloaded, saved.sold, saved.opened) == (loaded, unloaded, sold, opened)
+}
+
+// What was counted of a line's product when the van's day before it was closed.
+fn State.last_count(self, key: LineKey) -> Stock {
+  (van_id, date, product_id) = key
+  previous = @date_before(van_id, date) else return Stock {}
+  inside(@lines.get((van_id, previous, product_id)))?.counted else Stock {}
+}
+
+// Whether a new day comes after a closed one, and has a line for all that was left on the van.
+fn State.follows_on(self, key: DayKey) -> Bool {
+  (van_id, date) = key
+  if @latest_date(van_id) != date { return false }
+  previous = @date_before(van_id, date) else return true
+  @is_closed(van_id, previous)
+    and @lines.all().under((van_id, previous)).keys().all(((_, _, product_id)) => {
+      @lines.has((van_id, date, product_id)) or @last_count((van_id, date, product_id)).is_empty()
+    })
 }

@@ -3,6 +3,7 @@ import calls { Seen }
 import time { Date }
 import server/backend { Tx, User }
 import ../share/handover { Order }
+import ../share/india
 import ../share/packs { Stock }
 import ./access
 import ./state { Note, Sale, State }
@@ -21,7 +22,9 @@ export mutation sell(
   shop: Note,
 ) {
   permit = access.permit(db, user, :sell, van_id)
-  _ = permit.day(db, date)
+  _ = permit.open_day(db, date)
+  if date > india.date(tx.now) { fail calls.invalid("That day hasn't come yet.") }
+
   on_van =
     permit.line(db, date, product_id) else fail calls.invalid("That product isn't on the van.")
   seen.check_unchanged(

@@ -36,8 +36,11 @@ pub VanIndexes is store.Indexes<Text, Van> {
 // Who did something, and when.
 pub data Stamp { user_id: Text, at: Moment }
 
+// `seller_ids` are those who entered the day's sales, so that a summary needn't read them all.
+pub data Closing { made: Stamp, note: Note, seller_ids: List<Text> }
+
 // One van's day. Its lines and entries are under the same key, which is the van's id and the date.
-pub data Day { started: Stamp }
+pub data Day { started: Stamp, closing: Closing? = none }
 pub type DayKey = (Text, Date)
 
 // A line's key adds the product's id to its day's, and an entry's adds its own id to its line's.
@@ -73,6 +76,10 @@ pub fn State.date_before(self, van_id: Str, date: Date) -> Date? {
 
 pub fn State.latest_date(self, van_id: Str) -> Date? {
   @days.all().under(van_id).reversed().limit(1).keys().first()?.1
+}
+
+pub fn State.is_closed(self, van_id: Str, date: Date) -> Bool {
+  @days.get((van_id, date))?.closing is not none
 }
 
 pub fn State.has_been_loaded(self, product_id: Str) -> Bool {

@@ -55,9 +55,23 @@ fn cancel(edit current: State, cancelled: Sale) {
   put_line(edit current, tea_line(current).after_cancelling(cancelled.handover))
 }
 
+fn close(edit current: State, counted: Stock) {
+  closing = Closing { made: stamp("keeper"), note: "", seller_ids: ["ravi"] }
+  put_line(edit current, Line { ..tea_line(current), counted })
+  current.days.put(("van", monday), Day { started: stamp("keeper"), closing })
+}
+
+fn start_tuesday(edit current: State, brought_forward: Stock?) {
+  tuesday = monday.plus_days(1) else never
+  current.days.put(("van", tuesday), Day { started: stamp("keeper") })
+  stock = brought_forward else return
+  current.lines.put(("van", tuesday, "tea"), Private("van", Line(tea.packing, stock)))
+}
+
 // Returns the name of the first rule that stops `user_id` from making this edit, or else "".
-fn broken_by(user_id: Str, make_edit: fn(edit State)) -> Text {
-  before = sample_state()
+fn broken_by(user_id: Str, is_closed: Bool = false, make_edit: fn(edit State)) -> Text {
+  var before = sample_state()
+  if is_closed { close(edit before, Stock { strips: 9 }) }
   role = if user_id == "keeper" { Role.storekeeper.rank() } else { 0 }
   var after = copy before, tx = saved_state.fake_tx(user_id, Moment.epoch(), role)
   make_edit(edit after)
@@ -128,6 +142,32 @@ test "loose goods never turn back into a sealed pack" {
   expect broken_by(each("ravi", "keeper"), it => put_line(edit it, as_loaded))
     .contains("never turn back")
   expect broken_by("keeper", it => it.lines.remove(tea_key)).contains("never turn back")
+  expect broken_by("keeper", it => close(edit it, Stock { strips: 9 })) == ""
+  expect broken_by("keeper", it => close(edit it, Stock { cartons: 3 })).contains("never turn back")
+}
+
+test "a closed day never changes" {
+  rule = "a closed day never changes"
+  order = Order { quantity: 1, unit: :sachet }
+  reopened = Day { started: stamp("keeper") }
+  expect broken_by("ravi", is_closed: true, it => sell(edit it, "new", "ravi", order)) == rule
+  expect broken_by(
+    "keeper",
+    is_closed: true,
+    it => put_entry(edit it, "new", "keeper", :load(Stock {})),
+  ) == rule
+  expect broken_by("keeper", is_closed: true, it => close(edit it, Stock { strips: 8 })) == rule
+  expect broken_by("keeper", is_closed: true, it => it.days.put(("van", monday), reopened)) == rule
+}
+
+test "a day starts with what was last counted" {
+  rule = "a day starts with what was last counted"
+  resealed = Stock { cartons: 1, strips: 4 }
+  expect broken_by("keeper", is_closed: true, it => start_tuesday(edit it, Stock { strips: 9 }))
+    == ""
+  expect broken_by("keeper", is_closed: true, it => start_tuesday(edit it, resealed)) == rule
+  expect broken_by("keeper", is_closed: true, it => start_tuesday(edit it, none)) == rule
+  expect broken_by("keeper", it => start_tuesday(edit it, none)) == rule
 }
 
 test "an entry is in its maker's name, and is never rubbed out" {

@@ -1,0 +1,121 @@
+import tasks
+import server/scenarios { kill, start, wait }
+import ./depot { goods, loaded_depot, monday, tuesday }
+import ./entries { cancelling_newest }
+import ./main { play }
+
+with scenarios
+
+const closed = "The storekeeper has closed this day, so nothing in it can change."
+
+test "once the day is closed, nobody can add to it or change it, even after a restart" {
+  play(() => {
+    depot = loaded_depot()
+    depot.sell(depot.tea, 1, :carton)
+    rows = [goods(depot.tea, 1, 0, 0)]
+    (selling, closing) = (depot.sale(depot.tea, 1, :strip), depot.closing_as_booked())
+    depot.kiran.send(closing)
+    kill()
+    start([])
+
+    expect depot.ravi.send(selling) fails e and e.message == closed
+    expect depot.ravi.send(cancelling_newest(depot)) fails e and e.message == closed
+    expect depot.kiran.send(cancelling_newest(depot)) fails e and e.message == closed
+    expect depot.kiran.send(Server.loading.load(depot.van_1, monday, rows)) fails e
+      and e.message == closed
+    expect depot.kiran.send(Server.loading.unload(depot.van_1, monday, rows)) fails e
+      and e.message == closed
+    expect depot.kiran.send(closing) fails e and e.message == closed
+  })
+}
+
+test "a salesperson can't close a day" {
+  play(() => {
+    depot = loaded_depot()
+    expect depot.ravi.send(depot.closing_as_booked()) fails e and e.kind is :forbidden
+    expect depot.sita.send(depot.closing_as_booked()) fails e and e.kind is :not_found
+  })
+}
+
+test "if a sale and the closing race, just one of them is saved" {
+  play(() => {
+    simulate(only: [], () => {
+      depot = loaded_depot()
+      (selling, closing) = (depot.sale(depot.tea, 1, :carton), depot.closing_as_booked())
+      replies = tasks.map_index(2, i => if i == 0 {
+        depot.ravi.post_call(selling)
+      } else {
+        depot.kiran.post_call(closing)
+      })
+
+      is_sold = replies[0].status() == 200
+      expect (replies[1].status() == 200) != is_sold
+      expect (depot.book().closing is none) == is_sold
+      expect depot.left()[1] == if is_sold { "Tea: 1 carton" } else { "Tea: 2 cartons" }
+    })
+  })
+}
+
+test "a count is refused if it skips a product, or turns loose goods into a carton" {
+  play(() => {
+    depot = loaded_depot()
+    depot.kiran.send(Server.loading.load(depot.van_1, monday, [goods(depot.tea, 0, 5, 0)]))
+    shampoo = goods(depot.shampoo, 3, 2, 5)
+    blank = Goods { product_id: depot.tea, cartons: none, strips: none, sachets: none }
+    expect depot.close([shampoo]) fails e and e.message.starts_with("Tea hasn't been counted.")
+    expect depot.close([shampoo, blank]) fails e
+      and e.message.starts_with("Tea hasn't been counted.")
+    expect depot.close([shampoo, goods(depot.tea, 3, 0, 0)]) fails e
+      and e.message.starts_with("That's more sealed Tea than the van was given")
+    expect depot.book().closing is none and depot.book().lines[0].line.counted is none
+  })
+}
+
+test "the next day starts with what was counted, and not with what the book expected" {
+  play(() => {
+    depot = loaded_depot()
+    depot.close([goods(depot.shampoo, 2, 26, 1), goods(depot.tea, 0, 0, 0)])
+    wait(18h)
+    depot.kiran.send(Server.days.start(depot.van_1, tuesday))
+    expect depot.left(date: tuesday) == ["Shampoo: 2 cartons + 26 strips + 1 sachet"]
+
+    // The carton that was opened without need is used up before any other.
+    depot.sell(depot.shampoo, 25, :strip, date: tuesday)
+    expect depot.left(date: tuesday) == ["Shampoo: 2 cartons + 1 strip + 1 sachet"]
+  })
+}
+
+test "a van can be loaded the evening before, but its sales wait for midnight in India" {
+  play(() => {
+    depot = loaded_depot()
+    depot.kiran.send(depot.closing_as_booked())
+    expect depot.kiran.send(Server.days.start(depot.van_1, monday)) fails _
+    depot.kiran.send(Server.days.start(depot.van_1, tuesday))
+    depot.kiran.send(Server.loading.load(depot.van_1, tuesday, [goods(depot.tea, 1, 0, 0)]))
+
+    wait(9h + 25m)
+    expect depot.sell(depot.tea, 1, :carton, date: tuesday) fails e
+      and e.message == "That day hasn't come yet."
+    expect depot.kiran.send(depot.closing_as_booked(date: tuesday)) fails e
+      and e.message.contains("before it has come")
+    wait(10m)
+    depot.sell(depot.tea, 1, :carton, date: tuesday)
+    expect depot.left(date: tuesday)[1] == "Tea: 2 cartons"
+  })
+}
+
+test "a day that nobody closed stays open, and no other can start until it's closed" {
+  play(() => {
+    depot = loaded_depot()
+    wait(48h)
+    wednesday = tuesday.plus_days(1) else never
+    depot.sell(depot.tea, 1, :carton)
+    expect depot.kiran.send(Server.days.start(depot.van_1, wednesday)) fails e
+      and e.message.contains("still open")
+    depot.kiran.send(depot.closing_as_booked())
+    expect depot.kiran.send(Server.days.start(depot.van_1, tuesday)) fails e
+      and e.message.contains("isn't the van's next day")
+    depot.kiran.send(Server.days.start(depot.van_1, wednesday))
+    expect depot.left(date: wednesday)[1] == "Tea: 1 carton"
+  })
+}
