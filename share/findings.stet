@@ -10,6 +10,7 @@ pub data Findings {
   cancelled_cartons: Count = 0,  // opened for a sale that was cancelled, and not needed since
   needless_strips: Count = 0,
   extra_sealed_cartons: Count = 0,
+  extra_whole_strips: Count = 0,
   surplus: Int = 0,  // in sachets, and negative if the van is short
 }
 
@@ -21,7 +22,10 @@ pub fn compare(line: Line, counted: Stock) -> Findings {
   // Nobody is blamed for a van that matches its book, unless they cancelled a sale.
   claim if counted == line.left and line.cartons_opened_for_cancelled == 0 { result == Findings {} }
 
-  // Nor are they blamed for more cartons than have lost their seals.
+  // And if it doesn't match, something is always said.
+  claim if counted != line.left { result != Findings {} }
+
+  // Nobody is blamed for more cartons than have lost their seals.
   claim 0 <= result.needless_cartons <= max(0, line.left.cartons - counted.cartons)
 
   (packing, left) = (line.packing, line.left)
@@ -40,9 +44,16 @@ pub fn compare(line: Line, counted: Stock) -> Findings {
       packing.sachets_per_strip,
     ),
     extra_sealed_cartons: max(0, counted.cartons - left.cartons),
+    extra_whole_strips: max(
+      0,
+      min(counted.strips - left.strips, counted.whole_strips(packing) - left.whole_strips(packing)),
+    ),
     surplus: counted.total(packing) - left.total(packing),
   }
 }
+
+// Nothing has been found until the line is counted.
+pub fn at_closing(line: Line) -> Findings { compare(line, line.counted else return Findings {}) }
 
 // A missing pack is taken to have been opened if at least half of what it held has turned up loose.
 // Otherwise it's only reported as a shortage.

@@ -19,6 +19,11 @@ test "packs that were opened without need are found, though nothing is missing" 
   expect found(1, 49, 21) == Findings { needless_cartons: 2, needless_strips: 1 }
 }
 
+test "a strip that's whole, where the book has its sachets loose, is pointed out" {
+  line = Line(shampoo, Stock { strips: 2, sachets: 16 })
+  expect compare(line, Stock { strips: 3 }) == Findings { extra_whole_strips: 1 }
+}
+
 test "a carton that has gone is a shortage, and one that's partly there was opened" {
   expect found(2, 2, 5) == Findings { surplus: -384 }
   expect found(2, 13, 5) == Findings { surplus: -208 }
@@ -27,7 +32,7 @@ test "a carton that has gone is a shortage, and one that's partly there was open
 }
 
 test "extra loose goods don't mean that a pack was opened, if every pack is there" {
-  expect found(3, 26, 5) == Findings { surplus: 384 }
+  expect found(3, 26, 5) == Findings { extra_whole_strips: 24, surplus: 384 }
   expect found(3, 2, 21) == Findings { surplus: 16 }
 }
 

@@ -51,6 +51,9 @@ pub fn Line.new(packing: Packing, brought_forward: Stock) -> Line {
 // All that the van has been given for the day.
 pub fn Line.given(self) -> Stock { @brought_forward.plus(@loaded) }
 
+// The count has the last word.
+pub fn Line.on_van(self) -> Stock { @counted else @left }
+
 // Returns none if that's more than any van could hold.
 pub fn Line.after_loading(self, goods: Stock) -> Line? {
   claim if result is some(line) { line.left == @left.plus(goods) }

@@ -75,3 +75,17 @@ fieldset[name=code] { display: contents }
 .advice .give { background: color-mix(in srgb, var(--primary) 13%, transparent); color: var(--primary-text) }
 
 .sale-text { display: inline-flex; flex-wrap: wrap; gap: .125rem .5rem; align-items: baseline }
+
+/* What the count found. */
+.remarks { display: grid; gap: .125rem; margin: 0; padding: 0; list-style: none }
+.remarks li { display: flex; gap: .375rem; align-items: center; margin: 0; font-weight: 550 }
+.remarks svg { flex: none }
+.findings h2 { font-size: 1.1rem }
+.findings .list > li { display: grid; grid-template-columns: repeat(auto-fit, minmax(min(16rem, 100%), 1fr)); gap: .25rem 1rem; align-items: start }
+
+/* In a table, each level that isn't empty has a line of its own. */
+.stock-text { display: inline-grid; padding-block: .25rem; font-variant-numeric: tabular-nums }
+.stock-text > span { display: flex; gap: .125rem; align-items: center }
+.stock-text .pack { width: 1.25rem; height: 1.25rem }
+.stock-text.expected { font-weight: 650 }
+.stock-text.differs { color: var(--destructive) }

@@ -1,4 +1,5 @@
 import tasks
+import test_tabs { css }
 import server/scenarios { kill, start, wait }
 import ./depot { goods, loaded_depot, monday, tuesday }
 import ./entries { cancelling_newest }
@@ -117,5 +118,66 @@ test "a day that nobody closed stays open, and no other can start until it's clo
       and e.message.contains("isn't the van's next day")
     depot.kiran.send(Server.days.start(depot.van_1, wednesday))
     expect depot.left(date: wednesday)[1] == "Tea: 1 carton"
+  })
+}
+
+// ## Through the page
+
+test "the evening sheet shows what should be left, and then what the count found" with test_tabs {
+  play(() => {
+    depot = loaded_depot()
+    depot.sell(depot.shampoo, 3, :strip)
+    depot.sell(depot.shampoo, 6, :sachet)
+    depot.sell(depot.tea, 1, :carton)
+    tab = depot.ravi.open_tab("/")
+    tab.click("Evening")
+    expect tab.texts(css("th")) == [
+      "Product", "Brought forward", "Loaded", "Handed over", "Opened for sales", "Should be left",
+    ]
+    expect tab.texts(css("tr[aria-rowindex='2'] td")) == [
+      "Shampoo",
+      "–",
+      "3 cartons 2 strips 5 sachets",
+      "3 strips 6 sachets",
+      "1 carton 1 strip",
+      "2 cartons 22 strips 15 sachets",
+    ]
+
+    depot.kiran.send(Server.loading.unload(depot.van_1, monday, [goods(depot.shampoo, 0, 2, 0)]))
+    depot.close([goods(depot.shampoo, 1, 42, 15), goods(depot.tea, 1, 0, 0)])
+    wait(15s)
+    expect tab.is_visible("Closed by kiran at 2:30 pm. No more sales can be added.")
+    expect tab.texts(css(".findings b, .remarks li"))
+      == ["Shampoo", "1 carton opened without need", "Short by 32 sachets (2 strips)"]
+    expect tab.texts(css("tr[aria-rowindex='2'] td"))[3..] == [
+      "2 strips",
+      "3 strips 6 sachets",
+      "1 carton 1 strip",
+      "2 cartons 20 strips 15 sachets",
+      "1 carton 42 strips 15 sachets",
+    ]
+    expect tab.texts(css(".differs")) == ["1 carton 42 strips 15 sachets"]
+
+    tab.click("Stock")
+    expect tab.texts(css(".tile"))[..2] == ["1 carton", "42 strips"]
+      and not tab.is_visible("Sell Tea")
+    tab.click("Entries")
+    expect tab.is_visible("Sold 1 carton")
+      and not tab.is_visible("Cancel the sale of 1 carton of Tea")
+  })
+}
+
+test "a salesperson who is entering a sale as the day closes is told why it wasn't saved"
+    with test_tabs {
+  play(() => {
+    depot = loaded_depot()
+    tab = depot.ravi.open_tab("/")
+    tab.click("Sell Tea")
+    tab.set_network(:late_request(2s))
+    tab.click("Record the sale")
+    depot.kiran.send(depot.closing_as_booked())
+    wait(4s)
+    expect tab.has_text(css("body"), closed)
+    expect depot.left()[1] == "Tea: 2 cartons"
   })
 }

@@ -4,8 +4,9 @@ import time { Date }
 import widgets/tabs
 import ../../src/days { Book }
 import ./entries_table { EntriesTable }
+import ./evening_sheet { EveningSheet }
 import ./layout { Shell }
-import ./pack_views { day_text }
+import ./pack_views { day_text, time_text }
 import ./stock_cards { StockCards }
 
 view DayScreen(van_id: Text, date: Date) at "/vans/{van_id}/{date}" in Shell {
@@ -17,10 +18,12 @@ view DayScreen(van_id: Text, date: Date) at "/vans/{van_id}/{date}" in Shell {
 table Part | title: Str {
   stock    | "Stock"
   entries  | "Entries"
+  evening  | "Evening"
 }
 
 pub view DayPage(book: Book) {
-  var part = Part.stock
+  var chosen: Part? = none
+  live part = @chosen else if book.closing is none { Part.stock } else { Part.evening }
 
   <title>"{book.van}, {day_text(book.date)}"</title>
   <header>
@@ -33,12 +36,13 @@ pub view DayPage(book: Book) {
     </hgroup>
     if book.may_keep_stock { <StoreButtons book={book}/> }
   </header>
+  <DayNotice book={book}/>
   <tabs.Tabs
     id="day"
     aria-label="Parts of the page"
     items={Part.all}
     selected={@part}
-    on.select={@part = value}
+    on.select={@chosen = value}
   >
     view label(choice) { {choice.title} }
   </tabs.Tabs>
@@ -46,6 +50,7 @@ pub view DayPage(book: Book) {
     match @part {
       :stock => <StockCards book={book}/>
       :entries => <EntriesTable book={book}/>
+      :evening => <EveningSheet book={book}/>
     }
   </tabs.Panel>
 }
@@ -59,4 +64,20 @@ view StoreButtons(book: Book) {
       <Icon name={icons.package_minus}/>"Unload"
     </a>
   </div>
+}
+
+// Says nothing on an ordinary day that's under way.
+view DayNotice(book: Book) {
+  if book.closing is some(closing) {
+    <p class="alert day-notice">
+      "Closed by {closing.made.name} at {time_text(closing.made.at, book.date)}. No more sales can be added."
+      if not closing.note.is_blank() { " Note: “{closing.note}”" }
+    </p>
+  } else if book.date > book.today {
+    <p class="alert day-notice">"This is tomorrow's page. Sales can be entered from midnight."</p>
+  } else if book.date < book.today {
+    <p class="alert warning day-notice">
+      "{day_text(book.date)} was never closed. Sales go on this page until the storekeeper closes it."
+    </p>
+  }
 }

@@ -40,6 +40,15 @@ pub view StockTiles(stock: Stock) {
   </p>
 }
 
+pub view StockText(stock: Stock, ...span) {
+  <span class="stock-text" ...>
+    for unit in Unit.all if stock.at(unit) > 0 {
+      <span><PackPicture unit={unit}/>"{unit.text(stock.at(unit))} "</span>
+    }
+    if stock.is_empty() { <span class="muted">"–"</span> }
+  </span>
+}
+
 pub fn packing_text(packing: Packing) -> Text {
   "{packing.strips_per_carton} strips × {packing.sachets_per_strip} sachets"
 }

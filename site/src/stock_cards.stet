@@ -36,10 +36,12 @@ pub view StockCards(book: Book) {
 }
 
 view StockCard(named: NamedLine, may_sell: Bool, on.sell) {
+  live stock = named.line.on_van()
+
   <li class="card product">
     <header>
       <hgroup><h2>{named.product}</h2><p>{packing_text(named.line.packing)}</p></hgroup>
-      if named.line.left.is_empty() {
+      if @stock.is_empty() {
         <span class="badge">"None left"</span>
       } else if may_sell {
         <button class="primary" aria-label="Sell {named.product}" on.click={on.sell()}>
@@ -47,6 +49,6 @@ view StockCard(named: NamedLine, may_sell: Bool, on.sell) {
         </button>
       }
     </header>
-    <StockTiles stock={named.line.left}/>
+    <StockTiles stock={@stock}/>
   </li>
 }

@@ -1,0 +1,95 @@
+// Puts what the evening's count found into words.
+import icons { Icon }
+import ../../share/findings { Findings }
+import ../../share/packs { Packing, Unit }
+import ../../src/days { NamedLine }
+
+pub data Remark { text: Text, is_serious: Bool }
+
+// Returns nothing if the count matches the book.
+pub fn remarks(found: Findings, packing: Packing) -> List<Remark> {
+  var all = List<Remark>()
+  if found.needless_cartons > 0 {
+    all.push(serious("{Unit.carton.text(found.needless_cartons)} opened without need"))
+  }
+
+  if found.cancelled_cartons > 0 {
+    all.push(
+      serious(
+        "{Unit.carton.text(found.cancelled_cartons)} opened without need, for a cancelled sale"
+      )
+    )
+  }
+
+  if found.needless_strips > 0 {
+    all.push(mild("{Unit.strip.text(found.needless_strips)} opened without need"))
+  }
+
+  if found.extra_sealed_cartons > 0 {
+    all.push(
+      mild(
+        "{Unit.carton.text(found.extra_sealed_cartons)} still sealed, beyond what the book expects"
+      )
+    )
+  }
+
+  if found.extra_whole_strips > 0 {
+    all.push(
+      mild("{Unit.strip.text(found.extra_whole_strips)} still whole, beyond what the book expects")
+    )
+  }
+
+  if found.surplus < 0 {
+    all.push(serious("Short by {amount_text(-found.surplus, packing)}"))
+  }
+
+  if found.surplus > 0 {
+    all.push(mild("Over by {amount_text(found.surplus, packing)}"))
+  }
+
+  all
+}
+
+fn serious(text: Str) -> Remark { Remark { text, is_serious: true } }
+fn mild(text: Str) -> Remark { Remark { text, is_serious: false } }
+
+// Says "32 sachets (2 strips)", since a large number of sachets is hard to picture.
+fn amount_text(sachets: Int, packing: Packing) -> Text {
+  plain = Unit.sachet.text(sachets)
+  unit = Unit.all.first_where(it => sachets % packing.sachets_in(it) == 0) else return plain
+  if unit is :sachet { plain } else { "{plain} ({unit.text(sachets / packing.sachets_in(unit))})" }
+}
+
+pub view RemarkList(remarks: List<Remark>) {
+  <ul class="remarks">
+    for remark in remarks key remark.text {
+      <li class={if remark.is_serious { "danger" } else { "warning" }}>
+        <Icon name={if remark.is_serious { icons.triangle_alert } else { icons.info }}/>
+        {remark.text}
+      </li>
+    }
+    if remarks.is_empty() {
+      <li class="success"><Icon name={icons.check}/>"Matches the book"</li>
+    }
+  </ul>
+}
+
+// What was found on a van that has been counted.
+pub view FindingsPanel(lines: List<NamedLine>) {
+  live flagged = lines
+    .map(named => (copy named, remarks(findings.at_closing(named.line), named.line.packing)))
+    .filter(((_, found)) => not found.is_empty())
+
+  if @flagged.is_empty() {
+    <p class="alert success">"The count matched the book, and nothing was opened without need."</p>
+  } else {
+    <section class="card findings">
+      <h2>"What the count found"</h2>
+      <ul class="list">
+        for (named, found) in @flagged key named.product_id {
+          <li><b>{named.product}</b> " " <RemarkList remarks={found}/></li>
+        }
+      </ul>
+    </section>
+  }
+}
