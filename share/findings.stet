@@ -74,3 +74,16 @@ pub proof fn finds_what_was_opened(line: Line, counted: Stock, cartons: Count, s
   claim compare(line, counted).needless_strips == strips
   claim compare(line, counted).surplus == 0
 }
+
+// Sums up the findings for several products. Their sachets differ, so shortages aren't added up.
+pub data Tally { needless_cartons: Int, products_short: Int, other_differences: Int }
+
+pub fn Tally.of(all: [Findings]) -> Tally {
+  Tally {
+    needless_cartons: all.sum(found => found.cartons_opened_without_need()),
+    products_short: all.count(found => found.surplus < 0),
+    other_differences: all.count(found => {
+      found != Findings {} and found.cartons_opened_without_need() == 0 and found.surplus >= 0
+    }),
+  }
+}

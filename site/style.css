@@ -89,3 +89,6 @@ fieldset[name=code] { display: contents }
 .stock-text .pack { width: 1.25rem; height: 1.25rem }
 .stock-text.expected { font-weight: 650 }
 .stock-text.differs { color: var(--destructive) }
+
+.sheet-row .stack { --gap: .25rem }
+.verdict { min-height: 1.75rem }

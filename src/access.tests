@@ -5,7 +5,7 @@ import server/two_worlds
 import ../share/handover { Order }
 import ../share/packs { Unit }
 import ./account { joined, signed_in }
-import ./depot { goods, monday }
+import ./depot { row_of, monday }
 import ./main { play }
 import ./people { invited }
 import ./products { ProductDetails, tea }
@@ -74,8 +74,8 @@ fn run_van(keeper: TestClient, name: Str, salesperson: TestClient, salesperson_i
   product = keeper.send(Server.products.add(ProductDetails { ..tea, name: "{name}'s tea" }))
   van = keeper.send(Server.vans.add(VanDetails { name: "{name}'s van", route: "", salesperson_id }))
   keeper.send(Server.days.start(van, monday))
-  keeper.send(Server.loading.load(van, monday, [goods(product, 50, 50, 50)]))
-  keeper.send(Server.loading.unload(van, monday, [goods(product, 1, 0, 0)]))
+  keeper.send(Server.loading.load(van, monday, [row_of(product, 50, 50, 50)]))
+  keeper.send(Server.loading.unload(van, monday, [row_of(product, 1, 0, 0)]))
   for unit in Unit.all {
     seen = Seen.of(salesperson.send(Server.days.book(van, monday)).lines[0].line.left)
     order = Order { quantity: 1, unit }

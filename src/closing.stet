@@ -2,13 +2,15 @@
 import calls { Seen }
 import time { Date }
 import server/backend { Tx, User }
+import ../share/goods { Goods }
 import ../share/india
 import ../share/line { Line }
 import ../share/packs { Stock }
 import ./access { Permit }
 import ./days { NamedLine }
-import ./loading { Goods }
-import ./state { Closing, Day, Note, Stamp, State }
+import ./state { Closing, Day, Stamp, State }
+
+pub type Note = state.Note
 
 // The count is judged against the lines that the storekeeper has `seen`. So if a sale gets in just
 // before this, they have to look again.
@@ -41,24 +43,17 @@ export mutation close_day(
   }
 
   for (product_id, line) in permit.lines(db, date) {
-    counted = count_of(
-      days.product_name(db, product_id),
-      line,
-      counts.first_where(row => row.product_id == product_id),
-    )
+    counted = checked_count(db, product_id, line, counts)
     permit.put_line(edit db, date, product_id, Line { ..line, counted })
   }
 
   db.days.put((van_id, date), Day { ..day, closing })
 }
 
-fn count_of(product: Str, line: Line, row: Goods?) -> Stock {
-  // A row that has been skipped mustn't be taken to mean that all of that product is missing.
-  counted = row?.entered() else {
-    if line.left.is_empty() { return Stock {} }
-    fail calls.invalid("{product} hasn't been counted. If there's none left, enter 0.")
-  }
-
+fn checked_count(db: State, product_id: Str, line: Line, counts: [Goods]) -> Stock {
+  product = days.product_name(db, product_id)
+  counted = goods.count_of(counts, product_id, line.left)
+    else fail calls.invalid(goods.not_counted(product))
   if not line.could_hold(counted) {
     fail calls.invalid(
       "That's more sealed {product} than the van was given, and loose goods can't become a sealed pack. Count it again, or record the load that's missing."

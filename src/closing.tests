@@ -1,9 +1,11 @@
 import tasks
-import test_tabs { css }
+import test_tabs { BrowserTab, css }
 import server/scenarios { kill, start, wait }
-import ./depot { goods, loaded_depot, monday, tuesday }
+import ../share/goods { Goods }
+import ./depot { Depot, row_of, loaded_depot, monday, tuesday }
 import ./entries { cancelling_newest }
 import ./main { play }
+import ./loading
 
 with scenarios
 
@@ -13,7 +15,7 @@ test "once the day is closed, nobody can add to it or change it, even after a re
   play(() => {
     depot = loaded_depot()
     depot.sell(depot.tea, 1, :carton)
-    rows = [goods(depot.tea, 1, 0, 0)]
+    rows = [row_of(depot.tea, 1, 0, 0)]
     (selling, closing) = (depot.sale(depot.tea, 1, :strip), depot.closing_as_booked())
     depot.kiran.send(closing)
     kill()
@@ -60,13 +62,13 @@ test "if a sale and the closing race, just one of them is saved" {
 test "a count is refused if it skips a product, or turns loose goods into a carton" {
   play(() => {
     depot = loaded_depot()
-    depot.kiran.send(Server.loading.load(depot.van_1, monday, [goods(depot.tea, 0, 5, 0)]))
-    shampoo = goods(depot.shampoo, 3, 2, 5)
+    depot.kiran.send(Server.loading.load(depot.van_1, monday, [row_of(depot.tea, 0, 5, 0)]))
+    shampoo = row_of(depot.shampoo, 3, 2, 5)
     blank = Goods { product_id: depot.tea, cartons: none, strips: none, sachets: none }
     expect depot.close([shampoo]) fails e and e.message.starts_with("Tea hasn't been counted.")
     expect depot.close([shampoo, blank]) fails e
       and e.message.starts_with("Tea hasn't been counted.")
-    expect depot.close([shampoo, goods(depot.tea, 3, 0, 0)]) fails e
+    expect depot.close([shampoo, row_of(depot.tea, 3, 0, 0)]) fails e
       and e.message.starts_with("That's more sealed Tea than the van was given")
     expect depot.book().closing is none and depot.book().lines[0].line.counted is none
   })
@@ -75,7 +77,7 @@ test "a count is refused if it skips a product, or turns loose goods into a cart
 test "the next day starts with what was counted, and not with what the book expected" {
   play(() => {
     depot = loaded_depot()
-    depot.close([goods(depot.shampoo, 2, 26, 1), goods(depot.tea, 0, 0, 0)])
+    depot.close([row_of(depot.shampoo, 2, 26, 1), row_of(depot.tea, 0, 0, 0)])
     wait(18h)
     depot.kiran.send(Server.days.start(depot.van_1, tuesday))
     expect depot.left(date: tuesday) == ["Shampoo: 2 cartons + 26 strips + 1 sachet"]
@@ -92,7 +94,7 @@ test "a van can be loaded the evening before, but its sales wait for midnight in
     depot.kiran.send(depot.closing_as_booked())
     expect depot.kiran.send(Server.days.start(depot.van_1, monday)) fails _
     depot.kiran.send(Server.days.start(depot.van_1, tuesday))
-    depot.kiran.send(Server.loading.load(depot.van_1, tuesday, [goods(depot.tea, 1, 0, 0)]))
+    depot.kiran.send(Server.loading.load(depot.van_1, tuesday, [row_of(depot.tea, 1, 0, 0)]))
 
     wait(9h + 25m)
     expect depot.sell(depot.tea, 1, :carton, date: tuesday) fails e
@@ -143,8 +145,8 @@ test "the evening sheet shows what should be left, and then what the count found
       "2 cartons 22 strips 15 sachets",
     ]
 
-    depot.kiran.send(Server.loading.unload(depot.van_1, monday, [goods(depot.shampoo, 0, 2, 0)]))
-    depot.close([goods(depot.shampoo, 1, 42, 15), goods(depot.tea, 1, 0, 0)])
+    depot.kiran.send(Server.loading.unload(depot.van_1, monday, [row_of(depot.shampoo, 0, 2, 0)]))
+    depot.close([row_of(depot.shampoo, 1, 42, 15), row_of(depot.tea, 1, 0, 0)])
     wait(15s)
     expect tab.is_visible("Closed by kiran at 2:30 pm. No more sales can be added.")
     expect tab.texts(css(".findings b, .remarks li"))
@@ -179,5 +181,66 @@ test "a salesperson who is entering a sale as the day closes is told why it wasn
     wait(4s)
     expect tab.has_text(css("body"), closed)
     expect depot.left()[1] == "Tea: 2 cartons"
+  })
+}
+
+fn open_count(depot: Depot) -> BrowserTab {
+  tab = depot.kiran.open_tab("/vans/{depot.van_1}/{monday}")
+  tab.click("Count and close")
+  tab
+}
+
+test "the storekeeper is shown what's wrong as they count, and closes the day" with test_tabs {
+  play(() => {
+    depot = loaded_depot()
+    depot.sell(depot.tea, 2, :strip)
+    tab = open_count(depot)
+    expect tab.texts(css(".sheet-row p"))
+      == ["Should be left: 3 cartons + 2 strips + 5 sachets", "Should be left: 1 carton + 3 strips"]
+    tab.click("Shampoo is as in the book")
+    tab.click("Close the day")
+    expect tab.is_visible("Tea hasn't been counted. If there's none left, enter 0.")
+
+    tab.type("Cartons of Tea", "3")
+    expect tab.texts(css(".remarks li"))
+      == ["Matches the book", "More sealed packs than the van was given"]
+    tab.type("Cartons of Tea", "0")
+    tab.type("Strips of Tea", "7")
+    tab.type("Sachets of Tea", "10")
+    expect tab.texts(css(".remarks li"))[1..]
+      == ["1 carton opened without need", "1 strip opened without need", "Short by 2 sachets"]
+
+    tab.type("Note, if you like", "Rain got in")
+    tab.click("Close the day")
+    expect tab.has_text(css("dialog"), "1 carton opened without need, 1 product short.")
+    tab.click("Not yet")
+    expect depot.book().closing is none
+    tab.click("Close the day")
+    tab.click("Close it")
+    expect tab.has_text(css(".day-notice"), "Note: “Rain got in”") and not tab.is_visible("Load")
+    expect depot.book().lines.map(it => it.line.on_van().text())
+      == ["3 cartons + 2 strips + 5 sachets", "7 strips + 10 sachets"]
+  })
+}
+
+test "a sale that comes in during the count stops the closing until it has been seen"
+    with test_tabs {
+  play(() => {
+    depot = loaded_depot()
+    tab = open_count(depot)
+    tab.click("Shampoo is as in the book")
+    tab.click("Tea is as in the book")
+    tab.click("Close the day")
+    depot.sell(depot.tea, 1, :carton)
+    wait(each(0s, 15s))
+    tab.click("Close it")
+    expect tab.has_text(css("form"), "changed") and depot.book().closing is none
+    expect tab.is_visible("Should be left: 1 carton")
+      and tab.is_visible("Over by 60 sachets (1 carton)")
+
+    tab.type("Cartons of Tea", "1")
+    tab.click("Close the day")
+    tab.click("Close it")
+    expect tab.is_visible("The count matched the book, and nothing was opened without need.")
   })
 }

@@ -2,11 +2,12 @@
 import calls { ExportCall, Seen }
 import time { Date }
 import server/scenarios { TestClient }
+import ../share/goods { Goods }
 import ../share/handover { Order, Quantity }
 import ../share/packs { Count, Unit }
 import ./closing
 import ./days { Book }
-import ./loading { Goods }
+import ./loading
 import ./people { invited }
 import ./products { shampoo, tea }
 import ./sales
@@ -54,7 +55,7 @@ pub fn new_depot() -> Depot {
 pub const monday = Date { year: 2027, month: 3, day: 1 }
 pub const tuesday = Date { year: 2027, month: 3, day: 2 }
 
-pub fn goods(product_id: Str, cartons: Count, strips: Count, sachets: Count) -> Goods {
+pub fn row_of(product_id: Str, cartons: Count, strips: Count, sachets: Count) -> Goods {
   Goods { product_id, cartons, strips, sachets }
 }
 
@@ -62,7 +63,7 @@ pub fn goods(product_id: Str, cartons: Count, strips: Count, sachets: Count) -> 
 pub fn loaded_depot() -> Depot {
   depot = new_depot()
   depot.kiran.send(Server.days.start(depot.van_1, monday))
-  rows = [goods(depot.shampoo, 3, 2, 5), goods(depot.tea, 2, 0, 0)]
+  rows = [row_of(depot.shampoo, 3, 2, 5), row_of(depot.tea, 2, 0, 0)]
   depot.kiran.send(Server.loading.load(depot.van_1, monday, rows))
   depot
 }
@@ -110,7 +111,7 @@ pub fn Depot.sell(
 pub fn Depot.closing_as_booked(self, date: Date = monday) -> ExportCall<()> {
   lines = @book(date).lines
   counts = lines.map(
-    it => goods(it.product_id, it.line.left.cartons, it.line.left.strips, it.line.left.sachets)
+    it => row_of(it.product_id, it.line.left.cartons, it.line.left.strips, it.line.left.sachets)
   )
   Server.closing.close_day(@van_1, date, Seen.of(lines), counts, "")
 }

@@ -2,7 +2,7 @@ import calls { ExportCall }
 import tasks
 import test_tabs { css }
 import server/scenarios { wait }
-import ./depot { Depot, goods, loaded_depot, monday }
+import ./depot { Depot, row_of, loaded_depot, monday }
 import ./loading
 import ./main { play }
 
@@ -56,7 +56,7 @@ test "the entries are listed newest first, and a sale is struck out when it's ca
     wait(1h)
     depot.sell(depot.tea, 14, :sachet, shop: "Patil Stores")
     depot.sell(depot.shampoo, 2, :strip)
-    depot.kiran.send(Server.loading.unload(depot.van_1, monday, [goods(depot.shampoo, 1, 0, 0)]))
+    depot.kiran.send(Server.loading.unload(depot.van_1, monday, [row_of(depot.shampoo, 1, 0, 0)]))
     tab = depot.ravi.open_tab("/")
     tab.click("Entries")
     expect tab.texts(css("tbody td:nth-child(1)"))

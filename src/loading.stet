@@ -2,23 +2,12 @@
 import calls
 import time { Date }
 import server/backend { Tx, User }
+import ../share/goods { Goods }
 import ../share/line { Line }
-import ../share/packs { Count, Stock }
+import ../share/packs { Stock }
 import ./access { Permit }
 import ./days
 import ./state { State }
-
-// One row of a form, in which a blank stands for none.
-pub data Goods { product_id: Text, cartons: Count?, strips: Count?, sachets: Count? }
-
-pub fn Goods.stock(self) -> Stock {
-  Stock { cartons: @cartons else 0, strips: @strips else 0, sachets: @sachets else 0 }
-}
-
-// Returns none if the whole row is blank.
-pub fn Goods.entered(self) -> Stock? {
-  if @cartons is none and @strips is none and @sachets is none { none } else { @stock() }
-}
 
 export mutation load(
   user: User,

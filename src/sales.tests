@@ -2,7 +2,7 @@ import tasks
 import test_tabs { BrowserTab, css }
 import server/scenarios { anonymous, kill, start, wait }
 import ../share/packs { Stock }
-import ./depot { goods, loaded_depot, monday }
+import ./depot { row_of, loaded_depot, monday }
 import ./main { play }
 import ./vans { edit_van }
 import ./days
@@ -130,7 +130,7 @@ test "the salesperson is told what to open and what to hand over" with test_tabs
 test "a carton that can only be made up of loose strips comes with a warning" with test_tabs {
   play(() => {
     depot = loaded_depot()
-    depot.kiran.send(Server.loading.load(depot.van_1, monday, [goods(depot.tea, 0, 5, 0)]))
+    depot.kiran.send(Server.loading.load(depot.van_1, monday, [row_of(depot.tea, 0, 5, 0)]))
     tab = depot.ravi.open_tab("/")
     tab.click("Sell Tea")
     expect advice_for(tab, "3", "Cartons") == [
@@ -180,7 +180,7 @@ test "a sale is stopped if its advice went out of date on the way" with test_tab
     expect tab.is_visible("Open 1 carton")
     tab.set_network(:late_request(2s))
     tab.click("Record the sale")
-    depot.kiran.send(Server.loading.load(depot.van_1, monday, [goods(depot.tea, 0, 2, 0)]))
+    depot.kiran.send(Server.loading.load(depot.van_1, monday, [row_of(depot.tea, 0, 2, 0)]))
     wait(15s)
     expect tab.has_text(css("dialog"), "The van's stock has just changed.")
     expect tab.is_visible("Don't open anything") and depot.left()[1] == "Tea: 2 cartons + 2 strips"

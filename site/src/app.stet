@@ -4,6 +4,7 @@ import calls { CallError }
 import site
 import ./layout { Lobby }
 import ./account_screen
+import ./count_screen
 import ./day_screen
 import ./home_screen
 import ./loading_screens

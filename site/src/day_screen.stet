@@ -63,6 +63,11 @@ view StoreButtons(book: Book) {
     <a class="button" href="/vans/{book.van_id}/{book.date}/unload">
       <Icon name={icons.package_minus}/>"Unload"
     </a>
+    if book.date <= book.today {
+      <a class="button primary" href="/vans/{book.van_id}/{book.date}/count">
+        <Icon name={icons.clipboard_check}/>"Count and close"
+      </a>
+    }
   </div>
 }
 

@@ -1,6 +1,6 @@
 // Puts what the evening's count found into words.
 import icons { Icon }
-import ../../share/findings { Findings }
+import ../../share/findings { Findings, Tally }
 import ../../share/packs { Packing, Unit }
 import ../../src/days { NamedLine }
 
@@ -50,7 +50,24 @@ pub fn remarks(found: Findings, packing: Packing) -> List<Remark> {
   all
 }
 
-fn serious(text: Str) -> Remark { Remark { text, is_serious: true } }
+pub fn tally_remarks(tally: Tally) -> List<Remark> {
+  var all = List<Remark>()
+  if tally.needless_cartons > 0 {
+    all.push(serious("{Unit.carton.text(tally.needless_cartons)} opened without need"))
+  }
+
+  if tally.products_short > 0 {
+    all.push(serious("{tally.products_short.with_noun("product", "products")} short"))
+  }
+
+  if tally.other_differences > 0 {
+    all.push(mild(tally.other_differences.with_noun("smaller difference", "smaller differences")))
+  }
+
+  all
+}
+
+pub fn serious(text: Str) -> Remark { Remark { text, is_serious: true } }
 fn mild(text: Str) -> Remark { Remark { text, is_serious: false } }
 
 // Says "32 sachets (2 strips)", since a large number of sachets is hard to picture.

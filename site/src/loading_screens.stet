@@ -2,9 +2,10 @@
 import router
 import time { Date }
 import widgets/toasts
+import ../../share/goods { Goods }
 import ../../share/packs { Unit }
 import ../../src/days { Book }
-import ../../src/loading { Goods }
+import ../../src/loading
 import ../../src/products
 import ./layout { Shell }
 import ./pack_views { PackPicture, day_text, packing_text }
@@ -66,7 +67,9 @@ view GoodsForm(
 
   <title>"{verb} {book.van}"</title>
   <header><hgroup><h1>"{verb} {book.van}"</h1><p>{day_text(book.date)}</p></hgroup></header>
-  if choices.is_empty() {
+  if not book.may_keep_stock {
+    <CantKeepStock book={book}/>
+  } else if choices.is_empty() {
     <p class="empty"><span>children()</span></p>
   } else {
     // allow(unchecked-edit): The amounts start blank, and are added to the book, not saved over it.
@@ -106,5 +109,19 @@ pub view LevelField(unit: Unit, product: Str, ...input) {
       <span><PackPicture unit={unit}/>{unit.heading}</span>
       <input aria-label="{unit.heading} of {product}" inputmode="numeric" autocomplete="off" .../>
     </label>
+  </div>
+}
+
+// Takes the place of a storekeeper's form.
+pub view CantKeepStock(book: Book) {
+  <div class="empty">
+    <p>
+      if book.closing is none {
+        "Only a storekeeper can do that."
+      } else {
+        "This day has been closed."
+      }
+    </p>
+    <a href="/vans/{book.van_id}/{book.date}">"See the book"</a>
   </div>
 }
