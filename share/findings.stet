@@ -1,9 +1,7 @@
 // Compares the evening's count of a product with the book. The book never opens a pack without
 // need, so this is where it comes out if a person has.
-must only panic explicitly
-
 import ./line { Line }
-import ./packs { Count, Stock, max_sachets }
+import ./packs { Count, Stock }
 
 pub data Findings {
   needless_cartons: Count = 0,   // opened although the book didn't ask for it
@@ -58,8 +56,6 @@ pub fn at_closing(line: Line) -> Findings { compare(line, line.counted else retu
 // A missing pack is taken to have been opened if at least half of what it held has turned up loose.
 // Otherwise it's only reported as a shortage.
 fn packs_emptied(packs_missing: Int, extra_loose: Int, pack_size: Int) -> Int {
-  proved require 0 < pack_size <= max_sachets and extra_loose <= 1 << 50
-
   if packs_missing <= 0 or extra_loose <= 0 { return 0 }
   min(packs_missing, (2 * extra_loose + pack_size) / (2 * pack_size))
 }

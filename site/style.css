@@ -92,3 +92,8 @@ fieldset[name=code] { display: contents }
 
 .sheet-row .stack { --gap: .25rem }
 .verdict { min-height: 1.75rem }
+
+.bars { display: grid; grid-template-columns: auto 1fr auto; gap: .5rem .75rem; max-width: 44rem; padding: 0; list-style: none }
+.bars li { display: grid; grid-column: 1 / -1; grid-template-columns: subgrid; align-items: center; margin: 0 }
+.bars .track { height: .875rem; border-radius: .25rem; background: var(--muted) }
+.bars .bar { display: block; height: 100%; border-radius: inherit; background: var(--level) }

@@ -76,13 +76,6 @@ pub fn product_name(db: State, id: Str) -> Text {
   db.products.get(id)?.name else panic("a product that has been loaded is never removed")
 }
 
-pub data DaySummary { date: Date, products_on_van: Int }
-
-pub fn summary(db: State, permit: Permit, date: Date) -> DaySummary {
-  lines = permit.lines(db, date).map(((_, line)) => line)
-  DaySummary { date, products_on_van: lines.count(line => not line.left.is_empty()) }
-}
-
 // The day that the van can start next, if it can start one. That's today, or else tomorrow if today
 // is closed, so that a van can be loaded in the evening.
 pub fn next_date(db: State, permit: Permit, today: Date) -> Date? {

@@ -9,9 +9,9 @@ import ./main { play }
 with scenarios
 
 // The call that would cancel Van 1's newest entry.
-pub fn cancelling_newest(depot: Depot) -> ExportCall<()> {
-  newest = copy depot.kiran.send(Server.entries.list(depot.van_1, monday))[0]
-  Server.entries.cancel_sale(depot.van_1, monday, newest.product_id, newest.id)
+pub fn cancelling_newest(depot: Depot, date: Date = monday) -> ExportCall<()> {
+  newest = copy depot.kiran.send(Server.entries.list(depot.van_1, date))[0]
+  Server.entries.cancel_sale(depot.van_1, date, newest.product_id, newest.id)
 }
 
 test "a cancelled sale's goods come back, and the carton that was opened for it stays open" {

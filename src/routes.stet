@@ -6,6 +6,7 @@ import ./account_mail
 import ./closing
 import ./days
 import ./entries
+import ./history
 import ./loading
 import ./people
 import ./products
@@ -27,6 +28,7 @@ pub fn add(edit router: backend.Router) {
   closing.add_routes(edit router)
   days.add_routes(edit router)
   entries.add_routes(edit router)
+  history.add_routes(edit router)
   loading.add_routes(edit router)
   people.add_routes(edit router)
   products.add_routes(edit router)

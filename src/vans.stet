@@ -6,7 +6,8 @@ import server/backend { Now, Staff, Tx, User }
 import ../share/india
 import ./access
 import ./account
-import ./days { DaySummary }
+import ./days
+import ./history { DaySummary }
 import ./state { Name, Note, State, Van }
 
 pub data VanDetails { name: Name, route: Note, salesperson_id: Text?, is_retired: Bool = false }
@@ -33,7 +34,7 @@ export query list(user: User, db: State, now: Now) -> List<ListedVan> {
       id,
       details: details_of(permit.van),
       salesperson: permit.van.salesperson_id.map(person_id => account.name_of(db, person_id)),
-      latest_day: db.latest_date(id).map(date => days.summary(db, permit, date)),
+      latest_day: db.latest_date(id).map(date => history.summary(db, permit, date)),
       next_date: days.next_date(db, permit, india.date(now)),
     })
   }

@@ -45,6 +45,9 @@ pub view Shell(children: view()) in Layout {
           <Icon name={icons.truck}/>
           if @is_storekeeper { "Vans" } else { "My van" }
         </a>
+        <a href="/past-days" aria-current={current_if(["past-days"])}>
+          <Icon name={icons.calendar_days}/>"Past days"
+        </a>
         if @is_storekeeper {
           <a href="/products" aria-current={current_if(["products"])}>
             <Icon name={icons.package}/>"Products"

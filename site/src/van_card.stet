@@ -21,11 +21,7 @@ pub view VanCard(van: ListedVan) {
       </button>
     </header>
     if van.details.is_retired { <p><span class="badge">"Off the road"</span></p> }
-    if van.latest_day is some(day) {
-      <p>
-        "{day_text(day.date)}: {day.products_on_van.with_noun("product", "products")} on the van"
-      </p>
-    }
+    if van.latest_day is some(day) { <p>{day_text(day.date)}</p> }
     <VanButtons van={van}/>
     if @is_editing { <VanEditor van={van} on.close={@is_editing = false}/> }
   </li>

@@ -1,0 +1,65 @@
+import test_tabs { css }
+import server/scenarios { wait }
+import ./depot { Depot, loaded_depot, monday, row_of, tuesday }
+import ./entries { cancelling_newest }
+import ./main { play }
+import ./days
+import ./loading
+
+with scenarios, test_tabs
+
+// Van 1 opens 2 cartons without need on Monday, and on Tuesday it opens 1 for a sale that's then
+// cancelled, and is short. Van 2 opens 1 without need on Monday, and matches its book on Tuesday.
+fn after_two_days() -> Depot {
+  depot = loaded_depot()
+  other = Depot { ..depot, van_1: depot.van_2, ravi: depot.sita }
+  depot.kiran.send(Server.days.start(depot.van_2, monday))
+  depot.kiran.send(Server.loading.load(depot.van_2, monday, [row_of(depot.tea, 4, 0, 0)]))
+  depot.sell(depot.tea, 4, :strip)
+  other.sell(depot.tea, 1, :carton)
+  depot.close([row_of(depot.shampoo, 1, 50, 5), row_of(depot.tea, 1, 1, 0)])
+  other.close([row_of(depot.tea, 2, 5, 0)])
+
+  wait(24h)
+  for van in [copy depot.van_1, copy depot.van_2] {
+    depot.kiran.send(Server.days.start(van, tuesday))
+  }
+
+  depot.sell(depot.tea, 2, :strip, date: tuesday)
+  depot.ravi.send(cancelling_newest(depot, date: tuesday))
+  depot.close([row_of(depot.shampoo, 1, 50, 0), row_of(depot.tea, 0, 6, 0)], date: tuesday)
+  depot.kiran.send(other.closing_as_booked(date: tuesday))
+  depot
+}
+
+test "a storekeeper sees the month's needless cartons in all, by van and by day" {
+  play(() => {
+    tab = after_two_days().kiran.open_tab("/past-days")
+    expect tab.texts(css(".stats dd")) == ["4", "2", "1", "1 of 4"]
+    expect tab.texts(css(".bars li")) == ["Van 1 3", "Van 2 1"]
+    expect tab.attribute(css(".bars li:last-child .bar"), "style") == "width: 33%;"
+    expect tab.texts(css("tbody td")).chunks(5).map(cells => cells.join(" | ")) == [
+      "Tue 2 Mar | Van 1 | ravi | 1 | 1 carton opened without need 1 product short",
+      "Tue 2 Mar | Van 2 |  | 0 | Matches the book",
+      "Mon 1 Mar | Van 1 | ravi | 1 | 2 cartons opened without need",
+      "Mon 1 Mar | Van 2 | sita | 0 | 1 carton opened without need",
+    ]
+
+    tab.click(css("tbody tr:first-child a"))
+    expect tab.texts(css(".remarks li"))
+      == ["Short by 5 sachets", "1 carton opened without need, for a cancelled sale"]
+  })
+}
+
+test "a salesperson sees only their own van's days, a month at a time" {
+  play(() => {
+    depot = after_two_days()
+    tab = depot.sita.open_tab("/past-days")
+    expect tab.texts(css(".stats dd")) == ["1", "0", "0", "1 of 2"]
+    expect not tab.has_text(css("main"), "Van 1") and not tab.is_visible("Later")
+    tab.click("Earlier")
+    expect tab.is_visible("No day has been closed in February 2027.")
+    tab.click("Later")
+    expect tab.count(css("tbody tr")) == 2
+  })
+}
