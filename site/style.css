@@ -97,3 +97,8 @@ fieldset[name=code] { display: contents }
 .bars li { display: grid; grid-column: 1 / -1; grid-template-columns: subgrid; align-items: center; margin: 0 }
 .bars .track { height: .875rem; border-radius: .25rem; background: var(--muted) }
 .bars .bar { display: block; height: 100%; border-radius: inherit; background: var(--level) }
+
+.van > footer { margin-top: auto }
+.figures { display: flex; gap: .25rem 1.25rem; flex-wrap: wrap; margin: 0 }
+.figures dt { color: var(--muted-foreground); font-size: .85rem; font-weight: 400 }
+.figures dd { margin: 0; font-size: 1.1rem; font-weight: 650 }

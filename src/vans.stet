@@ -4,7 +4,7 @@ import time { Date }
 import unicode
 import server/backend { Now, Staff, Tx, User }
 import ../share/india
-import ./access
+import ./access { Permit }
 import ./account
 import ./days
 import ./history { DaySummary }
@@ -17,6 +17,7 @@ pub data ListedVan {
   details: VanDetails,
   salesperson: Text?,
   latest_day: DaySummary?,
+  sale_count: Int,  // on its latest day, leaving out those that were cancelled
   next_date: Date?,
 }
 
@@ -25,21 +26,31 @@ fn details_of(van: Van) -> VanDetails {
   VanDetails { name, route, salesperson_id, is_retired }
 }
 
-// A salesperson gets only their own.
-export query list(user: User, db: State, now: Now) -> List<ListedVan> {
-  var vans = List<ListedVan>()
-  for id in access.visible_van_ids(db, user) {
-    permit = access.permit(db, user, :see, id)
-    vans.push(ListedVan {
-      id,
-      details: details_of(permit.van),
-      salesperson: permit.van.salesperson_id.map(person_id => account.name_of(db, person_id)),
-      latest_day: db.latest_date(id).map(date => history.summary(db, permit, date)),
-      next_date: days.next_date(db, permit, india.date(now)),
-    })
-  }
+pub data Fleet { today: Date, vans: List<ListedVan> }
 
-  vans.sorted_by(listed => listed.details.is_retired)
+// A salesperson gets only their own van. Those that are off the road come last.
+export query fleet(user: User, db: State, now: Now) -> Fleet {
+  today = india.date(now)
+  vans =
+    access.visible_van_ids(db, user).map(id => listed(db, access.permit(db, user, :see, id), today))
+  Fleet { today, vans: vans.sorted_by(van => van.details.is_retired) }
+}
+
+fn listed(db: State, permit: Permit, today: Date) -> ListedVan {
+  latest = db.latest_date(permit.van_id)
+  ListedVan {
+    id: permit.van_id,
+    details: details_of(permit.van),
+    salesperson: permit.van.salesperson_id.map(id => account.name_of(db, id)),
+    latest_day: latest.map(date => history.summary(db, permit, date)),
+    sale_count: latest.map(date => sale_count(db, permit, date)) else 0,
+    next_date: days.next_date(db, permit, today),
+  }
+}
+
+fn sale_count(db: State, permit: Permit, date: Date) -> Int {
+  permit.entries(db, date)
+    .count(((_, entry)) => entry.movement is :sale(sale) and sale.cancelled is none)
 }
 
 export mutation add(_: Staff, edit db: State, edit tx: Tx, details: VanDetails) -> Text {

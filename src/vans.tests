@@ -1,7 +1,8 @@
 import test_tabs { css }
-import server/scenarios
+import server/scenarios { wait }
 import ./account { joined }
-import ./depot { Depot, new_depot }
+import ./depot { Depot, loaded_depot, new_depot, row_of, tuesday }
+import ./entries { cancelling_newest }
 import ./main { play }
 import ./people
 
@@ -9,7 +10,7 @@ with scenarios
 
 // Has the storekeeper change one of the vans.
 pub fn edit_van(depot: Depot, id: Str, change: fn(edit VanDetails)) {
-  listed = depot.kiran.send(Server.vans.list()).first_where(van => van.id == id) else never
+  listed = depot.kiran.send(Server.vans.fleet()).vans.first_where(van => van.id == id) else never
   var details = copy listed.details
   change(edit details)
   _ = depot.kiran.send(Server.vans.update(id, Edit.of(listed.details, details)))
@@ -43,8 +44,8 @@ test "a storekeeper adds a van, but can't give one person two" with test_tabs {
 test "a salesperson sees only their own van, and can't take another" with test_tabs {
   play(() => {
     depot = new_depot()
-    expect depot.ravi.send(Server.vans.list()).map(van => van.id) == [depot.van_1]
-    sitas = depot.sita.send(Server.vans.list())[0].details
+    expect depot.ravi.send(Server.vans.fleet()).vans.map(van => van.id) == [depot.van_1]
+    sitas = depot.sita.send(Server.vans.fleet()).vans[0].details
     taking = Edit.of(sitas, VanDetails { ..sitas, salesperson_id: depot.ravi_id })
     expect depot.ravi.send(Server.vans.update(depot.van_2, taking)) fails e and e.kind is :forbidden
     expect joined("anil").open_tab("/").is_visible("You have no van yet")
@@ -55,8 +56,55 @@ test "someone who is disabled comes off their van, and can't be given one" {
   play(() => {
     depot = new_depot()
     depot.kiran.send(Server.people.set_disabled(depot.ravi_id, true))
-    expect depot.kiran.send(Server.vans.list())[0].salesperson is none
+    expect depot.kiran.send(Server.vans.fleet()).vans[0].salesperson is none
     expect edit_van(depot, depot.van_1, van => van.salesperson_id = depot.ravi_id) fails e
       and e.message == "That person can no longer sign in."
+  })
+}
+
+test "each van's card follows its day, from loading to closing" with test_tabs {
+  play(() => {
+    depot = loaded_depot()
+    depot.sell(depot.tea, 1, :strip)
+    depot.sell(depot.shampoo, 1, :carton)
+    depot.sell(depot.shampoo, 1, :sachet)
+    depot.ravi.send(cancelling_newest(depot))
+    tab = depot.kiran.open_tab("/")
+    expect tab.texts(css(".badge")) == ["Open today", "Not loaded yet"]
+    expect tab.texts(css("dd")) == ["2", "1 carton", "3 cartons"]
+
+    depot.close([row_of(depot.shampoo, 1, 26, 5), row_of(depot.tea, 1, 4, 1)])
+    wait(15s)
+    expect tab.texts(css(".badge"))[0] == "Closed Mon 1 Mar"
+      and tab.texts(css("dd"))[2] == "2 cartons"
+    expect tab.texts(css(".remarks li")) == ["1 carton opened without need", "1 smaller difference"]
+
+    tab.click("Start Tue 2 Mar for Van 1")
+    tab.click("Vans")
+    expect tab.texts(css(".badge"))[0] == "Started for tomorrow"
+      and not tab.is_visible("Count and close Van 1")
+    phone = depot.ravi.open_tab("/")
+    expect phone.has_text(css(".day-notice"), "tomorrow's page")
+      and not phone.is_visible("Sell Tea")
+
+    tab.close()
+    phone.close()
+    wait(48h)
+    later = depot.kiran.open_tab("/")
+    expect later.texts(css(".badge"))[0] == "Tue 2 Mar is still open"
+      and later.is_visible("Count and close Van 1")
+    expect depot.ravi.open_tab("/").has_text(css(".day-notice"), "Tue 2 Mar was never closed.")
+  })
+}
+
+test "a van that's off the road starts no more days" {
+  play(() => {
+    depot = loaded_depot()
+    depot.kiran.send(depot.closing_as_booked())
+    edit_van(depot, depot.van_1, van => van.is_retired = true)
+    last = copy depot.kiran.send(Server.vans.fleet()).vans[1]
+    expect last.id == depot.van_1 and last.next_date is none
+    expect depot.kiran.send(Server.days.start(depot.van_1, tuesday)) fails e
+      and e.message == "That van is off the road."
   })
 }

@@ -2,22 +2,23 @@
 import icons { Icon }
 import ../../src/account
 import ../../src/days
-import ../../src/vans { ListedVan }
+import ../../src/vans { Fleet }
 import ./day_screen { DayPage }
 import ./layout { Shell }
+import ./pack_views { day_text }
 import ./van_card { VanCard }
 import ./van_forms { NewVan }
 
 view HomeScreen() at "/" in Shell {
   live is_storekeeper = await Server.account.is_storekeeper()
-  live visible = await Server.vans.list()
+  live fleet = await Server.vans.fleet()
   live my_book = await Server.days.my_book()
 
   if @is_storekeeper {
-    <Fleet all={@visible}/>
+    <AllVans fleet={@fleet}/>
   } else if @my_book is some(book) {
     <DayPage book={book} key={(book.van_id, book.date)}/>
-  } else if @visible.first() is some(van) {
+  } else if @fleet.vans.first() is some(van) {
     <h1>{van.details.name}</h1>
     <p class="empty">"When the storekeeper loads your van, its stock will appear here."</p>
   } else {
@@ -26,15 +27,15 @@ view HomeScreen() at "/" in Shell {
   }
 }
 
-view Fleet(all: List<ListedVan>) {
+view AllVans(fleet: Fleet) {
   var is_adding = false
 
   <title>"Vans"</title>
   <header>
-    <h1>"Vans"</h1>
+    <hgroup><h1>"Vans"</h1><p>"Today is {day_text(fleet.today)}."</p></hgroup>
     <button on.click={@is_adding = true}><Icon name={icons.plus}/>"Add a van"</button>
   </header>
-  if all.is_empty() {
+  if fleet.vans.is_empty() {
     <div class="empty">
       <p>
         "To begin, list your " <a href="/products">"products"</a> ", invite your "
@@ -43,7 +44,7 @@ view Fleet(all: List<ListedVan>) {
     </div>
   }
   <ul class="cards">
-    for van in all { <VanCard van={van}/> }
+    for van in fleet.vans { <VanCard van={van} today={fleet.today}/> }
   </ul>
   if @is_adding { <NewVan on.close={@is_adding = false}/> }
 }
