@@ -1,7 +1,7 @@
 @import "stet/look";
 
-/* The build works out the page's colors from this one. `stet doc PAGE-PARTS.look` has the other settings, and the classes. */
-@palette { color: #23489a }
+/* The blue is a ledger's ink. The build works out the page's other colors from it. */
+@palette { color: #23489a; gray: warm }
 
 .sign-in { width: 100%; max-width: 24rem; margin-inline: auto }
 .signed-out { visibility: hidden }
@@ -11,10 +11,27 @@
 .sign-in-again::backdrop { background: var(--background) }
 fieldset[name=code] { display: contents }
 
+/* The bar is dark in both themes, like the cloth on a book's spine. */
+.shell > header, .shell > header > nav { background: #16295a; color: var(--foreground) }
+.shell > header :is(nav a, button.ghost) { color: #c9d3ee }
+.shell > header :is(nav a[aria-current], nav a:hover, button.ghost:hover) { background: #ffffff20; color: white }
+.shell > header nav svg { color: inherit }
+.shell > header .avatar { background: #e0aa6a; color: #16295a }
+[role=tab] { min-height: 2.5rem; font-size: 1rem }
+
+/* At the bottom of a phone, a toast would cover the button that records the next sale. */
+@media (width < 44rem) {
+  .toasts { --toasts-inset: .5rem .5rem auto .5rem; width: auto }
+}
+
 /* The screens that a visitor sees. */
-.lobby { padding-top: 10vh }
-.lobby > .brand { display: flex; gap: .5rem; align-items: center; justify-content: center; font-size: 1.4rem; font-weight: 650; text-decoration: none }
-.lobby > .brand svg { width: 1.75rem; height: 1.75rem }
+.lobby { max-width: 28rem; padding-top: 8vh }
+.masthead { display: grid; gap: .25rem; justify-items: center; text-align: center }
+.masthead > p:first-child { display: flex }
+.masthead .pack { width: 3.5rem; height: 3.5rem; stroke-width: 1 }
+.masthead > a { font-size: 1.75rem; font-weight: 700; text-decoration: none }
+
+.refusal { max-width: 28rem; margin: 8vh auto 0 }
 
 /* Two fields side by side. */
 .pair { display: grid; grid-template-columns: 1fr 1fr; gap: 1rem }
@@ -22,7 +39,7 @@ fieldset[name=code] { display: contents }
 /* A grid of vans or of products. */
 .cards { display: grid; grid-template-columns: repeat(auto-fill, minmax(min(19rem, 100%), 1fr)); gap: 1rem; padding: 0; list-style: none }
 .cards > li { display: flex; flex-direction: column; gap: .75rem }
-.cards > li > header { display: flex; gap: .5rem; align-items: start; justify-content: space-between }
+.cards > li > header { display: grid; grid-template-columns: 1fr auto; gap: .5rem; align-items: start; margin: 0 }
 .cards h2 { font-size: 1.1rem; overflow-wrap: anywhere }
 
 /* Each level has a color of its own wherever it's drawn. */
@@ -40,12 +57,12 @@ fieldset[name=code] { display: contents }
 .tile.none { --level: var(--muted-foreground); color: var(--muted-foreground) }
 
 /* A form that has a row of three fields for each product. */
-.sheet { max-width: none; gap: 0 }
-.sheet-row { display: grid; grid-template-columns: 1fr minmax(0, 22rem); gap: .5rem 1.5rem; align-items: center; padding-block: .875rem; border-top: 1px solid var(--border) }
+.sheet { max-width: 52rem; gap: 0 }
+.sheet-row { display: grid; grid-template-columns: 1fr minmax(0, 22rem); gap: .375rem 1.5rem; align-items: start; padding-block: .875rem; border-top: 1px solid var(--border) }
 .sheet-row h2 { font-size: 1rem }
 .sheet > footer { position: sticky; bottom: 0; margin: 0; padding-block: .75rem; border-top: 1px solid var(--border); background: var(--background) }
 .levels { display: grid; grid-template-columns: repeat(3, minmax(0, 1fr)); gap: .5rem }
-.levels label > span { display: flex; gap: .125rem; align-items: center }
+.levels label > span { display: flex; gap: .25rem; align-items: center }
 .levels input { width: 100%; text-align: end }
 
 @media (width < 44rem) {
@@ -56,6 +73,8 @@ fieldset[name=code] { display: contents }
 /* A sale is entered with one thumb at a shop's counter, so its controls are large. */
 .product > header button { min-width: 4.5rem; min-height: 2.75rem }
 .sale { width: 26rem }
+.sale form { gap: .75rem }
+.sale footer { position: sticky; bottom: 0; background: var(--popover) }
 .sale footer button { flex: 1; min-height: 2.75rem }
 .sale footer .primary { flex: 2 }
 .stepper { display: grid; grid-template-columns: 4rem 1fr 4rem; gap: .5rem }
@@ -70,6 +89,7 @@ fieldset[name=code] { display: contents }
 .advice ol { display: grid; gap: .25rem; padding: 0; list-style: none }
 .advice li { display: flex; gap: .625rem; align-items: center; margin: 0; padding: .5rem .75rem; border-radius: var(--radius); font-size: 1.05rem; font-weight: 600 }
 .advice li svg { flex: none; width: 1.5rem; height: 1.5rem }
+.advice .part { white-space: nowrap }
 .advice .keep { background: light-dark(#e2f4e6, #14301c); color: light-dark(#14602c, #8fdca6) }
 .advice .open { background: light-dark(#fdeecb, #3b2c0c); color: light-dark(#714500, #f3cc7a) }
 .advice .give { background: color-mix(in srgb, var(--primary) 13%, transparent); color: var(--primary-text) }
@@ -80,24 +100,29 @@ fieldset[name=code] { display: contents }
 .remarks { display: grid; gap: .125rem; margin: 0; padding: 0; list-style: none }
 .remarks li { display: flex; gap: .375rem; align-items: center; margin: 0; font-weight: 550 }
 .remarks svg { flex: none }
+td:has(> .remarks) { grid-column: 1 / -1; flex-basis: 100% }
+.day-notice { max-width: none }
+.findings { border-color: color-mix(in srgb, var(--destructive) 45%, transparent) }
 .findings h2 { font-size: 1.1rem }
-.findings .list > li { display: grid; grid-template-columns: repeat(auto-fit, minmax(min(16rem, 100%), 1fr)); gap: .25rem 1rem; align-items: start }
+.findings .list > li { display: grid; grid-template-columns: repeat(auto-fit, min(24rem, 100%)); gap: .25rem 1rem; align-items: start }
 
 /* In a table, each level that isn't empty has a line of its own. */
 .stock-text { display: inline-grid; padding-block: .25rem; font-variant-numeric: tabular-nums }
-.stock-text > span { display: flex; gap: .125rem; align-items: center }
+.stock-text > span { display: flex; gap: .25rem; align-items: center }
 .stock-text .pack { width: 1.25rem; height: 1.25rem }
 .stock-text.expected { font-weight: 650 }
 .stock-text.differs { color: var(--destructive) }
 
-.sheet-row .stack { --gap: .25rem }
-.verdict { min-height: 1.75rem }
+/* This comes after the fields, so that they stay still as it grows. */
+.verdict { grid-column: -2; min-height: 1.75rem }
 
+/* The chart of vans on the screen of past days. */
 .bars { display: grid; grid-template-columns: auto 1fr auto; gap: .5rem .75rem; max-width: 44rem; padding: 0; list-style: none }
 .bars li { display: grid; grid-column: 1 / -1; grid-template-columns: subgrid; align-items: center; margin: 0 }
 .bars .track { height: .875rem; border-radius: .25rem; background: var(--muted) }
 .bars .bar { display: block; height: 100%; border-radius: inherit; background: var(--level) }
 
+/* A van's card. */
 .van > footer { margin-top: auto }
 .figures { display: flex; gap: .25rem 1.25rem; flex-wrap: wrap; margin: 0 }
 .figures dt { color: var(--muted-foreground); font-size: .85rem; font-weight: 400 }

@@ -84,27 +84,7 @@ view CountRow(row: Int, named: NamedLine) {
   }
 
   <div class="sheet-row">
-    <div class="stack">
-      <hgroup><h2>{named.product}</h2><p>"Should be left: {@line.left.text()}"</p></hgroup>
-      <div class="verdict" role="status">
-        if @counted is some(stock) {
-          if @line.could_hold(stock) {
-            <RemarkList remarks={remarks(findings.compare(@line, stock), @line.packing)}/>
-          } else {
-            <RemarkList remarks={[serious("More sealed packs than the van was given")]}/>
-          }
-        } else {
-          <button
-            type="button"
-            class="small"
-            aria-label="{named.product} is as in the book"
-            on.click={copy_book()}
-          >
-            "As in the book"
-          </button>
-        }
-      </div>
-    </div>
+    <hgroup><h2>{named.product}</h2><p>"Should be left: {@line.left.text()}"</p></hgroup>
     <input type="hidden" name="counts[{row}].product_id" value={named.product_id}/>
     <div class="levels">
       <LevelField
@@ -125,6 +105,22 @@ view CountRow(row: Int, named: NamedLine) {
         name="counts[{row}].sachets"
         value={edit @sachets}
       />
+    </div>
+    <div class="verdict" role="status">
+      match @counted {
+        some(stock) if @line.could_hold(stock) => <RemarkList
+          remarks={remarks(findings.compare(@line, stock), @line.packing)}
+        />
+        some(_) => <RemarkList remarks={[serious("More sealed packs than the van was given")]}/>
+        none => <button
+          type="button"
+          class="small"
+          aria-label="{named.product} is as in the book"
+          on.click={copy_book()}
+        >
+          "As in the book"
+        </button>
+      }
     </div>
   </div>
 }

@@ -24,11 +24,11 @@ pub view EntriesTable(book: Book) {
   live loaded = Server.entries.list(book.van_id, book.date)
   live by_id = Map.of(@loaded else [], entry => (entry.id, entry))
   live columns = [
-    data_table.column("product", "Product", cell_class: "wrap"),
+    data_table.column("product", "Product", sortable: false, cell_class: "wrap"),
     data_table.column("what", "Entry", sortable: false, cell_class: "wrap"),
-    data_table.column("shop", "Shop", cell_class: "wrap"),
-    data_table.column("by", "By", cell_class: "wide-only"),
-    data_table.column("at", "Time", searchable: false),
+    data_table.column("shop", "Shop", sortable: false, cell_class: "wrap"),
+    data_table.column("by", "By", sortable: false, cell_class: "wide-only"),
+    data_table.column("at", "Time", sortable: false, searchable: false),
     data_table.actions_column("Cancel", width: 96),
   ]
   live rows = @loaded.map(all => all.map(entry => Row(entry)))

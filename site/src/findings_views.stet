@@ -26,17 +26,11 @@ pub fn remarks(found: Findings, packing: Packing) -> List<Remark> {
   }
 
   if found.extra_sealed_cartons > 0 {
-    all.push(
-      mild(
-        "{Unit.carton.text(found.extra_sealed_cartons)} still sealed, beyond what the book expects"
-      )
-    )
+    all.push(more_than_expected(found.extra_sealed_cartons, "sealed carton"))
   }
 
   if found.extra_whole_strips > 0 {
-    all.push(
-      mild("{Unit.strip.text(found.extra_whole_strips)} still whole, beyond what the book expects")
-    )
+    all.push(more_than_expected(found.extra_whole_strips, "whole strip"))
   }
 
   if found.surplus < 0 {
@@ -70,6 +64,10 @@ pub fn tally_remarks(tally: Tally) -> List<Remark> {
 pub fn serious(text: Str) -> Remark { Remark { text, is_serious: true } }
 fn mild(text: Str) -> Remark { Remark { text, is_serious: false } }
 
+fn more_than_expected(count: Int, pack: Str) -> Remark {
+  mild("{count.with_noun("more {pack}", "more {pack}s")} than the book expects")
+}
+
 // Says "32 sachets (2 strips)", since a large number of sachets is hard to picture.
 fn amount_text(sachets: Int, packing: Packing) -> Text {
   plain = Unit.sachet.text(sachets)
@@ -100,13 +98,13 @@ pub view FindingsPanel(lines: List<NamedLine>) {
   if @flagged.is_empty() {
     <p class="alert success">"The count matched the book, and nothing was opened without need."</p>
   } else {
-    <section class="card findings">
+    <div class="card findings">
       <h2>"What the count found"</h2>
       <ul class="list">
         for (named, found) in @flagged key named.product_id {
           <li><b>{named.product}</b> " " <RemarkList remarks={found}/></li>
         }
       </ul>
-    </section>
+    </div>
   }
 }

@@ -24,7 +24,7 @@ view HistoryScreen(month: YearMonth? = none) at "/past-days" in Shell {
   } else {
     <Totals days={@shown.days}/>
     <VanBars days={@shown.days}/>
-    <DaysTable days={@shown.days}/>
+    <section><h2>"Day by day"</h2><DaysTable days={@shown.days}/></section>
   }
 }
 
@@ -116,8 +116,12 @@ view DaysTable(days: List<DaySummary>) {
     data_table.column("opened", "Cartons opened for sales", cell_class: "wide-only"),
     data_table.column("tally", "What the count found", has_data: false),
   ]
-  live table =
-    data_table.table(days.map(day => Row(day)), row => "{row.van_id} {row.date}", @columns)
+  live table = data_table.table(
+    days.map(day => Row(day)),
+    row => "{row.van_id} {row.date}",
+    @columns,
+    default_sort: "-date",
+  )
 
   <data_table.DataTable table={@table} label="Closed days">
     view cell(row, field) {

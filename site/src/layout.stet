@@ -5,7 +5,9 @@ import router
 import widgets/dialog
 import widgets/menus
 import widgets/toasts
+import ../../share/packs { Unit }
 import ../../src/account
+import ./pack_views { PackPicture }
 import ./sign_in { SignInAgain }
 
 // Goes around every screen.
@@ -22,10 +24,16 @@ pub view Layout(children: view()) {
   if Server.session_ended { <title>"Sign in again"</title> }
 }
 
-// Goes around the screens that a visitor can see.
-pub view Lobby(children: view()) in Layout {
+// Frames what's shown with no bar, such as the sign-in form.
+pub view Lobby(children: view()) {
   <main class="flow narrow lobby">
-    <a class="brand" href="/"><Icon name={icons.truck}/>"Van Stock Book"</a>
+    <div class="masthead">
+      <p>
+        for unit in Unit.all { <PackPicture unit={unit}/> }
+      </p>
+      <a href="/">"Van Stock Book"</a>
+      <p class="muted">"Finish the loose goods before you break another carton."</p>
+    </div>
     children()
   </main>
 }
@@ -38,7 +46,7 @@ pub view Shell(children: view()) in Layout {
   task live { await Server.follow_changes() }
 
   <div class="shell">
-    <header>
+    <header class="dark">
       <a class="brand" href="/"><Icon name={icons.truck}/>"Van Stock Book"</a>
       <nav>
         <a href="/" aria-current={current_if(["", "vans"])}>

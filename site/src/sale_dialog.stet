@@ -5,7 +5,7 @@ import widgets/dialog
 import widgets/toasts
 import ../../share/handover { Handover, Order, Quantity }
 import ../../share/line { Line }
-import ../../share/packs { Unit, max_sachets }
+import ../../share/packs { Stock, Unit, max_sachets }
 import ../../src/days { Book, NamedLine }
 import ../../src/sales
 import ./pack_views { PackPicture }
@@ -88,12 +88,22 @@ view Advice(order: Order, sale: Handover, after: Line) {
     if not sale.opens_carton and not sale.opens_strip {
       <li class="keep"><Icon name={icons.circle_check}/>"Don't open anything"</li>
     }
-    <li class="give"><Icon name={icons.hand_helping}/>"Hand over {sale.goods.text()}"</li>
+    <li class="give">
+      <Icon name={icons.hand_helping}/><span>"Hand over " <Parts goods={sale.goods}/></span>
+    </li>
   </ol>
   if goes_loose(order, sale) {
     <p class="warning">"Tell the shop that it won't all be in sealed {order.unit.plural}."</p>
   }
   <p class="muted">"That leaves {after.left.text()}."</p>
+}
+
+// A line never breaks between a number and its unit.
+view Parts(goods: Stock) {
+  for i, unit in Unit.all.filter(unit => goods.at(unit) > 0) key unit {
+    if i > 0 { " + " }
+    <span class="part">{unit.text(goods.at(unit))}</span>
+  }
 }
 
 view Opening(unit: Unit) {
