@@ -77,6 +77,9 @@ pub fn Line.after_selling(self, order: Order) -> (Line, Handover)? {
   claim (result is none) == (wanted > @left.total(@packing))
   claim if result is some((line, _)) { line.left.total(@packing) == @left.total(@packing) - wanted }
   claim if result is some((line, _)) { line.opens_only_what_is_needed(self) }
+  claim if result is some((line, sale)) {
+    line.opened == @opened.plus(sale) and line.packing == @packing and line.counted == @counted
+  }
 
   given = try handover.plan(@left, @packing, order)
   (cartons_opened, strips_opened) = (Int(given.opens_carton), Int(given.opens_strip))
@@ -104,6 +107,16 @@ pub fn Line.after_cancelling(self, sale: Handover) -> Line {
     left: @left.plus(sale.goods),
     cartons_opened_for_cancelled: @cartons_opened_for_cancelled + Int(sale.opens_carton),
   }
+}
+
+// Returns none if the count can't be true.
+pub fn Line.after_counting(self, count: Stock) -> Line? {
+  claim (result is not none) == @could_hold(count)
+  claim if result is some(line) {
+    line == Line { ..self, counted: count } and line.could_hold(count)
+  }
+
+  if @could_hold(count) { Line { ..self, counted: count } } else { none }
 }
 
 // A count can differ from the book in most ways. But it can't have more sealed packs than the van

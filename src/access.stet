@@ -73,6 +73,8 @@ pub fn Permit.open_day(self, db: State, date: Date) -> Day {
 }
 
 pub fn Permit.line(self, db: State, date: Date, product_id: Str) -> Line? {
+  claim identical(result, db.line_at((@van_id, date, product_id)))
+
   @open(try db.lines.get((@van_id, date, product_id)))
 }
 
@@ -108,6 +110,10 @@ pub fn Permit.record(
   movement: Movement,
   line: Line,
 ) {
+  claim db.lines.differs_only_at(old db.lines, (@van_id, date, product_id))
+  claim identical(db.line_at((@van_id, date, product_id)), some(line))
+  claim db.only_added_entries(old db, (@van_id, date), tx.user_id)
+
   entry = Entry { made: Stamp { user_id: tx.user_id, at: tx.now }, movement }
   db.entries.insert((@van_id, date, product_id, tx.new_id()), Private(@van_id, entry))
   @put_line(edit db, date, product_id, line)
@@ -118,6 +124,9 @@ pub fn Permit.add_line(self, edit db: State, date: Date, product_id: Str, line: 
 }
 
 pub fn Permit.put_line(self, edit db: State, date: Date, product_id: Str, line: Line) {
+  claim db.lines.differs_only_at(old db.lines, (@van_id, date, product_id))
+  claim identical(db.line_at((@van_id, date, product_id)), some(line))
+
   db.lines.put((@van_id, date, product_id), Private(@van_id, line))
 }
 

@@ -4,8 +4,6 @@ import time { Date }
 import server/backend { Tx, User }
 import ../share/goods { Goods }
 import ../share/india
-import ../share/line { Line }
-import ../share/packs { Stock }
 import ./access { Permit }
 import ./days { NamedLine }
 import ./state { Closing, Day, Stamp, State }
@@ -42,25 +40,33 @@ export mutation close_day(
     seller_ids: seller_ids(db, permit, date),
   }
 
-  for (product_id, line) in permit.lines(db, date) {
-    counted = checked_count(db, product_id, line, counts)
-    permit.put_line(edit db, date, product_id, Line { ..line, counted })
+  for NamedLine { product_id, .. } in lines {
+    invariant db.only_counted(old db, (van_id, date))
+
+    spec before = db
+    count_product(edit db, permit, date, product_id, counts)
+    proof state.count_one(old db, before, db, (van_id, date, product_id))
   }
 
   db.days.put((van_id, date), Day { ..day, closing })
 }
 
-fn checked_count(db: State, product_id: Str, line: Line, counts: [Goods]) -> Stock {
-  product = days.product_name(db, product_id)
-  counted = goods.count_of(counts, product_id, line.left)
-    else fail calls.invalid(goods.not_counted(product))
-  if not line.could_hold(counted) {
-    fail calls.invalid(
-      "That's more sealed {product} than the van was given, and loose goods can't become a sealed pack. Count it again, or record the load that's missing."
-    )
+fn count_product(edit db: State, permit: Permit, date: Date, product_id: Str, counts: [Goods]) {
+  spec key = (permit.van_id, date, Text(product_id))
+  claim if succeeds {
+    db.lines.differs_only_at(old db.lines, key)
+      and state.is_counted((old db).line_at(key), db.line_at(key))
   }
 
-  counted
+  line = permit.line(db, date, product_id) else panic("it has just been listed")
+  product = days.product_name(db, product_id)
+  count = goods.count_of(counts, product_id, line.left)
+    else fail calls.invalid(goods.not_counted(product))
+  counted = line.after_counting(count) else fail calls.invalid(
+    "That's more sealed {product} than the van was given, and loose goods can't become a sealed pack. Count it again, or record the load that's missing."
+  )
+
+  permit.put_line(edit db, date, product_id, counted)
 }
 
 fn seller_ids(db: State, permit: Permit, date: Date) -> List<Text> {

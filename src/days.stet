@@ -100,7 +100,11 @@ export mutation start(user: User, edit db: State, edit tx: Tx, van_id: Text, dat
 }
 
 fn bring_forward(edit db: State, permit: Permit, from: Date, to: Date) {
+  claim db.only_restocked(old db, (permit.van_id, to))
+
   for (product_id, line) in permit.lines(db, from) {
+    invariant db.only_restocked(old db, (permit.van_id, to))
+
     counted = line.counted else panic("closing a day counts every line")
     if not counted.is_empty() {
       permit.add_line(edit db, to, product_id, Line(line.packing, counted))

@@ -19,7 +19,15 @@ export mutation load(
 ) {
   permit = access.permit(db, user, :keep_stock, van_id)
   _ = permit.open_day(db, date)
-  for row in filled_in(rows) { load_product(edit db, edit tx, permit, date, row) }
+  for row in filled_in(rows) {
+    invariant db.only_restocked(old db, (van_id, date))
+    invariant db.only_added_entries(old db, (van_id, date), tx.user_id)
+
+    spec before = db
+    load_product(edit db, edit tx, permit, date, row)
+    proof state.restock_one(old db, before, db, (van_id, date, row.product_id))
+    proof state.add_more(old db, before, db, (van_id, date), tx.user_id)
+  }
 }
 
 export mutation unload(
@@ -32,7 +40,15 @@ export mutation unload(
 ) {
   permit = access.permit(db, user, :keep_stock, van_id)
   _ = permit.open_day(db, date)
-  for row in filled_in(rows) { unload_product(edit db, edit tx, permit, date, row) }
+  for row in filled_in(rows) {
+    invariant db.only_restocked(old db, (van_id, date))
+    invariant db.only_added_entries(old db, (van_id, date), tx.user_id)
+
+    spec before = db
+    unload_product(edit db, edit tx, permit, date, row)
+    proof state.restock_one(old db, before, db, (van_id, date, row.product_id))
+    proof state.add_more(old db, before, db, (van_id, date), tx.user_id)
+  }
 }
 
 fn filled_in(rows: [Goods]) -> List<Goods> {
@@ -45,6 +61,16 @@ fn filled_in(rows: [Goods]) -> List<Goods> {
 }
 
 fn load_product(edit db: State, edit tx: Tx, permit: Permit, date: Date, row: Goods) {
+  spec key = (permit.van_id, date, row.product_id)
+  claim if succeeds {
+    db.lines.differs_only_at(old db.lines, key)
+      and state.is_restocked((old db).line_at(key), db.line_at(key))
+  }
+
+  claim if succeeds {
+    db.only_added_entries(old db, (permit.van_id, date), tx.user_id)
+  }
+
   product = db.products.get(row.product_id) else fail calls.invalid("There's no such product.")
   if product.is_retired {
     fail calls.invalid("{product.name} is retired, so it can't be loaded.")
@@ -57,6 +83,16 @@ fn load_product(edit db: State, edit tx: Tx, permit: Permit, date: Date, row: Go
 }
 
 fn unload_product(edit db: State, edit tx: Tx, permit: Permit, date: Date, row: Goods) {
+  spec key = (permit.van_id, date, row.product_id)
+  claim if succeeds {
+    db.lines.differs_only_at(old db.lines, key)
+      and state.is_restocked((old db).line_at(key), db.line_at(key))
+  }
+
+  claim if succeeds {
+    db.only_added_entries(old db, (permit.van_id, date), tx.user_id)
+  }
+
   on_van =
     permit.line(db, date, row.product_id) else fail calls.invalid("That product isn't on the van.")
   unloaded = on_van.after_unloading(row.stock()) else {

@@ -1,0 +1,70 @@
+// A load, a new day and a count each change many lines in a loop. These say what such a loop has
+// done so far, so that the rules can be proved of it. They're never run.
+part of state
+
+pub spec fn State.line_at(self, key: LineKey) -> Line? { inside(@lines.row(key)) }
+
+// Only lines of this day have changed since `before`, and no pack has been opened or counted.
+pub spec fn State.only_restocked(self, before: State, day: DayKey) -> Bool {
+  opaque
+  every key: LineKey {
+    identical(@lines.row(key), before.lines.row(key))
+      or ((key.0, key.1) == day and is_restocked(before.line_at(key), @line_at(key)))
+  }
+}
+
+pub spec fn is_restocked(was: Line?, now: Line?) -> Bool {
+  later = now else return false
+  earlier = was else return later.opened == Opened {}
+  later.packing == earlier.packing
+    and later.opened == earlier.opened
+    and later.counted == earlier.counted
+}
+
+pub proof fn restock_one(start: State, before: State, after: State, key: LineKey) {
+  require before.only_restocked(start, (key.0, key.1))
+  require after.lines.differs_only_at(before.lines, key)
+  require is_restocked(before.line_at(key), after.line_at(key))
+  claim after.only_restocked(start, (key.0, key.1))
+}
+
+// Only lines of this day have changed since `before`, each by being given a count that could be
+// true.
+pub spec fn State.only_counted(self, before: State, day: DayKey) -> Bool {
+  opaque
+  every key: LineKey {
+    identical(@lines.row(key), before.lines.row(key))
+      or ((key.0, key.1) == day and is_counted(before.line_at(key), @line_at(key)))
+  }
+}
+
+pub spec fn is_counted(was: Line?, now: Line?) -> Bool {
+  (some(earlier), some(later)) = (was, now) else return false
+  later.packing == earlier.packing
+    and later.opened == earlier.opened
+    and later.could_hold(later.counted else Stock {})
+}
+
+pub proof fn count_one(start: State, before: State, after: State, key: LineKey) {
+  require before.only_counted(start, (key.0, key.1))
+  require after.lines.differs_only_at(before.lines, key)
+  require is_counted(before.line_at(key), after.line_at(key))
+  claim after.only_counted(start, (key.0, key.1))
+}
+
+// The entries that have changed since `before` are new ones, made in this day by this user.
+pub spec fn State.only_added_entries(self, before: State, day: DayKey, user_id: Str) -> Bool {
+  opaque
+  every key: EntryKey {
+    identical(@entries.row(key), before.entries.row(key))
+      or ((key.0, key.1) == day
+        and before.entries.row(key) is none
+        and inside(@entries.row(key))?.made.user_id == user_id)
+  }
+}
+
+pub proof fn add_more(start: State, before: State, after: State, day: DayKey, user_id: Str) {
+  require before.only_added_entries(start, day, user_id)
+  require after.only_added_entries(before, day, user_id)
+  claim after.only_added_entries(start, day, user_id)
+}
