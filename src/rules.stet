@@ -44,10 +44,10 @@ pub State is saved_state.Stored {
     proved require kept_own_van
 
     kept_loading = tx.keeps_rule(
-      "only a storekeeper loads or unloads a van",
+      "only a storekeeper loads, unloads or counts a van",
       lines.all_changes(
         before.lines,
-        (_, was, now) => is_storekeeper or has_same_supply(inside(was), inside(now)),
+        (_, was, now) => is_storekeeper or keeps_storekeepers_figures(inside(was), inside(now)),
       ),
     )
     proved require kept_loading
@@ -119,10 +119,10 @@ fn State.sells_from(self, user_id: Str, van_id: Str) -> Bool {
   @vans.get(van_id)?.salesperson_id == user_id
 }
 
-fn has_same_supply(was: Line?, now: Line?) -> Bool {
+fn keeps_storekeepers_figures(was: Line?, now: Line?) -> Bool {
   (some(earlier), some(later)) = (was, now) else return false
-  (later.brought_forward, later.loaded, later.unloaded)
-    == (earlier.brought_forward, earlier.loaded, earlier.unloaded)
+  (later.brought_forward, later.loaded, later.unloaded, later.counted)
+    == (earlier.brought_forward, earlier.loaded, earlier.unloaded, earlier.counted)
 }
 
 fn opens_only_in_need(was: Line?, now: Line?) -> Bool {

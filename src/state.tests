@@ -110,11 +110,13 @@ test "salespeople change only their own van's stock" {
     .contains("own van")
 }
 
-test "only a storekeeper loads or unloads a van" {
+test "only a storekeeper loads, unloads or counts a van" {
   unloaded = tea_line(sample_state()).after_unloading(Stock { strips: 1 }) else never
   expect broken_by("ravi", it => load(edit it, "new", "ravi", Stock { cartons: 1 }))
-    .contains("loads or unloads")
-  expect broken_by("ravi", it => put_line(edit it, unloaded)).contains("loads or unloads")
+    .contains("loads, unloads or counts")
+  expect broken_by("ravi", it => put_line(edit it, unloaded)).contains("loads, unloads or counts")
+  expect broken_by("ravi", it => put_line(edit it, Line { ..tea_line(it), counted: Stock {} }))
+    .contains("loads, unloads or counts")
 }
 
 test "a pack is opened only when the loose goods can't cover a sale" {
