@@ -2,19 +2,22 @@ import calls { Seen }
 import server/access_test { Customer }
 import server/scenarios { TestClient, anonymous }
 import server/two_worlds
+import ../share/goods { Goods }
 import ../share/handover { Order }
 import ../share/packs { Unit }
 import ./account { joined, signed_in }
-import ./depot { row_of, monday }
+import ./closing
+import ./days
+import ./depot { loaded_depot, monday, row_of }
+import ./entries
+import ./history
+import ./loading
 import ./main { play }
 import ./people { invited }
 import ./products { ProductDetails, tea }
-import ./vans { VanDetails }
-import ./days { NamedLine }
-import ./loading
 import ./sales
-import ./entries
-import ./closing
+import ./state { Name, Note }
+import ./vans { VanDetails }
 
 // This fails if a user can see or change what's another's, or use what's only for storekeepers. It
 // finds each export by itself.
@@ -26,9 +29,8 @@ test "each route keeps users apart" with scenarios {
   ])
 }
 
-// The test above lets a `:shared` route send anything. This one plays a scene twice, changing only
-// a secret, and fails if any route then sends an outsider something different. Copy it for each
-// thing that your app hides, such as a private title or a bid.
+// The next two play a scene twice, changing only a secret, and fail if any route then sends an
+// outsider something different.
 test "only a storekeeper can tell what a member's email address is" with scenarios {
   set_time_limit(5m)
   two_worlds.run(play, worlds => {
@@ -38,6 +40,23 @@ test "only a storekeeper can tell what a member's email address is" with scenari
       outsiders: [bo, anonymous()],
       () => admin.post_call(Server.people.invite("Ann", "ann@example.com", :salesperson)),
       () => admin.post_call(Server.people.invite("Ann", "amy@example.com", :salesperson)),
+    )
+  })
+}
+
+test "a salesperson can't tell what another van has sold" with scenarios {
+  set_time_limit(5m)
+  two_worlds.run(play, worlds => {
+    depot = loaded_depot()
+    (to_patil, to_balaji) = (
+      depot.sale(depot.tea, 1, :strip, shop: "Patil"),
+      depot.sale(depot.shampoo, 2, :carton, shop: "Balaji"),
+    )
+    _ = worlds.secretly_either(
+      owner: depot.ravi,
+      outsiders: [copy depot.sita, anonymous()],
+      () => depot.ravi.post_call(to_patil),
+      () => depot.ravi.post_call(to_balaji),
     )
   })
 }
@@ -55,10 +74,17 @@ fn set_up_users(name: Str) -> Customer {
   expect signed_out.post("/_calls/sign_out", "").status() == 204
   ((clerk, _), (leaver, leaver_id)) =
     (invited("clerk-{name}", :storekeeper), invited("left-{name}", :storekeeper))
-  run_van(admin, name, user, user_id)
-  close_spare_van(admin, name)
+  (finisher, finisher_id) = invited("done-{name}")
+  rows = ["tea", "chai"].map(kind => row_of(add_product(admin, "{name}'s {kind}"), 9, 9, 9))
+  close_as_loaded(admin, loaded_van(admin, "{name}'s first van", finisher_id, rows), rows)
+  _ = finisher.send(Server.history.month(monday.year_month()))
+
+  // This van stays open, so that there's something for others to try to change.
+  van = loaded_van(admin, "{name}'s second van", user_id, rows)
+  admin.send(Server.loading.unload(van, monday, [row_of(rows[0].product_id, 1, 1, 1)]))
+  sell_and_cancel(user, van, "{name}'s shop")
   Customer {
-    people: [user],
+    people: [user, finisher],
     staff: [copy admin, copy clerk],  // They may see every user's data.
     staff_only: [
       "/_calls/people/*", "/_calls/products/*", "/_calls/vans/add", "/_calls/vans/update",
@@ -69,33 +95,29 @@ fn set_up_users(name: Str) -> Customer {
   }
 }
 
-// Gives the salesperson a van, and takes it through a day.
-fn run_van(keeper: TestClient, name: Str, salesperson: TestClient, salesperson_id: Text) {
-  product = keeper.send(Server.products.add(ProductDetails { ..tea, name: "{name}'s tea" }))
-  van = keeper.send(Server.vans.add(VanDetails { name: "{name}'s van", route: "", salesperson_id }))
+fn add_product(keeper: TestClient, name: Name) -> Text {
+  keeper.send(Server.products.add(ProductDetails { ..tea, name }))
+}
+
+fn loaded_van(keeper: TestClient, name: Name, salesperson_id: Text, rows: List<Goods>) -> Text {
+  van = keeper.send(Server.vans.add(VanDetails { name, route: "", salesperson_id }))
   keeper.send(Server.days.start(van, monday))
-  keeper.send(Server.loading.load(van, monday, [row_of(product, 50, 50, 50)]))
-  keeper.send(Server.loading.unload(van, monday, [row_of(product, 1, 0, 0)]))
+  keeper.send(Server.loading.load(van, monday, rows))
+  van
+}
+
+fn close_as_loaded(keeper: TestClient, van: Str, rows: List<Goods>) {
+  seen = Seen.of(keeper.send(Server.days.book(van, monday)).lines)
+  keeper.send(Server.closing.close_day(van, monday, seen, rows, ""))
+}
+
+fn sell_and_cancel(salesperson: TestClient, van: Str, shop: Note) {
   for unit in Unit.all {
-    seen = Seen.of(salesperson.send(Server.days.book(van, monday)).lines[0].line.left)
-    order = Order { quantity: 1, unit }
-    salesperson.send(Server.sales.sell(van, monday, product, order, seen, "{name}'s shop"))
+    named = copy salesperson.send(Server.days.book(van, monday)).lines[0]
+    (order, seen) = (Order { quantity: 1, unit }, Seen.of(named.line.left))
+    salesperson.send(Server.sales.sell(van, monday, named.product_id, order, seen, shop))
   }
 
   newest = copy salesperson.send(Server.entries.list(van, monday))[0]
-  salesperson.send(Server.entries.cancel_sale(van, monday, product, newest.id))
-}
-
-// The salesperson's own van stays open, so that there's something for others to try to change.
-fn close_spare_van(keeper: TestClient, name: Str) {
-  van = keeper.send(Server.vans.add(VanDetails {
-    name: "{name}'s spare",
-    route: "",
-    salesperson_id: none,
-  }))
-
-  keeper.send(Server.days.start(van, monday))
-  keeper.send(
-    Server.closing.close_day(van, monday, Seen.of(List<NamedLine>()), [], "{name}'s note")
-  )
+  salesperson.send(Server.entries.cancel_sale(van, monday, newest.product_id, newest.id))
 }

@@ -1,0 +1,107 @@
+// Plays generated days against the real server, and compares its book with a van that's kept by
+// hand.
+import server/scenarios { wait }
+import ../share/findings
+import ../share/packs { Stock, Unit }
+import ./depot { Depot, loaded_depot, monday, row_of }
+import ./entries
+import ./loading
+import ./main { play }
+
+type Few = Int where 0 <= it <= 3
+type Wanted = Int where 1 <= it <= 30
+
+type Step = load(Few, Few, Few) | sell(Wanted, Unit) | cancel | close(needless: Few)
+
+// Van 1's tea, as its salesperson would handle it: 5 strips to a carton, and 12 sachets to a strip.
+type HandKept { cartons: Int = 2, strips: Int = 0, sachets: Int = 0, handed_over: List<Stock> = [] }
+
+fn HandKept.total(self) -> Int { @cartons * 60 + @strips * 12 + @sachets }
+
+fn HandKept.add(edit self, goods: Stock) {
+  @cartons += goods.cartons
+  @strips += goods.strips
+  @sachets += goods.sachets
+}
+
+fn HandKept.open_carton(edit self) {
+  @cartons -= 1
+  @strips += 5
+}
+
+// Works down from cartons, and takes one pack at a time.
+fn HandKept.sell(edit self, amount: Int, unit: Unit) {
+  var owed = amount, goods = Stock {}
+  while owed >= 60 and @cartons > 0 and (unit is :carton or owed > @strips * 12 + @sachets) {
+    (@cartons, goods.cartons, owed) = (@cartons - 1, goods.cartons + 1, owed - 60)
+  }
+
+  if owed > @strips * 12 + @sachets { @open_carton() }
+  while owed >= 12 and @strips > 0 and (unit is not :sachet or owed > @sachets) {
+    (@strips, goods.strips, owed) = (@strips - 1, goods.strips + 1, owed - 12)
+  }
+
+  if owed > @sachets { (@strips, @sachets) = (@strips - 1, @sachets + 12) }
+  @sachets -= owed
+  @handed_over.push(Stock { ..goods, sachets: owed })
+}
+
+fn cancel_last_sale(depot: Depot, date: Date) {
+  standing = depot.ravi.send(Server.entries.list(depot.van_1, date))
+      .first_where(entry => entry.movement is :sale(sale) and sale.cancelled is none)
+    else never
+  depot.ravi.send(Server.entries.cancel_sale(depot.van_1, date, depot.tea, standing.id))
+}
+
+// Opens some cartons behind the book's back, has the van counted, and starts the next day.
+fn end_day(depot: Depot, edit van: HandKept, date: Date, needless: Int) -> Date {
+  opened = min(needless, van.cartons)
+  for _ in 0..opened { van.open_carton() }
+  van.handed_over.clear()
+  counts = [row_of(depot.shampoo, 3, 2, 5), row_of(depot.tea, van.cartons, van.strips, van.sachets)]
+  depot.close(counts, date: date)
+  found = depot.book(date).lines.map(named => findings.at_closing(named.line))
+  expect found.sum(it => Int(it.needless_cartons)) == opened and found.all(it => it.surplus == 0)
+
+  wait(24h)
+  next = date.plus_days(1) else never
+  depot.kiran.send(Server.days.start(depot.van_1, next))
+  next
+}
+
+test "over several days, the book agrees with a van that's kept by hand" (steps: [Step; 14])
+    with scenarios {
+  set_time_limit(2m)
+  play(() => {
+    depot = loaded_depot()
+    var van = HandKept {}, date = monday
+    for step in steps {
+      match step {
+        :load(cartons, strips, sachets) => {
+          if cartons + strips + sachets == 0 { continue }
+          depot.kiran.send(Server.loading.load(depot.van_1, date, [
+            row_of(depot.tea, cartons, strips, sachets),
+          ]))
+          van.add(Stock { cartons, strips, sachets })
+        }
+        :sell(wanted, unit) => {
+          quantity = if unit is :carton { wanted % 3 + 1 } else { wanted }
+          amount = quantity * [60, 12, 1][Int(unit)]
+          if van.total() == 0 { continue }
+          is_refused = depot.sell(depot.tea, quantity, unit, date: date) fails _
+          expect is_refused == (amount > van.total())
+          if not is_refused { van.sell(amount, unit) }
+        }
+        :cancel => {
+          van.add(van.handed_over.pop() else continue)
+          cancel_last_sale(depot, date)
+        }
+        :close(needless) => date = end_day(depot, edit van, date, needless)
+      }
+
+      left = depot.book(date).lines.first_where(it => it.product_id == depot.tea)?.line.left
+        else Stock {}
+      expect left == Stock { cartons: van.cartons, strips: van.strips, sachets: van.sachets }
+    }
+  })
+}
