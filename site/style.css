@@ -50,11 +50,16 @@ fieldset[name=code] { display: contents }
 .pack .seam { fill: none }
 .pack .tear { stroke-dasharray: 2 2 }
 
-.tiles { display: grid; grid-template-columns: repeat(3, 1fr); gap: .5rem; margin-top: auto }
-.tile { display: grid; grid-template-columns: auto 1fr; column-gap: .25rem; align-items: center; padding: .5rem .375rem; border-radius: var(--radius); background: color-mix(in srgb, var(--level) 9%, transparent); line-height: 1.15 }
+.tiles { display: flex; flex-wrap: wrap; gap: .375rem; margin-top: auto }
+.tile { flex: 1; display: grid; grid-template-columns: auto 1fr; column-gap: .25rem; align-items: center; padding: .5rem .375rem; border-radius: var(--radius); background: color-mix(in srgb, var(--level) 9%, transparent); line-height: 1.15 }
 .tile .pack { grid-row: span 2; width: 2rem; height: 2rem }
 .tile b { font-size: 1.3rem; font-variant-numeric: tabular-nums }
 .tile.none { --level: var(--muted-foreground); color: var(--muted-foreground) }
+
+@media (width < 23rem) {
+  .tile .pack { width: 1.375rem; height: 1.375rem }
+  .units .pack { display: none }
+}
 
 /* A form that has a row of three fields for each product. */
 .sheet { max-width: 52rem; gap: 0 }

@@ -64,3 +64,16 @@ test "nobody joins without the code that was mailed to their address" with scena
     expect anonymous().send(Server.account.sign_in("bo@example.com", "a-password")) fails _
   })
 }
+
+test "signing out clears every tab" with scenarios, test_tabs {
+  play(() => {
+    _ = joined("ann")
+    tab = open_tab("/")
+    sign_in_by_form(tab, "ann", "a-password")
+    expect tab.is_visible("You have no van yet")
+    other = open_tab("/")
+    other.click("Your account")
+    other.click("Sign out")
+    expect tab.is_visible("Sign in") and not tab.is_visible("You have no van yet")
+  })
+}

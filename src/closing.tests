@@ -2,10 +2,10 @@ import tasks
 import test_tabs { BrowserTab, css }
 import server/scenarios { kill, start, wait }
 import ../share/goods { Goods }
-import ./depot { Depot, row_of, loaded_depot, monday, tuesday }
+import ./depot { Depot, loaded_depot, monday, row_of, tuesday }
 import ./entries { cancelling_newest }
-import ./main { play }
 import ./loading
+import ./main { play }
 
 with scenarios
 
@@ -242,5 +242,31 @@ test "a sale that comes in during the count stops the closing until it has been 
     tab.click("Close the day")
     tab.click("Close it")
     expect tab.is_visible("The count matched the book, and nothing was opened without need.")
+  })
+}
+
+test "a carton that the book opened for a mistyped sale can be counted as sealed" with test_tabs {
+  play(() => {
+    depot = loaded_depot()
+    depot.sell(depot.shampoo, 1, :strip)
+    depot.sell(depot.tea, 1, :strip)
+    depot.ravi.send(cancelling_newest(depot))
+    depot.close([row_of(depot.shampoo, 3, 2, 5), row_of(depot.tea, 2, 0, 0)])
+    expect depot.ravi.open_tab("/").texts(css(".remarks li")) == [
+      "1 more whole strip than the book expects",
+      "Over by 16 sachets (1 strip)",
+      "1 more sealed carton than the book expects",
+    ]
+  })
+}
+
+test "a storekeeper's form says why it can't be used" with test_tabs {
+  play(() => {
+    depot = loaded_depot()
+    address = "/vans/{depot.van_1}/{monday}/{each("count", "unload")}"
+    expect depot.ravi.open_tab(address).is_visible("Only a storekeeper can do that.")
+    expect depot.sita.open_tab(address).is_visible("That isn't your van.")
+    depot.kiran.send(depot.closing_as_booked())
+    expect depot.kiran.open_tab(address).is_visible("This day has been closed.")
   })
 }

@@ -2,7 +2,7 @@ import calls { ExportCall }
 import tasks
 import test_tabs { css }
 import server/scenarios { wait }
-import ./depot { Depot, row_of, loaded_depot, monday }
+import ./depot { Depot, loaded_depot, monday, row_of }
 import ./loading
 import ./main { play }
 

@@ -1,10 +1,10 @@
 import test_tabs { css }
 import server/scenarios { wait }
+import ./days
 import ./depot { Depot, loaded_depot, monday, row_of, tuesday }
 import ./entries { cancelling_newest }
-import ./main { play }
-import ./days
 import ./loading
+import ./main { play }
 
 with scenarios, test_tabs
 

@@ -2,7 +2,7 @@ import calls { Edit }
 import test_tabs { css }
 import server/scenarios { becomes_true }
 import ../share/packs { Packing }
-import ./depot { row_of, loaded_depot, monday, new_depot }
+import ./depot { loaded_depot, monday, row_of, new_depot }
 import ./main { play }
 import ./products { ProductDetails, tea }
 

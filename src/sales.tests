@@ -2,11 +2,12 @@ import tasks
 import test_tabs { BrowserTab, css }
 import server/scenarios { anonymous, kill, start, wait }
 import ../share/packs { Stock }
-import ./depot { row_of, loaded_depot, monday }
-import ./main { play }
-import ./vans { edit_van }
 import ./days
+import ./depot { loaded_depot, monday, row_of }
 import ./loading
+import ./main { play }
+import ./products { ProductDetails, tea }
+import ./vans { edit_van }
 
 with scenarios
 
@@ -184,5 +185,29 @@ test "a sale is stopped if its advice went out of date on the way" with test_tab
     wait(15s)
     expect tab.has_text(css("dialog"), "The van's stock has just changed.")
     expect tab.is_visible("Don't open anything") and depot.left()[1] == "Tea: 2 cartons + 2 strips"
+  })
+}
+
+test "a long list of products can be searched, and the van's page fits a small phone"
+    with test_tabs {
+  play(() => {
+    depot = loaded_depot()
+    for size in 1..=5 {
+      name = "Neem Anti-Dandruff Shampoo with Conditioner {size} ml"
+      id = depot.kiran.send(Server.products.add(ProductDetails { ..tea, name }))
+      depot.kiran.send(Server.loading.load(depot.van_1, monday, [row_of(id, 120, 1_200, 12_000)]))
+    }
+
+    tab = depot.ravi.open_tab("/")
+    tab.resize(340, 640)
+    for target in ["Entries", "Evening", "Stock"] {
+      tab.click(target)
+      expect not tab.overflows_horizontally(css("html"))
+    }
+
+    tab.type("Find a product", "tea")
+    expect tab.texts(css(".product h2")) == ["Tea"]
+    tab.click("Sell Tea")
+    expect not tab.overflows_horizontally(css("dialog"))
   })
 }
