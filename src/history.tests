@@ -63,3 +63,23 @@ test "a salesperson sees only their own van's days, a month at a time" {
     expect tab.count(css("tbody tr")) == 2
   })
 }
+
+test "a day that's still open isn't among the past days, and shows what was brought forward" {
+  play(() => {
+    depot = loaded_depot()
+    depot.close([row_of(depot.shampoo, 2, 26, 4), row_of(depot.tea, 2, 0, 0)])
+    depot.kiran.send(Server.days.start(depot.van_1, tuesday))
+    depot.kiran.send(Server.loading.load(depot.van_1, tuesday, [row_of(depot.shampoo, 1, 0, 0)]))
+    tab = depot.ravi.open_tab("/past-days")
+    expect tab.texts(css("tbody a")) == ["Mon 1 Mar"]
+
+    tab.click("My van")
+    expect tab.texts(css(".product hgroup p"))
+      == ["24 strips × 16 sachets", "5 strips × 12 sachets"]
+    tab.click("Evening")
+    expect tab.texts(css("tr[aria-rowindex='2'] td"))[1..]
+      == ["2 cartons 26 strips 4 sachets", "1 carton", "–", "–", "3 cartons 26 strips 4 sachets"]
+    tab.click("Entries")
+    expect tab.texts(css("tbody td"))[4] == "Mon 1 Mar, 2:30 pm"
+  })
+}

@@ -106,3 +106,16 @@ test "a storekeeper takes back what was loaded by mistake" with test_tabs {
     expect tab.texts(css(".tile.carton")) == ["3 cartons", "1 carton"]
   })
 }
+
+test "a retired product isn't offered for loading, but what's on the van can be sold"
+    with test_tabs {
+  play(() => {
+    depot = loaded_depot()
+    retired = ProductDetails { ..tea, is_retired: true }
+    _ = depot.kiran.send(Server.products.update(depot.tea, Edit.of(tea, retired)))
+    tab = depot.kiran.open_tab("/vans/{depot.van_1}/{monday}/load")
+    expect tab.texts(css(".sheet-row h2")) == ["Shampoo"]
+    depot.sell(depot.tea, 1, :carton)
+    expect depot.left()[1] == "Tea: 1 carton"
+  })
+}
