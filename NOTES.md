@@ -6,6 +6,7 @@ The brief leaves these open. Each says what the app does today.
 - **How can a carton be opened without need, if packs are only opened when they have to be?** The book never does it, but a person can. So the storekeeper counts each van in the evening, and the app compares that count with the book.
 - **What if a shop orders a carton, and only loose goods are left?** The sale is allowed, and the app says to hand over the same amount loose. The same goes for a strip, when loose sachets can save opening a carton.
 - **May the count find a pack sealed that the book has as opened?** Yes, since a sale may have been typed and never made, and the app points it out. A count is refused if it has more sealed packs than the van was given that day.
+- **Can a closed day be opened again?** No. The storekeeper is shown what the count found, and confirms it first. A wrong count is put right by a load or an unload on the next day, but what it found stays on record.
 - **Is the day closed for all vans at once?** No. Vans come back at different times, so each has a day of its own.
 
 ## Rules that always hold
@@ -18,7 +19,7 @@ The brief leaves these open. Each says what the app does today.
 
 ### The book
 1. A pack is opened only when the loose goods can't cover the sale.
-2. Loose goods never turn back into a sealed pack. If a sale is cancelled, what was opened for it stays open.
+2. Loose goods never turn back into a sealed pack. If a sale is cancelled, what was opened for it stays open in the book.
 3. A shop gets exactly as much as it ordered, and a van never sells more than it holds.
 4. Salespeople change only their own van's stock, and only by selling or by cancelling a sale.
 5. Once the storekeeper has closed a day, nobody adds a sale to it or changes anything in it.
@@ -28,3 +29,14 @@ The brief leaves these open. Each says what the app does today.
 
 ## Other rules
 - Dates and times are India's, wherever the device is.
+- A shop that asks for cartons or strips gets them whole where it can. One that asks for a smaller unit gets the loose goods first, and then whole packs in place of opened ones: 20 sachets may go as 1 strip and 4 sachets.
+- A sale is stopped if that product's stock has changed since the salesperson was told what to hand over. Closing is stopped in the same way if the book has changed during the count.
+- A missing pack counts as opened without need if at least half of what it held turns up loose. Otherwise it's only a shortage.
+- A carton that was opened for a cancelled sale counts as opened without need, if a carton's worth is still loose in the evening.
+- Every product that should be on the van has to be counted. A blank beside a figure means 0.
+- A van has one day for each date, and one open day at a time. Once today is closed, tomorrow can be started and loaded, but it takes no sales and can't be closed until midnight.
+- A day that nobody closes stays open, and later sales go on its page.
+- Goods are unloaded as they are, so loose strips can't go back to the store as a carton.
+- A person has at most one van, and sees all of its past days. A storekeeper can sell only from a van that's given to them. Someone who is disabled comes off their van.
+- No two products have the same name, and nor do two vans. Neither is ever deleted. A retired product can't be loaded but can still be sold, and a van that's off the road starts no more days.
+- A carton holds 2 to 1,000 strips, and a strip 2 to 1,000 sachets. A van is given at most 100,000,000 sachets of a product in a day.
