@@ -76,6 +76,7 @@ pub fn Line.after_selling(self, order: Order) -> (Line, Handover)? {
   spec wanted = order.sachets(@packing)
   claim (result is none) == (wanted > @left.total(@packing))
   claim if result is some((line, _)) { line.left.total(@packing) == @left.total(@packing) - wanted }
+  claim if result is some((_, sale)) { handover.plan(@left, @packing, order) == sale }
   claim if result is some((line, _)) { line.opens_only_what_is_needed(self) }
   claim if result is some((line, sale)) {
     line.opened == @opened.plus(sale) and line.packing == @packing and line.counted == @counted
