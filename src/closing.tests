@@ -42,8 +42,8 @@ test "a salesperson can't close a day" {
 
 test "if a sale and the closing race, just one of them is saved" {
   play(() => {
+    depot = loaded_depot()
     simulate(only: [], () => {
-      depot = loaded_depot()
       (selling, closing) = (depot.sale(depot.tea, 1, :carton), depot.closing_as_booked())
       replies = tasks.map_index(2, i => if i == 0 {
         depot.ravi.post_call(selling)

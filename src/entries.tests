@@ -25,8 +25,8 @@ test "a cancelled sale's goods come back, and the carton that was opened for it 
 
 test "if two people cancel a sale at once, its goods come back once" {
   play(() => {
+    depot = loaded_depot()
     simulate(only: [], () => {
-      depot = loaded_depot()
       depot.sell(depot.tea, 1, :carton)
       depot.sell(depot.tea, 1, :carton)
       (cancelling, both) = (cancelling_newest(depot), [copy depot.ravi, copy depot.kiran])

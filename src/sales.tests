@@ -63,8 +63,8 @@ test "only the van's own salesperson sells from it, and only while it's theirs" 
 
 test "of several sales at once that were each told to open a carton, only one does" {
   play(() => {
+    depot = loaded_depot()
     simulate(only: [], () => {
-      depot = loaded_depot()
       selling = depot.sale(depot.tea, 1, :strip)
       replies = tasks.map_index(4, _ => depot.ravi.post_call(selling))
       expect replies.count(reply => reply.status() == 200) == 1

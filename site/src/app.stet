@@ -14,7 +14,8 @@ import ./products_screen
 import ./reset_screens
 import ./sign_in { SignInForm }
 
-const config = site.Config {}
+// Only the browser writes dates and numbers the Indian way, so nothing is drawn ahead of it.
+const config = site.Config { render: :in_browser }
 
 // This takes a screen's place if there's no such address, or if a query that the screen awaits is
 // refused.
