@@ -12,6 +12,13 @@ pub data Order { quantity: Quantity, unit: Unit }
 pub fn Order.sachets(self, packing: Packing) -> Int { @quantity * packing.sachets_in(@unit) }
 pub fn Order.text(self) -> Text { @unit.text(@quantity) }
 
+// The claims about a sale use `Order.sachets` as the code does, so this says what it has to mean.
+pub proof fn an_order_is_worth_its_packs(order: Order, packing: Packing, as_asked: Stock) {
+  require every unit: Unit { as_asked.at(unit) == if unit == order.unit { order.quantity } else { 0 } }
+
+  claim order.sachets(packing) == as_asked.total(packing)
+}
+
 // What the shop gets. No sale ever needs more than one carton and one strip to be opened.
 pub data Handover { goods: Stock, opens_carton: Bool, opens_strip: Bool }
 
