@@ -111,3 +111,25 @@ pub proof fn never_opens_in_vain(stock: Stock, packing: Packing, order: Order, o
     and not handover.opens_carton
     and not handover.opens_strip
 }
+
+// Any way at all of serving a shop, however many packs it opens.
+pub data Way { goods: Stock, cartons_opened: Count, strips_opened: Count }
+
+pub spec fn Way.can_serve(self, wanted: Int, stock: Stock, packing: Packing) -> Bool {
+  @goods.total(packing) == wanted
+    and @goods.cartons + @cartons_opened <= stock.cartons
+    and @goods.strips + @strips_opened <= stock.strips + @cartons_opened * packing.strips_per_carton
+    and @goods.sachets <= stock.sachets + @strips_opened * packing.sachets_per_strip
+}
+
+// The same harm, for each kind of pack by itself. A carton stays sealed if tearing strips would do,
+// and a strip stays whole if opening cartons would.
+pub proof fn no_way_opens_fewer(stock: Stock, packing: Packing, order: Order, other: Way) {
+  require stock.total(packing) <= max_sachets
+  require other.can_serve(order.sachets(packing), stock, packing)
+
+  claim plan(stock, packing, order) is some(handover)
+    and Int(handover.opens_carton) <= other.cartons_opened
+  claim plan(stock, packing, order) is some(handover)
+    and Int(handover.opens_strip) <= other.strips_opened
+}

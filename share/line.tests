@@ -49,6 +49,43 @@ fn can_serve_as_it_is(stock: Stock, wanted: Int) -> Bool {
   false
 }
 
+// This tries opening every number of cartons and of strips, and returns those that would do.
+fn ways_to_serve(stock: Stock, wanted: Int) -> List<Opened> {
+  var ways = List<Opened>()
+  for cartons in 0..=stock.cartons {
+    for strips in 0..=stock.strips + cartons * 3 {
+      opened_up = Stock {
+        cartons: stock.cartons - cartons,
+        strips: stock.strips + cartons * 3 - strips,
+        sachets: stock.sachets + strips * 4,
+      }
+
+      if can_serve_as_it_is(opened_up, wanted) { ways.push(Opened { cartons, strips }) }
+    }
+  }
+
+  ways
+}
+
+test "on every small van, a sale opens the fewest cartons and the fewest strips that it can" {
+  for cartons in 0..=2 {
+    for strips in 0..=4 {
+      for sachets in 0..=13 { expect_fewest_opened(Stock { cartons, strips, sachets }) }
+    }
+  }
+}
+
+fn expect_fewest_opened(stock: Stock) {
+  for (unit, size) in [(Unit.carton, 12), (Unit.strip, 4), (Unit.sachet, 1)] {
+    for quantity in 1..=60 / size {
+      ways = ways_to_serve(stock, quantity * size)
+      opened = Line(tea, stock).after_selling(Order { quantity, unit })?.0.opened
+      expect opened?.cartons == ways.map(way => way.cartons).min()
+      expect opened?.strips == ways.map(way => way.strips).min()
+    }
+  }
+}
+
 test "over a day of sales, a pack is opened just when a search finds no other way" (
   start: (Few, Few, Few),
   orders: List<(Few, Unit)>,
