@@ -2,7 +2,7 @@
 must only panic explicitly
 
 import json { Json }
-import ./handover { Handover, Order }
+import ./handover { Handover, Order, Way }
 import ./packs { Count, Packing, Stock, max_sachets }
 
 // How many packs have been opened.
@@ -129,12 +129,51 @@ pub fn Line.could_hold(self, count: Stock) -> Bool {
     and count.total(@packing) <= max_sachets
 }
 
-// Whether each pack that has been opened since `earlier` was opened for a sale, and had to be. If a
-// whole pack's worth is still lying loose afterward, then it didn't have to be.
+// Whether each pack that has been opened since `earlier` was opened for a sale, and had to be.
 pub fn Line.opens_only_what_is_needed(self, earlier: Line) -> Bool {
   is_sale = @sold.total(@packing) > earlier.sold.total(@packing)
-  needed_carton = is_sale and @left.loose(@packing) < @packing.sachets_per_carton()
-  needed_strip = is_sale and @left.sachets < @packing.sachets_per_strip
+  needed_carton = is_sale
+    and @opened.cartons == earlier.opened.cartons + 1
+    and needs_one_opened(
+      @sold.loose(@packing) - earlier.sold.loose(@packing),
+      earlier.left.loose(@packing),
+      @left.loose(@packing),
+      @packing.sachets_per_carton(),
+    )
+  needed_strip = is_sale
+    and @opened.strips == earlier.opened.strips + 1
+    and needs_one_opened(
+      @sold.sachets - earlier.sold.sachets,
+      earlier.left.sachets,
+      @left.sachets,
+      @packing.sachets_per_strip,
+    )
   (@opened.cartons <= earlier.opened.cartons or needed_carton)
     and (@opened.strips <= earlier.opened.strips or needed_strip)
+}
+
+// More was handed over loose than lay loose, yet too little to have gone as a sealed pack. Nor is a
+// whole pack's worth still lying loose afterward. All four figures are in sachets.
+fn needs_one_opened(handed_over: Int, loose_before: Int, loose_after: Int, pack_size: Int) -> Bool {
+  loose_before < handed_over < pack_size and loose_after < pack_size
+}
+
+// The rules of the book use the test above, so this shows that it says as much as its name: nobody
+// could have sold the same amount from the same van by opening fewer cartons, or fewer strips.
+pub proof fn what_is_needed_is_the_fewest(earlier: Line, later: Line, other: Way) {
+  require later.packing == earlier.packing and later.opens_only_what_is_needed(earlier)
+  require other.can_serve(
+    later.sold.total(later.packing) - earlier.sold.total(later.packing),
+    earlier.left,
+    later.packing,
+  )
+
+  claim later.opened.cartons - earlier.opened.cartons <= other.cartons_opened
+  claim later.opened.strips - earlier.opened.strips <= other.strips_opened
+
+  packing = later.packing
+  cartons = later.sold.cartons - earlier.sold.cartons
+  scaling_keeps_order(cartons, other.goods.cartons, packing.sachets_per_carton())
+  strips = later.sold.whole_strips(packing) - earlier.sold.whole_strips(packing)
+  scaling_keeps_order(strips, other.goods.whole_strips(packing), packing.sachets_per_strip)
 }

@@ -4,6 +4,13 @@ part of state
 
 pub spec fn State.line_at(self, key: LineKey) -> Line? { inside(@lines.row(key)) }
 
+// A sale changes just one line. This keeps its arithmetic out of the proof of the rules.
+pub spec fn is_sold(was: Line?, now: Line?) -> Bool {
+  opaque
+  (some(earlier), some(later)) = (was, now) else return false
+  later.opens_only_what_is_needed(earlier)
+}
+
 // Only lines of this day have changed since `before`, and no pack has been opened or counted.
 pub spec fn State.only_restocked(self, before: State, day: DayKey) -> Bool {
   opaque

@@ -126,6 +126,8 @@ fn keeps_storekeepers_figures(was: Line?, now: Line?) -> Bool {
 }
 
 fn opens_only_in_need(was: Line?, now: Line?) -> Bool {
+  claim if is_sold(was, now) { result }
+
   later = now else return true
   earlier = was else return later.opened == Opened {}
   later.opens_only_what_is_needed(earlier)

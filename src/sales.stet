@@ -21,6 +21,10 @@ export mutation sell(
   seen: Seen<Stock>,
   shop: Note,
 ) {
+  spec key = (van_id, date, product_id)
+  claim if succeeds { state.is_sold((old db).line_at(key), db.line_at(key)) }
+  claim if succeeds { db.lines.differs_only_at(old db.lines, key) }
+
   permit = access.permit(db, user, :sell, van_id)
   _ = permit.open_day(db, date)
   if date > india.date(tx.now) { fail calls.invalid("That day hasn't come yet.") }

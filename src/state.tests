@@ -1,5 +1,6 @@
 // These tests break each rule in rules.stet on purpose. The mutations never do, so nothing else
 // would notice if a rule were weakened or removed.
+import ../share/packs { Unit }
 
 const monday = Date { year: 2027, month: 3, day: 1 }
 
@@ -130,6 +131,46 @@ test "a pack is opened only when the loose goods can't cover a sale" {
     ),
   )
   expect broken_by("ravi", it => put_line(edit it, Line { ..tea_line(it), sold, opened, left }))
+    .contains("opened only when")
+}
+
+// Saves a sale as it's given here, whatever the plan would have said.
+fn hand_over(edit current: State, order: Order, handover: Handover) {
+  was = tea_line(current)
+  (goods, cartons, strips) = (handover.goods, Int(handover.opens_carton), Int(handover.opens_strip))
+  left = Stock {
+    cartons: was.left.cartons - cartons - goods.cartons,
+    strips: was.left.strips + cartons * 5 - strips - goods.strips,
+    sachets: was.left.sachets + strips * 12 - goods.sachets,
+  }
+
+  put_entry(edit current, "new", "ravi", :sale(Sale { order, shop: "", handover }))
+  put_line(edit current, Line {
+    ..was,
+    sold: was.sold.plus(goods),
+    opened: was.opened.plus(handover),
+    left,
+  })
+}
+
+test "a pack isn't opened just to hand over all that was in it" {
+  rule = "a pack is opened only when the loose goods can't cover a sale"
+  (unit, sealed, emptied) = each(
+    (Unit.carton, Stock { cartons: 1 }, Stock { strips: 5 }),
+    (Unit.strip, Stock { strips: 1 }, Stock { sachets: 12 }),
+  )
+  order = Order { quantity: 1, unit }
+  whole = Handover { goods: sealed, opens_carton: false, opens_strip: false }
+  opened = Handover { goods: emptied, opens_carton: unit is :carton, opens_strip: unit is :strip }
+  expect broken_by("ravi", it => hand_over(edit it, order, whole)) == ""
+  expect broken_by("ravi", it => hand_over(edit it, order, opened)) == rule
+}
+
+test "a carton isn't opened when tearing a strip would do" {
+  order = Order { quantity: 1, unit: :sachet }
+  torn = Handover { goods: Stock { sachets: 1 }, opens_carton: false, opens_strip: true }
+  expect broken_by("ravi", it => hand_over(edit it, order, torn)) == ""
+  expect broken_by("ravi", it => hand_over(edit it, order, Handover { ..torn, opens_carton: true }))
     .contains("opened only when")
 }
 
