@@ -14,7 +14,9 @@ pub fn Order.text(self) -> Text { @unit.text(@quantity) }
 
 // The claims about a sale use `Order.sachets` as the code does, so this says what it has to mean.
 pub proof fn an_order_is_worth_its_packs(order: Order, packing: Packing, as_asked: Stock) {
-  require every unit: Unit { as_asked.at(unit) == if unit == order.unit { order.quantity } else { 0 } }
+  require every unit: Unit {
+    as_asked.at(unit) == if unit == order.unit { order.quantity } else { 0 }
+  }
 
   claim order.sachets(packing) == as_asked.total(packing)
 }

@@ -112,7 +112,16 @@ pub fn Permit.record(
 ) {
   claim db.lines.differs_only_at(old db.lines, (@van_id, date, product_id))
   claim identical(db.line_at((@van_id, date, product_id)), some(line))
-  claim db.only_added_entries(old db, (@van_id, date), tx.user_id)
+  claim every at: EntryKey {
+    identical(db.entries.row(at), old db.entries.row(at))
+      or ((at.0, at.1, at.2) == (@van_id, date, product_id)
+        and old db.entries.row(at) is none
+        and db.entry_at(at) is some(written)
+        and written.made.user_id == tx.user_id
+        and identical(written.movement, movement))
+  }
+
+  claim if movement is not :sale(_) { db.only_added_entries(old db, (@van_id, date), tx.user_id) }
 
   entry = Entry { made: Stamp { user_id: tx.user_id, at: tx.now }, movement }
   db.entries.insert((@van_id, date, product_id, tx.new_id()), Private(@van_id, entry))

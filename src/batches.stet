@@ -3,12 +3,18 @@
 part of state
 
 pub spec fn State.line_at(self, key: LineKey) -> Line? { inside(@lines.row(key)) }
+pub spec fn State.entry_at(self, key: EntryKey) -> Entry? { inside(@entries.row(key)) }
 
 // A sale changes just one line. This keeps its arithmetic out of the proof of the rules.
 pub spec fn is_sold(was: Line?, now: Line?) -> Bool {
   opaque
   (some(earlier), some(later)) = (was, now) else return false
   later.opens_only_what_is_needed(earlier)
+}
+
+pub spec fn is_filled(sale: Sale, sold_from: Line?) -> Bool {
+  opaque
+  sold_from is some(it) and sale.handover.goods.total(it.packing) == sale.order.sachets(it.packing)
 }
 
 // Only lines of this day have changed since `before`, and no pack has been opened or counted.
@@ -59,14 +65,17 @@ pub proof fn count_one(start: State, before: State, after: State, key: LineKey) 
   claim after.only_counted(start, (key.0, key.1))
 }
 
-// The entries that have changed since `before` are new ones, made in this day by this user.
+// The entries that have changed since `before` are new loads or unloads, made in this day by this
+// user.
 pub spec fn State.only_added_entries(self, before: State, day: DayKey, user_id: Str) -> Bool {
   opaque
   every key: EntryKey {
     identical(@entries.row(key), before.entries.row(key))
       or ((key.0, key.1) == day
         and before.entries.row(key) is none
-        and inside(@entries.row(key))?.made.user_id == user_id)
+        and @entry_at(key) is some(entry)
+        and entry.made.user_id == user_id
+        and entry.movement is not :sale(_))
   }
 }
 

@@ -83,6 +83,23 @@ pub State is saved_state.Stored {
     )
     proved require kept_entries
 
+    kept_seller = tx.keeps_rule(
+      "only a van's own salesperson enters its sales",
+      entries.all_changes(before.entries, (key, was, now) => {
+        new_sale(inside(was), inside(now)) is none or before.sells_from(tx.user_id, key.0)
+      }),
+    )
+    proved require kept_seller
+
+    kept_orders = tx.keeps_rule(
+      "a shop gets exactly as much as it ordered",
+      entries.all_changes(before.entries, (key, was, now) => {
+        sale = new_sale(inside(was), inside(now)) else return true
+        fills_its_order(sale, inside(lines.get((key.0, key.1, key.2))))
+      }),
+    )
+    proved require kept_orders
+
     tx.guard_rule(
       "stock moves only with an entry in the book",
       lines.all_changes(before.lines, (key, _, _) => after.adds_up(key))
@@ -147,11 +164,23 @@ fn stays_open(was: Line?, now: Line?) -> Bool {
 // All that can happen to an entry is that a sale is cancelled, once.
 fn is_fairly_written(was: Entry?, now: Entry?, user_id: Str) -> Bool {
   later = now else return false
-  earlier = was else return later.made.user_id == user_id
+  earlier = was else return later.made.user_id == user_id and new_sale(was, now)?.cancelled is none
   (:sale(sold), :sale(cancelled)) = (earlier.movement, later.movement) else return false
   later.made == earlier.made
     and sold == Sale { ..cancelled, cancelled: none }
     and cancelled.cancelled?.user_id == user_id
+}
+
+// Returns none unless the entry is a sale that has just been written.
+fn new_sale(was: Entry?, now: Entry?) -> Sale? {
+  if was is none and now?.movement is some(:sale(sale)) { sale } else { none }
+}
+
+fn fills_its_order(sale: Sale, sold_from: Line?) -> Bool {
+  claim if is_filled(sale, sold_from) { result }
+
+  packing = sold_from?.packing else return false
+  sale.handover.goods.total(packing) == sale.order.sachets(packing)
 }
 
 // Whether a line's figures are the sums of its entries.

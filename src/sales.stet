@@ -6,7 +6,7 @@ import ../share/handover { Order }
 import ../share/india
 import ../share/packs { Stock }
 import ./access
-import ./state { Note, Sale, State }
+import ./state { EntryKey, Note, Sale, State }
 
 // The salesperson was told what to hand over from the stock that they had `seen`. If that has
 // changed then the advice may be wrong, so nothing is saved.
@@ -25,6 +25,17 @@ export mutation sell(
   claim if succeeds { state.is_sold((old db).line_at(key), db.line_at(key)) }
   claim if succeeds { db.lines.differs_only_at(old db.lines, key) }
 
+  // The rules can't see the request, so this says that what's saved is what was asked for.
+  claim if succeeds {
+    every at: EntryKey {
+      identical(db.entries.row(at), old db.entries.row(at))
+        or ((at.0, at.1, at.2) == key
+          and db.entry_at(at)?.movement is some(:sale(saved))
+          and saved.order == order
+          and state.is_filled(saved, db.line_at(key)))
+    }
+  }
+
   permit = access.permit(db, user, :sell, van_id)
   _ = permit.open_day(db, date)
   if date > india.date(tx.now) { fail calls.invalid("That day hasn't come yet.") }
@@ -38,6 +49,7 @@ export mutation sell(
   (line, handover) = on_van.after_selling(order)
     else fail calls.invalid("There isn't enough. The van has {on_van.left.text()}.")
   sale = Sale { order, shop: shop.trim(), handover }
+  prove state.is_sold(on_van, line) and state.is_filled(sale, line)
   permit.record(edit db, edit tx, date, product_id, :sale(sale), line)
 }
 

@@ -174,6 +174,24 @@ test "a carton isn't opened when tearing a strip would do" {
     .contains("opened only when")
 }
 
+test "a shop gets exactly as much as it ordered" {
+  two_strips = Handover { goods: Stock { strips: 2 }, opens_carton: false, opens_strip: false }
+  (quantity, unit, rule) = each(
+    (2, Unit.strip, ""),
+    (24, Unit.sachet, ""),
+    (23, Unit.sachet, "a shop gets exactly as much as it ordered"),
+    (25, Unit.sachet, "a shop gets exactly as much as it ordered"),
+    (2, Unit.carton, "a shop gets exactly as much as it ordered"),
+  )
+  expect broken_by("ravi", it => hand_over(edit it, Order { quantity, unit }, two_strips)) == rule
+}
+
+test "only a van's own salesperson enters its sales" {
+  order = Order { quantity: 1, unit: :strip }
+  expect broken_by("keeper", it => sell(edit it, "new", "keeper", order))
+    == "only a van's own salesperson enters its sales"
+}
+
 test "loose goods never turn back into a sealed pack" {
   as_loaded = Line {
     ..tea_line(sample_state()),
@@ -231,6 +249,14 @@ test "a sale can be cancelled in one's own name, but not altered" {
   expect broken_by("keeper", it => cancel(edit it, cancelled)).contains("maker's name")
   expect broken_by("ravi", it => cancel(edit it, Sale { ..cancelled, shop: "Elsewhere" }))
     .contains("rubbed out")
+}
+
+test "a new sale can't come already cancelled, in someone else's name" {
+  order = Order { quantity: 1, unit: :strip }
+  handover = Handover { goods: Stock { strips: 1 }, opens_carton: false, opens_strip: false }
+  sale = Sale { order, shop: "", handover, cancelled: stamp("keeper") }
+  expect broken_by("ravi", it => put_entry(edit it, "new", "ravi", :sale(sale)))
+    .contains("maker's name")
 }
 
 test "stock moves only with an entry in the book" {
