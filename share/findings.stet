@@ -1,5 +1,6 @@
 // Compares the evening's count of a product with the book. The book never opens a pack without
 // need, so this is where it comes out if a person has.
+import ./handover { Handover, Order }
 import ./line { Line }
 import ./packs { Count, Stock }
 
@@ -69,6 +70,18 @@ pub proof fn finds_what_was_opened(line: Line, counted: Stock, cartons: Count, s
   claim compare(line, counted).needless_cartons == cartons
   claim compare(line, counted).needless_strips == strips
   claim compare(line, counted).surplus == 0
+}
+
+// Cancelling a sale is no way to get a carton opened. If the van is then counted as the book has
+// it, that carton is pointed out.
+pub proof fn cancelling_hides_no_carton(line: Line, order: Order, sold: Line, sale: Handover) {
+  // The rules of the book see to this, since both figures are sums of the same entries.
+  require line.cartons_opened_for_cancelled <= line.opened.cartons
+  require line.after_selling(order) == some((sold, sale)) and sale.opens_carton
+
+  claim if sold.after_cancelling(sale) returns cancelled {
+    compare(cancelled, cancelled.left).cartons_opened_without_need() >= 1
+  }
 }
 
 // Sums up the findings for several products. Their sachets differ, so shortages aren't added up.

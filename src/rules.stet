@@ -187,19 +187,26 @@ fn fills_its_order(sale: Sale, sold_from: Line?) -> Bool {
 fn State.adds_up(self, key: LineKey) -> Bool {
   saved = inside(@lines.get(key)) else return false
   var loaded = Stock {}, unloaded = Stock {}, sold = Stock {}, opened = Opened {}
+  var opened_for_cancelled = 0
   for row in @entries.all().under(key) {
     entry = inside(some(row.value())) else return false
     match entry.movement {
       :load(goods) => loaded = loaded.plus(goods)
       :unload(goods) => unloaded = unloaded.plus(goods)
       :sale(sale) => {
-        if sale.cancelled is none { sold = sold.plus(sale.handover.goods) }
+        if sale.cancelled is none {
+          sold = sold.plus(sale.handover.goods)
+        } else if sale.handover.opens_carton {
+          opened_for_cancelled += 1
+        }
+
         opened = opened.plus(sale.handover)
       }
     }
   }
 
   (saved.loaded, saved.unloaded, saved.sold, saved.opened) == (loaded, unloaded, sold, opened)
+    and saved.cartons_opened_for_cancelled == opened_for_cancelled
 }
 
 // What was counted of a line's product when the van's day before it was closed.

@@ -50,6 +50,12 @@ fn sell(edit current: State, id: Str, user_id: Str, order: Order) {
   put_line(edit current, changed)
 }
 
+fn ravis_sale() -> Sale {
+  entry = inside(sample_state().entries.get(("van", monday, "tea", "second"))) else never
+  :sale(sale) = entry.movement else never
+  sale
+}
+
 // Saves this in place of Ravi's sale, and gives the van back its goods.
 fn cancel(edit current: State, cancelled: Sale) {
   put_entry(edit current, "second", "ravi", :sale(cancelled))
@@ -242,9 +248,7 @@ test "an entry is in its maker's name, and is never rubbed out" {
 }
 
 test "a sale can be cancelled in one's own name, but not altered" {
-  entry = inside(sample_state().entries.get(("van", monday, "tea", "second"))) else never
-  :sale(sale) = entry.movement else never
-  cancelled = Sale { ..sale, cancelled: stamp("ravi") }
+  cancelled = Sale { ..ravis_sale(), cancelled: stamp("ravi") }
   expect broken_by("ravi", it => cancel(edit it, cancelled)) == ""
   expect broken_by("keeper", it => cancel(edit it, cancelled)).contains("maker's name")
   expect broken_by("ravi", it => cancel(edit it, Sale { ..cancelled, shop: "Elsewhere" }))
@@ -265,6 +269,22 @@ test "stock moves only with an entry in the book" {
   expect broken_by("keeper", it => put_line(edit it, unloaded)).contains("only with an entry")
   expect broken_by("keeper", it => put_entry(edit it, "new", "keeper", :unload(carton)))
     .contains("only with an entry")
+}
+
+test "a carton that was opened for a cancelled sale can't be hidden, or made up" {
+  rule = "stock moves only with an entry in the book"
+  cancelled = Sale { ..ravis_sale(), cancelled: stamp("ravi") }
+  (cartons_opened_for_cancelled, if_cancelled, if_standing) =
+    each((0, rule, ""), (1, "", rule), (2, rule, rule))
+  expect broken_by("ravi", it => {
+    cancel(edit it, cancelled)
+    put_line(edit it, Line { ..tea_line(it), cartons_opened_for_cancelled })
+  }) == if_cancelled
+
+  expect broken_by("ravi", it => put_line(edit it, Line {
+    ..tea_line(it),
+    cartons_opened_for_cancelled,
+  })) == if_standing
 }
 
 test "lines and entries are private to their own van" {
