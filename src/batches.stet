@@ -22,13 +22,15 @@ pub spec fn State.only_restocked(self, before: State, day: DayKey) -> Bool {
   opaque
   every key: LineKey {
     identical(@lines.row(key), before.lines.row(key))
-      or ((key.0, key.1) == day and is_restocked(before.line_at(key), @line_at(key)))
+      or ((key.0, key.1) == day and @has_restocked(before, key))
   }
 }
 
-pub spec fn is_restocked(was: Line?, now: Line?) -> Bool {
-  later = now else return false
-  earlier = was else return later.opened == Opened {}
+pub spec fn State.has_restocked(self, before: State, key: LineKey) -> Bool {
+  later = @line_at(key) else return false
+  earlier = before.line_at(key)
+    else return later.opened == Opened {} and later.packing == before.products.row(key.2)?.packing
+
   later.packing == earlier.packing
     and later.opened == earlier.opened
     and later.counted == earlier.counted
@@ -37,7 +39,7 @@ pub spec fn is_restocked(was: Line?, now: Line?) -> Bool {
 pub proof fn restock_one(start: State, before: State, after: State, key: LineKey) {
   require before.only_restocked(start, (key.0, key.1))
   require after.lines.differs_only_at(before.lines, key)
-  require is_restocked(before.line_at(key), after.line_at(key))
+  require identical(before.products, start.products) and after.has_restocked(before, key)
   claim after.only_restocked(start, (key.0, key.1))
 }
 

@@ -7,7 +7,7 @@ import ../share/india
 import ../share/line { Line }
 import ./access { Permit }
 import ./account
-import ./state { Day, Stamp, State }
+import ./state { Day, Product, Stamp, State }
 
 // Who did something, and when.
 pub data Signature { name: Text, at: Moment }
@@ -72,9 +72,11 @@ pub fn named_lines(db: State, permit: Permit, date: Date) -> List<NamedLine> {
     .sorted_by(named => unicode.name_key(named.product))
 }
 
-pub fn product_name(db: State, id: Str) -> Text {
-  db.products.get(id)?.name else panic("a product that has been loaded is never removed")
+fn loaded_product(db: State, id: Str) -> Product {
+  db.products.get(id) else panic("a product that has been loaded is never removed")
 }
+
+pub fn product_name(db: State, id: Str) -> Text { loaded_product(db, id).name }
 
 // The day that the van can start next, if it can start one. That's today, or else tomorrow if today
 // is closed, so that a van can be loaded in the evening.
@@ -107,7 +109,12 @@ fn bring_forward(edit db: State, permit: Permit, from: Date, to: Date) {
 
     counted = line.counted else panic("closing a day counts every line")
     if not counted.is_empty() {
-      permit.add_line(edit db, to, product_id, Line(line.packing, counted))
+      permit.add_line(
+        edit db,
+        to,
+        product_id,
+        Line(loaded_product(db, product_id).packing, counted),
+      )
     }
   }
 }

@@ -63,8 +63,7 @@ fn filled_in(rows: [Goods]) -> List<Goods> {
 fn load_product(edit db: State, edit tx: Tx, permit: Permit, date: Date, row: Goods) {
   spec key = (permit.van_id, date, row.product_id)
   claim if succeeds {
-    db.lines.differs_only_at(old db.lines, key)
-      and state.is_restocked((old db).line_at(key), db.line_at(key))
+    db.lines.differs_only_at(old db.lines, key) and db.has_restocked(old db, key)
   }
 
   claim if succeeds {
@@ -85,8 +84,7 @@ fn load_product(edit db: State, edit tx: Tx, permit: Permit, date: Date, row: Go
 fn unload_product(edit db: State, edit tx: Tx, permit: Permit, date: Date, row: Goods) {
   spec key = (permit.van_id, date, row.product_id)
   claim if succeeds {
-    db.lines.differs_only_at(old db.lines, key)
-      and state.is_restocked((old db).line_at(key), db.line_at(key))
+    db.lines.differs_only_at(old db.lines, key) and db.has_restocked(old db, key)
   }
 
   claim if succeeds {

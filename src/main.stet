@@ -19,7 +19,11 @@ import ./routes
 import ./state { database }
 
 // Apart from the rules, only a Permit can look inside a van's lines and entries.
-claim never uses private_rows.read_as except [access.permit, state.State.rules]
+claim never uses private_rows.read_as except [
+  access.permit,
+  state.State.rules,
+  state.State.invariants,
+]
 
 fn main() {
   system.private_file_modes()  // so that this machine's other users can't read what it saves

@@ -124,6 +124,21 @@ pub State is saved_state.Stored {
         and entries.all_changes(before.entries, (key, _, now) => now?.owner == key.0),
     )
   }
+
+  // These say how the rows agree with one another. Besides judging each change, they're tested on
+  // all the saved rows when a new release starts, and every row then counts as new.
+  fn invariants(before: State, after: State, edit checks: saved_state.Checks) {
+    State { products, lines, .. } = after
+
+    kept_sizes = checks.keeps_rule(
+      "a line has its product's pack sizes",
+      lines.all_changes(before.lines, (key, was, now) => {
+        packing = inside(now)?.packing
+        packing == inside(was)?.packing or packing == products.get(key.2)?.packing
+      }),
+    )
+    proved require kept_sizes
+  }
 }
 
 // The rules read every van's rows.

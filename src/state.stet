@@ -84,6 +84,11 @@ pub fn State.is_closed(self, van_id: Str, date: Date) -> Bool {
 }
 
 pub fn State.has_been_loaded(self, product_id: Str) -> Bool {
+  // The rules and the code both call this, so only this claim would notice a slip in it.
+  claim every key: LineKey {
+    if key.2 == product_id and @lines.row(key) is not none { result }
+  }
+
   @lines.count_by(it => it.product, product_id) > 0
 }
 

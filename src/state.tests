@@ -109,6 +109,17 @@ test "a product's pack sizes don't change once it has been on a van" {
   expect broken_by("keeper", it => it.products.remove("tea")).contains("pack sizes")
 }
 
+test "a line has its product's pack sizes" {
+  rule = "a line has its product's pack sizes"
+  larger = Packing { strips_per_carton: 6, sachets_per_strip: 12 }
+  (product_id, packing, broken) =
+    each(("chai", larger, ""), ("chai", tea.packing, rule), ("no such product", larger, rule))
+  expect broken_by("keeper", it => {
+    it.products.put("chai", Product { name: "Chai", packing: larger })
+    it.lines.put(("van", monday, product_id), Private("van", Line(packing, Stock {})))
+  }) == broken
+}
+
 test "salespeople change only their own van's stock" {
   order = Order { quantity: 1, unit: :sachet }
   expect broken_by("ravi", it => sell(edit it, "new", "ravi", order)) == ""
