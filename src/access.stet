@@ -80,7 +80,29 @@ pub fn Permit.line(self, db: State, date: Date, product_id: Str) -> Line? {
 
 // Each line comes with its product's id.
 pub fn Permit.lines(self, db: State, date: Date) -> List<(Text, Line)> {
-  db.lines.all().under((@van_id, date)).map(row => (row.key().2, @open(row.value())))
+  claim every (id, line) in result { identical(db.line_at((@van_id, date, id)), some(line)) }
+  claim every id: Text {
+    if db.lines.row((@van_id, date, id)) is not none { result.any(listed => listed.0 == id) }
+  }
+
+  rows = db.lines.all().under((@van_id, date)).to_list()
+  prove every (key, _) in rows { key.0 == @van_id }
+  prove every (key, _) in rows { key.1 == date }
+  var found = List<(Text, Line)>()
+  for done, (key, row) in rows {
+    invariant found.size == done
+    invariant every i in 0..done {
+      found[i].0 == rows[i].0.2
+        and identical(db.line_at((@van_id, date, found[i].0)), some(found[i].1))
+    }
+
+    line = @open(row)
+    prove key == (@van_id, date, key.2) and identical(db.lines.row(key), some(row))
+    prove identical(db.line_at((@van_id, date, key.2)), some(line))
+    found.push((key.2, line))
+  }
+
+  found
 }
 
 pub fn Permit.entry(self, db: State, date: Date, product_id: Str, id: Str) -> Entry? {

@@ -29,7 +29,9 @@ pub spec fn State.only_restocked(self, before: State, day: DayKey) -> Bool {
 pub spec fn State.has_restocked(self, before: State, key: LineKey) -> Bool {
   later = @line_at(key) else return false
   earlier = before.line_at(key)
-    else return later.opened == Opened {} and later.packing == before.products.row(key.2)?.packing
+    else return later.opened == Opened {}
+      and later.counted is none
+      and later.packing == before.products.row(key.2)?.packing
 
   later.packing == earlier.packing
     and later.opened == earlier.opened
@@ -57,7 +59,15 @@ pub spec fn is_counted(was: Line?, now: Line?) -> Bool {
   (some(earlier), some(later)) = (was, now) else return false
   later.packing == earlier.packing
     and later.opened == earlier.opened
-    and later.could_hold(later.counted else Stock {})
+    and later.counted is some(count)
+    and later.could_hold(count)
+}
+
+pub spec fn State.has_every_count(self, day: DayKey) -> Bool {
+  opaque
+  every key: LineKey {
+    if (key.0, key.1) == day and @lines.row(key) is not none { @line_at(key)?.counted is not none }
+  }
 }
 
 pub proof fn count_one(start: State, before: State, after: State, key: LineKey) {

@@ -40,15 +40,30 @@ export mutation close_day(
     seller_ids: seller_ids(db, permit, date),
   }
 
-  for NamedLine { product_id, .. } in lines {
+  count_lines(edit db, permit, date, lines, counts)
+  db.days.put((van_id, date), Day { ..day, closing })
+}
+
+fn count_lines(edit db: State, permit: Permit, date: Date, lines: [NamedLine], counts: [Goods]) {
+  spec van_id = permit.van_id
+  proved require every id: Text {
+    if db.lines.row((van_id, date, id)) is not none { lines.any(named => named.product_id == id) }
+  }
+
+  claim if succeeds {
+    db.only_counted(old db, (van_id, date)) and db.has_every_count((van_id, date))
+  }
+
+  for done, NamedLine { product_id, .. } in lines {
     invariant db.only_counted(old db, (van_id, date))
+    invariant every i in 0..done {
+      db.line_at((van_id, date, lines[i].product_id))?.counted is not none
+    }
 
     spec before = db
     count_product(edit db, permit, date, product_id, counts)
     proof state.count_one(old db, before, db, (van_id, date, product_id))
   }
-
-  db.days.put((van_id, date), Day { ..day, closing })
 }
 
 fn count_product(edit db: State, permit: Permit, date: Date, product_id: Str, counts: [Goods]) {

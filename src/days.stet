@@ -63,6 +63,12 @@ fn read_book(db: State, user: User, now: Moment, van_id: Str, date: Date) -> Boo
 }
 
 pub fn named_lines(db: State, permit: Permit, date: Date) -> List<NamedLine> {
+  claim every id: Text {
+    if db.lines.row((permit.van_id, date, id)) is not none {
+      result.any(named => named.product_id == id)
+    }
+  }
+
   permit.lines(db, date)
     .map(((product_id, line)) => NamedLine {
       product_id,

@@ -30,6 +30,14 @@ pub State is saved_state.Stored {
     )
     proved require kept_packing
 
+    kept_rows = tx.keeps_rule(
+      "products, vans and days are never deleted",
+      products.all_changes(before.products, (_, _, now) => now is not none)
+        and vans.all_changes(before.vans, (_, _, now) => now is not none)
+        and days.all_changes(before.days, (_, _, now) => now is not none),
+    )
+    proved require kept_rows
+
     kept_own_van = tx.keeps_rule(
       "salespeople change only their own van's stock",
       lines.all_changes(
@@ -128,7 +136,7 @@ pub State is saved_state.Stored {
   // These say how the rows agree with one another. Besides judging each change, they're tested on
   // all the saved rows when a new release starts, and every row then counts as new.
   fn invariants(before: State, after: State, edit checks: saved_state.Checks) {
-    State { products, lines, .. } = after
+    State { products, days, lines, .. } = after
 
     kept_sizes = checks.keeps_rule(
       "a line has its product's pack sizes",
@@ -138,6 +146,23 @@ pub State is saved_state.Stored {
       }),
     )
     proved require kept_sizes
+
+    kept_counting = checks.keeps_rule(
+      "a line belongs to a day, and is counted only as that day is closed",
+      lines.all_changes(before.lines, (key, was, now) => {
+        is_counted_on_closing(inside(was), inside(now), days.get((key.0, key.1)))
+      }),
+    )
+    proved require kept_counting
+
+    kept_counts = checks.keeps_rule(
+      "every line of a closed day has been counted",
+      days.all_changes(
+        before.days,
+        (key, _, now) => now?.closing is none or after.is_all_counted(key),
+      ),
+    )
+    proved require kept_counts
   }
 }
 
@@ -168,8 +193,8 @@ fn opens_only_in_need(was: Line?, now: Line?) -> Bool {
 // A line's type ties its sealed packs to how many were opened, so it's enough that those numbers
 // never go down, and that the evening's count doesn't seal anything either.
 fn stays_open(was: Line?, now: Line?) -> Bool {
-  earlier = was else return true
   later = now else return false
+  earlier = was else return later.counted is none or later.could_hold(later.counted else Stock {})
   later.packing == earlier.packing
     and later.opened.cartons >= earlier.opened.cartons
     and later.opened.strips >= earlier.opened.strips
@@ -222,6 +247,21 @@ fn State.adds_up(self, key: LineKey) -> Bool {
 
   (saved.loaded, saved.unloaded, saved.sold, saved.opened) == (loaded, unloaded, sold, opened)
     and saved.cartons_opened_for_cancelled == opened_for_cancelled
+}
+
+fn is_counted_on_closing(was: Line?, now: Line?, day: Day?) -> Bool {
+  if was is not none and was?.counted == now?.counted { return true }
+  day is not none and (now?.counted is none) == (day?.closing is none)
+}
+
+fn State.is_all_counted(self, day: DayKey) -> Bool {
+  claim result == @has_every_count(day)
+
+  for key in @lines.all().under(day).keys() {
+    if inside(@lines.get(key))?.counted is none { return false }
+  }
+
+  true
 }
 
 // What was counted of a line's product when the van's day before it was closed.

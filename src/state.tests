@@ -18,6 +18,7 @@ fn stamp(user_id: Str) -> Stamp { Stamp { user_id, at: Moment.epoch() } }
 fn sample_state() -> State {
   var sample = State {}
   sample.products.put("tea", tea)
+  sample.products.put("soap", Product { ..tea, name: "Soap" })
   sample.vans.put("van", Van { name: "Van 1", route: "", salesperson_id: "ravi" })
   sample.days.put(("van", monday), Day { started: stamp("keeper") })
   put_line(edit sample, Line(tea.packing, Stock {}))
@@ -118,6 +119,13 @@ test "a line has its product's pack sizes" {
     it.products.put("chai", Product { name: "Chai", packing: larger })
     it.lines.put(("van", monday, product_id), Private("van", Line(packing, Stock {})))
   }) == broken
+}
+
+test "products, vans and days are never deleted" {
+  rule = "products, vans and days are never deleted"
+  expect broken_by("keeper", it => it.products.remove("soap")) == rule
+  expect broken_by("keeper", it => it.vans.remove("van")) == rule
+  expect broken_by("keeper", it => it.days.remove(("van", monday))) == rule
 }
 
 test "salespeople change only their own van's stock" {
@@ -236,6 +244,34 @@ test "a closed day never changes" {
   ) == rule
   expect broken_by("keeper", is_closed: true, it => close(edit it, Stock { strips: 8 })) == rule
   expect broken_by("keeper", is_closed: true, it => it.days.put(("van", monday), reopened)) == rule
+}
+
+test "a line belongs to a day, and is counted only as that day is closed" {
+  rule = "a line belongs to a day, and is counted only as that day is closed"
+  empty = Private("other van", Line(tea.packing, Stock {}))
+  expect broken_by("keeper", it => put_line(edit it, Line { ..tea_line(it), counted: Stock {} }))
+    == rule
+  expect broken_by("keeper", it => it.lines.put(("other van", monday, "tea"), empty)) == rule
+  expect broken_by("keeper", it => {
+    close(edit it, Stock { strips: 9 })
+    it.lines.put(("van", monday, "soap"), Private("van", Line(tea.packing, Stock {})))
+  }) == rule
+}
+
+test "every line of a closed day has been counted" {
+  expect broken_by("keeper", it => {
+    uncounted = tea_line(it)
+    close(edit it, Stock {})
+    put_line(edit it, uncounted)
+  }) == "every line of a closed day has been counted"
+}
+
+test "a count can't find sealed packs of a product that the van was never given" {
+  found = Line { ..Line(tea.packing, Stock {}), counted: Stock { cartons: 1 } }
+  expect broken_by("keeper", it => {
+    close(edit it, Stock { strips: 9 })
+    it.lines.put(("van", monday, "soap"), Private("van", found))
+  }).contains("never turn back")
 }
 
 test "a day starts with what was last counted" {
