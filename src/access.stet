@@ -151,6 +151,10 @@ pub fn Permit.record(
 }
 
 pub fn Permit.add_line(self, edit db: State, date: Date, product_id: Str, line: Line) {
+  claim old db.lines.row((@van_id, date, product_id)) is none
+  claim db.lines.differs_only_at(old db.lines, (@van_id, date, product_id))
+  claim identical(db.line_at((@van_id, date, product_id)), some(line))
+
   db.lines.insert((@van_id, date, product_id), Private(@van_id, line))
 }
 

@@ -30,11 +30,13 @@ pub spec fn State.has_restocked(self, before: State, key: LineKey) -> Bool {
   later = @line_at(key) else return false
   earlier = before.line_at(key)
     else return later.opened == Opened {}
+      and later.brought_forward == Stock {}
       and later.counted is none
       and later.packing == before.products.row(key.2)?.packing
 
   later.packing == earlier.packing
     and later.opened == earlier.opened
+    and later.brought_forward == earlier.brought_forward
     and later.counted == earlier.counted
 }
 
@@ -59,6 +61,7 @@ pub spec fn is_counted(was: Line?, now: Line?) -> Bool {
   (some(earlier), some(later)) = (was, now) else return false
   later.packing == earlier.packing
     and later.opened == earlier.opened
+    and later.brought_forward == earlier.brought_forward
     and later.counted is some(count)
     and later.could_hold(count)
 }
@@ -75,6 +78,35 @@ pub proof fn count_one(start: State, before: State, after: State, key: LineKey) 
   require after.lines.differs_only_at(before.lines, key)
   require is_counted(before.line_at(key), after.line_at(key))
   claim after.only_counted(start, (key.0, key.1))
+}
+
+// The lines that have changed since `before` are new ones in this day, and each has just what was
+// counted on the date `from`.
+pub spec fn State.only_brought_forward(self, before: State, from: Date, day: DayKey) -> Bool {
+  opaque
+  every key: LineKey {
+    identical(@lines.row(key), before.lines.row(key))
+      or ((key.0, key.1) == day and @has_brought_forward(before, from, key))
+  }
+}
+
+pub spec fn State.has_brought_forward(self, before: State, from: Date, key: LineKey) -> Bool {
+  before.lines.row(key) is none
+    and @line_at(key) is some(line)
+    and line.brought_forward == before.line_at((key.0, from, key.2))?.counted
+    and line.packing == before.products.row(key.2)?.packing
+    and line.opened == Opened {}
+    and line.counted is none
+}
+
+pub spec fn State.has_brought_all(self, before: State, from: Date, day: DayKey) -> Bool {
+  opaque
+  every product_id: Text { @has_brought(before, from, (day.0, day.1, product_id)) }
+}
+
+pub spec fn State.has_brought(self, before: State, from: Date, key: LineKey) -> Bool {
+  count = before.line_at((key.0, from, key.2))?.counted else return true
+  count.is_empty() or @line_at(key)?.brought_forward == count
 }
 
 // The entries that have changed since `before` are new loads or unloads, made in this day by this

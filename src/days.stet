@@ -87,6 +87,10 @@ pub fn product_name(db: State, id: Str) -> Text { loaded_product(db, id).name }
 // The day that the van can start next, if it can start one. That's today, or else tomorrow if today
 // is closed, so that a van can be loaded in the evening.
 pub fn next_date(db: State, permit: Permit, today: Date) -> Date? {
+  claim if result is some(next) and db.latest_date(permit.van_id) is some(latest) {
+    latest < next and db.is_closed(permit.van_id, latest)
+  }
+
   if permit.van.is_retired { return none }
   latest = db.latest_date(permit.van_id) else return today
   if not db.is_closed(permit.van_id, latest) { return none }
@@ -108,19 +112,19 @@ export mutation start(user: User, edit db: State, edit tx: Tx, van_id: Text, dat
 }
 
 fn bring_forward(edit db: State, permit: Permit, from: Date, to: Date) {
-  claim db.only_restocked(old db, (permit.van_id, to))
+  spec van_id = permit.van_id
+  claim db.only_brought_forward(old db, from, (van_id, to))
+  claim db.has_brought_all(old db, from, (van_id, to))
 
-  for (product_id, line) in permit.lines(db, from) {
-    invariant db.only_restocked(old db, (permit.van_id, to))
+  lines = permit.lines(db, from)
+  for done, (product_id, line) in lines {
+    invariant db.only_brought_forward(old db, from, (van_id, to))
+    invariant every i in 0..done { db.has_brought(old db, from, (van_id, to, lines[i].0)) }
 
     counted = line.counted else panic("closing a day counts every line")
-    if not counted.is_empty() {
-      permit.add_line(
-        edit db,
-        to,
-        product_id,
-        Line(loaded_product(db, product_id).packing, counted),
-      )
-    }
+    if counted.is_empty() { continue }
+    packing = loaded_product(db, product_id).packing
+    permit.add_line(edit db, to, product_id, Line(packing, counted))
+    prove db.has_brought_forward(old db, from, (van_id, to, product_id))
   }
 }

@@ -117,14 +117,30 @@ pub State is saved_state.Stored {
         ),
     )
 
-    tx.guard_rule(
-      "a day starts with what was last counted",
-      days.all_changes(before.days, (key, was, _) => was is not none or after.follows_on(key))
-        and lines.all_changes(
-          before.lines,
-          (key, _, now) => inside(now)?.brought_forward == after.last_count(key),
-        ),
+    kept_order = tx.keeps_rule(
+      "a van's next day comes after its last, once that is closed",
+      days.all_changes(before.days, (key, was, _) => {
+        was is not none or (before.may_start(key) and after.latest_date(key.0) == key.1)
+      }),
     )
+    proved require kept_order
+
+    kept_carrying = tx.keeps_rule(
+      "a day starts with what was last counted",
+      days.all_changes(
+        before.days,
+        (key, was, _) => was is not none or after.leaves_nothing_behind(before, key),
+      )
+        and lines.all_changes(before.lines, (key, was, now) => {
+          brought_forward(inside(now))
+            == if before.days.has((key.0, key.1)) {
+              brought_forward(inside(was))
+            } else {
+              before.last_count(key.0, key.2)
+            }
+        }),
+    )
+    proved require kept_carrying
 
     tx.guard_rule(
       "lines and entries are private to their own van",
@@ -264,20 +280,33 @@ fn State.is_all_counted(self, day: DayKey) -> Bool {
   true
 }
 
-// What was counted of a line's product when the van's day before it was closed.
-fn State.last_count(self, key: LineKey) -> Stock {
-  (van_id, date, product_id) = key
-  previous = @date_before(van_id, date) else return Stock {}
-  inside(@lines.get((van_id, previous, product_id)))?.counted else Stock {}
+fn State.may_start(self, day: DayKey) -> Bool {
+  (van_id, date) = day
+  latest = @latest_date(van_id) else return true
+  latest < date and @is_closed(van_id, latest)
 }
 
-// Whether a new day comes after a closed one, and has a line for all that was left on the van.
-fn State.follows_on(self, key: DayKey) -> Bool {
-  (van_id, date) = key
-  if @latest_date(van_id) != date { return false }
-  previous = @date_before(van_id, date) else return true
-  @is_closed(van_id, previous)
-    and @lines.all().under((van_id, previous)).keys().all(((_, _, product_id)) => {
-      @lines.has((van_id, date, product_id)) or @last_count((van_id, date, product_id)).is_empty()
-    })
+// Whether a new day has brought forward all that was counted on the van's last one.
+fn State.leaves_nothing_behind(self, before: State, day: DayKey) -> Bool {
+  claim if before.latest_date(day.0) is some(from) and @has_brought_all(before, from, day) {
+    result
+  }
+
+  claim if before.latest_date(day.0) is none { result }
+
+  (van_id, date) = day
+  latest = before.latest_date(van_id) else return true
+  before.lines.all().under((van_id, latest)).keys().all(((_, _, product_id)) => {
+    count = before.last_count(van_id, product_id)
+    count.is_empty() or brought_forward(inside(@lines.get((van_id, date, product_id)))) == count
+  })
 }
+
+// What was counted of a product on the van's latest day.
+fn State.last_count(self, van_id: Str, product_id: Str) -> Stock {
+  latest = @latest_date(van_id) else return Stock {}
+  inside(@lines.get((van_id, latest, product_id)))?.counted else Stock {}
+}
+
+// A product with no line had nothing brought forward.
+fn brought_forward(line: Line?) -> Stock { line?.brought_forward else Stock {} }

@@ -70,12 +70,12 @@ pub type State {
 
 pub State is store.Tables
 
-// The van's last day before this date.
-pub fn State.date_before(self, van_id: Str, date: Date) -> Date? {
-  @days.all().under(van_id).before((van_id, date)).reversed().limit(1).keys().first()?.1
-}
-
 pub fn State.latest_date(self, van_id: Str) -> Date? {
+  claim if result is some(last) { @days.row((van_id, last)) is not none }
+  claim every other: Date {
+    if @days.row((van_id, other)) is not none { result is some(last) and other <= last }
+  }
+
   @days.all().under(van_id).reversed().limit(1).keys().first()?.1
 }
 

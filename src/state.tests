@@ -3,6 +3,7 @@
 import ../share/packs { Unit }
 
 const monday = Date { year: 2027, month: 3, day: 1 }
+const tuesday = Date { year: 2027, month: 3, day: 2 }
 
 const tea = Product {
   name: "Tea",
@@ -70,7 +71,6 @@ fn close(edit current: State, counted: Stock) {
 }
 
 fn start_tuesday(edit current: State, brought_forward: Stock?) {
-  tuesday = monday.plus_days(1) else never
   current.days.put(("van", tuesday), Day { started: stamp("keeper") })
   stock = brought_forward else return
   current.lines.put(("van", tuesday, "tea"), Private("van", Line(tea.packing, stock)))
@@ -281,7 +281,35 @@ test "a day starts with what was last counted" {
     == ""
   expect broken_by("keeper", is_closed: true, it => start_tuesday(edit it, resealed)) == rule
   expect broken_by("keeper", is_closed: true, it => start_tuesday(edit it, none)) == rule
+  expect broken_by("keeper", is_closed: true, it => {
+    start_tuesday(edit it, Stock { strips: 9 })
+    it.lines.put(("van", tuesday, "soap"), Private("van", Line(tea.packing, resealed)))
+  }) == rule
+}
+
+test "what a day started with can't be changed later, or added to" {
+  rule = "a day starts with what was last counted"
+  carton = Stock { cartons: 1 }
+  expect broken_by("keeper", it => {
+    was = tea_line(it)
+    put_line(edit it, Line { ..was, brought_forward: carton, left: was.left.plus(carton) })
+  }) == rule
+
+  expect broken_by("keeper", it => {
+    it.lines.put(("van", monday, "soap"), Private("van", Line(tea.packing, carton)))
+  }) == rule
+}
+
+test "a van's next day comes after its last, once that is closed" {
+  rule = "a van's next day comes after its last, once that is closed"
+  (sunday, wednesday) = (monday.plus_days(-1) else never, monday.plus_days(2) else never)
+  day = Day { started: stamp("keeper") }
   expect broken_by("keeper", it => start_tuesday(edit it, none)) == rule
+  expect broken_by("keeper", is_closed: true, it => it.days.put(("van", sunday), day)) == rule
+  expect broken_by("keeper", is_closed: true, it => {
+    start_tuesday(edit it, Stock { strips: 9 })
+    it.days.put(("van", wednesday), day)
+  }) == rule
 }
 
 test "an entry is in its maker's name, and is never rubbed out" {
