@@ -134,10 +134,12 @@ pub fn Permit.record(
 ) {
   claim db.lines.differs_only_at(old db.lines, (@van_id, date, product_id))
   claim identical(db.line_at((@van_id, date, product_id)), some(line))
+  claim db.is_vans_own((@van_id, date, product_id))
   claim every at: EntryKey {
     identical(db.entries.row(at), old db.entries.row(at))
       or ((at.0, at.1, at.2) == (@van_id, date, product_id)
         and old db.entries.row(at) is none
+        and db.entries.row(at)?.owner == @van_id
         and db.entry_at(at) is some(written)
         and written.made.user_id == tx.user_id
         and identical(written.movement, movement))
@@ -154,6 +156,7 @@ pub fn Permit.add_line(self, edit db: State, date: Date, product_id: Str, line: 
   claim old db.lines.row((@van_id, date, product_id)) is none
   claim db.lines.differs_only_at(old db.lines, (@van_id, date, product_id))
   claim identical(db.line_at((@van_id, date, product_id)), some(line))
+  claim db.is_vans_own((@van_id, date, product_id))
 
   db.lines.insert((@van_id, date, product_id), Private(@van_id, line))
 }
@@ -161,6 +164,7 @@ pub fn Permit.add_line(self, edit db: State, date: Date, product_id: Str, line: 
 pub fn Permit.put_line(self, edit db: State, date: Date, product_id: Str, line: Line) {
   claim db.lines.differs_only_at(old db.lines, (@van_id, date, product_id))
   claim identical(db.line_at((@van_id, date, product_id)), some(line))
+  claim db.is_vans_own((@van_id, date, product_id))
 
   db.lines.put((@van_id, date, product_id), Private(@van_id, line))
 }

@@ -4,6 +4,7 @@ part of state
 
 pub spec fn State.line_at(self, key: LineKey) -> Line? { inside(@lines.row(key)) }
 pub spec fn State.entry_at(self, key: EntryKey) -> Entry? { inside(@entries.row(key)) }
+pub spec fn State.is_vans_own(self, key: LineKey) -> Bool { @lines.row(key)?.owner == key.0 }
 
 // A sale changes just one line. This keeps its arithmetic out of the proof of the rules.
 pub spec fn is_sold(was: Line?, now: Line?) -> Bool {
@@ -27,6 +28,7 @@ pub spec fn State.only_restocked(self, before: State, day: DayKey) -> Bool {
 }
 
 pub spec fn State.has_restocked(self, before: State, key: LineKey) -> Bool {
+  if not @is_vans_own(key) { return false }
   later = @line_at(key) else return false
   earlier = before.line_at(key)
     else return later.opened == Opened {}
@@ -53,13 +55,14 @@ pub spec fn State.only_counted(self, before: State, day: DayKey) -> Bool {
   opaque
   every key: LineKey {
     identical(@lines.row(key), before.lines.row(key))
-      or ((key.0, key.1) == day and is_counted(before.line_at(key), @line_at(key)))
+      or ((key.0, key.1) == day and @has_counted(before, key))
   }
 }
 
-pub spec fn is_counted(was: Line?, now: Line?) -> Bool {
-  (some(earlier), some(later)) = (was, now) else return false
-  later.packing == earlier.packing
+pub spec fn State.has_counted(self, before: State, key: LineKey) -> Bool {
+  (some(earlier), some(later)) = (before.line_at(key), @line_at(key)) else return false
+  @is_vans_own(key)
+    and later.packing == earlier.packing
     and later.opened == earlier.opened
     and later.brought_forward == earlier.brought_forward
     and later.counted is some(count)
@@ -76,7 +79,7 @@ pub spec fn State.has_every_count(self, day: DayKey) -> Bool {
 pub proof fn count_one(start: State, before: State, after: State, key: LineKey) {
   require before.only_counted(start, (key.0, key.1))
   require after.lines.differs_only_at(before.lines, key)
-  require is_counted(before.line_at(key), after.line_at(key))
+  require after.has_counted(before, key)
   claim after.only_counted(start, (key.0, key.1))
 }
 
@@ -92,6 +95,7 @@ pub spec fn State.only_brought_forward(self, before: State, from: Date, day: Day
 
 pub spec fn State.has_brought_forward(self, before: State, from: Date, key: LineKey) -> Bool {
   before.lines.row(key) is none
+    and @is_vans_own(key)
     and @line_at(key) is some(line)
     and line.brought_forward == before.line_at((key.0, from, key.2))?.counted
     and line.packing == before.products.row(key.2)?.packing
@@ -117,6 +121,7 @@ pub spec fn State.only_added_entries(self, before: State, day: DayKey, user_id: 
     identical(@entries.row(key), before.entries.row(key))
       or ((key.0, key.1) == day
         and before.entries.row(key) is none
+        and @entries.row(key)?.owner == key.0
         and @entry_at(key) is some(entry)
         and entry.made.user_id == user_id
         and entry.movement is not :sale(_))

@@ -69,8 +69,7 @@ fn count_lines(edit db: State, permit: Permit, date: Date, lines: [NamedLine], c
 fn count_product(edit db: State, permit: Permit, date: Date, product_id: Str, counts: [Goods]) {
   spec key = (permit.van_id, date, Text(product_id))
   claim if succeeds {
-    db.lines.differs_only_at(old db.lines, key)
-      and state.is_counted((old db).line_at(key), db.line_at(key))
+    db.lines.differs_only_at(old db.lines, key) and db.has_counted(old db, key)
   }
 
   line = permit.line(db, date, product_id) else panic("it has just been listed")

@@ -142,11 +142,12 @@ pub State is saved_state.Stored {
     )
     proved require kept_carrying
 
-    tx.guard_rule(
+    kept_private = tx.keeps_rule(
       "lines and entries are private to their own van",
       lines.all_changes(before.lines, (key, _, now) => now?.owner == key.0)
         and entries.all_changes(before.entries, (key, _, now) => now?.owner == key.0),
     )
+    proved require kept_private
   }
 
   // These say how the rows agree with one another. Besides judging each change, they're tested on

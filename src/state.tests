@@ -365,4 +365,9 @@ test "a carton that was opened for a cancelled sale can't be hidden, or made up"
 test "lines and entries are private to their own van" {
   expect broken_by("keeper", it => it.lines.put(tea_key, Private("other van", tea_line(it))))
     .contains("private")
+  expect broken_by("keeper", it => {
+    load(edit it, "new", "keeper", Stock { cartons: 1 })
+    entry = inside(it.entries.get(("van", monday, "tea", "new"))) else never
+    it.entries.put(("van", monday, "tea", "new"), Private("other van", entry))
+  }).contains("private")
 }
