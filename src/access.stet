@@ -106,6 +106,8 @@ pub fn Permit.lines(self, db: State, date: Date) -> List<(Text, Line)> {
 }
 
 pub fn Permit.entry(self, db: State, date: Date, product_id: Str, id: Str) -> Entry? {
+  claim identical(result, db.entry_at((@van_id, date, product_id, id)))
+
   @open(try db.entries.get((@van_id, date, product_id, id)))
 }
 
@@ -145,11 +147,18 @@ pub fn Permit.record(
         and identical(written.movement, movement))
   }
 
+  claim if (old db).is_balanced()
+      and state.move_together((old db).line_at((@van_id, date, product_id)), line, none, movement) {
+    db.is_balanced()
+  }
+
   claim if movement is not :sale(_) { db.only_added_entries(old db, (@van_id, date), tx.user_id) }
 
   entry = Entry { made: Stamp { user_id: tx.user_id, at: tx.now }, movement }
-  db.entries.insert((@van_id, date, product_id, tx.new_id()), Private(@van_id, entry))
+  key = (copy @van_id, date, Text(product_id), tx.new_id())
+  db.entries.insert(key, Private(@van_id, entry))
   @put_line(edit db, date, product_id, line)
+  proof state.balance_entry(old db, db, key)
 }
 
 pub fn Permit.add_line(self, edit db: State, date: Date, product_id: Str, line: Line) {
@@ -170,5 +179,8 @@ pub fn Permit.put_line(self, edit db: State, date: Date, product_id: Str, line: 
 }
 
 pub fn Permit.put_entry(self, edit db: State, date: Date, product_id: Str, id: Str, entry: Entry) {
+  claim db.entries.differs_only_at(old db.entries, (@van_id, date, product_id, id))
+  claim identical(db.entry_at((@van_id, date, product_id, id)), some(entry))
+
   db.entries.put((@van_id, date, product_id, id), Private(@van_id, entry))
 }

@@ -54,8 +54,11 @@ fn count_lines(edit db: State, permit: Permit, date: Date, lines: [NamedLine], c
     db.only_counted(old db, (van_id, date)) and db.has_every_count((van_id, date))
   }
 
+  claim if succeeds and (old db).is_balanced() { db.is_balanced() }
+
   for done, NamedLine { product_id, .. } in lines {
     invariant db.only_counted(old db, (van_id, date))
+    invariant if (old db).is_balanced() { db.is_balanced() }
     invariant every i in 0..done {
       db.line_at((van_id, date, lines[i].product_id))?.counted is not none
     }
@@ -72,6 +75,8 @@ fn count_product(edit db: State, permit: Permit, date: Date, product_id: Str, co
     db.lines.differs_only_at(old db.lines, key) and db.has_counted(old db, key)
   }
 
+  claim if succeeds and (old db).is_balanced() { db.is_balanced() }
+
   line = permit.line(db, date, product_id) else panic("it has just been listed")
   product = days.product_name(db, product_id)
   count = goods.count_of(counts, product_id, line.left)
@@ -81,6 +86,7 @@ fn count_product(edit db: State, permit: Permit, date: Date, product_id: Str, co
   )
 
   permit.put_line(edit db, date, product_id, counted)
+  proof state.balance_line(old db, db, key)
 }
 
 fn seller_ids(db: State, permit: Permit, date: Date) -> List<Text> {

@@ -115,16 +115,20 @@ fn bring_forward(edit db: State, permit: Permit, from: Date, to: Date) {
   spec van_id = permit.van_id
   claim db.only_brought_forward(old db, from, (van_id, to))
   claim db.has_brought_all(old db, from, (van_id, to))
+  claim if (old db).is_balanced() { db.is_balanced() }
 
   lines = permit.lines(db, from)
   for done, (product_id, line) in lines {
     invariant db.only_brought_forward(old db, from, (van_id, to))
     invariant every i in 0..done { db.has_brought(old db, from, (van_id, to, lines[i].0)) }
+    invariant if (old db).is_balanced() { db.is_balanced() }
 
     counted = line.counted else panic("closing a day counts every line")
     if counted.is_empty() { continue }
     packing = loaded_product(db, product_id).packing
+    spec before = db
     permit.add_line(edit db, to, product_id, Line(packing, counted))
+    proof state.balance_line(before, db, (van_id, to, product_id))
     prove db.has_brought_forward(old db, from, (van_id, to, product_id))
   }
 }

@@ -54,6 +54,8 @@ export mutation cancel_sale(
   product_id: Text,
   id: Text,
 ) {
+  claim if succeeds and (old db).is_balanced() { db.is_balanced() }
+
   permit = access.permit(db, user, :cancel_sale, van_id)
   _ = permit.open_day(db, date)
   entry = permit.entry(db, date, product_id, id) else fail calls.not_found("There's no such sale.")
@@ -62,6 +64,14 @@ export mutation cancel_sale(
 
   line = permit.line(db, date, product_id) else panic("every entry has a line")
   cancelled = Sale { ..sale, cancelled: Stamp { user_id: user.id, at: tx.now } }
+  restored = line.after_cancelling(sale.handover)
+  spec undone = Movement.sale(cancelled)
+  prove state.move_together(line, restored, :sale(sale), undone)
   permit.put_entry(edit db, date, product_id, id, Entry { ..entry, movement: :sale(cancelled) })
-  permit.put_line(edit db, date, product_id, line.after_cancelling(sale.handover))
+  permit.put_line(edit db, date, product_id, restored)
+  spec (key, at) = ((van_id, date, product_id), (van_id, date, product_id, id))
+  prove identical((old db).line_at(key), some(line)) and identical(db.line_at(key), some(restored))
+  prove identical((old db).entry_at(at)?.movement, some(:sale(sale)))
+  prove identical(db.entry_at(at)?.movement, some(undone))
+  proof state.balance_entry(old db, db, at)
 }

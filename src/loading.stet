@@ -22,6 +22,7 @@ export mutation load(
   for row in filled_in(rows) {
     invariant db.only_restocked(old db, (van_id, date))
     invariant db.only_added_entries(old db, (van_id, date), tx.user_id)
+    invariant if (old db).is_balanced() { db.is_balanced() }
 
     spec before = db
     load_product(edit db, edit tx, permit, date, row)
@@ -43,6 +44,7 @@ export mutation unload(
   for row in filled_in(rows) {
     invariant db.only_restocked(old db, (van_id, date))
     invariant db.only_added_entries(old db, (van_id, date), tx.user_id)
+    invariant if (old db).is_balanced() { db.is_balanced() }
 
     spec before = db
     unload_product(edit db, edit tx, permit, date, row)
@@ -70,6 +72,8 @@ fn load_product(edit db: State, edit tx: Tx, permit: Permit, date: Date, row: Go
     db.only_added_entries(old db, (permit.van_id, date), tx.user_id)
   }
 
+  claim if succeeds and (old db).is_balanced() { db.is_balanced() }
+
   product = db.products.get(row.product_id) else fail calls.invalid("There's no such product.")
   if product.is_retired {
     fail calls.invalid("{product.name} is retired, so it can't be loaded.")
@@ -78,6 +82,7 @@ fn load_product(edit db: State, edit tx: Tx, permit: Permit, date: Date, row: Go
   on_van = permit.line(db, date, row.product_id) else Line(product.packing, Stock {})
   loaded = on_van.after_loading(row.stock())
     else fail calls.invalid("That's more {product.name} than a van can hold.")
+  prove state.move_together(db.line_at(key), loaded, none, :load(row.stock()))
   permit.record(edit db, edit tx, date, row.product_id, :load(row.stock()), loaded)
 }
 
@@ -91,6 +96,8 @@ fn unload_product(edit db: State, edit tx: Tx, permit: Permit, date: Date, row: 
     db.only_added_entries(old db, (permit.van_id, date), tx.user_id)
   }
 
+  claim if succeeds and (old db).is_balanced() { db.is_balanced() }
+
   on_van =
     permit.line(db, date, row.product_id) else fail calls.invalid("That product isn't on the van.")
   unloaded = on_van.after_unloading(row.stock()) else {
@@ -100,5 +107,6 @@ fn unload_product(edit db: State, edit tx: Tx, permit: Permit, date: Date, row: 
     )
   }
 
+  prove state.move_together(db.line_at(key), unloaded, none, :unload(row.stock()))
   permit.record(edit db, edit tx, date, row.product_id, :unload(row.stock()), unloaded)
 }

@@ -116,6 +116,9 @@ pub State is saved_state.Stored {
           (key, _, _) => after.adds_up((key.0, key.1, key.2)),
         ),
     )
+    if not tx.skips_proof {  // Only a test skips it, to break a rule on purpose.
+      proved require if before.is_balanced() { after.is_balanced() }
+    }
 
     kept_order = tx.keeps_rule(
       "a van's next day comes after its last, once that is closed",

@@ -24,6 +24,7 @@ export mutation sell(
   spec key = (van_id, date, product_id)
   claim if succeeds { state.is_sold((old db).line_at(key), db.line_at(key)) }
   claim if succeeds { db.lines.differs_only_at(old db.lines, key) }
+  claim if succeeds and (old db).is_balanced() { db.is_balanced() }
 
   // The rules can't see the request, so this says that what's saved is what was asked for.
   claim if succeeds {
@@ -50,6 +51,7 @@ export mutation sell(
     else fail calls.invalid("There isn't enough. The van has {on_van.left.text()}.")
   sale = Sale { order, shop: shop.trim(), handover }
   prove state.is_sold(on_van, line) and state.is_filled(sale, line)
+  prove state.move_together(on_van, line, none, :sale(sale))
   permit.record(edit db, edit tx, date, product_id, :sale(sale), line)
 }
 

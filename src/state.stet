@@ -1,6 +1,7 @@
 // What the server saves. rules.stet has the rules that every change to it has to keep.
 part batches
 part rules
+part totals
 
 import time { Date }
 import server/members
@@ -9,7 +10,7 @@ import server/saved_state
 import server/store
 import ../share/handover { Handover, Order }
 import ../share/line { Line, Opened }
-import ../share/packs { Packing, Stock }
+import ../share/packs { Packing, Stock, Unit }
 import ./roles { Role }
 
 // A form shows the message that follows each `where`.

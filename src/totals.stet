@@ -1,0 +1,127 @@
+// A line's figures are the sums of its entries. rules.stet checks that by adding them up as it
+// saves a change, and this says it afresh so that it can be proved. None of it is ever run.
+part of state
+
+// All that a line has, apart from what's brought forward, what's counted and what's left. Its type
+// says what's left, given the others.
+pub type Figure =
+  | loaded(Unit)
+  | unloaded(Unit)
+  | sold(Unit)
+  | cartons_opened
+  | strips_opened
+  | cartons_opened_for_cancelled
+
+pub spec fn in_line(found: Line?, figure: Figure) -> Int {
+  line = found else return 0
+  match figure {
+    :loaded(unit) => line.loaded.at(unit)
+    :unloaded(unit) => line.unloaded.at(unit)
+    :sold(unit) => line.sold.at(unit)
+    :cartons_opened => line.opened.cartons
+    :strips_opened => line.opened.strips
+    :cartons_opened_for_cancelled => line.cartons_opened_for_cancelled
+  }
+}
+
+pub spec fn in_movement(found: Movement?, figure: Figure) -> Int {
+  movement = found else return 0
+  match (movement, figure) {
+    (:load(goods), :loaded(unit)) | (:unload(goods), :unloaded(unit)) => goods.at(unit)
+    (:sale(sale), :sold(unit)) if sale.cancelled is none => sale.handover.goods.at(unit)
+    (:sale(sale), :cartons_opened) => Int(sale.handover.opens_carton)
+    (:sale(sale), :strips_opened) => Int(sale.handover.opens_strip)
+    (:sale(sale), :cartons_opened_for_cancelled) if sale.cancelled is not none =>
+      Int(sale.handover.opens_carton)
+    else => 0
+  }
+}
+
+pub type LineTable = store.Table<LineKey, Private<Line>, store.InMemory, LineIndexes>
+pub type EntryTable = store.Table<EntryKey, Private<Entry>, store.OnDisk>
+
+// What the entry at `at` adds to a figure of the line at `key`.
+spec fn part_in(at: EntryKey, row: Private<Entry>?, key: LineKey, figure: Figure) -> Int {
+  opaque
+
+  claim if row is none { result == 0 }
+
+  if (at.0, at.1, at.2) == key { in_movement(inside(row)?.movement, figure) } else { 0 }
+}
+
+spec fn in_entries(entries: EntryTable, key: LineKey, figure: Figure) -> Int {
+  opaque
+  entries.entries().sum(((at, row)) => part_in(at, some(row), key, figure))
+}
+
+spec fn agree(lines: LineTable, entries: EntryTable) -> Bool {
+  opaque
+  every key: LineKey {
+    every figure: Figure {
+      in_line(inside(lines.row(key)), figure) == in_entries(entries, key, figure)
+    }
+  }
+}
+
+pub spec fn State.is_balanced(self) -> Bool { agree(@lines, @entries) }
+
+pub proof fn a_new_book_is_balanced() { claim State {}.is_balanced() }
+
+// ## Keeping it balanced
+
+// Whether a line has moved by as much as one of its entries has.
+pub spec fn move_together(was: Line?, now: Line, earlier: Movement?, later: Movement?) -> Bool {
+  opaque
+  every figure: Figure {
+    in_line(now, figure) - in_line(was, figure)
+      == in_movement(later, figure) - in_movement(earlier, figure)
+  }
+}
+
+pub proof fn balance_entry(before: State, after: State, at: EntryKey) {
+  spec key = (at.0, at.1, at.2)
+
+  require after.lines.differs_only_at(before.lines, key)
+  require after.entries.differs_only_at(before.entries, at)
+
+  claim if before.is_balanced()
+      and after.line_at(key) is some(line)
+      and move_together(
+        before.line_at(key),
+        line,
+        before.entry_at(at)?.movement,
+        after.entry_at(at)?.movement,
+      ) {
+    after.is_balanced()
+  }
+
+  prove every other: LineKey {
+    every figure: Figure {
+      in_entries(after.entries, other, figure) - in_entries(before.entries, other, figure)
+        == part_in(at, after.entries.row(at), other, figure)
+          - part_in(at, before.entries.row(at), other, figure)
+    }
+  } by {
+    sum_moves(before.entries, after.entries, at, other, figure)
+  }
+}
+
+proof fn sum_moves(
+  before: EntryTable,
+  after: EntryTable,
+  at: EntryKey,
+  key: LineKey,
+  figure: Figure,
+) {
+  require after.differs_only_at(before, at)
+  claim in_entries(after, key, figure) - in_entries(before, key, figure)
+    == part_in(at, after.row(at), key, figure) - part_in(at, before.row(at), key, figure)
+}
+
+// A line is brought forward or counted with no entry.
+pub proof fn balance_line(before: State, after: State, key: LineKey) {
+  require after.lines.differs_only_at(before.lines, key)
+    and identical(after.entries, before.entries)
+  require after.line_at(key) is some(line) and move_together(before.line_at(key), line, none, none)
+  claim if before.is_balanced() { after.is_balanced() }
+}
