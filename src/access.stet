@@ -44,6 +44,13 @@ pub fn permit(db: State, user: User, action: Action, van_id: Str) -> Permit {
     db.vans.row(result.reader.owner)?.salesperson_id == user.id
   }
 
+  // Nobody is kept from their own job.
+  spec found = db.vans.row(van_id)
+  claim if found?.salesperson_id == user.id and action is not :keep_stock { succeeds }
+  claim if found is not none and user.role >= Role.storekeeper.rank() and action is not :sell {
+    succeeds
+  }
+
   // A salesperson can't tell another van from one that doesn't exist.
   missing = if is_storekeeper(user) { "There's no such van." } else { "That isn't your van." }
   van = db.vans.get(van_id) else fail calls.not_found(missing)

@@ -8,7 +8,7 @@ import ../share/packs { Unit }
 import ./account { joined, signed_in }
 import ./closing
 import ./days
-import ./depot { loaded_depot, monday, row_of }
+import ./depot { Depot, loaded_depot, monday, row_of }
 import ./entries
 import ./history
 import ./loading
@@ -59,6 +59,58 @@ test "a salesperson can't tell what another van has sold" with scenarios {
       () => depot.ravi.post_call(to_balaji),
     )
   })
+}
+
+test "a salesperson can't tell what another van's count found, or what was noted" with scenarios {
+  set_time_limit(5m)
+  two_worlds.run(play, worlds => {
+    depot = loaded_depot()
+    (seen, shampoo) = (Seen.of(depot.book().lines), row_of(depot.shampoo, 3, 2, 5))
+    (as_booked, short) = (
+      Server.closing.close_day(
+        depot.van_1,
+        monday,
+        seen,
+        [shampoo, row_of(depot.tea, 2, 0, 0)],
+        "Fine",
+      ),
+      Server.closing.close_day(
+        depot.van_1,
+        monday,
+        seen,
+        [shampoo, row_of(depot.tea, 0, 4, 0)],
+        "Stolen",
+      ),
+    )
+    _ = worlds.secretly_either(
+      owner: depot.kiran,
+      outsiders: [copy depot.sita, anonymous()],
+      () => depot.kiran.post_call(as_booked),
+      () => depot.kiran.post_call(short),
+    )
+    have_outsiders_unload(depot)
+  })
+}
+
+test "a salesperson can't tell whether another van's day has been closed" with scenarios {
+  set_time_limit(5m)
+  two_worlds.run(play, worlds => {
+    depot = loaded_depot()
+    depot.kiran.send(Server.days.start(depot.van_2, monday))
+    closing_van_1 = depot.closing_as_booked()
+    _ = worlds.secretly(
+      owner: depot.kiran,
+      outsiders: [copy depot.sita, anonymous()],
+      () => depot.kiran.post_call(closing_van_1),
+    )
+    have_outsiders_unload(depot)
+  })
+}
+
+// two_worlds can't make up this call by itself once the day is closed.
+fn have_outsiders_unload(depot: Depot) {
+  unloading = Server.loading.unload(depot.van_1, monday, [row_of(depot.tea, 1, 0, 0)])
+  for outsider in [copy depot.sita, anonymous()] { _ = outsider.post_call(unloading) }
 }
 
 // List what a lower role may use after `except`, so that a route that's added later is refused too.

@@ -15,6 +15,7 @@ import server/saved_state
 import server/saved_state_disk
 import ./access
 import ./people
+import ./privacy
 import ./routes
 import ./state { database }
 

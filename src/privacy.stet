@@ -1,0 +1,63 @@
+// Proves that a salesperson learns nothing by naming a van that isn't theirs. Nothing calls this.
+import calls { CallError, Seen }
+import time { Date }
+import server/backend { Now, Tx, User }
+import ../share/goods { Goods }
+import ../share/handover { Order }
+import ../share/packs { Stock }
+import ./closing
+import ./days { NamedLine }
+import ./entries
+import ./loading
+import ./sales
+import ./state { Note, State }
+
+// Every export that a salesperson can call with a van's id. Add a case for each new one.
+pub type Call =
+  | book(Date)
+  | list_entries(Date)
+  | recent_shops
+  | start(Date)
+  | load(Date, List<Goods>)
+  | unload(Date, List<Goods>)
+  | sell(Date, product_id: Text, Order, Seen<Stock>, shop: Note)
+  | cancel_sale(Date, product_id: Text, id: Text)
+  | close_day(Date, Seen<List<NamedLine>>, List<Goods>, Note)
+
+fn send(call: Call, user: User, edit db: State, edit tx: Tx, now: Now, van_id: Text) {
+  match call {
+    :book(date) => _ = days.book(user, db, now, van_id, date)
+    :list_entries(date) => _ = entries.list(user, db, van_id, date)
+    :recent_shops => _ = sales.recent_shops(user, db, van_id)
+    :start(date) => days.start(user, edit db, edit tx, van_id, date)
+    :load(date, rows) => loading.load(user, edit db, edit tx, van_id, date, rows)
+    :unload(date, rows) => loading.unload(user, edit db, edit tx, van_id, date, rows)
+    :sell(date, product_id, order, seen, shop) =>
+      sales.sell(user, edit db, edit tx, van_id, date, product_id, order, seen, shop)
+    :cancel_sale(date, product_id, id) =>
+      entries.cancel_sale(user, edit db, edit tx, van_id, date, product_id, id)
+    :close_day(date, seen, counts, note) =>
+      closing.close_day(user, edit db, edit tx, van_id, date, seen, counts, note)
+  }
+}
+
+// The refusal is the same whatever is in that van's book, and whether or not there is such a van.
+pub fn another_van_is_always_refused_alike(
+  call: Call,
+  user: User,
+  edit db: State,
+  edit tx: Tx,
+  now: Now,
+  van_id: Text,
+) -> Bool fails nothing {
+  claim result
+
+  // This doesn't ask access.stet or roles.stet, or a slip there would change the claim too.
+  if user.role != 0 or db.vans.get(van_id)?.salesperson_id == user.id { return true }
+
+  send(call, user, edit db, edit tx, now, van_id) catch refusal {
+    return refusal is CallError(sent) and sent == calls.not_found("That isn't your van.")
+  }
+
+  false
+}
