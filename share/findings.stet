@@ -72,6 +72,14 @@ pub proof fn finds_what_was_opened(line: Line, counted: Stock, cartons: Count, s
   claim compare(line, counted).surplus == 0
 }
 
+// Goods that have only gone missing are a shortage, and nobody is said to have opened them.
+pub proof fn a_loss_is_only_a_shortage(line: Line, counted: Stock) {
+  require line.left.has(counted) and counted != line.left
+
+  claim compare(line, counted).needless_cartons == 0 and compare(line, counted).needless_strips == 0
+  claim compare(line, counted).surplus < 0
+}
+
 // Cancelling a sale is no way to get a carton opened. If the van is then counted as the book has
 // it, that carton is pointed out.
 pub proof fn cancelling_hides_no_carton(line: Line, order: Order, sold: Line, sale: Handover) {

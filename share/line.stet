@@ -129,6 +129,30 @@ pub fn Line.could_hold(self, count: Stock) -> Bool {
     and count.total(@packing) <= max_sachets
 }
 
+// The rules and the code both judge a count by `could_hold`, so these two say what it has to mean.
+pub proof fn a_count_makes_no_new_packs(line: Line, count: Stock) {
+  require line.could_hold(count)
+
+  // Spare cartons may have been opened, which is the only way to get more strips.
+  spec spare_cartons =
+    line.brought_forward.cartons + line.loaded.cartons - line.unloaded.cartons - count.cartons
+  claim spare_cartons >= 0
+  claim count.strips + line.unloaded.strips
+    <= line.brought_forward.strips
+      + line.loaded.strips
+      + spare_cartons * line.packing.strips_per_carton
+}
+
+// However many packs were opened behind the book's back, and whatever was lost.
+pub proof fn a_true_count_is_accepted(line: Line, count: Stock, opened: Opened) {
+  require count.cartons <= line.left.cartons - opened.cartons
+  require count.strips
+    <= line.left.strips + opened.cartons * line.packing.strips_per_carton - opened.strips
+  require count.sachets <= line.left.sachets + opened.strips * line.packing.sachets_per_strip
+
+  claim line.could_hold(count)
+}
+
 // Whether each pack that has been opened since `earlier` was opened for a sale, and had to be.
 pub fn Line.opens_only_what_is_needed(self, earlier: Line) -> Bool {
   is_sale = @sold.total(@packing) > earlier.sold.total(@packing)
