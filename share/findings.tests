@@ -58,3 +58,9 @@ test "if the cancelled sale was only a slip of the thumb, the carton is found se
   expect compare(after_a_cancelled_sale(), Stock { cartons: 2, strips: 2 })
     == Findings { extra_sealed_cartons: 1 }
 }
+
+test "a tally counts a product that's short by one sachet, and keeps smaller differences apart" {
+  all = [found(3, 2, 5), found(3, 2, 4), found(1, 50, 5), found(3, 2, 6), found(3, 1, 21)]
+  expect Tally.of(all) == Tally { needless_cartons: 2, products_short: 1, other_differences: 2 }
+  expect Tally.of([]) == Tally { needless_cartons: 0, products_short: 0, other_differences: 0 }
+}

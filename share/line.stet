@@ -56,6 +56,9 @@ pub fn Line.on_van(self) -> Stock { @counted else @left }
 
 // Returns none if that's more than any van could hold.
 pub fn Line.after_loading(self, goods: Stock) -> Line? {
+  claim (result is none)
+    == (@brought_forward.total(@packing) + @loaded.total(@packing) + goods.total(@packing)
+      > max_sachets)
   claim if result is some(line) { line.left == @left.plus(goods) }
 
   if @given().total(@packing) + goods.total(@packing) > max_sachets { return none }

@@ -36,6 +36,12 @@ test "an absurd load is refused" {
   expect Line(tea, Stock {}).after_loading(Stock { cartons: max_sachets }) is none
 }
 
+test "a van can be given 100,000,000 sachets in a day, and no more" {
+  nearly_full = Line(tea, Stock { sachets: 99_999_988 })
+  expect nearly_full.after_loading(Stock { cartons: 1 }) is not none
+  expect nearly_full.after_loading(Stock { cartons: 1, sachets: 1 }) is none
+}
+
 type Few = Int where 1 <= it <= 14
 
 // This tries every way of picking goods, to see whether any would do without opening a pack.

@@ -74,6 +74,18 @@ test "a count is refused if it skips a product, or turns loose goods into a cart
   })
 }
 
+test "a product that the book has as sold out needn't be counted, but what's found is kept" {
+  play(() => {
+    depot = loaded_depot()
+    depot.sell(depot.tea, 2, :carton)
+    shampoo = row_of(depot.shampoo, 3, 2, 5)
+    is_found = each(false, true)
+    depot.close(if is_found { [shampoo, row_of(depot.tea, 0, 1, 0)] } else { [shampoo] })
+    expect depot.book().lines[1].line.counted?.text()
+      == if is_found { "1 strip" } else { "nothing" }
+  })
+}
+
 test "the next day starts with what was counted, and not with what the book expected" {
   play(() => {
     depot = loaded_depot()

@@ -24,6 +24,20 @@ test "loads add up, and goods come off as they are" {
   })
 }
 
+test "a single sachet can be loaded and unloaded, and a product can come twice in one load" {
+  play(() => {
+    depot = loaded_depot()
+    sachet = row_of(depot.tea, 0, 0, 1)
+    depot.kiran.send(Server.loading.load(depot.van_1, monday, [
+      copy sachet,
+      copy sachet,
+      copy sachet,
+    ]))
+    depot.kiran.send(Server.loading.unload(depot.van_1, monday, [sachet]))
+    expect depot.left()[1] == "Tea: 2 cartons + 2 sachets"
+  })
+}
+
 test "if one row of a load is refused, none of it is saved" {
   play(() => {
     depot = loaded_depot()

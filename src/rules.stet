@@ -91,6 +91,12 @@ pub State is saved_state.Stored {
     )
     proved require kept_entries
 
+    kept_signing = tx.keeps_rule(
+      "a day is started and closed in the name of whoever did that",
+      days.all_changes(before.days, (_, was, now) => is_fairly_signed(was, now, tx.user_id)),
+    )
+    proved require kept_signing
+
     kept_seller = tx.keeps_rule(
       "only a van's own salesperson enters its sales",
       entries.all_changes(before.entries, (key, was, now) => {
@@ -229,6 +235,15 @@ fn is_fairly_written(was: Entry?, now: Entry?, user_id: Str) -> Bool {
   later.made == earlier.made
     and sold == Sale { ..cancelled, cancelled: none }
     and cancelled.cancelled?.user_id == user_id
+}
+
+fn is_fairly_signed(was: Day?, now: Day?, user_id: Str) -> Bool {
+  later = now else return false
+  (if was is some(earlier) {
+    later.started == earlier.started
+  } else {
+    later.started.user_id == user_id
+  }) and (later.closing is none or later.closing?.made.user_id == user_id)
 }
 
 // Returns none unless the entry is a sale that has just been written.

@@ -322,6 +322,17 @@ test "an entry is in its maker's name, and is never rubbed out" {
     .contains("rubbed out")
 }
 
+test "a day is started and closed in the name of whoever did that" {
+  rule = "a day is started and closed in the name of whoever did that"
+  closing = Closing { made: stamp("ravi"), note: "", seller_ids: [] }
+  (van_id, day) = each(
+    ("other van", Day { started: stamp("ravi") }),
+    ("van", Day { started: stamp("ravi") }),
+    ("van", Day { started: stamp("keeper"), closing }),
+  )
+  expect broken_by("keeper", it => it.days.put((van_id, monday), day)) == rule
+}
+
 test "a sale can be cancelled in one's own name, but not altered" {
   cancelled = Sale { ..ravis_sale(), cancelled: stamp("ravi") }
   expect broken_by("ravi", it => cancel(edit it, cancelled)) == ""
