@@ -1,10 +1,12 @@
 import test_tabs { css }
 import server/scenarios { wait }
+import ./account { signed_in }
 import ./days
 import ./depot { Depot, loaded_depot, monday, row_of, tuesday }
 import ./entries { cancelling_newest }
 import ./loading
 import ./main { play }
+import ./vans { edit_van }
 
 with scenarios, test_tabs
 
@@ -61,6 +63,40 @@ test "a salesperson sees only their own van's days, a month at a time" {
     expect tab.is_visible("No day has been closed in February 2027.")
     tab.click("Later")
     expect tab.count(css("tbody tr")) == 2
+  })
+}
+
+test "a month has its first day and its last, and none of its neighbours'" {
+  play(() => {
+    var depot = loaded_depot()
+    (march_31, april_1) = (Date { ..monday, day: 31 }, Date { ..monday, month: 4 })
+    depot.kiran.send(depot.closing_as_booked())
+    wait(24h * 30)
+    depot.kiran = signed_in("kiran")  // A session doesn't last that long.
+    for date in [march_31, april_1] {
+      depot.kiran.send(Server.days.start(depot.van_1, date))
+      depot.kiran.send(depot.closing_as_booked(date: date))
+      wait(24h)
+    }
+
+    (asked, dates) =
+      each((some(monday.year_month()), "2027-03-31 2027-03-01"), (none, "2027-04-01"))
+    expect depot.kiran.send(Server.history.month(asked)).days.map(day => "{day.date}").join(" ")
+      == dates
+  })
+}
+
+test "if a van changes hands, its day names each person who sold from it, once" {
+  play(() => {
+    depot = loaded_depot()
+    depot.sell(depot.tea, 1, :strip)
+    depot.sell(depot.tea, 1, :strip)
+    edit_van(depot, depot.van_2, van => van.salesperson_id = none)
+    edit_van(depot, depot.van_1, van => van.salesperson_id = depot.sita_id)
+    depot.sita.send(depot.sale(depot.shampoo, 1, :strip))
+    depot.kiran.send(depot.closing_as_booked())
+    expect depot.kiran.send(Server.history.month(none)).days[0].sellers == ["ravi", "sita"]
+    expect depot.ravi.send(Server.history.month(none)).days.is_empty()
   })
 }
 

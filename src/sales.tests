@@ -89,6 +89,24 @@ test "a sale is saved once, even if the server crashes or its disk fails" {
   })
 }
 
+test "a van remembers the shops of its last seven days" {
+  play(() => {
+    depot = loaded_depot()
+    var date = monday
+    for day in 1..=8 {
+      depot.sell(depot.tea, 1, :sachet, shop: "Shop {day}", date: date)
+      if day == 8 { break }
+      depot.kiran.send(depot.closing_as_booked(date: date))
+      wait(24h)
+      date = date.plus_days(1) else never
+      depot.kiran.send(Server.days.start(depot.van_1, date))
+    }
+
+    expect depot.ravi.send(Server.sales.recent_shops(depot.van_1))
+      == ["Shop 8", "Shop 7", "Shop 6", "Shop 5", "Shop 4", "Shop 3", "Shop 2"]
+  })
+}
+
 // ## Through the page
 
 fn advice_for(tab: BrowserTab, quantity: Str, unit: Str) -> List<Text> {

@@ -62,6 +62,25 @@ test "someone who is disabled comes off their van, and can't be given one" {
   })
 }
 
+test "two vans can't have the same name, however it's typed" {
+  play(() => {
+    depot = new_depot()
+    expect edit_van(depot, depot.van_2, van => van.name = " VAN 1") fails e
+      and e.message == "Another van has that name."
+  })
+}
+
+test "someone whose invitation is withdrawn comes off their van" {
+  play(() => {
+    depot = new_depot()
+    depot.kiran.send(Server.people.invite("Anil", "anil@example.com", :salesperson))
+    anil = depot.kiran.send(Server.people.list()).first_where(it => it.is_invited) else never
+    edit_van(depot, depot.van_1, van => van.salesperson_id = anil.id)
+    depot.kiran.send(Server.people.withdraw(anil.id))
+    expect depot.kiran.send(Server.vans.fleet()).vans[0].details.salesperson_id is none
+  })
+}
+
 test "each van's card follows its day, from loading to closing" with test_tabs {
   play(() => {
     depot = loaded_depot()
@@ -94,6 +113,19 @@ test "each van's card follows its day, from loading to closing" with test_tabs {
     expect later.texts(css(".badge"))[0] == "Tue 2 Mar is still open"
       and later.is_visible("Count and close Van 1")
     expect depot.ravi.open_tab("/").has_text(css(".day-notice"), "Tue 2 Mar was never closed.")
+  })
+}
+
+test "a storekeeper can still cancel a sale and close the day of a van that's off the road" {
+  play(() => {
+    depot = loaded_depot()
+    depot.sell(depot.tea, 1, :carton)
+    edit_van(depot, depot.van_1, van => van.is_retired = true)
+    book = depot.book()
+    expect book.may_cancel_sales and book.may_keep_stock and not book.may_sell
+    depot.kiran.send(cancelling_newest(depot))
+    depot.kiran.send(depot.closing_as_booked())
+    expect depot.book().lines[1].line.counted?.text() == "2 cartons"
   })
 }
 
