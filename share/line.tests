@@ -32,6 +32,11 @@ test "a count can't have more sealed packs than the van was given" {
   expect not line.could_hold(each(Stock { cartons: 2 }, Stock { cartons: 1, strips: 4 }))
 }
 
+test "a carton that the book has as sold can be counted, since its strips may have gone instead" {
+  (line, _) = sell(Line(tea, Stock { cartons: 3, strips: 3 }), 1, :carton)
+  expect line.could_hold(Stock { cartons: 3 }) and not line.could_hold(Stock { cartons: 4 })
+}
+
 test "an absurd load is refused" {
   expect Line(tea, Stock {}).after_loading(Stock { cartons: max_sachets }) is none
 }

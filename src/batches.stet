@@ -1,12 +1,12 @@
-// A load, a new day and a count each change many lines in a loop. These say what such a loop has
-// done so far, so that the rules can be proved of it. They're never run.
+// These say what each kind of change does, so that the rules can be proved of it. A load, a new day
+// and a count each change many lines in a loop, so theirs say what it has done so far. None is run.
 part of state
 
 pub spec fn State.line_at(self, key: LineKey) -> Line? { inside(@lines.row(key)) }
 pub spec fn State.entry_at(self, key: EntryKey) -> Entry? { inside(@entries.row(key)) }
 pub spec fn State.is_vans_own(self, key: LineKey) -> Bool { @lines.row(key)?.owner == key.0 }
 
-// A sale changes just one line. This keeps its arithmetic out of the proof of the rules.
+// A sale changes just one line. These two keep its arithmetic out of the proof of the rules.
 pub spec fn is_sold(was: Line?, now: Line?) -> Bool {
   opaque
   (some(earlier), some(later)) = (was, now) else return false

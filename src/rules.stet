@@ -122,7 +122,10 @@ pub State is saved_state.Stored {
           (key, _, _) => after.adds_up((key.0, key.1, key.2)),
         ),
     )
-    if not tx.skips_proof {  // Only a test skips it, to break a rule on purpose.
+
+    // totals.stet says the same for the prover. Only a test can skip this, to break a rule on
+    // purpose.
+    if not tx.skips_proof {
       proved require if before.is_balanced() { after.is_balanced() }
     }
 
@@ -239,11 +242,9 @@ fn is_fairly_written(was: Entry?, now: Entry?, user_id: Str) -> Bool {
 
 fn is_fairly_signed(was: Day?, now: Day?, user_id: Str) -> Bool {
   later = now else return false
-  (if was is some(earlier) {
-    later.started == earlier.started
-  } else {
-    later.started.user_id == user_id
-  }) and (later.closing is none or later.closing?.made.user_id == user_id)
+  if later.closing is some(closing) and closing.made.user_id != user_id { return false }
+  earlier = was else return later.started.user_id == user_id
+  later.started == earlier.started
 }
 
 // Returns none unless the entry is a sale that has just been written.
@@ -284,6 +285,7 @@ fn State.adds_up(self, key: LineKey) -> Bool {
     and saved.cartons_opened_for_cancelled == opened_for_cancelled
 }
 
+// A line that keeps the count it had was judged when it got that count, or when it was new.
 fn is_counted_on_closing(was: Line?, now: Line?, day: Day?) -> Bool {
   if was is not none and was?.counted == now?.counted { return true }
   day is not none and (now?.counted is none) == (day?.closing is none)

@@ -72,6 +72,7 @@ pub type State {
 pub State is store.Tables
 
 pub fn State.latest_date(self, van_id: Str) -> Date? {
+  // The rules and the code both call this, so these claims say what it has to mean.
   claim if result is some(last) { @days.row((van_id, last)) is not none }
   claim every other: Date {
     if @days.row((van_id, other)) is not none { result is some(last) and other <= last }
