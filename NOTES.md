@@ -5,7 +5,7 @@ The brief leaves these open. Each says what the app does today.
 
 - **How can a carton be opened without need, if packs are only opened when they have to be?** The book never does it, but a person can. So the storekeeper counts each van in the evening, and the app compares that count with the book.
 - **What if a shop orders a carton, and only loose goods are left?** The sale is allowed, and the app says to hand over the same amount loose. The same goes for a strip, when loose sachets can save opening a carton.
-- **May the count find a pack sealed that the book has as opened?** Yes, since a sale may have been typed and never made, and the app points it out. A count is refused if it has more sealed packs than the van was given that day.
+- **May the count find a pack sealed that the book has as opened?** Yes, since a sale may have been typed and never made, and the app points it out. A count is refused if it has more sealed packs than the van was given that day. So if a van was given 3 cartons and a carton's worth of loose strips, and sold 1 carton, a count of 3 cartons and no strips is accepted, since the shop may have been given the strips. The next day starts with that count.
 - **Can a closed day be opened again?** No. The storekeeper is shown what the count found, and confirms it first. A wrong count is put right by a load or an unload on the next day, but what it found stays on record.
 - **Is the day closed for all vans at once?** No. Vans come back at different times, so each has a day of its own.
 
@@ -18,14 +18,14 @@ The brief leaves these open. Each says what the app does today.
 - Nobody joins without an invitation, and a visitor sees nothing.
 
 ### The book
-1. A pack is opened only when the loose goods can't cover the sale.
+1. A pack is opened only when the loose goods can't cover the sale, and never when it could be handed over sealed.
 2. Loose goods never turn back into a sealed pack. If a sale is cancelled, what was opened for it stays open in the book.
 3. A shop gets exactly as much as it ordered, and a van never sells more than it holds.
 4. Salespeople change only their own van's stock, and only by selling or by cancelling a sale.
 5. Once the storekeeper has closed a day, nobody adds a sale to it or changes anything in it.
 6. Stock moves only with an entry in the book. An entry is in the name of whoever made it, and is never rubbed out.
-7. A van starts each day with what was counted on it when its last day was closed.
-8. A product's pack sizes don't change once it has been on a van.
+7. A van is counted as its day is closed, and at no other time. It starts each day with what was counted on it when its last day was closed.
+8. Every van's book goes by a product's own pack sizes, and those don't change once it has been on a van.
 
 ## Other rules
 - Dates and times are India's, wherever the device is.

@@ -22,26 +22,42 @@ Open http://127.0.0.1:8081 and sign in as that owner. Add some products, invite 
 
 **Proved of the arithmetic,** in share/, for any stock and any pack sizes:
 - A sale is refused for lack of stock just when the van has too little. Otherwise the shop gets exactly as much as it ordered, and the van has that much less.
-- If there's any way to serve a sale from the van as it stands, nothing is opened.
-- If cartons or strips are opened behind the book's back and nothing is lost, a true count finds exactly those. Nobody is blamed for a count that matches the book, unless a carton was opened for a sale that was cancelled.
+- No other way of serving a sale opens fewer cartons, or fewer strips. So a carton stays sealed when tearing a strip would do.
+- A count can't have more sealed packs than the van was given, less what was unloaded. One that differs from the book only by packs that were opened and goods that were lost is always possible.
+- If cartons or strips are opened behind the book's back and nothing is lost, a true count finds exactly those. If goods have only gone missing, that's a shortage and no more.
+- Nobody is blamed for a count that matches the book, unless a carton was opened for a sale that was cancelled. If nothing has happened since that sale, the carton is pointed out.
+- The sums that turn packs into sachets, which the other claims rely on, are right: a sachet counts as one, goods add up, and opening a pack makes or loses nothing.
 
 **Proved of every change that the server can save,** in src/rules.stet, and also checked as each is saved:
-- The book opens a pack only for a sale, and never so that a whole pack's worth is left loose.
-- Within a day, a pack that the book has opened stays opened, and a count never has more sealed packs than the van was given.
-- A salesperson changes only their own van's stock. Only a storekeeper or an owner loads, unloads or counts a van, or changes products, vans and days.
-- Nothing in a closed day changes.
-- An entry is in its maker's name, and all that can happen to it is that a sale is cancelled.
-- A product's pack sizes don't change once it has been on a van.
+- The book opens a pack only for a sale, and only if the same amount couldn't have been sold without opening it.
+- A saved sale hands over exactly as much as its saved order, and a van's stock never goes below nothing.
+- What a line has as loaded, unloaded, sold, opened, and opened for cancelled sales is the sum of its entries.
+- Within a day, a pack that the book has opened stays opened, and a count never has more sealed packs than the van was given. A count can still find sealed a pack that the book has as opened or sold (see NOTES.md).
+- Every line of a closed day has been counted, and no other line has. Nothing in a closed day changes.
+- A van's next day comes after its last one is closed, and starts with just what was counted then.
+- A salesperson changes only their own van's stock, and only a van's own salesperson enters its sales. Only a storekeeper or an owner loads, unloads or counts a van, or changes products, vans and days, and none of those is ever deleted.
+- An entry is in its maker's name, and all that can happen to it is that a sale is cancelled. A day is started and closed in the name of whoever did that.
+- A line has its product's pack sizes, and those don't change once it has been on a van.
 
-It's also proved that a salesperson is only let into their own van's lines and entries. These proofs take Stet's store and accounts on trust.
+**Proved of the requests:**
+- The order that's saved with a sale is the one that was sent.
+- A salesperson is only let into their own van's lines and entries. If they name any other van, in any of the calls listed in src/privacy.stet, they get one and the same refusal, whether or not it exists.
+- A van's salesperson is never refused permission to see it, sell or cancel, nor a storekeeper to do anything but sell.
 
-**Checked on every change, but not proved:** a line's figures are the sums of its entries, and a day starts with what was last counted.
+**Where the proofs stop.** They take Stet's store and accounts on trust, and say nothing of a call that panics, which saves nothing. The rules are proved of changes, so they hold of a book that began empty. Of rows that another release saved, a start tests only that each line has a day and its product's pack sizes, and is counted just if that day is closed.
 
-**Only tested:** the screens and their words, the summaries, the dates, what a count finds when goods are missing too, and the sums that turn packs into sachets, which the claims share with the code. So is that each route allows what it should and gives nothing away, and what happens with races, lost replies and crashes.
+**Checked on every change, but not proved:** only a storekeeper sets someone else's name, and a person has at most one van.
+
+**Only tested:**
+- That a valid request is saved, and that a load, an unload or a count is saved with the figures that were typed.
+- That the lists of vans and past days give away nothing about another van, and who may see and change accounts.
+- The dates, such as that tomorrow takes no sales, and that names are unique and retired products and vans aren't used.
+- What a count finds when packs were opened and goods are missing too, the summaries, and the screens and their words.
+- What happens with races, lost replies and crashes.
 
 ## The code
 - share/ is the arithmetic, which both sides use. Start at handover.stet, then line.stet and findings.stet.
-- src/ is the server. state.stet has the data, rules.stet its rules, and access.stet who may do what. The .tests files beside them play scenes through the real page and server.
+- src/ is the server. state.stet has the data, rules.stet its rules, and access.stet who may do what. batches.stet, totals.stet and privacy.stet are only for the proofs. The .tests files beside them play scenes through the real page and server.
 - site/src/ is the page, which starts in app.stet.
 
 The page uses Stet's look, data table, dialogs, tabs, menus, toasts and combobox. The load and count sheets are plain forms, and not data tables or grids, since those draw only some of their rows and the grid is made for a keyboard.
