@@ -4,6 +4,7 @@ import server/scenarios { kill, start, wait }
 import ../share/goods { Goods }
 import ./depot { Depot, loaded_depot, monday, row_of, tuesday }
 import ./entries { cancelling_newest }
+import ./history
 import ./loading
 import ./main { play }
 
@@ -132,6 +133,54 @@ test "a day that nobody closed stays open, and no other can start until it's clo
       and e.message.contains("isn't the van's next day")
     depot.kiran.send(Server.days.start(depot.van_1, wednesday))
     expect depot.left(date: wednesday)[1] == "Tea: 1 carton"
+  })
+}
+
+// ## Cartons that were opened for cancelled sales
+
+// What Past days says of Van 1's latest closed day.
+fn cartons_blamed(depot: Depot) -> Int {
+  depot.kiran.send(Server.history.month(none)).days[0].tally.needless_cartons
+}
+
+test "a carton is pointed out if a cancelled sale had taken the loose goods that would have done" {
+  play(() => {
+    depot = loaded_depot()
+    depot.sell(depot.shampoo, 2, :strip)
+    cancelling = cancelling_newest(depot)
+    depot.sell(depot.shampoo, 1, :strip)
+    depot.ravi.send(cancelling)
+    expect depot.left()[0] == "Shampoo: 2 cartons + 25 strips + 5 sachets"
+    depot.kiran.send(depot.closing_as_booked())
+    expect cartons_blamed(depot) == 1
+  })
+}
+
+test "a carton that was opened for a cancelled sale isn't hidden by an unload or a lost sachet" {
+  play(() => {
+    depot = loaded_depot()
+    depot.sell(depot.tea, 1, :strip)
+    depot.ravi.send(cancelling_newest(depot))
+    if each(false, true) {
+      depot.kiran.send(Server.loading.unload(depot.van_1, monday, [row_of(depot.tea, 0, 5, 0)]))
+      depot.kiran.send(depot.closing_as_booked())
+    } else {
+      depot.close([row_of(depot.shampoo, 3, 2, 5), row_of(depot.tea, 1, 4, 11)])
+    }
+
+    expect cartons_blamed(depot) == 1
+  })
+}
+
+test "nobody is blamed for a carton that a sale needed, though loose strips were loaded later" {
+  play(() => {
+    depot = loaded_depot()
+    depot.sell(depot.tea, 1, :strip, shop: "The wrong shop")
+    depot.ravi.send(cancelling_newest(depot))
+    depot.sell(depot.tea, 1, :strip)
+    depot.kiran.send(Server.loading.load(depot.van_1, monday, [row_of(depot.tea, 0, 2, 0)]))
+    depot.kiran.send(depot.closing_as_booked())
+    expect cartons_blamed(depot) == 0
   })
 }
 
