@@ -3,7 +3,7 @@ import test_tabs { BrowserTab, css }
 import server/scenarios { kill, start, wait }
 import ../share/goods { Goods }
 import ./depot { Depot, loaded_depot, monday, row_of, tuesday }
-import ./entries { cancelling_newest }
+import ./entries { ShownMovement, cancelling_newest }
 import ./history
 import ./loading
 import ./main { play }
@@ -181,6 +181,81 @@ test "nobody is blamed for a carton that a sale needed, though loose strips were
     depot.kiran.send(Server.loading.load(depot.van_1, monday, [row_of(depot.tea, 0, 2, 0)]))
     depot.kiran.send(depot.closing_as_booked())
     expect cartons_blamed(depot) == 0
+  })
+}
+
+type Few = Int where 0 <= it <= 4
+
+type Step =
+  | sell_strips(Few)
+  | sell_sachets(Few)
+  | sell_carton
+  | cancel(nth: Few)
+  | load(strips: Few)
+  | unload(strips: Few)
+
+// Does this to Van 1's tea on Tuesday, as far as it can be done.
+fn take_step(depot: Depot, step: Step) {
+  left = depot.book(date: tuesday).lines[1].line.left
+  match step {
+    :sell_strips(few) => depot.sell(depot.tea, few + 1, :strip, date: tuesday)
+    :sell_sachets(few) => depot.sell(depot.tea, 1 + few * 7, :sachet, date: tuesday)
+    :sell_carton => depot.sell(depot.tea, 1, :carton, date: tuesday)
+    :cancel(nth) => {
+      standing = depot.kiran.send(Server.entries.list(depot.van_1, tuesday))
+        .filter(entry => entry.movement is :sale(sale) and sale.cancelled is none)
+      if standing.is_empty() { return }
+      id = standing[nth % standing.size].id
+      depot.ravi.send(Server.entries.cancel_sale(depot.van_1, tuesday, depot.tea, id))
+    }
+    :load(strips) =>
+      depot.kiran.send(Server.loading.load(depot.van_1, tuesday, [row_of(depot.tea, 0, strips, 1)]))
+    :unload(strips) => {
+      row = row_of(depot.tea, 0, min(strips, left.strips), left.sachets)
+      if row.stock().is_empty() { return }
+      depot.kiran.send(Server.loading.unload(depot.van_1, tuesday, [row]))
+    }
+  }
+}
+
+// The fewest cartons of tea that could have been opened to give the shops what they kept. This
+// tries opening a carton, and not opening one, before every sale.
+fn fewest_cartons(loose: Int, movements: [ShownMovement]) -> Int? {
+  first = movements.first() else return 0
+  rest = movements[1..]
+  match first {
+    :load(goods) => fewest_cartons(loose + goods.strips * 12 + goods.sachets, rest)
+    :unload(goods) => fewest_cartons(max(0, loose - goods.strips * 12 - goods.sachets), rest)
+    :sale(sale) if sale.cancelled is not none => fewest_cartons(loose, rest)
+    :sale(sale) => [0, 1]
+      .filter_map(opened => {
+        still_loose =
+          loose + opened * 60 - sale.handover.goods.strips * 12 - sale.handover.goods.sachets
+        if still_loose < 0 { none } else { opened + try fewest_cartons(still_loose, rest) }
+      })
+      .min()
+  }
+}
+
+test "whatever happens in a day, the cartons pointed out are those that the shops didn't need" (
+  strips_brought_forward: Few,
+  steps: [Step; 10],
+) {
+  set_time_limit(3m)
+  play(() => {
+    depot = loaded_depot()
+    more = row_of(depot.tea, 20, strips_brought_forward, 0)
+    depot.kiran.send(Server.loading.load(depot.van_1, monday, [more]))
+    depot.kiran.send(depot.closing_as_booked())
+    wait(18h)
+    depot.kiran.send(Server.days.start(depot.van_1, tuesday))
+    for step in steps { take_step(depot, step) }
+    depot.kiran.send(depot.closing_as_booked(date: tuesday))
+
+    entries = depot.kiran.send(Server.entries.list(depot.van_1, tuesday)).reversed()
+    needed = fewest_cartons(strips_brought_forward * 12, entries.map(entry => entry.movement))
+    opened = depot.book(date: tuesday).lines[1].line.opened.cartons
+    expect needed == opened - cartons_blamed(depot)
   })
 }
 
