@@ -32,7 +32,7 @@ The brief leaves these open. Each says what the app does today.
 - A shop that asks for cartons or strips gets them whole where it can. One that asks for a smaller unit gets the loose goods first, and then whole packs in place of opened ones: 20 sachets may go as 1 strip and 4 sachets.
 - A sale is stopped if that product's stock has changed since the salesperson was told what to hand over. Closing is stopped in the same way if the book has changed during the count.
 - A missing pack counts as opened without need if at least half of what it held turns up loose. Otherwise it's only a shortage.
-- A carton that was opened for a cancelled sale counts as opened without need, if a carton's worth is still loose in the evening.
+- A carton that the book opened counts as opened without need if the shops could have had what they kept without it. That happens only when a sale is cancelled, which may be an earlier one that had taken the loose goods. Loading or unloading afterward doesn't clear it or cause it, but it's let off if the count finds it sealed, or over half of it has gone.
 - Every product that should be on the van has to be counted. A blank beside a figure means 0.
 - A van has one day for each date, and one open day at a time. Once today is closed, tomorrow can be started and loaded, but it takes no sales and can't be closed until midnight.
 - A day that nobody closes stays open, and later sales go on its page.

@@ -25,13 +25,13 @@ Open http://127.0.0.1:8081 and sign in as that owner. Add some products, invite 
 - No other way of serving a sale opens fewer cartons, or fewer strips. So a carton stays sealed when tearing a strip would do.
 - A count can't have more sealed packs than the van was given, less what was unloaded. One that differs from the book only by packs that were opened and goods that were lost is always possible.
 - If cartons or strips are opened behind the book's back and nothing is lost, a true count finds exactly those. If goods have only gone missing, that's a shortage and no more.
-- Nobody is blamed for a count that matches the book, unless a carton was opened for a sale that was cancelled. If nothing has happened since that sale, the carton is pointed out.
+- A count that matches the book finds nothing but its spare cartons, which are those that the book opened and only a cancelled sale needed. A spare carton is always pointed out, unless it's found sealed or over half a carton of loose goods has gone.
 - The sums that turn packs into sachets, which the other claims rely on, are right: a sachet counts as one, goods add up, and opening a pack makes or loses nothing.
 
 **Proved of every change that the server can save,** in src/rules.stet, and also checked as each is saved:
 - The book opens a pack only for a sale, and only if the same amount couldn't have been sold without opening it.
 - A saved sale hands over exactly as much as its saved order, and a van's stock never goes below nothing.
-- What a line has as loaded, unloaded, sold, opened, and opened for cancelled sales is the sum of its entries.
+- What a line has as loaded, unloaded, sold and opened is the sum of its entries.
 - Within a day, a pack that the book has opened stays opened, and a count never has more sealed packs than the van was given. A count can still find sealed a pack that the book has as opened or sold (see NOTES.md).
 - Every line of a closed day has been counted, and no other line has. Nothing in a closed day changes.
 - A van's next day comes after its last one is closed, and starts with just what was counted then.
@@ -46,12 +46,13 @@ Open http://127.0.0.1:8081 and sign in as that owner. Add some products, invite 
 
 **Where the proofs stop.** They take Stet's store and accounts on trust, and say nothing of a call that panics, which saves nothing. The rules are proved of changes, so they hold of a book that began empty. Of rows that another release saved, a start tests only that each line has a day and its product's pack sizes, and is counted just if that day is closed.
 
-**Checked on every change, but not proved:** only a storekeeper sets someone else's name, and a person has at most one van.
+**Checked on every change, but not proved:** only a storekeeper sets someone else's name, a person has at most one van, and each sale or cancellation works out the spare cartons afresh.
 
 **Only tested:**
 - That a valid request is saved, and that a load, an unload or a count is saved with the figures that were typed.
 - That the lists of vans and past days give away nothing about another van, and who may see and change accounts.
 - The dates, such as that tomorrow takes no sales, and that names are unique and retired products and vans aren't used.
+- That the spare cartons of a whole day are just those that its shops didn't need. What each entry does to that figure is proved, in src/spare.stet.
 - What a count finds when packs were opened and goods are missing too, the summaries, and the screens and their words.
 - What happens with races, lost replies and crashes.
 

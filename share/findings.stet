@@ -1,12 +1,11 @@
 // Compares the evening's count of a product with the book. The book never opens a pack without
 // need, so this is where it comes out if a person has.
-import ./handover { Handover, Order }
 import ./line { Line }
 import ./packs { Count, Stock }
 
 pub data Findings {
   needless_cartons: Count = 0,   // opened although the book didn't ask for it
-  cancelled_cartons: Count = 0,  // opened for a sale that was cancelled, and not needed since
+  cancelled_cartons: Count = 0,  // opened by the book, but only a cancelled sale needed them
   needless_strips: Count = 0,
   extra_sealed_cartons: Count = 0,
   extra_whole_strips: Count = 0,
@@ -18,31 +17,41 @@ pub fn Findings.cartons_opened_without_need(self) -> Int { @needless_cartons + @
 pub fn compare(line: Line, counted: Stock) -> Findings {
   claim result.surplus == counted.total(line.packing) - line.left.total(line.packing)
 
-  // Nobody is blamed for a van that matches its book, unless they cancelled a sale.
-  claim if counted == line.left and line.cartons_opened_for_cancelled == 0 { result == Findings {} }
+  // Nobody is blamed for a van that matches its book, except for its spare cartons.
+  claim if counted == line.left { result == Findings { cancelled_cartons: line.spare_cartons } }
 
   // And if it doesn't match, something is always said.
   claim if counted != line.left { result != Findings {} }
 
   // Nobody is blamed for more cartons than have lost their seals.
   claim 0 <= result.needless_cartons <= max(0, line.left.cartons - counted.cartons)
+  claim result.cancelled_cartons
+    <= max(0, line.spare_cartons - max(0, counted.cartons - line.left.cartons))
+
+  // A spare carton is only let off if it's found sealed, or over half a carton's worth has gone.
+  claim if counted.cartons <= line.left.cartons
+      and 2 * (line.left.loose(line.packing) - counted.loose(line.packing))
+        <= line.packing.sachets_per_carton() {
+    result.cancelled_cartons == line.spare_cartons
+  }
 
   (packing, left) = (line.packing, line.left)
   carton_size = packing.sachets_per_carton()
-  unused_loose = min(left.loose(packing), counted.loose(packing))
+  extra_loose = counted.loose(packing) - left.loose(packing)
+  extra_sealed_cartons = max(0, counted.cartons - left.cartons)
   Findings {
-    needless_cartons: packs_emptied(
-      left.cartons - counted.cartons,
-      counted.loose(packing) - left.loose(packing),
+    needless_cartons: packs_emptied(left.cartons - counted.cartons, extra_loose, carton_size),
+    cancelled_cartons: packs_emptied(
+      line.spare_cartons - extra_sealed_cartons,
+      line.spare_cartons * carton_size + extra_loose,
       carton_size,
     ),
-    cancelled_cartons: min(line.cartons_opened_for_cancelled, unused_loose / carton_size),
     needless_strips: packs_emptied(
       left.whole_strips(packing) - counted.whole_strips(packing),
       counted.sachets - left.sachets,
       packing.sachets_per_strip,
     ),
-    extra_sealed_cartons: max(0, counted.cartons - left.cartons),
+    extra_sealed_cartons,
     extra_whole_strips: max(
       0,
       min(counted.strips - left.strips, counted.whole_strips(packing) - left.whole_strips(packing)),
@@ -78,18 +87,6 @@ pub proof fn a_loss_is_only_a_shortage(line: Line, counted: Stock) {
 
   claim compare(line, counted).needless_cartons == 0 and compare(line, counted).needless_strips == 0
   claim compare(line, counted).surplus < 0
-}
-
-// Cancelling a sale is no way to get a carton opened. If the van is then counted as the book has
-// it, that carton is pointed out.
-pub proof fn cancelling_hides_no_carton(line: Line, order: Order, sold: Line, sale: Handover) {
-  // The rules of the book see to this, since both figures are sums of the same entries.
-  require line.cartons_opened_for_cancelled <= line.opened.cartons
-  require line.after_selling(order) == some((sold, sale)) and sale.opens_carton
-
-  claim if sold.after_cancelling(sale) returns cancelled {
-    compare(cancelled, cancelled.left).cartons_opened_without_need() >= 1
-  }
 }
 
 // Sums up the findings for several products. Their sachets differ, so shortages aren't added up.

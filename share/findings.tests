@@ -36,22 +36,19 @@ test "extra loose goods don't mean that a pack was opened, if every pack is ther
   expect found(3, 2, 21) == Findings { surplus: 16 }
 }
 
-fn after_selling(line: Line, strips: Int) -> Line {
-  (line.after_selling(Order { quantity: strips, unit: :strip }) else never).0
-}
-
 // A van with 2 cartons and 2 strips sold 3 strips, and that sale was cancelled.
 fn after_a_cancelled_sale() -> Line {
   line = Line(shampoo, Stock { cartons: 2, strips: 2 })
   (sold, sale) = line.after_selling(Order { quantity: 3, unit: :strip }) else never
-  sold.after_cancelling(sale)
+  Line { ..sold.after_cancelling(sale), spare_cartons: 1 }
 }
 
-test "a carton that was opened for a cancelled sale is pointed out, unless it was needed later" {
-  barely_used = after_selling(after_a_cancelled_sale(), 2)
-  expect compare(barely_used, barely_used.left) == Findings { cancelled_cartons: 1 }
-  needed = after_selling(after_a_cancelled_sale(), 3)
-  expect compare(needed, needed.left) == Findings {}
+test "a spare carton is pointed out, unless over half of it has gone" {
+  line = after_a_cancelled_sale()
+  expect compare(line, line.left) == Findings { cancelled_cartons: 1 }
+  expect compare(line, Stock { cartons: 1, strips: 14 })
+    == Findings { cancelled_cartons: 1, surplus: -192 }
+  expect compare(line, Stock { cartons: 1, strips: 13 }) == Findings { surplus: -208 }
 }
 
 test "if the cancelled sale was only a slip of the thumb, the carton is found sealed" {

@@ -1,6 +1,7 @@
 // One product's line in a van's book for one day: what came in, what went out and what's left.
 must only panic explicitly
 
+import bytes { Bytes }
 import json { Json }
 import ./handover { Handover, Order, Way }
 import ./packs { Count, Packing, Stock, max_sachets }
@@ -27,8 +28,8 @@ pub data Line {
   sold: Stock = Stock {},  // as it was handed over
   opened: Opened = Opened {},
   left: Stock = Stock {},
-  cartons_opened_for_cancelled: Count = 0,
-  counted: Stock? = none,  // what the storekeeper found in the evening
+  spare_cartons: Count = 0,  // opened, though the sales that stand didn't need them
+  counted: Stock? = none,    // what the storekeeper found in the evening
 }
   where brought_forward.total(packing) + loaded.total(packing) <= max_sachets
     and brought_forward.cartons + loaded.cartons
@@ -102,15 +103,9 @@ pub fn Line.after_selling(self, order: Order) -> (Line, Handover)? {
 // The goods come back as they were handed over, and whatever was opened for them stays open.
 pub fn Line.after_cancelling(self, sale: Handover) -> Line {
   require @sold.has(sale.goods)
-  require @cartons_opened_for_cancelled < max_sachets
   claim result.left == @left.plus(sale.goods) and result.opened == @opened
 
-  Line {
-    ..self,
-    sold: @sold.minus(sale.goods),
-    left: @left.plus(sale.goods),
-    cartons_opened_for_cancelled: @cartons_opened_for_cancelled + Int(sale.opens_carton),
-  }
+  Line { ..self, sold: @sold.minus(sale.goods), left: @left.plus(sale.goods) }
 }
 
 // Returns none if the count can't be true.
@@ -203,4 +198,50 @@ pub proof fn what_is_needed_is_the_fewest(earlier: Line, later: Line, other: Way
   scaling_keeps_order(cartons, other.goods.cartons, packing.sachets_per_carton())
   strips = later.sold.whole_strips(packing) - earlier.sold.whole_strips(packing)
   scaling_keeps_order(strips, other.goods.whole_strips(packing), packing.sachets_per_strip)
+}
+
+// ## Lines that an earlier release saved
+
+pub Line is Bytes {
+  version = 2
+
+  fn upgrade(take old: LineV1) -> Line {
+    Line {
+      packing: old.packing,
+      brought_forward: old.brought_forward,
+      loaded: old.loaded,
+      unloaded: old.unloaded,
+      sold: old.sold,
+      opened: old.opened,
+      left: old.left,
+      spare_cartons: old.spare_cartons(),
+      counted: old.counted,
+    }
+  }
+}
+
+data LineV1 {
+  packing: Packing,
+  brought_forward: Stock = Stock {},
+  loaded: Stock = Stock {},
+  unloaded: Stock = Stock {},
+  sold: Stock = Stock {},
+  opened: Opened = Opened {},
+  left: Stock = Stock {},
+  cartons_opened_for_cancelled: Count = 0,
+  counted: Stock? = none,
+}
+  where brought_forward.total(packing) + loaded.total(packing) <= max_sachets
+    and brought_forward.cartons + loaded.cartons
+      == unloaded.cartons + sold.cartons + opened.cartons + left.cartons
+    and brought_forward.strips + loaded.strips + opened.cartons * packing.strips_per_carton
+      == unloaded.strips + sold.strips + opened.strips + left.strips
+    and brought_forward.sachets + loaded.sachets + opened.strips * packing.sachets_per_strip
+      == unloaded.sachets + sold.sachets + left.sachets
+
+pub LineV1 is Bytes
+
+// This is the figure that the first version went by, which its days keep.
+fn LineV1.spare_cartons(self) -> Count {
+  min(@cartons_opened_for_cancelled, @left.loose(@packing) / @packing.sachets_per_carton())
 }

@@ -118,3 +118,20 @@ test "over a day of sales, a pack is opened just when a search finds no other wa
     expect line.left.cartons * 12 + line.left.strips * 4 + line.left.sachets == sachets_left
   }
 }
+
+test "a line from the first version keeps the spare cartons that it was shown with" {
+  (sold_again, spare_cartons) = each((0, 1), (1, 0))
+  (sold, left) = (Stock { strips: sold_again }, Stock { cartons: 1, strips: 3 - sold_again })
+  (packing, loaded, opened) = (tea, Stock { cartons: 2 }, Opened { cartons: 1 })
+  saved = LineV1 {
+    packing,
+    loaded,
+    sold,
+    opened,
+    left,
+    cartons_opened_for_cancelled: 1,
+    counted: left,
+  }
+
+  expect saved.spare_cartons() == spare_cartons
+}

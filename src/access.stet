@@ -127,6 +127,11 @@ pub fn Permit.entries(self, db: State, date: Date) -> List<(EntryKey, Entry)> {
     .reversed()
 }
 
+// What has happened to one line, oldest first.
+pub fn Permit.movements(self, db: State, date: Date, product_id: Str) -> List<Movement> {
+  db.entries.all().under((@van_id, date, product_id)).map(row => @open(row.value()).movement)
+}
+
 fn Permit.open<T: Copy + Owned>(self, stored: Private<T>) -> T {
   stored.read(@reader) else panic("a row belongs to the van that's in its key")
 }

@@ -184,6 +184,18 @@ test "nobody is blamed for a carton that a sale needed, though loose strips were
   })
 }
 
+test "a carton that was opened for a cancelled sale is pointed out, unless it was needed later" {
+  play(() => {
+    depot = loaded_depot()
+    depot.sell(depot.shampoo, 3, :strip)
+    depot.ravi.send(cancelling_newest(depot))
+    (strips, blamed) = each((2, 1), (3, 0))
+    depot.sell(depot.shampoo, strips, :strip)
+    depot.kiran.send(depot.closing_as_booked())
+    expect cartons_blamed(depot) == blamed
+  })
+}
+
 type Few = Int where 0 <= it <= 4
 
 type Step =

@@ -6,6 +6,7 @@ import ../share/handover { Handover, Order }
 import ../share/packs { Stock }
 import ./access
 import ./days { Signature }
+import ./spare
 import ./state { Entry, Movement, Sale, Stamp, State }
 
 pub data ShownSale { order: Order, shop: Text, handover: Handover, cancelled: Signature? }
@@ -64,10 +65,11 @@ export mutation cancel_sale(
 
   line = permit.line(db, date, product_id) else panic("every entry has a line")
   cancelled = Sale { ..sale, cancelled: Stamp { user_id: user.id, at: tx.now } }
-  restored = line.after_cancelling(sale.handover)
   spec undone = Movement.sale(cancelled)
-  prove state.move_together(line, restored, :sale(sale), undone)
   permit.put_entry(edit db, date, product_id, id, Entry { ..entry, movement: :sale(cancelled) })
+  restored =
+    spare.recounted(line.after_cancelling(sale.handover), permit.movements(db, date, product_id))
+  prove state.move_together(line, restored, :sale(sale), undone)
   permit.put_line(edit db, date, product_id, restored)
   spec (key, at) = ((van_id, date, product_id), (van_id, date, product_id, id))
   prove identical((old db).line_at(key), some(line)) and identical(db.line_at(key), some(restored))

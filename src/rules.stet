@@ -129,6 +129,14 @@ pub State is saved_state.Stored {
       proved require if before.is_balanced() { after.is_balanced() }
     }
 
+    tx.guard_rule(
+      "a line's spare cartons are those that its sales didn't need",
+      lines.all_changes(
+        before.lines,
+        (key, was, now) => after.has_recounted(key, inside(was), inside(now)),
+      ),
+    )
+
     kept_order = tx.keeps_rule(
       "a van's next day comes after its last, once that is closed",
       days.all_changes(before.days, (key, was, _) => {
@@ -263,26 +271,30 @@ fn fills_its_order(sale: Sale, sold_from: Line?) -> Bool {
 fn State.adds_up(self, key: LineKey) -> Bool {
   saved = inside(@lines.get(key)) else return false
   var loaded = Stock {}, unloaded = Stock {}, sold = Stock {}, opened = Opened {}
-  var opened_for_cancelled = 0
   for row in @entries.all().under(key) {
     entry = inside(some(row.value())) else return false
     match entry.movement {
       :load(goods) => loaded = loaded.plus(goods)
       :unload(goods) => unloaded = unloaded.plus(goods)
       :sale(sale) => {
-        if sale.cancelled is none {
-          sold = sold.plus(sale.handover.goods)
-        } else if sale.handover.opens_carton {
-          opened_for_cancelled += 1
-        }
-
+        if sale.cancelled is none { sold = sold.plus(sale.handover.goods) }
         opened = opened.plus(sale.handover)
       }
     }
   }
 
   (saved.loaded, saved.unloaded, saved.sold, saved.opened) == (loaded, unloaded, sold, opened)
-    and saved.cartons_opened_for_cancelled == opened_for_cancelled
+}
+
+// Only a sale or a cancellation changes how many cartons are spare.
+fn State.has_recounted(self, key: LineKey, was: Line?, now: Line?) -> Bool {
+  later = now else return false
+  if (was?.sold, was?.spare_cartons) == (some(later.sold), some(later.spare_cartons)) {
+    return true
+  }
+
+  movements = @entries.all().under(key).values().filter_map(row => inside(some(row))?.movement)
+  later.spare_cartons == spare.cartons(later, movements)
 }
 
 // A line that keeps the count it had was judged when it got that count, or when it was new.

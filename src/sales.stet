@@ -6,6 +6,7 @@ import ../share/handover { Order }
 import ../share/india
 import ../share/packs { Stock }
 import ./access
+import ./spare
 import ./state { EntryKey, Note, Sale, State }
 
 // The salesperson was told what to hand over from the stock that they had `seen`. If that has
@@ -47,9 +48,10 @@ export mutation sell(
     on_van.left,
     message: "The van's stock has just changed. Check what to hand over, and try again.",
   )
-  (line, handover) = on_van.after_selling(order)
+  (sold, handover) = on_van.after_selling(order)
     else fail calls.invalid("There isn't enough. The van has {on_van.left.text()}.")
   sale = Sale { order, shop: shop.trim(), handover }
+  line = spare.recounted(sold, permit.movements(db, date, product_id) + [:sale(sale)])
   prove state.is_sold(on_van, line) and state.is_filled(sale, line)
   prove state.move_together(on_van, line, none, :sale(sale))
   permit.record(edit db, edit tx, date, product_id, :sale(sale), line)

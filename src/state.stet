@@ -12,6 +12,7 @@ import ../share/handover { Handover, Order }
 import ../share/line { Line, Opened }
 import ../share/packs { Packing, Stock, Unit }
 import ./roles { Role }
+import ./spare
 
 // A form shows the message that follows each `where`.
 pub type UserName = Text

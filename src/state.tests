@@ -61,7 +61,10 @@ fn ravis_sale() -> Sale {
 // Saves this in place of Ravi's sale, and gives the van back its goods.
 fn cancel(edit current: State, cancelled: Sale) {
   put_entry(edit current, "second", "ravi", :sale(cancelled))
-  put_line(edit current, tea_line(current).after_cancelling(cancelled.handover))
+  put_line(edit current, Line {
+    ..tea_line(current).after_cancelling(cancelled.handover),
+    spare_cartons: 1,
+  })
 }
 
 fn close(edit current: State, counted: Stock) {
@@ -358,19 +361,16 @@ test "stock moves only with an entry in the book" {
 }
 
 test "a carton that was opened for a cancelled sale can't be hidden, or made up" {
-  rule = "stock moves only with an entry in the book"
+  rule = "a line's spare cartons are those that its sales didn't need"
   cancelled = Sale { ..ravis_sale(), cancelled: stamp("ravi") }
-  (cartons_opened_for_cancelled, if_cancelled, if_standing) =
-    each((0, rule, ""), (1, "", rule), (2, rule, rule))
+  (spare_cartons, if_cancelled, if_standing) = each((0, rule, ""), (1, "", rule), (2, rule, rule))
   expect broken_by("ravi", it => {
     cancel(edit it, cancelled)
-    put_line(edit it, Line { ..tea_line(it), cartons_opened_for_cancelled })
+    put_line(edit it, Line { ..tea_line(it), spare_cartons })
   }) == if_cancelled
 
-  expect broken_by("ravi", it => put_line(edit it, Line {
-    ..tea_line(it),
-    cartons_opened_for_cancelled,
-  })) == if_standing
+  expect broken_by("ravi", it => put_line(edit it, Line { ..tea_line(it), spare_cartons }))
+    == if_standing
 }
 
 test "lines and entries are private to their own van" {

@@ -2,15 +2,9 @@
 // saves a change, and this says it afresh so that it can be proved. None of it is ever run.
 part of state
 
-// All that a line has, apart from what's brought forward, what's counted and what's left. Its type
-// says what's left, given the others.
-pub type Figure =
-  | loaded(Unit)
-  | unloaded(Unit)
-  | sold(Unit)
-  | cartons_opened
-  | strips_opened
-  | cartons_opened_for_cancelled
+// All that a line has, apart from what's brought forward, spare, counted and left. Its type says
+// what's left, given the others.
+pub type Figure = loaded(Unit) | unloaded(Unit) | sold(Unit) | cartons_opened | strips_opened
 
 pub spec fn in_line(found: Line?, figure: Figure) -> Int {
   line = found else return 0
@@ -20,7 +14,6 @@ pub spec fn in_line(found: Line?, figure: Figure) -> Int {
     :sold(unit) => line.sold.at(unit)
     :cartons_opened => line.opened.cartons
     :strips_opened => line.opened.strips
-    :cartons_opened_for_cancelled => line.cartons_opened_for_cancelled
   }
 }
 
@@ -31,8 +24,6 @@ pub spec fn in_movement(found: Movement?, figure: Figure) -> Int {
     (:sale(sale), :sold(unit)) if sale.cancelled is none => sale.handover.goods.at(unit)
     (:sale(sale), :cartons_opened) => Int(sale.handover.opens_carton)
     (:sale(sale), :strips_opened) => Int(sale.handover.opens_strip)
-    (:sale(sale), :cartons_opened_for_cancelled) if sale.cancelled is not none =>
-      Int(sale.handover.opens_carton)
     else => 0
   }
 }

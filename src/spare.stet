@@ -1,0 +1,56 @@
+// A carton is spare if the book opened it, but the sales that still stand didn't need it. Only
+// cancelling a sale brings that about, and it needn't be the sale that the carton was opened for.
+// So this goes through the day again, as if the cancelled sales had never taken anything.
+import ../share/line { Line }
+import ../share/packs { Packing }
+import ./state { Movement }
+
+// Give this a line and all of its movements, oldest first, whenever a sale is made or cancelled.
+pub fn recounted(line: Line, movements: [Movement]) -> Line {
+  claim identical(result, Line { ..line, spare_cartons: result.spare_cartons })
+
+  Line { ..line, spare_cartons: cartons(line, movements) }
+}
+
+pub fn cartons(line: Line, movements: [Movement]) -> Int {
+  var replay = Replay { loose: line.brought_forward.loose(line.packing), spare_cartons: 0 }
+  for movement in movements { replay = replay.after(movement, line.packing) }
+  replay.spare_cartons
+}
+
+// `loose` is in sachets, and leaves out what's in the spare cartons.
+data Replay { loose: Int, spare_cartons: Int } where loose >= 0
+
+fn Replay.after(self, movement: Movement, packing: Packing) -> Replay {
+  // Nothing that the storekeeper does makes a carton spare, or hides one that is.
+  claim if movement is not :sale(_) { result.spare_cartons == @spare_cartons }
+
+  // A cancelled sale needed nothing, so any carton that was opened for it is spare.
+  claim if movement is :sale(sale) and sale.cancelled is not none {
+    result.spare_cartons == @spare_cartons + Int(sale.handover.opens_carton)
+      and result.loose == @loose
+  }
+
+  // A sale that stands is let off the fewest cartons that would cover what it handed over loose.
+  claim if movement is :sale(sale) and sale.cancelled is none {
+    needed = @spare_cartons + Int(sale.handover.opens_carton) - result.spare_cartons
+    result.loose
+        == @loose + needed * packing.sachets_per_carton() - sale.handover.goods.loose(packing)
+      and (needed == 0 or (needed > 0 and result.loose < packing.sachets_per_carton()))
+  }
+
+  match movement {
+    :load(goods) => Replay { ..self, loose: @loose + goods.loose(packing) }
+
+    // Whatever else came off was out of a spare carton, and unloading it didn't make that needed.
+    :unload(goods) => Replay { ..self, loose: max(0, @loose - goods.loose(packing)) }
+    :sale(sale) => {
+      taken = if sale.cancelled is none { sale.handover.goods.loose(packing) } else { 0 }
+      needed = max(0, taken - @loose).ceil_div(packing.sachets_per_carton())
+      Replay {
+        loose: @loose + needed * packing.sachets_per_carton() - taken,
+        spare_cartons: @spare_cartons + Int(sale.handover.opens_carton) - needed,
+      }
+    }
+  }
+}
