@@ -41,8 +41,7 @@ async function addProduct(name) {
   return call("products/add", { details: { name, packing } });
 }
 
-async function startDay(name) {
-  const van_id = await call("vans/add", { details: { name, route: "", salesperson_id: null } });
+async function startNextDay(van_id) {
   const { vans } = await call("vans/fleet", {});
   const day = { van_id, date: vans.find((van) => van.id == van_id).next_date };
   await call("days/start", day);
@@ -50,15 +49,31 @@ async function startDay(name) {
 }
 
 const rowOf = (product_id, cartons) => ({ product_id, cartons, strips: 0, sachets: 0 });
+const cartonsLeft = (book) => book.lines.reduce((sum, { line }) => sum + line.left.cartons, 0);
+
+// Uses every mutation that takes a list or changes many lines, with a row for each id.
+async function playDay(van, productIds) {
+  const details = { name: van, route: "", salesperson_id: null };
+  const day = await startNextDay(await call("vans/add", { details }));
+  await call("loading/load", { ...day, rows: productIds.map((id) => rowOf(id, 3)) });
+  await call("loading/unload", { ...day, rows: productIds.map((id) => rowOf(id, 1)) });
+  const book = await call("days/book", day);
+  assert.equal(cartonsLeft(book), 2 * productIds.length);
+
+  const counts = productIds.map((id) => rowOf(id, book.lines[0].line.left.cartons));
+  await call("closing/close_day", { ...day, seen: book.lines, counts, note: "" });
+  const nextDay = await startNextDay(day.van_id);
+  assert.equal(cartonsLeft(await call("days/book", nextDay)), 2 * productIds.length);
+}
 
 try {
   await waitForServer();
   await call("account/sign_in", owner);
 
-  const day = await startDay("Van 1");
-  const rows = Array(20_000).fill(rowOf(await addProduct("Tea"), 2));
-  await call("loading/load", { ...day, rows });
-  assert.equal((await call("days/book", day)).lines[0].line.left.cartons, 40_000);
+  const productIds = [];
+  for (let n = 0; n < 2_000; n++) productIds.push(await addProduct(`Product ${n}`));
+  await playDay("Every product once", productIds);
+  await playDay("One product over and over", Array(20_000).fill(productIds[0]));
 } finally {
   server.kill();
 }
