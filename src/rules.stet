@@ -114,13 +114,14 @@ pub State is saved_state.Stored {
     )
     proved require kept_orders
 
+    // A line that has changed is added up just once, however many entries it has been given.
     tx.guard_rule(
       "stock moves only with an entry in the book",
       lines.all_changes(before.lines, (key, _, _) => after.adds_up(key))
-        and entries.all_changes(
-          before.entries,
-          (key, _, _) => after.adds_up((key.0, key.1, key.2)),
-        ),
+        and entries.all_changes(before.entries, (at, _, _) => {
+          key = (at.0, at.1, at.2)
+          inside(lines.get(key)) != inside(before.lines.get(key)) or after.adds_up(key)
+        }),
     )
 
     // totals.stet says the same for the prover. Only a test can skip this, to break a rule on
