@@ -54,6 +54,15 @@ test "a pack that's too small and a name that's taken are both explained" with t
   })
 }
 
+test "a second space doesn't make a new name, since the page shows just one" {
+  play(() => {
+    keeper = signed_in("admin")
+    _ = keeper.send(Server.products.add(ProductDetails { ..tea, name: "Red Tea" }))
+    expect keeper.send(Server.products.add(ProductDetails { ..shampoo, name: "Red  Tea" })) fails e
+      and e.message == "Another product has that name."
+  })
+}
+
 test "a salesperson can't add a product" {
   play(() => {
     expect joined("ravi").send(Server.products.add(tea)) fails e and e.kind is :forbidden
