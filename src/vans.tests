@@ -5,6 +5,7 @@ import ./depot { Depot, loaded_depot, new_depot, row_of, tuesday }
 import ./entries { cancelling_newest }
 import ./main { play }
 import ./people
+import ./products { ProductDetails, tea }
 
 with scenarios
 
@@ -67,6 +68,40 @@ test "two vans can't have the same name, however it's typed" {
     depot = new_depot()
     expect edit_van(depot, depot.van_2, van => van.name = " VAN 1") fails e
       and e.message == "Another van has that name."
+  })
+}
+
+table Gap              | typed: Str {
+  space                | " "
+  two_spaces           | "  "
+  tab                  | "\t"
+  no_break_space       | "\u{a0}"
+  space_and_zero_width | " \u{200b} "
+}
+
+// What a keyboard or a paste may leave in a name, and nobody can see.
+table Unseen       | typed: Str {
+  nothing          | ""
+  zero_width_space | "\u{200b}"
+  soft_hyphen      | "\u{ad}"
+  direction_mark   | "\u{200e}"
+}
+
+test "no van or product can have a name that reads the same as another's" (
+  gaps: [Gap; 3],
+  unseen: Unseen,
+) {
+  play(() => {
+    keeper = new_depot().kiran
+    disguised = "{gaps[0].typed}RE{unseen.typed}D{gaps[1].typed}चाय{gaps[2].typed}"
+
+    // The last two differ by a space and by a vowel sign, which can be seen.
+    for (name, status) in [("Red चाय", 200), (disguised, 400), ("Redचाय", 200), ("Red चय", 200)] {
+      van = VanDetails { name, route: "", salesperson_id: none }
+      expect keeper.post_call(Server.vans.add(van)).status() == status
+      expect keeper.post_call(Server.products.add(ProductDetails { ..tea, name })).status()
+        == status
+    }
   })
 }
 
