@@ -38,5 +38,5 @@ The brief leaves these open. Each says what the app does today.
 - A day that nobody closes stays open, and later sales go on its page.
 - Goods are unloaded as they are, so loose strips can't go back to the store as a carton.
 - A person has at most one van, and sees all of its past days. A storekeeper can sell only from a van that's given to them. Someone who is disabled comes off their van.
-- No two products have the same name, and nor do two vans. Neither is ever deleted. A retired product can't be loaded but can still be sold, and a van that's off the road starts no more days.
+- No two products have the same name, and nor do two vans. Capitals, extra spaces and invisible characters don't make a name different. Neither is ever deleted. A retired product can't be loaded but can still be sold, and a van that's off the road starts no more days.
 - A carton holds 2 to 1,000 strips, and a strip 2 to 1,000 sachets. A van is given at most 100,000,000 sachets of a product in a day.

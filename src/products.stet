@@ -3,6 +3,7 @@ import calls { Edit }
 import unicode
 import server/backend { Staff, Tx }
 import ../share/packs { Packing }
+import ./names
 import ./state { Name, Product, State }
 
 pub data ProductDetails { name: Name, packing: Packing, is_retired: Bool = false }
@@ -44,10 +45,9 @@ export mutation update(
 
 fn checked(db: State, id: Str, details: ProductDetails) -> Product {
   ProductDetails { name, packing, is_retired } = details
-
-  // Salespeople tell products apart by their names alone.
+  name_key = names.key(name)
   for row in db.products.all() {
-    if row.key() != id and unicode.name_key(row.value().name) == unicode.name_key(name) {
+    if row.key() != id and names.key(row.value().name) == name_key {
       fail calls.invalid("Another product has that name.", field: "name")
     }
   }

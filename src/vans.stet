@@ -1,13 +1,13 @@
 // The vans, and who sells from each.
 import calls { Edit }
 import time { Date }
-import unicode
 import server/backend { Now, Staff, Tx, User }
 import ../share/india
 import ./access { Permit }
 import ./account
 import ./days
 import ./history { DaySummary }
+import ./names
 import ./state { Name, Note, State, Van }
 
 pub data VanDetails { name: Name, route: Note, salesperson_id: Text?, is_retired: Bool = false }
@@ -74,8 +74,9 @@ export mutation update(
 
 fn save(edit db: State, tx: Tx, id: Str, details: VanDetails) {
   VanDetails { name, route, salesperson_id, is_retired } = details
+  name_key = names.key(name)
   for row in db.vans.all() {
-    if row.key() != id and unicode.name_key(row.value().name) == unicode.name_key(name) {
+    if row.key() != id and names.key(row.value().name) == name_key {
       fail calls.invalid("Another van has that name.", field: "name")
     }
   }
