@@ -5,7 +5,10 @@ The brief leaves these open. Each says what the app does today.
 
 - **How can a carton be opened without need, if packs are only opened when they have to be?** The book never does it, but a person can. So the storekeeper counts each van in the evening, and the app compares that count with the book.
 - **What if a shop orders a carton, and only loose goods are left?** The sale is allowed, and the app says to hand over the same amount loose. The same goes for a strip, when loose sachets can save opening a carton.
-- **May the count find a pack sealed that the book has as opened?** Yes, since a sale may have been typed and never made, and the app points it out. A count is refused if it has more sealed packs than the van was given that day. So if a van was given 3 cartons and a carton's worth of loose strips, and sold 1 carton, a count of 3 cartons and no strips is accepted, since the shop may have been given the strips. The next day starts with that count.
+- **May the count find a pack sealed that the book has as opened?** Yes, since a sale may have been typed and never made, and the app points it out. A count is refused if it has more sealed packs than the van was given that day. So if a van was given 3 cartons and a carton's worth of loose strips, and sold 1 carton, a count of 3 cartons and no strips is accepted, since the shop may have been given the strips. The next day starts with that count, so a miscount can turn loose goods into a sealed carton. Refusing such counts would stop that, but a true one couldn't then be entered.
+- **Should a large surplus be a serious finding?** Today any surplus, and any extra sealed pack, is summed up as a "smaller difference", in Past days and in the question before closing. That includes a slip such as 50,000 sachets, which has no limit but the van's. The product's own row does give the amount.
+- **Is a carton that was opened for a cancelled sale forgiven once its goods are sold?** Yes, even if they all went loose to one shop that could have had it sealed. If they aren't sold it's pointed out, even when the sale was real and the shop gave the goods back, since a cancellation has no reason.
+- **May two people have the same name?** Yes, and then they look alike in the book and in a van's list of salespeople, so the van could go to the wrong one. Showing their emails there, or refusing the second name, would stop that.
 - **Can a closed day be opened again?** No. The storekeeper is shown what the count found, and confirms it first. A wrong count is put right by a load or an unload on the next day, but what it found stays on record.
 - **Is the day closed for all vans at once?** No. Vans come back at different times, so each has a day of its own.
 

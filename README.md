@@ -15,7 +15,7 @@ NOTES.md has the rules, and the questions that the brief left open.
 Open http://127.0.0.1:8081 and sign in as that owner. Add some products, invite a salesperson, and add a van for them. `stet run` prints each invitation instead of mailing it. This and the tests need Node 22.15 or later, and some tests need Chromium.
 
     stet prove                # proves the claims
-    stet test --scripts       # runs the tests, and opens the built server's page
+    stet test --scripts       # runs the tests, and tries the built server
     stet accept               # records the saved types, after they change
 
 ## What's proved and what's tested
@@ -24,7 +24,7 @@ Open http://127.0.0.1:8081 and sign in as that owner. Add some products, invite 
 - A sale is refused for lack of stock just when the van has too little. Otherwise the shop gets exactly as much as it ordered, and the van has that much less.
 - No other way of serving a sale opens fewer cartons, or fewer strips. So a carton stays sealed when tearing a strip would do.
 - A count can't have more sealed packs than the van was given, less what was unloaded. One that differs from the book only by packs that were opened and goods that were lost is always possible.
-- If cartons or strips are opened behind the book's back and nothing is lost, a true count finds exactly those. If goods have only gone missing, that's a shortage and no more.
+- If cartons or strips are opened behind the book's back and nothing is lost, a true count finds exactly those. If goods have only gone missing, that's a shortage, and nobody is said to have opened them.
 - A count that matches the book finds nothing but its spare cartons, which are those that the book opened and only a cancelled sale needed. A spare carton is always pointed out, unless it's found sealed or over half a carton of loose goods has gone.
 - The sums that turn packs into sachets, which the other claims rely on, are right: a sachet counts as one, goods add up, and opening a pack makes or loses nothing.
 
@@ -54,11 +54,11 @@ Open http://127.0.0.1:8081 and sign in as that owner. Add some products, invite 
 - The dates, such as that tomorrow takes no sales, and that names are unique and retired products and vans aren't used.
 - That the spare cartons of a whole day are just those that its shops didn't need. What each entry does to that figure is proved, in src/spare.stet.
 - What a count finds when packs were opened and goods are missing too, the summaries, and the screens and their words.
-- What happens with races, lost replies and crashes.
+- What happens with races, lost replies and crashes, and that the longest lists are saved in good time.
 
 ## The code
 - share/ is the arithmetic, which both sides use. Start at handover.stet, then line.stet and findings.stet.
-- src/ is the server. state.stet has the data, rules.stet its rules, and access.stet who may do what. batches.stet, totals.stet and privacy.stet are only for the proofs. The .tests files beside them play scenes through the real page and server.
+- src/ is the server. state.stet has the data, rules.stet its rules, and access.stet who may do what. spare.stet finds the cartons that only cancelled sales needed. batches.stet, totals.stet and privacy.stet are only for the proofs. The .tests files beside them play scenes through the real page and server.
 - site/src/ is the page, which starts in app.stet.
 
 The page uses Stet's look, data table, dialogs, tabs, menus, toasts and combobox. The load and count sheets are plain forms, and not data tables or grids, since those draw only some of their rows and the grid is made for a keyboard.
