@@ -418,3 +418,100 @@ test "a storekeeper's form says why it can't be used" with test_tabs {
     expect depot.kiran.open_tab(address).is_visible("This day has been closed.")
   })
 }
+
+// ## Summing up a count
+
+fn type_count(tab: BrowserTab, product: Str, cartons: Int, strips: Int, sachets: Int) {
+  tab.type("Cartons of {product}", "{cartons}")
+  tab.type("Strips of {product}", "{strips}")
+  tab.type("Sachets of {product}", "{sachets}")
+}
+
+const no_way_back = "A closed day takes no more sales, and can't be opened again."
+
+// Presses Close the day, and returns what the question says below its title.
+fn last_question(tab: BrowserTab) -> Text {
+  tab.click("Close the day")
+  tab.texts(css("dialog p")).join(" ")
+}
+
+// Answers the question, and checks how the van's card and Past days then sum up the day.
+fn expect_closed_with(tab: BrowserTab, serious: List<Text>, mild: List<Text> = []) {
+  tab.click("Close it")
+  for screen in ["Vans", "Past days"] {
+    tab.click(screen)
+    expect tab.texts(css(".remarks .danger")) == serious
+    expect tab.texts(css(".remarks li:not(.danger)")) == mild
+  }
+}
+
+test "a mistyped 50,000 sachets is a serious finding, and the question names the product"
+    with test_tabs {
+  play(() => {
+    tab = open_count(loaded_depot())
+    type_count(tab, "Shampoo", 3, 2, 50_000)
+    tab.click("Tea is as in the book")
+    expect last_question(tab) == "1 product over. {no_way_back} Shampoo: Over by 49,995 sachets"
+    expect tab.texts(css(".remarks .danger")) == ["Over by 49,995 sachets"]
+    expect_closed_with(tab, ["1 product over"])
+  })
+}
+
+test "a count that turns loose goods into a sealed carton is serious, and is still accepted"
+    with test_tabs {
+  play(() => {
+    depot = loaded_depot()
+    depot.sell(depot.tea, 1, :sachet)
+    tab = open_count(depot)
+    tab.click("Shampoo is as in the book")
+    type_count(tab, "Tea", 2, 0, 0)
+    sealed = "1 more sealed carton than the book expects"
+    expect last_question(tab)
+      == "1 product over, {sealed}. {no_way_back} Tea: {sealed}; Over by 1 sachet"
+    expect tab.texts(css(".remarks .danger")) == [sealed, "Over by 1 sachet"]
+    expect_closed_with(tab, ["1 product over", sealed])
+
+    depot.kiran.send(Server.days.start(depot.van_1, tuesday))
+    expect depot.left(date: tuesday)[1] == "Tea: 2 cartons"
+  })
+}
+
+test "a product can count under several findings, which come in a fixed order" with test_tabs {
+  play(() => {
+    tab = open_count(loaded_depot())
+    type_count(tab, "Shampoo", 2, 26, 9)
+    type_count(tab, "Tea", 1, 4, 0)
+    expect last_question(tab)
+      == [
+        "2 cartons opened without need, 1 product short, 1 product over.",
+        no_way_back,
+        "Shampoo: 1 carton opened without need; Over by 4 sachets",
+        "Tea: 1 carton opened without need; Short by 12 sachets (1 strip)",
+      ].join(" ")
+    expect_closed_with(tab, ["2 cartons opened without need", "1 product short", "1 product over"])
+  })
+}
+
+test "a torn strip is a smaller difference, and the question names no product" with test_tabs {
+  play(() => {
+    tab = open_count(loaded_depot())
+    type_count(tab, "Shampoo", 3, 1, 21)
+    tab.click("Tea is as in the book")
+    expect last_question(tab) == "1 smaller difference. {no_way_back}"
+    expect_closed_with(tab, [], mild: ["1 smaller difference"])
+  })
+}
+
+test "a cancelled sale's carton that's found sealed is neither over nor opened" with test_tabs {
+  play(() => {
+    depot = loaded_depot()
+    depot.sell(depot.tea, 1, :strip)
+    depot.ravi.send(cancelling_newest(depot))
+    tab = open_count(depot)
+    tab.click("Shampoo is as in the book")
+    type_count(tab, "Tea", 2, 0, 0)
+    sealed = "1 more sealed carton than the book expects"
+    expect last_question(tab) == "{sealed}. {no_way_back} Tea: {sealed}"
+    expect_closed_with(tab, [sealed])
+  })
+}
