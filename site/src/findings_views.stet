@@ -1,13 +1,21 @@
 // Puts what the evening's count found into words.
 import icons { Icon }
 import ../../share/findings { Findings, Tally }
-import ../../share/packs { Packing, Unit }
+import ../../share/line { Line }
+import ../../share/packs { Packing, Stock, Unit }
 import ../../src/days { NamedLine }
 
 pub data Remark { text: Text, is_serious: Bool }
 
 // Returns nothing if the count matches the book.
 pub fn remarks(found: Findings, packing: Packing) -> List<Remark> {
+  // Each finding about cartons or about the amount looks serious, and nothing else does.
+  claim result.count(remark => remark.is_serious)
+    == Int(found.needless_cartons > 0)
+      + Int(found.cancelled_cartons > 0)
+      + Int(found.extra_sealed_cartons > 0)
+      + Int(found.surplus != 0)
+
   var all = List<Remark>()
   if found.needless_cartons > 0 {
     all.push(serious("{Unit.carton.text(found.needless_cartons)} opened without need"))
@@ -59,6 +67,20 @@ pub fn tally_remarks(tally: Tally) -> List<Remark> {
   }
 
   all
+}
+
+// The harm that must never happen: tomorrow starts with goods or seals that the book doesn't have,
+// and the count was called a match, or only a smaller difference. `day` is all that was found.
+pub proof fn more_than_the_book_is_never_played_down(line: Line, counted: Stock, day: [Findings]) {
+  spec found = findings.compare(line, counted)
+
+  require day.has(found)
+  require counted.total(line.packing) > line.left.total(line.packing)
+    or counted.cartons > line.left.cartons
+
+  claim remarks(found, line.packing).any(remark => remark.is_serious)
+  claim tally_remarks(Tally.of(day)).any(remark => remark.is_serious)
+  claim Tally.of([found]).other_differences == 0
 }
 
 pub fn serious(text: Str) -> Remark { Remark { text, is_serious: true } }
