@@ -14,6 +14,10 @@ pub data Findings {
 
 pub fn Findings.cartons_opened_without_need(self) -> Int { @needless_cartons + @cancelled_cartons }
 
+fn Findings.is_serious(self) -> Bool {
+  @cartons_opened_without_need() > 0 or @extra_sealed_cartons > 0 or @surplus != 0
+}
+
 pub fn compare(line: Line, counted: Stock) -> Findings {
   claim result.surplus == counted.total(line.packing) - line.left.total(line.packing)
 
@@ -89,15 +93,21 @@ pub proof fn a_loss_is_only_a_shortage(line: Line, counted: Stock) {
   claim compare(line, counted).surplus < 0
 }
 
-// Sums up the findings for several products. Their sachets differ, so shortages aren't added up.
-pub data Tally { needless_cartons: Int, products_short: Int, other_differences: Int }
+// Sums up the findings for several products. Their sachets differ, so amounts aren't added up.
+pub data Tally {
+  needless_cartons: Int,
+  products_short: Int,
+  products_over: Int,
+  extra_sealed_cartons: Int,
+  other_differences: Int,  // products where something was found, but none of the above
+}
 
 pub fn Tally.of(all: [Findings]) -> Tally {
   Tally {
     needless_cartons: all.sum(found => found.cartons_opened_without_need()),
     products_short: all.count(found => found.surplus < 0),
-    other_differences: all.count(found => {
-      found != Findings {} and found.cartons_opened_without_need() == 0 and found.surplus >= 0
-    }),
+    products_over: all.count(found => found.surplus > 0),
+    extra_sealed_cartons: all.sum(found => Int(found.extra_sealed_cartons)),
+    other_differences: all.count(found => found != Findings {} and not found.is_serious()),
   }
 }

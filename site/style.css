@@ -64,7 +64,7 @@ fieldset[name=code] { display: contents }
 /* A form that has a row of three fields for each product. */
 .sheet { max-width: 52rem; gap: 0 }
 .sheet-row { display: grid; grid-template-columns: 1fr minmax(0, 22rem); gap: .375rem 1.5rem; align-items: start; padding-block: .875rem; border-top: 1px solid var(--border) }
-.sheet-row h2 { font-size: 1rem }
+.sheet-row h2 { font-size: 1rem; overflow-wrap: anywhere }
 .sheet > footer { position: sticky; bottom: 0; margin: 0; padding-block: .75rem; border-top: 1px solid var(--border); background: var(--background) }
 .levels { display: grid; grid-template-columns: repeat(3, minmax(0, 1fr)); gap: .5rem }
 .levels label > span { display: flex; gap: .25rem; align-items: center }
@@ -120,6 +120,16 @@ td:has(> .remarks) { grid-column: 1 / -1; flex-basis: 100% }
 
 /* This comes after the fields, so that they stay still as it grows. */
 .verdict { grid-column: -2; min-height: 1.75rem }
+
+/* The question before closing may name many products. They scroll, so its buttons stay in view. */
+dialog.confirm p { max-height: 50dvh; overflow-y: auto; white-space: pre-line; overflow-wrap: anywhere }
+
+/* A shadow shows that there's more below. The first layer scrolls, and covers it at the end. */
+dialog.confirm p {
+  background:
+    linear-gradient(var(--popover) 0 0) bottom / 100% 1rem no-repeat local,
+    linear-gradient(transparent, light-dark(#0003, #fff3)) bottom / 100% .875rem no-repeat;
+}
 
 /* The chart of vans on the screen of past days. */
 .bars { display: grid; grid-template-columns: auto 1fr auto; gap: .5rem .75rem; max-width: 44rem; padding: 0; list-style: none }

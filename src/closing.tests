@@ -7,6 +7,7 @@ import ./entries { ShownMovement, cancelling_newest }
 import ./history
 import ./loading
 import ./main { play }
+import ./products { ProductDetails, tea }
 
 with scenarios
 
@@ -513,5 +514,48 @@ test "a cancelled sale's carton that's found sealed is neither over nor opened" 
     sealed = "1 more sealed carton than the book expects"
     expect last_question(tab) == "{sealed}. {no_way_back} Tea: {sealed}"
     expect_closed_with(tab, [sealed])
+  })
+}
+
+test "the question gives just the serious findings, in the words of each product's row"
+    with test_tabs {
+  play(() => {
+    tab = open_count(loaded_depot())
+    type_count(tab, "Shampoo", 3, 1, 22)
+    type_count(tab, "Tea", 4, 0, 0)
+    expect last_question(tab)
+      == [
+        "2 products over, 2 more sealed cartons than the book expects.",
+        no_way_back,
+        "Shampoo: Over by 1 sachet",
+        "Tea: More sealed packs than the van was given",
+      ].join(" ")
+  })
+}
+
+test "the question's buttons are in view on a phone, however many products it names"
+    with test_tabs {
+  set_time_limit(2m)
+  play(() => {
+    depot = loaded_depot()
+    for size in 1..=20 {
+      name = "NeemAntiDandruffShampooWithConditionerAndAloeVera{size}ml"
+      id = depot.kiran.send(Server.products.add(ProductDetails { ..tea, name }))
+      depot.kiran.send(Server.loading.load(depot.van_1, monday, [row_of(id, 1, 0, 0)]))
+    }
+
+    tab = open_count(depot)
+    tab.resize(340, 560)
+    for named in depot.book().lines { tab.type("Sachets of {named.product}", "1") }
+    question = last_question(tab)
+    expect depot.book().lines.all(named => question.contains("{named.product}: Short by"))
+    expect not tab.overflows_horizontally(css("html"))
+      and not tab.overflows_horizontally(css("dialog p"))
+    for target in [css("dialog h2"), "Not yet", "Close it"] {
+      box = tab.bounding_box(target)
+      expect box.y >= 0.0 and box.y + box.height <= 560.0
+    }
+
+    expect_closed_with(tab, ["22 products short"])
   })
 }

@@ -131,7 +131,7 @@ test "each van's card follows its day, from loading to closing" with test_tabs {
     wait(15s)
     expect tab.texts(css(".badge"))[0] == "Closed Mon 1 Mar"
       and tab.texts(css("dd"))[2] == "2 cartons"
-    expect tab.texts(css(".remarks li")) == ["1 carton opened without need", "1 smaller difference"]
+    expect tab.texts(css(".remarks li")) == ["1 carton opened without need", "1 product over"]
 
     tab.click("Start Tue 2 Mar for Van 1")
     tab.click("Vans")

@@ -3,12 +3,13 @@ import calls
 import router
 import time { Date }
 import widgets/dialog
-import ../../share/findings { Tally }
+import ../../share/findings { Findings, Tally }
 import ../../share/goods { Goods }
-import ../../share/packs { Count }
+import ../../share/line { Line }
+import ../../share/packs { Count, Stock }
 import ../../src/closing
 import ../../src/days { Book, NamedLine }
-import ./findings_views { RemarkList, remarks, serious, tally_remarks }
+import ./findings_views { Remark, RemarkList, remarks, serious, tally_remarks }
 import ./layout { Field, Shell }
 import ./loading_screens { CantKeepStock, LevelField }
 import ./pack_views { day_text }
@@ -36,8 +37,7 @@ view CountForm(book: Book) {
   fn close_day(counts: List<Goods>, note: closing.Note) {
     seen = @decision.seen
     question = "Close {day_text(book.date)} for {book.van}?"
-    detail =
-      "{verdict(book.lines, counts)} A closed day takes no more sales, and can't be opened again."
+    detail = last_warning(book.lines, counts)
     if await dialog.confirm(question, detail: detail, accept: "Close it", decline: "Not yet") {
       await Server.closing.close_day(book.van_id, book.date, seen, counts, note)
       go_back()
@@ -55,16 +55,28 @@ view CountForm(book: Book) {
   </form>
 }
 
-// Sums up the count, or fails if it isn't finished.
-fn verdict(lines: [NamedLine], counts: [Goods]) -> Text {
-  all = lines.map(named => {
+// Sums up the count, and then has a paragraph for each product with a serious finding. Fails if the
+// count isn't finished.
+fn last_warning(lines: [NamedLine], counts: [Goods]) -> Text {
+  var all = List<Findings>(), products = ""
+  for named in lines {
     counted = goods.count_of(counts, named.product_id, named.line.left)
       else fail calls.invalid(goods.not_counted(named.product))
-    findings.compare(named.line, counted)
-  })
+    all.push(findings.compare(named.line, counted))
+    grave = row_remarks(named.line, counted).filter(remark => remark.is_serious)
+    if not grave.is_empty() {
+      products.add("\n\n{named.product}: {grave.map(remark => remark.text).join("; ")}")
+    }
+  }
 
   found = tally_remarks(Tally.of(all)).map(remark => remark.text)
-  if found.is_empty() { "The count matches the book." } else { "{found.join(", ")}." }
+  verdict = if found.is_empty() { "The count matches the book" } else { found.join(", ") }
+  "{verdict}. A closed day takes no more sales, and can't be opened again.{products}"
+}
+
+fn row_remarks(line: Line, counted: Stock) -> List<Remark> {
+  if not line.could_hold(counted) { return [serious("More sealed packs than the van was given")] }
+  remarks(findings.compare(line, counted), line.packing)
 }
 
 view CountRow(row: Int, named: NamedLine) {
@@ -108,10 +120,7 @@ view CountRow(row: Int, named: NamedLine) {
     </div>
     <div class="verdict" role="status">
       match @counted {
-        some(stock) if @line.could_hold(stock) => <RemarkList
-          remarks={remarks(findings.compare(@line, stock), @line.packing)}
-        />
-        some(_) => <RemarkList remarks={[serious("More sealed packs than the van was given")]}/>
+        some(stock) => <RemarkList remarks={row_remarks(@line, stock)}/>
         none => <button
           type="button"
           class="small"

@@ -34,11 +34,11 @@ pub fn remarks(found: Findings, packing: Packing) -> List<Remark> {
   }
 
   if found.extra_sealed_cartons > 0 {
-    all.push(more_than_expected(found.extra_sealed_cartons, "sealed carton"))
+    all.push(serious(more_than_expected(found.extra_sealed_cartons, "sealed carton")))
   }
 
   if found.extra_whole_strips > 0 {
-    all.push(more_than_expected(found.extra_whole_strips, "whole strip"))
+    all.push(mild(more_than_expected(found.extra_whole_strips, "whole strip")))
   }
 
   if found.surplus < 0 {
@@ -46,7 +46,7 @@ pub fn remarks(found: Findings, packing: Packing) -> List<Remark> {
   }
 
   if found.surplus > 0 {
-    all.push(mild("Over by {amount_text(found.surplus, packing)}"))
+    all.push(serious("Over by {amount_text(found.surplus, packing)}"))
   }
 
   all
@@ -60,6 +60,14 @@ pub fn tally_remarks(tally: Tally) -> List<Remark> {
 
   if tally.products_short > 0 {
     all.push(serious("{tally.products_short.with_noun("product", "products")} short"))
+  }
+
+  if tally.products_over > 0 {
+    all.push(serious("{tally.products_over.with_noun("product", "products")} over"))
+  }
+
+  if tally.extra_sealed_cartons > 0 {
+    all.push(serious(more_than_expected(tally.extra_sealed_cartons, "sealed carton")))
   }
 
   if tally.other_differences > 0 {
@@ -86,8 +94,8 @@ pub proof fn more_than_the_book_is_never_played_down(line: Line, counted: Stock,
 pub fn serious(text: Str) -> Remark { Remark { text, is_serious: true } }
 fn mild(text: Str) -> Remark { Remark { text, is_serious: false } }
 
-fn more_than_expected(count: Int, pack: Str) -> Remark {
-  mild("{count.with_noun("more {pack}", "more {pack}s")} than the book expects")
+fn more_than_expected(count: Int, pack: Str) -> Text {
+  "{count.with_noun("more {pack}", "more {pack}s")} than the book expects"
 }
 
 // Says "32 sachets (2 strips)", since a large number of sachets is hard to picture.
