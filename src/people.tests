@@ -1,5 +1,5 @@
-import test_tabs { open_tab }
-import server/scenarios { TestClient, anonymous, checkpoint }
+import test_tabs { BrowserTab, css, open_tab }
+import server/scenarios { TestClient, anonymous, checkpoint, wait }
 import ./account { mailed_code, signed_in }
 import ./main { play }
 import ./people
@@ -58,5 +58,53 @@ test "an owner can disable another, even the first, but not themselves" with sce
     ann.send(Server.people.set_disabled(id_of(ann, "admin"), true))
     expect first.send(Server.people.list()) fails e and e.kind is :signed_out
     expect ann.send(Server.people.set_disabled(ann_id, true)) fails e and e.kind is :forbidden
+  })
+}
+
+// ## Names
+
+const name_is_taken = "Someone else has that name. Add an initial or a place to tell them apart."
+
+fn invite_by_form(tab: BrowserTab, name: Str, email: Str) {
+  tab.type("Their name", name)
+  tab.type("Their email", email)
+  tab.click("Invite")
+}
+
+// Everyone's names, in alphabetical order.
+fn names_listed(staff: TestClient) -> List<Text> {
+  staff.send(Server.people.list()).map(person => copy person.name).sorted()
+}
+
+test "a second Ravi Kumar is refused until he can be told from the first"
+    with scenarios, test_tabs {
+  play(() => {
+    admin = signed_in("admin")
+    admin.send(Server.people.invite("Ravi Kumar", "ravi@example.com", :salesperson))
+    (office, since) = (admin.open_tab("/people"), checkpoint())
+    office.click("Invite someone")
+    invite_by_form(office, "ravi  kumar", "ravi.k@example.com")
+    wait(1m)
+    expect names_listed(admin) == ["Owner", "Ravi Kumar"]
+    expect since.outgoing_calls("MAIL ravi.k@example.com").is_empty()
+    expect office.has_text(css("form > div:has([name=name])"), name_is_taken)
+
+    again = checkpoint()
+    invite_by_form(office, "Ravi Kumar", "ravi@example.com")
+    _ = mailed_code("ravi", again)
+    office.click("Invite someone")
+    invite_by_form(office, "Ravi Kumar (Wagholi)", "ravi.k@example.com")
+    office.click("Vans")
+    office.click("Add a van")
+    expect office.texts(css("option")).sorted() == [
+      "Nobody",
+      "Owner · admin@example.com",
+      "Ravi Kumar (Wagholi) · ravi.k@example.com",
+      "Ravi Kumar · ravi@example.com",
+    ]
+
+    admin.send(Server.people.withdraw(id_of(admin, "ravi")))
+    admin.send(Server.people.invite("Ravi Kumar", "rk@example.com", :salesperson))
+    expect names_listed(admin) == ["Owner", "Ravi Kumar", "Ravi Kumar (Wagholi)"]
   })
 }
