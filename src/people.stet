@@ -10,6 +10,7 @@ import server/password_reset
 import ./account
 import ./account { UserName }
 import ./account_mail
+import ./names
 import ./roles
 import ./roles { Role }
 import ./state { database, State }
@@ -62,11 +63,23 @@ data Invitation { name: UserName, email: Text, role: Role }
 
 Invitation is backend.Change {
   fn save(self, staff: Staff, edit db: State, edit tx: Tx) {
+    // An invitation never makes two people look like one.
+    claim if succeeds {
+      every one: Text {
+        every other: Text { if share_a_name(db, one, other) { share_a_name(old db, one, other) } }
+      }
+    }
+
     if @role is not :salesperson { roles.check_at_least(staff.role, :owner) }
     member = password_reset.invite(edit tx, @email, members.as_staff(staff), database)
     members.set_role(edit tx, member.id, @role.rank(), members.as_staff(staff), database)
     db.names.put(member.id, @name)
   }
+}
+
+spec fn share_a_name(db: State, one: Str, other: Str) -> Bool {
+  (some(first), some(second)) = (db.names.row(one), db.names.row(other)) else return false
+  one != other and names.key(first) == names.key(second)
 }
 
 // Removes someone who hasn't accepted, which ends their link and frees their address.

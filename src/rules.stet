@@ -14,6 +14,15 @@ pub State is saved_state.Stored {
     only_own_name = names.all_changes(before.names, (member_id, _, _) => member_id == tx.user_id)
     tx.guard_rule("only a storekeeper can set someone else's name", only_own_name or is_storekeeper)
 
+    // The exception is an owner whom ADMIN_EMAIL adds, since they may be the only way back in.
+    tx.guard_rule(
+      "nobody is given a name that reads the same as someone else's",
+      names.all_changes(before.names, (member_id, was, now) => {
+        (was is none and member_id == tx.user_id and tx.role >= Role.owner.rank())
+          or after.makes_no_namesake(was, now)
+      }),
+    )
+
     kept_lists = tx.keeps_rule(
       "only a storekeeper changes products, vans and days",
       products.all_changes(before.products, (_, _, _) => is_storekeeper)
@@ -208,6 +217,13 @@ pub State is saved_state.Stored {
 fn inside<T: Copy + Owned>(row: Private<T>?) -> T? {
   stored = try row
   stored.read(private_rows.read_as(stored.owner))
+}
+
+// People who already share a name may keep it.
+fn State.makes_no_namesake(self, was: UserName?, now: UserName?) -> Bool {
+  name_key = names.key(now else return true)
+  was.map(name => names.key(name)) == name_key
+    or @names.all().values().count(name => names.key(name) == name_key) == 1
 }
 
 fn State.sells_from(self, user_id: Str, van_id: Str) -> Bool {

@@ -11,6 +11,7 @@ import server/store
 import ../share/handover { Handover, Order }
 import ../share/line { Line, Opened }
 import ../share/packs { Packing, Stock, Unit }
+import ./names
 import ./roles { Role }
 import ./spare
 

@@ -18,6 +18,7 @@ fn stamp(user_id: Str) -> Stamp { Stamp { user_id, at: Moment.epoch() } }
 // strips, for which he opened a carton, so 1 carton and 4 strips are left.
 fn sample_state() -> State {
   var sample = State {}
+  sample.names.put("ravi", "Ravi")
   sample.products.put("tea", tea)
   sample.products.put("soap", Product { ..tea, name: "Soap" })
   sample.vans.put("van", Van { name: "Van 1", route: "", salesperson_id: "ravi" })
@@ -91,8 +92,19 @@ fn broken_by(user_id: Str, is_closed: Bool = false, make_edit: fn(edit State)) -
 }
 
 test "only a storekeeper can set someone else's name" {
-  expect broken_by(each("ravi", "keeper"), it => it.names.put("ravi", "Ravi")) == ""
-  expect broken_by("sita", it => it.names.put("ravi", "Ravi")).contains("someone else's name")
+  expect broken_by(each("ravi", "keeper"), it => it.names.put("ravi", "Ravi K")) == ""
+  expect broken_by("sita", it => it.names.put("ravi", "Ravi K")).contains("someone else's name")
+}
+
+test "nobody is given a name that reads the same as someone else's" {
+  (name, rule) =
+    each(("Ravi K", ""), (" RAVI", "nobody is given a name that reads the same as someone else's"))
+  expect broken_by(each("keeper", "other"), it => it.names.put("other", name)) == rule
+  expect broken_by("keeper", it => it.names.put("keeper", name)) == rule
+  expect broken_by("keeper", it => {
+    it.names.put("one", "Sita")
+    it.names.put("other", "Sita")
+  }).contains("reads the same")
 }
 
 test "only a storekeeper changes products, vans and days" {

@@ -87,7 +87,7 @@ table Unseen       | typed: Str {
   direction_mark   | "\u{200e}"
 }
 
-test "no van or product can have a name that reads the same as another's" (
+test "no van, product or person can have a name that reads the same as another's" (
   gaps: [Gap; 3],
   unseen: Unseen,
 ) {
@@ -96,7 +96,10 @@ test "no van or product can have a name that reads the same as another's" (
     disguised = "{gaps[0].typed}RE{unseen.typed}D{gaps[1].typed}चाय{gaps[2].typed}"
 
     // The last two differ by a space and by a vowel sign, which can be seen.
-    for (name, status) in [("Red चाय", 200), (disguised, 400), ("Redचाय", 200), ("Red चय", 200)] {
+    tries = [("Red चाय", 200), (disguised, 400), ("Redचाय", 200), ("Red चय", 200)]
+    for i, (name, status) in tries {
+      inviting = Server.people.invite(name, "red{i}@example.com", :salesperson)
+      expect keeper.post_call(inviting).status() == status
       van = VanDetails { name, route: "", salesperson_id: none }
       expect keeper.post_call(Server.vans.add(van)).status() == status
       expect keeper.post_call(Server.products.add(ProductDetails { ..tea, name })).status()
