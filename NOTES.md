@@ -7,7 +7,6 @@ The brief leaves these open. Each says what the app does today.
 - **What if a shop orders a carton, and only loose goods are left?** The sale is allowed, and the app says to hand over the same amount loose. The same goes for a strip, when loose sachets can save opening a carton.
 - **May the count find a pack sealed that the book has as opened?** Yes, since a sale may have been typed and never made, and the app points it out. A count is refused if it has more sealed packs than the van was given that day. So if a van was given 3 cartons and a carton's worth of loose strips, and sold 1 carton, a count of 3 cartons and no strips is accepted, since the shop may have been given the strips. The next day starts with that count, so a miscount can turn loose goods into a sealed carton. Refusing such counts would stop that, but a true one couldn't then be entered.
 - **Is a carton that was opened for a cancelled sale forgiven once its goods are sold?** Yes, even if they all went loose to one shop that could have had it sealed. If they aren't sold it's pointed out, even when the sale was real and the shop gave the goods back, since a cancellation has no reason.
-- **May two people have the same name?** Yes, and then they look alike in the book and in a van's list of salespeople, so the van could go to the wrong one. Showing their emails there, or refusing the second name, would stop that.
 - **Can a closed day be opened again?** No. The storekeeper is shown what the count found, and confirms it first. A wrong count is put right by a load or an unload on the next day, but what it found stays on record.
 - **Is the day closed for all vans at once?** No. Vans come back at different times, so each has a day of its own.
 
@@ -18,6 +17,7 @@ The brief leaves these open. Each says what the app does today.
 - A **storekeeper** sees every van. They keep the lists of products and vans, give each van its salesperson, start its day, load and unload it, cancel a wrong sale, count it and close its day. They also invite and disable salespeople.
 - An **owner** is a storekeeper who also gives out roles.
 - Nobody joins without an invitation, and a visitor sees nothing.
+- No invitation gives a person a name that reads the same as someone else's.
 
 ### The book
 1. A pack is opened only when the loose goods can't cover the sale, and never when it could be handed over sealed.
@@ -44,4 +44,6 @@ The brief leaves these open. Each says what the app does today.
 - Goods are unloaded as they are, so loose strips can't go back to the store as a carton.
 - A person has at most one van, and sees all of its past days. A storekeeper can sell only from a van that's given to them. Someone who is disabled comes off their van.
 - No two products have the same name, and nor do two vans. Capitals, extra spaces and invisible characters don't make a name different. Neither is ever deleted. A retired product can't be loaded but can still be sold, and a van that's off the road starts no more days.
+- People's names are compared as products' are, and those who are only invited, or disabled, count. Inviting the same address again is no clash with itself, and a withdrawn invitation frees its name. An owner whom ADMIN_EMAIL adds is called Owner, even if someone else is.
+- People who already share a name keep it, and an invitation to one of them can be sent again under that name. A van's form lists each person's email beside their name.
 - A carton holds 2 to 1,000 strips, and a strip 2 to 1,000 sachets. A van is given at most 100,000,000 sachets of a product in a day.

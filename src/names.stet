@@ -1,4 +1,4 @@
-// People tell products and vans apart by their names alone, so no two may read the same.
+// Products, vans and people are told apart by their names alone, so no two may read the same.
 import unicode
 
 // Names have the same key if they differ only in capitals, in the width of their spaces, or in

@@ -4,6 +4,7 @@
 //
 // Nothing here sets a password or an address, since whoever can do that can sign in as anyone, and
 // read what's private to them. People choose their own passwords, by a link that's mailed to them.
+import calls
 import server/backend { After, Staff, Tx }
 import server/members
 import server/password_reset
@@ -66,15 +67,32 @@ Invitation is backend.Change {
     // An invitation never makes two people look like one.
     claim if succeeds {
       every one: Text {
-        every other: Text { if share_a_name(db, one, other) { share_a_name(old db, one, other) } }
+        every other: Text {
+          if share_a_name(db, one, other) { share_a_name(old db, one, other) }
+        }
       }
     }
 
     if @role is not :salesperson { roles.check_at_least(staff.role, :owner) }
     member = password_reset.invite(edit tx, @email, members.as_staff(staff), database)
     members.set_role(edit tx, member.id, @role.rank(), members.as_staff(staff), database)
-    db.names.put(member.id, @name)
+    give_name(edit db, member.id, @name)
   }
+}
+
+// Refuses a name that would make them look like someone else. People who already share a name may
+// keep it, so that their invitations can still be sent again.
+fn give_name(edit db: State, user_id: Str, name: UserName) {
+  name_key = names.key(name)
+  is_kept = db.names.get(user_id) is some(saved) and names.key(saved) == name_key
+  if not is_kept and db.names.all().values().any(other => names.key(other) == name_key) {
+    fail calls.invalid(
+      "Someone else has that name. Add an initial or a place to tell them apart.",
+      field: "name",
+    )
+  }
+
+  db.names.put(user_id, name)
 }
 
 spec fn share_a_name(db: State, one: Str, other: Str) -> Bool {

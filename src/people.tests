@@ -1,5 +1,6 @@
+import tasks
 import test_tabs { BrowserTab, css, open_tab }
-import server/scenarios { TestClient, anonymous, checkpoint, wait }
+import server/scenarios { TestClient, anonymous, checkpoint, start, wait }
 import ./account { mailed_code, signed_in }
 import ./main { play }
 import ./people
@@ -107,4 +108,53 @@ test "a second Ravi Kumar is refused until he can be told from the first"
     admin.send(Server.people.invite("Ravi Kumar", "rk@example.com", :salesperson))
     expect names_listed(admin) == ["Owner", "Ravi Kumar", "Ravi Kumar (Wagholi)"]
   })
+}
+
+test "a disabled person's name is taken, and a new invitation can't rename someone to it"
+    with scenarios {
+  play(() => {
+    (admin, (_, ann_id)) = (signed_in("admin"), invited("ann"))
+    admin.send(Server.people.set_disabled(ann_id, true))
+    admin.send(Server.people.invite("Bo", "bo@example.com", :salesperson))
+    inviting = Server.people.invite(
+      each("Ann", "owner"),
+      each("bo@example.com", "cy@example.com"),
+      :salesperson,
+    )
+    expect admin.send(inviting) fails e and e.message == name_is_taken
+    admin.send(Server.people.invite("BO", "Bo@Example.com", :salesperson))
+    expect names_listed(admin) == ["BO", "Owner", "ann"]
+  })
+}
+
+test "if two people invite the same name at once, just one is added" with scenarios {
+  play(() => {
+    both = [signed_in("admin"), invited("kiran", :storekeeper).0]
+    simulate(only: [], () => {
+      replies = tasks.map_index(
+        2,
+        i => both[i].post_call(Server.people.invite("Ravi", "ravi{i}@example.com", :salesperson)),
+      )
+      expect replies.count(reply => reply.contains(name_is_taken)) == 1
+      expect names_listed(both[0]) == ["Owner", "Ravi", "kiran"]
+    })
+  })
+}
+
+test "ADMIN_EMAIL adds a second Owner, and those who share a name work as before" with scenarios {
+  play(() => {
+    start(["ADMIN_EMAIL=second@example.com"])
+    second = signed_in("second")
+    second.send(Server.people.invite("Bo", "bo@example.com", :salesperson))
+    second.send(Server.people.set_disabled(id_of(second, "admin"), true))
+    expect names_listed(second) == ["Bo", "Owner", "Owner"]
+  })
+}
+
+test "someone who already shares a name can be given it again, but nobody else can" {
+  var db = State {}
+  for id in ["first", "second"] { db.names.put(id, "Ravi Kumar") }
+  give_name(edit db, "second", "Ravi Kumar")
+  expect give_name(edit db, "third", "Ravi Kumar") fails _
+  expect db.names.all().keys() == ["first", "second"]
 }

@@ -107,6 +107,20 @@ test "nobody is given a name that reads the same as someone else's" {
   }).contains("reads the same")
 }
 
+test "people who already share a name may keep it, and a new owner may take one" {
+  (user_id, role, member_id, is_allowed) = each(
+    ("keeper", Role.storekeeper, "twin", true),
+    ("new", Role.owner, "new", true),
+    ("boss", Role.owner, "new", false),
+  )
+  var before = sample_state()
+  before.names.put("twin", "Ravi")
+  var after = copy before, tx = saved_state.fake_tx(user_id, Moment.epoch(), role.rank())
+  after.names.put(member_id, "RAVI")
+  saved_state.run_rules(before, after, edit tx)
+  expect (tx.broken_rule is none) == is_allowed
+}
+
 test "only a storekeeper changes products, vans and days" {
   (user_id, rule) =
     each(("keeper", ""), ("sita", "only a storekeeper changes products, vans and days"))

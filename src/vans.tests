@@ -23,7 +23,7 @@ test "a storekeeper adds a van, but can't give one person two" with test_tabs {
     tab.click("Add a van")
     tab.type("Name or number plate", "Van 3")
     tab.type("Route", "Kothrud")
-    tab.type("Salesperson", "ravi")
+    tab.type("Salesperson", "ravi · ravi@example.com")
     tab.click("Add")
     expect tab.is_visible("ravi is on Van 1. Take them off that van first.")
     tab.type("Salesperson", "Nobody")
@@ -35,7 +35,7 @@ test "a storekeeper adds a van, but can't give one person two" with test_tabs {
     tab.type("Salesperson", "Nobody")
     tab.click("Save")
     tab.click("Edit Van 3")
-    tab.type("Salesperson", "ravi")
+    tab.type("Salesperson", "ravi · ravi@example.com")
     tab.click("Save")
     expect tab.texts(css(".van hgroup p"))
       == ["No salesperson · Hadapsar", "sita", "ravi · Kothrud"]

@@ -71,7 +71,7 @@ view VanFields(edit van: Draft<VanDetails>) {
         <select value={edit @van.salesperson_id}>
           <option value="">"Nobody"</option>
           for person in everyone if not person.is_disabled {
-            <option value={person.id}>{person.name}</option>
+            <option value={person.id}>"{person.name} · {person.email}"</option>
           }
         </select>
       </label>
