@@ -197,6 +197,26 @@ test "a carton that was opened for a cancelled sale is pointed out, unless it wa
   })
 }
 
+test "a carton that was opened for a cancelled sale is pointed out late in a long day"
+    with test_tabs {
+  play(() => {
+    depot = loaded_depot()
+    depot.kiran.send(Server.loading.load(depot.van_1, monday, [row_of(depot.tea, 0, 2, 0)]))
+    for _ in 0..24 { depot.sell(depot.tea, 1, :sachet) }
+    expect depot.left()[1] == "Tea: 2 cartons"
+    depot.sell(depot.tea, 1, :strip)
+    depot.ravi.send(cancelling_newest(depot))
+
+    tab = open_count(depot)
+    tab.click("Shampoo is as in the book")
+    type_count(tab, "Tea", 1, 5, 0)
+    found = "1 carton opened without need, for a cancelled sale"
+    expect tab.texts(css(".remarks li")) == ["Matches the book", found]
+    expect last_question(tab) == "1 carton opened without need. {no_way_back} Tea: {found}"
+    expect_closed_with(tab, ["1 carton opened without need"])
+  })
+}
+
 type Few = Int where 0 <= it <= 4
 
 type Step =
