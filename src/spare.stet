@@ -1,20 +1,32 @@
 // A carton is spare if the book opened it, but the sales that still stand didn't need it. Only
 // cancelling a sale brings that about, and it needn't be the sale that the carton was opened for.
 // So this goes through the day again, as if the cancelled sales had never taken anything.
+part fewest
+
 import ../share/line { Line }
-import ../share/packs { Packing }
+import ../share/packs { Packing, Stock }
 import ./state { Movement }
 
 // Give this a line and all of its movements, oldest first, whenever a sale is made or cancelled.
 pub fn recounted(line: Line, movements: [Movement]) -> Line {
   claim identical(result, Line { ..line, spare_cartons: result.spare_cartons })
+  claim are_spare(result.spare_cartons, line, movements)
 
   Line { ..line, spare_cartons: cartons(line, movements) }
 }
 
 pub fn cartons(line: Line, movements: [Movement]) -> Int {
+  claim are_spare(result, line, movements)
+
   var replay = Replay { loose: line.brought_forward.loose(line.packing), spare_cartons: 0 }
-  for movement in movements { replay = replay.after(movement, line.packing) }
+  for done, movement in movements {
+    invariant morning_of(line).is_best(movements[..done], replay)
+
+    spec earlier = replay
+    replay = replay.after(movement, line.packing)
+    proof stays_best(morning_of(line), movements[..done + 1], earlier, replay)
+  }
+
   replay.spare_cartons
 }
 
