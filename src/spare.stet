@@ -3,9 +3,10 @@
 // So this goes through the day again, as if the cancelled sales had never taken anything.
 part fewest
 
+import ../share/findings
 import ../share/line { Line }
 import ../share/packs { Packing, Stock }
-import ./state { Movement }
+import ./state { Movement, Sale, Stamp }
 
 // Give this a line and all of its movements, oldest first, whenever a sale is made or cancelled.
 pub fn recounted(line: Line, movements: [Movement]) -> Line {
@@ -28,6 +29,30 @@ pub fn cartons(line: Line, movements: [Movement]) -> Int {
   }
 
   replay.spare_cartons
+}
+
+// Cancelling a sale is no way to get a carton opened. If the van is then counted as the book has
+// it, that carton is pointed out. These are the steps that `sell` and then `cancel_sale` take.
+pub proof fn cancelling_hides_no_carton(
+  line: Line,
+  earlier: [Movement],
+  sold: Line,
+  sale: Sale,
+  stamp: Stamp,
+) {
+  spec undone = Sale { ..sale, cancelled: stamp }
+
+  require earlier.size < Size.max_items()
+  require line.after_selling(sale.order) == some((sold, sale.handover))
+  require sale.handover.opens_carton
+
+  claim if recounted(line, earlier) returns before
+      and recounted(sold, earlier + [:sale(sale)]) returns saved
+      and saved.after_cancelling(sale.handover) returns restored
+      and recounted(restored, earlier + [:sale(undone)]) returns cancelled {
+    findings.compare(cancelled, cancelled.left).cartons_opened_without_need()
+      == before.spare_cartons + 1
+  }
 }
 
 // `loose` is in sachets, and leaves out what's in the spare cartons.
