@@ -129,7 +129,9 @@ pub fn Permit.entries(self, db: State, date: Date) -> List<(EntryKey, Entry)> {
 
 // What has happened to one line, oldest first.
 pub fn Permit.movements(self, db: State, date: Date, product_id: Str) -> List<Movement> {
-  db.entries.all().under((@van_id, date, product_id)).map(row => @open(row.value()).movement)
+  claim identical(result, state.movements_of(db.entries, (@van_id, date, product_id)))
+
+  db.entries_of((@van_id, date, product_id)).map(((_, row)) => @open(row).movement)
 }
 
 fn Permit.open<T: Copy + Owned>(self, stored: Private<T>) -> T {
@@ -160,7 +162,11 @@ pub fn Permit.record(
   }
 
   claim if (old db).is_balanced()
-      and state.move_together((old db).line_at((@van_id, date, product_id)), line, none, movement) {
+      and state.move_together((old db).line_at((@van_id, date, product_id)), line, none, movement)
+      and state.is_recounted(
+        line,
+        state.movements_of(old db.entries, (@van_id, date, product_id)) + [movement],
+      ) {
     db.is_balanced()
   }
 
@@ -168,8 +174,12 @@ pub fn Permit.record(
 
   entry = Entry { made: Stamp { user_id: tx.user_id, at: tx.now }, movement }
   key = (copy @van_id, date, Text(product_id), tx.new_id())
+
+  // The spare cartons depend on the entries' order. The store promises this, but not to a proof.
+  if not db.would_be_newest(key) { panic("a new id sorts after the earlier ones") }
   db.entries.insert(key, Private(@van_id, entry))
   @put_line(edit db, date, product_id, line)
+  proof state.add_newest(old db.entries, db.entries, key, movement)
   proof state.balance_entry(old db, db, key)
 }
 

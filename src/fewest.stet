@@ -4,6 +4,7 @@ part of spare
 
 // Whether the book opened just this many cartons more than the fewest that would have done.
 pub spec fn are_spare(spare: Int, line: Line, movements: [Movement]) -> Bool {
+  opaque
   needed = opened_for(movements) - spare
   morning_of(line).could_serve(movements, Outcome { opened: needed, loose: 0 })
     and every other: Outcome {
@@ -119,4 +120,15 @@ proof fn stays_best(morning: Morning, movements: [Movement], was: Replay, now: R
       }
     }
   }
+}
+
+// So a load or an unload has no need to go through the day again.
+pub proof fn restocking_spares_nothing(
+  spare: Int,
+  line: Line,
+  earlier: [Movement],
+  movement: Movement,
+) {
+  require are_spare(spare, line, earlier) and movement is not :sale(_)
+  claim are_spare(spare, line, earlier + [movement])
 }

@@ -83,6 +83,7 @@ fn load_product(edit db: State, edit tx: Tx, permit: Permit, date: Date, row: Go
   loaded = on_van.after_loading(row.stock())
     else fail calls.invalid("That's more {product.name} than a van can hold.")
   prove state.move_together(db.line_at(key), loaded, none, :load(row.stock()))
+  proof state.restock_without_recounting(db, key, loaded, :load(row.stock()))
   permit.record(edit db, edit tx, date, row.product_id, :load(row.stock()), loaded)
 }
 
@@ -108,5 +109,6 @@ fn unload_product(edit db: State, edit tx: Tx, permit: Permit, date: Date, row: 
   }
 
   prove state.move_together(db.line_at(key), unloaded, none, :unload(row.stock()))
+  proof state.restock_without_recounting(db, key, unloaded, :unload(row.stock()))
   permit.record(edit db, edit tx, date, row.product_id, :unload(row.stock()), unloaded)
 }

@@ -133,12 +133,6 @@ pub State is saved_state.Stored {
         }),
     )
 
-    // totals.stet says the same for the prover. Only a test can skip this, to break a rule on
-    // purpose.
-    if not tx.skips_proof {
-      proved require if before.is_balanced() { after.is_balanced() }
-    }
-
     tx.guard_rule(
       "a line's spare cartons are those that its sales didn't need",
       lines.all_changes(
@@ -146,6 +140,12 @@ pub State is saved_state.Stored {
         (key, was, now) => after.has_recounted(key, inside(was), inside(now)),
       ),
     )
+
+    // totals.stet and recounts.stet say those two for the prover. Only a test can skip this, to
+    // break a rule on purpose.
+    if not tx.skips_proof {
+      proved require if before.is_balanced() { after.is_balanced() }
+    }
 
     kept_order = tx.keeps_rule(
       "a van's next day comes after its last, once that is closed",

@@ -1,5 +1,6 @@
 // What the server saves. rules.stet has the rules that every change to it has to keep.
 part batches
+part recounts
 part rules
 part totals
 
@@ -94,6 +95,26 @@ pub fn State.has_been_loaded(self, product_id: Str) -> Bool {
   }
 
   @lines.count_by(it => it.product, product_id) > 0
+}
+
+// A line's entries, oldest first.
+pub fn State.entries_of(self, key: LineKey) -> List<EntryRow> {
+  claim identical(result, rows_of(@entries, key))
+
+  // Narrowing to the day first saves the prover a long search.
+  rows = @entries.all().under((key.0, key.1)).under(key).to_list()
+  prove every (at, _) in rows { at.0 == key.0 }
+  prove every (at, _) in rows { at.1 == key.1 }
+  prove every (at, _) in rows { at.2 == key.2 }
+  proof has_one_order(rows, @entries, key)
+  rows
+}
+
+// Whether an entry with this key would come after all that its line has.
+pub fn State.would_be_newest(self, at: EntryKey) -> Bool {
+  claim if result { is_newest(@entries, at) }
+
+  @entries.all().under((at.0, at.1, at.2)).reversed().limit(1).keys().all(last => last < at)
 }
 
 pub const database = saved_state.Database<State>.new()

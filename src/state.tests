@@ -399,6 +399,16 @@ test "a carton that was opened for a cancelled sale can't be hidden, or made up"
     == if_standing
 }
 
+test "an entry is the newest only if its id sorts after all of its own line's" {
+  (product_id, id, is_newest) = each(
+    ("tea", "third", true),
+    ("tea", "second", false),
+    ("tea", "middle", false),
+    ("soap", "first", true),
+  )
+  expect sample_state().would_be_newest(("van", monday, product_id, id)) == is_newest
+}
+
 test "lines and entries are private to their own van" {
   expect broken_by("keeper", it => it.lines.put(tea_key, Private("other van", tea_line(it))))
     .contains("private")

@@ -54,7 +54,10 @@ spec fn agree(lines: LineTable, entries: EntryTable) -> Bool {
   }
 }
 
-pub spec fn State.is_balanced(self) -> Bool { agree(@lines, @entries) }
+// Each line's figures follow from its entries. recounts.stet has the one that isn't a sum.
+pub spec fn State.is_balanced(self) -> Bool {
+  agree(@lines, @entries) and are_recounted(@lines, @entries)
+}
 
 pub proof fn a_new_book_is_balanced() { claim State {}.is_balanced() }
 
@@ -77,6 +80,7 @@ pub proof fn balance_entry(before: State, after: State, at: EntryKey) {
 
   claim if before.is_balanced()
       and after.line_at(key) is some(line)
+      and is_recounted(line, movements_of(after.entries, key))
       and move_together(
         before.line_at(key),
         line,
@@ -94,6 +98,14 @@ pub proof fn balance_entry(before: State, after: State, at: EntryKey) {
     }
   } by {
     sum_moves(before.entries, after.entries, at, other, figure)
+  }
+
+  prove every other: LineKey {
+    if other != key {
+      identical(movements_of(after.entries, other), movements_of(before.entries, other))
+    }
+  } by {
+    other_lines_keep_their_rows(before.entries, after.entries, at, other)
   }
 }
 
@@ -113,6 +125,8 @@ proof fn sum_moves(
 pub proof fn balance_line(before: State, after: State, key: LineKey) {
   require after.lines.differs_only_at(before.lines, key)
     and identical(after.entries, before.entries)
-  require after.line_at(key) is some(line) and move_together(before.line_at(key), line, none, none)
+  require after.line_at(key) is some(line)
+    and move_together(before.line_at(key), line, none, none)
+    and keeps_spare(before.line_at(key), line)
   claim if before.is_balanced() { after.is_balanced() }
 }
