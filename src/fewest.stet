@@ -132,3 +132,24 @@ pub proof fn restocking_spares_nothing(
   require are_spare(spare, line, earlier) and movement is not :sale(_)
   claim are_spare(spare, line, earlier + [movement])
 }
+
+proof fn cancelling_spares_one(line: Line, earlier: [Movement], sale: Sale) {
+  spec later = earlier + [:sale(sale)]
+
+  require sale.cancelled is not none and sale.handover.opens_carton
+
+  claim every was: Int {
+    every now: Line {
+      if are_spare(was, line, earlier)
+          and are_spare(now.spare_cartons, now, later)
+          and morning_of(now) == morning_of(line) {
+        now.spare_cartons == was + 1
+      }
+    }
+  }
+
+  prove opened_for(later) == opened_for(earlier) + 1
+  prove every outcome: Outcome {
+    morning_of(line).could_serve(later, outcome) == morning_of(line).could_serve(earlier, outcome)
+  }
+}

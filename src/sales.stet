@@ -54,6 +54,7 @@ export mutation sell(
   line = spare.recounted(sold, permit.movements(db, date, product_id) + [:sale(sale)])
   prove state.is_sold(on_van, line) and state.is_filled(sale, line)
   prove state.move_together(on_van, line, none, :sale(sale))
+  prove state.is_recounted(line, state.movements_of(db.entries, key) + [:sale(sale)])
   permit.record(edit db, edit tx, date, product_id, :sale(sale), line)
 }
 

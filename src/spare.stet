@@ -53,6 +53,8 @@ pub proof fn cancelling_hides_no_carton(
     findings.compare(cancelled, cancelled.left).cartons_opened_without_need()
       == before.spare_cartons + 1
   }
+
+  cancelling_spares_one(line, earlier, undone)
 }
 
 // `loose` is in sachets, and leaves out what's in the spare cartons.
