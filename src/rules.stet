@@ -230,7 +230,7 @@ fn State.sells_from(self, user_id: Str, van_id: Str) -> Bool {
   @vans.get(van_id)?.salesperson_id == user_id
 }
 
-fn keeps_storekeepers_figures(was: Line?, now: Line?) -> Bool {
+pub fn keeps_storekeepers_figures(was: Line?, now: Line?) -> Bool {
   (some(earlier), some(later)) = (was, now) else return false
   (later.brought_forward, later.loaded, later.unloaded, later.counted)
     == (earlier.brought_forward, earlier.loaded, earlier.unloaded, earlier.counted)

@@ -24,6 +24,10 @@ export mutation sell(
 ) {
   spec key = (van_id, date, product_id)
   claim if succeeds { state.is_sold((old db).line_at(key), db.line_at(key)) }
+  claim if succeeds {
+    state.keeps_storekeepers_figures((old db).line_at(key), db.line_at(key))
+  }
+
   claim if succeeds { db.lines.differs_only_at(old db.lines, key) }
   claim if succeeds and (old db).is_balanced() { db.is_balanced() }
 
@@ -32,7 +36,10 @@ export mutation sell(
     every at: EntryKey {
       identical(db.entries.row(at), old db.entries.row(at))
         or ((at.0, at.1, at.2) == key
+          and old db.entries.row(at) is none
+          and db.entry_at(at)?.made.user_id == tx.user_id
           and db.entry_at(at)?.movement is some(:sale(saved))
+          and saved.cancelled is none
           and saved.order == order
           and state.is_filled(saved, db.line_at(key)))
     }
