@@ -91,7 +91,6 @@ proof fn stays_best(morning: Morning, movements: [Movement], was: Replay, now: R
   if last is :sale(sale) and sale.cancelled is none {
     goods = sale.handover.goods
     cartons = opened - best_before.opened
-    prove 0 <= cartons <= opened
     prove every loose in 0..=now.loose {
       morning.could_serve(movements, Outcome { opened, loose })
     } by {
@@ -110,29 +109,12 @@ proof fn stays_best(morning: Morning, movements: [Movement], was: Replay, now: R
         if morning.could_serve(earlier, other.before_selling(goods, more, packing)) {
           other.is_no_better(best, packing)
         }
-      } by {
-        prove other.before_selling(goods, more, packing).is_no_better(best_before, packing)
-        scaling_keeps_order(
-          other.opened - best_before.opened,
-          cartons,
-          packing.sachets_per_carton(),
-        )
       }
     }
   }
 }
 
-// So a load or an unload has no need to go through the day again.
-pub proof fn restocking_spares_nothing(
-  spare: Int,
-  line: Line,
-  earlier: [Movement],
-  movement: Movement,
-) {
-  require are_spare(spare, line, earlier) and movement is not :sale(_)
-  claim are_spare(spare, line, earlier + [movement])
-}
-
+// A sale that was cancelled needed nothing, so the carton that was opened for it is spare.
 proof fn cancelling_spares_one(line: Line, earlier: [Movement], sale: Sale) {
   spec later = earlier + [:sale(sale)]
 
@@ -149,7 +131,4 @@ proof fn cancelling_spares_one(line: Line, earlier: [Movement], sale: Sale) {
   }
 
   prove opened_for(later) == opened_for(earlier) + 1
-  prove every outcome: Outcome {
-    morning_of(line).could_serve(later, outcome) == morning_of(line).could_serve(earlier, outcome)
-  }
 }

@@ -39,28 +39,18 @@ pub spec fn keeps_spare(was: Line?, now: Line) -> Bool {
     == (earlier.spare_cartons, earlier.packing, earlier.brought_forward)
 }
 
+// A load or an unload that comes last makes no carton spare, and hides none.
 pub proof fn restock_without_recounting(db: State, key: LineKey, line: Line, movement: Movement) {
   require keeps_spare(db.line_at(key), line) and movement is not :sale(_)
   claim if db.is_balanced() {
     is_recounted(line, movements_of(db.entries, key) + [movement])
-  }
-
-  if db.is_balanced() {
-    prove is_recounted(db.line_at(key), movements_of(db.entries, key))
-    prove is_recounted(line, movements_of(db.entries, key))
-    spare.restocking_spares_nothing(
-      line.spare_cartons,
-      line,
-      movements_of(db.entries, key),
-      movement,
-    )
   }
 }
 
 // ## The order of a line's entries
 
 // Whether these are all of the line's entries, and no others, in the order of their keys.
-pub spec fn lists_in_order(rows: [EntryRow], entries: EntryTable, key: LineKey) -> Bool {
+spec fn lists_in_order(rows: [EntryRow], entries: EntryTable, key: LineKey) -> Bool {
   every (at, row) in rows {
     (at.0, at.1, at.2) == key and identical(entries.row(at), some(row))
   }
@@ -76,7 +66,7 @@ proof fn rows_are_in_order(entries: EntryTable, key: LineKey) {
   claim lists_in_order(rows_of(entries, key), entries, key)
 }
 
-pub proof fn has_one_order(rows: [EntryRow], entries: EntryTable, key: LineKey) {
+proof fn has_one_order(rows: [EntryRow], entries: EntryTable, key: LineKey) {
   require lists_in_order(rows, entries, key)
   claim identical(rows, rows_of(entries, key))
 

@@ -21,6 +21,7 @@ pub fn cartons(line: Line, movements: [Movement]) -> Int {
 
   var replay = Replay { loose: line.brought_forward.loose(line.packing), spare_cartons: 0 }
   for done, movement in movements {
+    // No way of serving the shops so far opens fewer cartons than the replay has.
     invariant morning_of(line).is_best(movements[..done], replay)
 
     spec earlier = replay
