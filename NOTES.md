@@ -1,14 +1,7 @@
 # Notes
 
 ## Open questions
-The brief leaves these open. Each says what the app does today.
-
-- **How can a carton be opened without need, if packs are only opened when they have to be?** The book never does it, but a person can. So the storekeeper counts each van in the evening, and the app compares that count with the book.
-- **What if a shop orders a carton, and only loose goods are left?** The sale is allowed, and the app says to hand over the same amount loose. The same goes for a strip, when loose sachets can save opening a carton.
-- **May the count find a pack sealed that the book has as opened?** Yes, since a sale may have been typed and never made, and the app points it out. A count is refused if it has more sealed packs than the van was given that day. So if a van was given 3 cartons and a carton's worth of loose strips, and sold 1 carton, a count of 3 cartons and no strips is accepted, since the shop may have been given the strips. The next day starts with that count, so a miscount can turn loose goods into a sealed carton. Refusing such counts would stop that, but a true one couldn't then be entered.
-- **Is a carton that was opened for a cancelled sale forgiven once its goods are sold?** Yes, even if they all went loose to one shop that could have had it sealed. If they aren't sold it's pointed out, even when the sale was real and the shop gave the goods back, since a cancellation has no reason.
-- **Can a closed day be opened again?** No. The storekeeper is shown what the count found, and confirms it first. A wrong count is put right by a load or an unload on the next day, but what it found stays on record.
-- **Is the day closed for all vans at once?** No. Vans come back at different times, so each has a day of its own.
+None.
 
 ## Rules that always hold
 
@@ -21,24 +14,31 @@ The brief leaves these open. Each says what the app does today.
 
 ### The book
 1. A pack is opened only when the loose goods can't cover the sale, and never when it could be handed over sealed.
-2. Loose goods never turn back into a sealed pack. If a sale is cancelled, what was opened for it stays open in the book.
+2. Loose goods never turn back into a sealed pack. If a sale is cancelled, what was opened for it stays open in the book. A count may still find sealed a pack that the book has as opened or sold, if the van was given that many.
 3. A shop gets exactly as much as it ordered, and a van never sells more than it holds.
 4. Salespeople change only their own van's stock, and only by selling or by cancelling a sale.
-5. Once the storekeeper has closed a day, nobody adds a sale to it or changes anything in it.
+5. Once the storekeeper has closed a day, nobody adds a sale to it, changes anything in it or opens it again.
 6. Stock moves only with an entry in the book. An entry is in the name of whoever made it, and is never rubbed out.
 7. A van is counted as its day is closed, and at no other time. It starts each day with what was counted on it when its last day was closed.
 8. Every van's book goes by a product's own pack sizes, and those don't change once it has been on a van.
 9. A count that's over the book, or has more sealed cartons than the book, is never called a match or only a smaller difference.
+10. A carton that only a cancelled sale needed is pointed out, however long the day. The other rules say when it's forgiven or let off.
 
 ## Other rules
 - Dates and times are India's, wherever the device is.
 - A shop that asks for cartons or strips gets them whole where it can. One that asks for a smaller unit gets the loose goods first, and then whole packs in place of opened ones: 20 sachets may go as 1 strip and 4 sachets.
+- A shop that orders a carton when only loose goods are left gets the same amount loose. The same goes for a strip, when loose sachets can save opening a carton.
 - A sale is stopped if that product's stock has changed since the salesperson was told what to hand over. Closing is stopped in the same way if the book has changed during the count.
+- The book never opens a pack without need, but a person can. So the storekeeper counts each van in the evening, and the app compares that count with the book.
+- A count is refused if it has more sealed packs than the van was given that day, less what was unloaded. Otherwise it's accepted and the next day starts with it, even if it has more sealed packs than the book.
 - A missing pack counts as opened without need if at least half of what it held turns up loose. Otherwise it's only a shortage.
 - A carton that the book opened counts as opened without need if the shops could have had what they kept without it. That happens only when a sale is cancelled, which may be an earlier one that had taken the loose goods. Loading or unloading afterward doesn't clear it or cause it, but it's let off if the count finds it sealed, or over half of it has gone.
+- A carton that was opened for a cancelled sale is forgiven once its goods are sold, even if they all go loose to one shop. Otherwise it's pointed out, even when the sale was real and the shop gave the goods back.
 - A day is summed up in this order: cartons opened without need, products short, products over, extra sealed cartons, and smaller differences. The first four are serious, and a product can count under several. It's a smaller difference only if something was found and none of those applies.
 - The question before closing sums up the count, and names each product that has a serious finding, with those findings in its row's words.
 - Every product that should be on the van has to be counted. A blank beside a figure means 0.
+- A wrong count is put right by a load or an unload on the next day, but what it found stays on record.
+- Each van's day is closed by itself, since vans come back at different times.
 - A van has one day for each date, and one open day at a time. Once today is closed, tomorrow can be started and loaded, but it takes no sales and can't be closed until midnight.
 - A day that nobody closes stays open, and later sales go on its page.
 - Goods are unloaded as they are, so loose strips can't go back to the store as a carton.
