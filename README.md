@@ -4,9 +4,9 @@ A distributor's stock book for vans that carry cartons, which hold strips, which
 
 - **In the morning,** the storekeeper starts a van's day and records what's loaded.
 - **On the route,** its salesperson enters each sale on their phone, in any unit, and is told what to open and what to hand over. That needs a connection.
-- **In the evening,** the book shows what should be left at each level. The storekeeper counts the van and closes its day, and the app points out shortages and cartons that were opened without need. Past days adds those up by month and by van.
+- **In the evening,** the book shows what should be left at each level. The storekeeper counts the van and closes its day, and the app points out goods that are short or over, and cartons that were opened without need. Past days has those by month and by van.
 
-NOTES.md has the rules, and the questions that the brief left open.
+NOTES.md has the rules.
 
 ## Starting it
 
@@ -20,18 +20,20 @@ Open http://127.0.0.1:8081 and sign in as that owner. Add some products, invite 
 
 ## What's proved and what's tested
 
-**Proved of the arithmetic,** in share/, for any stock and any pack sizes:
+**Proved of the arithmetic,** for any stock and any pack sizes:
 - A sale is refused for lack of stock just when the van has too little. Otherwise the shop gets exactly as much as it ordered, and the van has that much less.
 - No other way of serving a sale opens fewer cartons, or fewer strips. So a carton stays sealed when tearing a strip would do.
 - A count can't have more sealed packs than the van was given, less what was unloaded. One that differs from the book only by packs that were opened and goods that were lost is always possible.
 - If cartons or strips are opened behind the book's back and nothing is lost, a true count finds exactly those. If goods have only gone missing, that's a shortage, and nobody is said to have opened them.
 - A count that matches the book finds nothing but its spare cartons, which are those that the book opened and only a cancelled sale needed. A spare carton is always pointed out, unless it's found sealed or over half a carton of loose goods has gone.
+- However long the day, its spare cartons are just those that the book opened beyond the fewest that could have given the shops what they kept. So if a sale opens a carton and is then cancelled, a count that matches the book points out one carton more.
+- If a count is over the book, or has more sealed cartons, then the words for that product have a serious finding, and so do those that sum up its day. It isn't counted as a smaller difference. That the screens show those words is only tested.
 - The sums that turn packs into sachets, which the other claims rely on, are right: a sachet counts as one, goods add up, and opening a pack makes or loses nothing.
 
 **Proved of every change that the server can save,** in src/rules.stet, and also checked as each is saved:
 - The book opens a pack only for a sale, and only if the same amount couldn't have been sold without opening it.
 - A saved sale hands over exactly as much as its saved order, and a van's stock never goes below nothing.
-- What a line has as loaded, unloaded, sold and opened is the sum of its entries.
+- What a line has as loaded, unloaded, sold and opened is the sum of its entries, and its spare cartons follow from those entries too. That rests on each new entry's id sorting last, which the store promises but doesn't prove, so it's checked as each is written.
 - Within a day, a pack that the book has opened stays opened, and a count never has more sealed packs than the van was given. A count can still find sealed a pack that the book has as opened or sold (see NOTES.md).
 - Every line of a closed day has been counted, and no other line has. Nothing in a closed day changes.
 - A van's next day comes after its last one is closed, and starts with just what was counted then.
@@ -41,24 +43,24 @@ Open http://127.0.0.1:8081 and sign in as that owner. Add some products, invite 
 
 **Proved of the requests:**
 - The order that's saved with a sale is the one that was sent.
+- No invitation makes two people's names read the same, unless they already did. Which names read the same is only tested.
 - A salesperson is only let into their own van's lines and entries. If they name any other van, in any of the calls listed in src/privacy.stet, they get one and the same refusal, whether or not it exists.
 - A van's salesperson is never refused permission to see it, sell or cancel, nor a storekeeper to do anything but sell.
 
-**Where the proofs stop.** They take Stet's store and accounts on trust, and say nothing of a call that panics, which saves nothing. The rules are proved of changes, so they hold of a book that began empty. Of rows that another release saved, a start tests only that each line has a day and its product's pack sizes, and is counted just if that day is closed.
+**Where the proofs stop.** They take Stet's store and accounts on trust, and say nothing of a call that panics, which saves nothing. The rules are proved of changes, so they hold of a book that began empty. Of rows that another release saved, a start tests only that each line has a day and its product's pack sizes, and is counted just if that day is closed. A line from the first version keeps the spare cartons that it was shown with, until its next sale or cancellation.
 
-**Checked on every change, but not proved:** only a storekeeper sets someone else's name, a person has at most one van, and each sale or cancellation works out the spare cartons afresh.
+**Checked on every change, but not proved:** only a storekeeper sets someone else's name, a person has at most one van, and nobody is given a name that reads the same as someone else's, apart from an owner whom ADMIN_EMAIL adds.
 
 **Only tested:**
 - That a valid request is saved, and that a load, an unload or a count is saved with the figures that were typed.
 - That the lists of vans and past days give away nothing about another van, and who may see and change accounts.
-- The dates, such as that tomorrow takes no sales, and that names are unique and retired products and vans aren't used.
-- That the spare cartons of a whole day are just those that its shops didn't need. What each entry does to that figure is proved, in src/spare.stet.
-- What a count finds when packs were opened and goods are missing too, the summaries, and the screens and their words.
+- The dates, such as that tomorrow takes no sales, and that products and vans have unique names and aren't used once they're retired.
+- What a count finds when packs were opened and goods are missing too, the figures in the summaries and their order, which products the question before closing names, and the screens and their words.
 - What happens with races, lost replies and crashes, and that the longest lists are saved in good time.
 
 ## The code
 - share/ is the arithmetic, which both sides use. Start at handover.stet, then line.stet and findings.stet.
-- src/ is the server. state.stet has the data, rules.stet its rules, and access.stet who may do what. spare.stet finds the cartons that only cancelled sales needed. batches.stet, totals.stet and privacy.stet are only for the proofs. The .tests files beside them play scenes through the real page and server.
+- src/ is the server. state.stet has the data, rules.stet its rules, and access.stet who may do what. spare.stet finds the cartons that only cancelled sales needed. batches.stet, fewest.stet, privacy.stet, recounts.stet and totals.stet are only for the proofs. The .tests files beside them play scenes through the real page and server.
 - site/src/ is the page, which starts in app.stet.
 
 The page uses Stet's look, data table, dialogs, tabs, menus, toasts and combobox. The load and count sheets are plain forms, and not data tables or grids, since those draw only some of their rows and the grid is made for a keyboard.
