@@ -26,7 +26,7 @@ Open http://127.0.0.1:8081 and sign in as that owner. Add some products, invite 
 - A count can't have more sealed packs than the van was given, less what was unloaded. One that differs from the book only by packs that were opened and goods that were lost is always possible.
 - If cartons or strips are opened behind the book's back and nothing is lost, a true count finds exactly those. If goods have only gone missing, that's a shortage, and nobody is said to have opened them.
 - A count that matches the book finds nothing but its spare cartons, which are those that the book opened and only a cancelled sale needed. A spare carton is always pointed out, unless it's found sealed or over half a carton of loose goods has gone.
-- However long the day, its spare cartons are just those that the book opened beyond the fewest that could have given the shops what they kept. So if a sale opens a carton and is then cancelled, a count that matches the book points out one carton more.
+- However long the day, its spare cartons are just those that the book opened beyond the fewest that could have given the shops what they kept. So if a sale opens a carton and is cancelled at once, a count that matches the book points out one carton more.
 - If a count is over the book, or has more sealed cartons, then the words for that product have a serious finding, and so do those that sum up its day. It isn't counted as a smaller difference. That the screens show those words is only tested.
 - The sums that turn packs into sachets, which the other claims rely on, are right: a sachet counts as one, goods add up, and opening a pack makes or loses nothing.
 
