@@ -1,13 +1,13 @@
 # Notes
 
 ## Open questions
-None.
+- A shop orders a carton's worth of strips, and the van has a sealed carton, no loose strips and enough loose sachets. Should it get the carton, so that its strips are whole? For now it gets the sachets, as it did before bills, since loose goods go before a carton that nobody ordered.
 
 ## Rules that always hold
 
 ### Who may see and do what
-- A **salesperson** sees only their own van and its past days. They enter its sales, and can cancel one. With no van, they see nothing.
-- A **storekeeper** sees every van. They keep the lists of products and vans, give each van its salesperson, start its day, load and unload it, cancel a wrong sale, count it and close its day. They also invite and disable salespeople.
+- A **salesperson** sees only their own van and its past days. They make its bills, and can cancel one. With no van, they see nothing.
+- A **storekeeper** sees every van. They keep the lists of products, prices and vans, give each van its salesperson, start its day, load and unload it, cancel a wrong bill, count it and close its day. They also invite and disable salespeople.
 - An **owner** is a storekeeper who also gives out roles.
 - Nobody joins without an invitation, and a visitor sees nothing.
 - No invitation gives a person a name that reads the same as someone else's.
@@ -24,17 +24,32 @@ None.
 9. A count that's over the book, or has more sealed cartons than the book, is never called a match or only a smaller difference.
 10. A carton that only a cancelled sale needed is pointed out, however long the day. The other rules say when it's forgiven or let off.
 
+### Bills and cash
+11. Every new sale is an item of a bill. A bill is saved whole or not at all, and cancelled whole or not at all. The goods that it charges for are exactly as much as left the book for it.
+12. Bills are numbered from 1 in each van's day, without gaps. A cancelled bill keeps its number.
+13. The cash due is exactly the sum of that day's cash bills that stand.
+14. Changing a price never changes a recorded bill or a closed day.
+15. A day whose cash differs from what was due is never called a match.
+
 ## Other rules
 - Dates and times are India's, wherever the device is.
-- A shop that asks for cartons or strips gets them whole where it can. One that asks for a smaller unit gets the loose goods first, and then whole packs in place of opened ones: 20 sachets may go as 1 strip and 4 sachets.
+- A product has prices for a carton, a strip and a sachet, or none at all. Each is from ₹0.01 to ₹1,00,000. Money is exact to the paisa, and a third decimal is refused.
+- A bill has a shop, one or more items, and is paid by cash, by UPI or on credit. Only credit needs the shop's name, and collecting it is outside the app. An item is any mix of one product's units, and a product appears once on a bill.
+- The shop pays for the units that it ordered, whatever is handed over. An item with no price adds nothing, even if its product is given prices later.
+- An item's units are served together, opening the fewest packs for their total. The cartons and strips that were ordered go whole where they can, and strips that go inside a sealed carton count as whole. The rest comes from the loose goods first, and then as whole packs in place of opened ones: 20 sachets may go as 1 strip and 4 sachets.
 - A shop that orders a carton when only loose goods are left gets the same amount loose. The same goes for a strip, when loose sachets can save opening a carton.
-- A sale is stopped if that product's stock has changed since the salesperson was told what to hand over. Closing is stopped in the same way if the book has changed during the count.
+- A whole bill is refused, naming each such product, if the van has too little of one, or its stock or prices have changed since it was put on the bill. What was typed stays.
+- Closing is stopped if the stock has changed during the count, or a bill was made or cancelled. A new price doesn't stop it.
+- The cash handed in may be left blank, meaning 0, only if none is due. It never carries over, and Past days adds up the cash that was short and the cash that was over separately.
+- A priced product's shortage is worth as many cartons as fit, then strips, then sachets, at the prices when its day is closed. That isn't added to the cash due.
+- A sale from before there were bills has no amount, and is cancelled by itself. A day that was closed back then has no sales figure, cash finding or values.
+- The number of sales on a van's card counts each item of a bill.
 - The book never opens a pack without need, but a person can. So the storekeeper counts each van in the evening, and the app compares that count with the book.
 - A count is refused if it has more sealed packs than the van was given that day, less what was unloaded. Otherwise it's accepted and the next day starts with it, even if it has more sealed packs than the book.
 - A missing pack counts as opened without need if at least half of what it held turns up loose. Otherwise it's only a shortage.
 - A carton that the book opened counts as opened without need if the shops could have had what they kept without it. That happens only when a sale is cancelled, which may be an earlier one that had taken the loose goods. Loading or unloading afterward doesn't clear it or cause it, but it's let off if the count finds it sealed, or over half of it has gone.
 - A carton that was opened for a cancelled sale is forgiven once its goods are sold, even if they all go loose to one shop. Otherwise it's pointed out, even when the sale was real and the shop gave the goods back.
-- A day is summed up in this order: cartons opened without need, products short, products over, extra sealed cartons, and smaller differences. The first four are serious, and a product can count under several. It's a smaller difference only if something was found and none of those applies.
+- A day is summed up in this order: cartons opened without need, products short, products over, extra sealed cartons, cash short or over, and smaller differences. All but the last are serious, and a product can count under several. It's a smaller difference only if something was found and none of those applies.
 - The question before closing sums up the count, and names each product that has a serious finding, with those findings in its row's words.
 - Every product that should be on the van has to be counted. A blank beside a figure means 0.
 - A wrong count is put right by a load or an unload on the next day, but what it found stays on record.
