@@ -2,15 +2,38 @@
 import calls { Edit }
 import unicode
 import server/backend { Staff, Tx }
+import ../share/money { Price, Prices }
 import ../share/packs { Packing }
 import ./names
 import ./state { Name, Product, State }
 
-pub data ProductDetails { name: Name, packing: Packing, is_retired: Bool = false }
+pub data ProductDetails {
+  name: Name,
+  packing: Packing,
+  is_retired: Bool = false,
+  prices: TypedPrices = TypedPrices {},
+}
+
 pub data ListedProduct { key id: Text, details: ProductDetails }
 
+// The form's three fields, any of which may have been left blank.
+pub data TypedPrices { carton: Price? = none, strip: Price? = none, sachet: Price? = none }
+
+fn TypedPrices.new(saved: Prices?) -> TypedPrices {
+  TypedPrices { carton: saved?.carton, strip: saved?.strip, sachet: saved?.sachet }
+}
+
+fn TypedPrices.checked(self) -> Prices? {
+  match (@carton, @strip, @sachet) {
+    (some(carton), some(strip), some(sachet)) => Prices { carton, strip, sachet }
+    (none, none, none) => none
+    else => fail calls.invalid("Enter all three prices, or leave them all blank.")
+  }
+}
+
 fn details_of(product: Product) -> ProductDetails {
-  ProductDetails { name: product.name, packing: product.packing, is_retired: product.is_retired }
+  Product { name, packing, is_retired, prices } = product
+  ProductDetails { name, packing, is_retired, prices: TypedPrices(prices) }
 }
 
 export query list(_: Staff, db: State) -> List<ListedProduct> {
@@ -44,7 +67,7 @@ export mutation update(
 }
 
 fn checked(db: State, id: Str, details: ProductDetails) -> Product {
-  ProductDetails { name, packing, is_retired } = details
+  ProductDetails { name, packing, is_retired, prices } = details
   name_key = names.key(name)
   for row in db.products.all() {
     if row.key() != id and names.key(row.value().name) == name_key {
@@ -52,5 +75,5 @@ fn checked(db: State, id: Str, details: ProductDetails) -> Product {
     }
   }
 
-  Product { name, packing, is_retired }
+  Product { name, packing, is_retired, prices: prices.checked() }
 }

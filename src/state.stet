@@ -11,6 +11,7 @@ import server/saved_state
 import server/store
 import ../share/handover { Handover, Order }
 import ../share/line { Line, Opened }
+import ../share/money { Prices }
 import ../share/packs { Packing, Stock, Unit }
 import ./names
 import ./roles { Role }
@@ -26,7 +27,7 @@ pub type Name = Text
 pub type Note = Text where it.char_count() <= 100, "Keep this to 100 characters."
 
 // A retired product can't be loaded, but what's left of it on the vans can still be sold.
-pub data Product { name: Name, packing: Packing, is_retired: Bool = false }
+pub data Product { name: Name, packing: Packing, is_retired: Bool = false, prices: Prices? = none }
 
 pub data Van { name: Name, route: Note, salesperson_id: Text?, is_retired: Bool = false }
 

@@ -5,21 +5,25 @@ import icons { Icon }
 import locale
 import extra/data_table
 import widgets/dialog
+import ../../share/money { Rupees }
 import ../../src/products { ListedProduct, ProductDetails }
 import ./layout { Field, Shell }
 
-data Row { id: Text, name: Text, strips: Int, sachets: Int, in_all: Int, is_retired: Bool }
+data Row { id: Text, name: Text, strips: Int, sachets: Int, in_all: Int, carton_price: Rupees?, strip_price: Rupees?, sachet_price: Rupees?, is_retired: Bool }
 
 Row is fields.Fields
 
 fn Row.new(listed: ListedProduct) -> Row {
-  ProductDetails { name, packing, is_retired } = listed.details
+  ProductDetails { name, packing, is_retired, prices } = listed.details
   Row {
     id: listed.id,
     name,
     strips: packing.strips_per_carton,
     sachets: packing.sachets_per_strip,
     in_all: packing.sachets_per_carton(),
+    carton_price: prices.carton,
+    strip_price: prices.strip,
+    sachet_price: prices.sachet,
     is_retired,
   }
 }
@@ -31,6 +35,9 @@ view ProductsScreen() at "/products" in Shell {
     data_table.column("strips", "Strips in a carton"),
     data_table.column("sachets", "Sachets in a strip"),
     data_table.column("in_all", "Sachets in a carton"),
+    data_table.column("carton_price", "Carton price"),
+    data_table.column("strip_price", "Strip price"),
+    data_table.column("sachet_price", "Sachet price"),
     data_table.actions_column("Edit", width: 88),
   ]
   live table =
@@ -40,7 +47,7 @@ view ProductsScreen() at "/products" in Shell {
 
   <title>"Products"</title>
   <header>
-    <hgroup><h1>"Products"</h1><p>"What the vans carry, and how it's packed."</p></hgroup>
+    <hgroup><h1>"Products"</h1><p>"What the vans carry, how it's packed and what it costs."</p></hgroup>
     <button class="primary" on.click={@is_adding = true}>
       <Icon name={icons.plus}/>"Add a product"
     </button>
@@ -50,6 +57,9 @@ view ProductsScreen() at "/products" in Shell {
       match field {
         "name" => <ProductName row={row}/>
         "in_all" => "{locale.number(row.in_all)}"
+        "carton_price" => <PriceText price={row.carton_price}/>
+        "strip_price" => <PriceText price={row.strip_price}/>
+        "sachet_price" => <PriceText price={row.sachet_price}/>
         "actions" => <button
           class="small"
           aria-label="Edit {row.name}"
@@ -70,6 +80,13 @@ view ProductsScreen() at "/products" in Shell {
 view ProductName(row: Row) {
   {row.name}
   if row.is_retired { " " <span class="badge">"Retired"</span> }
+}
+
+view PriceText(price: Rupees?) {
+  match price {
+    some(amount) => "{money.text(amount.units)}"
+    none => <span class="muted">"–"</span>
+  }
 }
 
 view NewProduct(on.close) {
@@ -142,4 +159,10 @@ view ProductFields(edit product: Draft<ProductDetails>) {
       required
     />
   </div>
+  <div class="levels">
+    <Field label="Carton price, ₹" value={edit @product.prices.carton} inputmode="decimal"/>
+    <Field label="Strip price, ₹" value={edit @product.prices.strip} inputmode="decimal"/>
+    <Field label="Sachet price, ₹" value={edit @product.prices.sachet} inputmode="decimal"/>
+  </div>
+  <small class="muted">"Give all three prices, or none."</small>
 }
