@@ -1,4 +1,3 @@
-import ./handover { Order }
 import ./packs { Packing }
 
 const shampoo = Packing { strips_per_carton: 24, sachets_per_strip: 16 }
@@ -39,7 +38,7 @@ test "extra loose goods don't mean that a pack was opened, if every pack is ther
 // A van with 2 cartons and 2 strips sold 3 strips, and that sale was cancelled.
 fn after_a_cancelled_sale() -> Line {
   line = Line(shampoo, Stock { cartons: 2, strips: 2 })
-  (sold, sale) = line.after_selling(Order { quantity: 3, unit: :strip }) else never
+  (sold, sale) = line.after_selling(Stock { strips: 3 }) else never
   Line { ..sold.after_cancelling(sale), spare_cartons: 1 }
 }
 

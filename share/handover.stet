@@ -6,20 +6,8 @@ import ./packs { Count, Packing, Stock, Unit, max_sachets }
 
 pub type Quantity = Int where 1 <= it <= max_sachets, "Enter a whole number, from 1 up."
 
-// What a shop asks for, such as 5 strips.
-pub data Order { quantity: Quantity, unit: Unit }
-
-pub fn Order.sachets(self, packing: Packing) -> Int { @quantity * packing.sachets_in(@unit) }
-pub fn Order.text(self) -> Text { @unit.text(@quantity) }
-
-// The claims about a sale use `Order.sachets` as the code does, so this says what it has to mean.
-pub proof fn an_order_is_worth_its_packs(order: Order, packing: Packing, as_asked: Stock) {
-  require every unit: Unit {
-    as_asked.at(unit) == if unit == order.unit { order.quantity } else { 0 }
-  }
-
-  claim order.sachets(packing) == as_asked.total(packing)
-}
+// What a shop asks for of one product, such as 1 carton and 5 strips.
+pub type Order = Stock where not it.is_empty(), "Enter how many the shop wants."
 
 // What the shop gets. No sale ever needs more than one carton and one strip to be opened.
 pub data Handover { goods: Stock, opens_carton: Bool, opens_strip: Bool }
@@ -32,7 +20,7 @@ pub fn Handover.packs_opened(self) -> Stock {
 pub fn plan(stock: Stock, packing: Packing, order: Order) -> Handover? {
   require stock.total(packing) <= max_sachets
 
-  spec wanted = order.sachets(packing)
+  spec wanted = order.total(packing)
   claim (result is none) == (wanted > stock.total(packing))
   claim if result is some(handover) { handover.goods.total(packing) == wanted }
   claim if result is some(handover) { is_possible(handover, stock, packing) }
@@ -43,25 +31,37 @@ pub fn plan(stock: Stock, packing: Packing, order: Order) -> Handover? {
       and handover.opens_strip == (wanted % packing.sachets_per_strip > stock.sachets)
   }
 
-  // A shop that asks for cartons gets them sealed, for as long as there are any.
-  claim if result is some(handover) and order.unit is :carton {
-    handover.goods.cartons == min(order.quantity, stock.cartons)
-  }
+  // The cartons that were ordered go sealed, for as long as there are any.
+  spec sealed = min(order.cartons, stock.cartons)
+  claim if result is some(handover) { handover.goods.cartons >= sealed }
 
-  // Otherwise, no carton is touched while the loose goods are enough.
+  // No other carton is touched while the loose goods are enough for the rest.
   claim if result is some(handover)
-      and order.unit is not :carton
-      and wanted <= stock.loose(packing) {
-    handover.goods.cartons == 0 and not handover.opens_carton
+      and wanted - sealed * packing.sachets_per_carton() <= stock.loose(packing) {
+    handover.goods.cartons == sealed and not handover.opens_carton
   }
 
-  sachets = order.sachets(packing)
+  // The strips that were ordered go whole, in a carton or out of one, until the loose ones run out.
+  claim if result is some(handover) {
+    handover.goods.whole_strips(packing) >= order.whole_strips(packing)
+      or handover.goods.strips == stock.strips
+  }
+
+  // Any other strip goes only because the loose sachets couldn't take its place.
+  claim if result is some(handover)
+      and handover.goods.strips > 0
+      and handover.goods.whole_strips(packing) > order.whole_strips(packing) {
+    handover.goods.sachets + packing.sachets_per_strip > stock.sachets
+  }
+
+  sachets = order.total(packing)
   if sachets > stock.total(packing) { return none }
 
   (carton_size, strip_size) = (packing.sachets_per_carton(), packing.sachets_per_strip)
-  cartons = draw(sachets, stock.cartons, carton_size, stock.loose(packing), order.unit is :carton)
+  cartons = draw(sachets, stock.cartons, carton_size, stock.loose(packing), order.cartons)
   strips_at_hand = stock.strips + (if cartons.opens_one { packing.strips_per_carton } else { 0 })
-  strips = draw(cartons.rest, strips_at_hand, strip_size, stock.sachets, order.unit is not :sachet)
+  strips_owed = max(0, order.whole_strips(packing) - cartons.whole * packing.strips_per_carton)
+  strips = draw(cartons.rest, strips_at_hand, strip_size, stock.sachets, strips_owed)
 
   Handover {
     goods: Stock { cartons: cartons.whole, strips: strips.whole, sachets: strips.rest },
@@ -82,21 +82,15 @@ spec fn is_possible(handover: Handover, stock: Stock, packing: Packing) -> Bool 
 // What's taken from one level of packs. `rest` is the sachets that have to come from below it.
 data Draw { whole: Int, opens_one: Bool, rest: Int }
 
-// Takes `wanted` sachets from some packs and the `loose` sachets that lie outside them. The loose
-// ones go first, unless the shop `prefers_whole` packs.
-fn draw(
-  wanted: Count,
-  packs: Count,
-  pack_size: Quantity,
-  loose: Count,
-  prefers_whole: Bool,
-) -> Draw {
+// Takes `wanted` sachets from some packs and the `loose` sachets that lie outside them. The packs
+// that were `ordered` go whole, and for the rest the loose ones go first.
+fn draw(wanted: Count, packs: Count, pack_size: Quantity, loose: Count, ordered: Count) -> Draw {
   full_packs = wanted / pack_size
   opens_one = wanted % pack_size > loose
-  whole = if opens_one or prefers_whole {
+  whole = if opens_one {
     min(full_packs, packs)
   } else {
-    max(0, wanted - loose).ceil_div(pack_size)
+    max(min(ordered, packs), max(0, wanted - loose).ceil_div(pack_size))
   }
 
   Draw { whole, opens_one, rest: wanted - whole * pack_size }
@@ -106,7 +100,7 @@ fn draw(
 // shop from what's on the van as it stands, then nothing is opened.
 pub proof fn never_opens_in_vain(stock: Stock, packing: Packing, order: Order, other_way: Stock) {
   require stock.total(packing) <= max_sachets
-  require other_way.total(packing) == order.sachets(packing)
+  require other_way.total(packing) == order.total(packing)
   require every unit: Unit { other_way.at(unit) <= stock.at(unit) }
 
   claim plan(stock, packing, order) is some(handover)
@@ -128,7 +122,7 @@ pub spec fn Way.can_serve(self, wanted: Int, stock: Stock, packing: Packing) -> 
 // and a strip stays whole if opening cartons would.
 pub proof fn no_way_opens_fewer(stock: Stock, packing: Packing, order: Order, other: Way) {
   require stock.total(packing) <= max_sachets
-  require other.can_serve(order.sachets(packing), stock, packing)
+  require other.can_serve(order.total(packing), stock, packing)
 
   claim plan(stock, packing, order) is some(handover)
     and Int(handover.opens_carton) <= other.cartons_opened

@@ -77,7 +77,7 @@ pub fn Line.after_unloading(self, goods: Stock) -> Line? {
 
 // Returns none if the van doesn't have enough.
 pub fn Line.after_selling(self, order: Order) -> (Line, Handover)? {
-  spec wanted = order.sachets(@packing)
+  spec wanted = order.total(@packing)
   claim (result is none) == (wanted > @left.total(@packing))
   claim if result is some((line, _)) { line.left.total(@packing) == @left.total(@packing) - wanted }
   claim if result is some((_, sale)) { handover.plan(@left, @packing, order) == sale }

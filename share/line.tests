@@ -4,7 +4,7 @@ import ./packs { Unit }
 const tea = Packing { strips_per_carton: 3, sachets_per_strip: 4 }
 
 fn sell(line: Line, quantity: Int, unit: Unit) -> (Line, Handover) {
-  line.after_selling(Order { quantity, unit }) else panic("there's enough")
+  line.after_selling(unit.times(quantity)) else panic("there's enough")
 }
 
 test "a sale that opens a carton and a strip leaves the rest of both loose" {
@@ -90,7 +90,7 @@ fn expect_fewest_opened(stock: Stock) {
   for (unit, size) in [(Unit.carton, 12), (Unit.strip, 4), (Unit.sachet, 1)] {
     for quantity in 1..=60 / size {
       ways = ways_to_serve(stock, quantity * size)
-      opened = Line(tea, stock).after_selling(Order { quantity, unit })?.0.opened
+      opened = Line(tea, stock).after_selling(unit.times(quantity))?.0.opened
       expect opened?.cartons == ways.map(way => way.cartons).min()
       expect opened?.strips == ways.map(way => way.strips).min()
     }
@@ -106,7 +106,7 @@ test "over a day of sales, a pack is opened just when a search finds no other wa
   for (quantity, unit) in orders {
     wanted = quantity * [12, 4, 1][Int(unit)]
     if wanted > sachets_left {
-      expect line.after_selling(Order { quantity, unit }) is none
+      expect line.after_selling(unit.times(quantity)) is none
       continue
     }
 

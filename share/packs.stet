@@ -42,6 +42,19 @@ pub fn Stock.at(self, unit: Unit) -> Count {
   }
 }
 
+// So many of one unit, and none of the others.
+pub fn Unit.times(self, count: Count) -> Stock {
+  claim every unit: Unit {
+    result.at(unit) == if unit == self { count } else { 0 }
+  }
+
+  match self {
+    :carton => Stock { cartons: count }
+    :strip => Stock { strips: count }
+    :sachet => Stock { sachets: count }
+  }
+}
+
 pub fn Stock.is_empty(self) -> Bool { self == Stock {} }
 
 // How many sachets there are outside the sealed cartons.

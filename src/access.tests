@@ -3,7 +3,6 @@ import server/access_test { Customer }
 import server/scenarios { TestClient, anonymous }
 import server/two_worlds
 import ../share/goods { Goods }
-import ../share/handover { Order }
 import ../share/packs { Unit }
 import ./account { joined, signed_in }
 import ./closing
@@ -166,7 +165,7 @@ fn close_as_loaded(keeper: TestClient, van: Str, rows: List<Goods>) {
 fn sell_and_cancel(salesperson: TestClient, van: Str, shop: Note) {
   for unit in Unit.all {
     named = copy salesperson.send(Server.days.book(van, monday)).lines[0]
-    (order, seen) = (Order { quantity: 1, unit }, Seen.of(named.line.left))
+    (order, seen) = (unit.times(1), Seen.of(named.line.left))
     salesperson.send(Server.sales.sell(van, monday, named.product_id, order, seen, shop))
   }
 

@@ -15,7 +15,7 @@ pub spec fn is_sold(was: Line?, now: Line?) -> Bool {
 
 pub spec fn is_filled(sale: Sale, sold_from: Line?) -> Bool {
   opaque
-  sold_from is some(it) and sale.handover.goods.total(it.packing) == sale.order.sachets(it.packing)
+  sold_from is some(it) and sale.handover.goods.total(it.packing) == sale.order.total(it.packing)
 }
 
 // Only lines of this day have changed since `before`, and no pack has been opened or counted.

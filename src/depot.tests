@@ -86,14 +86,7 @@ pub fn Depot.sale(
 ) -> ExportCall<()> {
   named =
     @book(date).lines.first_where(it => it.product_id == product_id) else panic("it's on the van")
-  Server.sales.sell(
-    @van_1,
-    date,
-    product_id,
-    Order { quantity, unit },
-    Seen.of(named.line.left),
-    shop,
-  )
+  Server.sales.sell(@van_1, date, product_id, unit.times(quantity), Seen.of(named.line.left), shop)
 }
 
 pub fn Depot.sell(

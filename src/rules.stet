@@ -281,7 +281,7 @@ fn fills_its_order(sale: Sale, sold_from: Line?) -> Bool {
   claim if is_filled(sale, sold_from) { result }
 
   packing = sold_from?.packing else return false
-  sale.handover.goods.total(packing) == sale.order.sachets(packing)
+  sale.handover.goods.total(packing) == sale.order.total(packing)
 }
 
 // Whether a line's figures are the sums of its entries.

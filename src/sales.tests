@@ -36,7 +36,7 @@ test "a van can't sell more than it has" {
 test "a page can't have a carton opened by saying that there's nothing loose" {
   play(() => {
     depot = loaded_depot()
-    (order, seen) = (Order { quantity: 1, unit: :strip }, Seen.of(Stock { cartons: 3 }))
+    (order, seen) = (Stock { strips: 1 }, Seen.of(Stock { cartons: 3 }))
     selling = Server.sales.sell(depot.van_1, monday, depot.shampoo, order, seen, "")
     expect depot.ravi.send(selling) fails e and e.code == "changed_elsewhere"
     expect depot.left()[0] == "Shampoo: 3 cartons + 2 strips + 5 sachets"

@@ -3,13 +3,14 @@ part batches
 part recounts
 part rules
 part totals
+part upgrades
 
 import time { Date }
 import server/members
 import server/private_rows { Private }
 import server/saved_state
 import server/store
-import ../share/handover { Handover, Order }
+import ../share/handover { Handover, Order, Quantity }
 import ../share/line { Line, Opened }
 import ../share/money { Prices }
 import ../share/packs { Packing, Stock, Unit }

@@ -25,7 +25,7 @@ fn sample_state() -> State {
   sample.days.put(("van", monday), Day { started: stamp("keeper") })
   put_line(edit sample, Line(tea.packing, Stock {}))
   load(edit sample, "first", "keeper", Stock { cartons: 2, strips: 3 })
-  sell(edit sample, "second", "ravi", Order { quantity: 4, unit: :strip })
+  sell(edit sample, "second", "ravi", Stock { strips: 4 })
   sample
 }
 
@@ -158,7 +158,7 @@ test "products, vans and days are never deleted" {
 }
 
 test "salespeople change only their own van's stock" {
-  order = Order { quantity: 1, unit: :sachet }
+  order = Stock { sachets: 1 }
   expect broken_by("ravi", it => sell(edit it, "new", "ravi", order)) == ""
   expect broken_by("sita", it => sell(edit it, "new", "sita", order)).contains("own van")
   expect broken_by("sita", it => put_entry(edit it, "new", "sita", :load(Stock {})))
@@ -213,7 +213,7 @@ test "a pack isn't opened just to hand over all that was in it" {
     (Unit.carton, Stock { cartons: 1 }, Stock { strips: 5 }),
     (Unit.strip, Stock { strips: 1 }, Stock { sachets: 12 }),
   )
-  order = Order { quantity: 1, unit }
+  order = unit.times(1)
   whole = Handover { goods: sealed, opens_carton: false, opens_strip: false }
   opened = Handover { goods: emptied, opens_carton: unit is :carton, opens_strip: unit is :strip }
   expect broken_by("ravi", it => hand_over(edit it, order, whole)) == ""
@@ -221,7 +221,7 @@ test "a pack isn't opened just to hand over all that was in it" {
 }
 
 test "a carton isn't opened when tearing a strip would do" {
-  order = Order { quantity: 1, unit: :sachet }
+  order = Stock { sachets: 1 }
   torn = Handover { goods: Stock { sachets: 1 }, opens_carton: false, opens_strip: true }
   expect broken_by("ravi", it => hand_over(edit it, order, torn)) == ""
   expect broken_by("ravi", it => hand_over(edit it, order, Handover { ..torn, opens_carton: true }))
@@ -237,11 +237,11 @@ test "a shop gets exactly as much as it ordered" {
     (25, Unit.sachet, "a shop gets exactly as much as it ordered"),
     (2, Unit.carton, "a shop gets exactly as much as it ordered"),
   )
-  expect broken_by("ravi", it => hand_over(edit it, Order { quantity, unit }, two_strips)) == rule
+  expect broken_by("ravi", it => hand_over(edit it, unit.times(quantity), two_strips)) == rule
 }
 
 test "only a van's own salesperson enters its sales" {
-  order = Order { quantity: 1, unit: :strip }
+  order = Stock { strips: 1 }
   expect broken_by("keeper", it => sell(edit it, "new", "keeper", order))
     == "only a van's own salesperson enters its sales"
 }
@@ -263,7 +263,7 @@ test "loose goods never turn back into a sealed pack" {
 
 test "a closed day never changes" {
   rule = "a closed day never changes"
-  order = Order { quantity: 1, unit: :sachet }
+  order = Stock { sachets: 1 }
   reopened = Day { started: stamp("keeper") }
   expect broken_by("ravi", is_closed: true, it => sell(edit it, "new", "ravi", order)) == rule
   expect broken_by(
@@ -371,7 +371,7 @@ test "a sale can be cancelled in one's own name, but not altered" {
 }
 
 test "a new sale can't come already cancelled, in someone else's name" {
-  order = Order { quantity: 1, unit: :strip }
+  order = Stock { strips: 1 }
   handover = Handover { goods: Stock { strips: 1 }, opens_carton: false, opens_strip: false }
   sale = Sale { order, shop: "", handover, cancelled: stamp("keeper") }
   expect broken_by("ravi", it => put_entry(edit it, "new", "ravi", :sale(sale)))

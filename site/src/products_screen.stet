@@ -9,7 +9,17 @@ import ../../share/money { Rupees }
 import ../../src/products { ListedProduct, ProductDetails }
 import ./layout { Field, Shell }
 
-data Row { id: Text, name: Text, strips: Int, sachets: Int, in_all: Int, carton_price: Rupees?, strip_price: Rupees?, sachet_price: Rupees?, is_retired: Bool }
+data Row {
+  id: Text,
+  name: Text,
+  strips: Int,
+  sachets: Int,
+  in_all: Int,
+  carton_price: Rupees?,
+  strip_price: Rupees?,
+  sachet_price: Rupees?,
+  is_retired: Bool,
+}
 
 Row is fields.Fields
 
@@ -47,7 +57,9 @@ view ProductsScreen() at "/products" in Shell {
 
   <title>"Products"</title>
   <header>
-    <hgroup><h1>"Products"</h1><p>"What the vans carry, how it's packed and what it costs."</p></hgroup>
+    <hgroup>
+      <h1>"Products"</h1><p>"What the vans carry, how it's packed and what it costs."</p>
+    </hgroup>
     <button class="primary" on.click={@is_adding = true}>
       <Icon name={icons.plus}/>"Add a product"
     </button>

@@ -5,7 +5,7 @@ import widgets/dialog
 import widgets/toasts
 import ../../share/handover { Handover, Order, Quantity }
 import ../../share/line { Line }
-import ../../share/packs { Stock, Unit, max_sachets }
+import ../../share/packs { Packing, Stock, Unit, max_sachets }
 import ../../src/days { Book, NamedLine }
 import ../../src/sales
 import ./pack_views { PackPicture }
@@ -16,7 +16,7 @@ pub view SaleDialog(book: Book, named: NamedLine, on.close) {
   var unit = Unit.strip
   var shop = ""
   live decision = calls.deciding_on(named.line.left)
-  live order = @quantity.map(count => Order { quantity: count, unit: @unit })
+  live order = @quantity.map(count => @unit.times(count))
   live outcome = if @order is some(order) { named.line.after_selling(order) } else { none }
 
   <dialog.Dialog class="sale" aria-label="Sell {named.product}" on.close={on.close()}>
@@ -92,8 +92,8 @@ view Advice(order: Order, sale: Handover, after: Line) {
       <Icon name={icons.hand_helping}/><span>"Hand over " <Parts goods={sale.goods}/></span>
     </li>
   </ol>
-  if goes_loose(order, sale) {
-    <p class="warning">"Tell the shop that it won't all be in sealed {order.unit.plural}."</p>
+  if goes_loose(order, sale.goods, after.packing) is some(unit) {
+    <p class="warning">"Tell the shop that it won't all be in sealed {unit.plural}."</p>
   }
   <p class="muted">"That leaves {after.left.text()}."</p>
 }
@@ -110,9 +110,10 @@ view Opening(unit: Unit) {
   <li class="open"><PackPicture unit={unit}/>"Open 1 {unit.name}"</li>
 }
 
-// Whether the shop is getting smaller units than the ones that it asked for.
-fn goes_loose(order: Order, sale: Handover) -> Bool {
-  Unit.all.any(unit => Int(unit) > Int(order.unit) and sale.goods.at(unit) > 0)
+// The largest kind of pack that the shop is getting fewer of than it asked for.
+fn goes_loose(order: Order, goods: Stock, packing: Packing) -> Unit? {
+  if goods.cartons < order.cartons { return :carton }
+  if goods.whole_strips(packing) < order.whole_strips(packing) { :strip } else { none }
 }
 
 // Some people record a sale first, and fetch the goods afterward.
