@@ -6,7 +6,7 @@ import server/backend { Tx, User }
 import server/private_rows { Private, Reader }
 import ../share/line { Line }
 import ./roles { Role }
-import ./state { Day, Entry, EntryKey, Movement, Stamp, State, Van }
+import ./state { Bill, Day, Entry, EntryKey, Movement, Stamp, State, Van }
 
 // To keep stock is to start a van's day, load it, unload it and close the day.
 pub type Action = see | sell | cancel_sale | keep_stock
@@ -134,11 +134,15 @@ pub fn Permit.movements(self, db: State, date: Date, product_id: Str) -> List<Mo
   db.entries_of((@van_id, date, product_id)).map(((_, row)) => @open(row).movement)
 }
 
+pub fn Permit.bill(self, db: State, date: Date, number: Int) -> Bill {
+  @open(db.bills.get((@van_id, date, number)) else fail calls.not_found("There's no such bill."))
+}
+
 fn Permit.open<T: Copy + Owned>(self, stored: Private<T>) -> T {
   stored.read(@reader) else panic("a row belongs to the van that's in its key")
 }
 
-// Writes an entry in the book, and saves the line as the entry leaves it.
+// Writes an entry in the book, and saves the line as the entry leaves it. Returns the entry's id.
 pub fn Permit.record(
   self,
   edit db: State,
@@ -147,7 +151,7 @@ pub fn Permit.record(
   product_id: Str,
   movement: Movement,
   line: Line,
-) {
+) -> Text {
   claim db.lines.differs_only_at(old db.lines, (@van_id, date, product_id))
   claim identical(db.line_at((@van_id, date, product_id)), some(line))
   claim db.is_vans_own((@van_id, date, product_id))
@@ -181,6 +185,7 @@ pub fn Permit.record(
   @put_line(edit db, date, product_id, line)
   proof state.add_newest(old db.entries, db.entries, key, movement)
   proof state.balance_entry(old db, db, key)
+  key.3
 }
 
 pub fn Permit.add_line(self, edit db: State, date: Date, product_id: Str, line: Line) {
@@ -205,4 +210,8 @@ pub fn Permit.put_entry(self, edit db: State, date: Date, product_id: Str, id: S
   claim identical(db.entry_at((@van_id, date, product_id, id)), some(entry))
 
   db.entries.put((@van_id, date, product_id, id), Private(@van_id, entry))
+}
+
+pub fn Permit.put_bill(self, edit db: State, date: Date, number: Int, bill: Bill) {
+  db.bills.put((@van_id, date, number), Private(@van_id, bill))
 }

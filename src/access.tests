@@ -2,9 +2,11 @@ import calls { Seen }
 import server/access_test { Customer }
 import server/scenarios { TestClient, anonymous }
 import server/two_worlds
+import ../share/billing { NewItem, Offer }
 import ../share/goods { Goods }
 import ../share/packs { Unit }
 import ./account { joined, signed_in }
+import ./bills
 import ./closing
 import ./days
 import ./depot { Depot, loaded_depot, monday, row_of }
@@ -25,6 +27,9 @@ test "each route keeps users apart" with scenarios {
   access_test.run(play, set_up_users, [
     :shared("/_calls/account/join"),
     :shared("/_calls/reset/*"),
+
+    // Only an old book has a sale for this to cancel. privacy.stet proves who is refused.
+    :untested("/_calls/entries/cancel_sale"),
   ])
 }
 
@@ -57,6 +62,7 @@ test "a salesperson can't tell what another van has sold" with scenarios {
       () => depot.ravi.post_call(to_patil),
       () => depot.ravi.post_call(to_balaji),
     )
+    have_outsiders_pry(depot)
   })
 }
 
@@ -87,7 +93,7 @@ test "a salesperson can't tell what another van's count found, or what was noted
       () => depot.kiran.post_call(as_booked),
       () => depot.kiran.post_call(short),
     )
-    have_outsiders_unload(depot)
+    have_outsiders_pry(depot)
   })
 }
 
@@ -102,14 +108,19 @@ test "a salesperson can't tell whether another van's day has been closed" with s
       outsiders: [copy depot.sita, anonymous()],
       () => depot.kiran.post_call(closing_van_1),
     )
-    have_outsiders_unload(depot)
+    have_outsiders_pry(depot)
   })
 }
 
-// two_worlds can't make up this call by itself once the day is closed.
-fn have_outsiders_unload(depot: Depot) {
+// two_worlds doesn't always make up these calls by itself.
+fn have_outsiders_pry(depot: Depot) {
   unloading = Server.loading.unload(depot.van_1, monday, [row_of(depot.tea, 1, 0, 0)])
-  for outsider in [copy depot.sita, anonymous()] { _ = outsider.post_call(unloading) }
+  for outsider in [copy depot.sita, anonymous()] {
+    _ = outsider.post_call(unloading)
+    _ = outsider.post_call(Server.days.book(depot.van_1, monday))
+    _ = outsider.post_call(Server.entries.list(depot.van_1, monday))
+    _ = outsider.post_call(Server.bills.get(depot.van_1, monday, 1))
+  }
 }
 
 // List what a lower role may use after `except`, so that a route that's added later is refused too.
@@ -164,11 +175,13 @@ fn close_as_loaded(keeper: TestClient, van: Str, rows: List<Goods>) {
 
 fn sell_and_cancel(salesperson: TestClient, van: Str, shop: Note) {
   for unit in Unit.all {
-    named = copy salesperson.send(Server.days.book(van, monday)).lines[0]
-    (order, seen) = (unit.times(1), Seen.of(named.line.left))
-    salesperson.send(Server.sales.sell(van, monday, named.product_id, order, seen, shop))
+    book = salesperson.send(Server.days.book(van, monday))
+    product_id = book.lines[0].product_id
+    seen = Offer { stock: book.lines[0].line.left, prices: book.prices.get(product_id) }
+    item = NewItem { product_id, order: unit.times(1), seen }
+    _ = salesperson.send(Server.sales.sell(van, monday, [item], shop, :cash))
   }
 
-  newest = copy salesperson.send(Server.entries.list(van, monday))[0]
-  salesperson.send(Server.entries.cancel_sale(van, monday, newest.product_id, newest.id))
+  _ = salesperson.send(Server.bills.get(van, monday, 1))
+  salesperson.send(Server.bills.cancel(van, monday, 3))
 }

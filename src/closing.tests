@@ -2,6 +2,7 @@ import tasks
 import test_tabs { BrowserTab, css }
 import server/scenarios { kill, start, wait }
 import ../share/goods { Goods }
+import ./bills
 import ./depot { Depot, loaded_depot, monday, row_of, tuesday }
 import ./entries { ShownMovement, cancelling_newest }
 import ./history
@@ -238,8 +239,8 @@ fn take_step(depot: Depot, step: Step) {
       standing = depot.kiran.send(Server.entries.list(depot.van_1, tuesday))
         .filter(entry => entry.movement is :sale(sale) and sale.cancelled is none)
       if standing.is_empty() { return }
-      id = standing[nth % standing.size].id
-      depot.ravi.send(Server.entries.cancel_sale(depot.van_1, tuesday, depot.tea, id))
+      :sale(sale) = standing[nth % standing.size].movement else never
+      depot.ravi.send(Server.bills.cancel(depot.van_1, tuesday, sale.bill else never))
     }
     :load(strips) =>
       depot.kiran.send(Server.loading.load(depot.van_1, tuesday, [row_of(depot.tea, 0, strips, 1)]))
@@ -334,7 +335,7 @@ test "the evening sheet shows what should be left, and then what the count found
       and not tab.is_visible("Sell Tea")
     tab.click("Entries")
     expect tab.is_visible("Sold 1 carton")
-      and not tab.is_visible("Cancel the sale of 1 carton of Tea")
+      and not tab.is_visible("Cancel Bill 3, which has 1 carton of Tea")
   })
 }
 

@@ -5,6 +5,7 @@ import unicode
 import server/backend { Now, Tx, User }
 import ../share/india
 import ../share/line { Line }
+import ../share/money { Prices }
 import ./access { Permit }
 import ./account
 import ./state { Day, Product, Stamp, State }
@@ -27,6 +28,7 @@ pub data Book {
   date: Date,
   today: Date,
   lines: List<NamedLine>,
+  prices: Map<Text, Prices>,  // as they are now, by product id
   closing: ShownClosing?,
   may_sell: Bool,
   may_cancel_sales: Bool,
@@ -48,6 +50,7 @@ fn read_book(db: State, user: User, now: Moment, van_id: Str, date: Date) -> Boo
   closing = permit.day(db, date).closing
   is_open = closing is none
   today = india.date(now)
+  lines = named_lines(db, permit, date)
   Book {
     van_id,
     van: permit.van.name,
@@ -55,11 +58,21 @@ fn read_book(db: State, user: User, now: Moment, van_id: Str, date: Date) -> Boo
     date,
     today,
     closing: closing.map(it => ShownClosing { made: Signature(db, it.made), note: it.note }),
-    lines: named_lines(db, permit, date),
+    prices: prices_of(db, lines),
+    lines,
     may_sell: is_open and date <= today and access.may(user, :sell, permit.van),
     may_cancel_sales: is_open and access.may(user, :cancel_sale, permit.van),
     may_keep_stock: is_open and access.may(user, :keep_stock, permit.van),
   }
+}
+
+fn prices_of(db: State, lines: [NamedLine]) -> Map<Text, Prices> {
+  var all = Map<Text, Prices>()
+  for NamedLine { product_id, .. } in lines {
+    if loaded_product(db, product_id).prices is some(prices) { all[product_id] = prices }
+  }
+
+  all
 }
 
 pub fn named_lines(db: State, permit: Permit, date: Date) -> List<NamedLine> {
@@ -78,7 +91,7 @@ pub fn named_lines(db: State, permit: Permit, date: Date) -> List<NamedLine> {
     .sorted_by(named => unicode.name_key(named.product))
 }
 
-fn loaded_product(db: State, id: Str) -> Product {
+pub fn loaded_product(db: State, id: Str) -> Product {
   db.products.get(id) else panic("a product that has been loaded is never removed")
 }
 

@@ -3,6 +3,7 @@
 import server/scenarios { wait }
 import ../share/findings
 import ../share/packs { Stock, Unit }
+import ./bills
 import ./depot { Depot, loaded_depot, monday, row_of }
 import ./entries
 import ./loading
@@ -50,7 +51,8 @@ fn cancel_last_sale(depot: Depot, date: Date) {
   standing = depot.ravi.send(Server.entries.list(depot.van_1, date))
       .first_where(entry => entry.movement is :sale(sale) and sale.cancelled is none)
     else never
-  depot.ravi.send(Server.entries.cancel_sale(depot.van_1, date, depot.tea, standing.id))
+  :sale(sale) = standing.movement else never
+  depot.ravi.send(Server.bills.cancel(depot.van_1, date, sale.bill else never))
 }
 
 // Opens some cartons behind the book's back, has the van counted, and starts the next day.

@@ -2,9 +2,10 @@
 import calls { ExportCall, Seen }
 import time { Date }
 import server/scenarios { TestClient }
+import ../share/billing { NewItem, Offer, Payment }
 import ../share/goods { Goods }
 import ../share/handover { Order, Quantity }
-import ../share/packs { Count, Unit }
+import ../share/packs { Count, Stock, Unit }
 import ./closing
 import ./days { Book }
 import ./loading
@@ -75,7 +76,37 @@ pub fn Depot.left(self, date: Date = monday) -> List<Text> {
   @book(date).lines.map(named => "{named.product}: {named.line.left.text()}")
 }
 
-// The call that Van 1's page would make for this sale, given what the van has now.
+// An item as Van 1's page would send it, given the stock and the prices that it has now.
+pub fn Depot.item(self, product_id: Str, order: Order, date: Date = monday) -> NewItem {
+  book = @book(date)
+  named = book.lines.first_where(it => it.product_id == product_id) else panic("it's on the van")
+  NewItem {
+    product_id,
+    order,
+    seen: Offer { stock: named.line.left, prices: book.prices.get(product_id) },
+  }
+}
+
+pub fn Depot.billing(
+  self,
+  items: List<NewItem>,
+  payment: Payment = :cash,
+  shop: Note = "",
+  date: Date = monday,
+) -> ExportCall<Int> {
+  Server.sales.sell(@van_1, date, items, shop, payment)
+}
+
+// The call for a cash bill of ₹566.60, which opens a carton of tea.
+pub fn Depot.patils_order(self) -> ExportCall<Int> {
+  items = [
+    @item(@shampoo, Stock { cartons: 1, strips: 2, sachets: 4 }),
+    @item(@tea, Stock { strips: 2 }),
+  ]
+  @billing(items, shop: "Patil Kirana")
+}
+
+// The call for a bill with just this one item.
 pub fn Depot.sale(
   self,
   product_id: Str,
@@ -83,10 +114,10 @@ pub fn Depot.sale(
   unit: Unit,
   shop: Note = "",
   date: Date = monday,
-) -> ExportCall<()> {
-  named =
-    @book(date).lines.first_where(it => it.product_id == product_id) else panic("it's on the van")
-  Server.sales.sell(@van_1, date, product_id, unit.times(quantity), Seen.of(named.line.left), shop)
+  payment: Payment = :cash,
+) -> ExportCall<Int> {
+  item = @item(product_id, unit.times(quantity), date: date)
+  @billing([item], payment: payment, shop: shop, date: date)
 }
 
 pub fn Depot.sell(
@@ -97,7 +128,7 @@ pub fn Depot.sell(
   shop: Note = "",
   date: Date = monday,
 ) {
-  @ravi.send(@sale(product_id, quantity, unit, shop: shop, date: date))
+  _ = @ravi.send(@sale(product_id, quantity, unit, shop: shop, date: date))
 }
 
 // The call that would close Van 1's day with a count that matches its book.

@@ -2,15 +2,20 @@ import calls { ExportCall }
 import tasks
 import test_tabs { css }
 import server/scenarios { wait }
+import ./bills
 import ./depot { Depot, loaded_depot, monday, row_of }
 import ./loading
 import ./main { play }
 
 with scenarios
 
-// The call that would cancel Van 1's newest entry.
+// The call that would cancel Van 1's newest entry, along with the rest of its bill.
 pub fn cancelling_newest(depot: Depot, date: Date = monday) -> ExportCall<()> {
   newest = copy depot.kiran.send(Server.entries.list(depot.van_1, date))[0]
+  if newest.movement is :sale(sale) and sale.bill is some(number) {
+    return Server.bills.cancel(depot.van_1, date, number)
+  }
+
   Server.entries.cancel_sale(depot.van_1, date, newest.product_id, newest.id)
 }
 
@@ -71,14 +76,14 @@ test "the entries are listed newest first, and a sale is struck out when it's ca
     expect tab.texts(css("tbody tr:nth-child(3) td"))[2..]
       == ["Patil Stores", "ravi", "3:30 pm", "Cancel"]
 
-    tab.click("Cancel the sale of 14 sachets of Tea")
+    tab.click("Cancel Bill 1, which has 14 sachets of Tea")
     expect tab.is_visible(
-      "The van gets back 1 strip + 2 sachets. What was opened for it stays open: 1 carton + 1 strip."
+      "The van gets back 1 strip + 2 sachets of Tea. What was opened for it stays open: 1 carton + 1 strip of Tea."
     )
-    tab.click("Cancel the sale")
+    tab.click("Cancel the bill")
     expect tab.texts(css("del")) == ["Sold 14 sachets"]
       and tab.is_visible("Cancelled by ravi, 3:30 pm")
-    expect not tab.is_visible("Cancel the sale of 14 sachets of Tea")
+    expect not tab.is_visible("Cancel Bill 1, which has 14 sachets of Tea")
     tab.click("Stock")
     expect tab.texts(css(".tile"))[3..] == ["1 carton", "4 strips", "12 sachets"]
   })

@@ -93,7 +93,7 @@ test "if a van changes hands, its day names each person who sold from it, once" 
     depot.sell(depot.tea, 1, :strip)
     edit_van(depot, depot.van_2, van => van.salesperson_id = none)
     edit_van(depot, depot.van_1, van => van.salesperson_id = depot.sita_id)
-    depot.sita.send(depot.sale(depot.shampoo, 1, :strip))
+    _ = depot.sita.send(depot.sale(depot.shampoo, 1, :strip))
     depot.kiran.send(depot.closing_as_booked())
     expect depot.kiran.send(Server.history.month(none)).days[0].sellers == ["ravi", "sita"]
     expect depot.ravi.send(Server.history.month(none)).days.is_empty()

@@ -84,7 +84,7 @@ fn load_product(edit db: State, edit tx: Tx, permit: Permit, date: Date, row: Go
     else fail calls.invalid("That's more {product.name} than a van can hold.")
   prove state.move_together(db.line_at(key), loaded, none, :load(row.stock()))
   proof state.restock_without_recounting(db, key, loaded, :load(row.stock()))
-  permit.record(edit db, edit tx, date, row.product_id, :load(row.stock()), loaded)
+  _ = permit.record(edit db, edit tx, date, row.product_id, :load(row.stock()), loaded)
 }
 
 fn unload_product(edit db: State, edit tx: Tx, permit: Permit, date: Date, row: Goods) {
@@ -110,5 +110,5 @@ fn unload_product(edit db: State, edit tx: Tx, permit: Permit, date: Date, row: 
 
   prove state.move_together(db.line_at(key), unloaded, none, :unload(row.stock()))
   proof state.restock_without_recounting(db, key, unloaded, :unload(row.stock()))
-  permit.record(edit db, edit tx, date, row.product_id, :unload(row.stock()), unloaded)
+  _ = permit.record(edit db, edit tx, date, row.product_id, :unload(row.stock()), unloaded)
 }

@@ -19,7 +19,7 @@ import ./privacy
 import ./routes
 import ./state { database }
 
-// Apart from the rules, only a Permit can look inside a van's lines and entries.
+// Apart from the rules, only a Permit can look inside a van's lines, entries and bills.
 claim never uses private_rows.read_as except [
   access.permit,
   state.State.rules,

@@ -2,9 +2,9 @@
 import calls { CallError, Seen }
 import time { Date }
 import server/backend { Now, Tx, User }
+import ../share/billing { NewItem, Payment }
 import ../share/goods { Goods }
-import ../share/handover { Order }
-import ../share/packs { Stock }
+import ./bills
 import ./closing
 import ./days { NamedLine }
 import ./entries
@@ -20,7 +20,9 @@ pub type Call =
   | start(Date)
   | load(Date, List<Goods>)
   | unload(Date, List<Goods>)
-  | sell(Date, product_id: Text, Order, Seen<Stock>, shop: Note)
+  | sell(Date, List<NewItem>, shop: Note, Payment)
+  | get_bill(Date, number: Int)
+  | cancel_bill(Date, number: Int)
   | cancel_sale(Date, product_id: Text, id: Text)
   | close_day(Date, Seen<List<NamedLine>>, List<Goods>, Note)
 
@@ -32,8 +34,10 @@ fn send(call: Call, user: User, edit db: State, edit tx: Tx, now: Now, van_id: T
     :start(date) => days.start(user, edit db, edit tx, van_id, date)
     :load(date, rows) => loading.load(user, edit db, edit tx, van_id, date, rows)
     :unload(date, rows) => loading.unload(user, edit db, edit tx, van_id, date, rows)
-    :sell(date, product_id, order, seen, shop) =>
-      sales.sell(user, edit db, edit tx, van_id, date, product_id, order, seen, shop)
+    :sell(date, wanted, shop, payment) =>
+      _ = sales.sell(user, edit db, edit tx, van_id, date, wanted, shop, payment)
+    :get_bill(date, number) => _ = bills.get(user, db, van_id, date, number)
+    :cancel_bill(date, number) => bills.cancel(user, edit db, edit tx, van_id, date, number)
     :cancel_sale(date, product_id, id) =>
       entries.cancel_sale(user, edit db, edit tx, van_id, date, product_id, id)
     :close_day(date, seen, counts, note) =>

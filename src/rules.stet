@@ -8,7 +8,7 @@ pub State is saved_state.Stored {
   staff_role = Role.storekeeper.rank()  // The lowest rank for an export that takes `Staff`.
 
   fn rules(before: State, after: State, edit tx: saved_state.Tx) {
-    State { names, products, vans, days, lines, entries } = after
+    State { names, products, vans, days, lines, entries, bills } = after
     is_storekeeper = tx.role >= Role.storekeeper.rank()
 
     only_own_name = names.all_changes(before.names, (member_id, _, _) => member_id == tx.user_id)
@@ -88,7 +88,8 @@ pub State is saved_state.Stored {
       "a closed day never changes",
       days.all_old_rows(before.days, day => day.closing is none)
         and lines.all_changes(before.lines, (key, _, _) => not before.is_closed(key.0, key.1))
-        and entries.all_changes(before.entries, (key, _, _) => not before.is_closed(key.0, key.1)),
+        and entries.all_changes(before.entries, (key, _, _) => not before.is_closed(key.0, key.1))
+        and bills.all_changes(before.bills, (key, _, _) => not before.is_closed(key.0, key.1)),
     )
     proved require kept_closed
 
@@ -173,9 +174,10 @@ pub State is saved_state.Stored {
     proved require kept_carrying
 
     kept_private = tx.keeps_rule(
-      "lines and entries are private to their own van",
+      "lines, entries and bills are private to their own van",
       lines.all_changes(before.lines, (key, _, now) => now?.owner == key.0)
-        and entries.all_changes(before.entries, (key, _, now) => now?.owner == key.0),
+        and entries.all_changes(before.entries, (key, _, now) => now?.owner == key.0)
+        and bills.all_changes(before.bills, (key, _, now) => now?.owner == key.0),
     )
     proved require kept_private
   }

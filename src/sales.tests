@@ -1,15 +1,20 @@
 import tasks
 import test_tabs { BrowserTab, css }
 import server/scenarios { anonymous, kill, start, wait }
+import ../share/money { Prices, tea_prices }
 import ../share/packs { Stock }
+import ./bills { bill_text }
 import ./days
 import ./depot { loaded_depot, monday, row_of }
 import ./loading
 import ./main { play }
-import ./products { ProductDetails, tea }
+import ./products { ProductDetails, repricing, tea }
 import ./vans { edit_van }
 
 with scenarios
+
+const as_loaded: List<Text> = ["Shampoo: 3 cartons + 2 strips + 5 sachets", "Tea: 2 cartons"]
+const after_patil: List<Text> = ["Shampoo: 2 cartons + 1 sachet", "Tea: 1 carton + 3 strips"]
 
 test "a van's loose goods are finished before each pack is opened" {
   play(() => {
@@ -29,16 +34,16 @@ test "a van can't sell more than it has" {
   play(() => {
     depot = loaded_depot()
     expect depot.sell(depot.tea, 121, :sachet) fails e
-      and e.message == "There isn't enough. The van has 2 cartons."
+      and e.message == "There isn't enough Tea. The van has 2 cartons."
   })
 }
 
 test "a page can't have a carton opened by saying that there's nothing loose" {
   play(() => {
     depot = loaded_depot()
-    (order, seen) = (Stock { strips: 1 }, Seen.of(Stock { cartons: 3 }))
-    selling = Server.sales.sell(depot.van_1, monday, depot.shampoo, order, seen, "")
-    expect depot.ravi.send(selling) fails e and e.code == "changed_elsewhere"
+    var item = depot.item(depot.shampoo, Stock { strips: 1 })
+    item.seen.stock = Stock { cartons: 3 }
+    expect depot.ravi.send(depot.billing([item])) fails e and e.code == "changed_elsewhere"
     expect depot.left()[0] == "Shampoo: 3 cartons + 2 strips + 5 sachets"
   })
 }
@@ -56,7 +61,7 @@ test "only the van's own salesperson sells from it, and only while it's theirs" 
     edit_van(depot, depot.van_2, van => van.salesperson_id = none)
     edit_van(depot, depot.van_1, van => van.salesperson_id = depot.sita_id)
     expect depot.ravi.send(selling) fails e and e.message == "That isn't your van."
-    depot.sita.send(selling)
+    expect depot.sita.send(selling) == 1
     expect depot.left()[1] == "Tea: 1 carton"
   })
 }
@@ -73,19 +78,18 @@ test "of several sales at once that were each told to open a carton, only one do
   })
 }
 
-test "a sale is saved once, even if the server crashes or its disk fails" {
+test "a bill is saved whole and once, even if the server crashes or its disk fails" {
   play(() => {
     depot = loaded_depot()
-    (same_call, selling) = (
-      depot.ravi.with_header("idempotency-key", "first-sale"),
-      depot.sale(depot.shampoo, 1, :strip),
-    )
+    (same_call, selling) =
+      (depot.ravi.with_header("idempotency-key", "first-sale"), depot.patils_order())
     _ = simulate(() => same_call.post_call(selling))
-    same_call.send(selling)
+    expect depot.left() == as_loaded or depot.left() == after_patil
+    expect same_call.send(selling) == 1
     kill()
     start([])
-    same_call.send(selling)
-    expect depot.left()[0] == "Shampoo: 3 cartons + 1 strip + 5 sachets"
+    expect same_call.send(selling) == 1
+    expect depot.left() == after_patil
   })
 }
 
@@ -104,6 +108,92 @@ test "a van remembers the shops of its last seven days" {
 
     expect depot.ravi.send(Server.sales.recent_shops(depot.van_1))
       == ["Shop 8", "Shop 7", "Shop 6", "Shop 5", "Shop 4", "Shop 3", "Shop 2"]
+  })
+}
+
+// ## Bills
+
+test "a bill has several products, each in any mix of units" {
+  play(() => {
+    depot = loaded_depot()
+    expect depot.ravi.send(depot.patils_order()) == 1
+    expect bill_text(depot, 1) == [
+      "Shampoo: opened nothing, gave 1 carton + 2 strips + 4 sachets, ₹351.60",
+      "Tea: opened 1 carton, gave 2 strips, ₹215.00",
+      "₹566.60",
+    ]
+    expect depot.left() == after_patil
+  })
+}
+
+test "a shop pays for the units that it ordered, whatever is handed over" {
+  play(() => {
+    depot = loaded_depot()
+    _ = depot.ravi.send(depot.billing([
+      depot.item(depot.tea, Stock { strips: 4, sachets: 12 }),
+      depot.item(depot.shampoo, Stock { sachets: 20 }),
+    ]))
+    expect bill_text(depot, 1) == [
+      "Tea: opened nothing, gave 1 carton, ₹541.00",
+      "Shampoo: opened nothing, gave 1 strip + 4 sachets, ₹18.00",
+      "₹559.00",
+    ]
+
+    depot.kiran.send(Server.loading.load(depot.van_1, monday, [row_of(depot.tea, 1, 7, 0)]))
+    _ = depot.ravi.send(depot.billing([depot.item(depot.tea, Stock { cartons: 1, strips: 6 })]))
+    expect bill_text(depot, 2)
+      == ["Tea: opened nothing, gave 1 carton + 6 strips, ₹1,165.00", "₹1,165.00"]
+    expect depot.left()[1] == "Tea: 1 carton + 1 strip"
+  })
+}
+
+test "a bad bill is refused whole, and takes no number" {
+  play(() => {
+    depot = loaded_depot()
+    (some_shampoo, some_tea) =
+      (depot.item(depot.shampoo, Stock { strips: 1 }), depot.item(depot.tea, Stock { strips: 1 }))
+    too_much = depot.item(depot.tea, Stock { cartons: 2, sachets: 1 })
+    expect depot.ravi.send(depot.billing([some_shampoo, too_much])) fails e
+      and e.message == "There isn't enough Tea. The van has 2 cartons."
+    expect depot.ravi.send(depot.billing([])) fails e
+      and e.message == "A bill needs at least one item."
+    expect depot.ravi.send(depot.billing([some_tea, some_shampoo, some_tea])) fails e
+      and e.message == "A product can be on a bill only once."
+    for shop in ["", " ", "\u{a0}\u{200b}"] {
+      expect depot.ravi.send(depot.billing([some_tea], payment: :credit, shop: shop)) fails e
+        and e.message == "A bill on credit needs the shop's name."
+    }
+
+    // An order's type rules out an item of nothing, so this one is written by hand.
+    var of_nothing = depot.ravi.new_call(depot.billing([some_tea]))
+    of_nothing.body = of_nothing.body.replace(`"strips":1`, `"strips":0`)
+    expect of_nothing.send().contains("Enter how many the shop wants.")
+
+    expect depot.left() == as_loaded
+    expect depot.ravi.send(depot.billing([some_tea], payment: :credit, shop: "Balaji")) == 1
+  })
+}
+
+test "a bill is refused if a price has changed on its way, and earlier bills stay as they were" {
+  play(() => {
+    depot = loaded_depot()
+    depot.sell(depot.tea, 1, :strip)
+    as_shown = depot.sale(depot.tea, 1, :strip)
+    _ = depot.kiran.send(repricing(depot.kiran, depot.tea, Prices { ..tea_prices, strip: 110 }))
+    expect depot.ravi.send(as_shown) fails e
+      and e.message == "The prices of Tea have just changed. Check the bill, and try again."
+    expect depot.ravi.send(depot.sale(depot.tea, 1, :strip)) == 2
+    expect bill_text(depot, 1)[1] == "₹107.50" and bill_text(depot, 2)[1] == "₹110.00"
+  })
+}
+
+test "bills that arrive together get numbers of their own" {
+  play(() => {
+    depot = loaded_depot()
+    both = [depot.sale(depot.tea, 1, :carton), depot.sale(depot.shampoo, 1, :carton)]
+    simulate(only: [], () => {
+      expect tasks.map_index(2, i => depot.ravi.send(both[i])).sorted() == [1, 2]
+    })
   })
 }
 
@@ -201,7 +291,7 @@ test "a sale is stopped if its advice went out of date on the way" with test_tab
     tab.click("Record the sale")
     depot.kiran.send(Server.loading.load(depot.van_1, monday, [row_of(depot.tea, 0, 2, 0)]))
     wait(15s)
-    expect tab.has_text(css("dialog"), "The van's stock has just changed.")
+    expect tab.has_text(css("dialog"), "The van's stock of Tea has just changed.")
     expect tab.is_visible("Don't open anything") and depot.left()[1] == "Tea: 2 cartons + 2 strips"
   })
 }

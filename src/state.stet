@@ -10,9 +10,10 @@ import server/members
 import server/private_rows { Private }
 import server/saved_state
 import server/store
+import ../share/billing { Payment }
 import ../share/handover { Handover, Order, Quantity }
 import ../share/line { Line, Opened }
-import ../share/money { Prices }
+import ../share/money { Paise, Prices }
 import ../share/packs { Packing, Stock, Unit }
 import ./names
 import ./roles { Role }
@@ -46,7 +47,7 @@ pub data Stamp { user_id: Text, at: Moment }
 // `seller_ids` are those who entered the day's sales, so that a summary needn't read them all.
 pub data Closing { made: Stamp, note: Note, seller_ids: List<Text> }
 
-// One van's day. Its lines and entries are under the same key, which is the van's id and the date.
+// One van's day. Its lines, entries and bills are under the same key: the van's id and the date.
 pub data Day { started: Stamp, closing: Closing? = none }
 pub type DayKey = (Text, Date)
 
@@ -60,11 +61,35 @@ pub LineIndexes is store.Indexes<LineKey, Private<Line>> {
   fn add_keys(edit self, key: LineKey, _line: Private<Line>) { @product.add(key.2) }
 }
 
-pub data Sale { order: Order, shop: Note, handover: Handover, cancelled: Stamp? = none }
+// `bill` is its bill's number. Only a sale from before there were bills has none.
+pub data Sale {
+  order: Order,
+  shop: Note,
+  handover: Handover,
+  cancelled: Stamp? = none,
+  bill: Int? = none,
+}
+
 pub type Movement = load(Stock) | unload(Stock) | sale(Sale)
 pub data Entry { made: Stamp, movement: Movement }
 
-// A line or an entry is private to its van, and only access.stet can let someone look inside it.
+// A bill's key adds its number to its day's.
+pub type BillKey = (Text, Date, Int)
+
+// `sale_id` is the entry that took the goods out of the book, and `prices` are as they were then.
+pub data Item { product_id: Text, sale_id: Text, order: Order, prices: Prices? }
+
+pub data Bill {
+  made: Stamp,
+  shop: Note,
+  payment: Payment,
+  items: List<Item>,
+  cancelled: Stamp? = none,
+} where not items.is_empty()
+
+pub fn Bill.total(self) -> Paise { @items.sum(item => billing.amount(item.order, item.prices)) }
+
+// Lines, entries and bills are private to their van, and only access.stet lets someone look inside.
 pub type State {
   pub names: store.Table<Text, UserName> = store.Table(),  // by user id
   pub products: store.Table<Text, Product> = store.Table(),
@@ -72,6 +97,7 @@ pub type State {
   pub days: store.Table<DayKey, Day> = store.Table(),
   pub lines: store.Table<LineKey, Private<Line>, store.InMemory, LineIndexes> = store.Table(),
   pub entries: store.Table<EntryKey, Private<Entry>, store.OnDisk> = store.Table(),
+  pub bills: store.Table<BillKey, Private<Bill>, store.OnDisk> = store.Table(),
 }
 
 pub State is store.Tables
@@ -117,6 +143,11 @@ pub fn State.would_be_newest(self, at: EntryKey) -> Bool {
   claim if result { is_newest(@entries, at) }
 
   @entries.all().under((at.0, at.1, at.2)).reversed().limit(1).keys().all(last => last < at)
+}
+
+pub fn State.next_bill_number(self, day: DayKey) -> Int {
+  last = @bills.all().under(day).reversed().limit(1).keys().first() else return 1
+  last.2 + 1
 }
 
 pub const database = saved_state.Database<State>.new()

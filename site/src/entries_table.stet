@@ -1,9 +1,10 @@
-// A day's loads and sales, with a button to cancel each sale.
+// A day's loads and sales, with a button to cancel each sale's bill.
 import fields
 import extra/data_table
-import widgets/dialog
+import ../../src/bills
 import ../../src/days { Book }
 import ../../src/entries { ShownEntry, ShownSale }
+import ./cancelling
 import ./pack_views { time_text }
 
 data Row { id: Text, what: Text, product: Text, shop: Text, by: Text, at: Moment }
@@ -67,29 +68,18 @@ view SaleText(book: Book, what: Str, sale: ShownSale) {
 }
 
 view CancelButton(book: Book, entry: ShownEntry, sale: ShownSale) {
-  live what = "the sale of {sale.order.text()} of {entry.product}"
-
   fn cancel() {
-    opened = sale.handover.packs_opened()
-    warning = if opened.is_empty() {
-      ""
+    if sale.bill is some(number) {
+      bill = await Server.bills.get(book.van_id, book.date, number)
+      await cancelling.cancel_bill(book, bill)
     } else {
-      " What was opened for it stays open: {opened.text()}."
-    }
-
-    is_sure = await dialog.confirm(
-      "Cancel {@what}?",
-      detail: "The van gets back {sale.handover.goods.text()}.{warning}",
-      accept: "Cancel the sale",
-      decline: "Keep it",
-      is_destructive: true,
-    )
-    if is_sure {
-      await Server.entries.cancel_sale(book.van_id, book.date, entry.product_id, entry.id)
+      await cancelling.cancel_sale(book, entry, sale)
     }
   }
 
   if book.may_cancel_sales and sale.cancelled is none {
-    <button class="small" aria-label="Cancel {@what}" on.click={await cancel()}>"Cancel"</button>
+    <button class="small" aria-label={cancelling.label(entry, sale)} on.click={await cancel()}>
+      "Cancel"
+    </button>
   }
 }

@@ -3,6 +3,7 @@ import calls
 import icons { Icon }
 import widgets/dialog
 import widgets/toasts
+import ../../share/billing { NewItem, Offer }
 import ../../share/handover { Handover, Order, Quantity }
 import ../../share/line { Line }
 import ../../share/packs { Packing, Stock, Unit, max_sachets }
@@ -15,7 +16,8 @@ pub view SaleDialog(book: Book, named: NamedLine, on.close) {
   var quantity: Quantity? = 1
   var unit = Unit.strip
   var shop = ""
-  live decision = calls.deciding_on(named.line.left)
+  live decision =
+    calls.deciding_on(Offer { stock: named.line.left, prices: book.prices.get(named.product_id) })
   live order = @quantity.map(count => @unit.times(count))
   live outcome = if @order is some(order) { named.line.after_selling(order) } else { none }
 
@@ -24,9 +26,8 @@ pub view SaleDialog(book: Book, named: NamedLine, on.close) {
       on.submit={
         wanted = copy (@order else return)
         (_, advice) = copy (@outcome else return)
-        await Server.sales.sell(
-          book.van_id, book.date, named.product_id, wanted, @decision.seen, @shop,
-        )
+        item = NewItem { product_id: named.product_id, order: wanted, seen: @decision.seen.value }
+        _ = await Server.sales.sell(book.van_id, book.date, [item], @shop, :cash)
         toasts.show(reminder(named.product, advice), kind: :success, duration: 10s)
         await on.close()
       }

@@ -1,0 +1,23 @@
+// What the page and the server both need to know about a bill.
+import ./handover { Order }
+import ./money { Paise, Prices }
+import ./packs { Stock }
+
+pub table Payment | title: Str {
+  cash            | "Cash"
+  upi             | "UPI"
+  credit          | "Credit"
+}
+
+// A product's stock and prices, from which a salesperson is told what to hand over and to charge.
+pub data Offer { stock: Stock, prices: Prices? }
+
+// An item of a bill that hasn't been recorded yet.
+pub data NewItem { product_id: Text, order: Order, seen: Offer }
+
+// The shop pays for the units that it ordered, whatever is handed over.
+pub fn amount(order: Order, prices: Prices?) -> Paise {
+  claim if prices is none { result == 0 } else { result > 0 }
+
+  prices?.of_goods(order) else 0
+}
