@@ -180,6 +180,28 @@ pub State is saved_state.Stored {
         and bills.all_changes(before.bills, (key, _, now) => now?.owner == key.0),
     )
     proved require kept_private
+
+    kept_bills = tx.keeps_rule(
+      "a bill is made by its van's salesperson, and after that is only cancelled",
+      bills.all_changes(before.bills, (key, was, now) => {
+        is_fairly_billed(inside(was), inside(now), tx.user_id)
+          and (before.sells_from(tx.user_id, key.0) or (is_storekeeper and was is not none))
+      }),
+    )
+    proved require kept_bills
+
+    kept_numbers = tx.keeps_rule(
+      "bills are numbered from 1, without gaps",
+      bills.all_changes(before.bills, (key, was, _) => {
+        was is not none or key.2 == 1 or (key.2 > 1 and bills.has((key.0, key.1, key.2 - 1)))
+      }),
+    )
+    proved require kept_numbers
+
+    tx.guard_rule(
+      "a bill and its sales are saved together, and cancelled together",
+      after.keeps_bills_whole(before),
+    )
   }
 
   // These say how the rows agree with one another. Besides judging each change, they're tested on

@@ -1,5 +1,6 @@
 // What the server saves. rules.stet has the rules that every change to it has to keep.
 part batches
+part bill_rules
 part recounts
 part rules
 part totals

@@ -1,5 +1,6 @@
 // These tests break each rule in rules.stet on purpose. The mutations never do, so nothing else
 // would notice if a rule were weakened or removed.
+import ../share/money { tea_prices }
 import ../share/packs { Unit }
 
 const monday = Date { year: 2027, month: 3, day: 1 }
@@ -47,9 +48,32 @@ fn load(edit current: State, id: Str, user_id: Str, goods: Stock) {
   put_line(edit current, tea_line(current).after_loading(goods) else never)
 }
 
+fn put_bill(edit current: State, number: Int, bill: Bill) {
+  current.bills.put(("van", monday, number), Private("van", bill))
+}
+
+fn edit_bill(edit current: State, number: Int, make_edit: fn(edit Bill)) {
+  var bill = inside(current.bills.get(("van", monday, number))) else never
+  make_edit(edit bill)
+  put_bill(edit current, number, bill)
+}
+
+// Enters a sale on a cash bill of its own.
+fn put_sale(edit current: State, id: Str, user_id: Str, order: Order, handover: Handover) {
+  number = current.next_bill_number(("van", monday))
+  put_entry(edit current, id, user_id, :sale(Sale { order, shop: "", handover, bill: number }))
+  item = Item { product_id: "tea", sale_id: id, order, prices: tea_prices }
+  put_bill(edit current, number, Bill {
+    made: stamp(user_id),
+    shop: "",
+    payment: :cash,
+    items: [item],
+  })
+}
+
 fn sell(edit current: State, id: Str, user_id: Str, order: Order) {
   (changed, handover) = tea_line(current).after_selling(order) else never
-  put_entry(edit current, id, user_id, :sale(Sale { order, shop: "", handover }))
+  put_sale(edit current, id, user_id, order, handover)
   put_line(edit current, changed)
 }
 
@@ -62,6 +86,7 @@ fn ravis_sale() -> Sale {
 // Saves this in place of Ravi's sale, and gives the van back its goods.
 fn cancel(edit current: State, cancelled: Sale) {
   put_entry(edit current, "second", "ravi", :sale(cancelled))
+  edit_bill(edit current, 1, bill => bill.cancelled = cancelled.cancelled)
   put_line(edit current, Line {
     ..tea_line(current).after_cancelling(cancelled.handover),
     spare_cartons: 1,
@@ -198,7 +223,7 @@ fn hand_over(edit current: State, order: Order, handover: Handover) {
     sachets: was.left.sachets + strips * 12 - goods.sachets,
   }
 
-  put_entry(edit current, "new", "ravi", :sale(Sale { order, shop: "", handover }))
+  put_sale(edit current, "new", "ravi", order, handover)
   put_line(edit current, Line {
     ..was,
     sold: was.sold.plus(goods),
@@ -265,6 +290,11 @@ test "a closed day never changes" {
   rule = "a closed day never changes"
   order = Stock { sachets: 1 }
   reopened = Day { started: stamp("keeper") }
+  expect broken_by(
+    "ravi",
+    is_closed: true,
+    it => edit_bill(edit it, 1, bill => bill.cancelled = stamp("ravi")),
+  ) == rule
   expect broken_by("ravi", is_closed: true, it => sell(edit it, "new", "ravi", order)) == rule
   expect broken_by(
     "keeper",
@@ -409,7 +439,12 @@ test "an entry is the newest only if its id sorts after all of its own line's" {
   expect sample_state().would_be_newest(("van", monday, product_id, id)) == is_newest
 }
 
-test "lines and entries are private to their own van" {
+test "lines, entries and bills are private to their own van" {
+  expect broken_by("keeper", it => {
+    key: BillKey = ("van", monday, 1)
+    it.bills.put(key, Private("other van", inside(it.bills.get(key)) else never))
+  }).contains("private")
+
   expect broken_by("keeper", it => it.lines.put(tea_key, Private("other van", tea_line(it))))
     .contains("private")
   expect broken_by("keeper", it => {
@@ -417,4 +452,61 @@ test "lines and entries are private to their own van" {
     entry = inside(it.entries.get(("van", monday, "tea", "new"))) else never
     it.entries.put(("van", monday, "tea", "new"), Private("other van", entry))
   }).contains("private")
+}
+
+// ## Bills
+
+test "a bill is made by its van's salesperson, and after that is only cancelled" {
+  rule = "a bill is made by its van's salesperson, and after that is only cancelled"
+  expect broken_by("keeper", it => edit_bill(edit it, 1, bill => bill.items[0].prices = none))
+    == rule
+  expect broken_by("ravi", it => edit_bill(edit it, 1, bill => bill.payment = :upi)) == rule
+  expect broken_by(
+    each("sita", "keeper"),
+    it => edit_bill(edit it, 1, bill => bill.cancelled = stamp("sita")),
+  ) == rule
+  expect broken_by("ravi", it => {
+    sell(edit it, "new", "ravi", Stock { strips: 1 })
+    edit_bill(edit it, 2, bill => bill.made = stamp("sita"))
+  }) == rule
+}
+
+test "bills are numbered from 1, without gaps" {
+  number = each(0, 3)
+  expect broken_by("ravi", it => {
+    first = inside(it.bills.get(("van", monday, 1))) else never
+    put_bill(edit it, number, first)
+  }) == "bills are numbered from 1, without gaps"
+}
+
+const whole_bills = "a bill and its sales are saved together, and cancelled together"
+
+// Ravi sells a strip on Bill 2, and tampers with the book in the same change.
+fn broken_by_selling(tamper: fn(edit State)) -> Text {
+  broken_by("ravi", it => {
+    sell(edit it, "third", "ravi", Stock { strips: 1 })
+    tamper(edit it)
+  })
+}
+
+test "a bill charges for just what left the book" {
+  expect broken_by_selling(_ => {}) == ""
+  expect broken_by_selling(it => it.bills.remove(("van", monday, 2))) == whole_bills
+  expect broken_by_selling(it => edit_bill(edit it, 2, bill => bill.items[0].order = Stock {
+    strips: 2,
+  })) == whole_bills
+
+  sale_id = each("third", "second", "first", "no such sale")
+  extra = Item { product_id: "tea", sale_id, order: Stock { strips: 1 }, prices: none }
+  expect broken_by_selling(it => edit_bill(edit it, 2, bill => bill.items.push(extra)))
+    == whole_bills
+}
+
+test "a bill isn't cancelled without its sales, nor a sale without its bill" {
+  expect broken_by("ravi", it => edit_bill(edit it, 1, bill => bill.cancelled = stamp("ravi")))
+    == whole_bills
+  expect broken_by("ravi", it => {
+    cancel(edit it, Sale { ..ravis_sale(), cancelled: stamp("ravi") })
+    edit_bill(edit it, 1, bill => bill.cancelled = none)
+  }) == whole_bills
 }

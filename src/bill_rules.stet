@@ -1,0 +1,35 @@
+// What the rules in rules.stet ask of bills.
+part of state
+
+// All that can happen to a bill is that it's cancelled, once. So no new price can change it.
+fn is_fairly_billed(was: Bill?, now: Bill?, user_id: Str) -> Bool {
+  later = now else return false
+  earlier = was else return later.made.user_id == user_id and later.cancelled is none
+  earlier == Bill { ..later, cancelled: none } and later.cancelled?.user_id == user_id
+}
+
+// Whether each bill that has changed has a sale for each item, and no other sale has changed. The
+// exception is one from before there were bills.
+fn State.keeps_bills_whole(self, before: State) -> Bool {
+  var billed = Set<EntryKey>()
+  has_every_sale = @bills.all_changes(before.bills, (key, _, now) => {
+    bill = inside(now) else return false
+    for item in bill.items {
+      at = (copy key.0, key.1, copy item.product_id, copy item.sale_id)
+      some(:sale(sale)) = inside(@entries.get(at))?.movement else return false
+      if billed.has(at) or not sale.is_for(item, bill, key.2) { return false }
+      billed.add(at)
+    }
+
+    true
+  })
+
+  has_every_sale and @entries.all_changes(before.entries, (at, was, now) => {
+    some(:sale(sale)) = inside(now)?.movement else return true
+    billed.has(at) or (was is not none and sale.bill is none)
+  })
+}
+
+fn Sale.is_for(self, item: Item, bill: Bill, number: Int) -> Bool {
+  @bill == number and @order == item.order and @cancelled == bill.cancelled
+}
