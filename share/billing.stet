@@ -21,3 +21,15 @@ pub fn amount(order: Order, prices: Prices?) -> Paise {
 
   prices?.of_goods(order) else 0
 }
+
+// What a day's bills come to. The amounts and `unpriced_items` leave out those that were cancelled.
+pub data Takings {
+  cash: Paise = 0,
+  upi: Paise = 0,
+  credit: Paise = 0,
+  unpriced_items: Int = 0,
+  bills_made: Int = 0,
+  bills_cancelled: Int = 0,
+}
+
+pub fn Takings.total(self) -> Paise { @cash + @upi + @credit }

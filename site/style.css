@@ -101,6 +101,12 @@ fieldset[name=code] { display: contents }
 
 .sale-text { display: inline-flex; flex-wrap: wrap; gap: .125rem .5rem; align-items: baseline }
 
+/* A bill's amounts line up on the right, and never break. */
+.receipt { width: 26rem; overflow-wrap: anywhere }
+.receipt footer { position: sticky; bottom: 0; background: var(--popover) }
+.amount { white-space: nowrap; font-weight: 600; font-variant-numeric: tabular-nums }
+.total { display: flex; flex-wrap: wrap; gap: 0 1rem; justify-content: space-between; align-items: center; font-size: 1.2rem }
+
 /* What the count found. */
 .remarks { display: grid; gap: .125rem; margin: 0; padding: 0; list-style: none }
 .remarks li { display: flex; gap: .375rem; align-items: center; margin: 0; font-weight: 550 }

@@ -4,6 +4,7 @@ import calls
 import time { Date }
 import server/backend { Tx, User }
 import server/private_rows { Private, Reader }
+import ../share/billing { Takings }
 import ../share/line { Line }
 import ./roles { Role }
 import ./state { Bill, Day, Entry, EntryKey, Movement, Stamp, State, Van }
@@ -136,6 +137,15 @@ pub fn Permit.movements(self, db: State, date: Date, product_id: Str) -> List<Mo
 
 pub fn Permit.bill(self, db: State, date: Date, number: Int) -> Bill {
   @open(db.bills.get((@van_id, date, number)) else fail calls.not_found("There's no such bill."))
+}
+
+// The day's bills, oldest first. Each comes with its number.
+pub fn Permit.bills(self, db: State, date: Date) -> List<(Int, Bill)> {
+  db.bills.all().under((@van_id, date)).map(row => (row.key().2, @open(row.value())))
+}
+
+pub fn Permit.takings(self, db: State, date: Date) -> Takings {
+  state.takings_of(db.bills.all().under((@van_id, date)).values().map(row => @open(row)))
 }
 
 fn Permit.open<T: Copy + Owned>(self, stored: Private<T>) -> T {

@@ -119,6 +119,7 @@ fn have_outsiders_pry(depot: Depot) {
     _ = outsider.post_call(unloading)
     _ = outsider.post_call(Server.days.book(depot.van_1, monday))
     _ = outsider.post_call(Server.entries.list(depot.van_1, monday))
+    _ = outsider.post_call(Server.bills.list(depot.van_1, monday))
     _ = outsider.post_call(Server.bills.get(depot.van_1, monday, 1))
   }
 }

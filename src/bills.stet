@@ -30,6 +30,12 @@ fn BillSummary.new(db: State, number: Int, bill: Bill) -> BillSummary {
   }
 }
 
+// The newest come first.
+export query list(user: User, db: State, van_id: Text, date: Date) -> List<BillSummary> {
+  permit = access.permit(db, user, :see, van_id)
+  permit.bills(db, date).map(((number, bill)) => BillSummary(db, number, bill)).reversed()
+}
+
 pub data ShownItem {
   key product_id: Text,
   product: Text,

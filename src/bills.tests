@@ -1,6 +1,8 @@
+import test_tabs { css }
 import server/scenarios
-import ./depot { Depot, loaded_depot, monday }
+import ./depot { Depot, depot_with_bills, loaded_depot, monday }
 import ./main { play }
+import ./products { repricing }
 
 with scenarios
 
@@ -45,5 +47,55 @@ test "another van's salesperson can't see or cancel a bill" {
 
     expect depot.sita.send(Server.bills.get(van_id, monday, 1)) fails e and e.message == reason
     expect depot.sita.send(Server.bills.cancel(van_id, monday, 1)) fails e and e.kind is :not_found
+  })
+}
+
+// ## Through the page
+
+test "a day lists its bills, and adds up those that stand" with test_tabs {
+  play(() => {
+    tab = depot_with_bills().ravi.open_tab("/")
+    tab.click("Bills")
+    expect tab.texts(css("tbody td")).chunks(5).map(cells => cells.join(" | ")) == [
+      "Bill 4 Cancelled |  | Cash | 2:30 pm | ₹121.50",
+      "Bill 3 | Balaji Stores | Credit | 2:30 pm | ₹107.50",
+      "Bill 2 |  | UPI | 2:30 pm | ₹520.00",
+      "Bill 1 | Patil Kirana | Cash | 2:30 pm | ₹566.60",
+    ]
+    for part in ["Bills", "Evening"] {
+      tab.click(css("[role=tab]", text: part))
+      expect tab.texts(css(".takings dd")) == ["₹1,194.10", "₹566.60", "₹520.00", "₹107.50"]
+    }
+  })
+}
+
+test "a bill is opened to show the shop, and can be cancelled from there" with test_tabs {
+  play(() => {
+    depot = loaded_depot()
+    tab = depot.ravi.open_tab("/")
+    tab.click("Bills")
+    expect tab.is_visible("There are no bills.")
+
+    _ = depot.kiran.send(repricing(depot.kiran, depot.tea, none))
+    _ = depot.ravi.send(depot.patils_order())
+    scenarios.wait(15s)
+    expect tab.is_visible("1 item had no price.")
+    tab.click("Bill 1")
+    expect tab.texts(css(".receipt h3, .receipt li, .receipt .total")) == [
+      "Patil Kirana",
+      "Shampoo 1 carton × ₹320.00 2 strips × ₹14.00 4 sachets × ₹0.90 ₹351.60",
+      "Tea 2 strips No price",
+      "Total Cash ₹351.60",
+    ]
+
+    tab.click("Cancel Bill 1")
+    expect tab.is_visible(
+      "The van gets back 1 carton + 2 strips + 4 sachets of Shampoo, 2 strips of Tea. What was opened for it stays open: 1 carton of Tea."
+    )
+    tab.click("Cancel the bill")
+    expect tab.is_visible("Cancelled by ravi, 2:30 pm") and not tab.is_visible("Cancel Bill 1")
+    tab.click("Done")
+    expect tab.texts(css(".takings dd"))[0] == "₹0.00"
+      and not tab.is_visible("1 item had no price.")
   })
 }

@@ -3,6 +3,7 @@ import calls
 import time { Date }
 import unicode
 import server/backend { Now, Tx, User }
+import ../share/billing { Takings }
 import ../share/india
 import ../share/line { Line }
 import ../share/money { Prices }
@@ -29,6 +30,7 @@ pub data Book {
   today: Date,
   lines: List<NamedLine>,
   prices: Map<Text, Prices>,  // as they are now, by product id
+  takings: Takings,
   closing: ShownClosing?,
   may_sell: Bool,
   may_cancel_sales: Bool,
@@ -60,6 +62,7 @@ fn read_book(db: State, user: User, now: Moment, van_id: Str, date: Date) -> Boo
     closing: closing.map(it => ShownClosing { made: Signature(db, it.made), note: it.note }),
     prices: prices_of(db, lines),
     lines,
+    takings: permit.takings(db, date),
     may_sell: is_open and date <= today and access.may(user, :sell, permit.van),
     may_cancel_sales: is_open and access.may(user, :cancel_sale, permit.van),
     may_keep_stock: is_open and access.may(user, :keep_stock, permit.van),

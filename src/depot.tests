@@ -6,6 +6,7 @@ import ../share/billing { NewItem, Offer, Payment }
 import ../share/goods { Goods }
 import ../share/handover { Order, Quantity }
 import ../share/packs { Count, Stock, Unit }
+import ./bills
 import ./closing
 import ./days { Book }
 import ./loading
@@ -129,6 +130,20 @@ pub fn Depot.sell(
   date: Date = monday,
 ) {
   _ = @ravi.send(@sale(product_id, quantity, unit, shop: shop, date: date))
+}
+
+// Monday has Patil's cash bill, one by UPI, one on credit, and a cash bill that opened a carton of
+// shampoo and was cancelled.
+pub fn depot_with_bills() -> Depot {
+  depot = loaded_depot()
+  _ = depot.ravi.send(depot.patils_order())
+  _ = depot.ravi.send(depot.sale(depot.tea, 1, :carton, payment: :upi))
+  _ = depot.ravi.send(depot.sale(depot.tea, 1, :strip, shop: "Balaji Stores", payment: :credit))
+  strip = Stock { strips: 1 }
+  last =
+    depot.ravi.send(depot.billing([depot.item(depot.shampoo, strip), depot.item(depot.tea, strip)]))
+  depot.ravi.send(Server.bills.cancel(depot.van_1, monday, last))
+  depot
 }
 
 // The call that would close Van 1's day with a count that matches its book.

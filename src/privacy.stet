@@ -21,6 +21,7 @@ pub type Call =
   | load(Date, List<Goods>)
   | unload(Date, List<Goods>)
   | sell(Date, List<NewItem>, shop: Note, Payment)
+  | list_bills(Date)
   | get_bill(Date, number: Int)
   | cancel_bill(Date, number: Int)
   | cancel_sale(Date, product_id: Text, id: Text)
@@ -36,6 +37,7 @@ fn send(call: Call, user: User, edit db: State, edit tx: Tx, now: Now, van_id: T
     :unload(date, rows) => loading.unload(user, edit db, edit tx, van_id, date, rows)
     :sell(date, wanted, shop, payment) =>
       _ = sales.sell(user, edit db, edit tx, van_id, date, wanted, shop, payment)
+    :list_bills(date) => _ = bills.list(user, db, van_id, date)
     :get_bill(date, number) => _ = bills.get(user, db, van_id, date, number)
     :cancel_bill(date, number) => bills.cancel(user, edit db, edit tx, van_id, date, number)
     :cancel_sale(date, product_id, id) =>

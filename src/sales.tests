@@ -308,7 +308,7 @@ test "a long list of products can be searched, and the van's page fits a small p
 
     tab = depot.ravi.open_tab("/")
     tab.resize(340, 640)
-    for target in ["Entries", "Evening", "Stock"] {
+    for target in ["Bills", "Entries", "Evening", "Stock"] {
       tab.click(target)
       expect not tab.overflows_horizontally(css("html"))
     }

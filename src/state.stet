@@ -11,7 +11,7 @@ import server/members
 import server/private_rows { Private }
 import server/saved_state
 import server/store
-import ../share/billing { Payment }
+import ../share/billing { Payment, Takings }
 import ../share/handover { Handover, Order, Quantity }
 import ../share/line { Line, Opened }
 import ../share/money { Paise, Prices }
@@ -89,6 +89,25 @@ pub data Bill {
 } where not items.is_empty()
 
 pub fn Bill.total(self) -> Paise { @items.sum(item => billing.amount(item.order, item.prices)) }
+
+pub fn takings_of(bills: [Bill]) -> Takings {
+  var takings = Takings { bills_made: bills.size }
+  for bill in bills {
+    if bill.cancelled is not none {
+      takings.bills_cancelled += 1
+      continue
+    }
+
+    takings.unpriced_items += bill.items.count(item => item.prices is none)
+    match bill.payment {
+      :cash => takings.cash += bill.total()
+      :upi => takings.upi += bill.total()
+      :credit => takings.credit += bill.total()
+    }
+  }
+
+  takings
+}
 
 // Lines, entries and bills are private to their van, and only access.stet lets someone look inside.
 pub type State {

@@ -3,6 +3,7 @@ import icons { Icon }
 import time { Date }
 import widgets/tabs
 import ../../src/days { Book }
+import ./bills_table { BillsTable }
 import ./entries_table { EntriesTable }
 import ./evening_sheet { EveningSheet }
 import ./layout { Shell }
@@ -17,6 +18,7 @@ view DayScreen(van_id: Text, date: Date) at "/vans/{van_id}/{date}" in Shell {
 
 table Part | title: Str {
   stock    | "Stock"
+  bills    | "Bills"
   entries  | "Entries"
   evening  | "Evening"
 }
@@ -49,6 +51,7 @@ pub view DayPage(book: Book) {
   <tabs.Panel id="day" class="stack">
     match @part {
       :stock => <StockCards book={book}/>
+      :bills => <BillsTable book={book}/>
       :entries => <EntriesTable book={book}/>
       :evening => <EveningSheet book={book}/>
     }

@@ -4,6 +4,7 @@ import extra/data_table
 import ../../share/line { Line }
 import ../../share/packs { Stock }
 import ../../src/days { Book }
+import ./bills_table { TakingsFigures }
 import ./findings_views { FindingsPanel }
 import ./pack_views { StockText }
 
@@ -28,6 +29,7 @@ pub view EveningSheet(book: Book) {
   live table = data_table.table(@rows, row => row.id, @columns, is_paged: false)
 
   if book.closing is not none { <FindingsPanel lines={book.lines}/> }
+  <TakingsFigures takings={book.takings}/>
   <data_table.Table
     table={@table}
     class="evening"
