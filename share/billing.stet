@@ -1,4 +1,5 @@
 // What the page and the server both need to know about a bill.
+import calls { CallError }
 import ./handover { Order }
 import ./money { Paise, Prices }
 import ./packs { Stock }
@@ -11,6 +12,20 @@ pub table Payment | title: Str {
 
 // A product's stock and prices, from which a salesperson is told what to hand over and to charge.
 pub data Offer { stock: Stock, prices: Prices? }
+
+// Has a sentence for each thing that's different `now`.
+pub fn Offer.changes(self, now: Offer, product: Str) -> Text {
+  claim result.is_empty() == (self == now)
+
+  var said = ""
+  if @stock != now.stock { said.add("The van's stock of {product} has just changed. ") }
+  if @prices != now.prices { said.add("The prices of {product} have just changed. ") }
+  said
+}
+
+pub fn out_of_date(changes: Str) -> CallError {
+  calls.invalid("{changes}Check the bill, and try again.").with_code("changed_elsewhere")
+}
 
 // An item of a bill that hasn't been recorded yet.
 pub data NewItem { product_id: Text, order: Order, seen: Offer }

@@ -24,6 +24,9 @@ fieldset[name=code] { display: contents }
   .toasts { --toasts-inset: .5rem .5rem auto .5rem; width: auto }
 }
 
+/* A bill's reminder has a line for each item. */
+.toast { max-height: 40dvh; overflow-y: auto; white-space: pre-line; align-items: start }
+
 /* The screens that a visitor sees. */
 .lobby { max-width: 28rem; padding-top: 8vh }
 .masthead { display: grid; gap: .25rem; justify-items: center; text-align: center }
@@ -77,7 +80,7 @@ fieldset[name=code] { display: contents }
 
 /* A sale is entered with one thumb at a shop's counter, so its controls are large. */
 .product > header button { min-width: 4.5rem; min-height: 2.75rem }
-.sale { width: 26rem }
+.sale { width: 26rem; overflow-anchor: none; scroll-padding-block: 5rem 10rem }
 .sale form { gap: .75rem }
 .sale footer { position: sticky; bottom: 0; background: var(--popover) }
 .sale footer button { flex: 1; min-height: 2.75rem }
@@ -85,12 +88,26 @@ fieldset[name=code] { display: contents }
 .stepper { display: grid; grid-template-columns: 4rem 1fr 4rem; gap: .5rem }
 .stepper :is(button, input) { width: 100%; height: 3.25rem }
 .stepper input { font-size: 1.6rem; font-weight: 650; text-align: center }
-.units { display: flex; width: 100% }
-.units button { flex: 1; height: 2.75rem; padding-inline: .25rem }
+.units, .payments { display: flex; flex-wrap: nowrap; width: 100% }
+:is(.units, .payments) button { flex: 1; height: 2.75rem; padding-inline: .25rem; gap: .125rem }
+.units .mix { flex: none; padding-inline: .625rem }
+.mixed { display: grid; grid-template-columns: 5.5rem minmax(0, 1fr); gap: .5rem; align-items: center }
+.mixed > span { display: flex; gap: .25rem; align-items: center }
+.mixed .stepper { grid-template-columns: 2.75rem 1fr 2.75rem; gap: .25rem }
+.mixed .stepper :is(button, input) { height: 2.75rem; padding-inline: .25rem; font-size: 1.25rem }
+.item { display: grid; gap: .5rem }
+.item > * { margin-block: 0 }
+.item + .item { padding-top: .75rem; border-top: 1px solid var(--border) }
+.item > header { display: grid; grid-template-columns: 1fr auto; gap: .5rem; align-items: baseline }
+.item :is(h2, .amount) { font-size: 1.1rem; overflow-wrap: anywhere }
+.sale footer .total { flex-basis: 100% }
 .shop .link { margin-top: .5rem }
 
 /* The advice keeps its height, so that the buttons don't move as the numbers change. */
-.advice { display: grid; gap: .5rem; align-content: start; min-height: 10.25rem }
+.advice { display: grid; gap: .5rem; align-content: start }
+.editing .advice { min-height: 10.25rem }
+.item:not(.editing) .advice li { padding-block: .25rem; font-size: .95rem }
+.item:not(.editing) .advice .muted { display: none }
 .advice ol { display: grid; gap: .25rem; padding: 0; list-style: none }
 .advice li { display: flex; gap: .625rem; align-items: center; margin: 0; padding: .5rem .75rem; border-radius: var(--radius); font-size: 1.05rem; font-weight: 600 }
 .advice li svg { flex: none; width: 1.5rem; height: 1.5rem }

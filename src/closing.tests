@@ -346,7 +346,7 @@ test "a salesperson who is entering a sale as the day closes is told why it wasn
     tab = depot.ravi.open_tab("/")
     tab.click("Sell Tea")
     tab.set_network(:late_request(2s))
-    tab.click("Record the sale")
+    tab.click("Record the bill")
     depot.kiran.send(depot.closing_as_booked())
     wait(4s)
     expect tab.has_text(css("body"), closed)

@@ -2,7 +2,7 @@
 import calls
 import time { Date }
 import server/backend { Tx, User }
-import ../share/billing { NewItem, Payment }
+import ../share/billing { NewItem, Offer, Payment }
 import ../share/india
 import ./access { Permit }
 import ./days
@@ -59,18 +59,10 @@ fn check_as_seen(db: State, permit: Permit, date: Date, wanted: [NewItem]) {
     product = db.products.get(product_id) else fail calls.invalid("There's no such product.")
     on_van =
       permit.line(db, date, product_id) else fail calls.invalid("{product.name} isn't on the van.")
-    if seen.stock != on_van.left {
-      changes.add("The van's stock of {product.name} has just changed. ")
-    }
-
-    if seen.prices != product.prices {
-      changes.add("The prices of {product.name} have just changed. ")
-    }
+    changes.add(seen.changes(Offer { stock: on_van.left, prices: product.prices }, product.name))
   }
 
-  if not changes.is_empty() {
-    fail calls.invalid("{changes}Check the bill, and try again.").with_code("changed_elsewhere")
-  }
+  if not changes.is_empty() { fail billing.out_of_date(changes) }
 }
 
 fn sell_item(

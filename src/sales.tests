@@ -184,6 +184,7 @@ test "a bill is refused if a price has changed on its way, and earlier bills sta
       and e.message == "The prices of Tea have just changed. Check the bill, and try again."
     expect depot.ravi.send(depot.sale(depot.tea, 1, :strip)) == 2
     expect bill_text(depot, 1)[1] == "₹107.50" and bill_text(depot, 2)[1] == "₹110.00"
+    expect depot.book().takings.cash == 217_50
   })
 }
 
@@ -216,8 +217,9 @@ test "the salesperson is told what to open and what to hand over" with test_tabs
     ]
     expect advice_for(tab, "3", "Strips")
       == ["Open 1 carton", "Hand over 3 strips", "That leaves 2 cartons + 23 strips + 5 sachets."]
-    expect advice_for(tab, "4", "Cartons") == ["There isn't enough on the van for 4 cartons."]
-    expect tab.is_disabled("Record the sale")
+    expect advice_for(tab, "4", "Cartons")
+      == ["There isn't enough Shampoo on the van for 4 cartons."]
+    expect tab.is_disabled("Record the bill")
     expect advice_for(tab, each("", "0", "1.5"), "Strips") == ["Enter how many the shop wants."]
     expect advice_for(tab, "39", "Sachets") == [
       "Open 1 carton",
@@ -227,9 +229,9 @@ test "the salesperson is told what to open and what to hand over" with test_tabs
     ]
 
     tab.click("One more")
-    tab.click("Record the sale")
+    tab.click("Record the bill")
     expect tab.is_visible(
-      "Recorded. Open 1 carton + 1 strip. Hand over 2 strips + 8 sachets of Shampoo."
+      "Recorded Bill 1, for ₹36.00. Open 1 carton + 1 strip. Hand over 2 strips + 8 sachets of Shampoo."
     )
     expect tab.texts(css(".tile"))
       == ["2 cartons", "23 strips", "13 sachets", "2 cartons", "0 strips", "0 sachets"]
@@ -248,7 +250,7 @@ test "a carton that can only be made up of loose strips comes with a warning" wi
       "Tell the shop that it won't all be in sealed cartons.",
       "That leaves nothing.",
     ]
-    tab.click("Record the sale")
+    tab.click("Record the bill")
     expect tab.is_visible("None left") and not tab.is_visible("Sell Tea")
   })
 }
@@ -274,10 +276,10 @@ test "a sale is recorded once, whatever the network does" with test_tabs {
     tab = depot.ravi.open_tab("/")
     tab.click("Sell Shampoo")
     tab.set_network(each(:lost_request(1), :lost_reply(1), :repeat(5s)))
-    tab.click("Record the sale")
+    tab.click("Record the bill")
     wait(45s)
     expect depot.left()[0] == "Shampoo: 3 cartons + 1 strip + 5 sachets"
-    expect not tab.is_visible("Record the sale")
+    expect not tab.is_visible("Record the bill")
   })
 }
 
@@ -288,7 +290,7 @@ test "a sale is stopped if its advice went out of date on the way" with test_tab
     tab.click("Sell Tea")
     expect tab.is_visible("Open 1 carton")
     tab.set_network(:late_request(2s))
-    tab.click("Record the sale")
+    tab.click("Record the bill")
     depot.kiran.send(Server.loading.load(depot.van_1, monday, [row_of(depot.tea, 0, 2, 0)]))
     wait(15s)
     expect tab.has_text(css("dialog"), "The van's stock of Tea has just changed.")
@@ -317,5 +319,132 @@ test "a long list of products can be searched, and the van's page fits a small p
     expect tab.texts(css(".product h2")) == ["Tea"]
     tab.click("Sell Tea")
     expect not tab.overflows_horizontally(css("dialog"))
+  })
+}
+
+fn add_product(tab: BrowserTab, name: Str) {
+  tab.click("Add a product")
+  tab.click(css("[role=option]", text: name))
+}
+
+// Types in Patil's order, and leaves Tea's controls showing.
+fn type_patils_order(tab: BrowserTab) {
+  tab.click("Sell Shampoo")
+  tab.click("Mix units")
+  tab.click("One more carton")
+  tab.click("One more strip")
+  tab.type("Sachets", "4")
+  add_product(tab, "Tea")
+  tab.click("One more")
+  tab.type("Shop, if you like", "Patil Kirana")
+}
+
+fn draft_text(tab: BrowserTab) -> List<Text> {
+  tab.texts(css(".item h2, .amount, .advice li, .total"))
+}
+
+test "before recording, the salesperson sees each item's advice and amount, and the total"
+    with test_tabs {
+  play(() => {
+    depot = loaded_depot()
+    tab = depot.ravi.open_tab("/")
+    tab.resize(340, 640)
+    type_patils_order(tab)
+    expect draft_text(tab) == [
+      "Shampoo",
+      "₹351.60",
+      "Don't open anything",
+      "Hand over 1 carton + 2 strips + 4 sachets",
+      "Tea",
+      "₹215.00",
+      "Open 1 carton",
+      "Hand over 2 strips",
+      "Total Cash ₹566.60",
+    ]
+    expect not tab.overflows_horizontally(css("dialog")) and not tab.is_visible("Add a product")
+    tab.click("Record the bill")
+    expect tab.has_text(css(".toast"), "Recorded Bill 1, for ₹566.60.")
+      and tab.has_text(css(".toast"), "Open 1 carton. Hand over 2 strips of Tea.")
+    expect depot.left() == after_patil and depot.book().takings.cash == 566_60
+  })
+}
+
+test "items can be changed and dropped, and a bill on credit needs its shop" with test_tabs {
+  play(() => {
+    depot = loaded_depot()
+    tab = depot.ravi.open_tab("/")
+    type_patils_order(tab)
+    tab.click("Change Shampoo")
+    expect tab.is_focused("One more carton")
+    tab.press("escape")
+    tab.click("Keep it")
+    tab.click("One fewer carton")
+    tab.type("Strips", "")
+    tab.click("Drop Tea")
+    tab.click("Credit")
+    expect draft_text(tab)
+      == ["Shampoo", "₹3.60", "Don't open anything", "Hand over 4 sachets", "Total Credit ₹3.60"]
+
+    tab.type("Shop", " ")
+    tab.click("Record the bill")
+    expect tab.is_visible("A bill on credit needs the shop's name.")
+    tab.type("Shop", "Balaji")
+    tab.click("Record the bill")
+    expect depot.book().takings == billing.Takings { credit: 3_60, bills_made: 1 }
+  })
+}
+
+test "a cash sale of one carton takes three taps, even with no price" with test_tabs {
+  play(() => {
+    depot = loaded_depot()
+    _ = depot.kiran.send(repricing(depot.kiran, depot.tea, none))
+    tab = depot.ravi.open_tab("/")
+    tab.click("Sell Tea")
+    tab.click("Cartons")
+    expect tab.texts(css(".amount, .total")) == ["No price", "Total Cash ₹0.00"]
+    tab.click("Record the bill")
+    expect depot.left()[1] == "Tea: 1 carton"
+  })
+}
+
+test "a figure that doesn't read isn't sold as 0, and Enter in the search records nothing"
+    with test_tabs {
+  play(() => {
+    depot = loaded_depot()
+    tab = depot.ravi.open_tab("/")
+    tab.click("Sell Tea")
+    tab.type("Add a product", "soap")
+    tab.press_in("Add a product", "enter")
+    expect depot.left() == as_loaded
+
+    tab.click("Mix units")
+    tab.type("Sachets", each("1.5", "-1"))
+    tab.press_in("Sachets", "enter")
+    expect depot.left() == as_loaded
+  })
+}
+
+test "a new price stops a bill once, whether or not the page has had it, and what was typed stays"
+    with test_tabs {
+  play(() => {
+    depot = loaded_depot()
+    tab = depot.ravi.open_tab("/")
+    type_patils_order(tab)
+    is_on_its_way = each(true, false)
+    if is_on_its_way {
+      tab.set_network(:late_request(2s))
+      tab.click("Record the bill")
+    }
+
+    _ = depot.kiran.send(repricing(depot.kiran, depot.tea, Prices { ..tea_prices, strip: 110 }))
+    wait(15s)
+    if not is_on_its_way { tab.click("Record the bill") }
+    expect tab.is_visible("The prices of Tea have just changed. Check the bill, and try again.")
+    expect depot.left() == as_loaded and tab.value("Shop, if you like") == "Patil Kirana"
+    expect tab.texts(css(".amount, .total")) == ["₹351.60", "₹220.00", "Total Cash ₹571.60"]
+
+    tab.set_network(:ok)
+    tab.click("Record the bill")
+    expect depot.left() == after_patil and depot.book().takings.cash == 571_60
   })
 }

@@ -1,8 +1,8 @@
 // What's on the van, with a card for each product. Its salesperson sells from here.
 import text_search
 import ../../src/days { Book, NamedLine }
+import ./bill_dialog { BillDialog }
 import ./pack_views { StockTiles, packing_text }
-import ./sale_dialog { SaleDialog }
 
 // Up to this many products are quicker to scroll through than to search.
 const few_products = 6
@@ -30,8 +30,8 @@ pub view StockCards(book: Book) {
       <StockCard named={named} may_sell={book.may_sell} on.sell={@selling_id = named.product_id}/>
     }
   </ul>
-  if book.lines.first_where(named => named.product_id == @selling_id) is some(named) {
-    <SaleDialog book={book} named={named} key={named.product_id} on.close={@selling_id = none}/>
+  if @selling_id is some(id) {
+    <BillDialog book={book} first_product_id={id} key={id} on.close={@selling_id = none}/>
   }
 }
 
