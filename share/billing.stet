@@ -1,7 +1,7 @@
 // What the page and the server both need to know about a bill.
 import calls { CallError }
 import ./handover { Order }
-import ./money { Paise, Prices }
+import ./money { Cash, Paise, Prices }
 import ./packs { Stock }
 
 pub table Payment | title: Str {
@@ -48,3 +48,24 @@ pub data Takings {
 }
 
 pub fn Takings.total(self) -> Paise { @cash + @upi + @credit }
+
+// A day's bills, and the cash that was handed in for them.
+pub data Cashing { takings: Takings, handed_in: Cash }
+
+// A blank that has been skipped mustn't be taken to mean that all the cash is missing.
+pub fn Cashing.of(takings: Takings, typed: Cash?) -> Cashing {
+  claim fails == (typed is none and takings.cash != 0)
+  claim if succeeds { result == Cashing { takings, handed_in: typed else 0 } }
+
+  if typed is none and takings.cash != 0 {
+    fail calls.invalid(
+      "Enter the cash that was handed in. If there was none, enter 0.",
+      field: "cash",
+    )
+  }
+
+  Cashing { takings, handed_in: typed else 0 }
+}
+
+// This is negative if the cash is short.
+pub fn Cashing.surplus(self) -> Paise { i128(@handed_in.units) - @takings.cash }

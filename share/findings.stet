@@ -1,6 +1,7 @@
 // Compares the evening's count of a product with the book. The book never opens a pack without
 // need, so this is where it comes out if a person has.
 import ./line { Line }
+import ./money { Paise }
 import ./packs { Count, Stock }
 
 pub data Findings {
@@ -93,21 +94,23 @@ pub proof fn a_loss_is_only_a_shortage(line: Line, counted: Stock) {
   claim compare(line, counted).surplus < 0
 }
 
-// Sums up the findings for several products. Their sachets differ, so amounts aren't added up.
+// Sums up a day's findings. Its products' sachets differ, so their amounts aren't added up.
 pub data Tally {
   needless_cartons: Int,
   products_short: Int,
   products_over: Int,
   extra_sealed_cartons: Int,
   other_differences: Int,  // products where something was found, but none of the above
+  cash_surplus: Paise,     // negative if the cash is short
 }
 
-pub fn Tally.of(all: [Findings]) -> Tally {
+pub fn Tally.of(all: [Findings], cash_surplus: Paise) -> Tally {
   Tally {
     needless_cartons: all.sum(found => found.cartons_opened_without_need()),
     products_short: all.count(found => found.surplus < 0),
     products_over: all.count(found => found.surplus > 0),
     extra_sealed_cartons: all.sum(found => Int(found.extra_sealed_cartons)),
     other_differences: all.count(found => found != Findings {} and not found.is_serious()),
+    cash_surplus,
   }
 }

@@ -61,11 +61,12 @@ const nothing_found = Tally {
   products_over: 0,
   extra_sealed_cartons: 0,
   other_differences: 0,
+  cash_surplus: 0,
 }
 
 test "a tally counts a product that's out by one sachet, and keeps smaller differences apart" {
   all = [found(3, 2, 5), found(3, 2, 4), found(1, 50, 5), found(3, 2, 6), found(3, 1, 21)]
-  expect Tally.of(all) == Tally {
+  expect Tally.of(all, 0) == Tally {
     ..nothing_found,
     needless_cartons: 2,
     products_short: 1,
@@ -73,11 +74,11 @@ test "a tally counts a product that's out by one sachet, and keeps smaller diffe
     other_differences: 1,
   }
 
-  expect Tally.of([]) == nothing_found
+  expect Tally.of([], 0) == nothing_found
 }
 
 test "a tally adds up extra sealed cartons, and a serious finding isn't a smaller difference too" {
   all = [found(5, 2, 5), found(4, 0, 0), found(3, 1, 22), found(2, 2, 5)]
-  expect Tally.of(all)
+  expect Tally.of(all, 0)
     == Tally { ..nothing_found, products_short: 1, products_over: 3, extra_sealed_cartons: 3 }
 }

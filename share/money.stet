@@ -6,6 +6,8 @@ pub type Rupees = Decimal(2)
 
 pub type Price = Rupees where 0.01 <= it <= 100_000, "Enter a price from ₹0.01 to ₹1,00,000."
 
+pub type Cash = Rupees where it >= 0, "Enter an amount from ₹0 up."
+
 pub data Prices { carton: Price, strip: Price, sachet: Price }
 
 // An amount that's worked out. Nothing limits a month's sales, so an Int could overflow.

@@ -9,7 +9,7 @@ import ./account { joined, signed_in }
 import ./bills
 import ./closing
 import ./days
-import ./depot { Depot, loaded_depot, monday, row_of }
+import ./depot { Depot, loaded_depot, monday, row_of, seen_in }
 import ./entries
 import ./history
 import ./loading
@@ -70,13 +70,14 @@ test "a salesperson can't tell what another van's count found, or what was noted
   set_time_limit(5m)
   two_worlds.run(play, worlds => {
     depot = loaded_depot()
-    (seen, shampoo) = (Seen.of(depot.book().lines), row_of(depot.shampoo, 3, 2, 5))
+    (seen, shampoo) = (seen_in(depot.book()), row_of(depot.shampoo, 3, 2, 5))
     (as_booked, short) = (
       Server.closing.close_day(
         depot.van_1,
         monday,
         seen,
         [shampoo, row_of(depot.tea, 2, 0, 0)],
+        none,
         "Fine",
       ),
       Server.closing.close_day(
@@ -84,6 +85,7 @@ test "a salesperson can't tell what another van's count found, or what was noted
         monday,
         seen,
         [shampoo, row_of(depot.tea, 0, 4, 0)],
+        5,
         "Stolen",
       ),
     )
@@ -170,8 +172,8 @@ fn loaded_van(keeper: TestClient, name: Name, salesperson_id: Text, rows: List<G
 }
 
 fn close_as_loaded(keeper: TestClient, van: Str, rows: List<Goods>) {
-  seen = Seen.of(keeper.send(Server.days.book(van, monday)).lines)
-  keeper.send(Server.closing.close_day(van, monday, seen, rows, ""))
+  seen = seen_in(keeper.send(Server.days.book(van, monday)))
+  keeper.send(Server.closing.close_day(van, monday, seen, rows, none, ""))
 }
 
 fn sell_and_cancel(salesperson: TestClient, van: Str, shop: Note) {

@@ -33,3 +33,7 @@ fn State.keeps_bills_whole(self, before: State) -> Bool {
 fn Sale.is_for(self, item: Item, bill: Bill, number: Int) -> Bool {
   @bill == number and @order == item.order and @cancelled == bill.cancelled
 }
+
+fn State.takings(self, day: DayKey) -> Takings {
+  takings_of(@bills.all().under(day).values().filter_map(row => inside(some(row))))
+}

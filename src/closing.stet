@@ -1,17 +1,22 @@
-// The storekeeper counts a van in the evening, and closes its day.
+// The storekeeper counts a van and its cash in the evening, and closes its day.
 import calls { Seen }
 import time { Date }
 import server/backend { Tx, User }
+import ../share/billing { Cashing, Takings }
 import ../share/goods { Goods }
 import ../share/india
+import ../share/money { Cash }
 import ./access { Permit }
 import ./days { NamedLine }
 import ./state { Closing, Day, Stamp, State }
 
 pub type Note = state.Note
 
-// The count is judged against the lines that the storekeeper has `seen`. So if a sale gets in just
-// before this, they have to look again.
+// What the evening's count is judged against. Every bill that's made or cancelled changes
+// `takings`.
+pub data Expected { lines: List<NamedLine>, takings: Takings }
+
+// If a bill gets in just before this, the storekeeper hasn't `seen` it, and has to look again.
 // allow(mass-assignment): Those lines are only compared with the saved ones.
 export mutation close_day(
   user: User,
@@ -19,8 +24,9 @@ export mutation close_day(
   edit tx: Tx,
   van_id: Text,
   date: Date,
-  seen: Seen<List<NamedLine>>,
+  seen: Seen<Expected>,
   counts: List<Goods>,
+  cash: Cash?,
   note: Note,
 ) {
   permit = access.permit(db, user, :keep_stock, van_id)
@@ -30,14 +36,16 @@ export mutation close_day(
   }
 
   lines = days.named_lines(db, permit, date)
+  takings = permit.takings(db, date)
   seen.check_unchanged(
-    lines,
+    Expected { lines, takings },
     message: "The book has just changed. Check the count against it again.",
   )
   closing = Closing {
     made: Stamp { user_id: user.id, at: tx.now },
     note,
     seller_ids: seller_ids(db, permit, date),
+    cashing: Cashing.of(takings, cash),
   }
 
   count_lines(edit db, permit, date, lines, counts)

@@ -3,7 +3,7 @@ import test_tabs { BrowserTab, css }
 import server/scenarios { kill, start, wait }
 import ../share/goods { Goods }
 import ./bills
-import ./depot { Depot, loaded_depot, monday, row_of, tuesday }
+import ./depot { Depot, depot_with_bills, loaded_depot, monday, row_of, tuesday }
 import ./entries { ShownMovement, cancelling_newest }
 import ./history
 import ./loading
@@ -211,8 +211,9 @@ test "a carton that was opened for a cancelled sale is pointed out late in a lon
     tab = open_count(depot)
     tab.click("Shampoo is as in the book")
     type_count(tab, "Tea", 1, 5, 0)
+    tab.type(cash_field, "222")
     found = "1 carton opened without need, for a cancelled sale"
-    expect tab.texts(css(".remarks li")) == ["Matches the book", found]
+    expect tab.texts(css(".remarks li")) == ["Matches the book", found, "Matches the book"]
     expect last_question(tab) == "1 carton opened without need. {no_way_back} Tea: {found}"
     expect_closed_with(tab, ["1 carton opened without need"])
   })
@@ -354,6 +355,8 @@ test "a salesperson who is entering a sale as the day closes is told why it wasn
   })
 }
 
+const cash_field = "Cash handed in, ₹"
+
 fn open_count(depot: Depot) -> BrowserTab {
   tab = depot.kiran.open_tab("/vans/{depot.van_1}/{monday}")
   tab.click("Count and close")
@@ -365,8 +368,11 @@ test "the storekeeper is shown what's wrong as they count, and closes the day" w
     depot = loaded_depot()
     depot.sell(depot.tea, 2, :strip)
     tab = open_count(depot)
-    expect tab.texts(css(".sheet-row p"))
-      == ["Should be left: 3 cartons + 2 strips + 5 sachets", "Should be left: 1 carton + 3 strips"]
+    expect tab.texts(css(".sheet-row p")) == [
+      "Should be left: 3 cartons + 2 strips + 5 sachets",
+      "Should be left: 1 carton + 3 strips",
+      "Due: ₹215.00",
+    ]
     tab.click("Shampoo is as in the book")
     tab.click("Close the day")
     expect tab.is_visible("Tea hasn't been counted. If there's none left, enter 0.")
@@ -380,6 +386,7 @@ test "the storekeeper is shown what's wrong as they count, and closes the day" w
     expect tab.texts(css(".remarks li"))[1..]
       == ["1 carton opened without need", "1 strip opened without need", "Short by 2 sachets"]
 
+    tab.type(cash_field, "215")
     tab.type("Note, if you like", "Rain got in")
     tab.click("Close the day")
     expect tab.has_text(css("dialog"), "1 carton opened without need, 1 product short.")
@@ -409,6 +416,7 @@ test "a sale that comes in during the count stops the closing until it has been 
       and tab.is_visible("Over by 60 sachets (1 carton)")
 
     tab.type("Cartons of Tea", "1")
+    tab.type(cash_field, "520")
     tab.click("Close the day")
     tab.click("Close it")
     expect tab.is_visible("The count matched the book, and nothing was opened without need.")
@@ -487,6 +495,7 @@ test "a count that turns loose goods into a sealed carton is serious, and is sti
     tab = open_count(depot)
     tab.click("Shampoo is as in the book")
     type_count(tab, "Tea", 2, 0, 0)
+    tab.type(cash_field, "9.25")
     sealed = "1 more sealed carton than the book expects"
     expect last_question(tab)
       == "1 product over, {sealed}. {no_way_back} Tea: {sealed}; Over by 1 sachet"
@@ -578,5 +587,110 @@ test "the question's buttons are in view on a phone, however many products it na
     }
 
     expect_closed_with(tab, ["22 products short"])
+  })
+}
+
+// ## The evening's cash
+
+const no_cash = "Enter the cash that was handed in. If there was none, enter 0."
+
+test "cash that's short is a serious finding, and doesn't carry over" with test_tabs {
+  play(() => {
+    depot = depot_with_bills()
+    expect depot.left() == ["Shampoo: 1 carton + 24 strips + 1 sachet", "Tea: 2 strips"]
+    tab = open_count(depot)
+    tab.click("Shampoo is as in the book")
+    type_count(tab, "Tea", 0, 1, 0)
+    tab.click("Close the day")
+    expect tab.is_visible(no_cash) and not tab.is_visible("Close it")
+    for typed in ["-1", "550.001"] {
+      tab.type(cash_field, typed)
+      tab.click("Close the day")
+      expect tab.count(css(".field-error")) == 1 and not tab.is_visible("Close it")
+    }
+
+    tab.type(cash_field, "550")
+    found: List<Text> = ["1 carton opened without need", "1 product short", "Cash short by ₹16.60"]
+    expect last_question(tab).starts_with("{found.join(", ")}. {no_way_back}")
+    expect_closed_with(tab, found)
+    expect depot.sell(depot.tea, 1, :strip) fails e and e.message == closed
+    expect depot.ravi.send(Server.bills.cancel(depot.van_1, monday, 1)) fails e
+      and e.message == closed
+
+    phone = depot.ravi.open_tab("/")
+    expect phone.texts(css(".remarks li"))[1..]
+      == ["Short by 12 sachets (1 strip)", "Cash short by ₹16.60"]
+    expect phone.texts(css(".takings dd"))
+      == ["₹1,194.10", "₹566.60", "₹520.00", "₹107.50", "₹550.00"]
+
+    tab.close()
+    phone.close()
+    wait(18h)
+    depot.kiran.send(Server.days.start(depot.van_1, tuesday))
+    expect depot.book(date: tuesday).takings == Takings {}
+    expect depot.ravi.send(depot.sale(depot.tea, 1, :strip, date: tuesday)) == 1
+  })
+}
+
+test "the cash may be blank only if none is due" {
+  play(() => {
+    depot = loaded_depot()
+    payment = each(billing.Payment.cash, :upi, :credit)
+    _ = depot.ravi.send(depot.sale(depot.tea, 2, :carton, shop: "Patil", payment: payment))
+    counts = [row_of(depot.shampoo, 3, 2, 5)]
+    if payment is :cash {
+      expect depot.kiran.send(depot.closing(counts, none)) fails e and e.message == no_cash
+    }
+
+    depot.kiran.send(depot.closing(counts, if payment is :cash { 0 } else { none }))
+    expect depot.book().closing?.cashing?.surplus() == if payment is :cash { -1_040_00 } else { 0 }
+  })
+}
+
+test "a bill that's made and then cancelled during the count stops the closing" {
+  play(() => {
+    depot = loaded_depot()
+    closing = depot.closing_as_booked()
+    depot.sell(depot.tea, 1, :carton)
+    depot.ravi.send(cancelling_newest(depot))
+    expect depot.kiran.send(closing) fails e and e.code == "changed_elsewhere"
+  })
+}
+
+test "a cash bill that's redone by UPI during the count stops the closing" with test_tabs {
+  play(() => {
+    depot = loaded_depot()
+    depot.sell(depot.tea, 1, :carton)
+    tab = open_count(depot)
+    tab.click("Shampoo is as in the book")
+    tab.click("Tea is as in the book")
+    tab.type(cash_field, "520")
+    expect last_question(tab) == "The count matches the book. {no_way_back}"
+    depot.ravi.send(cancelling_newest(depot))
+    expect depot.ravi.send(depot.sale(depot.tea, 1, :carton, payment: :upi)) == 2
+    wait(each(0s, 15s))
+    tab.click("Close it")
+    expect tab.has_text(css("form"), "changed") and depot.book().closing is none
+    expect tab.is_visible("Due: ₹0.00") and tab.is_visible("Cash over by ₹520.00")
+
+    tab.type(cash_field, "5")
+    expect last_question(tab) == "Cash over by ₹5.00. {no_way_back}"
+    expect_closed_with(tab, ["Cash over by ₹5.00"])
+  })
+}
+
+test "the cash comes after extra sealed cartons, and just before smaller differences"
+    with test_tabs {
+  play(() => {
+    depot = loaded_depot()
+    depot.sell(depot.tea, 1, :strip)
+    depot.ravi.send(cancelling_newest(depot))
+    tab = open_count(depot)
+    type_count(tab, "Shampoo", 3, 1, 21)
+    type_count(tab, "Tea", 2, 0, 0)
+    tab.type(cash_field, "0.01")
+    expect last_question(tab).starts_with(
+      "1 more sealed carton than the book expects, Cash over by ₹0.01, 1 smaller difference."
+    )
   })
 }

@@ -3,7 +3,7 @@ import calls
 import time { Date }
 import unicode
 import server/backend { Now, Tx, User }
-import ../share/billing { Takings }
+import ../share/billing { Cashing, Takings }
 import ../share/india
 import ../share/line { Line }
 import ../share/money { Prices }
@@ -20,7 +20,7 @@ pub fn Signature.new(db: State, stamp: Stamp) -> Signature {
 
 pub data NamedLine { key product_id: Text, product: Text, line: Line }
 
-pub data ShownClosing { made: Signature, note: Text }
+pub data ShownClosing { made: Signature, note: Text, cashing: Cashing? }
 
 pub data Book {
   van_id: Text,
@@ -59,7 +59,11 @@ fn read_book(db: State, user: User, now: Moment, van_id: Str, date: Date) -> Boo
     route: permit.van.route,
     date,
     today,
-    closing: closing.map(it => ShownClosing { made: Signature(db, it.made), note: it.note }),
+    closing: closing.map(it => ShownClosing {
+      made: Signature(db, it.made),
+      note: it.note,
+      cashing: it.cashing,
+    }),
     prices: prices_of(db, lines),
     lines,
     takings: permit.takings(db, date),

@@ -5,9 +5,10 @@ import server/scenarios { TestClient }
 import ../share/billing { NewItem, Offer, Payment }
 import ../share/goods { Goods }
 import ../share/handover { Order, Quantity }
+import ../share/money { Cash, Rupees }
 import ../share/packs { Count, Stock, Unit }
 import ./bills
-import ./closing
+import ./closing { Expected }
 import ./days { Book }
 import ./loading
 import ./people { invited }
@@ -152,9 +153,25 @@ pub fn Depot.closing_as_booked(self, date: Date = monday) -> ExportCall<()> {
   counts = lines.map(
     it => row_of(it.product_id, it.line.left.cartons, it.line.left.strips, it.line.left.sachets)
   )
-  Server.closing.close_day(@van_1, date, Seen.of(lines), counts, "")
+  @closing(counts, @cash_due(date), date: date)
 }
 
+fn Depot.cash_due(self, date: Date) -> Cash { Rupees.units(Int(@book(date).takings.cash)) }
+
+pub fn seen_in(book: Book) -> Seen<Expected> {
+  Seen.of(Expected { lines: book.lines, takings: book.takings })
+}
+
+pub fn Depot.closing(
+  self,
+  counts: List<Goods>,
+  cash: Cash?,
+  date: Date = monday,
+) -> ExportCall<()> {
+  Server.closing.close_day(@van_1, date, seen_in(@book(date)), counts, cash, "")
+}
+
+// All the cash that's due is handed in.
 pub fn Depot.close(self, counts: List<Goods>, date: Date = monday) {
-  @kiran.send(Server.closing.close_day(@van_1, date, Seen.of(@book(date).lines), counts, ""))
+  @kiran.send(@closing(counts, @cash_due(date), date: date))
 }

@@ -30,7 +30,10 @@ pub fn summary(db: State, permit: Permit, date: Date) -> DaySummary {
     sellers: (closing?.seller_ids else []).map(id => account.name_of(db, id)),
     cartons_on_van: lines.sum(line => Int(line.on_van().cartons)),
     cartons_opened_for_sales: lines.sum(line => Int(line.opened.cartons)),
-    tally: Tally.of(lines.map(line => findings.at_closing(line))),
+    tally: Tally.of(
+      lines.map(line => findings.at_closing(line)),
+      closing?.cashing?.surplus() else 0,
+    ),
   }
 }
 

@@ -4,9 +4,10 @@ import time { Date }
 import server/backend { Now, Tx, User }
 import ../share/billing { NewItem, Payment }
 import ../share/goods { Goods }
+import ../share/money { Cash }
 import ./bills
-import ./closing
-import ./days { NamedLine }
+import ./closing { Expected }
+import ./days
 import ./entries
 import ./loading
 import ./sales
@@ -25,7 +26,7 @@ pub type Call =
   | get_bill(Date, number: Int)
   | cancel_bill(Date, number: Int)
   | cancel_sale(Date, product_id: Text, id: Text)
-  | close_day(Date, Seen<List<NamedLine>>, List<Goods>, Note)
+  | close_day(Date, Seen<Expected>, List<Goods>, Cash?, Note)
 
 fn send(call: Call, user: User, edit db: State, edit tx: Tx, now: Now, van_id: Text) {
   match call {
@@ -42,8 +43,8 @@ fn send(call: Call, user: User, edit db: State, edit tx: Tx, now: Now, van_id: T
     :cancel_bill(date, number) => bills.cancel(user, edit db, edit tx, van_id, date, number)
     :cancel_sale(date, product_id, id) =>
       entries.cancel_sale(user, edit db, edit tx, van_id, date, product_id, id)
-    :close_day(date, seen, counts, note) =>
-      closing.close_day(user, edit db, edit tx, van_id, date, seen, counts, note)
+    :close_day(date, seen, counts, cash, note) =>
+      closing.close_day(user, edit db, edit tx, van_id, date, seen, counts, cash, note)
   }
 }
 

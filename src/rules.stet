@@ -202,6 +202,15 @@ pub State is saved_state.Stored {
       "a bill and its sales are saved together, and cancelled together",
       after.keeps_bills_whole(before),
     )
+
+    kept_takings = tx.keeps_rule(
+      "a day is closed with what its bills come to",
+      days.all_changes(before.days, (key, _, now) => {
+        closing = now?.closing else return true
+        closing.cashing?.takings == after.takings(key)
+      }),
+    )
+    proved require kept_takings
   }
 
   // These say how the rows agree with one another. Besides judging each change, they're tested on

@@ -11,7 +11,7 @@ import server/members
 import server/private_rows { Private }
 import server/saved_state
 import server/store
-import ../share/billing { Payment, Takings }
+import ../share/billing { Cashing, Payment, Takings }
 import ../share/handover { Handover, Order, Quantity }
 import ../share/line { Line, Opened }
 import ../share/money { Paise, Prices }
@@ -46,7 +46,8 @@ pub VanIndexes is store.Indexes<Text, Van> {
 pub data Stamp { user_id: Text, at: Moment }
 
 // `seller_ids` are those who entered the day's sales, so that a summary needn't read them all.
-pub data Closing { made: Stamp, note: Note, seller_ids: List<Text> }
+// `cashing` is none only if the day was closed before there were bills.
+pub data Closing { made: Stamp, note: Note, seller_ids: List<Text>, cashing: Cashing? = none }
 
 // One van's day. Its lines, entries and bills are under the same key: the van's id and the date.
 pub data Day { started: Stamp, closing: Closing? = none }

@@ -94,7 +94,8 @@ fn cancel(edit current: State, cancelled: Sale) {
 }
 
 fn close(edit current: State, counted: Stock) {
-  closing = Closing { made: stamp("keeper"), note: "", seller_ids: ["ravi"] }
+  cashing = Cashing { takings: Takings { cash: 430_00, bills_made: 1 }, handed_in: 400 }
+  closing = Closing { made: stamp("keeper"), note: "", seller_ids: ["ravi"], cashing }
   put_line(edit current, Line { ..tea_line(current), counted })
   current.days.put(("van", monday), Day { started: stamp("keeper"), closing })
 }
@@ -509,4 +510,19 @@ test "a bill isn't cancelled without its sales, nor a sale without its bill" {
     cancel(edit it, Sale { ..ravis_sale(), cancelled: stamp("ravi") })
     edit_bill(edit it, 1, bill => bill.cancelled = none)
   }) == whole_bills
+}
+
+test "a day is closed with what its bills come to" {
+  understated = Cashing { takings: Takings { cash: 400_00, bills_made: 1 }, handed_in: 400 }
+  closing = Closing {
+    made: stamp("keeper"),
+    note: "",
+    seller_ids: [],
+    cashing: each(none, some(understated)),
+  }
+
+  expect broken_by("keeper", it => {
+    close(edit it, Stock { strips: 9 })
+    it.days.put(("van", monday), Day { started: stamp("keeper"), closing })
+  }) == "a day is closed with what its bills come to"
 }

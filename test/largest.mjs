@@ -61,7 +61,8 @@ async function playDay(van, productIds) {
   assert.equal(cartonsLeft(book), 2 * productIds.length);
 
   const counts = productIds.map((id) => rowOf(id, book.lines[0].line.left.cartons));
-  await call("closing/close_day", { ...day, seen: book.lines, counts, note: "" });
+  const seen = { lines: book.lines, takings: book.takings };
+  await call("closing/close_day", { ...day, seen, counts, cash: null, note: "" });
   const nextDay = await startNextDay(day.van_id);
   assert.equal(cartonsLeft(await call("days/book", nextDay)), 2 * productIds.length);
 }

@@ -1,7 +1,6 @@
 // A day's bills, and what they come to.
 import fields
 import extra/data_table
-import ../../share/billing { Takings }
 import ../../share/money
 import ../../src/bills { BillSummary }
 import ../../src/days { Book }
@@ -36,7 +35,7 @@ pub view BillsTable(book: Book) {
   live rows = @loaded.map(all => all.map(bill => Row(bill)))
   live table = data_table.table(@rows, row => "{row.number}", @columns)
 
-  <TakingsFigures takings={book.takings}/>
+  <TakingsFigures book={book}/>
   <data_table.Table table={@table} label="Bills" empty="There are no bills.">
     view cell(row, field) {
       match field {
@@ -58,12 +57,20 @@ pub view BillsTable(book: Book) {
   }
 }
 
-pub view TakingsFigures(takings: Takings) {
+pub view TakingsFigures(book: Book) {
+  // A day that was closed before there were bills may well have had sales.
+  if book.closing is some(closing) and closing.cashing is none { return }
+
+  takings = book.takings
+
   <dl class="figures takings">
     <div><dt>"Sales"</dt><dd>{money.text(takings.total())}</dd></div>
     <div><dt>"Cash due"</dt><dd>{money.text(takings.cash)}</dd></div>
     <div><dt>"UPI"</dt><dd>{money.text(takings.upi)}</dd></div>
     <div><dt>"Credit"</dt><dd>{money.text(takings.credit)}</dd></div>
+    if book.closing?.cashing is some(cashing) {
+      <div><dt>"Cash handed in"</dt><dd>{money.text(cashing.handed_in.units)}</dd></div>
+    }
   </dl>
   if takings.unpriced_items > 0 {
     <p class="warning">"{takings.unpriced_items.with_noun("item", "items")} had no price."</p>

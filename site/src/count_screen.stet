@@ -1,15 +1,17 @@
-// Where the storekeeper counts a van in the evening, and closes its day.
+// Where the storekeeper counts a van and its cash in the evening, and closes its day.
 import calls
 import router
 import time { Date }
 import widgets/dialog
+import ../../share/billing { Cashing, Takings }
 import ../../share/findings { Findings, Tally }
 import ../../share/goods { Goods }
 import ../../share/line { Line }
+import ../../share/money { Cash }
 import ../../share/packs { Count, Stock }
-import ../../src/closing
+import ../../src/closing { Expected }
 import ../../src/days { Book, NamedLine }
-import ./findings_views { Remark, RemarkList, remarks, serious, tally_remarks }
+import ./findings_views { Remark, RemarkList, cash_remark, remarks, serious, tally_remarks }
 import ./layout { Field, Shell }
 import ./loading_screens { CantKeepStock, LevelField }
 import ./pack_views { day_text }
@@ -30,16 +32,16 @@ view CountScreen(van_id: Text, date: Date) at "/vans/{van_id}/{date}/count" in S
 }
 
 view CountForm(book: Book) {
-  live decision = calls.deciding_on(book.lines)
+  live decision = calls.deciding_on(Expected { lines: book.lines, takings: book.takings })
 
   fn go_back() { router.push("/vans/{book.van_id}/{book.date}") }
 
-  fn close_day(counts: List<Goods>, note: closing.Note) {
+  fn close_day(counts: List<Goods>, cash: Cash?, note: closing.Note) {
     seen = @decision.seen
     question = "Close {day_text(book.date)} for {book.van}?"
-    detail = last_warning(book.lines, counts)
+    detail = last_warning(book, counts, cash)
     if await dialog.confirm(question, detail: detail, accept: "Close it", decline: "Not yet") {
-      await Server.closing.close_day(book.van_id, book.date, seen, counts, note)
+      await Server.closing.close_day(book.van_id, book.date, seen, counts, cash, note)
       go_back()
     }
   }
@@ -47,6 +49,7 @@ view CountForm(book: Book) {
   // allow(unchecked-edit): The count starts blank, and the call checks the book that was shown.
   <form class="sheet" key={1} on.submit={await close_day(form)}>
     for row, named in book.lines key named.product_id { <CountRow row={row} named={named}/> }
+    <CashRow takings={book.takings}/>
     <div class="sheet-row"><Field label="Note, if you like" name="note" autocomplete="off"/></div>
     <footer>
       <button type="button" on.click={go_back()}>"Cancel"</button>
@@ -57,9 +60,9 @@ view CountForm(book: Book) {
 
 // Sums up the count, and then has a paragraph for each product with a serious finding. Fails if the
 // count isn't finished.
-fn last_warning(lines: [NamedLine], counts: [Goods]) -> Text {
+fn last_warning(book: Book, counts: [Goods], cash: Cash?) -> Text {
   var all = List<Findings>(), products = ""
-  for named in lines {
+  for named in book.lines {
     counted = goods.count_of(counts, named.product_id, named.line.left)
       else fail calls.invalid(goods.not_counted(named.product))
     all.push(findings.compare(named.line, counted))
@@ -69,7 +72,8 @@ fn last_warning(lines: [NamedLine], counts: [Goods]) -> Text {
     }
   }
 
-  found = tally_remarks(Tally.of(all)).map(remark => remark.text)
+  tally = Tally.of(all, Cashing.of(book.takings, cash).surplus())
+  found = tally_remarks(tally).map(remark => remark.text)
   verdict = if found.is_empty() { "The count matches the book" } else { found.join(", ") }
   "{verdict}. A closed day takes no more sales, and can't be opened again.{products}"
 }
@@ -129,6 +133,35 @@ view CountRow(row: Int, named: NamedLine) {
         >
           "As in the book"
         </button>
+      }
+    </div>
+  </div>
+}
+
+view CashRow(takings: Takings) {
+  var typed: Cash? = none
+
+  <div class="sheet-row">
+    <hgroup>
+      <h2>"Cash"</h2>
+      <p>
+        "Due: {money.text(takings.cash)}"
+        if takings.unpriced_items > 0 {
+          " · {takings.unpriced_items.with_noun("item", "items")} had no price"
+        }
+      </p>
+    </hgroup>
+    <Field
+      label="Cash handed in, ₹"
+      name="cash"
+      value={edit @typed}
+      inputmode="decimal"
+      autocomplete="off"
+    />
+    <div class="verdict" role="status">
+      if @typed is some(handed_in) {
+        surplus = Cashing { takings, handed_in }.surplus()
+        <RemarkList remarks={if surplus == 0 { [] } else { [cash_remark(surplus)] }}/>
       }
     </div>
   </div>

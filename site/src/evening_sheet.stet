@@ -28,8 +28,10 @@ pub view EveningSheet(book: Book) {
   live rows = book.lines.map(named => Row { id: named.product_id, product: named.product })
   live table = data_table.table(@rows, row => row.id, @columns, is_paged: false)
 
-  if book.closing is not none { <FindingsPanel lines={book.lines}/> }
-  <TakingsFigures takings={book.takings}/>
+  if book.closing is some(closing) {
+    <FindingsPanel lines={book.lines} cash_surplus={closing.cashing?.surplus() else 0}/>
+  }
+  <TakingsFigures book={book}/>
   <data_table.Table
     table={@table}
     class="evening"

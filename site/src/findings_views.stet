@@ -1,7 +1,9 @@
 // Puts what the evening's count found into words.
 import icons { Icon }
+import ../../share/billing { Cashing }
 import ../../share/findings { Findings, Tally }
 import ../../share/line { Line }
+import ../../share/money { Paise }
 import ../../share/packs { Packing, Stock, Unit }
 import ../../src/days { NamedLine }
 
@@ -70,6 +72,8 @@ pub fn tally_remarks(tally: Tally) -> List<Remark> {
     all.push(serious(more_than_expected(tally.extra_sealed_cartons, "sealed carton")))
   }
 
+  if tally.cash_surplus != 0 { all.push(cash_remark(tally.cash_surplus)) }
+
   if tally.other_differences > 0 {
     all.push(mild(tally.other_differences.with_noun("smaller difference", "smaller differences")))
   }
@@ -79,7 +83,12 @@ pub fn tally_remarks(tally: Tally) -> List<Remark> {
 
 // The harm that must never happen: tomorrow starts with goods or seals that the book doesn't have,
 // and the count was called a match, or only a smaller difference. `day` is all that was found.
-pub proof fn more_than_the_book_is_never_played_down(line: Line, counted: Stock, day: [Findings]) {
+pub proof fn more_than_the_book_is_never_played_down(
+  line: Line,
+  counted: Stock,
+  day: [Findings],
+  cash_surplus: Paise,
+) {
   spec found = findings.compare(line, counted)
 
   require day.has(found)
@@ -87,8 +96,25 @@ pub proof fn more_than_the_book_is_never_played_down(line: Line, counted: Stock,
     or counted.cartons > line.left.cartons
 
   claim remarks(found, line.packing).any(remark => remark.is_serious)
-  claim tally_remarks(Tally.of(day)).any(remark => remark.is_serious)
-  claim Tally.of([found]).other_differences == 0
+  claim tally_remarks(Tally.of(day, cash_surplus)).any(remark => remark.is_serious)
+  claim Tally.of([found], cash_surplus).other_differences == 0
+}
+
+// Nor does a difference in the cash ever pass, however small it is and whatever else was found.
+pub proof fn wrong_cash_is_never_played_down(cashing: Cashing, day: [Findings]) {
+  require cashing.handed_in.units != cashing.takings.cash
+
+  claim tally_remarks(Tally.of(day, cashing.surplus())).any(remark => remark.is_serious)
+}
+
+pub fn cash_remark(surplus: Paise) -> Remark {
+  serious(
+    if surplus < 0 {
+      "Cash short by {money.text(-surplus)}"
+    } else {
+      "Cash over by {money.text(surplus)}"
+    }
+  )
 }
 
 pub fn serious(text: Str) -> Remark { Remark { text, is_serious: true } }
@@ -120,12 +146,12 @@ pub view RemarkList(remarks: List<Remark>) {
 }
 
 // What was found on a van that has been counted.
-pub view FindingsPanel(lines: List<NamedLine>) {
+pub view FindingsPanel(lines: List<NamedLine>, cash_surplus: Paise) {
   live flagged = lines
     .map(named => (copy named, remarks(findings.at_closing(named.line), named.line.packing)))
     .filter(((_, found)) => not found.is_empty())
 
-  if @flagged.is_empty() {
+  if @flagged.is_empty() and cash_surplus == 0 {
     <p class="alert success">"The count matched the book, and nothing was opened without need."</p>
   } else {
     <div class="card findings">
@@ -133,6 +159,9 @@ pub view FindingsPanel(lines: List<NamedLine>) {
       <ul class="list">
         for (named, found) in @flagged key named.product_id {
           <li><b>{named.product}</b> " " <RemarkList remarks={found}/></li>
+        }
+        if cash_surplus != 0 {
+          <li><b>"Cash"</b> " " <RemarkList remarks={[cash_remark(cash_surplus)]}/></li>
         }
       </ul>
     </div>
