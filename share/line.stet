@@ -4,6 +4,7 @@ must only panic explicitly
 import bytes { Bytes }
 import json { Json }
 import ./handover { Handover, Order, Way }
+import ./money { Prices }
 import ./packs { Count, Packing, Stock, max_sachets }
 
 // How many packs have been opened.
@@ -28,8 +29,9 @@ pub data Line {
   sold: Stock = Stock {},  // as it was handed over
   opened: Opened = Opened {},
   left: Stock = Stock {},
-  spare_cartons: Count = 0,  // opened, though the sales that stand didn't need them
-  counted: Stock? = none,    // what the storekeeper found in the evening
+  spare_cartons: Count = 0,        // opened, though the sales that stand didn't need them
+  counted: Stock? = none,          // what the storekeeper found in the evening
+  closing_prices: Prices? = none,  // as they were then, to say what a shortage was worth
 }
   where brought_forward.total(packing) + loaded.total(packing) <= max_sachets
     and brought_forward.cartons + loaded.cartons
@@ -109,13 +111,13 @@ pub fn Line.after_cancelling(self, sale: Handover) -> Line {
 }
 
 // Returns none if the count can't be true.
-pub fn Line.after_counting(self, count: Stock) -> Line? {
+pub fn Line.after_counting(self, count: Stock, closing_prices: Prices?) -> Line? {
   claim (result is not none) == @could_hold(count)
   claim if result is some(line) {
-    line == Line { ..self, counted: count } and line.could_hold(count)
+    line == Line { ..self, counted: count, closing_prices } and line.could_hold(count)
   }
 
-  if @could_hold(count) { Line { ..self, counted: count } } else { none }
+  if @could_hold(count) { Line { ..self, counted: count, closing_prices } } else { none }
 }
 
 // A count can differ from the book in most ways. But it can't have more sealed packs than the van

@@ -76,6 +76,19 @@ pub fn Stock.text(self) -> Text {
   Unit.all.filter(unit => @at(unit) > 0).map(unit => unit.text(@at(unit))).join(" + ")
 }
 
+// As many cartons as fit in that many sachets, then strips, then sachets.
+pub fn Packing.in_packs(self, sachets: Count) -> Stock {
+  claim result.total(self) == sachets
+  claim result.strips < @strips_per_carton and result.sachets < @sachets_per_strip
+
+  strips = sachets / @sachets_per_strip
+  Stock {
+    cartons: strips / @strips_per_carton,
+    strips: strips % @strips_per_carton,
+    sachets: sachets % @sachets_per_strip,
+  }
+}
+
 pub fn Stock.plus(self, more: Stock) -> Stock {
   Stock {
     cartons: @cartons + more.cartons,

@@ -86,11 +86,11 @@ fn count_product(edit db: State, permit: Permit, date: Date, product_id: Str, co
   claim if succeeds and (old db).is_balanced() { db.is_balanced() }
 
   line = permit.line(db, date, product_id) else panic("it has just been listed")
-  product = days.product_name(db, product_id)
+  product = days.loaded_product(db, product_id)
   count = goods.count_of(counts, product_id, line.left)
-    else fail calls.invalid(goods.not_counted(product))
-  counted = line.after_counting(count) else fail calls.invalid(
-    "That's more sealed {product} than the van was given, and loose goods can't become a sealed pack. Count it again, or record the load that's missing."
+    else fail calls.invalid(goods.not_counted(product.name))
+  counted = line.after_counting(count, product.prices) else fail calls.invalid(
+    "That's more sealed {product.name} than the van was given, and loose goods can't become a sealed pack. Count it again, or record the load that's missing."
   )
 
   permit.put_line(edit db, date, product_id, counted)

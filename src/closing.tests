@@ -2,13 +2,14 @@ import tasks
 import test_tabs { BrowserTab, css }
 import server/scenarios { kill, start, wait }
 import ../share/goods { Goods }
+import ../share/money { Prices }
 import ./bills
 import ./depot { Depot, depot_with_bills, loaded_depot, monday, row_of, tuesday }
 import ./entries { ShownMovement, cancelling_newest }
 import ./history
 import ./loading
 import ./main { play }
-import ./products { ProductDetails, tea }
+import ./products { ProductDetails, repricing, tea }
 
 with scenarios
 
@@ -321,7 +322,7 @@ test "the evening sheet shows what should be left, and then what the count found
     wait(15s)
     expect tab.is_visible("Closed by kiran at 2:30 pm. No more sales can be added.")
     expect tab.texts(css(".findings b, .remarks li"))
-      == ["Shampoo", "1 carton opened without need", "Short by 32 sachets (2 strips)"]
+      == ["Shampoo", "1 carton opened without need", "Short by 32 sachets (2 strips), worth ₹28.00"]
     expect tab.texts(css("tr[aria-rowindex='2'] td"))[3..] == [
       "2 strips",
       "3 strips 6 sachets",
@@ -383,8 +384,11 @@ test "the storekeeper is shown what's wrong as they count, and closes the day" w
     tab.type("Cartons of Tea", "0")
     tab.type("Strips of Tea", "7")
     tab.type("Sachets of Tea", "10")
-    expect tab.texts(css(".remarks li"))[1..]
-      == ["1 carton opened without need", "1 strip opened without need", "Short by 2 sachets"]
+    expect tab.texts(css(".remarks li"))[1..] == [
+      "1 carton opened without need",
+      "1 strip opened without need",
+      "Short by 2 sachets, worth ₹18.50",
+    ]
 
     tab.type(cash_field, "215")
     tab.type("Note, if you like", "Rain got in")
@@ -517,7 +521,7 @@ test "a product can count under several findings, which come in a fixed order" w
         "2 cartons opened without need, 1 product short, 1 product over.",
         no_way_back,
         "Shampoo: 1 carton opened without need; Over by 4 sachets",
-        "Tea: 1 carton opened without need; Short by 12 sachets (1 strip)",
+        "Tea: 1 carton opened without need; Short by 12 sachets (1 strip), worth ₹107.50",
       ].join(" ")
     expect_closed_with(tab, ["2 cartons opened without need", "1 product short", "1 product over"])
   })
@@ -619,7 +623,7 @@ test "cash that's short is a serious finding, and doesn't carry over" with test_
 
     phone = depot.ravi.open_tab("/")
     expect phone.texts(css(".remarks li"))[1..]
-      == ["Short by 12 sachets (1 strip)", "Cash short by ₹16.60"]
+      == ["Short by 12 sachets (1 strip), worth ₹107.50", "Cash short by ₹16.60"]
     expect phone.texts(css(".takings dd"))
       == ["₹1,194.10", "₹566.60", "₹520.00", "₹107.50", "₹550.00"]
 
@@ -692,5 +696,38 @@ test "the cash comes after extra sealed cartons, and just before smaller differe
     expect last_question(tab).starts_with(
       "1 more sealed carton than the book expects, Cash over by ₹0.01, 1 smaller difference."
     )
+  })
+}
+
+// ## What a shortage is worth
+
+const doubled = Prices { carton: 640, strip: 28, sachet: 1.80 }
+
+test "a shortage says what it's worth, which isn't cash due and doesn't follow later prices"
+    with test_tabs {
+  play(() => {
+    depot = loaded_depot()
+    tab = open_count(depot)
+    type_count(tab, "Shampoo", 2, 1, 2)
+    tab.click("Tea is as in the book")
+    short = "Short by 403 sachets, worth ₹336.70"
+    expect tab.texts(css(".remarks .danger")) == [short]
+    expect last_question(tab) == "1 product short. {no_way_back} Shampoo: {short}"
+    expect_closed_with(tab, ["1 product short"])
+
+    _ = depot.kiran.send(repricing(depot.kiran, depot.shampoo, doubled))
+    expect depot.ravi.open_tab("/").texts(css(".remarks li")) == [short]
+  })
+}
+
+test "a shortage goes by the prices as the day is closed, if there are any then" with test_tabs {
+  play(() => {
+    depot = loaded_depot()
+    closing = depot.closing([row_of(depot.shampoo, 2, 1, 2), row_of(depot.tea, 2, 0, 0)], none)
+    (prices, worth) = each((some(doubled), ", worth ₹673.40"), (none, ""))
+    _ = depot.kiran.send(repricing(depot.kiran, depot.shampoo, prices))
+    depot.kiran.send(closing)
+    _ = depot.kiran.send(repricing(depot.kiran, depot.shampoo, Prices { ..doubled, carton: 1 }))
+    expect depot.ravi.open_tab("/").texts(css(".remarks li")) == ["Short by 403 sachets{worth}"]
   })
 }

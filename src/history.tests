@@ -49,7 +49,7 @@ test "a storekeeper sees the month's needless cartons in all, by van and by day"
 
     tab.click(css("tbody tr:first-child a"))
     expect tab.texts(css(".remarks li"))
-      == ["Short by 5 sachets", "1 carton opened without need, for a cancelled sale"]
+      == ["Short by 5 sachets, worth ₹4.50", "1 carton opened without need, for a cancelled sale"]
   })
 }
 

@@ -7,7 +7,7 @@ import ../../share/billing { Cashing, Takings }
 import ../../share/findings { Findings, Tally }
 import ../../share/goods { Goods }
 import ../../share/line { Line }
-import ../../share/money { Cash }
+import ../../share/money { Cash, Prices }
 import ../../share/packs { Count, Stock }
 import ../../src/closing { Expected }
 import ../../src/days { Book, NamedLine }
@@ -48,7 +48,9 @@ view CountForm(book: Book) {
 
   // allow(unchecked-edit): The count starts blank, and the call checks the book that was shown.
   <form class="sheet" key={1} on.submit={await close_day(form)}>
-    for row, named in book.lines key named.product_id { <CountRow row={row} named={named}/> }
+    for row, named in book.lines key named.product_id {
+      <CountRow row={row} named={named} prices={book.prices.get(named.product_id)}/>
+    }
     <CashRow takings={book.takings}/>
     <div class="sheet-row"><Field label="Note, if you like" name="note" autocomplete="off"/></div>
     <footer>
@@ -66,7 +68,8 @@ fn last_warning(book: Book, counts: [Goods], cash: Cash?) -> Text {
     counted = goods.count_of(counts, named.product_id, named.line.left)
       else fail calls.invalid(goods.not_counted(named.product))
     all.push(findings.compare(named.line, counted))
-    grave = row_remarks(named.line, counted).filter(remark => remark.is_serious)
+    grave = row_remarks(named.line, counted, book.prices.get(named.product_id))
+      .filter(remark => remark.is_serious)
     if not grave.is_empty() {
       products.add("\n\n{named.product}: {grave.map(remark => remark.text).join("; ")}")
     }
@@ -78,12 +81,12 @@ fn last_warning(book: Book, counts: [Goods], cash: Cash?) -> Text {
   "{verdict}. A closed day takes no more sales, and can't be opened again.{products}"
 }
 
-fn row_remarks(line: Line, counted: Stock) -> List<Remark> {
+fn row_remarks(line: Line, counted: Stock, prices: Prices?) -> List<Remark> {
   if not line.could_hold(counted) { return [serious("More sealed packs than the van was given")] }
-  remarks(findings.compare(line, counted), line.packing)
+  remarks(findings.compare(line, counted), line.packing, prices)
 }
 
-view CountRow(row: Int, named: NamedLine) {
+view CountRow(row: Int, named: NamedLine, prices: Prices?) {
   var cartons: Count? = none
   var strips: Count? = none
   var sachets: Count? = none
@@ -124,7 +127,7 @@ view CountRow(row: Int, named: NamedLine) {
     </div>
     <div class="verdict" role="status">
       match @counted {
-        some(stock) => <RemarkList remarks={row_remarks(@line, stock)}/>
+        some(stock) => <RemarkList remarks={row_remarks(@line, stock, prices)}/>
         none => <button
           type="button"
           class="small"

@@ -3,14 +3,14 @@ import icons { Icon }
 import ../../share/billing { Cashing }
 import ../../share/findings { Findings, Tally }
 import ../../share/line { Line }
-import ../../share/money { Paise }
+import ../../share/money { Paise, Prices }
 import ../../share/packs { Packing, Stock, Unit }
 import ../../src/days { NamedLine }
 
 pub data Remark { text: Text, is_serious: Bool }
 
 // Returns nothing if the count matches the book.
-pub fn remarks(found: Findings, packing: Packing) -> List<Remark> {
+pub fn remarks(found: Findings, packing: Packing, prices: Prices?) -> List<Remark> {
   // Each finding about cartons or about the amount looks serious, and nothing else does.
   claim result.count(remark => remark.is_serious)
     == Int(found.needless_cartons > 0)
@@ -44,7 +44,7 @@ pub fn remarks(found: Findings, packing: Packing) -> List<Remark> {
   }
 
   if found.surplus < 0 {
-    all.push(serious("Short by {amount_text(-found.surplus, packing)}"))
+    all.push(serious(shortage_text(-found.surplus, packing, prices)))
   }
 
   if found.surplus > 0 {
@@ -95,7 +95,10 @@ pub proof fn more_than_the_book_is_never_played_down(
   require counted.total(line.packing) > line.left.total(line.packing)
     or counted.cartons > line.left.cartons
 
-  claim remarks(found, line.packing).any(remark => remark.is_serious)
+  claim every prices: Prices? {
+    remarks(found, line.packing, prices).any(remark => remark.is_serious)
+  }
+
   claim tally_remarks(Tally.of(day, cash_surplus)).any(remark => remark.is_serious)
   claim Tally.of([found], cash_surplus).other_differences == 0
 }
@@ -124,6 +127,12 @@ fn more_than_expected(count: Int, pack: Str) -> Text {
   "{count.with_noun("more {pack}", "more {pack}s")} than the book expects"
 }
 
+fn shortage_text(sachets: Int, packing: Packing, prices: Prices?) -> Text {
+  short = "Short by {amount_text(sachets, packing)}"
+  worth = prices?.of_goods(packing.in_packs(sachets)) else return short
+  "{short}, worth {money.text(worth)}"
+}
+
 // Says "32 sachets (2 strips)", since a large number of sachets is hard to picture.
 fn amount_text(sachets: Int, packing: Packing) -> Text {
   plain = Unit.sachet.text(sachets)
@@ -145,10 +154,14 @@ pub view RemarkList(remarks: List<Remark>) {
   </ul>
 }
 
+fn closing_remarks(line: Line) -> List<Remark> {
+  remarks(findings.at_closing(line), line.packing, line.closing_prices)
+}
+
 // What was found on a van that has been counted.
 pub view FindingsPanel(lines: List<NamedLine>, cash_surplus: Paise) {
   live flagged = lines
-    .map(named => (copy named, remarks(findings.at_closing(named.line), named.line.packing)))
+    .map(named => (copy named, closing_remarks(named.line)))
     .filter(((_, found)) => not found.is_empty())
 
   if @flagged.is_empty() and cash_surplus == 0 {
