@@ -3,11 +3,12 @@ import time { Date, YearMonth }
 import server/backend { Now, User }
 import ../share/findings { Tally }
 import ../share/india
+import ../share/money { Paise }
 import ./access { Permit }
 import ./account
 import ./state { State }
 
-// `sellers` and `tally` are empty until the day is closed.
+// `sellers`, `sales` and `tally` are empty until the day is closed.
 pub data DaySummary {
   van_id: Text,
   van: Text,
@@ -16,6 +17,7 @@ pub data DaySummary {
   sellers: List<Text>,
   cartons_on_van: Int,
   cartons_opened_for_sales: Int,
+  sales: Paise?,  // also none if it was closed before there were bills
   tally: Tally,
 }
 
@@ -30,6 +32,7 @@ pub fn summary(db: State, permit: Permit, date: Date) -> DaySummary {
     sellers: (closing?.seller_ids else []).map(id => account.name_of(db, id)),
     cartons_on_van: lines.sum(line => Int(line.on_van().cartons)),
     cartons_opened_for_sales: lines.sum(line => Int(line.opened.cartons)),
+    sales: closing?.cashing?.takings.total(),
     tally: Tally.of(
       lines.map(line => findings.at_closing(line)),
       closing?.cashing?.surplus() else 0,

@@ -37,14 +37,14 @@ fn after_two_days() -> Depot {
 test "a storekeeper sees the month's needless cartons in all, by van and by day" {
   play(() => {
     tab = after_two_days().kiran.open_tab("/past-days")
-    expect tab.texts(css(".stats dd")) == ["4", "2", "1", "1 of 4"]
+    expect tab.texts(css(".stats:not(.money) dd")) == ["4", "2", "1", "1 of 4"]
     expect tab.texts(css(".bars li")) == ["Van 1 3", "Van 2 1"]
     expect tab.attribute(css(".bars li:last-child .bar"), "style") == "width: 33%;"
-    expect tab.texts(css("tbody td")).chunks(5).map(cells => cells.join(" | ")) == [
-      "Tue 2 Mar | Van 1 | ravi | 1 | 1 carton opened without need 1 product short",
-      "Tue 2 Mar | Van 2 |  | 0 | Matches the book",
-      "Mon 1 Mar | Van 1 | ravi | 1 | 2 cartons opened without need",
-      "Mon 1 Mar | Van 2 | sita | 0 | 1 carton opened without need",
+    expect tab.texts(css("tbody td")).chunks(6).map(cells => cells.join(" | ")) == [
+      "Tue 2 Mar | Van 1 | ravi | ₹0.00 | 1 | 1 carton opened without need 1 product short",
+      "Tue 2 Mar | Van 2 |  | ₹0.00 | 0 | Matches the book",
+      "Mon 1 Mar | Van 1 | ravi | ₹430.00 | 1 | 2 cartons opened without need",
+      "Mon 1 Mar | Van 2 | sita | ₹520.00 | 0 | 1 carton opened without need",
     ]
 
     tab.click(css("tbody tr:first-child a"))
@@ -57,7 +57,8 @@ test "a salesperson sees only their own van's days, a month at a time" {
   play(() => {
     depot = after_two_days()
     tab = depot.sita.open_tab("/past-days")
-    expect tab.texts(css(".stats dd")) == ["1", "0", "0", "1 of 2"]
+    expect tab.texts(css(".stats:not(.money) dd")) == ["1", "0", "0", "1 of 2"]
+    expect tab.texts(css(".money dd")) == ["₹520.00", "₹0.00", "₹0.00"]
     expect not tab.has_text(css("main"), "Van 1") and not tab.is_visible("Later")
     tab.click("Earlier")
     expect tab.is_visible("No day has been closed in February 2027.")
@@ -117,5 +118,42 @@ test "a day that's still open isn't among the past days, and shows what was brou
       == ["2 cartons 26 strips 4 sachets", "1 carton", "–", "–", "3 cartons 26 strips 4 sachets"]
     tab.click("Entries")
     expect tab.texts(css("tbody td"))[4] == "Mon 1 Mar, 2:30 pm"
+  })
+}
+
+test "a month has its sales, and one day's excess cash doesn't offset another's shortage" {
+  play(() => {
+    depot = loaded_depot()
+    depot.sell(depot.tea, 1, :carton)
+    depot.ravi.send(cancelling_newest(depot))
+    _ = depot.ravi.send(depot.sale(depot.tea, 1, :carton, payment: :upi))
+    tea_left = row_of(depot.tea, 1, 0, 0)
+    depot.kiran.send(depot.closing([row_of(depot.shampoo, 3, 2, 5), tea_left], 5))
+
+    wait(24h)
+    depot.kiran.send(Server.days.start(depot.van_1, tuesday))
+    depot.sell(depot.shampoo, 1, :strip, date: tuesday)
+    (cash, short) = each((money.Rupees(9), "₹5.00"), (money.Rupees(13), "₹1.00"))
+    depot.kiran.send(depot.closing([row_of(depot.shampoo, 3, 1, 5), tea_left], cash, date: tuesday))
+
+    tab = depot.kiran.open_tab("/past-days")
+    expect tab.texts(css(".money dd")) == ["₹534.00", short, "₹5.00"] and tab.is_visible("0 of 2")
+    expect tab.texts(css(".remarks li")) == ["Cash short by {short}", "Cash over by ₹5.00"]
+    expect tab.texts(css("tbody td:nth-child(4)")) == ["₹14.00", "₹520.00"]
+  })
+}
+
+test "days are sorted by their sales as amounts, and not as text" {
+  play(() => {
+    depot = loaded_depot()
+    depot.sell(depot.tea, 1, :sachet)
+    depot.kiran.send(depot.closing_as_booked())
+    wait(24h)
+    depot.kiran.send(Server.days.start(depot.van_1, tuesday))
+    depot.sell(depot.tea, 1, :strip, date: tuesday)
+    depot.kiran.send(depot.closing_as_booked(date: tuesday))
+    tab = depot.kiran.open_tab("/past-days")
+    tab.click(css("th button", text: "Sales"))
+    expect tab.texts(css("tbody td:nth-child(4)")) == ["₹9.25", "₹107.50"]
   })
 }

@@ -1,10 +1,11 @@
-// A month of closed days, and which vans have been opening cartons without need.
+// A month of closed days: their sales and cash, and which vans opened cartons without need.
 import fields
 import icons { Icon }
 import locale
 import time { Date, YearMonth }
 import extra/data_table
 import ../../share/findings { Tally }
+import ../../share/money { Paise }
 import ../../src/history { DaySummary, Month }
 import ./findings_views { RemarkList, tally_remarks }
 import ./layout { Shell }
@@ -23,6 +24,7 @@ view HistoryScreen(month: YearMonth? = none) at "/past-days" in Shell {
     <p class="empty">"No day has been closed in {@name}."</p>
   } else {
     <Totals days={@shown.days}/>
+    <MoneyTotals days={@shown.days}/>
     <VanBars days={@shown.days}/>
     <section><h2>"Day by day"</h2><DaysTable days={@shown.days}/></section>
   }
@@ -61,6 +63,18 @@ view Totals(days: List<DaySummary>) {
   </dl>
 }
 
+// One day's excess never offsets another's shortage.
+view MoneyTotals(days: List<DaySummary>) {
+  live short = days.sum(day => max(0, -day.tally.cash_surplus))
+  live over = days.sum(day => max(0, day.tally.cash_surplus))
+
+  <dl class="stats money">
+    <div><dt>"Sales"</dt><dd>{money.text(days.sum(day => day.sales else 0))}</dd></div>
+    <div><dt>"Cash short"</dt><dd class.danger={@short > 0}>{money.text(@short)}</dd></div>
+    <div><dt>"Cash over"</dt><dd class.danger={@over > 0}>{money.text(@over)}</dd></div>
+  </dl>
+}
+
 fn needless_by_van(days: [DaySummary]) -> List<(Text, Int)> {
   var totals = Map<Text, Int>()
   for day in days {
@@ -93,7 +107,15 @@ view VanBars(days: List<DaySummary>) {
   }
 }
 
-data Row { date: Date, van: Text, sellers: Text, opened: Int, van_id: Text, tally: Tally }
+data Row {
+  date: Date,
+  van: Text,
+  sellers: Text,
+  sales: Paise?,
+  opened: Int,
+  van_id: Text,
+  tally: Tally,
+}
 
 Row is fields.Fields
 
@@ -102,6 +124,7 @@ fn Row.new(day: DaySummary) -> Row {
     date: day.date,
     van: day.van,
     sellers: day.sellers.join(", "),
+    sales: day.sales,
     opened: day.cartons_opened_for_sales,
     van_id: day.van_id,
     tally: day.tally,
@@ -113,6 +136,7 @@ view DaysTable(days: List<DaySummary>) {
     data_table.column("date", "Day"),
     data_table.column("van", "Van", filter: true),
     data_table.column("sellers", "Sold by", filter: true),
+    data_table.column("sales", "Sales", numeric: true, searchable: false),
     data_table.column("opened", "Cartons opened for sales", cell_class: "wide-only"),
     data_table.column("tally", "What the count found", has_data: false),
   ]
@@ -127,6 +151,7 @@ view DaysTable(days: List<DaySummary>) {
     view cell(row, field) {
       match field {
         "date" => <a class="row-link" href="/vans/{row.van_id}/{row.date}">{day_text(row.date)}</a>
+        "sales" => "{row.sales.map(total => money.text(total)) else "–"}"
         "tally" => <RemarkList remarks={tally_remarks(row.tally)}/>
         else => "{@table.cell_text(row, field)}"
       }
