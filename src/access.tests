@@ -28,7 +28,7 @@ test "each route keeps users apart" with scenarios {
     :shared("/_calls/account/join"),
     :shared("/_calls/reset/*"),
 
-    // Only an old book has a sale for this to cancel. privacy.stet proves who is refused.
+    // Only an old book has a sale for this to cancel. upgrades.tests tries it on one.
     :untested("/_calls/entries/cancel_sale"),
   ])
 }

@@ -1,0 +1,2 @@
+
+312578324 11730 9 3 9693

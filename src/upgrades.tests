@@ -1,0 +1,89 @@
+// old_book/ is the data folder that the last release before bills left after a scene. In the usual
+// depot, Ravi sold 14 sachets of tea on Monday, which was closed as booked. He then sold 1 strip of
+// shampoo on Tuesday, which is still open.
+import test_tabs { css }
+import server/scenarios { anonymous, kill, start, wait }
+import ../share/money { shampoo_prices, tea_prices }
+import ./account { signed_in }
+import ./depot { Depot, monday, tuesday }
+import ./entries { cancelling_newest }
+import ./main { play_on }
+import ./products { repricing }
+import ./vans
+
+with scenarios, test_tabs
+
+const old_book = embed "old_book/"
+
+fn play_old_book(scene: fn(Depot)) {
+  paths = old_book.map(((name, _)) => "data/{name}")
+  var files = List<(Str, [u8])>()
+  for i, (_, contents) in old_book { files.push((paths[i], contents)) }
+  play_on(files, () => {
+    wait(24h * 10)  // so that the store forgets the old scene's request keys, which this one reuses
+    kiran = signed_in("kiran")
+    (fleet, listed) = (kiran.send(Server.vans.fleet()).vans, kiran.send(Server.products.list()))
+    scene(Depot {
+      kiran,
+      ravi: signed_in("ravi"),
+      sita: signed_in("sita"),
+      ravi_id: fleet[0].details.salesperson_id else never,
+      sita_id: fleet[1].details.salesperson_id else never,
+      van_1: fleet[0].id,
+      van_2: fleet[1].id,
+      shampoo: listed[0].id,
+      tea: listed[1].id,
+    })
+  })
+}
+
+test "a day that was closed before there were bills still matches, and has no sums of money" {
+  play_old_book(depot => {
+    tab = depot.kiran.open_tab("/past-days")
+    expect tab.texts(css("tbody td"))
+      == ["Mon 1 Mar", "Van 1", "ravi", "–", "1", "Matches the book"]
+    tab.click("Mon 1 Mar")
+    expect tab.is_visible("The count matched the book, and nothing was opened without need.")
+    expect not tab.has_text(css("main"), "₹")
+    tab.click("Entries")
+    expect tab.texts(css(".sale-text"))
+      == ["Sold 14 sachets as 1 strip + 2 sachets Opened 1 carton + 1 strip"]
+    expect depot.kiran.send(cancelling_newest(depot, date: monday)) fails e
+      and e.message.contains("has closed this day")
+  })
+}
+
+test "an earlier sale is on no bill, and can still be cancelled" {
+  play_old_book(depot => {
+    cancelling = cancelling_newest(depot, date: tuesday)
+    expect depot.sita.send(cancelling) fails e and e.message == "That isn't your van."
+    expect anonymous().send(cancelling) fails e and e.kind is :signed_out
+
+    _ = depot.kiran.send(repricing(depot.kiran, depot.tea, tea_prices))
+    items = [copy depot.shampoo, copy depot.tea].map(
+      id => depot.item(id, Stock { cartons: 1 }, date: tuesday)
+    )
+    expect depot.ravi.send(depot.billing(items, date: tuesday)) == 1
+    expect depot.book(date: tuesday).takings
+      == Takings { cash: 520_00, unpriced_items: 1, bills_made: 1 }
+
+    _ = depot.kiran.send(repricing(depot.kiran, depot.shampoo, shampoo_prices))
+    tab = depot.ravi.open_tab("/")
+    tab.click("Entries")
+    tab.click("Cancel the sale of 1 strip of Shampoo")
+    expect tab.is_visible("The van gets back 1 strip.")
+    tab.click("Cancel the sale")
+    expect depot.kiran.send(cancelling) fails e
+      and e.message == "That sale has already been cancelled."
+
+    tab.click("Bills")
+    expect tab.texts(css(".takings dd"))[1] == "₹520.00" and tab.is_visible("1 item had no price.")
+    tab.click("Bill 1")
+    expect tab.texts(css(".amount, .total")) == ["No price", "₹520.00", "Total Cash ₹520.00"]
+
+    kill()
+    start([])
+    expect depot.left(date: tuesday)[0] == "Shampoo: 2 cartons + 2 strips + 5 sachets"
+    depot.kiran.send(depot.closing_as_booked(date: tuesday))
+  })
+}
