@@ -38,7 +38,8 @@ async function waitForServer() {
 
 async function addProduct(name) {
   const packing = { strips_per_carton: 5, sachets_per_strip: 12 };
-  return call("products/add", { details: { name, packing } });
+  const prices = { carton: 100_000, strip: 100_000, sachet: 100_000 };
+  return call("products/add", { details: { name, packing, prices } });
 }
 
 async function startNextDay(van_id) {
@@ -67,6 +68,32 @@ async function playDay(van, productIds) {
   assert.equal(cartonsLeft(await call("days/book", nextDay)), 2 * productIds.length);
 }
 
+// Sells all that a van can hold of every product, at the highest price, on one bill.
+async function playLargestBill(productIds) {
+  const [{ id: salesperson_id }] = await call("people/list", {});
+  const details = { name: "One long bill", route: "", salesperson_id };
+  const day = await startNextDay(await call("vans/add", { details }));
+  const stock = { cartons: 0, strips: 0, sachets: 100_000_000 };
+  const rows = productIds.map((product_id) => ({ product_id, ...stock }));
+  await call("loading/load", { ...day, rows });
+
+  const { prices } = await call("days/book", day);
+  const itemOf = (id) => ({ product_id: id, order: stock, seen: { stock, prices: prices[id] } });
+  const bill = { ...day, wanted: productIds.map(itemOf), shop: "", payment: "cash" };
+  await call("bills/cancel", { ...day, number: await call("sales/sell", bill) });
+  const { items } = await call("bills/get", { ...day, number: await call("sales/sell", bill) });
+  assert.equal(items.length, productIds.length);
+  assert.equal((await call("bills/list", day)).length, 2);
+
+  const { lines, takings } = await call("days/book", day);
+  const seen = { lines, takings };
+  await call("closing/close_day", { ...day, seen, counts: [], cash: 0.01, note: "" });
+  const { days } = await call("history/month", { asked: day.date.slice(0, 7) });
+  const { sales, tally } = days.find(({ van_id }) => van_id == day.van_id);
+  const paise = BigInt(productIds.length) * 10n ** 15n;
+  assert.deepEqual([BigInt(sales), BigInt(tally.cash_surplus)], [paise, 1n - paise]);
+}
+
 try {
   await waitForServer();
   await call("account/sign_in", owner);
@@ -75,6 +102,7 @@ try {
   for (let n = 0; n < 2_000; n++) productIds.push(await addProduct(`Product ${n}`));
   await playDay("Every product once", productIds);
   await playDay("One product over and over", Array(20_000).fill(productIds[0]));
+  await playLargestBill(productIds);
 } finally {
   server.kill();
 }
