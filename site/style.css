@@ -82,7 +82,6 @@ fieldset[name=code] { display: contents }
 .product > header button { min-width: 4.5rem; min-height: 2.75rem }
 .sale { width: 26rem; overflow-anchor: none; scroll-padding-block: 5rem 10rem }
 .sale form { gap: .75rem }
-.sale footer { position: sticky; bottom: 0; background: var(--popover) }
 .sale footer button { flex: 1; min-height: 2.75rem }
 .sale footer .primary { flex: 2 }
 .stepper { display: grid; grid-template-columns: 4rem 1fr 4rem; gap: .5rem }
@@ -118,9 +117,14 @@ fieldset[name=code] { display: contents }
 
 .sale-text { display: inline-flex; flex-wrap: wrap; gap: .125rem .5rem; align-items: baseline }
 
+/* A long bill scrolls under its buttons, which reach over the dialog's padding. */
+:is(.sale, .receipt) footer { position: sticky; bottom: -1.5rem; margin-bottom: -.75rem; padding-bottom: .75rem; background: var(--popover) }
+
+/* A month's sales run to lakhs or crores. */
+.stats.money { grid-template-columns: repeat(auto-fit, minmax(min(16rem, 100%), 1fr)) }
+
 /* A bill's amounts line up on the right, and never break. */
 .receipt { width: 26rem; overflow-wrap: anywhere }
-.receipt footer { position: sticky; bottom: 0; background: var(--popover) }
 .amount { white-space: nowrap; font-weight: 600; font-variant-numeric: tabular-nums }
 .total { display: flex; flex-wrap: wrap; gap: 0 1rem; justify-content: space-between; align-items: center; font-size: 1.2rem }
 

@@ -25,6 +25,7 @@ pub fn DraftItem.order(self) -> Order? {
 
 pub view Quantities(edit item: DraftItem) {
   if @item.unit is some(only) {
+    // allow(old-index): A Stepper never waits, so it writes to the unit that it was drawn for.
     <Stepper label="How many" least={1} has_focus={true} count={edit @item.counts[Int(only)]}/>
     <div class="segmented units" role="group" aria-label="Unit">
       for choice in Unit.all {
@@ -47,6 +48,7 @@ pub view Quantities(edit item: DraftItem) {
     for unit in Unit.all {
       <div class="mixed">
         <span><PackPicture unit={unit}/>{unit.heading}</span>
+        // allow(old-index): Each unit's count has a fixed place.
         <Stepper
           label={unit.heading}
           noun=" {unit.name}"
