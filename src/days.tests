@@ -1,6 +1,7 @@
 // Plays generated days against the real server, and compares its book with a van that's kept by
 // hand.
 import server/scenarios { wait }
+import ../share/billing { Payment }
 import ../share/findings
 import ../share/packs { Stock, Unit }
 import ./bills
@@ -12,10 +13,21 @@ import ./main { play }
 type Few = Int where 0 <= it <= 3
 type Wanted = Int where 1 <= it <= 30
 
-type Step = load(Few, Few, Few) | sell(Wanted, Unit) | cancel | close(needless: Few)
+type Step =
+  | load(Few, Few, Few)
+  | sell(Wanted, Unit)
+  | sell_mix(Few, Few, Wanted, Payment)
+  | cancel
+  | close(needless: Few)
 
 // Van 1's tea, as its salesperson would handle it: 5 strips to a carton, and 12 sachets to a strip.
-type HandKept { cartons: Int = 2, strips: Int = 0, sachets: Int = 0, handed_over: List<Stock> = [] }
+type HandKept {
+  cartons: Int = 2,
+  strips: Int = 0,
+  sachets: Int = 0,
+  handed_over: List<Stock> = [],
+  paise_taken: List<Int> = [],
+}
 
 fn HandKept.total(self) -> Int { @cartons * 60 + @strips * 12 + @sachets }
 
@@ -31,20 +43,39 @@ fn HandKept.open_carton(edit self) {
 }
 
 // Works down from cartons, and takes one pack at a time.
-fn HandKept.sell(edit self, amount: Int, unit: Unit) {
-  var owed = amount, goods = Stock {}
-  while owed >= 60 and @cartons > 0 and (unit is :carton or owed > @strips * 12 + @sachets) {
+fn HandKept.sell(edit self, order: Stock) {
+  var owed = order.cartons * 60 + order.strips * 12 + order.sachets, goods = Stock {}
+  while owed >= 60
+      and @cartons > 0
+      and (goods.cartons < order.cartons or owed > @strips * 12 + @sachets) {
     (@cartons, goods.cartons, owed) = (@cartons - 1, goods.cartons + 1, owed - 60)
   }
 
   if owed > @strips * 12 + @sachets { @open_carton() }
-  while owed >= 12 and @strips > 0 and (unit is not :sachet or owed > @sachets) {
+  strips_wanted = (order.cartons - goods.cartons) * 5 + order.strips
+  while owed >= 12 and @strips > 0 and (goods.strips < strips_wanted or owed > @sachets) {
     (@strips, goods.strips, owed) = (@strips - 1, goods.strips + 1, owed - 12)
   }
 
   if owed > @sachets { (@strips, @sachets) = (@strips - 1, @sachets + 12) }
   @sachets -= owed
   @handed_over.push(Stock { ..goods, sachets: owed })
+}
+
+fn sell_in_both(depot: Depot, edit van: HandKept, date: Date, order: Stock, payment: Payment) {
+  if van.total() == 0 { return }
+  selling = depot.billing(
+    [depot.item(depot.tea, order, date: date)],
+    payment: payment,
+    shop: "Patil",
+    date: date,
+  )
+  is_refused = depot.ravi.send(selling) fails _
+  expect is_refused == (order.cartons * 60 + order.strips * 12 + order.sachets > van.total())
+  if is_refused { return }
+  van.sell(order)
+  charged = order.cartons * 520_00 + order.strips * 107_50 + order.sachets * 9_25
+  van.paise_taken.push(if payment is :cash { charged } else { 0 })
 }
 
 fn cancel_last_sale(depot: Depot, date: Date) {
@@ -60,6 +91,7 @@ fn end_day(depot: Depot, edit van: HandKept, date: Date, needless: Int) -> Date 
   opened = min(needless, van.cartons)
   for _ in 0..opened { van.open_carton() }
   van.handed_over.clear()
+  van.paise_taken.clear()
   counts = [row_of(depot.shampoo, 3, 2, 5), row_of(depot.tea, van.cartons, van.strips, van.sachets)]
   depot.close(counts, date: date)
   found = depot.book(date).lines.map(named => findings.at_closing(named.line))
@@ -88,14 +120,13 @@ test "over several days, the book agrees with a van that's kept by hand" (steps:
         }
         :sell(wanted, unit) => {
           quantity = if unit is :carton { wanted % 3 + 1 } else { wanted }
-          amount = quantity * [60, 12, 1][Int(unit)]
-          if van.total() == 0 { continue }
-          is_refused = depot.sell(depot.tea, quantity, unit, date: date) fails _
-          expect is_refused == (amount > van.total())
-          if not is_refused { van.sell(amount, unit) }
+          sell_in_both(depot, edit van, date, unit.times(quantity), :cash)
         }
+        :sell_mix(cartons, strips, sachets, payment) =>
+          sell_in_both(depot, edit van, date, Stock { cartons, strips, sachets }, payment)
         :cancel => {
           van.add(van.handed_over.pop() else continue)
+          _ = van.paise_taken.pop()
           cancel_last_sale(depot, date)
         }
         :close(needless) => date = end_day(depot, edit van, date, needless)
@@ -104,6 +135,7 @@ test "over several days, the book agrees with a van that's kept by hand" (steps:
       left = depot.book(date).lines.first_where(it => it.product_id == depot.tea)?.line.left
         else Stock {}
       expect left == Stock { cartons: van.cartons, strips: van.strips, sachets: van.sachets }
+      expect depot.book(date).takings.cash == van.paise_taken.sum()
     }
   })
 }
