@@ -87,12 +87,8 @@ data Draw { whole: Int, opens_one: Bool, rest: Int }
 fn draw(wanted: Count, packs: Count, pack_size: Quantity, loose: Count, ordered: Count) -> Draw {
   full_packs = wanted / pack_size
   opens_one = wanted % pack_size > loose
-  whole = if opens_one {
-    min(full_packs, packs)
-  } else {
-    max(min(ordered, packs), max(0, wanted - loose).ceil_div(pack_size))
-  }
-
+  needed = if opens_one { full_packs } else { max(0, wanted - loose).ceil_div(pack_size) }
+  whole = max(needed, min(ordered, min(full_packs, packs)))
   Draw { whole, opens_one, rest: wanted - whole * pack_size }
 }
 

@@ -136,16 +136,20 @@ pub fn Permit.movements(self, db: State, date: Date, product_id: Str) -> List<Mo
 }
 
 pub fn Permit.bill(self, db: State, date: Date, number: Int) -> Bill {
+  claim if succeeds { identical(db.bill_at((@van_id, date, number)), some(result)) }
+
   @open(db.bills.get((@van_id, date, number)) else fail calls.not_found("There's no such bill."))
 }
 
 // The day's bills, oldest first. Each comes with its number.
 pub fn Permit.bills(self, db: State, date: Date) -> List<(Int, Bill)> {
-  db.bills.all().under((@van_id, date)).map(row => (row.key().2, @open(row.value())))
+  db.bills_of((@van_id, date)).map(((key, row)) => (key.2, @open(row)))
 }
 
 pub fn Permit.takings(self, db: State, date: Date) -> Takings {
-  state.takings_of(db.bills.all().under((@van_id, date)).values().map(row => @open(row)))
+  claim state.add_up_to(state.bills_on(db.bills, (@van_id, date)), result)
+
+  state.takings_of(db.bills_of((@van_id, date)).map(((_, row)) => @open(row)))
 }
 
 fn Permit.open<T: Copy + Owned>(self, stored: Private<T>) -> T {
@@ -165,15 +169,13 @@ pub fn Permit.record(
   claim db.lines.differs_only_at(old db.lines, (@van_id, date, product_id))
   claim identical(db.line_at((@van_id, date, product_id)), some(line))
   claim db.is_vans_own((@van_id, date, product_id))
-  claim every at: EntryKey {
-    identical(db.entries.row(at), old db.entries.row(at))
-      or ((at.0, at.1, at.2) == (@van_id, date, product_id)
-        and old db.entries.row(at) is none
-        and db.entries.row(at)?.owner == @van_id
-        and db.entry_at(at) is some(written)
-        and written.made.user_id == tx.user_id
-        and identical(written.movement, movement))
-  }
+
+  spec at = (@van_id, date, Text(product_id), result)
+  claim db.entries.differs_only_at(old db.entries, at) and (old db).entries.row(at) is none
+  claim db.entries.row(at)?.owner == @van_id
+    and db.entry_at(at) is some(written)
+    and written.made.user_id == tx.user_id
+    and identical(written.movement, movement)
 
   claim if (old db).is_balanced()
       and state.move_together((old db).line_at((@van_id, date, product_id)), line, none, movement)
@@ -223,5 +225,9 @@ pub fn Permit.put_entry(self, edit db: State, date: Date, product_id: Str, id: S
 }
 
 pub fn Permit.put_bill(self, edit db: State, date: Date, number: Int, bill: Bill) {
+  claim db.bills.differs_only_at(old db.bills, (@van_id, date, number))
+  claim identical(db.bill_at((@van_id, date, number)), some(bill))
+  claim db.bills.row((@van_id, date, number))?.owner == @van_id
+
   db.bills.put((@van_id, date, number), Private(@van_id, bill))
 }

@@ -8,8 +8,8 @@ fn is_fairly_billed(was: Bill?, now: Bill?, user_id: Str) -> Bool {
   earlier == Bill { ..later, cancelled: none } and later.cancelled?.user_id == user_id
 }
 
-// Whether each bill that has changed has a sale for each item, and no other sale has changed. The
-// exception is one from before there were bills.
+// Whether each bill that has changed has a sale for each item, and no other bill's sale has
+// changed.
 fn State.keeps_bills_whole(self, before: State) -> Bool {
   var billed = Set<EntryKey>()
   has_every_sale = @bills.all_changes(before.bills, (key, _, now) => {
@@ -24,9 +24,9 @@ fn State.keeps_bills_whole(self, before: State) -> Bool {
     true
   })
 
-  has_every_sale and @entries.all_changes(before.entries, (at, was, now) => {
+  has_every_sale and @entries.all_changes(before.entries, (at, _, now) => {
     some(:sale(sale)) = inside(now)?.movement else return true
-    billed.has(at) or (was is not none and sale.bill is none)
+    billed.has(at) or sale.bill is none
   })
 }
 
@@ -35,5 +35,7 @@ fn Sale.is_for(self, item: Item, bill: Bill, number: Int) -> Bool {
 }
 
 fn State.takings(self, day: DayKey) -> Takings {
-  takings_of(@bills.all().under(day).values().filter_map(row => inside(some(row))))
+  claim add_up_to(bills_on(@bills, day), result)
+
+  takings_of(@bills_of(day).map(((_, row)) => inside(some(row)) else never))
 }

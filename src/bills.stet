@@ -8,7 +8,7 @@ import ../share/money { Paise, Prices }
 import ./access { Permit }
 import ./days { Signature }
 import ./entries
-import ./state { Bill, Item, Stamp, State }
+import ./state { Bill, Item, LineKey, Stamp, State }
 
 pub data BillSummary {
   key number: Int,
@@ -78,6 +78,8 @@ export mutation cancel(
   number: Int,
 ) {
   claim if succeeds and (old db).is_balanced() { db.is_balanced() }
+  claim if succeeds and (old db).has_whole_bills() { db.has_whole_bills() }
+  claim if succeeds { db.bill_at((van_id, date, number))?.cancelled is not none }
 
   permit = access.permit(db, user, :cancel_sale, van_id)
   _ = permit.open_day(db, date)
@@ -85,9 +87,34 @@ export mutation cancel(
   if bill.cancelled is not none { fail calls.invalid("That bill has already been cancelled.") }
 
   stamp = Stamp { user_id: tx.user_id, at: tx.now }
-  for item in bill.items {
-    entries.undo_sale(edit db, permit, date, item.product_id, item.sale_id, stamp)
-  }
-
+  undo_sales(edit db, permit, date, number, bill.items, stamp)
+  spec (standing, signed) = (bill, stamp)
   permit.put_bill(edit db, date, number, Bill { ..bill, cancelled: stamp })
+  proof state.cancel_whole(old db, db, (van_id, date, number), standing, signed)
+}
+
+fn undo_sales(
+  edit db: State,
+  permit: Permit,
+  date: Date,
+  number: Int,
+  items: [Item],
+  stamp: Stamp,
+) {
+  spec van_id = permit.van_id
+  claim db.only_traded(old db, (van_id, date))
+  claim db.only_cancelled(old db, (van_id, date, number), items, stamp)
+  claim if (old db).is_balanced() { db.is_balanced() }
+
+  for done, item in items {
+    invariant db.only_traded(old db, (van_id, date))
+    invariant every key: LineKey { db.line_at(key)?.opened == (old db).line_at(key)?.opened }
+    invariant db.only_cancelled(old db, (van_id, date, number), items[..done], stamp)
+    invariant if (old db).is_balanced() { db.is_balanced() }
+
+    spec before = db
+    entries.undo_sale(edit db, permit, date, item.product_id, item.sale_id, stamp)
+    proof state.trade_one(old db, before, db, (van_id, date, item.product_id))
+    proof state.cancel_one(old db, before, db, (van_id, date, number), items, done, stamp)
+  }
 }

@@ -65,6 +65,7 @@ export mutation cancel_sale(
   id: Text,
 ) {
   claim if succeeds and (old db).is_balanced() { db.is_balanced() }
+  claim if succeeds and (old db).has_whole_bills() { db.has_whole_bills() }
 
   permit = access.permit(db, user, :cancel_sale, van_id)
   _ = permit.open_day(db, date)
@@ -76,6 +77,7 @@ export mutation cancel_sale(
   }
 
   undo_sale(edit db, permit, date, product_id, id, Stamp { user_id: tx.user_id, at: tx.now })
+  proof state.leave_bills_alone(old db, db)
 }
 
 // Strikes out a sale that stands, and gives the van back its goods.
@@ -89,6 +91,9 @@ pub fn undo_sale(
 ) {
   spec key = (permit.van_id, date, product_id)
   spec at = (permit.van_id, date, product_id, id)
+  claim db.lines.differs_only_at(old db.lines, key) and db.has_traded(old db, key)
+  claim db.line_at(key)?.opened == (old db).line_at(key)?.opened
+  claim db.entries.differs_only_at(old db.entries, at) and db.has_cancelled(old db, at, stamp)
   claim if (old db).is_balanced() { db.is_balanced() }
 
   entry = permit.entry(db, date, product_id, id) else panic("the sale is in the book")
@@ -105,5 +110,6 @@ pub fn undo_sale(
   prove identical((old db).line_at(key), some(line)) and identical(db.line_at(key), some(restored))
   prove identical((old db).entry_at(at)?.movement, some(:sale(sale)))
   prove identical(db.entry_at(at)?.movement, some(undone))
+  prove state.is_recounted(restored, state.movements_of(db.entries, key))
   proof state.balance_entry(old db, db, at)
 }

@@ -17,6 +17,8 @@ export mutation load(
   date: Date,
   rows: List<Goods>,
 ) {
+  claim if succeeds and (old db).has_whole_bills() { db.has_whole_bills() }
+
   permit = access.permit(db, user, :keep_stock, van_id)
   _ = permit.open_day(db, date)
   for row in filled_in(rows) {
@@ -29,6 +31,8 @@ export mutation load(
     proof state.restock_one(old db, before, db, (van_id, date, row.product_id))
     proof state.add_more(old db, before, db, (van_id, date), tx.user_id)
   }
+
+  proof state.leave_bills_alone(old db, db)
 }
 
 export mutation unload(
@@ -39,6 +43,8 @@ export mutation unload(
   date: Date,
   rows: List<Goods>,
 ) {
+  claim if succeeds and (old db).has_whole_bills() { db.has_whole_bills() }
+
   permit = access.permit(db, user, :keep_stock, van_id)
   _ = permit.open_day(db, date)
   for row in filled_in(rows) {
@@ -51,6 +57,8 @@ export mutation unload(
     proof state.restock_one(old db, before, db, (van_id, date, row.product_id))
     proof state.add_more(old db, before, db, (van_id, date), tx.user_id)
   }
+
+  proof state.leave_bills_alone(old db, db)
 }
 
 fn filled_in(rows: [Goods]) -> List<Goods> {

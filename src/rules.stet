@@ -203,6 +203,20 @@ pub State is saved_state.Stored {
       after.keeps_bills_whole(before),
     )
 
+    // whole_bills.stet says that one for the prover.
+    if not tx.skips_proof {
+      proved require if before.has_whole_bills() { after.has_whole_bills() }
+    }
+
+    kept_billing = tx.keeps_rule(
+      "every new sale is on a bill",
+      entries.all_changes(before.entries, (_, was, now) => {
+        sale = new_sale(inside(was), inside(now)) else return true
+        sale.bill is not none
+      }),
+    )
+    proved require kept_billing
+
     kept_takings = tx.keeps_rule(
       "a day is closed with what its bills come to",
       days.all_changes(before.days, (key, _, now) => {

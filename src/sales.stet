@@ -22,6 +22,15 @@ export mutation sell(
   payment: Payment,
 ) -> Int {
   claim if succeeds and (old db).is_balanced() { db.is_balanced() }
+  claim if succeeds and (old db).has_whole_bills() { db.has_whole_bills() }
+
+  // The rules can't see the request, so this says that what's saved is what was asked for.
+  claim if succeeds {
+    db.bill_at((van_id, date, result)) is some(saved)
+      and saved.payment == payment
+      and saved.items.size == wanted.size
+      and every i in 0..wanted.size { is_as_wanted(saved.items[i], wanted[i], old db) }
+  }
 
   permit = access.permit(db, user, :sell, van_id)
   _ = permit.open_day(db, date)
@@ -30,20 +39,37 @@ export mutation sell(
   check_as_seen(db, permit, date, wanted)
 
   number = db.next_bill_number((van_id, date))
-  var items = List<Item>()
-  for item in wanted {
-    items.push(sell_item(edit db, edit tx, permit, date, number, shop.trim(), item))
-  }
-
+  items = sell_items(edit db, edit tx, permit, date, number, shop.trim(), wanted)
   made = Stamp { user_id: tx.user_id, at: tx.now }
-  permit.put_bill(edit db, date, number, Bill { made, shop: shop.trim(), payment, items })
+  bill = Bill { made, shop: shop.trim(), payment, items }
+  permit.put_bill(edit db, date, number, bill)
+  proof state.record_whole(old db, db, (van_id, date, number), bill)
   number
 }
 
+spec fn is_as_wanted(item: Item, wanted: NewItem, db: State) -> Bool {
+  item.product_id == wanted.product_id
+    and item.order == wanted.order
+    and item.prices == db.products.row(wanted.product_id)?.prices
+}
+
+spec fn are_distinct(wanted: [NewItem]) -> Bool {
+  every i in 0..wanted.size {
+    every j in 0..i { wanted[j].product_id != wanted[i].product_id }
+  }
+}
+
 fn check_is_complete(wanted: [NewItem], shop: Str, payment: Payment) {
+  claim if succeeds { are_distinct(wanted) }
+
   if wanted.is_empty() { fail calls.invalid("A bill needs at least one item.") }
-  if Set.of(wanted.map(item => item.product_id)).size < wanted.size {
-    fail calls.invalid("A product can be on a bill only once.")
+  var listed = Set<Text>()
+  for done, item in wanted {
+    invariant every i in 0..done { listed.has(wanted[i].product_id) }
+    invariant are_distinct(wanted[..done])
+
+    if listed.has(item.product_id) { fail calls.invalid("A product can be on a bill only once.") }
+    listed.add(item.product_id)
   }
 
   if payment is :credit and names.key(shop).is_blank() {
@@ -65,6 +91,49 @@ fn check_as_seen(db: State, permit: Permit, date: Date, wanted: [NewItem]) {
   if not changes.is_empty() { fail billing.out_of_date(changes) }
 }
 
+fn sell_items(
+  edit db: State,
+  edit tx: Tx,
+  permit: Permit,
+  date: Date,
+  number: Int,
+  shop: Note,
+  wanted: [NewItem],
+) -> List<Item> {
+  spec van_id = permit.van_id
+  proved require are_distinct(wanted)
+
+  claim if succeeds {
+    db.only_traded(old db, (van_id, date))
+      and db.only_sold(old db, (van_id, date, number), result, tx.user_id)
+      and result.size == wanted.size
+      and every i in 0..wanted.size { is_as_wanted(result[i], wanted[i], old db) }
+  }
+
+  claim if succeeds and (old db).is_balanced() { db.is_balanced() }
+
+  var items = List<Item>()
+  for done, next in wanted {
+    invariant items.size == done
+      and every i in 0..done { is_as_wanted(items[i], wanted[i], old db) }
+    invariant db.only_traded(old db, (van_id, date))
+    invariant db.only_sold(old db, (van_id, date, number), items, tx.user_id)
+    invariant if (old db).is_balanced() { db.is_balanced() }
+    invariant every i in done..wanted.size {
+      key = (van_id, date, wanted[i].product_id)
+      identical(db.lines.row(key), (old db).lines.row(key))
+    }
+
+    spec before = db
+    item = sell_item(edit db, edit tx, permit, date, number, shop, next)
+    proof state.trade_one(old db, before, db, (van_id, date, next.product_id))
+    proof state.sell_one(old db, before, db, (van_id, date, number), items, item, tx.user_id)
+    items.push(item)
+  }
+
+  items
+}
+
 fn sell_item(
   edit db: State,
   edit tx: Tx,
@@ -75,26 +144,17 @@ fn sell_item(
   wanted: NewItem,
 ) -> Item {
   spec key = (permit.van_id, date, wanted.product_id)
-  claim if succeeds { state.is_sold((old db).line_at(key), db.line_at(key)) }
   claim if succeeds {
-    state.keeps_storekeepers_figures((old db).line_at(key), db.line_at(key))
+    db.lines.differs_only_at(old db.lines, key) and db.has_traded(old db, key)
   }
 
-  claim if succeeds { db.lines.differs_only_at(old db.lines, key) }
   claim if succeeds and (old db).is_balanced() { db.is_balanced() }
-
-  // The rules can't see the request, so this says that what's saved is what was asked for.
+  claim if succeeds { is_as_wanted(result, wanted, old db) }
   claim if succeeds {
-    every at: EntryKey {
-      identical(db.entries.row(at), old db.entries.row(at))
-        or ((at.0, at.1, at.2) == key
-          and old db.entries.row(at) is none
-          and db.entry_at(at)?.made.user_id == tx.user_id
-          and db.entry_at(at)?.movement is some(:sale(saved))
-          and saved.cancelled is none
-          and saved.order == wanted.order
-          and state.is_filled(saved, db.line_at(key)))
-    }
+    at = result.key_in((permit.van_id, date, number))
+    db.entries.differs_only_at(old db.entries, at)
+      and db.has_sold(old db, at, tx.user_id)
+      and state.is_sale_of(db.sale_at(at), result, number, none)
   }
 
   NewItem { product_id, order, .. } = wanted

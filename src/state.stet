@@ -3,8 +3,10 @@ part batches
 part bill_rules
 part recounts
 part rules
+part takings
 part totals
 part upgrades
+part whole_bills
 
 import time { Date }
 import server/members
@@ -89,27 +91,6 @@ pub data Bill {
   cancelled: Stamp? = none,
 } where not items.is_empty()
 
-pub fn Bill.total(self) -> Paise { @items.sum(item => billing.amount(item.order, item.prices)) }
-
-pub fn takings_of(bills: [Bill]) -> Takings {
-  var takings = Takings { bills_made: bills.size }
-  for bill in bills {
-    if bill.cancelled is not none {
-      takings.bills_cancelled += 1
-      continue
-    }
-
-    takings.unpriced_items += bill.items.count(item => item.prices is none)
-    match bill.payment {
-      :cash => takings.cash += bill.total()
-      :upi => takings.upi += bill.total()
-      :credit => takings.credit += bill.total()
-    }
-  }
-
-  takings
-}
-
 // Lines, entries and bills are private to their van, and only access.stet lets someone look inside.
 pub type State {
   pub names: store.Table<Text, UserName> = store.Table(),  // by user id
@@ -167,7 +148,14 @@ pub fn State.would_be_newest(self, at: EntryKey) -> Bool {
 }
 
 pub fn State.next_bill_number(self, day: DayKey) -> Int {
-  last = @bills.all().under(day).reversed().limit(1).keys().first() else return 1
+  claim @bills.row((day.0, day.1, result)) is none
+  claim result == 1 or (result > 1 and @bills.row((day.0, day.1, result - 1)) is not none)
+
+  keys = @bills.all().under(day).keys()
+  prove every key in keys { key.0 == day.0 }
+  prove every key in keys { key.1 == day.1 }
+  last = keys.last() else return 1
+  if last.2 < 1 { panic("bills are numbered from 1") }
   last.2 + 1
 }
 

@@ -526,3 +526,12 @@ test "a day is closed with what its bills come to" {
     it.days.put(("van", monday), Day { started: stamp("keeper"), closing })
   }) == "a day is closed with what its bills come to"
 }
+
+test "every new sale is on a bill" {
+  order = Stock { strips: 1 }
+  expect broken_by("ravi", it => {
+    (changed, handover) = tea_line(it).after_selling(order) else never
+    put_entry(edit it, "third", "ravi", :sale(Sale { order, shop: "", handover }))
+    put_line(edit it, changed)
+  }) == "every new sale is on a bill"
+}

@@ -4,13 +4,15 @@ import ../../share/billing { Cashing }
 import ../../share/findings { Findings, Tally }
 import ../../share/line { Line }
 import ../../share/money { Paise, Prices }
-import ../../share/packs { Packing, Stock, Unit }
+import ../../share/packs { Count, Packing, Stock, Unit }
 import ../../src/days { NamedLine }
 
 pub data Remark { text: Text, is_serious: Bool }
 
 // Returns nothing if the count matches the book.
 pub fn remarks(found: Findings, packing: Packing, prices: Prices?) -> List<Remark> {
+  require -found.surplus <= packs.max_sachets
+
   // Each finding about cartons or about the amount looks serious, and nothing else does.
   claim result.count(remark => remark.is_serious)
     == Int(found.needless_cartons > 0)
@@ -87,6 +89,7 @@ pub proof fn more_than_the_book_is_never_played_down(
   line: Line,
   counted: Stock,
   day: [Findings],
+  prices: Prices?,
   cash_surplus: Paise,
 ) {
   spec found = findings.compare(line, counted)
@@ -95,12 +98,11 @@ pub proof fn more_than_the_book_is_never_played_down(
   require counted.total(line.packing) > line.left.total(line.packing)
     or counted.cartons > line.left.cartons
 
-  claim every prices: Prices? {
-    remarks(found, line.packing, prices).any(remark => remark.is_serious)
-  }
-
+  claim remarks(found, line.packing, prices).any(remark => remark.is_serious)
   claim tally_remarks(Tally.of(day, cash_surplus)).any(remark => remark.is_serious)
   claim Tally.of([found], cash_surplus).other_differences == 0
+
+  prove -found.surplus <= packs.max_sachets
 }
 
 // Nor does a difference in the cash ever pass, however small it is and whatever else was found.
@@ -127,7 +129,7 @@ fn more_than_expected(count: Int, pack: Str) -> Text {
   "{count.with_noun("more {pack}", "more {pack}s")} than the book expects"
 }
 
-fn shortage_text(sachets: Int, packing: Packing, prices: Prices?) -> Text {
+fn shortage_text(sachets: Count, packing: Packing, prices: Prices?) -> Text {
   short = "Short by {amount_text(sachets, packing)}"
   worth = prices?.of_goods(packing.in_packs(sachets)) else return short
   "{short}, worth {money.text(worth)}"
