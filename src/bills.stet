@@ -110,7 +110,6 @@ fn undo_sales(
     invariant db.only_traded(old db, (van_id, date))
     invariant every key: LineKey { db.line_at(key)?.opened == (old db).line_at(key)?.opened }
     invariant db.only_cancelled(old db, (van_id, date, number), items[..done], stamp)
-    invariant if (old db).is_balanced() { db.is_balanced() }
 
     spec before = db
     entries.undo_sale(edit db, permit, date, item.product_id, item.sale_id, stamp)

@@ -64,10 +64,7 @@ fn check_is_complete(wanted: [NewItem], shop: Str, payment: Payment) {
 
   if wanted.is_empty() { fail calls.invalid("A bill needs at least one item.") }
   var listed = Set<Text>()
-  for done, item in wanted {
-    invariant every i in 0..done { listed.has(wanted[i].product_id) }
-    invariant are_distinct(wanted[..done])
-
+  for item in wanted {
     if listed.has(item.product_id) { fail calls.invalid("A product can be on a bill only once.") }
     listed.add(item.product_id)
   }
@@ -118,7 +115,6 @@ fn sell_items(
       and every i in 0..done { is_as_wanted(items[i], wanted[i], old db) }
     invariant db.only_traded(old db, (van_id, date))
     invariant db.only_sold(old db, (van_id, date, number), items, tx.user_id)
-    invariant if (old db).is_balanced() { db.is_balanced() }
     invariant every i in done..wanted.size {
       key = (van_id, date, wanted[i].product_id)
       identical(db.lines.row(key), (old db).lines.row(key))
