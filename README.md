@@ -3,8 +3,8 @@
 A distributor's stock book for vans that carry cartons, which hold strips, which hold sachets. It keeps sealed and loose goods apart, so that salespeople finish the loose ones before they break another carton.
 
 - **In the morning,** the storekeeper starts a van's day and records what's loaded.
-- **On the route,** its salesperson enters each sale on their phone, in any unit, and is told what to open and what to hand over. That needs a connection.
-- **In the evening,** the book shows what should be left at each level. The storekeeper counts the van and closes its day, and the app points out goods that are short or over, and cartons that were opened without need. Past days has those by month and by van.
+- **On the route,** its salesperson makes each shop's bill on their phone, with any products in any mix of units, paid by cash, UPI or credit. They're told what to open, what to hand over and what to charge. That needs a connection.
+- **In the evening,** the book shows what should be left at each level, and the cash that's due. The storekeeper counts both and closes the day, and the app points out goods or cash that are short or over, and cartons that were opened without need. Past days has those and the sales, a month at a time.
 
 NOTES.md has the rules.
 
@@ -12,7 +12,7 @@ NOTES.md has the rules.
 
     ADMIN_EMAIL=you@example.com ADMIN_PASSWORD=a-long-password stet run --watch
 
-Open http://127.0.0.1:8081 and sign in as that owner. Add some products, invite a salesperson, and add a van for them. `stet run` prints each invitation instead of mailing it. This and the tests need Node 22.15 or later, and some tests need Chromium.
+Open http://127.0.0.1:8081 and sign in as that owner. Add some products and their prices, invite a salesperson, and add a van for them. `stet run` prints each invitation instead of mailing it. This and the tests need Node 22.15 or later, and some tests need Chromium.
 
     stet prove                # proves the claims
     stet test --scripts       # runs the tests, and tries the built server
@@ -23,6 +23,10 @@ Open http://127.0.0.1:8081 and sign in as that owner. Add some products, invite 
 **Proved of the arithmetic,** for any stock and any pack sizes:
 - A sale is refused for lack of stock just when the van has too little. Otherwise the shop gets exactly as much as it ordered, and the van has that much less.
 - No other way of serving a sale opens fewer cartons, or fewer strips. So a carton stays sealed when tearing a strip would do.
+- The cartons that were ordered go sealed while there are any, and no other is touched if the loose goods cover the rest. The strips that were ordered go whole until the loose ones run out, and no other goes if loose sachets could take its place.
+- A bill's total is the units that were ordered times their prices, and an item with no price adds nothing. A day's cash, UPI and credit are each exactly the sum of its bills that stand and were paid that way.
+- If the cash differs from what's due, the words that sum up the day have a serious finding. Blank cash is refused just when some is due.
+- A shortage is split into as many cartons as fit, then strips, then sachets. That it's valued at the prices of the closing is only tested.
 - A count can't have more sealed packs than the van was given, less what was unloaded. One that differs from the book only by packs that were opened and goods that were lost is always possible.
 - If cartons or strips are opened behind the book's back and nothing is lost, a true count finds exactly those. If goods have only gone missing, that's a shortage, and nobody is said to have opened them.
 - A count that matches the book finds nothing but its spare cartons, which are those that the book opened and only a cancelled sale needed. A spare carton is always pointed out, unless it's found sealed or over half a carton of loose goods has gone.
@@ -33,18 +37,21 @@ Open http://127.0.0.1:8081 and sign in as that owner. Add some products, invite 
 **Proved of every change that the server can save,** in src/rules.stet, and also checked as each is saved:
 - The book opens a pack only for a sale, and only if the same amount couldn't have been sold without opening it.
 - A saved sale hands over exactly as much as its saved order, and a van's stock never goes below nothing.
+- Every new sale is on a bill. A bill's items and its sales match one for one, with the same orders, and those sales are cancelled just when the bill is. So a bill is saved and cancelled whole, and charges for exactly what left the book.
+- Only a van's own salesperson makes its bills, and they're numbered from 1 in each day, without gaps. All that can happen to one is that it's cancelled, so no new price changes it.
+- A day is closed with just what its bills come to.
 - What a line has as loaded, unloaded, sold and opened is the sum of its entries, and its spare cartons follow from those entries too. That rests on each new entry's id sorting last, which the store promises but doesn't prove, so it's checked as each is written.
 - Within a day, a pack that the book has opened stays opened, and a count never has more sealed packs than the van was given. A count can still find sealed a pack that the book has as opened or sold (see NOTES.md).
 - Every line of a closed day has been counted, and no other line has. Nothing in a closed day changes.
 - A van's next day comes after its last one is closed, and starts with just what was counted then.
-- A salesperson changes only their own van's stock, and only a van's own salesperson enters its sales. Only a storekeeper or an owner loads, unloads or counts a van, or changes products, vans and days, and none of those is ever deleted.
+- A salesperson changes only their own van's stock, and only a van's own salesperson enters its sales. Only a storekeeper or an owner loads, unloads or counts a van, or changes products, their prices, vans and days, and no product, van or day is ever deleted.
 - An entry is in its maker's name, and all that can happen to it is that a sale is cancelled. A day is started and closed in the name of whoever did that.
 - A line has its product's pack sizes, and those don't change once it has been on a van.
 
 **Proved of the requests:**
-- The order that's saved with a sale is the one that was sent.
+- A bill is saved with the products, orders and way of paying that were sent, at the prices that those products have then. No product is on it twice.
 - No invitation makes two people's names read the same, unless they already did. Which names read the same is only tested.
-- A salesperson is only let into their own van's lines and entries. If they name any other van, in any of the calls listed in src/privacy.stet, they get one and the same refusal, whether or not it exists.
+- A salesperson is only let into their own van's lines, entries and bills. If they name any other van, in any of the calls listed in src/privacy.stet, they get one and the same refusal, whether or not it exists.
 - A van's salesperson is never refused permission to see it, sell or cancel, nor a storekeeper to do anything but sell.
 
 **Where the proofs stop.** They take Stet's store and accounts on trust, and say nothing of a call that panics, which saves nothing. The rules are proved of changes, so they hold of a book that began empty. Of rows that another release saved, a start tests only that each line has a day and its product's pack sizes, and is counted just if that day is closed. A line from the first version keeps the spare cartons that it was shown with, until its next sale or cancellation.
@@ -52,21 +59,23 @@ Open http://127.0.0.1:8081 and sign in as that owner. Add some products, invite 
 **Checked on every change, but not proved:** only a storekeeper sets someone else's name, a person has at most one van, and nobody is given a name that reads the same as someone else's, apart from an owner whom ADMIN_EMAIL adds.
 
 **Only tested:**
-- That a valid request is saved, and that a load, an unload or a count is saved with the figures that were typed.
+- That a valid request is saved, and that a load, an unload, a count or the cash is saved with the figures that were typed.
+- That a bill is refused if its stock or prices have changed, or it's on credit with no shop, that a bill during the count stops the closing, and that a product has all three prices or none.
+- That a book from before there were bills still opens, and its sales can be cancelled. src/old_book/ is one that the last release saved.
 - That the lists of vans and past days give away nothing about another van, and who may see and change accounts.
 - The dates, such as that tomorrow takes no sales, and that products and vans have unique names and aren't used once they're retired.
-- What a count finds when packs were opened and goods are missing too, the figures in the summaries and their order, which products the question before closing names, and the screens and their words.
+- What a count finds when packs were opened and goods are missing too, the figures in the summaries and their order, a month's sums, how money is written, which products the question before closing names, and the screens and their words.
 - What happens with races, lost replies and crashes, and that the longest lists are saved in good time.
 
 ## The code
-- share/ is the arithmetic, which both sides use. Start at handover.stet, then line.stet and findings.stet.
-- src/ is the server. state.stet has the data, rules.stet its rules, and access.stet who may do what. spare.stet finds the cartons that only cancelled sales needed. batches.stet, fewest.stet, privacy.stet, recounts.stet and totals.stet are only for the proofs. The .tests files beside them play scenes through the real page and server.
+- share/ is the arithmetic, which both sides use. Start at handover.stet, then line.stet and findings.stet. money.stet and billing.stet have the prices and the cash.
+- src/ is the server. state.stet has the data, rules.stet and bill_rules.stet its rules, and access.stet who may do what. sales.stet records a bill, bills.stet cancels one, and takings.stet adds them up. spare.stet finds the cartons that only cancelled sales needed. batches.stet, fewest.stet, privacy.stet, recounts.stet, totals.stet and whole_bills.stet are only for the proofs. The .tests files beside them play scenes through the real page and server.
 - site/src/ is the page, which starts in app.stet.
 
-The page uses Stet's look, data table, dialogs, tabs, menus, toasts and combobox. The load and count sheets are plain forms, and not data tables or grids, since those draw only some of their rows and the grid is made for a keyboard.
+The page uses Stet's look, data table, dialogs, tabs, menus, toasts and combobox. The load and count sheets and a bill's items are plain forms and lists, and not data tables or grids, since those draw only some of their rows and the grid is made for a keyboard.
 
 ## Putting it online
-Stet's pages are experimental, and so are its tables on disk, which hold the entries.
+Stet's pages are experimental, and so are its tables on disk, which hold the entries and the bills. Back up before you deploy the release that brought bills, since earlier ones can't read what it saves.
 
 For a hosting service, run `stet release --verify --target x86_64-linux-gnu` and then `stet deploy docker`, which adds a Dockerfile and out/backup. Ship everything in out/, and give it these settings. `stet doc DEPLOY BACKUPS` has the rest.
 - HOST=0.0.0.0 serves other machines, and PORT is 8080 by default. HOSTS lists the names that people call it by, separated by commas, such as notes.example.com or a router's nas.lan or nas.fritz.box. The server refuses any other, apart from an address or a local name such as localhost.
