@@ -1,7 +1,7 @@
 # Notes
 
 ## Open questions
-- A shop orders a carton's worth of strips, and the van has a sealed carton, no loose strips and enough loose sachets. Should it get the carton, so that its strips are whole? For now it gets the sachets, as it did before bills, since loose goods go before a carton that nobody ordered.
+- Should a cash bill that was recorded before rounding be rounded now, if its day is still open? For now it keeps its exact total, since that's what the shop was shown, and a recorded bill is only ever cancelled. So a day that's open during the upgrade may still be a few paise out.
 
 ## Rules that always hold
 
@@ -27,30 +27,36 @@
 ### Bills and cash
 11. Every new sale is an item of a bill. A bill is saved whole or not at all, and cancelled whole or not at all. The goods that it charges for are exactly as much as left the book for it.
 12. Bills are numbered from 1 in each van's day, without gaps. A cancelled bill keeps its number.
-13. The cash due is exactly the sum of that day's cash bills that stand.
+13. The cash due is exactly the sum of the totals of that day's cash bills that stand.
 14. Changing a price never changes a recorded bill or a closed day.
 15. A day whose cash differs from what was due is never called a match.
+16. A bill's total is exactly its items plus its round-off, which is never more than 50 paise either way.
 
 ## Other rules
 - Dates and times are India's, wherever the device is.
 - A product has prices for a carton, a strip and a sachet, or none at all. Each is from ₹0.01 to ₹1,00,000. Money is exact to the paisa, and a third decimal is refused.
 - A bill has a shop, one or more items, and is paid by cash, by UPI or on credit. Only credit needs the shop's name, and collecting it is outside the app. An item is any mix of one product's units, and a product appears once on a bill.
 - The shop pays for the units that it ordered, whatever is handed over. An item with no price adds nothing, even if its product is given prices later.
+- A cash bill is rounded once, as it's recorded, to the nearest rupee, and exactly 50 paise goes up. That's its total wherever it's shown or added up, even if it's ₹0.00. Nothing else is rounded: not an item, a day's sum, a UPI or credit bill, a shortage's worth or the cash handed in.
+- If rounding changes a bill's total, a line above it says "Round-off +₹0.40" or "Round-off −₹0.25", both before recording and on the opened bill.
+- However long a bill that's being made, Cash, UPI and Credit stay in view with its total.
 - An item's units are served together, opening the fewest packs for their total. The cartons and strips that were ordered go whole where they can, and strips that go inside a sealed carton count as whole. The rest comes from the loose goods first, and then as whole packs in place of opened ones: 20 sachets may go as 1 strip and 4 sachets.
+- Loose goods go before a carton that nobody ordered, even if some strips then go as sachets.
 - A shop that orders a carton when only loose goods are left gets the same amount loose. The same goes for a strip, when loose sachets can save opening a carton.
 - A whole bill is refused, naming each such product, if the van has too little of one, or its stock or prices have changed since it was put on the bill. What was typed stays.
 - Closing is stopped if the stock has changed during the count, or a bill was made or cancelled. A new price doesn't stop it.
 - The cash handed in may be left blank, meaning 0, only if none is due. It never carries over, and Past days adds up the cash that was short and the cash that was over separately.
 - A priced product's shortage is worth as many cartons as fit, then strips, then sachets, at the prices when its day is closed. That isn't added to the cash due.
 - A sale from before there were bills has no amount, and is cancelled by itself. A day that was closed back then has no sales figure, cash finding or values.
-- The number of sales on a van's card counts each item of a bill.
+- A cash bill from before there was rounding keeps its exact total, and so does a day that was closed with it.
+- A van's card counts the bills that stand on its latest day, however they were paid.
 - The book never opens a pack without need, but a person can. So the storekeeper counts each van in the evening, and the app compares that count with the book.
 - A count is refused if it has more sealed packs than the van was given that day, less what was unloaded. Otherwise it's accepted and the next day starts with it, even if it has more sealed packs than the book.
 - A missing pack counts as opened without need if at least half of what it held turns up loose. Otherwise it's only a shortage.
 - A carton that the book opened counts as opened without need if the shops could have had what they kept without it. That happens only when a sale is cancelled, which may be an earlier one that had taken the loose goods. Loading or unloading afterward doesn't clear it or cause it, but it's let off if the count finds it sealed, or over half of it has gone.
 - A carton that was opened for a cancelled sale is forgiven once its goods are sold, even if they all go loose to one shop. Otherwise it's pointed out, even when the sale was real and the shop gave the goods back.
 - A day is summed up in this order: cartons opened without need, products short, products over, extra sealed cartons, cash short or over, and smaller differences. All but the last are serious, and a product can count under several. It's a smaller difference only if something was found and none of those applies.
-- The question before closing sums up the count, and names each product that has a serious finding, with those findings in its row's words.
+- The question before closing sums up the count, and names each product that has a serious finding, with those findings in its row's words. Each finding has a line of its own, and is marked as in the count's rows.
 - Every product that should be on the van has to be counted. A blank beside a figure means 0.
 - A wrong count is put right by a load or an unload on the next day, but what it found stays on record.
 - Each van's day is closed by itself, since vans come back at different times.
