@@ -15,10 +15,10 @@ with scenarios, test_tabs
 
 const old_book = embed "old_book/"
 
-fn play_old_book(scene: fn(Depot)) {
-  paths = old_book.map(((name, _)) => "data/{name}")
+fn play_saved(folder: [(Str, [u8])], scene: fn(Depot)) {
+  paths = folder.map(((name, _)) => "data/{name}")
   var files = List<(Str, [u8])>()
-  for i, (_, contents) in old_book { files.push((paths[i], contents)) }
+  for i, (_, contents) in folder { files.push((paths[i], contents)) }
   play_on(files, () => {
     wait(24h * 10)  // so that the store forgets the old scene's request keys, which this one reuses
     kiran = signed_in("kiran")
@@ -38,7 +38,7 @@ fn play_old_book(scene: fn(Depot)) {
 }
 
 test "a day that was closed before there were bills still matches, and has no sums of money" {
-  play_old_book(depot => {
+  play_saved(old_book, depot => {
     tab = depot.kiran.open_tab("/past-days")
     expect tab.texts(css("tbody td"))
       == ["Mon 1 Mar", "Van 1", "ravi", "–", "1", "Matches the book"]
@@ -54,7 +54,7 @@ test "a day that was closed before there were bills still matches, and has no su
 }
 
 test "an earlier sale is on no bill, and can still be cancelled" {
-  play_old_book(depot => {
+  play_saved(old_book, depot => {
     cancelling = cancelling_newest(depot, date: tuesday)
     expect depot.sita.send(cancelling) fails e and e.message == "That isn't your van."
     expect anonymous().send(cancelling) fails e and e.kind is :signed_out
@@ -85,5 +85,22 @@ test "an earlier sale is on no bill, and can still be cancelled" {
     start([])
     expect depot.left(date: tuesday)[0] == "Shampoo: 2 cartons + 2 strips + 5 sachets"
     depot.kiran.send(depot.closing_as_booked(date: tuesday))
+  })
+}
+
+// The last release before rounding left this one. Monday has Patil's cash bill of ₹566.60, and was
+// closed with just that much. Tuesday has a cash bill of ₹107.50, and is still open.
+const unrounded_book = embed "unrounded_book/"
+
+test "a day that was closed before there was rounding keeps its paise, and still matches" {
+  play_saved(unrounded_book, depot => {
+    tab = depot.kiran.open_tab("/past-days")
+    expect tab.texts(css("tbody td"))
+      == ["Mon 1 Mar", "Van 1", "ravi", "₹566.60", "1", "Matches the book"]
+    tab.click("Mon 1 Mar")
+    expect tab.texts(css(".takings dd")) == ["₹566.60", "₹566.60", "₹0.00", "₹0.00", "₹566.60"]
+    tab.click("Bills")
+    tab.click("Bill 1")
+    expect tab.texts(css(".amount, .total")) == ["₹351.60", "₹215.00", "Total Cash ₹566.60"]
   })
 }
