@@ -37,6 +37,18 @@ pub fn amount(order: Order, prices: Prices?) -> Paise {
   prices?.of_goods(order) else 0
 }
 
+// What's added to a bill's items to make its total, in paise.
+pub type RoundOff = Int where -50 <= it <= 50
+
+// Nobody carries paise, so cash is paid to the nearest rupee. Exactly 50 paise goes up.
+pub fn round_off(items_sum: Paise, payment: Payment) -> RoundOff {
+  require items_sum >= 0
+
+  if payment is not :cash { return 0 }
+  paise = Int(items_sum % 100)
+  if paise < 50 { -paise } else { 100 - paise }
+}
+
 // What a day's bills come to. The amounts and `unpriced_items` leave out those that were cancelled.
 pub data Takings {
   cash: Paise = 0,

@@ -57,15 +57,33 @@ test "a day lists its bills, and adds up those that stand" with test_tabs {
     tab = depot_with_bills().ravi.open_tab("/")
     tab.click("Bills")
     expect tab.texts(css("tbody td")).chunks(5).map(cells => cells.join(" | ")) == [
-      "Bill 4 Cancelled |  | Cash | 2:30 pm | ₹121.50",
+      "Bill 4 Cancelled |  | Cash | 2:30 pm | ₹122.00",
       "Bill 3 | Balaji Stores | Credit | 2:30 pm | ₹107.50",
       "Bill 2 |  | UPI | 2:30 pm | ₹520.00",
-      "Bill 1 | Patil Kirana | Cash | 2:30 pm | ₹566.60",
+      "Bill 1 | Patil Kirana | Cash | 2:30 pm | ₹567.00",
     ]
     for part in ["Bills", "Evening"] {
       tab.click(css("[role=tab]", text: part))
-      expect tab.texts(css(".takings dd")) == ["₹1,194.10", "₹566.60", "₹520.00", "₹107.50"]
+      expect tab.texts(css(".takings dd")) == ["₹1,194.50", "₹567.00", "₹520.00", "₹107.50"]
     }
+  })
+}
+
+test "each cash bill is rounded by itself, and UPI and credit stay exact" with test_tabs {
+  play(() => {
+    depot = loaded_depot()
+    for payment in [Payment.cash, :cash, :upi, :credit] {
+      _ = depot.ravi.send(depot.sale(depot.tea, 1, :strip, shop: "Balaji Stores", payment: payment))
+    }
+
+    tab = depot.ravi.open_tab("/")
+    tab.click("Bills")
+    expect tab.texts(css(".takings dd")) == ["₹431.00", "₹216.00", "₹107.50", "₹107.50"]
+    tab.click("Bill 2")
+    tab.click("Cancel Bill 2")
+    tab.click("Cancel the bill")
+    tab.click("Done")
+    expect tab.texts(css(".takings dd")) == ["₹323.00", "₹108.00", "₹107.50", "₹107.50"]
   })
 }
 
@@ -85,7 +103,7 @@ test "a bill is opened to show the shop, and can be cancelled from there" with t
       "Patil Kirana",
       "Shampoo 1 carton × ₹320.00 2 strips × ₹14.00 4 sachets × ₹0.90 ₹351.60",
       "Tea 2 strips No price",
-      "Total Cash ₹351.60",
+      "Total Cash ₹352.00",
     ]
 
     tab.click("Cancel Bill 1")

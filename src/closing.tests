@@ -212,7 +212,7 @@ test "a carton that was opened for a cancelled sale is pointed out late in a lon
     tab = open_count(depot)
     tab.click("Shampoo is as in the book")
     type_count(tab, "Tea", 1, 5, 0)
-    tab.type(cash_field, "222")
+    tab.type(cash_field, "216")
     found = "1 carton opened without need, for a cancelled sale"
     expect tab.texts(css(".remarks li")) == ["Matches the book", found, "Matches the book"]
     expect last_question(tab) == "1 carton opened without need. {no_way_back} Tea: {found}"
@@ -499,7 +499,7 @@ test "a count that turns loose goods into a sealed carton is serious, and is sti
     tab = open_count(depot)
     tab.click("Shampoo is as in the book")
     type_count(tab, "Tea", 2, 0, 0)
-    tab.type(cash_field, "9.25")
+    tab.type(cash_field, "9")
     sealed = "1 more sealed carton than the book expects"
     expect last_question(tab)
       == "1 product over, {sealed}. {no_way_back} Tea: {sealed}; Over by 1 sachet"
@@ -614,7 +614,7 @@ test "cash that's short is a serious finding, and doesn't carry over" with test_
     }
 
     tab.type(cash_field, "550")
-    found: List<Text> = ["1 carton opened without need", "1 product short", "Cash short by ₹16.60"]
+    found: List<Text> = ["1 carton opened without need", "1 product short", "Cash short by ₹17.00"]
     expect last_question(tab).starts_with("{found.join(", ")}. {no_way_back}")
     expect_closed_with(tab, found)
     expect depot.sell(depot.tea, 1, :strip) fails e and e.message == closed
@@ -623,9 +623,9 @@ test "cash that's short is a serious finding, and doesn't carry over" with test_
 
     phone = depot.ravi.open_tab("/")
     expect phone.texts(css(".remarks li"))[1..]
-      == ["Short by 12 sachets (1 strip), worth ₹107.50", "Cash short by ₹16.60"]
+      == ["Short by 12 sachets (1 strip), worth ₹107.50", "Cash short by ₹17.00"]
     expect phone.texts(css(".takings dd"))
-      == ["₹1,194.10", "₹566.60", "₹520.00", "₹107.50", "₹550.00"]
+      == ["₹1,194.50", "₹567.00", "₹520.00", "₹107.50", "₹550.00"]
 
     tab.close()
     phone.close()
@@ -696,6 +696,22 @@ test "the cash comes after extra sealed cartons, and just before smaller differe
     expect last_question(tab).starts_with(
       "1 more sealed carton than the book expects, Cash over by ₹0.01, 1 smaller difference."
     )
+  })
+}
+
+test "a day matches when its rounded bills are handed in" with test_tabs {
+  play(() => {
+    depot = loaded_depot()
+    _ = depot.ravi.send(depot.patils_order())
+    tab = open_count(depot)
+    tab.click("Shampoo is as in the book")
+    tab.click("Tea is as in the book")
+    tab.type(cash_field, "567")
+    expect tab.is_visible("Due: ₹567.00")
+    tab.click("Close the day")
+    expect_closed_with(tab, [], mild: ["Matches the book"])
+    expect tab.texts(css(".money dd")) == ["₹567.00", "₹0.00", "₹0.00"]
+    expect tab.texts(css("tbody td:nth-child(4)")) == ["₹567.00"]
   })
 }
 

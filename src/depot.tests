@@ -99,7 +99,7 @@ pub fn Depot.billing(
   Server.sales.sell(@van_1, date, items, shop, payment)
 }
 
-// The call for a cash bill of ₹566.60, which opens a carton of tea.
+// The call for a cash bill whose items come to ₹566.60, and which opens a carton of tea.
 pub fn Depot.patils_order(self) -> ExportCall<Int> {
   items = [
     @item(@shampoo, Stock { cartons: 1, strips: 2, sachets: 4 }),

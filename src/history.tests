@@ -154,6 +154,6 @@ test "days are sorted by their sales as amounts, and not as text" {
     depot.kiran.send(depot.closing_as_booked(date: tuesday))
     tab = depot.kiran.open_tab("/past-days")
     tab.click(css("th button", text: "Sales"))
-    expect tab.texts(css("tbody td:nth-child(4)")) == ["₹9.25", "₹107.50"]
+    expect tab.texts(css("tbody td:nth-child(4)")) == ["₹9.00", "₹108.00"]
   })
 }

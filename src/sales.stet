@@ -41,7 +41,8 @@ export mutation sell(
   number = db.next_bill_number((van_id, date))
   items = sell_items(edit db, edit tx, permit, date, number, shop.trim(), wanted)
   made = Stamp { user_id: tx.user_id, at: tx.now }
-  bill = Bill { made, shop: shop.trim(), payment, items }
+  round_off = billing.round_off(state.sum_of(items), payment)
+  bill = Bill { made, shop: shop.trim(), payment, items, round_off }
   permit.put_bill(edit db, date, number, bill)
   proof state.record_whole(old db, db, (van_id, date, number), bill)
   number

@@ -120,7 +120,7 @@ test "a bill has several products, each in any mix of units" {
     expect bill_text(depot, 1) == [
       "Shampoo: opened nothing, gave 1 carton + 2 strips + 4 sachets, ₹351.60",
       "Tea: opened 1 carton, gave 2 strips, ₹215.00",
-      "₹566.60",
+      "₹567.00",
     ]
     expect depot.left() == after_patil
   })
@@ -183,8 +183,9 @@ test "a bill is refused if a price has changed on its way, and earlier bills sta
     expect depot.ravi.send(as_shown) fails e
       and e.message == "The prices of Tea have just changed. Check the bill, and try again."
     expect depot.ravi.send(depot.sale(depot.tea, 1, :strip)) == 2
-    expect bill_text(depot, 1)[1] == "₹107.50" and bill_text(depot, 2)[1] == "₹110.00"
-    expect depot.book().takings.cash == 217_50
+    expect bill_text(depot, 1) == ["Tea: opened 1 carton, gave 1 strip, ₹107.50", "₹108.00"]
+    expect bill_text(depot, 2)[1] == "₹110.00"
+    expect depot.book().takings.cash == 218_00
   })
 }
 
@@ -359,13 +360,13 @@ test "before recording, the salesperson sees each item's advice and amount, and 
       "₹215.00",
       "Open 1 carton",
       "Hand over 2 strips",
-      "Total Cash ₹566.60",
+      "Total Cash ₹567.00",
     ]
     expect not tab.overflows_horizontally(css("dialog")) and not tab.is_visible("Add a product")
     tab.click("Record the bill")
-    expect tab.has_text(css(".toast"), "Recorded Bill 1, for ₹566.60.")
+    expect tab.has_text(css(".toast"), "Recorded Bill 1, for ₹567.00.")
       and tab.has_text(css(".toast"), "Open 1 carton. Hand over 2 strips of Tea.")
-    expect depot.left() == after_patil and depot.book().takings.cash == 566_60
+    expect depot.left() == after_patil and depot.book().takings.cash == 567_00
   })
 }
 
@@ -441,10 +442,10 @@ test "a new price stops a bill once, whether or not the page has had it, and wha
     if not is_on_its_way { tab.click("Record the bill") }
     expect tab.is_visible("The prices of Tea have just changed. Check the bill, and try again.")
     expect depot.left() == as_loaded and tab.value("Shop, if you like") == "Patil Kirana"
-    expect tab.texts(css(".amount, .total")) == ["₹351.60", "₹220.00", "Total Cash ₹571.60"]
+    expect tab.texts(css(".amount, .total")) == ["₹351.60", "₹220.00", "Total Cash ₹572.00"]
 
     tab.set_network(:ok)
     tab.click("Record the bill")
-    expect depot.left() == after_patil and depot.book().takings.cash == 571_60
+    expect depot.left() == after_patil and depot.book().takings.cash == 572_00
   })
 }

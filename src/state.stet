@@ -13,7 +13,7 @@ import server/members
 import server/private_rows { Private }
 import server/saved_state
 import server/store
-import ../share/billing { Cashing, Payment, Takings }
+import ../share/billing { Cashing, Payment, RoundOff, Takings }
 import ../share/handover { Handover, Order, Quantity }
 import ../share/line { Line, Opened }
 import ../share/money { Paise, Prices }
@@ -83,12 +83,14 @@ pub type BillKey = (Text, Date, Int)
 // `sale_id` is the entry that took the goods out of the book, and `prices` are as they were then.
 pub data Item { product_id: Text, sale_id: Text, order: Order, prices: Prices? }
 
+// `round_off` is saved, so that a cash bill from before there was rounding keeps its total.
 pub data Bill {
   made: Stamp,
   shop: Note,
   payment: Payment,
   items: List<Item>,
   cancelled: Stamp? = none,
+  round_off: RoundOff = 0,
 } where not items.is_empty()
 
 // Lines, entries and bills are private to their van, and only access.stet lets someone look inside.

@@ -2,9 +2,15 @@
 part of state
 
 pub fn Bill.total(self) -> Paise {
-  claim result == @items.sum(charge_for)
+  claim result == @items.sum(charge_for) + @round_off
 
-  @items.sum(item => billing.amount(item.order, item.prices))
+  sum_of(@items) + @round_off
+}
+
+pub fn sum_of(items: [Item]) -> Paise {
+  claim result == items.sum(charge_for)
+
+  items.sum(item => billing.amount(item.order, item.prices))
 }
 
 pub fn takings_of(bills: [Bill]) -> Takings {
@@ -42,7 +48,8 @@ spec fn charge_for(item: Item) -> Int {
 }
 
 spec fn due_on(bill: Bill, payment: Payment) -> Int {
-  if bill.cancelled is not none or bill.payment != payment { 0 } else { bill.items.sum(charge_for) }
+  if bill.cancelled is not none or bill.payment != payment { return 0 }
+  bill.items.sum(charge_for) + bill.round_off
 }
 
 spec fn unpriced_on(bill: Bill) -> Int {

@@ -10,6 +10,7 @@ import ./entries { cancelling_newest }
 import ./main { play_on }
 import ./products { repricing }
 import ./vans
+import ./bills
 
 with scenarios, test_tabs
 
@@ -102,5 +103,22 @@ test "a day that was closed before there was rounding keeps its paise, and still
     tab.click("Bills")
     tab.click("Bill 1")
     expect tab.texts(css(".amount, .total")) == ["₹351.60", "₹215.00", "Total Cash ₹566.60"]
+  })
+}
+
+test "a bill from before there was rounding keeps its total beside new ones, and can be cancelled" {
+  play_saved(unrounded_book, depot => {
+    depot.sell(depot.tea, 1, :strip, date: tuesday)
+    bills = depot.ravi.send(Server.bills.list(depot.van_1, tuesday))
+    expect bills.map(bill => bill.total) == [108_00, 107_50]
+
+    is_cancelled = each(false, true)
+    if is_cancelled {
+      depot.ravi.send(Server.bills.cancel(depot.van_1, tuesday, 1))
+    }
+
+    depot.kiran.send(depot.closing_as_booked(date: tuesday))
+    expect depot.book(date: tuesday).closing?.cashing?.takings.cash
+      == if is_cancelled { 108_00 } else { 215_50 }
   })
 }

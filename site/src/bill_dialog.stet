@@ -48,7 +48,9 @@ pub view BillDialog(book: Book, first_product_id: Text, on.close) {
   var payment = Payment.cash
   var shop = ""
   live ready = @items.filter_map(draft => ready_item(book, draft))
-  live total = @ready.sum(it => billing.amount(it.item.order, book.prices.get(it.item.product_id)))
+  live items_sum = @ready.sum(it => billing.amount(it.item.order, it.item.seen.prices))
+  live round_off = billing.round_off(@items_sum, @payment)
+  live total = @items_sum + @round_off
 
   fn go_by(latest: Book) {
     for edit item in @items { item.seen = offer_of(latest, item.product_id) }
