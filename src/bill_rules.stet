@@ -8,6 +8,13 @@ fn is_fairly_billed(was: Bill?, now: Bill?, user_id: Str) -> Bool {
   earlier == Bill { ..later, cancelled: none } and later.cancelled?.user_id == user_id
 }
 
+// A round-off is at most 50 paise either way, so this leaves it just one value.
+fn is_rounded(new_bill: Bill?) -> Bool {
+  bill = new_bill else return false
+  if bill.payment is not :cash { return bill.round_off == 0 }
+  bill.total() % 100 == 0 and bill.round_off != -50
+}
+
 // Whether each bill that has changed has a sale for each item, and no other bill's sale has
 // changed.
 fn State.keeps_bills_whole(self, before: State) -> Bool {

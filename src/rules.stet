@@ -217,6 +217,12 @@ pub State is saved_state.Stored {
     )
     proved require kept_billing
 
+    kept_rounding = tx.keeps_rule(
+      "a new cash bill is rounded to the nearest rupee, and no other is",
+      bills.all_changes(before.bills, (_, was, now) => was is not none or is_rounded(inside(now))),
+    )
+    proved require kept_rounding
+
     kept_takings = tx.keeps_rule(
       "a day is closed with what its bills come to",
       days.all_changes(before.days, (key, _, now) => {

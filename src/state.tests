@@ -68,6 +68,7 @@ fn put_sale(edit current: State, id: Str, user_id: Str, order: Order, handover: 
     shop: "",
     payment: :cash,
     items: [item],
+    round_off: billing.round_off(sum_of([item]), :cash),
   })
 }
 
@@ -462,6 +463,11 @@ test "a bill is made by its van's salesperson, and after that is only cancelled"
   expect broken_by("keeper", it => edit_bill(edit it, 1, bill => bill.items[0].prices = none))
     == rule
   expect broken_by("ravi", it => edit_bill(edit it, 1, bill => bill.payment = :upi)) == rule
+  expect broken_by("ravi", it => edit_bill(edit it, 1, bill => {
+    bill.cancelled = stamp("ravi")
+    bill.round_off = 1
+  })) == rule
+
   expect broken_by(
     each("sita", "keeper"),
     it => edit_bill(edit it, 1, bill => bill.cancelled = stamp("sita")),
@@ -488,6 +494,23 @@ fn broken_by_selling(tamper: fn(edit State)) -> Text {
     sell(edit it, "third", "ravi", Stock { strips: 1 })
     tamper(edit it)
   })
+}
+
+test "a new cash bill is rounded to the nearest rupee, and no other is" {
+  rule = "a new cash bill is rounded to the nearest rupee, and no other is"
+  (payment, round_off, broken) = each(
+    (Payment.cash, 50, ""),
+    (Payment.cash, 49, rule),
+    (Payment.cash, 0, rule),
+    (Payment.cash, -50, rule),
+    (Payment.upi, 0, ""),
+    (Payment.upi, 50, rule),
+    (Payment.credit, 50, rule),
+  )
+  expect broken_by_selling(it => edit_bill(edit it, 2, bill => {
+    bill.payment = payment
+    bill.round_off = round_off
+  })) == broken
 }
 
 test "a bill charges for just what left the book" {
