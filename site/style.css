@@ -99,7 +99,7 @@ fieldset[name=code] { display: contents }
 .item + .item { padding-top: .75rem; border-top: 1px solid var(--border) }
 .item > header { display: grid; grid-template-columns: 1fr auto; gap: .5rem; align-items: baseline }
 .item :is(h2, .amount) { font-size: 1.1rem; overflow-wrap: anywhere }
-.sale footer .total { flex-basis: 100% }
+.sale footer .bill-end { flex-basis: 100% }
 .shop .link { margin-top: .5rem }
 
 /* The advice keeps its height, so that the buttons don't move as the numbers change. */
@@ -126,6 +126,8 @@ fieldset[name=code] { display: contents }
 /* A bill's amounts line up on the right, and never break. */
 .receipt { width: 26rem; overflow-wrap: anywhere }
 .amount { white-space: nowrap; font-weight: 600; font-variant-numeric: tabular-nums }
+.bill-end > p { margin: 0 }
+.round-off { display: flex; justify-content: space-between; color: var(--muted-foreground); font-variant-numeric: tabular-nums }
 .total { display: flex; flex-wrap: wrap; gap: 0 1rem; justify-content: space-between; align-items: center; font-size: 1.2rem }
 
 /* What the count found. */

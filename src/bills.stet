@@ -2,7 +2,7 @@
 import calls
 import time { Date }
 import server/backend { Tx, User }
-import ../share/billing { Payment }
+import ../share/billing { Payment, RoundOff }
 import ../share/handover { Handover, Order }
 import ../share/money { Paise, Prices }
 import ./access { Permit }
@@ -57,7 +57,7 @@ fn ShownItem.new(db: State, permit: Permit, date: Date, item: Item) -> ShownItem
   }
 }
 
-pub data ShownBill { summary: BillSummary, items: List<ShownItem> }
+pub data ShownBill { summary: BillSummary, items: List<ShownItem>, round_off: RoundOff }
 
 export query get(user: User, db: State, van_id: Text, date: Date, number: Int) -> ShownBill {
   permit = access.permit(db, user, :see, van_id)
@@ -65,6 +65,7 @@ export query get(user: User, db: State, van_id: Text, date: Date, number: Int) -
   ShownBill {
     summary: BillSummary(db, number, bill),
     items: bill.items.map(item => ShownItem(db, permit, date, item)),
+    round_off: bill.round_off,
   }
 }
 

@@ -99,10 +99,11 @@ test "a bill is opened to show the shop, and can be cancelled from there" with t
     scenarios.wait(15s)
     expect tab.is_visible("1 item had no price.")
     tab.click("Bill 1")
-    expect tab.texts(css(".receipt h3, .receipt li, .receipt .total")) == [
+    expect tab.texts(css(".receipt h3, .receipt li, .bill-end p")) == [
       "Patil Kirana",
       "Shampoo 1 carton × ₹320.00 2 strips × ₹14.00 4 sachets × ₹0.90 ₹351.60",
       "Tea 2 strips No price",
+      "Round-off +₹0.40",
       "Total Cash ₹352.00",
     ]
 

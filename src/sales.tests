@@ -1,7 +1,7 @@
 import tasks
 import test_tabs { BrowserTab, css }
 import server/scenarios { anonymous, kill, start, wait }
-import ../share/money { Prices, tea_prices }
+import ../share/money { Prices, shampoo_prices, tea_prices }
 import ../share/packs { Stock }
 import ./bills { bill_text }
 import ./days
@@ -341,7 +341,7 @@ fn type_patils_order(tab: BrowserTab) {
 }
 
 fn draft_text(tab: BrowserTab) -> List<Text> {
-  tab.texts(css(".item h2, .amount, .advice li, .total"))
+  tab.texts(css(".item h2, .amount, .advice li, .bill-end p"))
 }
 
 test "before recording, the salesperson sees each item's advice and amount, and the total"
@@ -360,6 +360,7 @@ test "before recording, the salesperson sees each item's advice and amount, and 
       "₹215.00",
       "Open 1 carton",
       "Hand over 2 strips",
+      "Round-off +₹0.40",
       "Total Cash ₹567.00",
     ]
     expect not tab.overflows_horizontally(css("dialog")) and not tab.is_visible("Add a product")
@@ -447,5 +448,58 @@ test "a new price stops a bill once, whether or not the page has had it, and wha
     tab.set_network(:ok)
     tab.click("Record the bill")
     expect depot.left() == after_patil and depot.book().takings.cash == 572_00
+  })
+}
+
+// ## Rounding
+
+// Records the bill that's being made. It has to end with these `lines`, both now and once opened.
+fn expect_recorded_with(tab: BrowserTab, number: Int, lines: List<Text>) {
+  expect tab.texts(css(".bill-end p")) == lines
+  tab.click("Record the bill")
+  tab.click("Bills")
+  tab.click("Bill {number}")
+  expect tab.texts(css(".bill-end p")) == lines
+  tab.click("Done")
+  tab.click("Stock")
+}
+
+test "a cash bill shows its round-off only if it has one, and its items aren't rounded"
+    with test_tabs {
+  play(() => {
+    depot = loaded_depot()
+    tab = depot.ravi.open_tab("/")
+    tab.click("Sell Tea")
+    expect_recorded_with(tab, 1, ["Round-off +₹0.50", "Total Cash ₹108.00"])
+
+    tab.click("Sell Tea")
+    tab.click("Sachets")
+    expect_recorded_with(tab, 2, ["Round-off −₹0.25", "Total Cash ₹9.00"])
+
+    tab.click("Sell Shampoo")
+    expect_recorded_with(tab, 3, ["Total Cash ₹14.00"])
+
+    tab.click("Sell Tea")
+    add_product(tab, "Shampoo")
+    tab.click("Sachets")
+    tab.type("How many", "5")
+    expect_recorded_with(tab, 4, ["Total Cash ₹112.00"])
+    expect depot.book().takings.cash == 243_00
+  })
+}
+
+test "a cash bill that rounds to nothing is recorded, and leaves no cash due" with test_tabs {
+  play(() => {
+    depot = loaded_depot()
+    cheap = Prices { ..shampoo_prices, sachet: 0.49 }
+    _ = depot.kiran.send(repricing(depot.kiran, depot.shampoo, cheap))
+    tab = depot.ravi.open_tab("/")
+    tab.click("Sell Shampoo")
+    tab.click("Sachets")
+    expect_recorded_with(tab, 1, ["Round-off −₹0.49", "Total Cash ₹0.00"])
+
+    counts = [row_of(depot.shampoo, 3, 2, 4), row_of(depot.tea, 2, 0, 0)]
+    depot.kiran.send(depot.closing(counts, none))
+    expect depot.kiran.open_tab("/").texts(css(".remarks li")) == ["Matches the book"]
   })
 }

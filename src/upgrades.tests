@@ -102,7 +102,7 @@ test "a day that was closed before there was rounding keeps its paise, and still
     expect tab.texts(css(".takings dd")) == ["₹566.60", "₹566.60", "₹0.00", "₹0.00", "₹566.60"]
     tab.click("Bills")
     tab.click("Bill 1")
-    expect tab.texts(css(".amount, .total")) == ["₹351.60", "₹215.00", "Total Cash ₹566.60"]
+    expect tab.texts(css(".amount, .bill-end p")) == ["₹351.60", "₹215.00", "Total Cash ₹566.60"]
   })
 }
 

@@ -10,7 +10,7 @@ import ../../share/money
 import ../../src/days { Book, NamedLine }
 import ../../src/sales
 import ./item_editor { Advice, DraftItem, Quantities }
-import ./receipt { amount_text }
+import ./receipt { Total, amount_text }
 import ./shop_field { ShopField }
 
 fn line_of(book: Book, product_id: Str) -> NamedLine {
@@ -123,10 +123,7 @@ pub view BillDialog(book: Book, first_product_id: Text, on.close) {
       </div>
       <ShopField van_id={book.van_id} is_needed={@payment is :credit} shop={edit @shop}/>
       <footer>
-        <p class="total">
-          <span>"Total " <span class="badge">{@payment.title}</span></span> " "
-          <b>{money.text(@total)}</b>
-        </p>
+        <Total total={@total} round_off={@round_off} payment={@payment}/>
         <button type="button" on.click={on.close()}>"Cancel"</button>
         <button class="primary" disabled={@ready.size < @items.size}>"Record the bill"</button>
       </footer>

@@ -1,8 +1,8 @@
 // A recorded bill, as it's shown to the shop.
 import widgets/dialog
-import ../../share/billing
+import ../../share/billing { Payment, RoundOff }
 import ../../share/handover { Order }
-import ../../share/money { Prices }
+import ../../share/money { Paise, Prices }
 import ../../share/packs { Unit }
 import ../../src/bills { ShownBill, ShownItem }
 import ../../src/days { Book }
@@ -40,10 +40,21 @@ view Details(book: Book, bill: ShownBill) {
   <ul class="list">
     for item in bill.items { <ItemRow item={item}/> }
   </ul>
-  <p class="total">
-    <span>"Total " <span class="badge">{@summary.payment.title}</span></span> " "
-    <b>{money.text(@summary.total)}</b>
-  </p>
+  <Total total={@summary.total} round_off={bill.round_off} payment={@summary.payment}/>
+}
+
+// `total` includes the round-off.
+pub view Total(total: Paise, round_off: RoundOff, payment: Payment) {
+  <div class="bill-end">
+    if round_off != 0 {
+      sign = if round_off > 0 { "+" } else { "−" }
+      <p class="round-off">"Round-off " <span>"{sign}{money.text(round_off.abs())}"</span></p>
+    }
+    <p class="total">
+      <span>"Total " <span class="badge">{payment.title}</span></span> " "
+      <b>{money.text(total)}</b>
+    </p>
+  </div>
 }
 
 view ItemRow(item: ShownItem) {
