@@ -80,8 +80,9 @@ fieldset[name=code] { display: contents }
 
 /* A sale is entered with one thumb at a shop's counter, so its controls are large. */
 .product > header button { min-width: 4.5rem; min-height: 2.75rem }
-.sale { width: 26rem; overflow-anchor: none; scroll-padding-block: 5rem 10rem }
+.sale { width: 26rem; overflow-anchor: none; scroll-padding-block: 5rem 14rem }
 .sale form { gap: .75rem }
+.sale footer { padding-top: .5rem }
 .sale footer button { flex: 1; min-height: 2.75rem }
 .sale footer .primary { flex: 2 }
 .stepper { display: grid; grid-template-columns: 4rem 1fr 4rem; gap: .5rem }
@@ -99,8 +100,13 @@ fieldset[name=code] { display: contents }
 .item + .item { padding-top: .75rem; border-top: 1px solid var(--border) }
 .item > header { display: grid; grid-template-columns: 1fr auto; gap: .5rem; align-items: baseline }
 .item :is(h2, .amount) { font-size: 1.1rem; overflow-wrap: anywhere }
-.sale footer .bill-end { flex-basis: 100% }
 .shop .link { margin-top: .5rem }
+
+/* These never go under the footer, so moving to one needn't scroll the bill. */
+.sale footer button { scroll-margin-bottom: -14rem }
+
+/* There's always room for the round-off, so that the buttons don't move as it comes and goes. */
+.sale .bill-end { flex-basis: 100%; display: grid; align-content: end; min-height: 3.25rem }
 
 /* The advice keeps its height, so that the buttons don't move as the numbers change. */
 .advice { display: grid; gap: .5rem; align-content: start }

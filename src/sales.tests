@@ -503,3 +503,52 @@ test "a cash bill that rounds to nothing is recorded, and leaves no cash due" wi
     expect depot.kiran.open_tab("/").texts(css(".remarks li")) == ["Matches the book"]
   })
 }
+
+// Whether it's on a screen this tall, and isn't cut off by the dialog's edge.
+fn is_in_view(tab: BrowserTab, target: Str, height: Int) -> Bool {
+  (box, frame) = (tab.bounding_box(target), tab.bounding_box(css("dialog")))
+  box.y >= max(0.0, frame.y) and box.y + box.height <= min(F64(height), frame.y + frame.height)
+}
+
+test "on a phone, the ways of paying stay in view with the total, which follows them"
+    with test_tabs {
+  play(() => {
+    depot = loaded_depot()
+    tab = depot.ravi.open_tab("/")
+    (width, height) = each((390, 800), (340, 640))
+    tab.resize(width, height)
+    type_patils_order(tab)
+    for distance in [2_000.0, -2_000.0] {
+      tab.scroll_by(css("dialog"), 0.0, distance)
+      for target in [css(".round-off"), css(".total"), "Cash", "UPI", "Credit", "Record the bill"] {
+        expect is_in_view(tab, target, height)
+      }
+    }
+
+    place = tab.bounding_box("UPI")
+    tab.click("UPI")
+    expect tab.texts(css(".bill-end p")) == ["Total UPI ₹566.60"]
+    expect tab.bounding_box("UPI") == place
+    tab.click("Cash")
+    tab.click("Record the bill")
+    expect tab.has_text(css(".toast"), "Recorded Bill 1, for ₹567.00.")
+
+    tab.click("Bills")
+    expect tab.texts(css("tbody td")).last() == "₹567.00"
+    tab.click("Bill 1")
+    expect tab.texts(css(".amount, .bill-end p"))
+      == ["₹351.60", "₹215.00", "Round-off +₹0.40", "Total Cash ₹567.00"]
+  })
+}
+
+test "the buttons keep still as a round-off comes and goes" with test_tabs {
+  play(() => {
+    tab = loaded_depot().ravi.open_tab("/")
+    tab.resize(390, 800)
+    tab.click("Sell Tea")
+    places = [tab.bounding_box("One more"), tab.bounding_box("UPI")]
+    tab.click("One more")
+    expect tab.count(css(".round-off")) == 0
+    expect [tab.bounding_box("One more"), tab.bounding_box("UPI")] == places
+  })
+}

@@ -114,16 +114,16 @@ pub view BillDialog(book: Book, first_product_id: Text, on.close) {
           @editing_id = value
         }
       />
-      <div class="segmented payments" role="group" aria-label="Paid by">
-        for choice in Payment.all {
-          <button type="button" aria-pressed={choice == @payment} on.click={@payment = choice}>
-            {choice.title}
-          </button>
-        }
-      </div>
       <ShopField van_id={book.van_id} is_needed={@payment is :credit} shop={edit @shop}/>
       <footer>
         <Total total={@total} round_off={@round_off} payment={@payment}/>
+        <div class="segmented payments" role="group" aria-label="Paid by">
+          for choice in Payment.all {
+            <button type="button" aria-pressed={choice == @payment} on.click={@payment = choice}>
+              {choice.title}
+            </button>
+          }
+        </div>
         <button type="button" on.click={on.close()}>"Cancel"</button>
         <button class="primary" disabled={@ready.size < @items.size}>"Record the bill"</button>
       </footer>
