@@ -84,6 +84,7 @@ test "each cash bill is rounded by itself, and UPI and credit stay exact" with t
     tab.click("Cancel the bill")
     tab.click("Done")
     expect tab.texts(css(".takings dd")) == ["₹323.00", "₹108.00", "₹107.50", "₹107.50"]
+    expect depot.kiran.open_tab("/").texts(css(".van dt, .van dd"))[..2] == ["Bills", "3"]
   })
 }
 

@@ -17,7 +17,7 @@ pub data ListedVan {
   details: VanDetails,
   salesperson: Text?,
   latest_day: DaySummary?,
-  sale_count: Int,  // on its latest day, leaving out those that were cancelled
+  bill_count: Int,  // on its latest day, leaving out those that were cancelled
   next_date: Date?,
 }
 
@@ -43,14 +43,13 @@ fn listed(db: State, permit: Permit, today: Date) -> ListedVan {
     details: details_of(permit.van),
     salesperson: permit.van.salesperson_id.map(id => account.name_of(db, id)),
     latest_day: latest.map(date => history.summary(db, permit, date)),
-    sale_count: latest.map(date => sale_count(db, permit, date)) else 0,
+    bill_count: latest.map(date => bill_count(db, permit, date)) else 0,
     next_date: days.next_date(db, permit, today),
   }
 }
 
-fn sale_count(db: State, permit: Permit, date: Date) -> Int {
-  permit.entries(db, date)
-    .count(((_, entry)) => entry.movement is :sale(sale) and sale.cancelled is none)
+fn bill_count(db: State, permit: Permit, date: Date) -> Int {
+  permit.bills(db, date).count(((_, bill)) => bill.cancelled is none)
 }
 
 export mutation add(_: Staff, edit db: State, edit tx: Tx, details: VanDetails) -> Text {

@@ -154,6 +154,14 @@ test "each van's card follows its day, from loading to closing" with test_tabs {
   })
 }
 
+test "a van's card counts bills, and not their items" with test_tabs {
+  play(() => {
+    depot = loaded_depot()
+    _ = depot.ravi.send(depot.patils_order())
+    expect depot.kiran.open_tab("/").texts(css(".van dt, .van dd"))[..2] == ["Bills", "1"]
+  })
+}
+
 test "a storekeeper can still cancel a sale and close the day of a van that's off the road" {
   play(() => {
     depot = loaded_depot()

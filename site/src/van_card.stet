@@ -26,7 +26,7 @@ pub view VanCard(van: ListedVan, today: Date) {
     </header>
     <p><Status van={van} today={today}/></p>
     if van.latest_day is some(day) {
-      <Figures day={day} sale_count={van.sale_count}/>
+      <Figures day={day} bill_count={van.bill_count}/>
       if day.is_closed { <RemarkList remarks={tally_remarks(day.tally)}/> }
     }
     <VanButtons van={van} today={today}/>
@@ -52,9 +52,9 @@ view Status(van: ListedVan, today: Date) {
   }
 }
 
-view Figures(day: DaySummary, sale_count: Int) {
+view Figures(day: DaySummary, bill_count: Int) {
   <dl class="figures">
-    <div><dt>"Sales"</dt><dd>"{sale_count}"</dd></div>
+    <div><dt>"Bills"</dt><dd>"{bill_count}"</dd></div>
     <div><dt>"Opened for sales"</dt><dd>{Unit.carton.text(day.cartons_opened_for_sales)}</dd></div>
     <div><dt>"Still sealed"</dt><dd>{Unit.carton.text(day.cartons_on_van)}</dd></div>
   </dl>
