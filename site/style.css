@@ -156,11 +156,13 @@ td:has(> .remarks) { grid-column: 1 / -1; flex-basis: 100% }
 /* This comes after the fields, so that they stay still as it grows. */
 .verdict { grid-column: -2; min-height: 1.75rem }
 
-/* The question before closing may name many products. They scroll, so its buttons stay in view. */
-dialog.confirm p { max-height: 50dvh; overflow-y: auto; white-space: pre-line; overflow-wrap: anywhere }
+/* A question may name many products. They scroll, so its buttons stay in view. */
+dialog.confirm p, .closing .detail { max-height: 50dvh; overflow-y: auto; overflow-wrap: anywhere }
+.closing { width: 28rem }
+.closing .detail { --gap: .75rem }
 
 /* A shadow shows that there's more below. The first layer scrolls, and covers it at the end. */
-dialog.confirm p {
+dialog.confirm p, .closing .detail {
   background:
     linear-gradient(var(--popover) 0 0) bottom / 100% 1rem no-repeat local,
     linear-gradient(transparent, light-dark(#0003, #fff3)) bottom / 100% .875rem no-repeat;

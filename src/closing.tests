@@ -215,7 +215,7 @@ test "a carton that was opened for a cancelled sale is pointed out late in a lon
     tab.type(cash_field, "216")
     found = "1 carton opened without need, for a cancelled sale"
     expect tab.texts(css(".remarks li")) == ["Matches the book", found, "Matches the book"]
-    expect last_question(tab) == "1 carton opened without need. {no_way_back} Tea: {found}"
+    expect last_question(tab) == ["1 carton opened without need", no_way_back, "Tea", found]
     expect_closed_with(tab, ["1 carton opened without need"])
   })
 }
@@ -392,8 +392,8 @@ test "the storekeeper is shown what's wrong as they count, and closes the day" w
 
     tab.type(cash_field, "215")
     tab.type("Note, if you like", "Rain got in")
-    tab.click("Close the day")
-    expect tab.has_text(css("dialog"), "1 carton opened without need, 1 product short.")
+    expect last_question(tab)[..3]
+      == ["1 carton opened without need", "1 product short", no_way_back]
     tab.click("Not yet")
     expect depot.book().closing is none
     tab.click("Close the day")
@@ -463,10 +463,10 @@ fn type_count(tab: BrowserTab, product: Str, cartons: Int, strips: Int, sachets:
 
 const no_way_back = "A closed day takes no more sales, and can't be opened again."
 
-// Presses Close the day, and returns what the question says below its title.
-fn last_question(tab: BrowserTab) -> Text {
+// Presses Close the day, and returns the lines of the question below its title.
+fn last_question(tab: BrowserTab) -> List<Text> {
   tab.click("Close the day")
-  tab.texts(css("dialog p")).join(" ")
+  tab.texts(css("dialog li, dialog p, dialog b"))
 }
 
 // Answers the question, and checks how the van's card and Past days then sum up the day.
@@ -485,8 +485,9 @@ test "a mistyped 50,000 sachets is a serious finding, and the question names the
     tab = open_count(loaded_depot())
     type_count(tab, "Shampoo", 3, 2, 50_000)
     tab.click("Tea is as in the book")
-    expect last_question(tab) == "1 product over. {no_way_back} Shampoo: Over by 49,995 sachets"
-    expect tab.texts(css(".remarks .danger")) == ["Over by 49,995 sachets"]
+    expect last_question(tab)
+      == ["1 product over", no_way_back, "Shampoo", "Over by 49,995 sachets"]
+    expect tab.texts(css(".verdict .danger")) == ["Over by 49,995 sachets"]
     expect_closed_with(tab, ["1 product over"])
   })
 }
@@ -502,8 +503,8 @@ test "a count that turns loose goods into a sealed carton is serious, and is sti
     tab.type(cash_field, "9")
     sealed = "1 more sealed carton than the book expects"
     expect last_question(tab)
-      == "1 product over, {sealed}. {no_way_back} Tea: {sealed}; Over by 1 sachet"
-    expect tab.texts(css(".remarks .danger")) == [sealed, "Over by 1 sachet"]
+      == ["1 product over", sealed, no_way_back, "Tea", sealed, "Over by 1 sachet"]
+    expect tab.texts(css(".verdict .danger")) == [sealed, "Over by 1 sachet"]
     expect_closed_with(tab, ["1 product over", sealed])
 
     depot.kiran.send(Server.days.start(depot.van_1, tuesday))
@@ -516,13 +517,18 @@ test "a product can count under several findings, which come in a fixed order" w
     tab = open_count(loaded_depot())
     type_count(tab, "Shampoo", 2, 26, 9)
     type_count(tab, "Tea", 1, 4, 0)
-    expect last_question(tab)
-      == [
-        "2 cartons opened without need, 1 product short, 1 product over.",
-        no_way_back,
-        "Shampoo: 1 carton opened without need; Over by 4 sachets",
-        "Tea: 1 carton opened without need; Short by 12 sachets (1 strip), worth ₹107.50",
-      ].join(" ")
+    expect last_question(tab) == [
+      "2 cartons opened without need",
+      "1 product short",
+      "1 product over",
+      no_way_back,
+      "Shampoo",
+      "1 carton opened without need",
+      "Over by 4 sachets",
+      "Tea",
+      "1 carton opened without need",
+      "Short by 12 sachets (1 strip), worth ₹107.50",
+    ]
     expect_closed_with(tab, ["2 cartons opened without need", "1 product short", "1 product over"])
   })
 }
@@ -532,7 +538,8 @@ test "a torn strip is a smaller difference, and the question names no product" w
     tab = open_count(loaded_depot())
     type_count(tab, "Shampoo", 3, 1, 21)
     tab.click("Tea is as in the book")
-    expect last_question(tab) == "1 smaller difference. {no_way_back}"
+    expect last_question(tab) == ["1 smaller difference", no_way_back]
+    expect tab.count(css("dialog .danger")) == 0
     expect_closed_with(tab, [], mild: ["1 smaller difference"])
   })
 }
@@ -546,7 +553,7 @@ test "a cancelled sale's carton that's found sealed is neither over nor opened" 
     tab.click("Shampoo is as in the book")
     type_count(tab, "Tea", 2, 0, 0)
     sealed = "1 more sealed carton than the book expects"
-    expect last_question(tab) == "{sealed}. {no_way_back} Tea: {sealed}"
+    expect last_question(tab) == [sealed, no_way_back, "Tea", sealed]
     expect_closed_with(tab, [sealed])
   })
 }
@@ -557,13 +564,15 @@ test "the question gives just the serious findings, in the words of each product
     tab = open_count(loaded_depot())
     type_count(tab, "Shampoo", 3, 1, 22)
     type_count(tab, "Tea", 4, 0, 0)
-    expect last_question(tab)
-      == [
-        "2 products over, 2 more sealed cartons than the book expects.",
-        no_way_back,
-        "Shampoo: Over by 1 sachet",
-        "Tea: More sealed packs than the van was given",
-      ].join(" ")
+    expect last_question(tab) == [
+      "2 products over",
+      "2 more sealed cartons than the book expects",
+      no_way_back,
+      "Shampoo",
+      "Over by 1 sachet",
+      "Tea",
+      "More sealed packs than the van was given",
+    ]
   })
 }
 
@@ -581,16 +590,39 @@ test "the question's buttons are in view on a phone, however many products it na
     tab = open_count(depot)
     tab.resize(340, 560)
     for named in depot.book().lines { tab.type("Sachets of {named.product}", "1") }
-    question = last_question(tab)
+    question = last_question(tab).join(": ")
     expect depot.book().lines.all(named => question.contains("{named.product}: Short by"))
     expect not tab.overflows_horizontally(css("html"))
-      and not tab.overflows_horizontally(css("dialog p"))
+      and not tab.overflows_horizontally(css("dialog .detail"))
     for target in [css("dialog h2"), "Not yet", "Close it"] {
       box = tab.bounding_box(target)
       expect box.y >= 0.0 and box.y + box.height <= 560.0
     }
 
     expect_closed_with(tab, ["22 products short"])
+  })
+}
+
+test "Enter, Escape and Back all leave the day open, and the question can be asked again"
+    with test_tabs {
+  play(() => {
+    depot = loaded_depot()
+    tab = open_count(depot)
+    type_count(tab, "Shampoo", 3, 2, 5)
+    type_count(tab, "Tea", 2, 0, 0)
+    tab.click("Close the day")
+    key = each("enter", "escape", none)
+    if key is some(name) { tab.press(name) } else { tab.back() }
+    expect not tab.is_visible("Close it") and depot.book().closing is none
+
+    if key is none {
+      tab.click("Count and close")
+      type_count(tab, "Shampoo", 3, 2, 5)
+      type_count(tab, "Tea", 2, 0, 0)
+    }
+
+    tab.click("Close the day")
+    expect_closed_with(tab, [], mild: ["Matches the book"])
   })
 }
 
@@ -615,7 +647,7 @@ test "cash that's short is a serious finding, and doesn't carry over" with test_
 
     tab.type(cash_field, "550")
     found: List<Text> = ["1 carton opened without need", "1 product short", "Cash short by ₹17.00"]
-    expect last_question(tab).starts_with("{found.join(", ")}. {no_way_back}")
+    expect last_question(tab)[..4] == found + [no_way_back]
     expect_closed_with(tab, found)
     expect depot.sell(depot.tea, 1, :strip) fails e and e.message == closed
     expect depot.ravi.send(Server.bills.cancel(depot.van_1, monday, 1)) fails e
@@ -669,7 +701,7 @@ test "a cash bill that's redone by UPI during the count stops the closing" with 
     tab.click("Shampoo is as in the book")
     tab.click("Tea is as in the book")
     tab.type(cash_field, "520")
-    expect last_question(tab) == "The count matches the book. {no_way_back}"
+    expect last_question(tab) == ["The count matches the book.", no_way_back]
     depot.ravi.send(cancelling_newest(depot))
     expect depot.ravi.send(depot.sale(depot.tea, 1, :carton, payment: :upi)) == 2
     wait(each(0s, 15s))
@@ -678,7 +710,7 @@ test "a cash bill that's redone by UPI during the count stops the closing" with 
     expect tab.is_visible("Due: ₹0.00") and tab.is_visible("Cash over by ₹520.00")
 
     tab.type(cash_field, "5")
-    expect last_question(tab) == "Cash over by ₹5.00. {no_way_back}"
+    expect last_question(tab) == ["Cash over by ₹5.00", no_way_back]
     expect_closed_with(tab, ["Cash over by ₹5.00"])
   })
 }
@@ -693,9 +725,12 @@ test "the cash comes after extra sealed cartons, and just before smaller differe
     type_count(tab, "Shampoo", 3, 1, 21)
     type_count(tab, "Tea", 2, 0, 0)
     tab.type(cash_field, "0.01")
-    expect last_question(tab).starts_with(
-      "1 more sealed carton than the book expects, Cash over by ₹0.01, 1 smaller difference."
-    )
+    expect last_question(tab)[..4] == [
+      "1 more sealed carton than the book expects",
+      "Cash over by ₹0.01",
+      "1 smaller difference",
+      no_way_back,
+    ]
   })
 }
 
@@ -715,6 +750,24 @@ test "a day matches when its rounded bills are handed in" with test_tabs {
   })
 }
 
+test "the question has each serious finding on a line of its own, and marks it" with test_tabs {
+  play(() => {
+    depot = loaded_depot()
+    _ = depot.ravi.send(depot.patils_order())
+    tab = open_count(depot)
+    tab.type("Cartons of Shampoo", "2")
+    tab.click("Tea is as in the book")
+    tab.type(cash_field, "566.60")
+    (goods, cash, worth) =
+      ("1 product short", "Cash short by ₹0.40", "Short by 1 sachet, worth ₹0.90")
+    expect last_question(tab) == [goods, cash, no_way_back, "Shampoo", worth]
+    expect tab.texts(css("dialog .danger")) == [goods, cash, worth]
+    lines = tab.bounding_boxes(css("dialog li"))
+    expect lines[0].y + lines[0].height <= lines[1].y
+    expect_closed_with(tab, [goods, cash])
+  })
+}
+
 // ## What a shortage is worth
 
 const doubled = Prices { carton: 640, strip: 28, sachet: 1.80 }
@@ -728,7 +781,7 @@ test "a shortage says what it's worth, which isn't cash due and doesn't follow l
     tab.click("Tea is as in the book")
     short = "Short by 403 sachets, worth ₹336.70"
     expect tab.texts(css(".remarks .danger")) == [short]
-    expect last_question(tab) == "1 product short. {no_way_back} Shampoo: {short}"
+    expect last_question(tab) == ["1 product short", no_way_back, "Shampoo", short]
     expect_closed_with(tab, ["1 product short"])
 
     _ = depot.kiran.send(repricing(depot.kiran, depot.shampoo, doubled))

@@ -2,7 +2,6 @@
 import calls
 import router
 import time { Date }
-import widgets/dialog
 import ../../share/billing { Cashing, Takings }
 import ../../share/findings { Findings, Tally }
 import ../../share/goods { Goods }
@@ -11,6 +10,7 @@ import ../../share/money { Cash, Prices }
 import ../../share/packs { Count, Stock }
 import ../../src/closing { Expected }
 import ../../src/days { Book, NamedLine }
+import ./closing_question { ClosingQuestion, FlaggedProduct, Warning }
 import ./findings_views { Remark, RemarkList, cash_remark, remarks, serious, tally_remarks }
 import ./layout { Field, Shell }
 import ./loading_screens { CantKeepStock, LevelField }
@@ -32,15 +32,17 @@ view CountScreen(van_id: Text, date: Date) at "/vans/{van_id}/{date}/count" in S
 }
 
 view CountForm(book: Book) {
+  var asking: Warning? = none
+  var is_sure = false
   live decision = calls.deciding_on(Expected { lines: book.lines, takings: book.takings })
 
   fn go_back() { router.push("/vans/{book.van_id}/{book.date}") }
 
   fn close_day(counts: List<Goods>, cash: Cash?, note: closing.Note) {
     seen = @decision.seen
-    question = "Close {day_text(book.date)} for {book.van}?"
-    detail = last_warning(book, counts, cash)
-    if await dialog.confirm(question, detail: detail, accept: "Close it", decline: "Not yet") {
+    @asking = last_warning(book, counts, cash)
+    await until @asking is none
+    if @is_sure {
       await Server.closing.close_day(book.van_id, book.date, seen, counts, cash, note)
       go_back()
     }
@@ -58,12 +60,21 @@ view CountForm(book: Book) {
       <button class="primary">"Close the day"</button>
     </footer>
   </form>
+  if @asking is some(warning) {
+    <ClosingQuestion
+      title="Close {day_text(book.date)} for {book.van}?"
+      warning={warning}
+      on.answer={
+        @is_sure = value
+        @asking = none
+      }
+    />
+  }
 }
 
-// Sums up the count, and then has a paragraph for each product with a serious finding. Fails if the
-// count isn't finished.
-fn last_warning(book: Book, counts: [Goods], cash: Cash?) -> Text {
-  var all = List<Findings>(), products = ""
+// Fails if the count isn't finished.
+fn last_warning(book: Book, counts: [Goods], cash: Cash?) -> Warning {
+  var all = List<Findings>(), products = List<FlaggedProduct>()
   for named in book.lines {
     counted = goods.count_of(counts, named.product_id, named.line.left)
       else fail calls.invalid(goods.not_counted(named.product))
@@ -71,14 +82,12 @@ fn last_warning(book: Book, counts: [Goods], cash: Cash?) -> Text {
     grave = row_remarks(named.line, counted, book.prices.get(named.product_id))
       .filter(remark => remark.is_serious)
     if not grave.is_empty() {
-      products.add("\n\n{named.product}: {grave.map(remark => remark.text).join("; ")}")
+      products.push(FlaggedProduct { product_id: named.product_id, product: named.product, remarks: grave })
     }
   }
 
   tally = Tally.of(all, Cashing.of(book.takings, cash).surplus())
-  found = tally_remarks(tally).map(remark => remark.text)
-  verdict = if found.is_empty() { "The count matches the book" } else { found.join(", ") }
-  "{verdict}. A closed day takes no more sales, and can't be opened again.{products}"
+  Warning { summary: tally_remarks(tally), products }
 }
 
 fn row_remarks(line: Line, counted: Stock, prices: Prices?) -> List<Remark> {
