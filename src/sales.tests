@@ -147,6 +147,17 @@ test "a shop pays for the units that it ordered, whatever is handed over" {
   })
 }
 
+test "loose goods go before a carton that nobody ordered, even if a strip then goes as sachets" {
+  play(() => {
+    depot = loaded_depot()
+    depot.kiran.send(Server.loading.load(depot.van_1, monday, [row_of(depot.shampoo, 0, 21, 11)]))
+    depot.sell(depot.shampoo, 24, :strip)
+    expect bill_text(depot, 1)
+      == ["Shampoo: opened nothing, gave 23 strips + 16 sachets, ₹336.00", "₹336.00"]
+    expect depot.left()[0] == "Shampoo: 3 cartons"
+  })
+}
+
 test "a bad bill is refused whole, and takes no number" {
   play(() => {
     depot = loaded_depot()
