@@ -44,6 +44,14 @@ pub type RoundOff = Int where -50 <= it <= 50
 pub fn round_off(items_sum: Paise, payment: Payment) -> RoundOff {
   require items_sum >= 0
 
+  spec total = items_sum + result
+  claim total == if payment is :cash { (items_sum + 50) / 100 * 100 } else { items_sum }
+
+  // The harms: a shop is asked for paise in cash, or is paid to take goods, or either side loses
+  // over half a rupee.
+  claim if payment is :cash { total % 100 == 0 }
+  claim total >= 0 and items_sum - 50 <= total <= items_sum + 50
+
   if payment is not :cash { return 0 }
   paise = Int(items_sum % 100)
   if paise < 50 { -paise } else { 100 - paise }

@@ -3,6 +3,7 @@ part of state
 
 pub fn Bill.total(self) -> Paise {
   claim result == @items.sum(charge_for) + @round_off
+  claim -50 <= result - @items.sum(charge_for) <= 50
 
   sum_of(@items) + @round_off
 }
