@@ -3,7 +3,7 @@
 A distributor's stock book for vans that carry cartons, which hold strips, which hold sachets. It keeps sealed and loose goods apart, so that salespeople finish the loose ones before they break another carton.
 
 - **In the morning,** the storekeeper starts a van's day and records what's loaded.
-- **On the route,** its salesperson makes each shop's bill on their phone, with any products in any mix of units, paid by cash, UPI or credit. They're told what to open, what to hand over and what to charge. That needs a connection.
+- **On the route,** its salesperson makes each shop's bill on their phone, with any products in any mix of units, paid by cash, UPI or credit. They're told what to open, what to hand over and what to charge, and a cash bill is rounded to the rupee. That needs a connection.
 - **In the evening,** the book shows what should be left at each level, and the cash that's due. The storekeeper counts both and closes the day, and the app points out goods or cash that are short or over, and cartons that were opened without need. Past days has those and the sales, a month at a time.
 
 NOTES.md has the rules.
@@ -24,7 +24,9 @@ Open http://127.0.0.1:8081 and sign in as that owner. Add some products and thei
 - A sale is refused for lack of stock just when the van has too little. Otherwise the shop gets exactly as much as it ordered, and the van has that much less.
 - No other way of serving a sale opens fewer cartons, or fewer strips. So a carton stays sealed when tearing a strip would do.
 - The cartons that were ordered go sealed while there are any, and no other is touched if the loose goods cover the rest. The strips that were ordered go whole until the loose ones run out, and no other goes if loose sachets could take its place.
-- A bill's total is the units that were ordered times their prices, and an item with no price adds nothing. A day's cash, UPI and credit are each exactly the sum of its bills that stand and were paid that way.
+- An item costs the units that were ordered times their prices, and one with no price adds nothing. A recorded bill's total is exactly its items plus its round-off, which is never more than 50 paise either way.
+- Rounding takes a cash bill to the nearest rupee, with exactly 50 paise going up, and never below ₹0. It leaves a UPI or credit bill exact.
+- A day's cash, UPI and credit are each exactly the sum of the totals of its bills that stand and were paid that way.
 - If the cash differs from what's due, the words that sum up the day have a serious finding. Blank cash is refused just when some is due.
 - A shortage is split into as many cartons as fit, then strips, then sachets. That it's valued at the prices of the closing is only tested.
 - A count can't have more sealed packs than the van was given, less what was unloaded. One that differs from the book only by packs that were opened and goods that were lost is always possible.
@@ -39,6 +41,7 @@ Open http://127.0.0.1:8081 and sign in as that owner. Add some products and thei
 - A saved sale hands over exactly as much as its saved order, and a van's stock never goes below nothing.
 - Every new sale is on a bill. A bill's items and its sales match one for one, with the same orders, and those sales are cancelled just when the bill is. So a bill is saved and cancelled whole, and charges for exactly what left the book.
 - Only a van's own salesperson makes its bills, and they're numbered from 1 in each day, without gaps. All that can happen to one is that it's cancelled, so no new price changes it.
+- Every new cash bill is saved rounded in that way, and no other bill has a round-off.
 - A day is closed with just what its bills come to.
 - What a line has as loaded, unloaded, sold and opened is the sum of its entries, and its spare cartons follow from those entries too. That rests on each new entry's id sorting last, which the store promises but doesn't prove, so it's checked as each is written.
 - Within a day, a pack that the book has opened stays opened, and a count never has more sealed packs than the van was given. A count can still find sealed a pack that the book has as opened or sold (see NOTES.md).
@@ -61,21 +64,21 @@ Open http://127.0.0.1:8081 and sign in as that owner. Add some products and thei
 **Only tested:**
 - That a valid request is saved, and that a load, an unload, a count or the cash is saved with the figures that were typed.
 - That a bill is refused if its stock or prices have changed, or it's on credit with no shop, that a bill during the count stops the closing, and that a product has all three prices or none.
-- That a book from before there were bills still opens, and its sales can be cancelled. src/old_book/ is one that the last release saved.
+- That a book from before there were bills still opens, and its sales can be cancelled. The same goes for one from before rounding, whose bills and closed days keep their totals. src/old_book/ and src/unrounded_book/ are books that those releases saved.
 - That the lists of vans and past days give away nothing about another van, and who may see and change accounts.
 - The dates, such as that tomorrow takes no sales, and that products and vans have unique names and aren't used once they're retired.
-- What a count finds when packs were opened and goods are missing too, the figures in the summaries and their order, a month's sums, how money is written, which products the question before closing names, and the screens and their words.
+- What a count finds when packs were opened and goods are missing too, the figures in the summaries and their order, a month's sums, how money is written, the total that's shown while a bill is being made, the number of bills on a van's card, which products the question before closing names, and the screens and their words.
 - What happens with races, lost replies and crashes, and that the longest lists are saved in good time.
 
 ## The code
-- share/ is the arithmetic, which both sides use. Start at handover.stet, then line.stet and findings.stet. money.stet and billing.stet have the prices and the cash.
+- share/ is the arithmetic, which both sides use. Start at handover.stet, then line.stet and findings.stet. money.stet and billing.stet have the prices, the rounding and the cash.
 - src/ is the server. state.stet has the data, rules.stet and bill_rules.stet its rules, and access.stet who may do what. sales.stet records a bill, bills.stet cancels one, and takings.stet adds them up. spare.stet finds the cartons that only cancelled sales needed. batches.stet, fewest.stet, privacy.stet, recounts.stet, totals.stet and whole_bills.stet are only for the proofs. The .tests files beside them play scenes through the real page and server.
 - site/src/ is the page, which starts in app.stet.
 
-The page uses Stet's look, data table, dialogs, tabs, menus, toasts and combobox. The load and count sheets and a bill's items are plain forms and lists, and not data tables or grids, since those draw only some of their rows and the grid is made for a keyboard.
+The page uses Stet's look, data table, dialogs, tabs, menus, toasts and combobox. The load and count sheets and a bill's items are plain forms and lists, and not data tables or grids, since those draw only some of their rows and the grid is made for a keyboard. The question before closing is an `AlertDialog`, and not `dialog.confirm`, which takes only plain text.
 
 ## Putting it online
-Stet's pages are experimental, and so are its tables on disk, which hold the entries and the bills. Back up before you deploy the release that brought bills, since earlier ones can't read what it saves.
+Stet's pages are experimental, and so are its tables on disk, which hold the entries and the bills. Back up before you deploy the release that brought bills or the one that brought rounding, since earlier ones can't read what they save.
 
 For a hosting service, run `stet release --verify --target x86_64-linux-gnu` and then `stet deploy docker`, which adds a Dockerfile and out/backup. Ship everything in out/, and give it these settings. `stet doc DEPLOY BACKUPS` has the rest.
 - HOST=0.0.0.0 serves other machines, and PORT is 8080 by default. HOSTS lists the names that people call it by, separated by commas, such as notes.example.com or a router's nas.lan or nas.fritz.box. The server refuses any other, apart from an address or a local name such as localhost.
