@@ -82,7 +82,11 @@ fn last_warning(book: Book, counts: [Goods], cash: Cash?) -> Warning {
     grave = row_remarks(named.line, counted, book.prices.get(named.product_id))
       .filter(remark => remark.is_serious)
     if not grave.is_empty() {
-      products.push(FlaggedProduct { product_id: named.product_id, product: named.product, remarks: grave })
+      products.push(FlaggedProduct {
+        product_id: named.product_id,
+        product: named.product,
+        remarks: grave,
+      })
     }
   }
 
