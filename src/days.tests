@@ -75,7 +75,8 @@ fn sell_in_both(depot: Depot, edit van: HandKept, date: Date, order: Stock, paym
   if is_refused { return }
   van.sell(order)
   charged = order.cartons * 520_00 + order.strips * 107_50 + order.sachets * 9_25
-  van.paise_taken.push(if payment is :cash { charged } else { 0 })
+  rupees = charged / 100 + Int(charged % 100 >= 50)
+  van.paise_taken.push(if payment is :cash { rupees * 100 } else { 0 })
 }
 
 fn cancel_last_sale(depot: Depot, date: Date) {
