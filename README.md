@@ -20,54 +20,84 @@ Open http://127.0.0.1:8081 and sign in as that owner. Add some products and thei
 
 ## What's proved and what's tested
 
-**Proved of the arithmetic,** for any stock and any pack sizes:
+The proofs cover the arithmetic and what the server saves. **The screens are only tested:** that they send what was typed, and show the right figures and findings.
+
+Below, a *line* is one product's stock on one van for one day, and an *entry* is a load, an unload or a sale. A bill or a sale *stands* unless it has been cancelled.
+
+**Proved of the arithmetic,** for any stock and any pack sizes.
+
+Selling:
 - A sale is refused for lack of stock just when the van has too little. Otherwise the shop gets exactly as much as it ordered, and the van has that much less.
 - No other way of serving a sale opens fewer cartons, or fewer strips. So a carton stays sealed when tearing a strip would do.
-- The cartons that were ordered go sealed while there are any, and no other is touched if the loose goods cover the rest. The strips that were ordered go whole until the loose ones run out, and no other goes if loose sachets could take its place.
-- An item costs the units that were ordered times their prices, and one with no price adds nothing. A recorded bill's total is exactly its items plus its round-off, which is never more than 50 paise either way.
-- Rounding takes a cash bill to the nearest rupee, with exactly 50 paise going up, and never below ₹0. It leaves a UPI or credit bill exact.
-- A day's cash, UPI and credit are each exactly the sum of the totals of its bills that stand and were paid that way.
-- If the cash differs from what's due, the words that sum up the day have a serious finding. Blank cash is refused just when some is due.
-- A shortage is split into as many cartons as fit, then strips, then sachets. That it's valued at the prices of the closing is only tested.
-- A count can't have more sealed packs than the van was given, less what was unloaded. One that differs from the book only by packs that were opened and goods that were lost is always possible.
-- If cartons or strips are opened behind the book's back and nothing is lost, a true count finds exactly those. If goods have only gone missing, that's a shortage, and nobody is said to have opened them.
-- A count that matches the book finds nothing but its spare cartons, which are those that the book opened and only a cancelled sale needed. A spare carton is always pointed out, unless it's found sealed or over half a carton of loose goods has gone.
-- However long the day, its spare cartons are just those that the book opened beyond the fewest that could have given the shops what they kept. So if a sale opens a carton and is cancelled at once, a count that matches the book points out one carton more.
-- If a count is over the book, or has more sealed cartons, then the words for that product have a serious finding, and so do those that sum up its day. It isn't counted as a smaller difference. That the screens show those words is only tested.
-- The sums that turn packs into sachets, which the other claims rely on, are right: a sachet counts as one, goods add up, and opening a pack makes or loses nothing.
+- The cartons that were ordered go sealed while there are any, and no other is touched if the loose goods cover the rest.
+- The strips that were ordered go whole until the loose ones run out, and no other goes if loose sachets could take its place.
+- Packs are turned into sachets correctly: a sachet counts as one, goods add up, and opening a pack makes or loses nothing.
 
-**Proved of every change that the server can save,** in src/rules.stet, and also checked as each is saved:
+Money:
+- An item costs the units that were ordered times their prices, and one with no price adds nothing.
+- A recorded bill's total is exactly its items plus its round-off, which is never more than 50 paise either way.
+- Rounding takes a cash bill to the nearest rupee, with exactly 50 paise going up, and never below ₹0. It leaves a UPI or credit bill exact.
+- A day's cash due is exactly the sum of the totals of its cash bills that stand. The same goes for UPI and for credit.
+- Any difference between the cash handed in and the cash due is a serious finding. Whether it's called short or over, and by how much, is only tested.
+- The cash handed in can be left blank just when none is due.
+
+Counting:
+- A count can't have more sealed packs than the van was given, less what was unloaded. A true count is never refused as impossible, whatever was opened or lost.
+- If packs are opened without the book asking for it, and nothing is lost, a true count finds exactly those.
+- If goods have only gone missing, that's a shortage, and nobody is said to have opened them.
+- A count that's over the book, or has more sealed cartons, is a serious finding for that product and for its day. It's never called a smaller difference.
+- A carton is *spare* if the book opened it, but the sales that stand didn't need it. However long the day, the book finds exactly those. It takes those sales as they were handed over, so goods that went loose count as needed loose.
+- A count points out all of a product's spare cartons, unless it finds more sealed cartons than the book has, or over half a carton of loose goods has gone. One that matches the book finds nothing else.
+- So if a sale opens a carton and is cancelled at once, a count that matches the book points out one carton more.
+
+**Proved of every change that the server can save,** and also checked as each is saved. These rules are in src/rules.stet.
+
+Stock:
 - The book opens a pack only for a sale, and only if the same amount couldn't have been sold without opening it.
-- A saved sale hands over exactly as much as its saved order, and a van's stock never goes below nothing.
-- Every new sale is on a bill. A bill's items and its sales match one for one, with the same orders, and those sales are cancelled just when the bill is. So a bill is saved and cancelled whole, and charges for exactly what left the book.
-- Only a van's own salesperson makes its bills, and they're numbered from 1 in each day, without gaps. All that can happen to one is that it's cancelled, so no new price changes it.
-- Every new cash bill is saved rounded in that way, and no other bill has a round-off.
-- A day is closed with just what its bills come to.
-- What a line has as loaded, unloaded, sold and opened is the sum of its entries, and its spare cartons follow from those entries too. That rests on each new entry's id sorting last, which the store promises but doesn't prove, so it's checked as each is written.
-- Within a day, a pack that the book has opened stays opened, and a count never has more sealed packs than the van was given. A count can still find sealed a pack that the book has as opened or sold (see NOTES.md).
-- Every line of a closed day has been counted, and no other line has. Nothing in a closed day changes.
-- A van's next day comes after its last one is closed, and starts with just what was counted then.
-- A salesperson changes only their own van's stock, and only a van's own salesperson enters its sales. Only a storekeeper or an owner loads, unloads or counts a van, or changes products, their prices, vans and days, and no product, van or day is ever deleted.
-- An entry is in its maker's name, and all that can happen to it is that a sale is cancelled. A day is started and closed in the name of whoever did that.
+- A sale hands over exactly as much as its order, and a van's stock never goes below nothing.
+- What a line has as loaded, unloaded, sold and opened is the sum of its entries, and its spare cartons follow from those entries too.
+- Within a day, a pack that the book has opened stays opened. The evening's count can still find sealed a pack that the book has as opened or sold, if the van was given that many.
 - A line has its product's pack sizes, and those don't change once it has been on a van.
 
-**Proved of the requests:**
-- A bill is saved with the products, orders and way of paying that were sent, at the prices that those products have then. No product is on it twice.
-- No invitation makes two people's names read the same, unless they already did. Which names read the same is only tested.
-- A salesperson is only let into their own van's lines, entries and bills. If they name any other van, in any of the calls listed in src/privacy.stet, they get one and the same refusal, whether or not it exists.
-- A van's salesperson is never refused permission to see it, sell or cancel, nor a storekeeper to do anything but sell.
+Bills:
+- Every new sale is an item of a bill. A bill is saved whole and cancelled whole, and charges for exactly as much as left the book.
+- Bills are numbered from 1 in each van's day, without gaps. All that can happen to one is that it's cancelled, so no new price changes it.
+- Every new cash bill is saved rounded to the nearest rupee, and no other bill has a round-off.
 
-**Where the proofs stop.** They take Stet's store and accounts on trust, and say nothing of a call that panics, which saves nothing. The rules are proved of changes, so they hold of a book that began empty. Of rows that another release saved, a start tests only that each line has a day and its product's pack sizes, and is counted just if that day is closed. A line from the first version keeps the spare cartons that it was shown with, until its next sale or cancellation.
+Days:
+- A day is closed with the cash due, UPI and credit that its bills come to.
+- Every line of a closed day has been counted, and no other line has.
+- Nothing that's saved in a closed day changes. It's shown with the names that its products and its van have now.
+- A van's next day comes after its last one is closed, and starts with just what was counted then.
+
+People:
+- A salesperson changes only their own van's stock, and only a van's own salesperson makes its bills.
+- Only a storekeeper or an owner loads, unloads or counts a van, or changes products, prices, vans and days. No product, van or day is ever deleted.
+- An entry is in its maker's name, and all that can happen to it is that a sale is cancelled. A day is started and closed in the name of whoever did that.
+
+**Proved of the requests:**
+- A bill is saved with the products, orders and way of paying that the server was sent, at the prices that those products have then. No product is on it twice.
+- No invitation makes two people's names read the same, unless they already did. Which names read the same is only tested.
+- A salesperson is only let into their own van's lines, entries and bills. If they ask about any other van, they get one and the same refusal, whether or not it exists. src/privacy.stet lists the requests that this covers.
+- The check of who may use a van always lets its salesperson see it, sell and cancel, and lets a storekeeper do anything with it but sell. That their requests then succeed is only tested.
+
+**Where the proofs stop:**
+- They take Stet's store and accounts on trust. The store's promise to keep entries in order is checked as each is written.
+- They say nothing of a request that panics, which saves nothing.
+- The rules are proved of changes, so they hold of a book that began empty. If an earlier release saved the book, the server checks only that each line has a day and its product's pack sizes, and is counted just if that day is closed.
+- A line from the first version keeps the spare cartons that it was shown with, until its next sale or cancellation.
 
 **Checked on every change, but not proved:** only a storekeeper sets someone else's name, a person has at most one van, and nobody is given a name that reads the same as someone else's, apart from an owner whom ADMIN_EMAIL adds.
 
-**Only tested:**
-- That a valid request is saved, and that a load, an unload, a count or the cash is saved with the figures that were typed.
+**Only tested,** besides the screens:
+- That a valid request is saved, and that a load, an unload, a count or the cash is saved with the figures that were sent.
 - That a bill is refused if its stock or prices have changed, or it's on credit with no shop, that a bill during the count stops the closing, and that a product has all three prices or none.
 - That a book from before there were bills still opens, and its sales can be cancelled. The same goes for one from before rounding, whose bills and closed days keep their totals. src/old_book/ and src/unrounded_book/ are books that those releases saved.
 - That the lists of vans and past days give away nothing about another van, and who may see and change accounts.
 - The dates, such as that tomorrow takes no sales, and that products and vans have unique names and aren't used once they're retired.
-- What a count finds when packs were opened and goods are missing too, the figures in the summaries and their order, a month's sums, how money is written, the total that's shown while a bill is being made, the number of bills on a van's card, which products the question before closing names, and the screens and their words.
+- What a count finds when packs were opened and goods are missing too, and what a shortage is worth. Only splitting it into cartons, strips and sachets is proved.
+- That a shortage, or a carton opened without need, reaches the day's summary.
+- That summary's figures and their order, a day's sales, a month's sums and the number of bills on a van's card.
 - What happens with races, lost replies and crashes, and that the longest lists are saved in good time.
 
 ## The code
