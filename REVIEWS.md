@@ -24,3 +24,26 @@ Each of these was seen, and may be deliberate.
 - **People:** a visitor, another van's salesperson, someone disabled, two owners disabling each other at once, a storekeeper inviting an owner's address, and ADMIN_EMAIL set to a member's.
 - **The page:** lost and late replies, an outage, a double press, a product added or retired under an open load sheet, a sale or a second closing during the count, midnight, odd addresses, and random steps. Cash was typed with Indian commas, Devanagari digits and a third decimal.
 - **Limits:** 100,000,000 sachets at about the highest price, where the page and the server rounded alike, and closing a van with 3,000 products. With that many products the load sheet took 14 s to open. A count of 300 took 0.6 s.
+
+## 2027-01-09, at f2c4ed8
+No new bug. This review looked where the one above didn't, and its cases start with the same van. The code hasn't changed since, so that review's bug is still open.
+
+### For the owner to decide
+Each of these was seen in a scene, and may be deliberate.
+1. **Putting right how a bill was paid can blame an honest salesperson.** Ravi sells 5 strips of Tea for cash, which go as a sealed carton. Then 5 loose strips are loaded. The shop had paid by UPI, so he cancels the bill and enters it again, which is the only way to change that. No goods move, but the book now has the loose strips as handed over. The true count, 1 carton + 5 strips, finds "1 carton opened without need", though none was opened.
+2. **A load that was entered by mistake can do the same, once some of it is sold.** Enter 5 strips of Tea that never went on the van. Ravi sells 2 strips, for which he has to open a carton. Unloading the 5 is refused, so the storekeeper unloads 3. The true count, 1 carton + 3 strips, finds "1 carton opened without need" and "Short by 24 sachets (2 strips), worth ₹215.00". The refusal doesn't suggest cancelling his bill first.
+3. **Enter in the shop's name records the bill.** Type "Bala", so that "Balaji Stores" is suggested, and press Enter. That records a cash bill to "Bala", before Credit or UPI can be chosen below the field. In "Add a product", just above it, Enter picks the first suggestion instead, which for "Tea" is "Green Tea" if the van has both.
+4. **Past days can count one carton twice.** Sell 1 strip of Tea, cancel it, and close as in the book. The month has 1 under "Cartons opened without need" and 1 under "Cartons opened for sales", with ₹0.00 of sales.
+5. **Past days' filter and search can miss days.** If Ravi and Sita both sold from a van on one day, filtering "Sold by" to sita leaves that day out, since "ravi, sita" is a choice of its own. Searching for "Tue" or "short" finds nothing, beside a row that says "Tue 2 Mar" and "1 product short".
+6. **Two people can enter the same load.** Both open the load sheet, type 4 cartons of Tea and send it. The van gets 8, and the second isn't stopped, as they would be on a count or a product's form.
+
+### What else was tried, and was right
+- **The table file on disk,** with 3,000 bills of eight items. Cut short or missing, it stopped the server from starting. With a bit flipped, or cut while in use, it gave a refusal or an error, and never a wrong figure.
+- **The data folder:** reached by a link, opened by a second server, replaced while in use, and missing with DATA_THERE set. When writes began to fail for lack of room, just the bills that had been confirmed were kept.
+- **A bill on a bad connection:** Cancel, Escape and other presses while it's being sent, two more presses after a minute of lost replies, and its day closed and the next started meanwhile. None was saved twice or on the wrong day.
+- **The sheets:** Back or a reload on a load sheet, a product sold out under an unload sheet, and one loaded under a count. No figure went to the wrong product, and one that doesn't read was refused. A sale still stopped the closing after "Not yet", after a blank cash field, and while the question was open.
+- **People and lists:** an invitation that has expired or is disabled, inviting a member's address in capitals, a session that ends during a bill, two people editing one product, and a van edited as its salesperson is disabled.
+- **Text and screens:** Hindi names, browsers in Marathi, Bengali, Urdu and German, a phone of 360 by 640, and a refusal on a long bill.
+- **Size and time:** 368 days in a row, through 29 February, left the right stock, and the last four months' sums were right. On a day of 3,000 bills, the server saved the last in 12 ms and listed the entries in 0.2 s.
+
+Backing up and restoring weren't tried, since `stet deploy docker`, which makes out/backup, doesn't run in this copy of Stet.
