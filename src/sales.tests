@@ -334,7 +334,7 @@ test "a long list of products can be searched, and the van's page fits a small p
   })
 }
 
-fn add_product(tab: BrowserTab, name: Str) {
+pub fn add_product(tab: BrowserTab, name: Str) {
   tab.click("Add a product")
   tab.click(css("[role=option]", text: name))
 }
