@@ -1,10 +1,13 @@
 // What's typed into a bill or a count is saved as it was typed, and only when that's asked for.
 import test_tabs { BrowserTab, css }
 import server/scenarios
+import ../share/handover { Order }
+import ../share/packs { Stock, Unit }
 import ./bills { bill_text }
-import ./depot { loaded_depot, monday }
+import ./depot { loaded_depot, monday, row_of }
 import ./main { play }
 import ./sales { add_product }
+import ./loading
 
 with scenarios, test_tabs
 
@@ -76,5 +79,110 @@ test "a figure that doesn't read isn't counted as 0, though another row is fille
     tab.click("Close the day")
     tab.click("Close it")
     expect tab.is_visible("The count matched the book, and nothing was opened without need.")
+  })
+}
+
+// ## Any figures, and any presses after them
+
+// `means` is none if the text isn't a figure.
+table Entry    | typed: Str     | means: Int? {
+  blank        | ""             | 0
+  space        | " "            | 0
+  zero         | "0"            | 0
+  one          | "1"            | 1
+  padded       | " 02 "         | 2
+  with_a_point | "2."           | none
+  fraction     | "1.5"          | none
+  negative     | "-1"           | none
+  letter       | "x"            | none
+  too_large    | "999999999999" | none
+}
+
+table Goods | title: Str {
+  shampoo   | "Shampoo"
+  tea       | "Tea"
+}
+
+// An entry for each unit.
+type Figures = [Entry; 3]
+
+// Returns none unless all of them read.
+fn meaning_of(figures: Figures) -> Stock? {
+  Stock {
+    cartons: try figures[0].means,
+    strips: try figures[1].means,
+    sachets: try figures[2].means,
+  }
+}
+
+type BillStep = enter(Goods, Unit, Entry) | change(Goods) | pay(is_upi: Bool)
+
+// Shows an item's fields, unless they're showing.
+fn change(tab: BrowserTab, goods: Goods) {
+  if tab.is_visible("Change {goods.title}") { tab.click("Change {goods.title}") }
+}
+
+test "whatever is typed and pressed, a bill has every figure as typed, or can't be recorded" (
+  steps: [BillStep; 6],
+) {
+  set_time_limit(3m)
+  play(() => {
+    depot = loaded_depot()
+    depot.kiran.send(Server.loading.load(depot.van_1, monday, [row_of(depot.tea, 1, 0, 0)]))
+    tab = depot.ravi.open_tab("/")
+    tab.click("Sell Shampoo")
+    tab.click("Mix units")
+    add_product(tab, "Tea")
+    tab.click("Mix units")
+    var items: [Figures; 2] = [[:blank, :one, :blank], [:blank, :one, :blank]]
+    for step in steps {
+      match step {
+        :enter(goods, unit, entry) => {
+          change(tab, goods)
+          tab.type(unit.heading, entry.typed)
+          items[Int(goods)][Int(unit)] = entry
+        }
+        :change(goods) => change(tab, goods)
+        :pay(is_upi) => tab.click(if is_upi { "UPI" } else { "Cash" })
+      }
+
+      expect tab.is_enabled("Record the bill") == items.all(it => order_of(it) is not none)
+      for goods in Goods.all {
+        (item, figures) = (".item[aria-label='{goods.title}']", items[Int(goods)])
+        expect tab.count(css("{item} :is(.amount, .give)"))
+          == 2 * Int(order_of(figures) is not none)
+        if meaning_of(figures) is none { expect tab.count(css("{item} .danger")) == 1 }
+      }
+    }
+
+    if tab.is_disabled("Record the bill") { return }
+    tab.click("Record the bill")
+    bill = depot.ravi.send(Server.bills.get(depot.van_1, monday, 1))
+    expect bill.items.map(item => some(item.order)) == items.map(order_of)
+  })
+}
+
+fn order_of(figures: Figures) -> Order? { Order.of(try meaning_of(figures)) }
+
+test "whatever is typed, a count has every figure as typed, or can't be closed" (
+  entries: [(Unit, Entry); 2],
+) {
+  set_time_limit(3m)
+  play(() => {
+    depot = loaded_depot()
+    depot.kiran.send(Server.loading.load(depot.van_1, monday, [row_of(depot.tea, 1, 0, 0)]))
+    tab = depot.kiran.open_tab("/vans/{depot.van_1}/{monday}/count")
+    tab.click("Tea is as in the book")
+    tab.type("Cartons of Tea", "1")
+    var figures: Figures = [:one, :zero, :zero]
+    for (unit, entry) in entries {
+      tab.type("{unit.heading} of Tea", entry.typed)
+      figures[Int(unit)] = entry
+    }
+
+    tab.click("Shampoo is as in the book")
+    tab.click("Close the day")
+    if tab.is_visible("Close it") { tab.click("Close it") }
+    expect depot.book().lines[1].line.counted == meaning_of(figures)
   })
 }
