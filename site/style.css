@@ -116,6 +116,7 @@ fieldset[name=code] { display: contents }
 .advice ol { display: grid; gap: .25rem; padding: 0; list-style: none }
 .advice li { display: flex; gap: .625rem; align-items: center; margin: 0; padding: .5rem .75rem; border-radius: var(--radius); font-size: 1.05rem; font-weight: 600 }
 .advice li svg { flex: none; width: 1.5rem; height: 1.5rem }
+.advice .alert { overflow-wrap: anywhere }
 .advice .part { white-space: nowrap }
 .advice .keep { background: light-dark(#e2f4e6, #14301c); color: light-dark(#14602c, #8fdca6) }
 .advice .open { background: light-dark(#fdeecb, #3b2c0c); color: light-dark(#714500, #f3cc7a) }

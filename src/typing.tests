@@ -82,6 +82,20 @@ test "a figure that doesn't read isn't counted as 0, though another row is fille
   })
 }
 
+test "a figure may have the digits of the phone's language" {
+  play(() => {
+    depot = loaded_depot()
+    depot.ravi.open_tab("/").close()  // This signs his browser in.
+    tab = test_tabs.open_blank_tab(browser: "ravi")
+    tab.set_language("mr-IN")
+    tab.visit("/")
+    tab.click("Sell Tea")
+    tab.type("How many", "२")
+    tab.click("Record the bill")
+    expect depot.left()[1] == "Tea: 1 carton + 3 strips"
+  })
+}
+
 // ## Any figures, and any presses after them
 
 // `means` is none if the text isn't a figure.

@@ -9,7 +9,7 @@ import ../../share/handover { Handover }
 import ../../share/money
 import ../../src/days { Book, NamedLine }
 import ../../src/sales
-import ./item_editor { Advice, DraftItem, Quantities }
+import ./item_editor { Advice, DraftItem, NoOrder, Quantities }
 import ./receipt { Total, amount_text }
 import ./shop_field { ShopField }
 
@@ -166,9 +166,7 @@ view ItemCard(
         (some(order), none) => <p class="alert danger">
           "There isn't enough {@named.product} on the van for {order.text()}."
         </p>
-        else => <p class={if is_editing { "muted" } else { "alert danger" }}>
-          "Enter how many the shop wants."
-        </p>
+        else => <NoOrder item={@item} is_editing={is_editing}/>
       }
     </div>
     if can_drop {

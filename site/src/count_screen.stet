@@ -1,5 +1,6 @@
 // Where the storekeeper counts a van and its cash in the evening, and closes its day.
 import calls
+import editing { Draft }
 import router
 import time { Date }
 import ../../share/billing { Cashing, Takings }
@@ -7,10 +8,11 @@ import ../../share/findings { Findings, Tally }
 import ../../share/goods { Goods }
 import ../../share/line { Line }
 import ../../share/money { Cash, Prices }
-import ../../share/packs { Count, Stock }
+import ../../share/packs { Stock }
 import ../../src/closing { Expected }
 import ../../src/days { Book, NamedLine }
 import ./closing_question { ClosingQuestion, FlaggedProduct, Warning }
+import ./figure { Figure, is_mistyped }
 import ./findings_views { Remark, RemarkList, cash_remark, remarks, serious, tally_remarks }
 import ./layout { Field, Shell }
 import ./loading_screens { CantKeepStock, LevelField }
@@ -100,19 +102,23 @@ fn row_remarks(line: Line, counted: Stock, prices: Prices?) -> List<Remark> {
 }
 
 view CountRow(row: Int, named: NamedLine, prices: Prices?) {
-  var cartons: Count? = none
-  var strips: Count? = none
-  var sachets: Count? = none
+  var cartons = Figure.blank()
+  var strips = Figure.blank()
+  var sachets = Figure.blank()
   live line = named.line
   live counted = Goods {
     product_id: named.product_id,
-    cartons: @cartons,
-    strips: @strips,
-    sachets: @sachets,
+    cartons: @cartons.value(),
+    strips: @strips.value(),
+    sachets: @sachets.value(),
   }.entered()
 
+  live has_mistake = [@cartons, @strips, @sachets].any(is_mistyped)
+
   fn copy_book() {
-    (@cartons, @strips, @sachets) = (@line.left.cartons, @line.left.strips, @line.left.sachets)
+    @cartons.set(@line.left.cartons)
+    @strips.set(@line.left.strips)
+    @sachets.set(@line.left.sachets)
   }
 
   <div class="sheet-row">
@@ -140,8 +146,8 @@ view CountRow(row: Int, named: NamedLine, prices: Prices?) {
     </div>
     <div class="verdict" role="status">
       match @counted {
-        some(stock) => <RemarkList remarks={row_remarks(@line, stock, prices)}/>
-        none => <button
+        some(stock) if not @has_mistake => <RemarkList remarks={row_remarks(@line, stock, prices)}/>
+        else => <button
           type="button"
           class="small"
           aria-label="{named.product} is as in the book"
@@ -155,7 +161,7 @@ view CountRow(row: Int, named: NamedLine, prices: Prices?) {
 }
 
 view CashRow(takings: Takings) {
-  var typed: Cash? = none
+  var typed = Draft<Cash?>.blank()
 
   <div class="sheet-row">
     <hgroup>
@@ -175,7 +181,7 @@ view CashRow(takings: Takings) {
       autocomplete="off"
     />
     <div class="verdict" role="status">
-      if @typed is some(handed_in) {
+      if @typed.value() is some(handed_in) {
         surplus = Cashing { takings, handed_in }.surplus()
         <RemarkList remarks={if surplus == 0 { [] } else { [cash_remark(surplus)] }}/>
       }

@@ -4,6 +4,7 @@ import ../../share/billing { Offer }
 import ../../share/handover { Handover, Order }
 import ../../share/line { Line }
 import ../../share/packs { Count, Packing, Stock, Unit, max_sachets }
+import ./figure { Figure, is_mistyped }
 import ./pack_views { PackPicture }
 
 // Most items are in one `unit`, which is none once the salesperson has asked to mix them.
@@ -11,15 +12,20 @@ pub data DraftItem {
   key product_id: Text,
   seen: Offer,  // as it was when the item was added, or when a change to it was last pointed out
   unit: Unit? = :strip,
-  counts: List<Count?> = [none, 1, none],  // one for each unit
+  counts: List<Figure> = [Figure.blank(), Figure.of(1), Figure.blank()],  // one for each unit
+}
+
+pub fn DraftItem.mistyped_unit(self) -> Unit? {
+  Unit.all.first_where(unit => is_mistyped(@counts[Int(unit)]))
 }
 
 // A blank beside a figure means 0.
 pub fn DraftItem.order(self) -> Order? {
+  if @mistyped_unit() is not none { return none }
   Order.of(Stock {
-    cartons: @counts[0] else 0,
-    strips: @counts[1] else 0,
-    sachets: @counts[2] else 0,
+    cartons: @counts[0].value() else 0,
+    strips: @counts[1].value() else 0,
+    sachets: @counts[2].value() else 0,
   })
 }
 
@@ -64,12 +70,12 @@ pub view Quantities(edit item: DraftItem) {
 view Stepper(
   label: Str,
   least: Count,
-  edit count: Count?,
+  edit count: Figure,
   noun: Str = "",
   has_focus: Bool = false,
 ) {
   fn step(change: Int) {
-    @count = ((@count else 0) + change).clamp(least, max_sachets)
+    @count.set(((@count.value() else 0) + change).clamp(least, max_sachets))
   }
 
   <div class="stepper">
@@ -101,6 +107,19 @@ pub view Advice(order: Order, sale: Handover, after: Line) {
     <p class="warning">"Tell the shop that it won't all be in sealed {unit.plural}."</p>
   }
   <p class="muted">"That leaves {after.left.text()}."</p>
+}
+
+// Takes the advice's place. An item that's only blank isn't marked until it has been left.
+pub view NoOrder(item: DraftItem, is_editing: Bool) {
+  live mistyped = item.mistyped_unit()
+
+  <p class={if is_editing and @mistyped is none { "muted" } else { "alert danger" }}>
+    if item.unit is none and @mistyped is some(unit) {
+      "Check “{item.counts[Int(unit)].text()}” under {unit.heading}. Enter a whole number, or clear it."
+    } else {
+      "Enter how many the shop wants."
+    }
+  </p>
 }
 
 // A line never breaks between a number and its unit.
