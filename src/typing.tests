@@ -1,6 +1,7 @@
 // What's typed into a bill or a count is saved as it was typed, and only when that's asked for.
 import test_tabs { BrowserTab, css }
 import server/scenarios
+import ../share/billing { Takings }
 import ../share/handover { Order }
 import ../share/packs { Stock, Unit }
 import ./bills { bill_text }
@@ -198,5 +199,30 @@ test "whatever is typed, a count has every figure as typed, or can't be closed" 
     tab.click("Close the day")
     if tab.is_visible("Close it") { tab.click("Close it") }
     expect depot.book().lines[1].line.counted == meaning_of(figures)
+  })
+}
+
+// ## Enter
+
+test "Enter in a field records nothing, and picks a shop only if it's highlighted" {
+  play(() => {
+    depot = loaded_depot()
+    _ = depot.ravi.send(depot.sale(depot.tea, 1, :strip, shop: "Balaji Stores", payment: :credit))
+    (tab, shop) = (depot.ravi.open_tab("/"), "Shop, if you like")
+    tab.click("Sell Shampoo")
+    tab.press_in("How many", "enter")
+    expect depot.book().takings.bills_made == 1
+    tab.type(shop, "Bala")
+    tab.press("enter")
+    expect depot.book().takings.bills_made == 1 and tab.value(shop) == "Bala"
+
+    tab.press("down")
+    tab.press("enter")
+    expect depot.book().takings.bills_made == 1 and tab.value(shop) == "Balaji Stores"
+
+    tab.click("Credit")
+    tab.press_in("Record the bill", "enter")
+    expect bill_text(depot, 2).last() == "₹14.00"
+    expect depot.book().takings == Takings { credit: 121_50, bills_made: 2 }
   })
 }
