@@ -226,3 +226,27 @@ test "Enter in a field records nothing, and picks a shop only if it's highlighte
     expect depot.book().takings == Takings { credit: 121_50, bills_made: 2 }
   })
 }
+
+// Tab finds the controls, so this covers any that's added later.
+test "of all a bill's controls, only Record the bill records it from the keyboard" {
+  set_time_limit(3m)
+  play(() => {
+    depot = loaded_depot()
+    tab = depot.ravi.open_tab("/")
+    (key, is_mixed) =
+      each(("enter", false), ("enter", true), ("shift+enter", true), ("space", false))
+    for place in 0..20 {
+      tab.click("Sell Shampoo")
+      if is_mixed { tab.click("Mix units") }
+      tab.focus(if is_mixed { "One fewer carton" } else { "One fewer" })
+      for _ in 0..place { tab.press("tab") }
+      is_last = tab.is_focused("Record the bill")
+      tab.press(key)
+      expect depot.book().takings.bills_made == Int(is_last)
+      if is_last { return }
+      tab.reload()
+    }
+
+    panic("Tab never reached the button")
+  })
+}
