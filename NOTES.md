@@ -31,7 +31,7 @@
 14. Changing a price never changes a recorded bill or a closed day.
 15. A day whose cash differs from what was due is never called a match.
 16. A bill's total is exactly its items plus its round-off, which is never more than 50 paise either way.
-17. A bill is recorded with every figure as it was typed.
+17. A bill is recorded only by "Record the bill", with every figure as it was typed.
 
 ## Other rules
 - Dates and times are India's, wherever the device is.
@@ -41,6 +41,7 @@
 - A cash bill is rounded once, as it's recorded, to the nearest rupee, and exactly 50 paise goes up. That's its total wherever it's shown or added up, even if it's ₹0.00. Nothing else is rounded: not an item, a day's sum, a UPI or credit bill, a shortage's worth or the cash handed in.
 - If rounding changes a bill's total, a line above it says "Round-off +₹0.40" or "Round-off −₹0.25", both before recording and on the opened bill.
 - A figure that doesn't read stays as it was typed. Its item is marked, with no amount and nothing to hand over, and the bill can't be recorded until the figure is mended or cleared, or the item is dropped. On a count, its row shows no findings, and the day can't be closed.
+- Enter in a bill's field picks a highlighted suggestion, and otherwise leaves what was typed.
 - However long a bill that's being made, Cash, UPI and Credit stay in view with its total.
 - An item's units are served together, opening the fewest packs for their total. The cartons and strips that were ordered go whole where they can, and strips that go inside a sealed carton count as whole. The rest comes from the loose goods first, and then as whole packs in place of opened ones: 20 sachets may go as 1 strip and 4 sachets.
 - Loose goods go before a carton that nobody ordered, even if some strips then go as sachets.

@@ -94,7 +94,11 @@ pub view BillDialog(book: Book, first_product_id: Text, on.close) {
   }
 
   <dialog.Dialog class="sale" aria-label="New bill" on.close={await dismiss()}>
-    <form on.submit={if @ready.size == @items.size { await record() }}>
+    // Enter in a field would send the form, perhaps before the way of paying has been picked.
+    <form
+      on.keydown={if event.key == "Enter" and event.in_text_field { event.prevent_default() }}
+      on.submit={if @ready.size == @items.size { await record() }}
+    >
       for i, item in @items {
         <ItemCard
           book={book}
@@ -198,9 +202,7 @@ view ProductPicker(choices: List<NamedLine>, on.pick: Text) {
 
   if choices.is_empty() { return }
 
-  // This field belongs to no form, or Enter would record the bill when nothing matches.
   <combobox.Combobox
-    form=""
     aria-label="Add a product"
     placeholder="+ Add a product"
     mode={:auto_highlight}
