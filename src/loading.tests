@@ -1,8 +1,8 @@
 import calls { Edit }
-import test_tabs { css }
-import server/scenarios { becomes_true }
+import test_tabs { BrowserTab, css }
+import server/scenarios { becomes_true, wait }
 import ../share/packs { Packing }
-import ./depot { loaded_depot, monday, row_of, new_depot }
+import ./depot { Depot, loaded_depot, monday, row_of, new_depot }
 import ./main { play }
 import ./products { ProductDetails, tea }
 
@@ -131,5 +131,77 @@ test "a retired product isn't offered for loading, but what's on the van can be 
     expect tab.texts(css(".sheet-row h2")) == ["Shampoo"]
     depot.sell(depot.tea, 1, :carton)
     expect depot.left()[1] == "Tea: 1 carton"
+  })
+}
+
+// ## Sheets that are open together
+
+// Opens the sheet to "Load" or "Unload" Van 1, and types a number of cartons on it.
+fn open_sheet(depot: Depot, verb: Str, product: Str, cartons: Int) -> BrowserTab {
+  tab = depot.kiran.open_tab("/vans/{depot.van_1}/{monday}/{verb.lower_ascii()}")
+  tab.type("Cartons of {product}", "{cartons}")
+  tab
+}
+
+const look_again = "Check the sheet, and send it again if it's still right."
+
+test "the second of two sheets for a product is refused once, whether or not it has drawn the first"
+    with test_tabs {
+  play(() => {
+    depot = loaded_depot()
+    (first, second) = (open_sheet(depot, "Load", "Tea", 4), open_sheet(depot, "Load", "Tea", 4))
+    is_on_its_way = each(true, false)
+    if is_on_its_way {
+      second.set_network(:late_request(1s))
+      second.click("Load the van")
+    }
+
+    first.click("Load the van")
+    wait(15s)
+    if not is_on_its_way { second.click("Load the van") }
+    expect depot.left()[1] == "Tea: 6 cartons"
+    expect second.texts(css(".form-error"))
+      == ["Tea has just been loaded or unloaded, and the van now has 6 cartons. {look_again}"]
+    expect second.is_visible("5 strips × 12 sachets. On the van: 6 cartons.")
+    expect second.value("Cartons of Tea") == "4"
+
+    second.set_network(:ok)
+    second.click("Load the van")
+    expect depot.left()[1] == "Tea: 10 cartons"
+  })
+}
+
+test "the second of two unloads is refused, and keeps its row even if the van has none left"
+    with test_tabs {
+  play(() => {
+    depot = loaded_depot()
+    (product, cartons, left) =
+      each(("Shampoo", 1, "2 cartons + 2 strips + 5 sachets"), ("Tea", 2, "nothing"))
+    first = open_sheet(depot, "Unload", product, cartons)
+    second = open_sheet(depot, "Unload", product, cartons)
+    first.click("Unload the van")
+    wait(15s)
+    second.click("Unload the van")
+    expect depot.left().has("{product}: {left}")
+    expect second.texts(css(".form-error"))
+      == ["{product} has just been loaded or unloaded, and the van now has {left}. {look_again}"]
+    expect second.value("Cartons of {product}") == "{cartons}"
+  })
+}
+
+test "a bill or another product's load doesn't stop a sheet, and a lost reply doesn't repeat it"
+    with test_tabs {
+  play(() => {
+    depot = loaded_depot()
+    tab = open_sheet(depot, "Load", "Tea", 4)
+    depot.sell(depot.tea, 1, :strip)
+    open_sheet(depot, "Load", "Shampoo", 1).click("Load the van")
+    wait(15s)
+    tab.set_network(each(:lost_reply(1), :lost_request(1), :repeat(5s)))
+    tab.click("Load the van")
+    wait(45s)
+    expect depot.left()
+      == ["Shampoo: 4 cartons + 2 strips + 5 sachets", "Tea: 5 cartons + 4 strips"]
+    expect not tab.is_visible("Load the van")
   })
 }
