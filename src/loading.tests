@@ -3,6 +3,7 @@ import test_tabs { BrowserTab, css }
 import server/scenarios { becomes_true, wait }
 import ../share/packs { Packing }
 import ./depot { Depot, loaded_depot, monday, row_of, new_depot }
+import ./entries { cancelling_newest }
 import ./main { play }
 import ./products { ProductDetails, tea }
 
@@ -203,5 +204,71 @@ test "a bill or another product's load doesn't stop a sheet, and a lost reply do
     expect depot.left()
       == ["Shampoo: 4 cartons + 2 strips + 5 sachets", "Tea: 5 cartons + 4 strips"]
     expect not tab.is_visible("Load the van")
+  })
+}
+
+table Sheet | verb: Str | cartons: Int {
+  load      | "Load"    | 1
+  same_load | "Load"    | 1
+  unload    | "Unload"  | -1
+}
+
+table Choice | products: [Str] {
+  shampoo    | ["Shampoo"]
+  tea        | ["Tea"]
+  both       | ["Shampoo", "Tea"]
+}
+
+type Step = send(Sheet, Choice) | sell_tea | sell_tea_and_cancel
+
+test "whatever happens, a sheet is refused just if others have moved its products" (
+  steps: [Step; 8],
+) with test_tabs {
+  set_time_limit(3m)
+  play(() => {
+    depot = loaded_depot()
+    rows = [row_of(depot.shampoo, 17, 0, 0), row_of(depot.tea, 18, 0, 0)]
+    depot.kiran.send(Server.loading.load(depot.van_1, monday, rows))
+    tabs = Sheet.all.map(sheet => open_sheet(depot, sheet.verb, "Tea", 1))
+
+    // For each sheet, the products that others have moved since it was opened or last refused.
+    var news = Sheet.all.map(_ => Set<Text>())
+    var cartons = Map.of(Choice.both.products, product => (Text(product), 20))
+    for step in steps {
+      match step {
+        :sell_tea => {
+          depot.sell(depot.tea, 1, :carton)
+          cartons["Tea"] -= 1
+        }
+        :sell_tea_and_cancel => {
+          depot.sell(depot.tea, 1, :carton)
+          depot.ravi.send(cancelling_newest(depot))
+        }
+        :send(sheet, choice) => {
+          tab = tabs[Int(sheet)]
+          wait(2s)
+          for product in Choice.both.products {
+            tab.type("Cartons of {product}", if choice.products.has(product) { "1" } else { "" })
+          }
+
+          tab.click("{sheet.verb} the van")
+          missed = choice.products.filter(product => news[Int(sheet)].has(product))
+          named = Choice.both.products.filter(it => tab.count(css(".form-error"), showing: it) > 0)
+          expect named == missed
+          if missed.is_empty() {
+            for product in choice.products {
+              cartons[product] += sheet.cartons
+              for edit unseen in news { unseen.add(product) }
+            }
+
+            tab.click(sheet.verb)
+          }
+
+          news[Int(sheet)] = Set<Text>()
+        }
+      }
+
+      expect depot.book().lines.map(it => Int(it.line.left.cartons)) == cartons.values()
+    }
   })
 }
