@@ -65,6 +65,7 @@
 - Each van's day is closed by itself, since vans come back at different times.
 - A van has one day for each date, and one open day at a time. Once today is closed, tomorrow can be started and loaded, but it takes no sales and can't be closed until midnight.
 - A day that nobody closes stays open, and later sales go on its page.
+- A load or an unload is refused whole if a product that it moves has been loaded or unloaded on that van since its sheet was opened, or last refused for this. Each such product is named, with what the van now has, and what was typed stays, so the next press saves it. A bill doesn't stop a sheet, and nor does another product's load. Reloading a sheet, or coming back to it, opens it afresh.
 - Goods are unloaded as they are, so loose strips can't go back to the store as a carton.
 - A person has at most one van, and sees all of its past days. A storekeeper can sell only from a van that's given to them. Someone who is disabled comes off their van.
 - No two products have the same name, and nor do two vans. Capitals, extra spaces and invisible characters don't make a name different. Neither is ever deleted. A retired product can't be loaded but can still be sold, and a van that's off the road starts no more days.

@@ -54,6 +54,10 @@ pub fn Line.new(packing: Packing, brought_forward: Stock) -> Line {
 // All that the van has been given for the day.
 pub fn Line.given(self) -> Stock { @brought_forward.plus(@loaded) }
 
+// How many sachets have been loaded or unloaded. Every load and unload raises this, even if it
+// undoes another, and no sale or cancellation changes it.
+pub fn Line.restocked(self) -> Int { @loaded.total(@packing) + @unloaded.total(@packing) }
+
 // The count has the last word.
 pub fn Line.on_van(self) -> Stock { @counted else @left }
 
@@ -63,6 +67,7 @@ pub fn Line.after_loading(self, goods: Stock) -> Line? {
     == (@brought_forward.total(@packing) + @loaded.total(@packing) + goods.total(@packing)
       > max_sachets)
   claim if result is some(line) { line.left == @left.plus(goods) }
+  claim if result is some(line) and not goods.is_empty() { line.restocked() > @restocked() }
 
   if @given().total(@packing) + goods.total(@packing) > max_sachets { return none }
   Line { ..self, loaded: @loaded.plus(goods), left: @left.plus(goods) }
@@ -72,6 +77,7 @@ pub fn Line.after_loading(self, goods: Stock) -> Line? {
 pub fn Line.after_unloading(self, goods: Stock) -> Line? {
   claim (result is not none) == @left.has(goods)
   claim if result is some(line) { line.left.plus(goods) == @left }
+  claim if result is some(line) and not goods.is_empty() { line.restocked() > @restocked() }
 
   if not @left.has(goods) { return none }
   Line { ..self, unloaded: @unloaded.plus(goods), left: @left.minus(goods) }
@@ -84,6 +90,7 @@ pub fn Line.after_selling(self, order: Order) -> (Line, Handover)? {
   claim if result is some((line, _)) { line.left.total(@packing) == @left.total(@packing) - wanted }
   claim if result is some((_, sale)) { handover.plan(@left, @packing, order) == sale }
   claim if result is some((line, _)) { line.opens_only_what_is_needed(self) }
+  claim if result is some((line, _)) { line.restocked() == @restocked() }
   claim if result is some((line, sale)) {
     line.opened == @opened.plus(sale) and line.packing == @packing and line.counted == @counted
   }
@@ -106,6 +113,7 @@ pub fn Line.after_selling(self, order: Order) -> (Line, Handover)? {
 pub fn Line.after_cancelling(self, sale: Handover) -> Line {
   require @sold.has(sale.goods)
   claim result.left == @left.plus(sale.goods) and result.opened == @opened
+  claim result.restocked() == @restocked()
 
   Line { ..self, sold: @sold.minus(sale.goods), left: @left.plus(sale.goods) }
 }

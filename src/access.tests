@@ -5,11 +5,12 @@ import server/two_worlds
 import ../share/billing { NewItem, Offer }
 import ../share/goods { Goods }
 import ../share/packs { Unit }
+import ../share/restocking { Restocked }
 import ./account { joined, signed_in }
 import ./bills
 import ./closing
 import ./days
-import ./depot { Depot, loaded_depot, monday, row_of, seen_in }
+import ./depot { Depot, loaded_depot, monday, restocked_in, row_of, seen_in }
 import ./entries
 import ./history
 import ./loading
@@ -116,7 +117,7 @@ test "a salesperson can't tell whether another van's day has been closed" with s
 
 // two_worlds doesn't always make up these calls by itself.
 fn have_outsiders_pry(depot: Depot) {
-  unloading = Server.loading.unload(depot.van_1, monday, [row_of(depot.tea, 1, 0, 0)])
+  unloading = depot.unloading([row_of(depot.tea, 1, 0, 0)])
   for outsider in [copy depot.sita, anonymous()] {
     _ = outsider.post_call(unloading)
     _ = outsider.post_call(Server.days.book(depot.van_1, monday))
@@ -146,7 +147,9 @@ fn set_up_users(name: Str) -> Customer {
 
   // This van stays open, so that there's something for others to try to change.
   van = loaded_van(admin, "{name}'s second van", user_id, rows)
-  admin.send(Server.loading.unload(van, monday, [row_of(rows[0].product_id, 1, 1, 1)]))
+  few = [row_of(rows[0].product_id, 1, 1, 1)]
+  admin.send(Server.loading.load(van, monday, few, restocked_on(admin, van)))
+  admin.send(Server.loading.unload(van, monday, few, restocked_on(admin, van)))
   sell_and_cancel(user, van, "{name}'s shop")
   Customer {
     people: [user, finisher],
@@ -167,8 +170,12 @@ fn add_product(keeper: TestClient, name: Name) -> Text {
 fn loaded_van(keeper: TestClient, name: Name, salesperson_id: Text, rows: List<Goods>) -> Text {
   van = keeper.send(Server.vans.add(VanDetails { name, route: "", salesperson_id }))
   keeper.send(Server.days.start(van, monday))
-  keeper.send(Server.loading.load(van, monday, rows))
+  keeper.send(Server.loading.load(van, monday, rows, Map()))
   van
+}
+
+fn restocked_on(keeper: TestClient, van: Str) -> Restocked {
+  restocked_in(keeper.send(Server.days.book(van, monday)))
 }
 
 fn close_as_loaded(keeper: TestClient, van: Str, rows: List<Goods>) {

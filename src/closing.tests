@@ -7,7 +7,6 @@ import ./bills
 import ./depot { Depot, depot_with_bills, loaded_depot, monday, row_of, tuesday }
 import ./entries { ShownMovement, cancelling_newest }
 import ./history
-import ./loading
 import ./main { play }
 import ./products { ProductDetails, repricing, tea }
 
@@ -28,10 +27,8 @@ test "once the day is closed, nobody can add to it or change it, even after a re
     expect depot.ravi.send(selling) fails e and e.message == closed
     expect depot.ravi.send(cancelling_newest(depot)) fails e and e.message == closed
     expect depot.kiran.send(cancelling_newest(depot)) fails e and e.message == closed
-    expect depot.kiran.send(Server.loading.load(depot.van_1, monday, rows)) fails e
-      and e.message == closed
-    expect depot.kiran.send(Server.loading.unload(depot.van_1, monday, rows)) fails e
-      and e.message == closed
+    expect depot.load(rows) fails e and e.message == closed
+    expect depot.unload(rows) fails e and e.message == closed
     expect depot.kiran.send(closing) fails e and e.message == closed
   })
 }
@@ -66,7 +63,7 @@ test "if a sale and the closing race, just one of them is saved" {
 test "a count is refused if it skips a product, or turns loose goods into a carton" {
   play(() => {
     depot = loaded_depot()
-    depot.kiran.send(Server.loading.load(depot.van_1, monday, [row_of(depot.tea, 0, 5, 0)]))
+    depot.load([row_of(depot.tea, 0, 5, 0)])
     shampoo = row_of(depot.shampoo, 3, 2, 5)
     blank = Goods { product_id: depot.tea, cartons: none, strips: none, sachets: none }
     expect depot.close([shampoo]) fails e and e.message.starts_with("Tea hasn't been counted.")
@@ -110,7 +107,7 @@ test "a van can be loaded the evening before, but its sales wait for midnight in
     depot.kiran.send(depot.closing_as_booked())
     expect depot.kiran.send(Server.days.start(depot.van_1, monday)) fails _
     depot.kiran.send(Server.days.start(depot.van_1, tuesday))
-    depot.kiran.send(Server.loading.load(depot.van_1, tuesday, [row_of(depot.tea, 1, 0, 0)]))
+    depot.load([row_of(depot.tea, 1, 0, 0)], date: tuesday)
 
     wait(9h + 25m)
     expect depot.sell(depot.tea, 1, :carton, date: tuesday) fails e
@@ -165,7 +162,7 @@ test "a carton that was opened for a cancelled sale isn't hidden by an unload or
     depot.sell(depot.tea, 1, :strip)
     depot.ravi.send(cancelling_newest(depot))
     if each(false, true) {
-      depot.kiran.send(Server.loading.unload(depot.van_1, monday, [row_of(depot.tea, 0, 5, 0)]))
+      depot.unload([row_of(depot.tea, 0, 5, 0)])
       depot.kiran.send(depot.closing_as_booked())
     } else {
       depot.close([row_of(depot.shampoo, 3, 2, 5), row_of(depot.tea, 1, 4, 11)])
@@ -181,7 +178,7 @@ test "nobody is blamed for a carton that a sale needed, though loose strips were
     depot.sell(depot.tea, 1, :strip, shop: "The wrong shop")
     depot.ravi.send(cancelling_newest(depot))
     depot.sell(depot.tea, 1, :strip)
-    depot.kiran.send(Server.loading.load(depot.van_1, monday, [row_of(depot.tea, 0, 2, 0)]))
+    depot.load([row_of(depot.tea, 0, 2, 0)])
     depot.kiran.send(depot.closing_as_booked())
     expect cartons_blamed(depot) == 0
   })
@@ -203,7 +200,7 @@ test "a carton that was opened for a cancelled sale is pointed out late in a lon
     with test_tabs {
   play(() => {
     depot = loaded_depot()
-    depot.kiran.send(Server.loading.load(depot.van_1, monday, [row_of(depot.tea, 0, 2, 0)]))
+    depot.load([row_of(depot.tea, 0, 2, 0)])
     for _ in 0..24 { depot.sell(depot.tea, 1, :sachet) }
     expect depot.left()[1] == "Tea: 2 cartons"
     depot.sell(depot.tea, 1, :strip)
@@ -244,12 +241,11 @@ fn take_step(depot: Depot, step: Step) {
       :sale(sale) = standing[nth % standing.size].movement else never
       depot.ravi.send(Server.bills.cancel(depot.van_1, tuesday, sale.bill else never))
     }
-    :load(strips) =>
-      depot.kiran.send(Server.loading.load(depot.van_1, tuesday, [row_of(depot.tea, 0, strips, 1)]))
+    :load(strips) => depot.load([row_of(depot.tea, 0, strips, 1)], date: tuesday)
     :unload(strips) => {
       row = row_of(depot.tea, 0, min(strips, left.strips), left.sachets)
       if row.stock().is_empty() { return }
-      depot.kiran.send(Server.loading.unload(depot.van_1, tuesday, [row]))
+      depot.unload([row], date: tuesday)
     }
   }
 }
@@ -281,7 +277,7 @@ test "whatever happens in a day, the cartons pointed out are those that the shop
   play(() => {
     depot = loaded_depot()
     more = row_of(depot.tea, 20, strips_brought_forward, 0)
-    depot.kiran.send(Server.loading.load(depot.van_1, monday, [more]))
+    depot.load([more])
     depot.kiran.send(depot.closing_as_booked())
     wait(18h)
     depot.kiran.send(Server.days.start(depot.van_1, tuesday))
@@ -317,7 +313,7 @@ test "the evening sheet shows what should be left, and then what the count found
       "2 cartons 22 strips 15 sachets",
     ]
 
-    depot.kiran.send(Server.loading.unload(depot.van_1, monday, [row_of(depot.shampoo, 0, 2, 0)]))
+    depot.unload([row_of(depot.shampoo, 0, 2, 0)])
     depot.close([row_of(depot.shampoo, 1, 42, 15), row_of(depot.tea, 1, 0, 0)])
     wait(15s)
     expect tab.is_visible("Closed by kiran at 2:30 pm. No more sales can be added.")
@@ -584,7 +580,7 @@ test "the question's buttons are in view on a phone, however many products it na
     for size in 1..=20 {
       name = "NeemAntiDandruffShampooWithConditionerAndAloeVera{size}ml"
       id = depot.kiran.send(Server.products.add(ProductDetails { ..tea, name }))
-      depot.kiran.send(Server.loading.load(depot.van_1, monday, [row_of(id, 1, 0, 0)]))
+      depot.load([row_of(id, 1, 0, 0)])
     }
 
     tab = open_count(depot)

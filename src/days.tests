@@ -7,7 +7,6 @@ import ../share/packs { Stock, Unit }
 import ./bills
 import ./depot { Depot, loaded_depot, monday, row_of }
 import ./entries
-import ./loading
 import ./main { play }
 
 type Few = Int where 0 <= it <= 3
@@ -114,9 +113,7 @@ test "over several days, the book agrees with a van that's kept by hand" (steps:
       match step {
         :load(cartons, strips, sachets) => {
           if cartons + strips + sachets == 0 { continue }
-          depot.kiran.send(Server.loading.load(depot.van_1, date, [
-            row_of(depot.tea, cartons, strips, sachets),
-          ]))
+          depot.load([row_of(depot.tea, cartons, strips, sachets)], date: date)
           van.add(Stock { cartons, strips, sachets })
         }
         :sell(wanted, unit) => {

@@ -7,6 +7,7 @@ import ../share/goods { Goods }
 import ../share/handover { Order, Quantity }
 import ../share/money { Cash, Rupees }
 import ../share/packs { Count, Stock, Unit }
+import ../share/restocking { Restocked }
 import ./bills
 import ./closing { Expected }
 import ./days { Book }
@@ -67,7 +68,7 @@ pub fn loaded_depot() -> Depot {
   depot = new_depot()
   depot.kiran.send(Server.days.start(depot.van_1, monday))
   rows = [row_of(depot.shampoo, 3, 2, 5), row_of(depot.tea, 2, 0, 0)]
-  depot.kiran.send(Server.loading.load(depot.van_1, monday, rows))
+  depot.load(rows)
   depot
 }
 
@@ -76,6 +77,27 @@ pub fn Depot.book(self, date: Date = monday) -> Book { @kiran.send(Server.days.b
 // What the book says is on Van 1.
 pub fn Depot.left(self, date: Date = monday) -> List<Text> {
   @book(date).lines.map(named => "{named.product}: {named.line.left.text()}")
+}
+
+pub fn restocked_in(book: Book) -> Restocked {
+  Map.of(book.lines, named => (named.product_id, named.line.restocked()))
+}
+
+// The calls that a sheet would send, if it were opened now.
+pub fn Depot.loading(self, rows: List<Goods>, date: Date = monday) -> ExportCall<()> {
+  Server.loading.load(@van_1, date, rows, restocked_in(@book(date)))
+}
+
+pub fn Depot.unloading(self, rows: List<Goods>, date: Date = monday) -> ExportCall<()> {
+  Server.loading.unload(@van_1, date, rows, restocked_in(@book(date)))
+}
+
+pub fn Depot.load(self, rows: List<Goods>, date: Date = monday) {
+  @kiran.send(@loading(rows, date: date))
+}
+
+pub fn Depot.unload(self, rows: List<Goods>, date: Date = monday) {
+  @kiran.send(@unloading(rows, date: date))
 }
 
 // An item as Van 1's page would send it, given the stock and the prices that it has now.

@@ -4,7 +4,6 @@ import test_tabs { css }
 import server/scenarios { wait }
 import ./bills
 import ./depot { Depot, loaded_depot, monday, row_of }
-import ./loading
 import ./main { play }
 
 with scenarios
@@ -61,7 +60,7 @@ test "the entries are listed newest first, and a sale is struck out when it's ca
     wait(1h)
     depot.sell(depot.tea, 14, :sachet, shop: "Patil Stores")
     depot.sell(depot.shampoo, 2, :strip)
-    depot.kiran.send(Server.loading.unload(depot.van_1, monday, [row_of(depot.shampoo, 1, 0, 0)]))
+    depot.unload([row_of(depot.shampoo, 1, 0, 0)])
     tab = depot.ravi.open_tab("/")
     tab.click("Entries")
     expect tab.texts(css("tbody td:nth-child(1)"))

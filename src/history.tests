@@ -4,7 +4,6 @@ import ./account { signed_in }
 import ./days
 import ./depot { Depot, loaded_depot, monday, row_of, tuesday }
 import ./entries { cancelling_newest }
-import ./loading
 import ./main { play }
 import ./vans { edit_van }
 
@@ -16,7 +15,7 @@ fn after_two_days() -> Depot {
   depot = loaded_depot()
   other = Depot { ..depot, van_1: depot.van_2, ravi: depot.sita }
   depot.kiran.send(Server.days.start(depot.van_2, monday))
-  depot.kiran.send(Server.loading.load(depot.van_2, monday, [row_of(depot.tea, 4, 0, 0)]))
+  other.load([row_of(depot.tea, 4, 0, 0)])
   depot.sell(depot.tea, 4, :strip)
   other.sell(depot.tea, 1, :carton)
   depot.close([row_of(depot.shampoo, 1, 50, 5), row_of(depot.tea, 1, 1, 0)])
@@ -106,7 +105,7 @@ test "a day that's still open isn't among the past days, and shows what was brou
     depot = loaded_depot()
     depot.close([row_of(depot.shampoo, 2, 26, 4), row_of(depot.tea, 2, 0, 0)])
     depot.kiran.send(Server.days.start(depot.van_1, tuesday))
-    depot.kiran.send(Server.loading.load(depot.van_1, tuesday, [row_of(depot.shampoo, 1, 0, 0)]))
+    depot.load([row_of(depot.shampoo, 1, 0, 0)], date: tuesday)
     tab = depot.ravi.open_tab("/past-days")
     expect tab.texts(css("tbody a")) == ["Mon 1 Mar"]
 

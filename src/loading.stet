@@ -5,6 +5,7 @@ import server/backend { Tx, User }
 import ../share/goods { Goods }
 import ../share/line { Line }
 import ../share/packs { Stock }
+import ../share/restocking { Restocked }
 import ./access { Permit }
 import ./days
 import ./state { State }
@@ -16,11 +17,14 @@ export mutation load(
   van_id: Text,
   date: Date,
   rows: List<Goods>,
+  seen: Restocked,
 ) {
   claim if succeeds and (old db).has_whole_bills() { db.has_whole_bills() }
+  claim if succeeds { has_missed_nothing(rows, seen, old db, van_id, date) }
 
   permit = access.permit(db, user, :keep_stock, van_id)
   _ = permit.open_day(db, date)
+  check_as_seen(db, permit, date, rows, seen)
   for row in filled_in(rows) {
     invariant db.only_restocked(old db, (van_id, date))
     invariant db.only_added_entries(old db, (van_id, date), tx.user_id)
@@ -42,11 +46,14 @@ export mutation unload(
   van_id: Text,
   date: Date,
   rows: List<Goods>,
+  seen: Restocked,
 ) {
   claim if succeeds and (old db).has_whole_bills() { db.has_whole_bills() }
+  claim if succeeds { has_missed_nothing(rows, seen, old db, van_id, date) }
 
   permit = access.permit(db, user, :keep_stock, van_id)
   _ = permit.open_day(db, date)
+  check_as_seen(db, permit, date, rows, seen)
   for row in filled_in(rows) {
     invariant db.only_restocked(old db, (van_id, date))
     invariant db.only_added_entries(old db, (van_id, date), tx.user_id)
@@ -59,6 +66,37 @@ export mutation unload(
   }
 
   proof state.leave_bills_alone(old db, db)
+}
+
+// Whether each product that a sheet moves has been restocked by just as much as the sheet has seen.
+spec fn has_missed_nothing(
+  rows: [Goods],
+  seen: Restocked,
+  db: State,
+  van_id: Text,
+  date: Date,
+) -> Bool {
+  every row in rows {
+    if not row.stock().is_empty() and db.line_at((van_id, date, row.product_id)) is some(line) {
+      line.restocked() == (seen.get(row.product_id) else 0)
+    }
+  }
+}
+
+// Someone else may have entered these same goods. This names every such product, once.
+fn check_as_seen(db: State, permit: Permit, date: Date, rows: [Goods], seen: Restocked) {
+  claim succeeds == has_missed_nothing(rows, seen, db, permit.van_id, date)
+
+  var changes = Map<Text, Text>()
+  for row in rows {
+    if row.stock().is_empty() { continue }
+    line = permit.line(db, date, row.product_id) else continue
+    if restocking.has_changed(seen, row.product_id, line) {
+      changes[row.product_id] = restocking.change_text(days.product_name(db, row.product_id), line)
+    }
+  }
+
+  if not changes.is_empty() { fail restocking.out_of_date(changes.values()) }
 }
 
 fn filled_in(rows: [Goods]) -> List<Goods> {

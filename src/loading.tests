@@ -1,4 +1,5 @@
 import calls { Edit }
+import tasks
 import test_tabs { BrowserTab, css }
 import server/scenarios { becomes_true, wait }
 import ../share/packs { Packing }
@@ -12,15 +13,13 @@ with scenarios
 test "loads add up, and goods come off as they are" {
   play(() => {
     depot = loaded_depot()
-    depot.kiran.send(Server.loading.load(depot.van_1, monday, [row_of(depot.tea, 1, 5, 3)]))
+    depot.load([row_of(depot.tea, 1, 5, 3)])
     expect depot.left()
       == ["Shampoo: 3 cartons + 2 strips + 5 sachets", "Tea: 3 cartons + 5 strips + 3 sachets"]
 
-    depot.kiran.send(Server.loading.unload(depot.van_1, monday, [row_of(depot.tea, 3, 0, 1)]))
+    depot.unload([row_of(depot.tea, 3, 0, 1)])
     expect depot.left()[1] == "Tea: 5 strips + 2 sachets"
-    expect depot.kiran.send(Server.loading.unload(depot.van_1, monday, [
-      row_of(depot.tea, 1, 0, 0),
-    ])) fails e
+    expect depot.unload([row_of(depot.tea, 1, 0, 0)]) fails e
       and e.message == "The van has 5 strips + 2 sachets of Tea, so 1 carton can't come off."
   })
 }
@@ -29,12 +28,8 @@ test "a single sachet can be loaded and unloaded, and a product can come twice i
   play(() => {
     depot = loaded_depot()
     sachet = row_of(depot.tea, 0, 0, 1)
-    depot.kiran.send(Server.loading.load(depot.van_1, monday, [
-      copy sachet,
-      copy sachet,
-      copy sachet,
-    ]))
-    depot.kiran.send(Server.loading.unload(depot.van_1, monday, [sachet]))
+    depot.load([copy sachet, copy sachet, copy sachet])
+    depot.unload([sachet])
     expect depot.left()[1] == "Tea: 2 cartons + 2 sachets"
   })
 }
@@ -43,8 +38,7 @@ test "if one row of a load is refused, none of it is saved" {
   play(() => {
     depot = loaded_depot()
     rows = [row_of(depot.tea, 1, 0, 0), row_of(depot.shampoo, 99_999_999, 0, 0)]
-    expect depot.kiran.send(Server.loading.load(depot.van_1, monday, rows)) fails e
-      and e.message == "That's more Shampoo than a van can hold."
+    expect depot.load(rows) fails e and e.message == "That's more Shampoo than a van can hold."
     expect depot.left()[1] == "Tea: 2 cartons"
   })
 }
@@ -53,10 +47,8 @@ test "a salesperson can't start a day, load or unload, even on their own van" {
   play(() => {
     depot = loaded_depot()
     rows = [row_of(depot.tea, 1, 0, 0)]
-    expect depot.ravi.send(Server.loading.load(depot.van_1, monday, rows)) fails e
-      and e.kind is :forbidden
-    expect depot.ravi.send(Server.loading.unload(depot.van_1, monday, rows)) fails e
-      and e.kind is :forbidden
+    expect depot.ravi.send(depot.loading(rows)) fails e and e.kind is :forbidden
+    expect depot.ravi.send(depot.unloading(rows)) fails e and e.kind is :forbidden
     expect depot.sita.send(Server.days.start(depot.van_2, monday)) fails e and e.kind is :forbidden
   })
 }
@@ -77,9 +69,40 @@ test "a product that has been loaded keeps its pack sizes, and a retired one isn
       is_retired: true,
     })))
 
-    expect depot.kiran.send(Server.loading.load(depot.van_1, monday, [
-      row_of(depot.tea, 1, 0, 0),
-    ])) fails e and e.message == "Tea is retired, so it can't be loaded."
+    expect depot.load([row_of(depot.tea, 1, 0, 0)]) fails e
+      and e.message == "Tea is retired, so it can't be loaded."
+  })
+}
+
+test "of several sheets that arrive together with the same load, only one is saved" {
+  play(() => {
+    depot = loaded_depot()
+    simulate(only: [], () => {
+      loading = depot.loading([row_of(depot.tea, 4, 0, 0)])
+      replies = tasks.map_index(3, _ => depot.kiran.post_call(loading))
+      expect replies.count(reply => reply.status() == 200) == 1
+      expect depot.left()[1] == "Tea: 6 cartons"
+    })
+  })
+}
+
+test "a sheet is refused whole, naming each product once, even if its stock is back as it was" {
+  play(() => {
+    depot = loaded_depot()
+    soap = depot.kiran.send(Server.products.add(ProductDetails { ..tea, name: "Soap" }))
+    (some_tea, some_soap) = (row_of(depot.tea, 1, 0, 0), row_of(soap, 1, 0, 0))
+    sheet = depot.loading([row_of(depot.shampoo, 1, 0, 0), some_soap, some_tea, some_tea])
+    depot.load([some_soap, some_tea])
+    depot.unload([some_tea])
+    expect depot.kiran.send(sheet) fails e
+      and e.message
+        == [
+          "Soap has just been loaded or unloaded, and the van now has 1 carton.",
+          "Tea has just been loaded or unloaded, and the van now has 2 cartons.",
+          look_again,
+        ].join(" ")
+    expect depot.left()
+      == ["Shampoo: 3 cartons + 2 strips + 5 sachets", "Soap: 1 carton", "Tea: 2 cartons"]
   })
 }
 
@@ -207,6 +230,20 @@ test "a bill or another product's load doesn't stop a sheet, and a lost reply do
   })
 }
 
+test "a sheet that was saved in an outage isn't saved again by another press" with test_tabs {
+  play(() => {
+    depot = loaded_depot()
+    tab = open_sheet(depot, "Load", "Tea", 4)
+    tab.set_network(:lost_reply(1_000))
+    tab.click("Load the van")
+    wait(2m)
+    tab.set_network(:ok)
+    wait(1m)
+    if tab.is_visible("Load the van") { tab.click("Load the van") }
+    expect depot.left()[1] == "Tea: 6 cartons" and not tab.is_visible("Load the van")
+  })
+}
+
 table Sheet | verb: Str | cartons: Int {
   load      | "Load"    | 1
   same_load | "Load"    | 1
@@ -228,7 +265,7 @@ test "whatever happens, a sheet is refused just if others have moved its product
   play(() => {
     depot = loaded_depot()
     rows = [row_of(depot.shampoo, 17, 0, 0), row_of(depot.tea, 18, 0, 0)]
-    depot.kiran.send(Server.loading.load(depot.van_1, monday, rows))
+    depot.load(rows)
     tabs = Sheet.all.map(sheet => open_sheet(depot, sheet.verb, "Tea", 1))
 
     // For each sheet, the products that others have moved since it was opened or last refused.

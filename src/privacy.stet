@@ -5,6 +5,7 @@ import server/backend { Now, Tx, User }
 import ../share/billing { NewItem, Payment }
 import ../share/goods { Goods }
 import ../share/money { Cash }
+import ../share/restocking { Restocked }
 import ./bills
 import ./closing { Expected }
 import ./days
@@ -19,8 +20,8 @@ pub type Call =
   | list_entries(Date)
   | recent_shops
   | start(Date)
-  | load(Date, List<Goods>)
-  | unload(Date, List<Goods>)
+  | load(Date, List<Goods>, Restocked)
+  | unload(Date, List<Goods>, Restocked)
   | sell(Date, List<NewItem>, shop: Note, Payment)
   | list_bills(Date)
   | get_bill(Date, number: Int)
@@ -34,8 +35,8 @@ fn send(call: Call, user: User, edit db: State, edit tx: Tx, now: Now, van_id: T
     :list_entries(date) => _ = entries.list(user, db, van_id, date)
     :recent_shops => _ = sales.recent_shops(user, db, van_id)
     :start(date) => days.start(user, edit db, edit tx, van_id, date)
-    :load(date, rows) => loading.load(user, edit db, edit tx, van_id, date, rows)
-    :unload(date, rows) => loading.unload(user, edit db, edit tx, van_id, date, rows)
+    :load(date, rows, seen) => loading.load(user, edit db, edit tx, van_id, date, rows, seen)
+    :unload(date, rows, seen) => loading.unload(user, edit db, edit tx, van_id, date, rows, seen)
     :sell(date, wanted, shop, payment) =>
       _ = sales.sell(user, edit db, edit tx, van_id, date, wanted, shop, payment)
     :list_bills(date) => _ = bills.list(user, db, van_id, date)

@@ -6,7 +6,6 @@ import ../share/packs { Stock }
 import ./bills { bill_text }
 import ./days
 import ./depot { loaded_depot, monday, row_of }
-import ./loading
 import ./main { play }
 import ./products { ProductDetails, repricing, tea }
 import ./vans { edit_van }
@@ -139,7 +138,7 @@ test "a shop pays for the units that it ordered, whatever is handed over" {
       "₹559.00",
     ]
 
-    depot.kiran.send(Server.loading.load(depot.van_1, monday, [row_of(depot.tea, 1, 7, 0)]))
+    depot.load([row_of(depot.tea, 1, 7, 0)])
     _ = depot.ravi.send(depot.billing([depot.item(depot.tea, Stock { cartons: 1, strips: 6 })]))
     expect bill_text(depot, 2)
       == ["Tea: opened nothing, gave 1 carton + 6 strips, ₹1,165.00", "₹1,165.00"]
@@ -150,7 +149,7 @@ test "a shop pays for the units that it ordered, whatever is handed over" {
 test "loose goods go before a carton that nobody ordered, even if a strip then goes as sachets" {
   play(() => {
     depot = loaded_depot()
-    depot.kiran.send(Server.loading.load(depot.van_1, monday, [row_of(depot.shampoo, 0, 21, 11)]))
+    depot.load([row_of(depot.shampoo, 0, 21, 11)])
     depot.sell(depot.shampoo, 24, :strip)
     expect bill_text(depot, 1)
       == ["Shampoo: opened nothing, gave 23 strips + 16 sachets, ₹336.00", "₹336.00"]
@@ -253,7 +252,7 @@ test "the salesperson is told what to open and what to hand over" with test_tabs
 test "a carton that can only be made up of loose strips comes with a warning" with test_tabs {
   play(() => {
     depot = loaded_depot()
-    depot.kiran.send(Server.loading.load(depot.van_1, monday, [row_of(depot.tea, 0, 5, 0)]))
+    depot.load([row_of(depot.tea, 0, 5, 0)])
     tab = depot.ravi.open_tab("/")
     tab.click("Sell Tea")
     expect advice_for(tab, "3", "Cartons") == [
@@ -303,7 +302,7 @@ test "a sale is stopped if its advice went out of date on the way" with test_tab
     expect tab.is_visible("Open 1 carton")
     tab.set_network(:late_request(2s))
     tab.click("Record the bill")
-    depot.kiran.send(Server.loading.load(depot.van_1, monday, [row_of(depot.tea, 0, 2, 0)]))
+    depot.load([row_of(depot.tea, 0, 2, 0)])
     wait(15s)
     expect tab.has_text(css("dialog"), "The van's stock of Tea has just changed.")
     expect tab.is_visible("Don't open anything") and depot.left()[1] == "Tea: 2 cartons + 2 strips"
@@ -317,7 +316,7 @@ test "a long list of products can be searched, and the van's page fits a small p
     for size in 1..=5 {
       name = "Neem Anti-Dandruff Shampoo with Conditioner {size} ml"
       id = depot.kiran.send(Server.products.add(ProductDetails { ..tea, name }))
-      depot.kiran.send(Server.loading.load(depot.van_1, monday, [row_of(id, 120, 1_200, 12_000)]))
+      depot.load([row_of(id, 120, 1_200, 12_000)])
     }
 
     tab = depot.ravi.open_tab("/")

@@ -8,7 +8,6 @@ import ./bills { bill_text }
 import ./depot { loaded_depot, monday, row_of }
 import ./main { play }
 import ./sales { add_product }
-import ./loading
 
 with scenarios, test_tabs
 
@@ -143,7 +142,7 @@ test "whatever is typed and pressed, a bill has every figure as typed, or can't 
   set_time_limit(3m)
   play(() => {
     depot = loaded_depot()
-    depot.kiran.send(Server.loading.load(depot.van_1, monday, [row_of(depot.tea, 1, 0, 0)]))
+    depot.load([row_of(depot.tea, 1, 0, 0)])
     tab = depot.ravi.open_tab("/")
     tab.click("Sell Shampoo")
     tab.click("Mix units")
@@ -185,7 +184,7 @@ test "whatever is typed, a count has every figure as typed, or can't be closed" 
   set_time_limit(3m)
   play(() => {
     depot = loaded_depot()
-    depot.kiran.send(Server.loading.load(depot.van_1, monday, [row_of(depot.tea, 1, 0, 0)]))
+    depot.load([row_of(depot.tea, 1, 0, 0)])
     tab = depot.kiran.open_tab("/vans/{depot.van_1}/{monday}/count")
     tab.click("Tea is as in the book")
     tab.type("Cartons of Tea", "1")

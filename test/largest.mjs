@@ -52,12 +52,20 @@ async function startNextDay(van_id) {
 const rowOf = (product_id, cartons) => ({ product_id, cartons, strips: 0, sachets: 0 });
 const cartonsLeft = (book) => book.lines.reduce((sum, { line }) => sum + line.left.cartons, 0);
 
+// This holds for a van that has only been loaded, with whole cartons.
+const restockedIn = (book) =>
+  Object.fromEntries(book.lines.map(({ product_id, line }) => [product_id, line.loaded.cartons * 60]));
+
 // Uses every mutation that takes a list or changes many lines, with a row for each id.
 async function playDay(van, productIds) {
   const details = { name: van, route: "", salesperson_id: null };
   const day = await startNextDay(await call("vans/add", { details }));
-  await call("loading/load", { ...day, rows: productIds.map((id) => rowOf(id, 3)) });
-  await call("loading/unload", { ...day, rows: productIds.map((id) => rowOf(id, 1)) });
+  const load = { ...day, rows: productIds.map((id) => rowOf(id, 3)), seen: {} };
+  await call("loading/load", load);
+  await assert.rejects(call("loading/load", load), /has just been loaded or unloaded/);
+
+  const rows = productIds.map((id) => rowOf(id, 1));
+  await call("loading/unload", { ...day, rows, seen: restockedIn(await call("days/book", day)) });
   const book = await call("days/book", day);
   assert.equal(cartonsLeft(book), 2 * productIds.length);
 
@@ -75,7 +83,7 @@ async function playLargestBill(productIds) {
   const day = await startNextDay(await call("vans/add", { details }));
   const stock = { cartons: 0, strips: 0, sachets: 100_000_000 };
   const rows = productIds.map((product_id) => ({ product_id, ...stock }));
-  await call("loading/load", { ...day, rows });
+  await call("loading/load", { ...day, rows, seen: {} });
 
   const { prices } = await call("days/book", day);
   const itemOf = (id) => ({ product_id: id, order: stock, seen: { stock, prices: prices[id] } });

@@ -4,6 +4,7 @@ import time { Date }
 import widgets/toasts
 import ../../share/goods { Goods }
 import ../../share/packs { Unit }
+import ../../share/restocking { Restocked }
 import ../../src/days { Book }
 import ../../src/loading
 import ../../src/products
@@ -11,6 +12,7 @@ import ./layout { Shell }
 import ./pack_views { PackPicture, day_text, packing_text }
 
 data Choice { key product_id: Text, name: Text, hint: Text }
+data Sheet { rows: List<Goods>, seen: Restocked }
 
 view LoadScreen(van_id: Text, date: Date) at "/vans/{van_id}/{date}/load" in Shell {
   live book = await Server.days.book(van_id, date)
@@ -25,7 +27,7 @@ view LoadScreen(van_id: Text, date: Date) at "/vans/{van_id}/{date}/load" in She
     book={@book}
     verb="Load"
     choices={@choices}
-    on.send={await Server.loading.load(van_id, date, value)}
+    on.send={await Server.loading.load(van_id, date, value.rows, value.seen)}
   >
     "There's nothing to load until you've added some " <a href="/products">"products"</a> "."
   </GoodsForm>
@@ -33,7 +35,13 @@ view LoadScreen(van_id: Text, date: Date) at "/vans/{van_id}/{date}/load" in She
 
 view UnloadScreen(van_id: Text, date: Date) at "/vans/{van_id}/{date}/unload" in Shell {
   live book = await Server.days.book(van_id, date)
-  live choices = @book.lines.filter(it => not it.line.left.is_empty()).map(it => Choice {
+  var at_first = restocked_in(@book)
+
+  // A row stays if someone else unloads the last of it, so that what's typed there is refused.
+  live offered = @book.lines.filter(
+    it => not it.line.left.is_empty() or restocking.has_changed(@at_first, it.product_id, it.line)
+  )
+  live choices = @offered.map(it => Choice {
     product_id: it.product_id,
     name: it.product,
     hint: on_van(@book, it.product_id),
@@ -43,7 +51,7 @@ view UnloadScreen(van_id: Text, date: Date) at "/vans/{van_id}/{date}/unload" in
     book={@book}
     verb="Unload"
     choices={@choices}
-    on.send={await Server.loading.unload(van_id, date, value)}
+    on.send={await Server.loading.unload(van_id, date, value.rows, value.seen)}
   >
     "The van is empty."
   </GoodsForm>
@@ -55,15 +63,37 @@ fn on_van(book: Book, product_id: Str) -> Text {
   "On the van: {named.line.left.text()}."
 }
 
+fn restocked_in(book: Book) -> Restocked {
+  Map.of(book.lines, it => (it.product_id, it.line.restocked()))
+}
+
+fn changes_under(sheet: Sheet, book: Book) -> List<Text> {
+  moved =
+    Set.of(sheet.rows.filter(row => not row.stock().is_empty()).map(row => copy row.product_id))
+  book.lines
+    .filter(
+      it => moved.has(it.product_id) and restocking.has_changed(sheet.seen, it.product_id, it.line)
+    )
+    .map(it => restocking.change_text(it.product, it.line))
+}
+
 // `children` is shown if there are no choices.
-view GoodsForm(
-  book: Book,
-  verb: Str,
-  choices: List<Choice>,
-  children: view(),
-  on.send: List<Goods>,
-) {
+view GoodsForm(book: Book, verb: Str, choices: List<Choice>, children: view(), on.send: Sheet) {
+  var seen = restocked_in(book)
+
   fn go_back() { router.push("/vans/{book.van_id}/{book.date}") }
+
+  // Only the server stops a sheet, since it can tell a repeat of this one from someone else's. The
+  // next press goes by the latest book, so the refusal is put in that book's words.
+  fn send(rows: List<Goods>) {
+    sheet = Sheet { rows, seen: @seen }
+    await on.send(sheet) catch refusal {
+      if refusal.code != "changed_elsewhere" { fail refusal }
+      latest = await Server.days.book(book.van_id, book.date)
+      @seen = restocked_in(latest)
+      fail restocking.out_of_date(changes_under(sheet, latest))
+    }
+  }
 
   <title>"{verb} {book.van}"</title>
   <header><hgroup><h1>"{verb} {book.van}"</h1><p>{day_text(book.date)}</p></hgroup></header>
@@ -77,7 +107,7 @@ view GoodsForm(
       class="sheet"
       key={1}
       on.submit={
-        await on.send(form)
+        await send(form)
         toasts.show("{verb}ed.", kind: :success)
         go_back()
       }
@@ -94,11 +124,11 @@ view GoodsForm(
 view GoodsRow(row: Int, choice: Choice) {
   <div class="sheet-row">
     <hgroup><h2>{choice.name}</h2><p>{choice.hint}</p></hgroup>
-    <input type="hidden" name="value[{row}].product_id" value={choice.product_id}/>
+    <input type="hidden" name="rows[{row}].product_id" value={choice.product_id}/>
     <div class="levels">
-      <LevelField unit={:carton} product={choice.name} name="value[{row}].cartons"/>
-      <LevelField unit={:strip} product={choice.name} name="value[{row}].strips"/>
-      <LevelField unit={:sachet} product={choice.name} name="value[{row}].sachets"/>
+      <LevelField unit={:carton} product={choice.name} name="rows[{row}].cartons"/>
+      <LevelField unit={:strip} product={choice.name} name="rows[{row}].strips"/>
+      <LevelField unit={:sachet} product={choice.name} name="rows[{row}].sachets"/>
     </div>
   </div>
 }
