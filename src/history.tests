@@ -1,6 +1,7 @@
 import test_tabs { css }
 import server/scenarios { wait }
 import ./account { signed_in }
+import ./bills
 import ./days
 import ./depot { Depot, loaded_depot, monday, row_of, tuesday }
 import ./entries { cancelling_newest }
@@ -154,5 +155,60 @@ test "days are sorted by their sales as amounts, and not as text" {
     tab = depot.kiran.open_tab("/past-days")
     tab.click(css("th button", text: "Sales"))
     expect tab.texts(css("tbody td:nth-child(4)")) == ["₹9.00", "₹108.00"]
+  })
+}
+
+// ## Cartons opened for sales
+
+// The cartons opened without need and for sales, in the month's figures, and then the latest day's
+// cartons opened for sales and its findings.
+fn past_cartons(depot: Depot) -> List<Text> {
+  tab = depot.kiran.open_tab("/past-days")
+  tab.texts(css(".stats:not(.money) dd"))[..2] + tab.texts(css("tbody td"))[4..6]
+}
+
+fn opened_on_card(depot: Depot) -> Text {
+  copy depot.kiran.open_tab("/").texts(css(".figures dd"))[1]
+}
+
+test "a carton that only a cancelled sale needed wasn't opened for sales, whatever is counted" {
+  play(() => {
+    depot = loaded_depot()
+    depot.sell(depot.tea, 1, :strip)
+    expect opened_on_card(depot) == "1 carton"
+    depot.ravi.send(cancelling_newest(depot))
+    expect opened_on_card(depot) == "0 cartons"
+
+    tab = depot.ravi.open_tab("/")
+    tab.click("Evening")
+    expect tab.texts(css("th"))[4] == "Opened in the book"
+    expect tab.texts(css("tr[aria-rowindex='3'] td"))
+      == ["Tea", "–", "2 cartons", "–", "1 carton", "1 carton 5 strips"]
+
+    (cartons, strips, needless, found) = each(
+      (1, 5, "1", "1 carton opened without need"),
+      (2, 0, "0", "1 more sealed carton than the book expects"),
+      (1, 0, "0", "1 product short"),
+    )
+    depot.close([row_of(depot.shampoo, 3, 2, 5), row_of(depot.tea, cartons, strips, 0)])
+    expect past_cartons(depot) == [needless, "0", "0", found]
+    expect opened_on_card(depot) == "0 cartons"
+  })
+}
+
+test "a carton counts by whether the sales that stand needed it, and not by its own bill" {
+  play(() => {
+    depot = loaded_depot()
+    depot.sell(depot.shampoo, 2, :strip)
+    depot.sell(depot.shampoo, 1, :strip)
+    depot.sell(depot.tea, 1, :strip)
+    for number in [1, 3] {
+      depot.ravi.send(Server.bills.cancel(depot.van_1, monday, number))
+    }
+
+    depot.sell(depot.tea, 2, :strip)
+    depot.kiran.send(depot.closing_as_booked())
+    expect past_cartons(depot) == ["1", "1", "1", "1 carton opened without need"]
+    expect depot.ravi.open_tab("/").texts(css(".findings b")) == ["Shampoo"]
   })
 }
