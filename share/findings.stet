@@ -94,6 +94,18 @@ pub proof fn a_loss_is_only_a_shortage(line: Line, counted: Stock) {
   claim compare(line, counted).surplus < 0
 }
 
+// No carton counts both as opened for sales and as opened without need. Together they're no more
+// than the cartons that the book opened, and those that the count finds have lost their seals too.
+pub proof fn no_carton_counts_twice(line: Line, counted: Stock) {
+  spec in_all =
+    line.cartons_opened_for_sales() + compare(line, counted).cartons_opened_without_need()
+
+  claim in_all <= line.opened.cartons + max(0, line.left.cartons - counted.cartons)
+
+  // Nor is one left out of both, if the van is as the book has it.
+  claim if counted == line.left { in_all == line.opened.cartons }
+}
+
 // Sums up a day's findings. Its products' sachets differ, so their amounts aren't added up.
 pub data Tally {
   needless_cartons: Int,

@@ -288,6 +288,7 @@ test "whatever happens in a day, the cartons pointed out are those that the shop
     needed = fewest_cartons(strips_brought_forward * 12, entries.map(entry => entry.movement))
     opened = depot.book(date: tuesday).lines[1].line.opened.cartons
     expect needed == opened - cartons_blamed(depot)
+    expect needed == depot.kiran.send(Server.history.month(none)).days[0].cartons_opened_for_sales
   })
 }
 

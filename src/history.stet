@@ -31,7 +31,7 @@ pub fn summary(db: State, permit: Permit, date: Date) -> DaySummary {
     is_closed: closing is not none,
     sellers: (closing?.seller_ids else []).map(id => account.name_of(db, id)),
     cartons_on_van: lines.sum(line => Int(line.on_van().cartons)),
-    cartons_opened_for_sales: lines.sum(line => Int(line.opened.cartons)),
+    cartons_opened_for_sales: lines.sum(line => line.cartons_opened_for_sales()),
     sales: closing?.cashing?.takings.total(),
     tally: Tally.of(
       lines.map(line => findings.at_closing(line)),
