@@ -23,15 +23,16 @@
 8. Every van's book goes by a product's own pack sizes, and those don't change once it has been on a van.
 9. A count that's over the book, or has more sealed cartons than the book, is never called a match or only a smaller difference.
 10. A carton that only a cancelled sale needed is pointed out, however long the day. The other rules say when it's forgiven or let off.
+11. No carton counts both as opened for sales and as opened without need.
 
 ### Bills and cash
-11. Every new sale is an item of a bill. A bill is saved whole or not at all, and cancelled whole or not at all. The goods that it charges for are exactly as much as left the book for it.
-12. Bills are numbered from 1 in each van's day, without gaps. A cancelled bill keeps its number.
-13. The cash due is exactly the sum of the totals of that day's cash bills that stand.
-14. Changing a price never changes a recorded bill or a closed day.
-15. A day whose cash differs from what was due is never called a match.
-16. A bill's total is exactly its items plus its round-off, which is never more than 50 paise either way.
-17. A bill is recorded only by "Record the bill", with every figure as it was typed.
+12. Every new sale is an item of a bill. A bill is saved whole or not at all, and cancelled whole or not at all. The goods that it charges for are exactly as much as left the book for it.
+13. Bills are numbered from 1 in each van's day, without gaps. A cancelled bill keeps its number.
+14. The cash due is exactly the sum of the totals of that day's cash bills that stand.
+15. Changing a price never changes a recorded bill or a closed day.
+16. A day whose cash differs from what was due is never called a match.
+17. A bill's total is exactly its items plus its round-off, which is never more than 50 paise either way.
+18. A bill is recorded only by "Record the bill", with every figure as it was typed.
 
 ## Other rules
 - Dates and times are India's, wherever the device is.
@@ -58,6 +59,7 @@
 - A missing pack counts as opened without need if at least half of what it held turns up loose. Otherwise it's only a shortage.
 - A carton that the book opened counts as opened without need if the shops could have had what they kept without it. That happens only when a sale is cancelled, which may be an earlier one that had taken the loose goods. Loading or unloading afterward doesn't clear it or cause it, but it's let off if the count finds it sealed, or over half of it has gone.
 - A carton that was opened for a cancelled sale is forgiven once its goods are sold, even if they all go loose to one shop. Otherwise it's pointed out, even when the sale was real and the shop gave the goods back.
+- Cartons opened for sales, on a van's card and in Past days, leave out those that only cancelled sales needed, whatever the count finds. The evening's table has to add up, so its "Opened in the book" has them all.
 - A day is summed up in this order: cartons opened without need, products short, products over, extra sealed cartons, cash short or over, and smaller differences. All but the last are serious, and a product can count under several. It's a smaller difference only if something was found and none of those applies.
 - The question before closing sums up the count, and names each product that has a serious finding, with those findings in its row's words. Each finding has a line of its own, and is marked as in the count's rows.
 - Every product that should be on the van has to be counted. A blank beside a figure means 0.

@@ -58,7 +58,8 @@ pub fn Line.given(self) -> Stock { @brought_forward.plus(@loaded) }
 // undoes another, and no sale or cancellation changes it.
 pub fn Line.restocked(self) -> Int { @loaded.total(@packing) + @unloaded.total(@packing) }
 
-pub fn Line.cartons_opened_for_sales(self) -> Int { @opened.cartons }
+// This leaves out the spare cartons, even if the count lets them off.
+pub fn Line.cartons_opened_for_sales(self) -> Int { @opened.cartons - @spare_cartons }
 
 // The count has the last word.
 pub fn Line.on_van(self) -> Stock { @counted else @left }

@@ -303,7 +303,7 @@ test "the evening sheet shows what should be left, and then what the count found
     tab = depot.ravi.open_tab("/")
     tab.click("Evening")
     expect tab.texts(css("th")) == [
-      "Product", "Brought forward", "Loaded", "Handed over", "Opened for sales", "Should be left",
+      "Product", "Brought forward", "Loaded", "Handed over", "Opened in the book", "Should be left",
     ]
     expect tab.texts(css("tr[aria-rowindex='2'] td")) == [
       "Shampoo",

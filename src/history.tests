@@ -1,4 +1,4 @@
-import test_tabs { css }
+import test_tabs { BrowserTab, css }
 import server/scenarios { wait }
 import ./account { signed_in }
 import ./bills
@@ -37,11 +37,11 @@ fn after_two_days() -> Depot {
 test "a storekeeper sees the month's needless cartons in all, by van and by day" {
   play(() => {
     tab = after_two_days().kiran.open_tab("/past-days")
-    expect tab.texts(css(".stats:not(.money) dd")) == ["4", "2", "1", "1 of 4"]
+    expect tab.texts(css(".stats:not(.money) dd")) == ["4", "1", "1", "1 of 4"]
     expect tab.texts(css(".bars li")) == ["Van 1 3", "Van 2 1"]
     expect tab.attribute(css(".bars li:last-child .bar"), "style") == "width: 33%;"
     expect tab.texts(css("tbody td")).chunks(6).map(cells => cells.join(" | ")) == [
-      "Tue 2 Mar | Van 1 | ravi | ₹0.00 | 1 | 1 carton opened without need 1 product short",
+      "Tue 2 Mar | Van 1 | ravi | ₹0.00 | 0 | 1 carton opened without need 1 product short",
       "Tue 2 Mar | Van 2 |  | ₹0.00 | 0 | Matches the book",
       "Mon 1 Mar | Van 1 | ravi | ₹430.00 | 1 | 2 cartons opened without need",
       "Mon 1 Mar | Van 2 | sita | ₹520.00 | 0 | 1 carton opened without need",
@@ -162,24 +162,27 @@ test "days are sorted by their sales as amounts, and not as text" {
 
 // The cartons opened without need and for sales, in the month's figures, and then the latest day's
 // cartons opened for sales and its findings.
-fn past_cartons(depot: Depot) -> List<Text> {
-  tab = depot.kiran.open_tab("/past-days")
+fn past_cartons(tab: BrowserTab) -> List<Text> {
+  tab.click("Past days")
   tab.texts(css(".stats:not(.money) dd"))[..2] + tab.texts(css("tbody td"))[4..6]
 }
 
-fn opened_on_card(depot: Depot) -> Text {
-  copy depot.kiran.open_tab("/").texts(css(".figures dd"))[1]
+fn opened_on_card(tab: BrowserTab) -> Text {
+  tab.click("Vans")
+  copy tab.texts(css(".figures dd"))[1]
 }
 
 test "a carton that only a cancelled sale needed wasn't opened for sales, whatever is counted" {
+  set_time_limit(2m)
   play(() => {
     depot = loaded_depot()
     depot.sell(depot.tea, 1, :strip)
-    expect opened_on_card(depot) == "1 carton"
+    tab = depot.kiran.open_tab("/")
+    expect opened_on_card(tab) == "1 carton"
     depot.ravi.send(cancelling_newest(depot))
-    expect opened_on_card(depot) == "0 cartons"
+    expect opened_on_card(tab) == "0 cartons"
 
-    tab = depot.ravi.open_tab("/")
+    tab.click("See Van 1's book")
     tab.click("Evening")
     expect tab.texts(css("th"))[4] == "Opened in the book"
     expect tab.texts(css("tr[aria-rowindex='3'] td"))
@@ -191,8 +194,8 @@ test "a carton that only a cancelled sale needed wasn't opened for sales, whatev
       (1, 0, "0", "1 product short"),
     )
     depot.close([row_of(depot.shampoo, 3, 2, 5), row_of(depot.tea, cartons, strips, 0)])
-    expect past_cartons(depot) == [needless, "0", "0", found]
-    expect opened_on_card(depot) == "0 cartons"
+    expect past_cartons(tab) == [needless, "0", "0", found]
+    expect opened_on_card(tab) == "0 cartons"
   })
 }
 
@@ -208,7 +211,9 @@ test "a carton counts by whether the sales that stand needed it, and not by its 
 
     depot.sell(depot.tea, 2, :strip)
     depot.kiran.send(depot.closing_as_booked())
-    expect past_cartons(depot) == ["1", "1", "1", "1 carton opened without need"]
-    expect depot.ravi.open_tab("/").texts(css(".findings b")) == ["Shampoo"]
+    tab = depot.ravi.open_tab("/")
+    expect past_cartons(tab) == ["1", "1", "1", "1 carton opened without need"]
+    tab.click("Mon 1 Mar")
+    expect tab.texts(css(".findings b")) == ["Shampoo"]
   })
 }

@@ -21,7 +21,7 @@ pub view EveningSheet(book: Book) {
     figure("loaded", "Loaded"),
     figure("unloaded", "Unloaded", is_shown: @has_unloading),
     figure("sold", "Handed over"),
-    figure("opened", "Opened for sales"),
+    figure("opened", "Opened in the book"),
     figure("left", "Should be left"),
     figure("counted", "Counted", is_shown: book.closing is not none),
   ].filter(column => not column.hidden)
