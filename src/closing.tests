@@ -75,6 +75,28 @@ test "a count is refused if it skips a product, or turns loose goods into a cart
   })
 }
 
+test "a count is refused if it has a product that isn't in the book, or has one twice" {
+  play(() => {
+    depot = loaded_depot()
+    soap = depot.kiran.send(Server.products.add(ProductDetails { ..tea, name: "Soap" }))
+    (some_soap, some_tea) = (row_of(soap, 0, 2, 0), row_of(depot.tea, 2, 0, 0))
+    (no_soap, twice) = ("Soap isn't in this day's book.", "Tea is counted more than once.")
+    cases: List<(List<Goods>, Text)> = [
+      ([some_soap], no_soap),
+      ([row_of(depot.tea, 1, 0, 0)], twice),
+      ([some_tea], twice),
+      ([some_soap, some_tea, some_soap, some_tea], "{no_soap} {twice}"),
+      ([row_of("unknown", 0, 2, 0)], "There's no such product."),
+    ]
+    for (more, refusal) in cases {
+      expect depot.close([row_of(depot.shampoo, 3, 2, 5), some_tea] + more) fails e
+        and e.message == refusal
+    }
+
+    expect depot.book().closing is none
+  })
+}
+
 test "a product that the book has as sold out needn't be counted, but what's found is kept" {
   play(() => {
     depot = loaded_depot()
