@@ -29,6 +29,13 @@ export mutation close_day(
   cash: Cash?,
   note: Note,
 ) {
+  // Nothing in a count that's accepted is ignored. Each row is saved as the count of its own line.
+  claim if succeeds {
+    are_distinct(counts) and every row in counts {
+      db.line_at((van_id, date, row.product_id))?.counted == row.stock()
+    }
+  }
+
   permit = access.permit(db, user, :keep_stock, van_id)
   day = permit.open_day(db, date)
   if date > india.date(tx.now) {
@@ -50,6 +57,12 @@ export mutation close_day(
 
   count_lines(edit db, permit, date, lines, counts)
   db.days.put((van_id, date), Day { ..day, closing })
+}
+
+spec fn are_distinct(counts: [Goods]) -> Bool {
+  every i in 0..counts.size {
+    every j in 0..i { counts[j].product_id != counts[i].product_id }
+  }
 }
 
 fn count_lines(edit db: State, permit: Permit, date: Date, lines: [NamedLine], counts: [Goods]) {
