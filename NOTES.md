@@ -24,15 +24,16 @@
 9. A count that's over the book, or has more sealed cartons than the book, is never called a match or only a smaller difference.
 10. A carton that only a cancelled sale needed is pointed out, however long the day. The other rules say when it's forgiven or let off.
 11. No carton counts both as opened for sales and as opened without need.
+12. Nothing in a count that's accepted is ignored.
 
 ### Bills and cash
-12. Every new sale is an item of a bill. A bill is saved whole or not at all, and cancelled whole or not at all. The goods that it charges for are exactly as much as left the book for it.
-13. Bills are numbered from 1 in each van's day, without gaps. A cancelled bill keeps its number.
-14. The cash due is exactly the sum of the totals of that day's cash bills that stand.
-15. Changing a price never changes a recorded bill or a closed day.
-16. A day whose cash differs from what was due is never called a match.
-17. A bill's total is exactly its items plus its round-off, which is never more than 50 paise either way.
-18. A bill is recorded only by "Record the bill", with every figure as it was typed.
+13. Every new sale is an item of a bill. A bill is saved whole or not at all, and cancelled whole or not at all. The goods that it charges for are exactly as much as left the book for it.
+14. Bills are numbered from 1 in each van's day, without gaps. A cancelled bill keeps its number.
+15. The cash due is exactly the sum of the totals of that day's cash bills that stand.
+16. Changing a price never changes a recorded bill or a closed day.
+17. A day whose cash differs from what was due is never called a match.
+18. A bill's total is exactly its items plus its round-off, which is never more than 50 paise either way.
+19. A bill is recorded only by "Record the bill", with every figure as it was typed.
 
 ## Other rules
 - Dates and times are India's, wherever the device is.
@@ -63,6 +64,7 @@
 - A day is summed up in this order: cartons opened without need, products short, products over, extra sealed cartons, cash short or over, and smaller differences. All but the last are serious, and a product can count under several. It's a smaller difference only if something was found and none of those applies.
 - The question before closing sums up the count, and names each product that has a serious finding, with those findings in its row's words. Each finding has a line of its own, and is marked as in the count's rows.
 - Every product that should be on the van has to be counted. A blank beside a figure means 0.
+- A count is refused, naming each such product, if it has a row for one that isn't in the day's book, or two rows for one. That's so whatever the rows say, even if they're blank or agree.
 - A wrong count is put right by a load or an unload on the next day, but what it found stays on record.
 - Each van's day is closed by itself, since vans come back at different times.
 - A van has one day for each date, and one open day at a time. Once today is closed, tomorrow can be started and loaded, but it takes no sales and can't be closed until midnight.

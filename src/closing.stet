@@ -8,7 +8,7 @@ import ../share/india
 import ../share/money { Cash }
 import ./access { Permit }
 import ./days { NamedLine }
-import ./state { Closing, Day, Stamp, State }
+import ./state { Closing, Day, LineKey, Stamp, State }
 
 pub type Note = state.Note
 
@@ -48,6 +48,7 @@ export mutation close_day(
     Expected { lines, takings },
     message: "The book has just changed. Check the count against it again.",
   )
+  check_rows(db, permit, date, counts)
   closing = Closing {
     made: Stamp { user_id: user.id, at: tx.now },
     note,
@@ -65,6 +66,36 @@ spec fn are_distinct(counts: [Goods]) -> Bool {
   }
 }
 
+// A line takes one row, so any other row would be lost. This names every such product, once.
+fn check_rows(db: State, permit: Permit, date: Date, counts: [Goods]) {
+  claim if succeeds {
+    are_distinct(counts) and every row in counts {
+      db.lines.row((permit.van_id, date, row.product_id)) is not none
+    }
+  }
+
+  var listed = Set<Text>(), faults = Set<Text>()
+  for Goods { product_id, .. } in counts {
+    product = db.products.get(product_id) else fail calls.invalid("There's no such product.")
+    if permit.line(db, date, product_id) is none {
+      faults.add("{product.name} isn't in this day's book.")
+    } else if listed.has(product_id) {
+      faults.add("{product.name} is counted more than once.")
+    }
+
+    listed.add(product_id)
+  }
+
+  if not faults.is_empty() { fail calls.invalid(faults.keys().join(" ")) }
+}
+
+// Whether this product's line has been saved with what its row says, if it has a row.
+spec fn is_as_counted(db: State, key: LineKey, counts: [Goods]) -> Bool {
+  every row in counts {
+    if row.product_id == key.2 { db.line_at(key)?.counted == row.stock() }
+  }
+}
+
 fn count_lines(edit db: State, permit: Permit, date: Date, lines: [NamedLine], counts: [Goods]) {
   spec van_id = permit.van_id
   proved require every id: Text {
@@ -75,6 +106,10 @@ fn count_lines(edit db: State, permit: Permit, date: Date, lines: [NamedLine], c
     db.only_counted(old db, (van_id, date)) and db.has_every_count((van_id, date))
   }
 
+  claim if succeeds and are_distinct(counts) {
+    every named in lines { is_as_counted(db, (van_id, date, named.product_id), counts) }
+  }
+
   claim if succeeds and (old db).is_balanced() { db.is_balanced() }
 
   for done, NamedLine { product_id, .. } in lines {
@@ -82,6 +117,12 @@ fn count_lines(edit db: State, permit: Permit, date: Date, lines: [NamedLine], c
     invariant if (old db).is_balanced() { db.is_balanced() }
     invariant every i in 0..done {
       db.line_at((van_id, date, lines[i].product_id))?.counted is not none
+    }
+
+    invariant if are_distinct(counts) {
+      every i in 0..done {
+        is_as_counted(db, (van_id, date, lines[i].product_id), counts)
+      }
     }
 
     spec before = db
@@ -95,6 +136,8 @@ fn count_product(edit db: State, permit: Permit, date: Date, product_id: Str, co
   claim if succeeds {
     db.lines.differs_only_at(old db.lines, key) and db.has_counted(old db, key)
   }
+
+  claim if succeeds and are_distinct(counts) { is_as_counted(db, key, counts) }
 
   claim if succeeds and (old db).is_balanced() { db.is_balanced() }
 

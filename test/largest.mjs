@@ -71,7 +71,9 @@ async function playDay(van, productIds) {
 
   const counts = productIds.map((id) => rowOf(id, book.lines[0].line.left.cartons));
   const seen = { lines: book.lines, takings: book.takings };
-  await call("closing/close_day", { ...day, seen, counts, cash: null, note: "" });
+  const close = (counts) => call("closing/close_day", { ...day, seen, counts, cash: null, note: "" });
+  await assert.rejects(close([...counts, counts[0]]), /"Product 0 is counted more than once\."/);
+  await close(counts.slice(0, book.lines.length));
   const nextDay = await startNextDay(day.van_id);
   assert.equal(cartonsLeft(await call("days/book", nextDay)), 2 * productIds.length);
 }
