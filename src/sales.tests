@@ -184,6 +184,17 @@ test "a bad bill is refused whole, and takes no number" {
   })
 }
 
+test "a bill for too much of two products names both" {
+  play(() => {
+    depot = loaded_depot()
+    nine = Stock { cartons: 9 }
+    items = [depot.item(depot.shampoo, nine), depot.item(depot.tea, nine)]
+    expect depot.ravi.send(depot.billing(items)) fails e
+      and e.message
+        == "There isn't enough Shampoo. The van has 3 cartons + 2 strips + 5 sachets. There isn't enough Tea. The van has 2 cartons."
+  })
+}
+
 test "a bill is refused if a price has changed on its way, and earlier bills stay as they were" {
   play(() => {
     depot = loaded_depot()
