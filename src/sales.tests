@@ -1,11 +1,12 @@
 import tasks
 import test_tabs { BrowserTab, css }
 import server/scenarios { anonymous, kill, start, wait }
+import ../share/billing { NewItem, Offer }
 import ../share/money { Prices, shampoo_prices, tea_prices }
 import ../share/packs { Stock }
 import ./bills { bill_text }
 import ./days
-import ./depot { loaded_depot, monday, row_of }
+import ./depot { loaded_depot, monday, new_depot, row_of }
 import ./main { play }
 import ./products { ProductDetails, repricing, tea }
 import ./vans { edit_van }
@@ -192,6 +193,35 @@ test "a bill for too much of two products names both" {
     expect depot.ravi.send(depot.billing(items)) fails e
       and e.message
         == "There isn't enough Shampoo. The van has 3 cartons + 2 strips + 5 sachets. There isn't enough Tea. The van has 2 cartons."
+  })
+}
+
+type Fault = all_there_is | too_much | out_of_date | never_loaded
+
+test "whatever is wrong with a bill's items, the refusal names each of those, and no other" {
+  play(() => {
+    depot = new_depot()
+    depot.kiran.send(Server.days.start(depot.van_1, monday))
+    var items = List<NewItem>(), at_fault = List<Text>()
+    (names, carton) = (["Chai", "Oil", "Soap"], Stock { cartons: 1 })
+    for name in names {
+      fault = each(Fault.all_there_is, :too_much, :out_of_date, :never_loaded)
+      id = depot.kiran.send(Server.products.add(ProductDetails { ..tea, name }))
+      if fault is not :never_loaded { depot.load([row_of(id, 1, 0, 0)]) }
+      if fault is not :all_there_is { at_fault.push(name) }
+      items.push(NewItem {
+        product_id: id,
+        order: Stock { ..carton, sachets: Int(fault is :too_much) },
+        seen: Offer {
+          stock: carton,
+          prices: if fault is :out_of_date { none } else { tea_prices },
+        },
+      })
+    }
+
+    reply = depot.ravi.post_call(depot.billing(items))
+    expect names.filter(name => reply.contains(name)).join(" ") == at_fault.join(" ")
+    expect depot.book().takings.bills_made == Int(at_fault.is_empty())
   })
 }
 
