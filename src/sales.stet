@@ -36,7 +36,7 @@ export mutation sell(
   _ = permit.open_day(db, date)
   if date > india.date(tx.now) { fail calls.invalid("That day hasn't come yet.") }
   check_is_complete(wanted, shop, payment)
-  check_as_seen(db, permit, date, wanted)
+  check_against_van(db, permit, date, wanted)
 
   number = db.next_bill_number((van_id, date))
   items = sell_items(edit db, edit tx, permit, date, number, shop.trim(), wanted)
@@ -75,18 +75,27 @@ fn check_is_complete(wanted: [NewItem], shop: Str, payment: Payment) {
   }
 }
 
-// The salesperson was told what to hand over and to charge from what they had `seen`. If that has
-// changed then the advice may be wrong. This names every such product, so that one look will do.
-fn check_as_seen(db: State, permit: Permit, date: Date, wanted: [NewItem]) {
-  var changes = ""
-  for NewItem { product_id, seen, .. } in wanted {
+// The van has to have enough, and to be as the salesperson had `seen` it, or else what they were
+// told to hand over and to charge may be wrong. This names every such product, so that one look
+// will do.
+fn check_against_van(db: State, permit: Permit, date: Date, wanted: [NewItem]) {
+  var lacking = "", changes = ""
+  for NewItem { product_id, order, seen } in wanted {
     product = db.products.get(product_id) else fail calls.invalid("There's no such product.")
-    on_van =
-      permit.line(db, date, product_id) else fail calls.invalid("{product.name} isn't on the van.")
-    changes.add(seen.changes(Offer { stock: on_van.left, prices: product.prices }, product.name))
+    on_van = permit.line(db, date, product_id) else {
+      lacking.add("{product.name} isn't on the van. ")
+      continue
+    }
+
+    changed = seen.changes(Offer { stock: on_van.left, prices: product.prices }, product.name)
+    changes.add(changed)
+    if changed.is_empty() and on_van.after_selling(order) is none {
+      lacking.add("There isn't enough {product.name}. The van has {on_van.left.text()}. ")
+    }
   }
 
-  if not changes.is_empty() { fail billing.out_of_date(changes) }
+  if not changes.is_empty() { fail billing.out_of_date(lacking + changes) }
+  if not lacking.is_empty() { fail calls.invalid(lacking.trim()) }
 }
 
 fn sell_items(
@@ -157,8 +166,7 @@ fn sell_item(
   NewItem { product_id, order, .. } = wanted
   product = days.loaded_product(db, product_id)
   on_van = permit.line(db, date, product_id) else panic("it has just been checked")
-  (sold, handover) = on_van.after_selling(order)
-    else fail calls.invalid("There isn't enough {product.name}. The van has {on_van.left.text()}.")
+  (sold, handover) = on_van.after_selling(order) else panic("it has just been checked")
   sale = Sale { order, shop, handover, bill: number }
   line = spare.recounted(sold, permit.movements(db, date, product_id) + [:sale(sale)])
   prove state.is_sold(on_van, line) and state.is_filled(sale, line)

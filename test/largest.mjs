@@ -90,6 +90,8 @@ async function playLargestBill(productIds) {
   const { prices } = await call("days/book", day);
   const itemOf = (id) => ({ product_id: id, order: stock, seen: { stock, prices: prices[id] } });
   const bill = { ...day, wanted: productIds.map(itemOf), shop: "", payment: "cash" };
+  const tooMuch = bill.wanted.map((item) => ({ ...item, order: { ...stock, cartons: 1 } }));
+  await assert.rejects(call("sales/sell", { ...bill, wanted: tooMuch }), /enough Product 1999\./);
   await call("bills/cancel", { ...day, number: await call("sales/sell", bill) });
   const { items } = await call("bills/get", { ...day, number: await call("sales/sell", bill) });
   assert.equal(items.length, productIds.length);
