@@ -64,7 +64,7 @@
 - A day is summed up in this order: cartons opened without need, products short, products over, extra sealed cartons, cash short or over, and smaller differences. All but the last are serious, and a product can count under several. It's a smaller difference only if something was found and none of those applies.
 - The question before closing sums up the count, and names each product that has a serious finding, with those findings in its row's words. Each finding has a line of its own, and is marked as in the count's rows.
 - Every product that should be on the van has to be counted. A blank beside a figure means 0.
-- A count is refused, naming each such product, if it has a row for one that isn't in the day's book, or two rows for one. That's so whatever the rows say, even if they're blank or agree.
+- A count is refused, naming each such product, if it has any of one that isn't in the day's book, or gives one twice, even with the same figures.
 - A wrong count is put right by a load or an unload on the next day, but what it found stays on record.
 - Each van's day is closed by itself, since vans come back at different times.
 - A van has one day for each date, and one open day at a time. Once today is closed, tomorrow can be started and loaded, but it takes no sales and can't be closed until midnight.

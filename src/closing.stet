@@ -5,6 +5,7 @@ import server/backend { Tx, User }
 import ../share/billing { Cashing, Takings }
 import ../share/goods { Goods }
 import ../share/india
+import ../share/line { Line }
 import ../share/money { Cash }
 import ./access { Permit }
 import ./days { NamedLine }
@@ -29,11 +30,10 @@ export mutation close_day(
   cash: Cash?,
   note: Note,
 ) {
-  // Nothing in a count that's accepted is ignored. Each row is saved as the count of its own line.
+  // Nothing in a count that's accepted is ignored.
   claim if succeeds {
-    are_distinct(counts) and every row in counts {
-      db.line_at((van_id, date, row.product_id))?.counted == row.stock()
-    }
+    are_distinct(counts)
+      and every row in counts { is_kept(row, db.line_at((van_id, date, row.product_id))) }
   }
 
   permit = access.permit(db, user, :keep_stock, van_id)
@@ -60,33 +60,43 @@ export mutation close_day(
   db.days.put((van_id, date), Day { ..day, closing })
 }
 
+// A row is saved as its line's count. If there's no line, it has to have found nothing.
+spec fn is_kept(row: Goods, found: Line?) -> Bool {
+  line = found else return row.stock().is_empty()
+  line.counted == row.stock()
+}
+
 spec fn are_distinct(counts: [Goods]) -> Bool {
   every i in 0..counts.size {
     every j in 0..i { counts[j].product_id != counts[i].product_id }
   }
 }
 
-// A line takes one row, so any other row would be lost. This names every such product, once.
+// A line takes one row, so any other row's goods would be lost. This names every such product,
+// once.
 fn check_rows(db: State, permit: Permit, date: Date, counts: [Goods]) {
   claim if succeeds {
     are_distinct(counts) and every row in counts {
-      db.lines.row((permit.van_id, date, row.product_id)) is not none
+      row.stock().is_empty() or db.lines.row((permit.van_id, date, row.product_id)) is not none
     }
   }
 
   var listed = Set<Text>(), faults = Set<Text>()
-  for Goods { product_id, .. } in counts {
-    product = db.products.get(product_id) else fail calls.invalid("There's no such product.")
-    if permit.line(db, date, product_id) is none {
-      faults.add("{product.name} isn't in this day's book.")
-    } else if listed.has(product_id) {
-      faults.add("{product.name} is counted more than once.")
+  for row in counts {
+    if not row.stock().is_empty() and permit.line(db, date, row.product_id) is none {
+      faults.add("{name_in(db, row)} isn't in this day's book.")
+    } else if listed.has(row.product_id) {
+      faults.add("{name_in(db, row)} is counted more than once.")
     }
 
-    listed.add(product_id)
+    listed.add(row.product_id)
   }
 
   if not faults.is_empty() { fail calls.invalid(faults.keys().join(" ")) }
+}
+
+fn name_in(db: State, row: Goods) -> Text {
+  db.products.get(row.product_id)?.name else fail calls.invalid("There's no such product.")
 }
 
 // Whether this product's line has been saved with what its row says, if it has a row.

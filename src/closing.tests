@@ -97,6 +97,15 @@ test "a count is refused if it has a product that isn't in the book, or has one 
   })
 }
 
+test "a count may say that there's none of a product that isn't in the book" {
+  play(() => {
+    depot = loaded_depot()
+    soap = depot.kiran.send(Server.products.add(ProductDetails { ..tea, name: "Soap" }))
+    depot.close([row_of(depot.shampoo, 3, 2, 5), row_of(depot.tea, 2, 0, 0), row_of(soap, 0, 0, 0)])
+    expect depot.book().closing is not none and depot.book().lines.size == 2
+  })
+}
+
 test "a product that the book has as sold out needn't be counted, but what's found is kept" {
   play(() => {
     depot = loaded_depot()
