@@ -196,7 +196,12 @@ test "whatever is typed, a count has every figure as typed, or can't be closed" 
 
     tab.click("Shampoo is as in the book")
     tab.click("Close the day")
-    if tab.is_visible("Close it") { tab.click("Close it") }
+    if tab.is_visible("Close it") {
+      // With no reply the closed day isn't drawn, which would take Chromium and some seconds.
+      tab.set_network(:lost_reply(1))
+      tab.click("Close it")
+    }
+
     expect depot.book().lines[1].line.counted == meaning_of(figures)
   })
 }
