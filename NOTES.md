@@ -1,7 +1,7 @@
 # Notes
 
 ## Open questions
-- Should a cash bill that was recorded before rounding be rounded now, if its day is still open? For now it keeps its exact total, since that's what the shop was shown, and a recorded bill is only ever cancelled. So a day that's open during the upgrade may still be a few paise out.
+- Should days that the very first version saved be judged again? It missed some cartons that only cancelled sales needed. For now those days keep their findings, since a closed day never changes, so a carton that it missed still counts as opened for sales.
 
 ## Rules that always hold
 
@@ -53,7 +53,7 @@
 - The cash handed in may be left blank, meaning 0, only if none is due. It never carries over, and Past days adds up the cash that was short and the cash that was over separately.
 - A priced product's shortage is worth as many cartons as fit, then strips, then sachets, at the prices when its day is closed. That isn't added to the cash due.
 - A sale from before there were bills has no amount, and is cancelled by itself. A day that was closed back then has no sales figure, cash finding or values.
-- A cash bill from before there was rounding keeps its exact total, and so does a day that was closed with it.
+- A cash bill from before there was rounding keeps its exact total, even if its day is still open, and so does a day that was closed with it.
 - A van's card counts the bills that stand on its latest day, however they were paid.
 - The book never opens a pack without need, but a person can. So the storekeeper counts each van in the evening, and the app compares that count with the book.
 - A count is refused if it has more sealed packs than the van was given that day, less what was unloaded. Otherwise it's accepted and the next day starts with it, even if it has more sealed packs than the book.

@@ -8,6 +8,12 @@ A distributor's stock book for vans that carry cartons, which hold strips, which
 
 NOTES.md has the rules.
 
+## Limits
+- Entering a bill again after a load can change what the book hands over, so the count may blame a carton wrongly.
+- Before unloading a mistaken load, cancel the bills that drew on it, and enter them again afterward.
+- An unfinished count or bill is lost on reloading or leaving. A count's typed figures sometimes come back, but don't rely on that.
+- Goods with no price sell for ₹0, and their day can still match.
+
 ## Starting it
 
     ADMIN_EMAIL=you@example.com ADMIN_PASSWORD=a-long-password stet run --watch
@@ -49,6 +55,7 @@ Counting:
 - A carton is *spare* if the book opened it, but the sales that stand didn't need it. However long the day, the book finds exactly those. It takes those sales as they were handed over, so goods that went loose count as needed loose.
 - A count points out all of a product's spare cartons, unless it finds more sealed cartons than the book has, or over half a carton of loose goods has gone. One that matches the book finds nothing else.
 - So if a sale opens a carton and is cancelled at once, a count that matches the book points out one carton more.
+- Whatever is counted, a product's cartons opened for sales and without need come to no more than have lost their seals, in the book or at the count. So none counts as both. If the count matches the book, they come to just the cartons that the book opened.
 
 **Proved of every change that the server can save,** and also checked as each is saved. These rules are in src/rules.stet.
 
@@ -77,6 +84,8 @@ People:
 
 **Proved of the requests:**
 - A bill is saved with the products, orders and way of paying that the server was sent, at the prices that those products have then. No product is on it twice.
+- A load or an unload is saved only if each product that it moves has had just as much loaded and unloaded that day as the request says it had seen. Every load and unload raises that figure, and selling or cancelling leaves it alone. That a sheet sends the figure from when it was opened, or last refused for this, is only tested.
+- Nothing in a count that's accepted is ignored. No product is in it twice, each row is saved as its line's count, and a product with no line was counted as nothing.
 - No invitation makes two people's names read the same, unless they already did. Which names read the same is only tested.
 - A salesperson is only let into their own van's lines, entries and bills. If they ask about any other van, they get one and the same refusal, whether or not it exists. src/privacy.stet lists the requests that this covers.
 - The check of who may use a van always lets its salesperson see it, sell and cancel, and lets a storekeeper do anything with it but sell. That their requests then succeed is only tested.
@@ -85,24 +94,25 @@ People:
 - They take Stet's store and accounts on trust. The store's promise to keep entries in order is checked as each is written.
 - They say nothing of a request that panics, which saves nothing.
 - The rules are proved of changes, so they hold of a book that began empty. If an earlier release saved the book, the server checks only that each line has a day and its product's pack sizes, and is counted just if that day is closed.
-- A line from the first version keeps the spare cartons that it was shown with, until its next sale or cancellation.
+- A line from the first version keeps the spare cartons that it was shown with, until its next sale or cancellation. Those are the ones that its cartons opened for sales leave out.
 
 **Checked on every change, but not proved:** only a storekeeper sets someone else's name, a person has at most one van, and nobody is given a name that reads the same as someone else's, apart from an owner whom ADMIN_EMAIL adds.
 
 **Only tested,** besides the screens:
-- That a valid request is saved, and that a load, an unload, a count or the cash is saved with the figures that were sent.
+- That a valid request is saved, and that a load, an unload or the cash is saved with the figures that were sent.
+- That a refusal names each product at fault.
 - That a bill is refused if its stock or prices have changed, or it's on credit with no shop, that a bill during the count stops the closing, and that a product has all three prices or none.
 - That a book from before there were bills still opens, and its sales can be cancelled. The same goes for one from before rounding, whose bills and closed days keep their totals. src/old_book/ and src/unrounded_book/ are books that those releases saved.
 - That the lists of vans and past days give away nothing about another van, and who may see and change accounts.
 - The dates, such as that tomorrow takes no sales, and that products and vans have unique names and aren't used once they're retired.
 - What a count finds when packs were opened and goods are missing too, and what a shortage is worth. Only splitting it into cartons, strips and sachets is proved.
 - That a shortage, or a carton opened without need, reaches the day's summary.
-- That summary's figures and their order, a day's sales, a month's sums and the number of bills on a van's card.
+- That summary's figures and their order, a day's sales, its sum of cartons opened for sales, a month's sums and the number of bills on a van's card.
 - What happens with races, lost replies and crashes, and that the longest lists are saved in good time.
 
 ## The code
-- share/ is the arithmetic, which both sides use. Start at handover.stet, then line.stet and findings.stet. money.stet and billing.stet have the prices, the rounding and the cash.
-- src/ is the server. state.stet has the data, rules.stet and bill_rules.stet its rules, and access.stet who may do what. sales.stet records a bill, bills.stet cancels one, and takings.stet adds them up. spare.stet finds the cartons that only cancelled sales needed. batches.stet, fewest.stet, privacy.stet, recounts.stet, totals.stet and whole_bills.stet are only for the proofs. The .tests files beside them play scenes through the real page and server.
+- share/ is the arithmetic, which both sides use. Start at handover.stet, then line.stet and findings.stet. money.stet and billing.stet have the prices, the rounding and the cash, and restocking.stet stops a load from going in twice.
+- src/ is the server. state.stet has the data, rules.stet and bill_rules.stet its rules, and access.stet who may do what. sales.stet records a bill, bills.stet cancels one, and takings.stet adds them up. spare.stet finds the cartons that only cancelled sales needed. batches.stet, fewest.stet, privacy.stet, recounts.stet, totals.stet and whole_bills.stet are only for the proofs. The .tests files beside them play scenes through the real page and server, and typing.tests tries mistyped figures and the keyboard.
 - site/src/ is the page, which starts in app.stet.
 
 The page uses Stet's look, data table, dialogs, tabs, menus, toasts and combobox. The load and count sheets and a bill's items are plain forms and lists, and not data tables or grids, since those draw only some of their rows and the grid is made for a keyboard. The question before closing is an `AlertDialog`, and not `dialog.confirm`, which takes only plain text.
