@@ -10,13 +10,13 @@ import ./account { joined, signed_in }
 import ./bills
 import ./closing
 import ./days
-import ./depot { Depot, loaded_depot, monday, restocked_in, row_of, seen_in }
+import ./helpers/depot { Depot, loaded_depot, monday, restocked_in, row_of, seen_in }
 import ./entries
 import ./history
 import ./loading
+import ./helpers/sample_products { add_product }
 import ./main { play }
 import ./people { invited }
-import ./products { ProductDetails, tea }
 import ./sales
 import ./state { Name, Note }
 import ./vans { VanDetails }
@@ -161,10 +161,6 @@ fn set_up_users(name: Str) -> Customer {
     refused: [(signed_out, "/_calls/account/my_name"), (clerk, only_for_owners)],
     leavers: [(leaver, admin.new_call(Server.people.set_disabled(leaver_id, true)))],
   }
-}
-
-fn add_product(keeper: TestClient, name: Name) -> Text {
-  keeper.send(Server.products.add(ProductDetails { ..tea, name }))
 }
 
 fn loaded_van(keeper: TestClient, name: Name, salesperson_id: Text, rows: List<Goods>) -> Text {

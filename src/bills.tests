@@ -1,22 +1,9 @@
 import test_tabs { css }
 import server/scenarios
-import ./depot { Depot, depot_with_bills, loaded_depot, monday }
+import ./helpers/depot { Depot, depot_with_bills, loaded_depot, monday }
 import ./main { play }
-import ./products { repricing }
 
 with scenarios
-
-// Has a line for each item of one of Monday's bills, and then its total.
-pub fn bill_text(depot: Depot, number: Int) -> List<Text> {
-  bill = depot.ravi.send(Server.bills.get(depot.van_1, monday, number))
-  items = bill.items.map(item => {
-    (opened, goods) = (item.handover.packs_opened().text(), item.handover.goods.text())
-    amount = money.text(billing.amount(item.order, item.prices))
-    "{item.product}: opened {opened}, gave {goods}, {amount}"
-  })
-
-  items + [money.text(bill.summary.total)]
-}
 
 test "a bill is cancelled only whole, and keeps its number" {
   play(() => {
@@ -95,7 +82,7 @@ test "a bill is opened to show the shop, and can be cancelled from there" with t
     tab.click("Bills")
     expect tab.is_visible("There are no bills.")
 
-    _ = depot.kiran.send(repricing(depot.kiran, depot.tea, none))
+    depot.reprice(depot.tea, none)
     _ = depot.ravi.send(depot.patils_order())
     scenarios.wait(15s)
     expect tab.is_visible("1 item had no price.")

@@ -4,11 +4,11 @@ import server/scenarios { kill, start, wait }
 import ../share/goods { Goods }
 import ../share/money { Prices }
 import ./bills
-import ./depot { Depot, depot_with_bills, loaded_depot, monday, row_of, tuesday }
-import ./entries { ShownMovement, cancelling_newest }
+import ./helpers/depot { Depot, depot_with_bills, loaded_depot, monday, row_of, tuesday }
+import ./entries { ShownMovement }
 import ./history
+import ./helpers/sample_products { add_product }
 import ./main { play }
-import ./products { ProductDetails, repricing, tea }
 
 with scenarios
 
@@ -25,8 +25,8 @@ test "once the day is closed, nobody can add to it or change it, even after a re
     start([])
 
     expect depot.ravi.send(selling) fails e and e.message == closed
-    expect depot.ravi.send(cancelling_newest(depot)) fails e and e.message == closed
-    expect depot.kiran.send(cancelling_newest(depot)) fails e and e.message == closed
+    expect depot.ravi.send(depot.cancelling_newest()) fails e and e.message == closed
+    expect depot.kiran.send(depot.cancelling_newest()) fails e and e.message == closed
     expect depot.load(rows) fails e and e.message == closed
     expect depot.unload(rows) fails e and e.message == closed
     expect depot.kiran.send(closing) fails e and e.message == closed
@@ -78,7 +78,7 @@ test "a count is refused if it skips a product, or turns loose goods into a cart
 test "a count is refused if it has a product that isn't in the book, or has one twice" {
   play(() => {
     depot = loaded_depot()
-    soap = depot.kiran.send(Server.products.add(ProductDetails { ..tea, name: "Soap" }))
+    soap = add_product(depot.kiran, "Soap")
     (some_soap, some_tea) = (row_of(soap, 0, 2, 0), row_of(depot.tea, 2, 0, 0))
     (no_soap, twice) = ("Soap isn't in this day's book.", "Tea is counted more than once.")
     cases: List<(List<Goods>, Text)> = [
@@ -100,7 +100,7 @@ test "a count is refused if it has a product that isn't in the book, or has one 
 test "a count may say that there's none of a product that isn't in the book" {
   play(() => {
     depot = loaded_depot()
-    soap = depot.kiran.send(Server.products.add(ProductDetails { ..tea, name: "Soap" }))
+    soap = add_product(depot.kiran, "Soap")
     depot.close([row_of(depot.shampoo, 3, 2, 5), row_of(depot.tea, 2, 0, 0), row_of(soap, 0, 0, 0)])
     expect depot.book().closing is not none and depot.book().lines.size == 2
   })
@@ -178,7 +178,7 @@ test "a carton is pointed out if a cancelled sale had taken the loose goods that
   play(() => {
     depot = loaded_depot()
     depot.sell(depot.shampoo, 2, :strip)
-    cancelling = cancelling_newest(depot)
+    cancelling = depot.cancelling_newest()
     depot.sell(depot.shampoo, 1, :strip)
     depot.ravi.send(cancelling)
     expect depot.left()[0] == "Shampoo: 2 cartons + 25 strips + 5 sachets"
@@ -191,7 +191,7 @@ test "a carton that was opened for a cancelled sale isn't hidden by an unload or
   play(() => {
     depot = loaded_depot()
     depot.sell(depot.tea, 1, :strip)
-    depot.ravi.send(cancelling_newest(depot))
+    depot.ravi.send(depot.cancelling_newest())
     if each(false, true) {
       depot.unload([row_of(depot.tea, 0, 5, 0)])
       depot.kiran.send(depot.closing_as_booked())
@@ -207,7 +207,7 @@ test "nobody is blamed for a carton that a sale needed, though loose strips were
   play(() => {
     depot = loaded_depot()
     depot.sell(depot.tea, 1, :strip, shop: "The wrong shop")
-    depot.ravi.send(cancelling_newest(depot))
+    depot.ravi.send(depot.cancelling_newest())
     depot.sell(depot.tea, 1, :strip)
     depot.load([row_of(depot.tea, 0, 2, 0)])
     depot.kiran.send(depot.closing_as_booked())
@@ -219,7 +219,7 @@ test "a carton that was opened for a cancelled sale is pointed out, unless it wa
   play(() => {
     depot = loaded_depot()
     depot.sell(depot.shampoo, 3, :strip)
-    depot.ravi.send(cancelling_newest(depot))
+    depot.ravi.send(depot.cancelling_newest())
     (strips, blamed) = each((2, 1), (3, 0))
     depot.sell(depot.shampoo, strips, :strip)
     depot.kiran.send(depot.closing_as_booked())
@@ -235,7 +235,7 @@ test "a carton that was opened for a cancelled sale is pointed out late in a lon
     for _ in 0..24 { depot.sell(depot.tea, 1, :sachet) }
     expect depot.left()[1] == "Tea: 2 cartons"
     depot.sell(depot.tea, 1, :strip)
-    depot.ravi.send(cancelling_newest(depot))
+    depot.ravi.send(depot.cancelling_newest())
 
     tab = open_count(depot)
     tab.click("Shampoo is as in the book")
@@ -460,7 +460,7 @@ test "a carton that the book opened for a mistyped sale can be counted as sealed
     depot = loaded_depot()
     depot.sell(depot.shampoo, 1, :strip)
     depot.sell(depot.tea, 1, :strip)
-    depot.ravi.send(cancelling_newest(depot))
+    depot.ravi.send(depot.cancelling_newest())
     depot.close([row_of(depot.shampoo, 3, 2, 5), row_of(depot.tea, 2, 0, 0)])
     expect depot.ravi.open_tab("/").texts(css(".remarks li")) == [
       "1 more whole strip than the book expects",
@@ -576,7 +576,7 @@ test "a cancelled sale's carton that's found sealed is neither over nor opened" 
   play(() => {
     depot = loaded_depot()
     depot.sell(depot.tea, 1, :strip)
-    depot.ravi.send(cancelling_newest(depot))
+    depot.ravi.send(depot.cancelling_newest())
     tab = open_count(depot)
     tab.click("Shampoo is as in the book")
     type_count(tab, "Tea", 2, 0, 0)
@@ -611,7 +611,7 @@ test "the question's buttons are in view on a phone, however many products it na
     depot = loaded_depot()
     for size in 1..=20 {
       name = "NeemAntiDandruffShampooWithConditionerAndAloeVera{size}ml"
-      id = depot.kiran.send(Server.products.add(ProductDetails { ..tea, name }))
+      id = add_product(depot.kiran, name)
       depot.load([row_of(id, 1, 0, 0)])
     }
 
@@ -716,7 +716,7 @@ test "a bill that's made and then cancelled during the count stops the closing" 
     depot = loaded_depot()
     closing = depot.closing_as_booked()
     depot.sell(depot.tea, 1, :carton)
-    depot.ravi.send(cancelling_newest(depot))
+    depot.ravi.send(depot.cancelling_newest())
     expect depot.kiran.send(closing) fails e and e.code == "changed_elsewhere"
   })
 }
@@ -730,7 +730,7 @@ test "a cash bill that's redone by UPI during the count stops the closing" with 
     tab.click("Tea is as in the book")
     tab.type(cash_field, "520")
     expect last_question(tab) == ["The count matches the book.", no_way_back]
-    depot.ravi.send(cancelling_newest(depot))
+    depot.ravi.send(depot.cancelling_newest())
     expect depot.ravi.send(depot.sale(depot.tea, 1, :carton, payment: :upi)) == 2
     wait(each(0s, 15s))
     tab.click("Close it")
@@ -748,7 +748,7 @@ test "the cash comes after extra sealed cartons, and just before smaller differe
   play(() => {
     depot = loaded_depot()
     depot.sell(depot.tea, 1, :strip)
-    depot.ravi.send(cancelling_newest(depot))
+    depot.ravi.send(depot.cancelling_newest())
     tab = open_count(depot)
     type_count(tab, "Shampoo", 3, 1, 21)
     type_count(tab, "Tea", 2, 0, 0)
@@ -812,7 +812,7 @@ test "a shortage says what it's worth, which isn't cash due and doesn't follow l
     expect last_question(tab) == ["1 product short", no_way_back, "Shampoo", short]
     expect_closed_with(tab, ["1 product short"])
 
-    _ = depot.kiran.send(repricing(depot.kiran, depot.shampoo, doubled))
+    depot.reprice(depot.shampoo, doubled)
     expect depot.ravi.open_tab("/").texts(css(".remarks li")) == [short]
   })
 }
@@ -822,9 +822,9 @@ test "a shortage goes by the prices as the day is closed, if there are any then"
     depot = loaded_depot()
     closing = depot.closing([row_of(depot.shampoo, 2, 1, 2), row_of(depot.tea, 2, 0, 0)], none)
     (prices, worth) = each((some(doubled), ", worth ₹673.40"), (none, ""))
-    _ = depot.kiran.send(repricing(depot.kiran, depot.shampoo, prices))
+    depot.reprice(depot.shampoo, prices)
     depot.kiran.send(closing)
-    _ = depot.kiran.send(repricing(depot.kiran, depot.shampoo, Prices { ..doubled, carton: 1 }))
+    depot.reprice(depot.shampoo, Prices { ..doubled, carton: 1 })
     expect depot.ravi.open_tab("/").texts(css(".remarks li")) == ["Short by 403 sachets{worth}"]
   })
 }

@@ -5,7 +5,7 @@ import ../share/billing { Payment }
 import ../share/findings
 import ../share/packs { Stock, Unit }
 import ./bills
-import ./depot { Depot, loaded_depot, monday, row_of }
+import ./helpers/depot { Depot, loaded_depot, monday, row_of }
 import ./entries
 import ./main { play }
 

@@ -2,27 +2,16 @@ import calls { ExportCall }
 import tasks
 import test_tabs { css }
 import server/scenarios { wait }
-import ./bills
-import ./depot { Depot, loaded_depot, monday, row_of }
+import ./helpers/depot { Depot, loaded_depot, monday, row_of }
 import ./main { play }
 
 with scenarios
-
-// The call that would cancel Van 1's newest entry, along with the rest of its bill.
-pub fn cancelling_newest(depot: Depot, date: Date = monday) -> ExportCall<()> {
-  newest = copy depot.kiran.send(Server.entries.list(depot.van_1, date))[0]
-  if newest.movement is :sale(sale) and sale.bill is some(number) {
-    return Server.bills.cancel(depot.van_1, date, number)
-  }
-
-  Server.entries.cancel_sale(depot.van_1, date, newest.product_id, newest.id)
-}
 
 test "a cancelled sale's goods come back, and the carton that was opened for it stays open" {
   play(() => {
     depot = loaded_depot()
     depot.sell(depot.tea, 1, :sachet)
-    depot.ravi.send(cancelling_newest(depot))
+    depot.ravi.send(depot.cancelling_newest())
     expect depot.left()[1] == "Tea: 1 carton + 4 strips + 12 sachets"
   })
 }
@@ -33,7 +22,7 @@ test "if two people cancel a sale at once, its goods come back once" {
     simulate(only: [], () => {
       depot.sell(depot.tea, 1, :carton)
       depot.sell(depot.tea, 1, :carton)
-      (cancelling, both) = (cancelling_newest(depot), [copy depot.ravi, copy depot.kiran])
+      (cancelling, both) = (depot.cancelling_newest(), [copy depot.ravi, copy depot.kiran])
       replies = tasks.map_index(2, i => both[i].post_call(cancelling))
       expect replies.count(reply => reply.contains("already been cancelled")) == 1
       expect depot.left()[1] == "Tea: 1 carton"
@@ -44,10 +33,10 @@ test "if two people cancel a sale at once, its goods come back once" {
 test "a salesperson can't cancel a load, or touch another van's sales" {
   play(() => {
     depot = loaded_depot()
-    expect depot.ravi.send(cancelling_newest(depot)) fails e
+    expect depot.ravi.send(depot.cancelling_newest()) fails e
       and e.message == "Only a sale can be cancelled."
     depot.sell(depot.tea, 1, :carton)
-    expect depot.sita.send(cancelling_newest(depot)) fails e and e.kind is :not_found
+    expect depot.sita.send(depot.cancelling_newest()) fails e and e.kind is :not_found
     expect depot.sita.send(Server.entries.list(depot.van_1, monday)) fails e
       and e.kind is :not_found
   })

@@ -3,10 +3,8 @@ import server/scenarios { wait }
 import ./account { signed_in }
 import ./bills
 import ./days
-import ./depot { Depot, loaded_depot, monday, row_of, tuesday }
-import ./entries { cancelling_newest }
+import ./helpers/depot { Depot, loaded_depot, monday, row_of, tuesday }
 import ./main { play }
-import ./vans { edit_van }
 
 with scenarios, test_tabs
 
@@ -28,7 +26,7 @@ fn after_two_days() -> Depot {
   }
 
   depot.sell(depot.tea, 2, :strip, date: tuesday)
-  depot.ravi.send(cancelling_newest(depot, date: tuesday))
+  depot.ravi.send(depot.cancelling_newest(date: tuesday))
   depot.close([row_of(depot.shampoo, 1, 50, 0), row_of(depot.tea, 0, 6, 0)], date: tuesday)
   depot.kiran.send(other.closing_as_booked(date: tuesday))
   depot
@@ -92,8 +90,8 @@ test "if a van changes hands, its day names each person who sold from it, once" 
     depot = loaded_depot()
     depot.sell(depot.tea, 1, :strip)
     depot.sell(depot.tea, 1, :strip)
-    edit_van(depot, depot.van_2, van => van.salesperson_id = none)
-    edit_van(depot, depot.van_1, van => van.salesperson_id = depot.sita_id)
+    depot.edit_van(depot.van_2, van => van.salesperson_id = none)
+    depot.edit_van(depot.van_1, van => van.salesperson_id = depot.sita_id)
     _ = depot.sita.send(depot.sale(depot.shampoo, 1, :strip))
     depot.kiran.send(depot.closing_as_booked())
     expect depot.kiran.send(Server.history.month(none)).days[0].sellers == ["ravi", "sita"]
@@ -125,7 +123,7 @@ test "a month has its sales, and one day's excess cash doesn't offset another's 
   play(() => {
     depot = loaded_depot()
     depot.sell(depot.tea, 1, :carton)
-    depot.ravi.send(cancelling_newest(depot))
+    depot.ravi.send(depot.cancelling_newest())
     _ = depot.ravi.send(depot.sale(depot.tea, 1, :carton, payment: :upi))
     tea_left = row_of(depot.tea, 1, 0, 0)
     depot.kiran.send(depot.closing([row_of(depot.shampoo, 3, 2, 5), tea_left], 5))
@@ -179,7 +177,7 @@ test "a carton that only a cancelled sale needed wasn't opened for sales, whatev
     depot.sell(depot.tea, 1, :strip)
     tab = depot.kiran.open_tab("/")
     expect opened_on_card(tab) == "1 carton"
-    depot.ravi.send(cancelling_newest(depot))
+    depot.ravi.send(depot.cancelling_newest())
     expect opened_on_card(tab) == "0 cartons"
 
     tab.click("See Van 1's book")

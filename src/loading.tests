@@ -3,10 +3,10 @@ import tasks
 import test_tabs { BrowserTab, css }
 import server/scenarios { becomes_true, wait }
 import ../share/packs { Packing }
-import ./depot { Depot, loaded_depot, monday, row_of, new_depot }
-import ./entries { cancelling_newest }
+import ./helpers/depot { Depot, loaded_depot, monday, row_of, new_depot }
+import ./helpers/sample_products { add_product, tea }
 import ./main { play }
-import ./products { ProductDetails, tea }
+import ./products { ProductDetails }
 
 with scenarios
 
@@ -89,7 +89,7 @@ test "of several sheets that arrive together with the same load, only one is sav
 test "a sheet is refused whole, naming each product once, even if its stock is back as it was" {
   play(() => {
     depot = loaded_depot()
-    soap = depot.kiran.send(Server.products.add(ProductDetails { ..tea, name: "Soap" }))
+    soap = add_product(depot.kiran, "Soap")
     (some_tea, some_soap) = (row_of(depot.tea, 1, 0, 0), row_of(soap, 1, 0, 0))
     sheet = depot.loading([row_of(depot.shampoo, 1, 0, 0), some_soap, some_tea, some_tea])
     depot.load([some_soap, some_tea])
@@ -279,7 +279,7 @@ test "whatever happens, a sheet is refused just if others have moved its product
         }
         :sell_tea_and_cancel => {
           depot.sell(depot.tea, 1, :carton)
-          depot.ravi.send(cancelling_newest(depot))
+          depot.ravi.send(depot.cancelling_newest())
         }
         :send(sheet, choice) => {
           tab = tabs[Int(sheet)]

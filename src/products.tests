@@ -1,25 +1,11 @@
 import test_tabs { BrowserTab, css }
 import server/scenarios { TestClient }
 import ../share/money { shampoo_prices, tea_prices }
-import ../share/packs { Packing }
 import ./account { joined, signed_in }
+import ./helpers/sample_products { add_product, repricing, shampoo, tea }
 import ./main { play }
 
 with scenarios
-
-// A carton of this holds 384 sachets.
-pub const shampoo = ProductDetails {
-  name: "Shampoo",
-  packing: Packing { strips_per_carton: 24, sachets_per_strip: 16 },
-  prices: TypedPrices(shampoo_prices),
-}
-
-// A carton of this holds 60 sachets.
-pub const tea = ProductDetails {
-  name: "Tea",
-  packing: Packing { strips_per_carton: 5, sachets_per_strip: 12 },
-  prices: TypedPrices(tea_prices),
-}
 
 fn fill_in(tab: BrowserTab, name: Str, strips: Str, sachets: Str) {
   tab.click("Add a product")
@@ -61,7 +47,7 @@ test "a pack that's too small and a name that's taken are both explained" with t
 test "a second space doesn't make a new name, since the page shows just one" {
   play(() => {
     keeper = signed_in("admin")
-    _ = keeper.send(Server.products.add(ProductDetails { ..tea, name: "Red Tea" }))
+    _ = add_product(keeper, "Red Tea")
     expect keeper.send(Server.products.add(ProductDetails { ..shampoo, name: "Red  Tea" })) fails e
       and e.message == "Another product has that name."
   })
@@ -74,13 +60,6 @@ test "a salesperson can't add a product" {
 }
 
 // ## Prices
-
-// The call that would give a product these prices.
-pub fn repricing(keeper: TestClient, id: Str, prices: Prices?) -> calls.ExportCall<ProductDetails> {
-  listed = keeper.send(Server.products.list()).first_where(it => it.id == id) else never
-  repriced = ProductDetails { ..listed.details, prices: TypedPrices(prices) }
-  Server.products.update(id, Edit.of(listed.details, repriced))
-}
 
 fn products_with_tea() -> BrowserTab {
   keeper = signed_in("admin")

@@ -4,12 +4,11 @@ import server/scenarios { anonymous, kill, start, wait }
 import ../share/billing { NewItem, Offer }
 import ../share/money { Prices, shampoo_prices, tea_prices }
 import ../share/packs { Stock }
-import ./bills { bill_text }
 import ./days
-import ./depot { loaded_depot, monday, new_depot, row_of }
+import ./helpers/depot { loaded_depot, monday, new_depot, row_of }
+import ./helpers/sample_products { add_product }
+import ./helpers/screens { add_item }
 import ./main { play }
-import ./products { ProductDetails, repricing, tea }
-import ./vans { edit_van }
 
 with scenarios
 
@@ -58,8 +57,8 @@ test "only the van's own salesperson sells from it, and only while it's theirs" 
     expect depot.kiran.send(selling) fails e
       and e.message == "Only the van's own salesperson can do that."
 
-    edit_van(depot, depot.van_2, van => van.salesperson_id = none)
-    edit_van(depot, depot.van_1, van => van.salesperson_id = depot.sita_id)
+    depot.edit_van(depot.van_2, van => van.salesperson_id = none)
+    depot.edit_van(depot.van_1, van => van.salesperson_id = depot.sita_id)
     expect depot.ravi.send(selling) fails e and e.message == "That isn't your van."
     expect depot.sita.send(selling) == 1
     expect depot.left()[1] == "Tea: 1 carton"
@@ -117,7 +116,7 @@ test "a bill has several products, each in any mix of units" {
   play(() => {
     depot = loaded_depot()
     expect depot.ravi.send(depot.patils_order()) == 1
-    expect bill_text(depot, 1) == [
+    expect depot.bill_text(1) == [
       "Shampoo: opened nothing, gave 1 carton + 2 strips + 4 sachets, ₹351.60",
       "Tea: opened 1 carton, gave 2 strips, ₹215.00",
       "₹567.00",
@@ -133,7 +132,7 @@ test "a shop pays for the units that it ordered, whatever is handed over" {
       depot.item(depot.tea, Stock { strips: 4, sachets: 12 }),
       depot.item(depot.shampoo, Stock { sachets: 20 }),
     ]))
-    expect bill_text(depot, 1) == [
+    expect depot.bill_text(1) == [
       "Tea: opened nothing, gave 1 carton, ₹541.00",
       "Shampoo: opened nothing, gave 1 strip + 4 sachets, ₹18.00",
       "₹559.00",
@@ -141,7 +140,7 @@ test "a shop pays for the units that it ordered, whatever is handed over" {
 
     depot.load([row_of(depot.tea, 1, 7, 0)])
     _ = depot.ravi.send(depot.billing([depot.item(depot.tea, Stock { cartons: 1, strips: 6 })]))
-    expect bill_text(depot, 2)
+    expect depot.bill_text(2)
       == ["Tea: opened nothing, gave 1 carton + 6 strips, ₹1,165.00", "₹1,165.00"]
     expect depot.left()[1] == "Tea: 1 carton + 1 strip"
   })
@@ -152,7 +151,7 @@ test "loose goods go before a carton that nobody ordered, even if a strip then g
     depot = loaded_depot()
     depot.load([row_of(depot.shampoo, 0, 21, 11)])
     depot.sell(depot.shampoo, 24, :strip)
-    expect bill_text(depot, 1)
+    expect depot.bill_text(1)
       == ["Shampoo: opened nothing, gave 23 strips + 16 sachets, ₹336.00", "₹336.00"]
     expect depot.left()[0] == "Shampoo: 3 cartons"
   })
@@ -206,7 +205,7 @@ test "whatever is wrong with a bill's items, the refusal names each of those, an
     (names, carton) = (["Chai", "Oil", "Soap"], Stock { cartons: 1 })
     for name in names {
       fault = each(Fault.all_there_is, :too_much, :out_of_date, :never_loaded)
-      id = depot.kiran.send(Server.products.add(ProductDetails { ..tea, name }))
+      id = add_product(depot.kiran, name)
       if fault is not :never_loaded { depot.load([row_of(id, 1, 0, 0)]) }
       if fault is not :all_there_is { at_fault.push(name) }
       items.push(NewItem {
@@ -230,12 +229,12 @@ test "a bill is refused if a price has changed on its way, and earlier bills sta
     depot = loaded_depot()
     depot.sell(depot.tea, 1, :strip)
     as_shown = depot.sale(depot.tea, 1, :strip)
-    _ = depot.kiran.send(repricing(depot.kiran, depot.tea, Prices { ..tea_prices, strip: 110 }))
+    depot.reprice(depot.tea, Prices { ..tea_prices, strip: 110 })
     expect depot.ravi.send(as_shown) fails e
       and e.message == "The prices of Tea have just changed. Check the bill, and try again."
     expect depot.ravi.send(depot.sale(depot.tea, 1, :strip)) == 2
-    expect bill_text(depot, 1) == ["Tea: opened 1 carton, gave 1 strip, ₹107.50", "₹108.00"]
-    expect bill_text(depot, 2)[1] == "₹110.00"
+    expect depot.bill_text(1) == ["Tea: opened 1 carton, gave 1 strip, ₹107.50", "₹108.00"]
+    expect depot.bill_text(2)[1] == "₹110.00"
     expect depot.book().takings.cash == 218_00
   })
 }
@@ -356,7 +355,7 @@ test "a long list of products can be searched, and the van's page fits a small p
     depot = loaded_depot()
     for size in 1..=5 {
       name = "Neem Anti-Dandruff Shampoo with Conditioner {size} ml"
-      id = depot.kiran.send(Server.products.add(ProductDetails { ..tea, name }))
+      id = add_product(depot.kiran, name)
       depot.load([row_of(id, 120, 1_200, 12_000)])
     }
 
@@ -374,11 +373,6 @@ test "a long list of products can be searched, and the van's page fits a small p
   })
 }
 
-pub fn add_product(tab: BrowserTab, name: Str) {
-  tab.click("Add a product")
-  tab.click(css("[role=option]", text: name))
-}
-
 // Types in Patil's order, and leaves Tea's controls showing.
 fn type_patils_order(tab: BrowserTab) {
   tab.click("Sell Shampoo")
@@ -386,7 +380,7 @@ fn type_patils_order(tab: BrowserTab) {
   tab.click("One more carton")
   tab.click("One more strip")
   tab.type("Sachets", "4")
-  add_product(tab, "Tea")
+  add_item(tab, "Tea")
   tab.click("One more")
   tab.type("Shop, if you like", "Patil Kirana")
 }
@@ -450,7 +444,7 @@ test "items can be changed and dropped, and a bill on credit needs its shop" wit
 test "a cash sale of one carton takes three taps, even with no price" with test_tabs {
   play(() => {
     depot = loaded_depot()
-    _ = depot.kiran.send(repricing(depot.kiran, depot.tea, none))
+    depot.reprice(depot.tea, none)
     tab = depot.ravi.open_tab("/")
     tab.click("Sell Tea")
     tab.click("Cartons")
@@ -489,7 +483,7 @@ test "a new price stops a bill once, whether or not the page has had it, and wha
       tab.click("Record the bill")
     }
 
-    _ = depot.kiran.send(repricing(depot.kiran, depot.tea, Prices { ..tea_prices, strip: 110 }))
+    depot.reprice(depot.tea, Prices { ..tea_prices, strip: 110 })
     wait(15s)
     if not is_on_its_way { tab.click("Record the bill") }
     expect tab.is_visible("The prices of Tea have just changed. Check the bill, and try again.")
@@ -531,7 +525,7 @@ test "a cash bill shows its round-off only if it has one, and its items aren't r
     expect_recorded_with(tab, 3, ["Total Cash ₹14.00"])
 
     tab.click("Sell Tea")
-    add_product(tab, "Shampoo")
+    add_item(tab, "Shampoo")
     tab.click("Sachets")
     tab.type("How many", "5")
     expect_recorded_with(tab, 4, ["Total Cash ₹112.00"])
@@ -543,7 +537,7 @@ test "a cash bill that rounds to nothing is recorded, and leaves no cash due" wi
   play(() => {
     depot = loaded_depot()
     cheap = Prices { ..shampoo_prices, sachet: 0.49 }
-    _ = depot.kiran.send(repricing(depot.kiran, depot.shampoo, cheap))
+    depot.reprice(depot.shampoo, cheap)
     tab = depot.ravi.open_tab("/")
     tab.click("Sell Shampoo")
     tab.click("Sachets")

@@ -4,10 +4,10 @@ import server/scenarios
 import ../share/billing { Takings }
 import ../share/handover { Order }
 import ../share/packs { Stock, Unit }
-import ./bills { bill_text }
-import ./depot { loaded_depot, monday, row_of }
+import ./bills
+import ./helpers/depot { loaded_depot, monday, row_of }
+import ./helpers/screens { add_item }
 import ./main { play }
-import ./sales { add_product }
 
 with scenarios, test_tabs
 
@@ -23,7 +23,7 @@ test "a figure that doesn't read holds up the bill until it's mended, though an 
     tab.click("Sell Shampoo")
     tab.click("Mix units")
     tab.type("Cartons", "2.")
-    add_product(tab, "Tea")
+    add_item(tab, "Tea")
     expect tab.is_disabled("Record the bill")
     expect item_text(tab, "Shampoo")
       == ["", "Check “2.” under Cartons. Enter a whole number, or clear it."]
@@ -33,7 +33,7 @@ test "a figure that doesn't read holds up the bill until it's mended, though an 
     expect tab.value("Cartons") == "2."
     tab.type("Cartons", "2")
     tab.click("Record the bill")
-    expect bill_text(depot, 1).last() == "₹762.00"
+    expect depot.bill_text(1).last() == "₹762.00"
     expect depot.left() == ["Shampoo: 1 carton + 1 strip + 5 sachets", "Tea: 1 carton + 4 strips"]
   })
 }
@@ -43,7 +43,7 @@ test "a figure that doesn't read holds up the bill until it's cleared, or its it
     depot = loaded_depot()
     tab = depot.ravi.open_tab("/")
     tab.click("Sell Tea")
-    add_product(tab, "Shampoo")
+    add_item(tab, "Shampoo")
     tab.click("Mix units")
     tab.type("Cartons", each("1.5", "-1", "x"))
     tab.click("Change Tea")
@@ -146,7 +146,7 @@ test "whatever is typed and pressed, a bill has every figure as typed, or can't 
     tab = depot.ravi.open_tab("/")
     tab.click("Sell Shampoo")
     tab.click("Mix units")
-    add_product(tab, "Tea")
+    add_item(tab, "Tea")
     tab.click("Mix units")
     var items: [Figures; 2] = [[:blank, :one, :blank], [:blank, :one, :blank]]
     for step in steps {
@@ -226,7 +226,7 @@ test "Enter in a field records nothing, and picks a shop only if it's highlighte
 
     tab.click("Credit")
     tab.press_in("Record the bill", "enter")
-    expect bill_text(depot, 2).last() == "₹14.00"
+    expect depot.bill_text(2).last() == "₹14.00"
     expect depot.book().takings == Takings { credit: 121_50, bills_made: 2 }
   })
 }

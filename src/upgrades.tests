@@ -5,10 +5,9 @@ import test_tabs { css }
 import server/scenarios { anonymous, kill, start, wait }
 import ../share/money { shampoo_prices, tea_prices }
 import ./account { signed_in }
-import ./depot { Depot, monday, tuesday }
-import ./entries { cancelling_newest }
+import ./helpers/depot { Depot, monday, tuesday }
 import ./main { play_on }
-import ./products { repricing }
+import ./products
 import ./vans
 import ./bills
 
@@ -49,18 +48,18 @@ test "a day that was closed before there were bills still matches, and has no su
     tab.click("Entries")
     expect tab.texts(css(".sale-text"))
       == ["Sold 14 sachets as 1 strip + 2 sachets Opened 1 carton + 1 strip"]
-    expect depot.kiran.send(cancelling_newest(depot, date: monday)) fails e
+    expect depot.kiran.send(depot.cancelling_newest(date: monday)) fails e
       and e.message.contains("has closed this day")
   })
 }
 
 test "an earlier sale is on no bill, and can still be cancelled" {
   play_saved(old_book, depot => {
-    cancelling = cancelling_newest(depot, date: tuesday)
+    cancelling = depot.cancelling_newest(date: tuesday)
     expect depot.sita.send(cancelling) fails e and e.message == "That isn't your van."
     expect anonymous().send(cancelling) fails e and e.kind is :signed_out
 
-    _ = depot.kiran.send(repricing(depot.kiran, depot.tea, tea_prices))
+    depot.reprice(depot.tea, tea_prices)
     items = [copy depot.shampoo, copy depot.tea].map(
       id => depot.item(id, Stock { cartons: 1 }, date: tuesday)
     )
@@ -68,7 +67,7 @@ test "an earlier sale is on no bill, and can still be cancelled" {
     expect depot.book(date: tuesday).takings
       == Takings { cash: 520_00, unpriced_items: 1, bills_made: 1 }
 
-    _ = depot.kiran.send(repricing(depot.kiran, depot.shampoo, shampoo_prices))
+    depot.reprice(depot.shampoo, shampoo_prices)
     tab = depot.ravi.open_tab("/")
     tab.click("Entries")
     tab.click("Cancel the sale of 1 strip of Shampoo")

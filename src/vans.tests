@@ -1,21 +1,13 @@
 import test_tabs { css }
 import server/scenarios { wait }
 import ./account { joined }
-import ./depot { Depot, loaded_depot, new_depot, row_of, tuesday }
-import ./entries { cancelling_newest }
+import ./helpers/depot { Depot, loaded_depot, new_depot, row_of, tuesday }
+import ./helpers/sample_products { tea }
 import ./main { play }
 import ./people
-import ./products { ProductDetails, tea }
+import ./products { ProductDetails }
 
 with scenarios
-
-// Has the storekeeper change one of the vans.
-pub fn edit_van(depot: Depot, id: Str, change: fn(edit VanDetails)) {
-  listed = depot.kiran.send(Server.vans.fleet()).vans.first_where(van => van.id == id) else never
-  var details = copy listed.details
-  change(edit details)
-  _ = depot.kiran.send(Server.vans.update(id, Edit.of(listed.details, details)))
-}
 
 test "a storekeeper adds a van, but can't give one person two" with test_tabs {
   play(() => {
@@ -58,7 +50,7 @@ test "someone who is disabled comes off their van, and can't be given one" {
     depot = new_depot()
     depot.kiran.send(Server.people.set_disabled(depot.ravi_id, true))
     expect depot.kiran.send(Server.vans.fleet()).vans[0].salesperson is none
-    expect edit_van(depot, depot.van_1, van => van.salesperson_id = depot.ravi_id) fails e
+    expect depot.edit_van(depot.van_1, van => van.salesperson_id = depot.ravi_id) fails e
       and e.message == "That person can no longer sign in."
   })
 }
@@ -66,7 +58,7 @@ test "someone who is disabled comes off their van, and can't be given one" {
 test "two vans can't have the same name, however it's typed" {
   play(() => {
     depot = new_depot()
-    expect edit_van(depot, depot.van_2, van => van.name = " VAN 1") fails e
+    expect depot.edit_van(depot.van_2, van => van.name = " VAN 1") fails e
       and e.message == "Another van has that name."
   })
 }
@@ -113,7 +105,7 @@ test "someone whose invitation is withdrawn comes off their van" {
     depot = new_depot()
     depot.kiran.send(Server.people.invite("Anil", "anil@example.com", :salesperson))
     anil = depot.kiran.send(Server.people.list()).first_where(it => it.is_invited) else never
-    edit_van(depot, depot.van_1, van => van.salesperson_id = anil.id)
+    depot.edit_van(depot.van_1, van => van.salesperson_id = anil.id)
     depot.kiran.send(Server.people.withdraw(anil.id))
     expect depot.kiran.send(Server.vans.fleet()).vans[0].details.salesperson_id is none
   })
@@ -125,7 +117,7 @@ test "each van's card follows its day, from loading to closing" with test_tabs {
     depot.sell(depot.tea, 1, :strip)
     depot.sell(depot.shampoo, 1, :carton)
     depot.sell(depot.shampoo, 1, :sachet)
-    depot.ravi.send(cancelling_newest(depot))
+    depot.ravi.send(depot.cancelling_newest())
     tab = depot.kiran.open_tab("/")
     expect tab.texts(css(".badge")) == ["Open today", "Not loaded yet"]
     expect tab.texts(css("dd")) == ["2", "1 carton", "3 cartons"]
@@ -166,10 +158,10 @@ test "a storekeeper can still cancel a sale and close the day of a van that's of
   play(() => {
     depot = loaded_depot()
     depot.sell(depot.tea, 1, :carton)
-    edit_van(depot, depot.van_1, van => van.is_retired = true)
+    depot.edit_van(depot.van_1, van => van.is_retired = true)
     book = depot.book()
     expect book.may_cancel_sales and book.may_keep_stock and not book.may_sell
-    depot.kiran.send(cancelling_newest(depot))
+    depot.kiran.send(depot.cancelling_newest())
     depot.kiran.send(depot.closing_as_booked())
     expect depot.book().lines[1].line.counted?.text() == "2 cartons"
   })
@@ -179,7 +171,7 @@ test "a van that's off the road starts no more days" {
   play(() => {
     depot = loaded_depot()
     depot.kiran.send(depot.closing_as_booked())
-    edit_van(depot, depot.van_1, van => van.is_retired = true)
+    depot.edit_van(depot.van_1, van => van.is_retired = true)
     last = copy depot.kiran.send(Server.vans.fleet()).vans[1]
     expect last.id == depot.van_1 and last.next_date is none
     expect depot.kiran.send(Server.days.start(depot.van_1, tuesday)) fails e

@@ -1,22 +1,24 @@
 // The depot that most scenes begin with.
-import calls { ExportCall, Seen }
+import calls { Edit, ExportCall, Seen }
 import time { Date }
 import server/scenarios { TestClient }
-import ../share/billing { NewItem, Offer, Payment }
-import ../share/goods { Goods }
-import ../share/handover { Order, Quantity }
-import ../share/money { Cash, Rupees }
-import ../share/packs { Count, Stock, Unit }
-import ../share/restocking { Restocked }
-import ./bills
-import ./closing { Expected }
-import ./days { Book }
-import ./loading
-import ./people { invited }
-import ./products { shampoo, tea }
-import ./sales
-import ./state { Note }
-import ./vans { VanDetails }
+import ../../share/billing { NewItem, Offer, Payment }
+import ../../share/goods { Goods }
+import ../../share/handover { Order, Quantity }
+import ../../share/money { Cash, Prices, Rupees }
+import ../../share/packs { Count, Stock, Unit }
+import ../../share/restocking { Restocked }
+import ../bills
+import ../closing { Expected }
+import ../days { Book }
+import ../entries
+import ../loading
+import ../people { invited }
+import ../products
+import ../sales
+import ../state { Note }
+import ../vans { VanDetails }
+import ./sample_products { repricing, shampoo, tea }
 
 // Kiran is the storekeeper. Ravi sells from Van 1, and Sita from Van 2.
 pub data Depot {
@@ -70,6 +72,18 @@ pub fn loaded_depot() -> Depot {
   rows = [row_of(depot.shampoo, 3, 2, 5), row_of(depot.tea, 2, 0, 0)]
   depot.load(rows)
   depot
+}
+
+// Has the storekeeper change one of the vans.
+pub fn Depot.edit_van(self, id: Str, change: fn(edit VanDetails)) {
+  listed = @kiran.send(Server.vans.fleet()).vans.first_where(van => van.id == id) else never
+  var details = copy listed.details
+  change(edit details)
+  _ = @kiran.send(Server.vans.update(id, Edit.of(listed.details, details)))
+}
+
+pub fn Depot.reprice(self, product_id: Str, prices: Prices?) {
+  _ = @kiran.send(repricing(@kiran, product_id, prices))
 }
 
 pub fn Depot.book(self, date: Date = monday) -> Book { @kiran.send(Server.days.book(@van_1, date)) }
@@ -153,6 +167,28 @@ pub fn Depot.sell(
   date: Date = monday,
 ) {
   _ = @ravi.send(@sale(product_id, quantity, unit, shop: shop, date: date))
+}
+
+// Has a line for each item of one of Monday's bills, and then its total.
+pub fn Depot.bill_text(self, number: Int) -> List<Text> {
+  bill = @ravi.send(Server.bills.get(@van_1, monday, number))
+  items = bill.items.map(item => {
+    (opened, goods) = (item.handover.packs_opened().text(), item.handover.goods.text())
+    amount = money.text(billing.amount(item.order, item.prices))
+    "{item.product}: opened {opened}, gave {goods}, {amount}"
+  })
+
+  items + [money.text(bill.summary.total)]
+}
+
+// The call that would cancel Van 1's newest entry, along with the rest of its bill.
+pub fn Depot.cancelling_newest(self, date: Date = monday) -> ExportCall<()> {
+  newest = copy @kiran.send(Server.entries.list(@van_1, date))[0]
+  if newest.movement is :sale(sale) and sale.bill is some(number) {
+    return Server.bills.cancel(@van_1, date, number)
+  }
+
+  Server.entries.cancel_sale(@van_1, date, newest.product_id, newest.id)
 }
 
 // Monday has Patil's cash bill, one by UPI, one on credit, and a cash bill that opened a carton of
