@@ -1,24 +1,21 @@
-import calls { Seen }
+import calls
 import server/access_test { Customer }
-import server/scenarios { TestClient, anonymous }
+import server/scenarios { anonymous }
 import server/two_worlds
-import ../share/billing { NewItem, Offer }
 import ../share/goods { Goods }
 import ../share/packs { Unit }
-import ../share/restocking { Restocked }
 import ./account { joined, signed_in }
 import ./bills
 import ./closing
 import ./days
-import ./helpers/depot { Depot, loaded_depot, monday, restocked_in, row_of, seen_in }
 import ./entries
-import ./history
-import ./loading
+import ./helpers/depot { Depot, loaded_depot }
 import ./helpers/sample_products { add_product }
+import ./helpers/test_van { TestVan, add_van, monday, row_of, seen_in }
+import ./history
 import ./main { play }
 import ./people { invited }
-import ./sales
-import ./state { Name, Note }
+import ./state { Note }
 import ./vans { VanDetails }
 
 // This fails if a user can see or change what's another's, or use what's only for storekeepers. It
@@ -54,8 +51,8 @@ test "a salesperson can't tell what another van has sold" with scenarios {
   two_worlds.run(play, worlds => {
     depot = loaded_depot()
     (to_patil, to_balaji) = (
-      depot.sale(depot.tea, 1, :strip, shop: "Patil"),
-      depot.sale(depot.shampoo, 2, :carton, shop: "Balaji"),
+      depot.van_1.selling(depot.tea, 1, :strip, shop: "Patil"),
+      depot.van_1.selling(depot.shampoo, 2, :carton, shop: "Balaji"),
     )
     _ = worlds.secretly_either(
       owner: depot.ravi,
@@ -71,10 +68,11 @@ test "a salesperson can't tell what another van's count found, or what was noted
   set_time_limit(5m)
   two_worlds.run(play, worlds => {
     depot = loaded_depot()
-    (seen, shampoo) = (seen_in(depot.book()), row_of(depot.shampoo, 3, 2, 5))
+    van = depot.van_1
+    (seen, shampoo) = (seen_in(van.book()), row_of(depot.shampoo, 3, 2, 5))
     (as_booked, short) = (
       Server.closing.close_day(
-        depot.van_1,
+        van.id,
         monday,
         seen,
         [shampoo, row_of(depot.tea, 2, 0, 0)],
@@ -82,7 +80,7 @@ test "a salesperson can't tell what another van's count found, or what was noted
         "Fine",
       ),
       Server.closing.close_day(
-        depot.van_1,
+        van.id,
         monday,
         seen,
         [shampoo, row_of(depot.tea, 0, 4, 0)],
@@ -104,8 +102,8 @@ test "a salesperson can't tell whether another van's day has been closed" with s
   set_time_limit(5m)
   two_worlds.run(play, worlds => {
     depot = loaded_depot()
-    depot.kiran.send(Server.days.start(depot.van_2, monday))
-    closing_van_1 = depot.closing_as_booked()
+    depot.van_2.start(monday)
+    closing_van_1 = depot.van_1.closing_as_booked()
     _ = worlds.secretly(
       owner: depot.kiran,
       outsiders: [copy depot.sita, anonymous()],
@@ -117,13 +115,13 @@ test "a salesperson can't tell whether another van's day has been closed" with s
 
 // two_worlds doesn't always make up these calls by itself.
 fn have_outsiders_pry(depot: Depot) {
-  unloading = depot.unloading([row_of(depot.tea, 1, 0, 0)])
+  unloading = depot.van_1.unloading([row_of(depot.tea, 1, 0, 0)])
   for outsider in [copy depot.sita, anonymous()] {
     _ = outsider.post_call(unloading)
-    _ = outsider.post_call(Server.days.book(depot.van_1, monday))
-    _ = outsider.post_call(Server.entries.list(depot.van_1, monday))
-    _ = outsider.post_call(Server.bills.list(depot.van_1, monday))
-    _ = outsider.post_call(Server.bills.get(depot.van_1, monday, 1))
+    _ = outsider.post_call(Server.days.book(depot.van_1.id, monday))
+    _ = outsider.post_call(Server.entries.list(depot.van_1.id, monday))
+    _ = outsider.post_call(Server.bills.list(depot.van_1.id, monday))
+    _ = outsider.post_call(Server.bills.get(depot.van_1.id, monday, 1))
   }
 }
 
@@ -142,15 +140,16 @@ fn set_up_users(name: Str) -> Customer {
     (invited("clerk-{name}", :storekeeper), invited("left-{name}", :storekeeper))
   (finisher, finisher_id) = invited("done-{name}")
   rows = ["tea", "chai"].map(kind => row_of(add_product(admin, "{name}'s {kind}"), 9, 9, 9))
-  close_as_loaded(admin, loaded_van(admin, "{name}'s first van", finisher_id, rows), rows)
+  first = VanDetails { name: "{name}'s first van", route: "", salesperson_id: finisher_id }
+  closed = add_van(admin, finisher, first)
+  closed.start(monday)
+  closed.load(rows)
+  admin.send(closed.closing(rows, none))
   _ = finisher.send(Server.history.month(monday.year_month()))
 
   // This van stays open, so that there's something for others to try to change.
-  van = loaded_van(admin, "{name}'s second van", user_id, rows)
-  few = [row_of(rows[0].product_id, 1, 1, 1)]
-  admin.send(Server.loading.load(van, monday, few, restocked_on(admin, van)))
-  admin.send(Server.loading.unload(van, monday, few, restocked_on(admin, van)))
-  sell_and_cancel(user, van, "{name}'s shop")
+  second = VanDetails { name: "{name}'s second van", route: "", salesperson_id: user_id }
+  trade_from(add_van(admin, user, second), rows, "{name}'s shop")
   Customer {
     people: [user, finisher],
     staff: [copy admin, copy clerk],  // They may see every user's data.
@@ -163,31 +162,15 @@ fn set_up_users(name: Str) -> Customer {
   }
 }
 
-fn loaded_van(keeper: TestClient, name: Name, salesperson_id: Text, rows: List<Goods>) -> Text {
-  van = keeper.send(Server.vans.add(VanDetails { name, route: "", salesperson_id }))
-  keeper.send(Server.days.start(van, monday))
-  keeper.send(Server.loading.load(van, monday, rows, Map()))
-  van
-}
-
-fn restocked_on(keeper: TestClient, van: Str) -> Restocked {
-  restocked_in(keeper.send(Server.days.book(van, monday)))
-}
-
-fn close_as_loaded(keeper: TestClient, van: Str, rows: List<Goods>) {
-  seen = seen_in(keeper.send(Server.days.book(van, monday)))
-  keeper.send(Server.closing.close_day(van, monday, seen, rows, none, ""))
-}
-
-fn sell_and_cancel(salesperson: TestClient, van: Str, shop: Note) {
-  for unit in Unit.all {
-    book = salesperson.send(Server.days.book(van, monday))
-    product_id = book.lines[0].product_id
-    seen = Offer { stock: book.lines[0].line.left, prices: book.prices.get(product_id) }
-    item = NewItem { product_id, order: unit.times(1), seen }
-    _ = salesperson.send(Server.sales.sell(van, monday, [item], shop, :cash))
-  }
-
-  _ = salesperson.send(Server.bills.get(van, monday, 1))
-  salesperson.send(Server.bills.cancel(van, monday, 3))
+// Sends each request that an open day takes.
+fn trade_from(van: TestVan, rows: List<Goods>, shop: Note) {
+  van.start(monday)
+  van.load(rows)
+  few = [row_of(rows[0].product_id, 1, 1, 1)]
+  van.load(few)
+  van.unload(few)
+  book = van.seller.send(Server.days.book(van.id, monday))
+  for unit in Unit.all { van.sell(book.lines[0].product_id, 1, unit, shop: shop) }
+  _ = van.seller.send(Server.bills.get(van.id, monday, 1))
+  van.seller.send(Server.bills.cancel(van.id, monday, 3))
 }

@@ -1,6 +1,7 @@
 import test_tabs { css }
 import server/scenarios
-import ./helpers/depot { Depot, depot_with_bills, loaded_depot, monday }
+import ./helpers/depot { depot_with_bills, loaded_depot }
+import ./helpers/test_van { monday }
 import ./main { play }
 
 with scenarios
@@ -8,17 +9,16 @@ with scenarios
 test "a bill is cancelled only whole, and keeps its number" {
   play(() => {
     depot = loaded_depot()
+    van = depot.van_1
     _ = depot.ravi.send(depot.patils_order())
-    newest = copy depot.ravi.send(Server.entries.list(depot.van_1, monday))[0]
-    expect depot.ravi.send(
-      Server.entries.cancel_sale(depot.van_1, monday, depot.tea, newest.id)
-    ) fails e and e.message == "That sale is on Bill 1, which can only be cancelled whole."
+    newest = copy depot.ravi.send(Server.entries.list(van.id, monday))[0]
+    expect depot.ravi.send(Server.entries.cancel_sale(van.id, monday, depot.tea, newest.id)) fails e
+      and e.message == "That sale is on Bill 1, which can only be cancelled whole."
 
-    depot.ravi.send(Server.bills.cancel(depot.van_1, monday, 1))
-    expect depot.left() == ["Shampoo: 3 cartons + 2 strips + 5 sachets", "Tea: 1 carton + 5 strips"]
+    depot.ravi.send(Server.bills.cancel(van.id, monday, 1))
+    expect van.left() == ["Shampoo: 3 cartons + 2 strips + 5 sachets", "Tea: 1 carton + 5 strips"]
     expect depot.ravi.send(depot.patils_order()) == 2
-    expect depot.kiran.send(Server.bills.get(depot.van_1, monday, 1)).summary.cancelled?.name
-      == "ravi"
+    expect depot.kiran.send(Server.bills.get(van.id, monday, 1)).summary.cancelled?.name == "ravi"
   })
 }
 
@@ -27,9 +27,9 @@ test "another van's salesperson can't see or cancel a bill" {
     depot = loaded_depot()
     _ = depot.ravi.send(depot.patils_order())
     (van_id, reason) = if each(true, false) {
-      (depot.van_1, "That isn't your van.")
+      (depot.van_1.id, "That isn't your van.")
     } else {
-      (depot.van_2, "There's no such bill.")
+      (depot.van_2.id, "There's no such bill.")
     }
 
     expect depot.sita.send(Server.bills.get(van_id, monday, 1)) fails e and e.message == reason
@@ -60,7 +60,9 @@ test "each cash bill is rounded by itself, and UPI and credit stay exact" with t
   play(() => {
     depot = loaded_depot()
     for payment in [Payment.cash, :cash, :upi, :credit] {
-      _ = depot.ravi.send(depot.sale(depot.tea, 1, :strip, shop: "Balaji Stores", payment: payment))
+      _ = depot.ravi.send(
+        depot.van_1.selling(depot.tea, 1, :strip, shop: "Balaji Stores", payment: payment)
+      )
     }
 
     tab = depot.ravi.open_tab("/")

@@ -4,10 +4,11 @@ import server/scenarios { kill, start, wait }
 import ../share/goods { Goods }
 import ../share/money { Prices }
 import ./bills
-import ./helpers/depot { Depot, depot_with_bills, loaded_depot, monday, row_of, tuesday }
 import ./entries { ShownMovement }
-import ./history
+import ./helpers/depot { Depot, depot_with_bills, loaded_depot }
 import ./helpers/sample_products { add_product }
+import ./helpers/test_van { monday, row_of, tuesday }
+import ./history
 import ./main { play }
 
 with scenarios
@@ -17,18 +18,19 @@ const closed = "The storekeeper has closed this day, so nothing in it can change
 test "once the day is closed, nobody can add to it or change it, even after a restart" {
   play(() => {
     depot = loaded_depot()
-    depot.sell(depot.tea, 1, :carton)
+    van = depot.van_1
+    van.sell(depot.tea, 1, :carton)
     rows = [row_of(depot.tea, 1, 0, 0)]
-    (selling, closing) = (depot.sale(depot.tea, 1, :strip), depot.closing_as_booked())
+    (selling, closing) = (van.selling(depot.tea, 1, :strip), van.closing_as_booked())
     depot.kiran.send(closing)
     kill()
     start([])
 
     expect depot.ravi.send(selling) fails e and e.message == closed
-    expect depot.ravi.send(depot.cancelling_newest()) fails e and e.message == closed
-    expect depot.kiran.send(depot.cancelling_newest()) fails e and e.message == closed
-    expect depot.load(rows) fails e and e.message == closed
-    expect depot.unload(rows) fails e and e.message == closed
+    expect depot.ravi.send(van.cancelling_newest()) fails e and e.message == closed
+    expect depot.kiran.send(van.cancelling_newest()) fails e and e.message == closed
+    expect van.load(rows) fails e and e.message == closed
+    expect van.unload(rows) fails e and e.message == closed
     expect depot.kiran.send(closing) fails e and e.message == closed
   })
 }
@@ -36,16 +38,17 @@ test "once the day is closed, nobody can add to it or change it, even after a re
 test "a salesperson can't close a day" {
   play(() => {
     depot = loaded_depot()
-    expect depot.ravi.send(depot.closing_as_booked()) fails e and e.kind is :forbidden
-    expect depot.sita.send(depot.closing_as_booked()) fails e and e.kind is :not_found
+    expect depot.ravi.send(depot.van_1.closing_as_booked()) fails e and e.kind is :forbidden
+    expect depot.sita.send(depot.van_1.closing_as_booked()) fails e and e.kind is :not_found
   })
 }
 
 test "if a sale and the closing race, just one of them is saved" {
   play(() => {
     depot = loaded_depot()
+    van = depot.van_1
     simulate(only: [], () => {
-      (selling, closing) = (depot.sale(depot.tea, 1, :carton), depot.closing_as_booked())
+      (selling, closing) = (van.selling(depot.tea, 1, :carton), van.closing_as_booked())
       replies = tasks.map_index(2, i => if i == 0 {
         depot.ravi.post_call(selling)
       } else {
@@ -54,8 +57,8 @@ test "if a sale and the closing race, just one of them is saved" {
 
       is_sold = replies[0].status() == 200
       expect (replies[1].status() == 200) != is_sold
-      expect (depot.book().closing is none) == is_sold
-      expect depot.left()[1] == if is_sold { "Tea: 1 carton" } else { "Tea: 2 cartons" }
+      expect (van.book().closing is none) == is_sold
+      expect van.left()[1] == if is_sold { "Tea: 1 carton" } else { "Tea: 2 cartons" }
     })
   })
 }
@@ -63,15 +66,15 @@ test "if a sale and the closing race, just one of them is saved" {
 test "a count is refused if it skips a product, or turns loose goods into a carton" {
   play(() => {
     depot = loaded_depot()
-    depot.load([row_of(depot.tea, 0, 5, 0)])
+    van = depot.van_1
+    van.load([row_of(depot.tea, 0, 5, 0)])
     shampoo = row_of(depot.shampoo, 3, 2, 5)
     blank = Goods { product_id: depot.tea, cartons: none, strips: none, sachets: none }
-    expect depot.close([shampoo]) fails e and e.message.starts_with("Tea hasn't been counted.")
-    expect depot.close([shampoo, blank]) fails e
-      and e.message.starts_with("Tea hasn't been counted.")
-    expect depot.close([shampoo, row_of(depot.tea, 3, 0, 0)]) fails e
+    expect van.close([shampoo]) fails e and e.message.starts_with("Tea hasn't been counted.")
+    expect van.close([shampoo, blank]) fails e and e.message.starts_with("Tea hasn't been counted.")
+    expect van.close([shampoo, row_of(depot.tea, 3, 0, 0)]) fails e
       and e.message.starts_with("That's more sealed Tea than the van was given")
-    expect depot.book().closing is none and depot.book().lines[0].line.counted is none
+    expect van.book().closing is none and van.book().lines[0].line.counted is none
   })
 }
 
@@ -89,81 +92,82 @@ test "a count is refused if it has a product that isn't in the book, or has one 
       ([row_of("unknown", 0, 2, 0)], "There's no such product."),
     ]
     for (more, refusal) in cases {
-      expect depot.close([row_of(depot.shampoo, 3, 2, 5), some_tea] + more) fails e
+      expect depot.van_1.close([row_of(depot.shampoo, 3, 2, 5), some_tea] + more) fails e
         and e.message == refusal
     }
 
-    expect depot.book().closing is none
+    expect depot.van_1.book().closing is none
   })
 }
 
 test "a count may say that there's none of a product that isn't in the book" {
   play(() => {
     depot = loaded_depot()
+    van = depot.van_1
     soap = add_product(depot.kiran, "Soap")
-    depot.close([row_of(depot.shampoo, 3, 2, 5), row_of(depot.tea, 2, 0, 0), row_of(soap, 0, 0, 0)])
-    expect depot.book().closing is not none and depot.book().lines.size == 2
+    van.close([row_of(depot.shampoo, 3, 2, 5), row_of(depot.tea, 2, 0, 0), row_of(soap, 0, 0, 0)])
+    expect van.book().closing is not none and van.book().lines.size == 2
   })
 }
 
 test "a product that the book has as sold out needn't be counted, but what's found is kept" {
   play(() => {
     depot = loaded_depot()
-    depot.sell(depot.tea, 2, :carton)
+    van = depot.van_1
+    van.sell(depot.tea, 2, :carton)
     shampoo = row_of(depot.shampoo, 3, 2, 5)
     is_found = each(false, true)
-    depot.close(if is_found { [shampoo, row_of(depot.tea, 0, 1, 0)] } else { [shampoo] })
-    expect depot.book().lines[1].line.counted?.text()
-      == if is_found { "1 strip" } else { "nothing" }
+    van.close(if is_found { [shampoo, row_of(depot.tea, 0, 1, 0)] } else { [shampoo] })
+    expect van.book().lines[1].line.counted?.text() == if is_found { "1 strip" } else { "nothing" }
   })
 }
 
 test "the next day starts with what was counted, and not with what the book expected" {
   play(() => {
     depot = loaded_depot()
-    depot.close([row_of(depot.shampoo, 2, 26, 1), row_of(depot.tea, 0, 0, 0)])
+    van = depot.van_1
+    van.close([row_of(depot.shampoo, 2, 26, 1), row_of(depot.tea, 0, 0, 0)])
     wait(18h)
-    depot.kiran.send(Server.days.start(depot.van_1, tuesday))
-    expect depot.left(date: tuesday) == ["Shampoo: 2 cartons + 26 strips + 1 sachet"]
+    van.start(tuesday)
+    expect van.left(date: tuesday) == ["Shampoo: 2 cartons + 26 strips + 1 sachet"]
 
     // The carton that was opened without need is used up before any other.
-    depot.sell(depot.shampoo, 25, :strip, date: tuesday)
-    expect depot.left(date: tuesday) == ["Shampoo: 2 cartons + 1 strip + 1 sachet"]
+    van.sell(depot.shampoo, 25, :strip, date: tuesday)
+    expect van.left(date: tuesday) == ["Shampoo: 2 cartons + 1 strip + 1 sachet"]
   })
 }
 
 test "a van can be loaded the evening before, but its sales wait for midnight in India" {
   play(() => {
     depot = loaded_depot()
-    depot.kiran.send(depot.closing_as_booked())
-    expect depot.kiran.send(Server.days.start(depot.van_1, monday)) fails _
-    depot.kiran.send(Server.days.start(depot.van_1, tuesday))
-    depot.load([row_of(depot.tea, 1, 0, 0)], date: tuesday)
+    van = depot.van_1
+    van.close_as_booked()
+    expect van.start(monday) fails _
+    van.start(tuesday)
+    van.load([row_of(depot.tea, 1, 0, 0)], date: tuesday)
 
     wait(9h + 25m)
-    expect depot.sell(depot.tea, 1, :carton, date: tuesday) fails e
+    expect van.sell(depot.tea, 1, :carton, date: tuesday) fails e
       and e.message == "That day hasn't come yet."
-    expect depot.kiran.send(depot.closing_as_booked(date: tuesday)) fails e
-      and e.message.contains("before it has come")
+    expect van.close_as_booked(date: tuesday) fails e and e.message.contains("before it has come")
     wait(10m)
-    depot.sell(depot.tea, 1, :carton, date: tuesday)
-    expect depot.left(date: tuesday)[1] == "Tea: 2 cartons"
+    van.sell(depot.tea, 1, :carton, date: tuesday)
+    expect van.left(date: tuesday)[1] == "Tea: 2 cartons"
   })
 }
 
 test "a day that nobody closed stays open, and no other can start until it's closed" {
   play(() => {
     depot = loaded_depot()
+    van = depot.van_1
     wait(48h)
     wednesday = tuesday.plus_days(1) else never
-    depot.sell(depot.tea, 1, :carton)
-    expect depot.kiran.send(Server.days.start(depot.van_1, wednesday)) fails e
-      and e.message.contains("still open")
-    depot.kiran.send(depot.closing_as_booked())
-    expect depot.kiran.send(Server.days.start(depot.van_1, tuesday)) fails e
-      and e.message.contains("isn't the van's next day")
-    depot.kiran.send(Server.days.start(depot.van_1, wednesday))
-    expect depot.left(date: wednesday)[1] == "Tea: 1 carton"
+    van.sell(depot.tea, 1, :carton)
+    expect van.start(wednesday) fails e and e.message.contains("still open")
+    van.close_as_booked()
+    expect van.start(tuesday) fails e and e.message.contains("isn't the van's next day")
+    van.start(wednesday)
+    expect van.left(date: wednesday)[1] == "Tea: 1 carton"
   })
 }
 
@@ -177,12 +181,13 @@ fn cartons_blamed(depot: Depot) -> Int {
 test "a carton is pointed out if a cancelled sale had taken the loose goods that would have done" {
   play(() => {
     depot = loaded_depot()
-    depot.sell(depot.shampoo, 2, :strip)
-    cancelling = depot.cancelling_newest()
-    depot.sell(depot.shampoo, 1, :strip)
+    van = depot.van_1
+    van.sell(depot.shampoo, 2, :strip)
+    cancelling = van.cancelling_newest()
+    van.sell(depot.shampoo, 1, :strip)
     depot.ravi.send(cancelling)
-    expect depot.left()[0] == "Shampoo: 2 cartons + 25 strips + 5 sachets"
-    depot.kiran.send(depot.closing_as_booked())
+    expect van.left()[0] == "Shampoo: 2 cartons + 25 strips + 5 sachets"
+    van.close_as_booked()
     expect cartons_blamed(depot) == 1
   })
 }
@@ -190,13 +195,14 @@ test "a carton is pointed out if a cancelled sale had taken the loose goods that
 test "a carton that was opened for a cancelled sale isn't hidden by an unload or a lost sachet" {
   play(() => {
     depot = loaded_depot()
-    depot.sell(depot.tea, 1, :strip)
-    depot.ravi.send(depot.cancelling_newest())
+    van = depot.van_1
+    van.sell(depot.tea, 1, :strip)
+    depot.ravi.send(van.cancelling_newest())
     if each(false, true) {
-      depot.unload([row_of(depot.tea, 0, 5, 0)])
-      depot.kiran.send(depot.closing_as_booked())
+      van.unload([row_of(depot.tea, 0, 5, 0)])
+      van.close_as_booked()
     } else {
-      depot.close([row_of(depot.shampoo, 3, 2, 5), row_of(depot.tea, 1, 4, 11)])
+      van.close([row_of(depot.shampoo, 3, 2, 5), row_of(depot.tea, 1, 4, 11)])
     }
 
     expect cartons_blamed(depot) == 1
@@ -206,11 +212,12 @@ test "a carton that was opened for a cancelled sale isn't hidden by an unload or
 test "nobody is blamed for a carton that a sale needed, though loose strips were loaded later" {
   play(() => {
     depot = loaded_depot()
-    depot.sell(depot.tea, 1, :strip, shop: "The wrong shop")
-    depot.ravi.send(depot.cancelling_newest())
-    depot.sell(depot.tea, 1, :strip)
-    depot.load([row_of(depot.tea, 0, 2, 0)])
-    depot.kiran.send(depot.closing_as_booked())
+    van = depot.van_1
+    van.sell(depot.tea, 1, :strip, shop: "The wrong shop")
+    depot.ravi.send(van.cancelling_newest())
+    van.sell(depot.tea, 1, :strip)
+    van.load([row_of(depot.tea, 0, 2, 0)])
+    van.close_as_booked()
     expect cartons_blamed(depot) == 0
   })
 }
@@ -218,11 +225,12 @@ test "nobody is blamed for a carton that a sale needed, though loose strips were
 test "a carton that was opened for a cancelled sale is pointed out, unless it was needed later" {
   play(() => {
     depot = loaded_depot()
-    depot.sell(depot.shampoo, 3, :strip)
-    depot.ravi.send(depot.cancelling_newest())
+    van = depot.van_1
+    van.sell(depot.shampoo, 3, :strip)
+    depot.ravi.send(van.cancelling_newest())
     (strips, blamed) = each((2, 1), (3, 0))
-    depot.sell(depot.shampoo, strips, :strip)
-    depot.kiran.send(depot.closing_as_booked())
+    van.sell(depot.shampoo, strips, :strip)
+    van.close_as_booked()
     expect cartons_blamed(depot) == blamed
   })
 }
@@ -231,11 +239,12 @@ test "a carton that was opened for a cancelled sale is pointed out late in a lon
     with test_tabs {
   play(() => {
     depot = loaded_depot()
-    depot.load([row_of(depot.tea, 0, 2, 0)])
-    for _ in 0..24 { depot.sell(depot.tea, 1, :sachet) }
-    expect depot.left()[1] == "Tea: 2 cartons"
-    depot.sell(depot.tea, 1, :strip)
-    depot.ravi.send(depot.cancelling_newest())
+    van = depot.van_1
+    van.load([row_of(depot.tea, 0, 2, 0)])
+    for _ in 0..24 { van.sell(depot.tea, 1, :sachet) }
+    expect van.left()[1] == "Tea: 2 cartons"
+    van.sell(depot.tea, 1, :strip)
+    depot.ravi.send(van.cancelling_newest())
 
     tab = open_count(depot)
     tab.click("Shampoo is as in the book")
@@ -260,23 +269,23 @@ type Step =
 
 // Does this to Van 1's tea on Tuesday, as far as it can be done.
 fn take_step(depot: Depot, step: Step) {
-  left = depot.book(date: tuesday).lines[1].line.left
+  left = depot.van_1.book(date: tuesday).lines[1].line.left
   match step {
-    :sell_strips(few) => depot.sell(depot.tea, few + 1, :strip, date: tuesday)
-    :sell_sachets(few) => depot.sell(depot.tea, 1 + few * 7, :sachet, date: tuesday)
-    :sell_carton => depot.sell(depot.tea, 1, :carton, date: tuesday)
+    :sell_strips(few) => depot.van_1.sell(depot.tea, few + 1, :strip, date: tuesday)
+    :sell_sachets(few) => depot.van_1.sell(depot.tea, 1 + few * 7, :sachet, date: tuesday)
+    :sell_carton => depot.van_1.sell(depot.tea, 1, :carton, date: tuesday)
     :cancel(nth) => {
-      standing = depot.kiran.send(Server.entries.list(depot.van_1, tuesday))
+      standing = depot.kiran.send(Server.entries.list(depot.van_1.id, tuesday))
         .filter(entry => entry.movement is :sale(sale) and sale.cancelled is none)
       if standing.is_empty() { return }
       :sale(sale) = standing[nth % standing.size].movement else never
-      depot.ravi.send(Server.bills.cancel(depot.van_1, tuesday, sale.bill else never))
+      depot.ravi.send(Server.bills.cancel(depot.van_1.id, tuesday, sale.bill else never))
     }
-    :load(strips) => depot.load([row_of(depot.tea, 0, strips, 1)], date: tuesday)
+    :load(strips) => depot.van_1.load([row_of(depot.tea, 0, strips, 1)], date: tuesday)
     :unload(strips) => {
       row = row_of(depot.tea, 0, min(strips, left.strips), left.sachets)
       if row.stock().is_empty() { return }
-      depot.unload([row], date: tuesday)
+      depot.van_1.unload([row], date: tuesday)
     }
   }
 }
@@ -307,17 +316,18 @@ test "whatever happens in a day, the cartons pointed out are those that the shop
   set_time_limit(3m)
   play(() => {
     depot = loaded_depot()
+    van = depot.van_1
     more = row_of(depot.tea, 20, strips_brought_forward, 0)
-    depot.load([more])
-    depot.kiran.send(depot.closing_as_booked())
+    van.load([more])
+    van.close_as_booked()
     wait(18h)
-    depot.kiran.send(Server.days.start(depot.van_1, tuesday))
+    van.start(tuesday)
     for step in steps { take_step(depot, step) }
-    depot.kiran.send(depot.closing_as_booked(date: tuesday))
+    van.close_as_booked(date: tuesday)
 
-    entries = depot.kiran.send(Server.entries.list(depot.van_1, tuesday)).reversed()
+    entries = depot.kiran.send(Server.entries.list(van.id, tuesday)).reversed()
     needed = fewest_cartons(strips_brought_forward * 12, entries.map(entry => entry.movement))
-    opened = depot.book(date: tuesday).lines[1].line.opened.cartons
+    opened = van.book(date: tuesday).lines[1].line.opened.cartons
     expect needed == opened - cartons_blamed(depot)
     expect needed == depot.kiran.send(Server.history.month(none)).days[0].cartons_opened_for_sales
   })
@@ -328,9 +338,10 @@ test "whatever happens in a day, the cartons pointed out are those that the shop
 test "the evening sheet shows what should be left, and then what the count found" with test_tabs {
   play(() => {
     depot = loaded_depot()
-    depot.sell(depot.shampoo, 3, :strip)
-    depot.sell(depot.shampoo, 6, :sachet)
-    depot.sell(depot.tea, 1, :carton)
+    van = depot.van_1
+    van.sell(depot.shampoo, 3, :strip)
+    van.sell(depot.shampoo, 6, :sachet)
+    van.sell(depot.tea, 1, :carton)
     tab = depot.ravi.open_tab("/")
     tab.click("Evening")
     expect tab.texts(css("th")) == [
@@ -345,8 +356,8 @@ test "the evening sheet shows what should be left, and then what the count found
       "2 cartons 22 strips 15 sachets",
     ]
 
-    depot.unload([row_of(depot.shampoo, 0, 2, 0)])
-    depot.close([row_of(depot.shampoo, 1, 42, 15), row_of(depot.tea, 1, 0, 0)])
+    van.unload([row_of(depot.shampoo, 0, 2, 0)])
+    van.close([row_of(depot.shampoo, 1, 42, 15), row_of(depot.tea, 1, 0, 0)])
     wait(15s)
     expect tab.is_visible("Closed by kiran at 2:30 pm. No more sales can be added.")
     expect tab.texts(css(".findings b, .remarks li"))
@@ -377,17 +388,17 @@ test "a salesperson who is entering a sale as the day closes is told why it wasn
     tab.click("Sell Tea")
     tab.set_network(:late_request(2s))
     tab.click("Record the bill")
-    depot.kiran.send(depot.closing_as_booked())
+    depot.van_1.close_as_booked()
     wait(4s)
     expect tab.has_text(css("body"), closed)
-    expect depot.left()[1] == "Tea: 2 cartons"
+    expect depot.van_1.left()[1] == "Tea: 2 cartons"
   })
 }
 
 const cash_field = "Cash handed in, ₹"
 
 fn open_count(depot: Depot) -> BrowserTab {
-  tab = depot.kiran.open_tab("/vans/{depot.van_1}/{monday}")
+  tab = depot.kiran.open_tab("/vans/{depot.van_1.id}/{monday}")
   tab.click("Count and close")
   tab
 }
@@ -395,7 +406,8 @@ fn open_count(depot: Depot) -> BrowserTab {
 test "the storekeeper is shown what's wrong as they count, and closes the day" with test_tabs {
   play(() => {
     depot = loaded_depot()
-    depot.sell(depot.tea, 2, :strip)
+    van = depot.van_1
+    van.sell(depot.tea, 2, :strip)
     tab = open_count(depot)
     expect tab.texts(css(".sheet-row p")) == [
       "Should be left: 3 cartons + 2 strips + 5 sachets",
@@ -423,11 +435,11 @@ test "the storekeeper is shown what's wrong as they count, and closes the day" w
     expect last_question(tab)[..3]
       == ["1 carton opened without need", "1 product short", no_way_back]
     tab.click("Not yet")
-    expect depot.book().closing is none
+    expect van.book().closing is none
     tab.click("Close the day")
     tab.click("Close it")
     expect tab.has_text(css(".day-notice"), "Note: “Rain got in”") and not tab.is_visible("Load")
-    expect depot.book().lines.map(it => it.line.on_van().text())
+    expect van.book().lines.map(it => it.line.on_van().text())
       == ["3 cartons + 2 strips + 5 sachets", "7 strips + 10 sachets"]
   })
 }
@@ -440,10 +452,10 @@ test "a sale that comes in during the count stops the closing until it has been 
     tab.click("Shampoo is as in the book")
     tab.click("Tea is as in the book")
     tab.click("Close the day")
-    depot.sell(depot.tea, 1, :carton)
+    depot.van_1.sell(depot.tea, 1, :carton)
     wait(each(0s, 15s))
     tab.click("Close it")
-    expect tab.has_text(css("form"), "changed") and depot.book().closing is none
+    expect tab.has_text(css("form"), "changed") and depot.van_1.book().closing is none
     expect tab.is_visible("Should be left: 1 carton")
       and tab.is_visible("Over by 60 sachets (1 carton)")
 
@@ -458,10 +470,11 @@ test "a sale that comes in during the count stops the closing until it has been 
 test "a carton that the book opened for a mistyped sale can be counted as sealed" with test_tabs {
   play(() => {
     depot = loaded_depot()
-    depot.sell(depot.shampoo, 1, :strip)
-    depot.sell(depot.tea, 1, :strip)
-    depot.ravi.send(depot.cancelling_newest())
-    depot.close([row_of(depot.shampoo, 3, 2, 5), row_of(depot.tea, 2, 0, 0)])
+    van = depot.van_1
+    van.sell(depot.shampoo, 1, :strip)
+    van.sell(depot.tea, 1, :strip)
+    depot.ravi.send(van.cancelling_newest())
+    van.close([row_of(depot.shampoo, 3, 2, 5), row_of(depot.tea, 2, 0, 0)])
     expect depot.ravi.open_tab("/").texts(css(".remarks li")) == [
       "1 more whole strip than the book expects",
       "Over by 16 sachets (1 strip)",
@@ -473,10 +486,10 @@ test "a carton that the book opened for a mistyped sale can be counted as sealed
 test "a storekeeper's form says why it can't be used" with test_tabs {
   play(() => {
     depot = loaded_depot()
-    address = "/vans/{depot.van_1}/{monday}/{each("count", "unload")}"
+    address = "/vans/{depot.van_1.id}/{monday}/{each("count", "unload")}"
     expect depot.ravi.open_tab(address).is_visible("Only a storekeeper can do that.")
     expect depot.sita.open_tab(address).is_visible("That isn't your van.")
-    depot.kiran.send(depot.closing_as_booked())
+    depot.van_1.close_as_booked()
     expect depot.kiran.open_tab(address).is_visible("This day has been closed.")
   })
 }
@@ -524,7 +537,8 @@ test "a count that turns loose goods into a sealed carton is serious, and is sti
     with test_tabs {
   play(() => {
     depot = loaded_depot()
-    depot.sell(depot.tea, 1, :sachet)
+    van = depot.van_1
+    van.sell(depot.tea, 1, :sachet)
     tab = open_count(depot)
     tab.click("Shampoo is as in the book")
     type_count(tab, "Tea", 2, 0, 0)
@@ -535,8 +549,8 @@ test "a count that turns loose goods into a sealed carton is serious, and is sti
     expect tab.texts(css(".verdict .danger")) == [sealed, "Over by 1 sachet"]
     expect_closed_with(tab, ["1 product over", sealed])
 
-    depot.kiran.send(Server.days.start(depot.van_1, tuesday))
-    expect depot.left(date: tuesday)[1] == "Tea: 2 cartons"
+    van.start(tuesday)
+    expect van.left(date: tuesday)[1] == "Tea: 2 cartons"
   })
 }
 
@@ -575,8 +589,8 @@ test "a torn strip is a smaller difference, and the question names no product" w
 test "a cancelled sale's carton that's found sealed is neither over nor opened" with test_tabs {
   play(() => {
     depot = loaded_depot()
-    depot.sell(depot.tea, 1, :strip)
-    depot.ravi.send(depot.cancelling_newest())
+    depot.van_1.sell(depot.tea, 1, :strip)
+    depot.ravi.send(depot.van_1.cancelling_newest())
     tab = open_count(depot)
     tab.click("Shampoo is as in the book")
     type_count(tab, "Tea", 2, 0, 0)
@@ -609,17 +623,18 @@ test "the question's buttons are in view on a phone, however many products it na
   set_time_limit(2m)
   play(() => {
     depot = loaded_depot()
+    van = depot.van_1
     for size in 1..=20 {
       name = "NeemAntiDandruffShampooWithConditionerAndAloeVera{size}ml"
       id = add_product(depot.kiran, name)
-      depot.load([row_of(id, 1, 0, 0)])
+      van.load([row_of(id, 1, 0, 0)])
     }
 
     tab = open_count(depot)
     tab.resize(340, 560)
-    for named in depot.book().lines { tab.type("Sachets of {named.product}", "1") }
+    for named in van.book().lines { tab.type("Sachets of {named.product}", "1") }
     question = last_question(tab).join(": ")
-    expect depot.book().lines.all(named => question.contains("{named.product}: Short by"))
+    expect van.book().lines.all(named => question.contains("{named.product}: Short by"))
     expect not tab.overflows_horizontally(css("html"))
       and not tab.overflows_horizontally(css("dialog .detail"))
     for target in [css("dialog h2"), "Not yet", "Close it"] {
@@ -641,7 +656,7 @@ test "Enter, Escape and Back all leave the day open, and the question can be ask
     tab.click("Close the day")
     key = each("enter", "escape", none)
     if key is some(name) { tab.press(name) } else { tab.back() }
-    expect not tab.is_visible("Close it") and depot.book().closing is none
+    expect not tab.is_visible("Close it") and depot.van_1.book().closing is none
 
     if key is none {
       tab.click("Count and close")
@@ -661,7 +676,8 @@ const no_cash = "Enter the cash that was handed in. If there was none, enter 0."
 test "cash that's short is a serious finding, and doesn't carry over" with test_tabs {
   play(() => {
     depot = depot_with_bills()
-    expect depot.left() == ["Shampoo: 1 carton + 24 strips + 1 sachet", "Tea: 2 strips"]
+    van = depot.van_1
+    expect van.left() == ["Shampoo: 1 carton + 24 strips + 1 sachet", "Tea: 2 strips"]
     tab = open_count(depot)
     tab.click("Shampoo is as in the book")
     type_count(tab, "Tea", 0, 1, 0)
@@ -677,9 +693,8 @@ test "cash that's short is a serious finding, and doesn't carry over" with test_
     found: List<Text> = ["1 carton opened without need", "1 product short", "Cash short by ₹17.00"]
     expect last_question(tab)[..4] == found + [no_way_back]
     expect_closed_with(tab, found)
-    expect depot.sell(depot.tea, 1, :strip) fails e and e.message == closed
-    expect depot.ravi.send(Server.bills.cancel(depot.van_1, monday, 1)) fails e
-      and e.message == closed
+    expect van.sell(depot.tea, 1, :strip) fails e and e.message == closed
+    expect depot.ravi.send(Server.bills.cancel(van.id, monday, 1)) fails e and e.message == closed
 
     phone = depot.ravi.open_tab("/")
     expect phone.texts(css(".remarks li"))[1..]
@@ -690,33 +705,35 @@ test "cash that's short is a serious finding, and doesn't carry over" with test_
     tab.close()
     phone.close()
     wait(18h)
-    depot.kiran.send(Server.days.start(depot.van_1, tuesday))
-    expect depot.book(date: tuesday).takings == Takings {}
-    expect depot.ravi.send(depot.sale(depot.tea, 1, :strip, date: tuesday)) == 1
+    van.start(tuesday)
+    expect van.book(date: tuesday).takings == Takings {}
+    expect depot.ravi.send(van.selling(depot.tea, 1, :strip, date: tuesday)) == 1
   })
 }
 
 test "the cash may be blank only if none is due" {
   play(() => {
     depot = loaded_depot()
+    van = depot.van_1
     payment = each(billing.Payment.cash, :upi, :credit)
-    _ = depot.ravi.send(depot.sale(depot.tea, 2, :carton, shop: "Patil", payment: payment))
+    _ = depot.ravi.send(van.selling(depot.tea, 2, :carton, shop: "Patil", payment: payment))
     counts = [row_of(depot.shampoo, 3, 2, 5)]
     if payment is :cash {
-      expect depot.kiran.send(depot.closing(counts, none)) fails e and e.message == no_cash
+      expect depot.kiran.send(van.closing(counts, none)) fails e and e.message == no_cash
     }
 
-    depot.kiran.send(depot.closing(counts, if payment is :cash { 0 } else { none }))
-    expect depot.book().closing?.cashing?.surplus() == if payment is :cash { -1_040_00 } else { 0 }
+    depot.kiran.send(van.closing(counts, if payment is :cash { 0 } else { none }))
+    expect van.book().closing?.cashing?.surplus() == if payment is :cash { -1_040_00 } else { 0 }
   })
 }
 
 test "a bill that's made and then cancelled during the count stops the closing" {
   play(() => {
     depot = loaded_depot()
-    closing = depot.closing_as_booked()
-    depot.sell(depot.tea, 1, :carton)
-    depot.ravi.send(depot.cancelling_newest())
+    van = depot.van_1
+    closing = van.closing_as_booked()
+    van.sell(depot.tea, 1, :carton)
+    depot.ravi.send(van.cancelling_newest())
     expect depot.kiran.send(closing) fails e and e.code == "changed_elsewhere"
   })
 }
@@ -724,17 +741,18 @@ test "a bill that's made and then cancelled during the count stops the closing" 
 test "a cash bill that's redone by UPI during the count stops the closing" with test_tabs {
   play(() => {
     depot = loaded_depot()
-    depot.sell(depot.tea, 1, :carton)
+    van = depot.van_1
+    van.sell(depot.tea, 1, :carton)
     tab = open_count(depot)
     tab.click("Shampoo is as in the book")
     tab.click("Tea is as in the book")
     tab.type(cash_field, "520")
     expect last_question(tab) == ["The count matches the book.", no_way_back]
-    depot.ravi.send(depot.cancelling_newest())
-    expect depot.ravi.send(depot.sale(depot.tea, 1, :carton, payment: :upi)) == 2
+    depot.ravi.send(van.cancelling_newest())
+    expect depot.ravi.send(van.selling(depot.tea, 1, :carton, payment: :upi)) == 2
     wait(each(0s, 15s))
     tab.click("Close it")
-    expect tab.has_text(css("form"), "changed") and depot.book().closing is none
+    expect tab.has_text(css("form"), "changed") and van.book().closing is none
     expect tab.is_visible("Due: ₹0.00") and tab.is_visible("Cash over by ₹520.00")
 
     tab.type(cash_field, "5")
@@ -747,8 +765,8 @@ test "the cash comes after extra sealed cartons, and just before smaller differe
     with test_tabs {
   play(() => {
     depot = loaded_depot()
-    depot.sell(depot.tea, 1, :strip)
-    depot.ravi.send(depot.cancelling_newest())
+    depot.van_1.sell(depot.tea, 1, :strip)
+    depot.ravi.send(depot.van_1.cancelling_newest())
     tab = open_count(depot)
     type_count(tab, "Shampoo", 3, 1, 21)
     type_count(tab, "Tea", 2, 0, 0)
@@ -820,7 +838,8 @@ test "a shortage says what it's worth, which isn't cash due and doesn't follow l
 test "a shortage goes by the prices as the day is closed, if there are any then" with test_tabs {
   play(() => {
     depot = loaded_depot()
-    closing = depot.closing([row_of(depot.shampoo, 2, 1, 2), row_of(depot.tea, 2, 0, 0)], none)
+    closing =
+      depot.van_1.closing([row_of(depot.shampoo, 2, 1, 2), row_of(depot.tea, 2, 0, 0)], none)
     (prices, worth) = each((some(doubled), ", worth ₹673.40"), (none, ""))
     depot.reprice(depot.shampoo, prices)
     depot.kiran.send(closing)

@@ -5,8 +5,9 @@ import ../share/billing { Payment }
 import ../share/findings
 import ../share/packs { Stock, Unit }
 import ./bills
-import ./helpers/depot { Depot, loaded_depot, monday, row_of }
 import ./entries
+import ./helpers/depot { Depot, loaded_depot }
+import ./helpers/test_van { monday, row_of }
 import ./main { play }
 
 type Few = Int where 0 <= it <= 3
@@ -63,8 +64,8 @@ fn HandKept.sell(edit self, order: Stock) {
 
 fn sell_in_both(depot: Depot, edit van: HandKept, date: Date, order: Stock, payment: Payment) {
   if van.total() == 0 { return }
-  selling = depot.billing(
-    [depot.item(depot.tea, order, date: date)],
+  selling = depot.van_1.billing(
+    [depot.van_1.item(depot.tea, order, date: date)],
     payment: payment,
     shop: "Patil",
     date: date,
@@ -79,11 +80,11 @@ fn sell_in_both(depot: Depot, edit van: HandKept, date: Date, order: Stock, paym
 }
 
 fn cancel_last_sale(depot: Depot, date: Date) {
-  standing = depot.ravi.send(Server.entries.list(depot.van_1, date))
+  standing = depot.ravi.send(Server.entries.list(depot.van_1.id, date))
       .first_where(entry => entry.movement is :sale(sale) and sale.cancelled is none)
     else never
   :sale(sale) = standing.movement else never
-  depot.ravi.send(Server.bills.cancel(depot.van_1, date, sale.bill else never))
+  depot.ravi.send(Server.bills.cancel(depot.van_1.id, date, sale.bill else never))
 }
 
 // Opens some cartons behind the book's back, has the van counted, and starts the next day.
@@ -93,13 +94,13 @@ fn end_day(depot: Depot, edit van: HandKept, date: Date, needless: Int) -> Date 
   van.handed_over.clear()
   van.paise_taken.clear()
   counts = [row_of(depot.shampoo, 3, 2, 5), row_of(depot.tea, van.cartons, van.strips, van.sachets)]
-  depot.close(counts, date: date)
-  found = depot.book(date).lines.map(named => findings.at_closing(named.line))
+  depot.van_1.close(counts, date: date)
+  found = depot.van_1.book(date).lines.map(named => findings.at_closing(named.line))
   expect found.sum(it => Int(it.needless_cartons)) == opened and found.all(it => it.surplus == 0)
 
   wait(24h)
   next = date.plus_days(1) else never
-  depot.kiran.send(Server.days.start(depot.van_1, next))
+  depot.van_1.start(next)
   next
 }
 
@@ -113,7 +114,7 @@ test "over several days, the book agrees with a van that's kept by hand" (steps:
       match step {
         :load(cartons, strips, sachets) => {
           if cartons + strips + sachets == 0 { continue }
-          depot.load([row_of(depot.tea, cartons, strips, sachets)], date: date)
+          depot.van_1.load([row_of(depot.tea, cartons, strips, sachets)], date: date)
           van.add(Stock { cartons, strips, sachets })
         }
         :sell(wanted, unit) => {
@@ -130,10 +131,10 @@ test "over several days, the book agrees with a van that's kept by hand" (steps:
         :close(needless) => date = end_day(depot, edit van, date, needless)
       }
 
-      left = depot.book(date).lines.first_where(it => it.product_id == depot.tea)?.line.left
+      left = depot.van_1.book(date).lines.first_where(it => it.product_id == depot.tea)?.line.left
         else Stock {}
       expect left == Stock { cartons: van.cartons, strips: van.strips, sachets: van.sachets }
-      expect depot.book(date).takings.cash == van.paise_taken.sum()
+      expect depot.van_1.book(date).takings.cash == van.paise_taken.sum()
     }
   })
 }

@@ -1,8 +1,9 @@
-import calls { ExportCall }
+import calls
 import tasks
 import test_tabs { css }
 import server/scenarios { wait }
-import ./helpers/depot { Depot, loaded_depot, monday, row_of }
+import ./helpers/depot { loaded_depot }
+import ./helpers/test_van { monday, row_of }
 import ./main { play }
 
 with scenarios
@@ -10,22 +11,24 @@ with scenarios
 test "a cancelled sale's goods come back, and the carton that was opened for it stays open" {
   play(() => {
     depot = loaded_depot()
-    depot.sell(depot.tea, 1, :sachet)
-    depot.ravi.send(depot.cancelling_newest())
-    expect depot.left()[1] == "Tea: 1 carton + 4 strips + 12 sachets"
+    van = depot.van_1
+    van.sell(depot.tea, 1, :sachet)
+    depot.ravi.send(van.cancelling_newest())
+    expect van.left()[1] == "Tea: 1 carton + 4 strips + 12 sachets"
   })
 }
 
 test "if two people cancel a sale at once, its goods come back once" {
   play(() => {
     depot = loaded_depot()
+    van = depot.van_1
     simulate(only: [], () => {
-      depot.sell(depot.tea, 1, :carton)
-      depot.sell(depot.tea, 1, :carton)
-      (cancelling, both) = (depot.cancelling_newest(), [copy depot.ravi, copy depot.kiran])
+      van.sell(depot.tea, 1, :carton)
+      van.sell(depot.tea, 1, :carton)
+      (cancelling, both) = (van.cancelling_newest(), [copy depot.ravi, copy depot.kiran])
       replies = tasks.map_index(2, i => both[i].post_call(cancelling))
       expect replies.count(reply => reply.contains("already been cancelled")) == 1
-      expect depot.left()[1] == "Tea: 1 carton"
+      expect van.left()[1] == "Tea: 1 carton"
     })
   })
 }
@@ -33,12 +36,12 @@ test "if two people cancel a sale at once, its goods come back once" {
 test "a salesperson can't cancel a load, or touch another van's sales" {
   play(() => {
     depot = loaded_depot()
-    expect depot.ravi.send(depot.cancelling_newest()) fails e
+    van = depot.van_1
+    expect depot.ravi.send(van.cancelling_newest()) fails e
       and e.message == "Only a sale can be cancelled."
-    depot.sell(depot.tea, 1, :carton)
-    expect depot.sita.send(depot.cancelling_newest()) fails e and e.kind is :not_found
-    expect depot.sita.send(Server.entries.list(depot.van_1, monday)) fails e
-      and e.kind is :not_found
+    van.sell(depot.tea, 1, :carton)
+    expect depot.sita.send(van.cancelling_newest()) fails e and e.kind is :not_found
+    expect depot.sita.send(Server.entries.list(van.id, monday)) fails e and e.kind is :not_found
   })
 }
 
@@ -46,10 +49,11 @@ test "the entries are listed newest first, and a sale is struck out when it's ca
     with test_tabs {
   play(() => {
     depot = loaded_depot()
+    van = depot.van_1
     wait(1h)
-    depot.sell(depot.tea, 14, :sachet, shop: "Patil Stores")
-    depot.sell(depot.shampoo, 2, :strip)
-    depot.unload([row_of(depot.shampoo, 1, 0, 0)])
+    van.sell(depot.tea, 14, :sachet, shop: "Patil Stores")
+    van.sell(depot.shampoo, 2, :strip)
+    van.unload([row_of(depot.shampoo, 1, 0, 0)])
     tab = depot.ravi.open_tab("/")
     tab.click("Entries")
     expect tab.texts(css("tbody td:nth-child(1)"))

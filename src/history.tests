@@ -2,8 +2,8 @@ import test_tabs { BrowserTab, css }
 import server/scenarios { wait }
 import ./account { signed_in }
 import ./bills
-import ./days
-import ./helpers/depot { Depot, loaded_depot, monday, row_of, tuesday }
+import ./helpers/depot { Depot, loaded_depot }
+import ./helpers/test_van { monday, row_of, tuesday }
 import ./main { play }
 
 with scenarios, test_tabs
@@ -12,23 +12,20 @@ with scenarios, test_tabs
 // cancelled, and is short. Van 2 opens 1 without need on Monday, and matches its book on Tuesday.
 fn after_two_days() -> Depot {
   depot = loaded_depot()
-  other = Depot { ..depot, van_1: depot.van_2, ravi: depot.sita }
-  depot.kiran.send(Server.days.start(depot.van_2, monday))
-  other.load([row_of(depot.tea, 4, 0, 0)])
-  depot.sell(depot.tea, 4, :strip)
-  other.sell(depot.tea, 1, :carton)
-  depot.close([row_of(depot.shampoo, 1, 50, 5), row_of(depot.tea, 1, 1, 0)])
-  other.close([row_of(depot.tea, 2, 5, 0)])
+  depot.van_2.start(monday)
+  depot.van_2.load([row_of(depot.tea, 4, 0, 0)])
+  depot.van_1.sell(depot.tea, 4, :strip)
+  depot.van_2.sell(depot.tea, 1, :carton)
+  depot.van_1.close([row_of(depot.shampoo, 1, 50, 5), row_of(depot.tea, 1, 1, 0)])
+  depot.van_2.close([row_of(depot.tea, 2, 5, 0)])
 
   wait(24h)
-  for van in [copy depot.van_1, copy depot.van_2] {
-    depot.kiran.send(Server.days.start(van, tuesday))
-  }
-
-  depot.sell(depot.tea, 2, :strip, date: tuesday)
-  depot.ravi.send(depot.cancelling_newest(date: tuesday))
-  depot.close([row_of(depot.shampoo, 1, 50, 0), row_of(depot.tea, 0, 6, 0)], date: tuesday)
-  depot.kiran.send(other.closing_as_booked(date: tuesday))
+  depot.van_1.start(tuesday)
+  depot.van_2.start(tuesday)
+  depot.van_1.sell(depot.tea, 2, :strip, date: tuesday)
+  depot.ravi.send(depot.van_1.cancelling_newest(date: tuesday))
+  depot.van_1.close([row_of(depot.shampoo, 1, 50, 0), row_of(depot.tea, 0, 6, 0)], date: tuesday)
+  depot.van_2.close_as_booked(date: tuesday)
   depot
 }
 
@@ -67,20 +64,20 @@ test "a salesperson sees only their own van's days, a month at a time" {
 
 test "a month has its first day and its last, and none of its neighbours'" {
   play(() => {
-    var depot = loaded_depot()
+    var van = loaded_depot().van_1
     (march_31, april_1) = (Date { ..monday, day: 31 }, Date { ..monday, month: 4 })
-    depot.kiran.send(depot.closing_as_booked())
+    van.close_as_booked()
     wait(24h * 30)
-    depot.kiran = signed_in("kiran")  // A session doesn't last that long.
+    van.keeper = signed_in("kiran")  // A session doesn't last that long.
     for date in [march_31, april_1] {
-      depot.kiran.send(Server.days.start(depot.van_1, date))
-      depot.kiran.send(depot.closing_as_booked(date: date))
+      van.start(date)
+      van.close_as_booked(date: date)
       wait(24h)
     }
 
     (asked, dates) =
       each((some(monday.year_month()), "2027-03-31 2027-03-01"), (none, "2027-04-01"))
-    expect depot.kiran.send(Server.history.month(asked)).days.map(day => "{day.date}").join(" ")
+    expect van.keeper.send(Server.history.month(asked)).days.map(day => "{day.date}").join(" ")
       == dates
   })
 }
@@ -88,12 +85,12 @@ test "a month has its first day and its last, and none of its neighbours'" {
 test "if a van changes hands, its day names each person who sold from it, once" {
   play(() => {
     depot = loaded_depot()
-    depot.sell(depot.tea, 1, :strip)
-    depot.sell(depot.tea, 1, :strip)
-    depot.edit_van(depot.van_2, van => van.salesperson_id = none)
-    depot.edit_van(depot.van_1, van => van.salesperson_id = depot.sita_id)
-    _ = depot.sita.send(depot.sale(depot.shampoo, 1, :strip))
-    depot.kiran.send(depot.closing_as_booked())
+    depot.van_1.sell(depot.tea, 1, :strip)
+    depot.van_1.sell(depot.tea, 1, :strip)
+    depot.van_2.update(van => van.salesperson_id = none)
+    depot.van_1.update(van => van.salesperson_id = depot.sita_id)
+    _ = depot.sita.send(depot.van_1.selling(depot.shampoo, 1, :strip))
+    depot.van_1.close_as_booked()
     expect depot.kiran.send(Server.history.month(none)).days[0].sellers == ["ravi", "sita"]
     expect depot.ravi.send(Server.history.month(none)).days.is_empty()
   })
@@ -102,9 +99,10 @@ test "if a van changes hands, its day names each person who sold from it, once" 
 test "a day that's still open isn't among the past days, and shows what was brought forward" {
   play(() => {
     depot = loaded_depot()
-    depot.close([row_of(depot.shampoo, 2, 26, 4), row_of(depot.tea, 2, 0, 0)])
-    depot.kiran.send(Server.days.start(depot.van_1, tuesday))
-    depot.load([row_of(depot.shampoo, 1, 0, 0)], date: tuesday)
+    van = depot.van_1
+    van.close([row_of(depot.shampoo, 2, 26, 4), row_of(depot.tea, 2, 0, 0)])
+    van.start(tuesday)
+    van.load([row_of(depot.shampoo, 1, 0, 0)], date: tuesday)
     tab = depot.ravi.open_tab("/past-days")
     expect tab.texts(css("tbody a")) == ["Mon 1 Mar"]
 
@@ -122,17 +120,18 @@ test "a day that's still open isn't among the past days, and shows what was brou
 test "a month has its sales, and one day's excess cash doesn't offset another's shortage" {
   play(() => {
     depot = loaded_depot()
-    depot.sell(depot.tea, 1, :carton)
-    depot.ravi.send(depot.cancelling_newest())
-    _ = depot.ravi.send(depot.sale(depot.tea, 1, :carton, payment: :upi))
+    van = depot.van_1
+    van.sell(depot.tea, 1, :carton)
+    depot.ravi.send(van.cancelling_newest())
+    _ = depot.ravi.send(van.selling(depot.tea, 1, :carton, payment: :upi))
     tea_left = row_of(depot.tea, 1, 0, 0)
-    depot.kiran.send(depot.closing([row_of(depot.shampoo, 3, 2, 5), tea_left], 5))
+    depot.kiran.send(van.closing([row_of(depot.shampoo, 3, 2, 5), tea_left], 5))
 
     wait(24h)
-    depot.kiran.send(Server.days.start(depot.van_1, tuesday))
-    depot.sell(depot.shampoo, 1, :strip, date: tuesday)
+    van.start(tuesday)
+    van.sell(depot.shampoo, 1, :strip, date: tuesday)
     (cash, short) = each((money.Rupees(9), "₹5.00"), (money.Rupees(13), "₹1.00"))
-    depot.kiran.send(depot.closing([row_of(depot.shampoo, 3, 1, 5), tea_left], cash, date: tuesday))
+    depot.kiran.send(van.closing([row_of(depot.shampoo, 3, 1, 5), tea_left], cash, date: tuesday))
 
     tab = depot.kiran.open_tab("/past-days")
     expect tab.texts(css(".money dd")) == ["₹534.00", short, "₹5.00"] and tab.is_visible("0 of 2")
@@ -144,12 +143,13 @@ test "a month has its sales, and one day's excess cash doesn't offset another's 
 test "days are sorted by their sales as amounts, and not as text" {
   play(() => {
     depot = loaded_depot()
-    depot.sell(depot.tea, 1, :sachet)
-    depot.kiran.send(depot.closing_as_booked())
+    van = depot.van_1
+    van.sell(depot.tea, 1, :sachet)
+    van.close_as_booked()
     wait(24h)
-    depot.kiran.send(Server.days.start(depot.van_1, tuesday))
-    depot.sell(depot.tea, 1, :strip, date: tuesday)
-    depot.kiran.send(depot.closing_as_booked(date: tuesday))
+    van.start(tuesday)
+    van.sell(depot.tea, 1, :strip, date: tuesday)
+    van.close_as_booked(date: tuesday)
     tab = depot.kiran.open_tab("/past-days")
     tab.click(css("th button", text: "Sales"))
     expect tab.texts(css("tbody td:nth-child(4)")) == ["₹9.00", "₹108.00"]
@@ -174,10 +174,11 @@ test "a carton that only a cancelled sale needed wasn't opened for sales, whatev
   set_time_limit(2m)
   play(() => {
     depot = loaded_depot()
-    depot.sell(depot.tea, 1, :strip)
+    van = depot.van_1
+    van.sell(depot.tea, 1, :strip)
     tab = depot.kiran.open_tab("/")
     expect opened_on_card(tab) == "1 carton"
-    depot.ravi.send(depot.cancelling_newest())
+    depot.ravi.send(van.cancelling_newest())
     expect opened_on_card(tab) == "0 cartons"
 
     tab.click("See Van 1's book")
@@ -191,7 +192,7 @@ test "a carton that only a cancelled sale needed wasn't opened for sales, whatev
       (2, 0, "0", "1 more sealed carton than the book expects"),
       (1, 0, "0", "1 product short"),
     )
-    depot.close([row_of(depot.shampoo, 3, 2, 5), row_of(depot.tea, cartons, strips, 0)])
+    van.close([row_of(depot.shampoo, 3, 2, 5), row_of(depot.tea, cartons, strips, 0)])
     expect past_cartons(tab) == [needless, "0", "0", found]
     expect opened_on_card(tab) == "0 cartons"
   })
@@ -200,15 +201,14 @@ test "a carton that only a cancelled sale needed wasn't opened for sales, whatev
 test "a carton counts by whether the sales that stand needed it, and not by its own bill" {
   play(() => {
     depot = loaded_depot()
-    depot.sell(depot.shampoo, 2, :strip)
-    depot.sell(depot.shampoo, 1, :strip)
-    depot.sell(depot.tea, 1, :strip)
-    for number in [1, 3] {
-      depot.ravi.send(Server.bills.cancel(depot.van_1, monday, number))
-    }
+    van = depot.van_1
+    van.sell(depot.shampoo, 2, :strip)
+    van.sell(depot.shampoo, 1, :strip)
+    van.sell(depot.tea, 1, :strip)
+    for number in [1, 3] { depot.ravi.send(Server.bills.cancel(van.id, monday, number)) }
 
-    depot.sell(depot.tea, 2, :strip)
-    depot.kiran.send(depot.closing_as_booked())
+    van.sell(depot.tea, 2, :strip)
+    van.close_as_booked()
     tab = depot.ravi.open_tab("/")
     expect past_cartons(tab) == ["1", "1", "1", "1 carton opened without need"]
     tab.click("Mon 1 Mar")

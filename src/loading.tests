@@ -3,8 +3,9 @@ import tasks
 import test_tabs { BrowserTab, css }
 import server/scenarios { becomes_true, wait }
 import ../share/packs { Packing }
-import ./helpers/depot { Depot, loaded_depot, monday, row_of, new_depot }
+import ./helpers/depot { Depot, loaded_depot, new_depot }
 import ./helpers/sample_products { add_product, tea }
+import ./helpers/test_van { monday, row_of }
 import ./main { play }
 import ./products { ProductDetails }
 
@@ -13,13 +14,14 @@ with scenarios
 test "loads add up, and goods come off as they are" {
   play(() => {
     depot = loaded_depot()
-    depot.load([row_of(depot.tea, 1, 5, 3)])
-    expect depot.left()
+    van = depot.van_1
+    van.load([row_of(depot.tea, 1, 5, 3)])
+    expect van.left()
       == ["Shampoo: 3 cartons + 2 strips + 5 sachets", "Tea: 3 cartons + 5 strips + 3 sachets"]
 
-    depot.unload([row_of(depot.tea, 3, 0, 1)])
-    expect depot.left()[1] == "Tea: 5 strips + 2 sachets"
-    expect depot.unload([row_of(depot.tea, 1, 0, 0)]) fails e
+    van.unload([row_of(depot.tea, 3, 0, 1)])
+    expect van.left()[1] == "Tea: 5 strips + 2 sachets"
+    expect van.unload([row_of(depot.tea, 1, 0, 0)]) fails e
       and e.message == "The van has 5 strips + 2 sachets of Tea, so 1 carton can't come off."
   })
 }
@@ -27,10 +29,11 @@ test "loads add up, and goods come off as they are" {
 test "a single sachet can be loaded and unloaded, and a product can come twice in one load" {
   play(() => {
     depot = loaded_depot()
+    van = depot.van_1
     sachet = row_of(depot.tea, 0, 0, 1)
-    depot.load([copy sachet, copy sachet, copy sachet])
-    depot.unload([sachet])
-    expect depot.left()[1] == "Tea: 2 cartons + 2 sachets"
+    van.load([copy sachet, copy sachet, copy sachet])
+    van.unload([sachet])
+    expect van.left()[1] == "Tea: 2 cartons + 2 sachets"
   })
 }
 
@@ -38,8 +41,9 @@ test "if one row of a load is refused, none of it is saved" {
   play(() => {
     depot = loaded_depot()
     rows = [row_of(depot.tea, 1, 0, 0), row_of(depot.shampoo, 99_999_999, 0, 0)]
-    expect depot.load(rows) fails e and e.message == "That's more Shampoo than a van can hold."
-    expect depot.left()[1] == "Tea: 2 cartons"
+    expect depot.van_1.load(rows) fails e
+      and e.message == "That's more Shampoo than a van can hold."
+    expect depot.van_1.left()[1] == "Tea: 2 cartons"
   })
 }
 
@@ -47,9 +51,10 @@ test "a salesperson can't start a day, load or unload, even on their own van" {
   play(() => {
     depot = loaded_depot()
     rows = [row_of(depot.tea, 1, 0, 0)]
-    expect depot.ravi.send(depot.loading(rows)) fails e and e.kind is :forbidden
-    expect depot.ravi.send(depot.unloading(rows)) fails e and e.kind is :forbidden
-    expect depot.sita.send(Server.days.start(depot.van_2, monday)) fails e and e.kind is :forbidden
+    expect depot.ravi.send(depot.van_1.loading(rows)) fails e and e.kind is :forbidden
+    expect depot.ravi.send(depot.van_1.unloading(rows)) fails e and e.kind is :forbidden
+    expect depot.sita.send(Server.days.start(depot.van_2.id, monday)) fails e
+      and e.kind is :forbidden
   })
 }
 
@@ -69,7 +74,7 @@ test "a product that has been loaded keeps its pack sizes, and a retired one isn
       is_retired: true,
     })))
 
-    expect depot.load([row_of(depot.tea, 1, 0, 0)]) fails e
+    expect depot.van_1.load([row_of(depot.tea, 1, 0, 0)]) fails e
       and e.message == "Tea is retired, so it can't be loaded."
   })
 }
@@ -78,10 +83,10 @@ test "of several sheets that arrive together with the same load, only one is sav
   play(() => {
     depot = loaded_depot()
     simulate(only: [], () => {
-      loading = depot.loading([row_of(depot.tea, 4, 0, 0)])
+      loading = depot.van_1.loading([row_of(depot.tea, 4, 0, 0)])
       replies = tasks.map_index(3, _ => depot.kiran.post_call(loading))
       expect replies.count(reply => reply.status() == 200) == 1
-      expect depot.left()[1] == "Tea: 6 cartons"
+      expect depot.van_1.left()[1] == "Tea: 6 cartons"
     })
   })
 }
@@ -89,11 +94,12 @@ test "of several sheets that arrive together with the same load, only one is sav
 test "a sheet is refused whole, naming each product once, even if its stock is back as it was" {
   play(() => {
     depot = loaded_depot()
+    van = depot.van_1
     soap = add_product(depot.kiran, "Soap")
     (some_tea, some_soap) = (row_of(depot.tea, 1, 0, 0), row_of(soap, 1, 0, 0))
-    sheet = depot.loading([row_of(depot.shampoo, 1, 0, 0), some_soap, some_tea, some_tea])
-    depot.load([some_soap, some_tea])
-    depot.unload([some_tea])
+    sheet = van.loading([row_of(depot.shampoo, 1, 0, 0), some_soap, some_tea, some_tea])
+    van.load([some_soap, some_tea])
+    van.unload([some_tea])
     expect depot.kiran.send(sheet) fails e
       and e.message
         == [
@@ -101,7 +107,7 @@ test "a sheet is refused whole, naming each product once, even if its stock is b
           "Tea has just been loaded or unloaded, and the van now has 2 cartons.",
           look_again,
         ].join(" ")
-    expect depot.left()
+    expect van.left()
       == ["Shampoo: 3 cartons + 2 strips + 5 sachets", "Soap: 1 carton", "Tea: 2 cartons"]
   })
 }
@@ -149,12 +155,13 @@ test "a retired product isn't offered for loading, but what's on the van can be 
     with test_tabs {
   play(() => {
     depot = loaded_depot()
+    van = depot.van_1
     retired = ProductDetails { ..tea, is_retired: true }
     _ = depot.kiran.send(Server.products.update(depot.tea, Edit.of(tea, retired)))
-    tab = depot.kiran.open_tab("/vans/{depot.van_1}/{monday}/load")
+    tab = depot.kiran.open_tab("/vans/{van.id}/{monday}/load")
     expect tab.texts(css(".sheet-row h2")) == ["Shampoo"]
-    depot.sell(depot.tea, 1, :carton)
-    expect depot.left()[1] == "Tea: 1 carton"
+    van.sell(depot.tea, 1, :carton)
+    expect van.left()[1] == "Tea: 1 carton"
   })
 }
 
@@ -162,7 +169,7 @@ test "a retired product isn't offered for loading, but what's on the van can be 
 
 // Opens the sheet to "Load" or "Unload" Van 1, and types a number of cartons on it.
 fn open_sheet(depot: Depot, verb: Str, product: Str, cartons: Int) -> BrowserTab {
-  tab = depot.kiran.open_tab("/vans/{depot.van_1}/{monday}/{verb.lower_ascii()}")
+  tab = depot.kiran.open_tab("/vans/{depot.van_1.id}/{monday}/{verb.lower_ascii()}")
   tab.type("Cartons of {product}", "{cartons}")
   tab
 }
@@ -183,7 +190,7 @@ test "the second of two sheets for a product is refused once, whether or not it 
     first.click("Load the van")
     wait(15s)
     if not is_on_its_way { second.click("Load the van") }
-    expect depot.left()[1] == "Tea: 6 cartons"
+    expect depot.van_1.left()[1] == "Tea: 6 cartons"
     expect second.texts(css(".form-error"))
       == ["Tea has just been loaded or unloaded, and the van now has 6 cartons. {look_again}"]
     expect second.is_visible("5 strips × 12 sachets. On the van: 6 cartons.")
@@ -191,7 +198,7 @@ test "the second of two sheets for a product is refused once, whether or not it 
 
     second.set_network(:ok)
     second.click("Load the van")
-    expect depot.left()[1] == "Tea: 10 cartons"
+    expect depot.van_1.left()[1] == "Tea: 10 cartons"
   })
 }
 
@@ -206,7 +213,7 @@ test "the second of two unloads is refused, and keeps its row even if the van ha
     first.click("Unload the van")
     wait(15s)
     second.click("Unload the van")
-    expect depot.left().has("{product}: {left}")
+    expect depot.van_1.left().has("{product}: {left}")
     expect second.texts(css(".form-error"))
       == ["{product} has just been loaded or unloaded, and the van now has {left}. {look_again}"]
     expect second.value("Cartons of {product}") == "{cartons}"
@@ -218,13 +225,13 @@ test "a bill or another product's load doesn't stop a sheet, and a lost reply do
   play(() => {
     depot = loaded_depot()
     tab = open_sheet(depot, "Load", "Tea", 4)
-    depot.sell(depot.tea, 1, :strip)
+    depot.van_1.sell(depot.tea, 1, :strip)
     open_sheet(depot, "Load", "Shampoo", 1).click("Load the van")
     wait(15s)
     tab.set_network(each(:lost_reply(1), :lost_request(1), :repeat(5s)))
     tab.click("Load the van")
     wait(45s)
-    expect depot.left()
+    expect depot.van_1.left()
       == ["Shampoo: 4 cartons + 2 strips + 5 sachets", "Tea: 5 cartons + 4 strips"]
     expect not tab.is_visible("Load the van")
   })
@@ -240,7 +247,7 @@ test "a sheet that was saved in an outage isn't saved again by another press" wi
     tab.set_network(:ok)
     wait(1m)
     if tab.is_visible("Load the van") { tab.click("Load the van") }
-    expect depot.left()[1] == "Tea: 6 cartons" and not tab.is_visible("Load the van")
+    expect depot.van_1.left()[1] == "Tea: 6 cartons" and not tab.is_visible("Load the van")
   })
 }
 
@@ -264,8 +271,9 @@ test "whatever happens, a sheet is refused just if others have moved its product
   set_time_limit(3m)
   play(() => {
     depot = loaded_depot()
+    van = depot.van_1
     rows = [row_of(depot.shampoo, 17, 0, 0), row_of(depot.tea, 18, 0, 0)]
-    depot.load(rows)
+    van.load(rows)
     tabs = Sheet.all.map(sheet => open_sheet(depot, sheet.verb, "Tea", 1))
 
     // For each sheet, the products that others have moved since it was opened or last refused.
@@ -274,12 +282,12 @@ test "whatever happens, a sheet is refused just if others have moved its product
     for step in steps {
       match step {
         :sell_tea => {
-          depot.sell(depot.tea, 1, :carton)
+          van.sell(depot.tea, 1, :carton)
           cartons["Tea"] -= 1
         }
         :sell_tea_and_cancel => {
-          depot.sell(depot.tea, 1, :carton)
-          depot.ravi.send(depot.cancelling_newest())
+          van.sell(depot.tea, 1, :carton)
+          depot.ravi.send(van.cancelling_newest())
         }
         :send(sheet, choice) => {
           tab = tabs[Int(sheet)]
@@ -305,7 +313,7 @@ test "whatever happens, a sheet is refused just if others have moved its product
         }
       }
 
-      expect depot.book().lines.map(it => Int(it.line.left.cartons)) == cartons.values()
+      expect van.book().lines.map(it => Int(it.line.left.cartons)) == cartons.values()
     }
   })
 }

@@ -5,9 +5,10 @@ import ../share/billing { NewItem, Offer }
 import ../share/money { Prices, shampoo_prices, tea_prices }
 import ../share/packs { Stock }
 import ./days
-import ./helpers/depot { loaded_depot, monday, new_depot, row_of }
+import ./helpers/depot { loaded_depot, new_depot }
 import ./helpers/sample_products { add_product }
 import ./helpers/screens { add_item }
+import ./helpers/test_van { monday, row_of }
 import ./main { play }
 
 with scenarios
@@ -18,21 +19,22 @@ const after_patil: List<Text> = ["Shampoo: 2 cartons + 1 sachet", "Tea: 1 carton
 test "a van's loose goods are finished before each pack is opened" {
   play(() => {
     depot = loaded_depot()
-    depot.sell(depot.shampoo, 5, :sachet)
-    expect depot.left()[0] == "Shampoo: 3 cartons + 2 strips"
-    depot.sell(depot.shampoo, 1, :sachet)
-    expect depot.left()[0] == "Shampoo: 3 cartons + 1 strip + 15 sachets"
-    depot.sell(depot.shampoo, 2, :strip)
-    expect depot.left()[0] == "Shampoo: 2 cartons + 23 strips + 15 sachets"
-    depot.sell(depot.shampoo, 2, :carton)
-    expect depot.left() == ["Shampoo: 23 strips + 15 sachets", "Tea: 2 cartons"]
+    van = depot.van_1
+    van.sell(depot.shampoo, 5, :sachet)
+    expect van.left()[0] == "Shampoo: 3 cartons + 2 strips"
+    van.sell(depot.shampoo, 1, :sachet)
+    expect van.left()[0] == "Shampoo: 3 cartons + 1 strip + 15 sachets"
+    van.sell(depot.shampoo, 2, :strip)
+    expect van.left()[0] == "Shampoo: 2 cartons + 23 strips + 15 sachets"
+    van.sell(depot.shampoo, 2, :carton)
+    expect van.left() == ["Shampoo: 23 strips + 15 sachets", "Tea: 2 cartons"]
   })
 }
 
 test "a van can't sell more than it has" {
   play(() => {
     depot = loaded_depot()
-    expect depot.sell(depot.tea, 121, :sachet) fails e
+    expect depot.van_1.sell(depot.tea, 121, :sachet) fails e
       and e.message == "There isn't enough Tea. The van has 2 cartons."
   })
 }
@@ -40,28 +42,30 @@ test "a van can't sell more than it has" {
 test "a page can't have a carton opened by saying that there's nothing loose" {
   play(() => {
     depot = loaded_depot()
-    var item = depot.item(depot.shampoo, Stock { strips: 1 })
+    van = depot.van_1
+    var item = van.item(depot.shampoo, Stock { strips: 1 })
     item.seen.stock = Stock { cartons: 3 }
-    expect depot.ravi.send(depot.billing([item])) fails e and e.code == "changed_elsewhere"
-    expect depot.left()[0] == "Shampoo: 3 cartons + 2 strips + 5 sachets"
+    expect depot.ravi.send(van.billing([item])) fails e and e.code == "changed_elsewhere"
+    expect van.left()[0] == "Shampoo: 3 cartons + 2 strips + 5 sachets"
   })
 }
 
 test "only the van's own salesperson sells from it, and only while it's theirs" {
   play(() => {
     depot = loaded_depot()
-    selling = depot.sale(depot.tea, 1, :carton)
+    selling = depot.van_1.selling(depot.tea, 1, :carton)
     expect anonymous().send(selling) fails e and e.kind is :signed_out
     expect depot.sita.send(selling) fails e and e.message == "That isn't your van."
-    expect depot.sita.send(Server.days.book(depot.van_1, monday)) fails e and e.kind is :not_found
+    expect depot.sita.send(Server.days.book(depot.van_1.id, monday)) fails e
+      and e.kind is :not_found
     expect depot.kiran.send(selling) fails e
       and e.message == "Only the van's own salesperson can do that."
 
-    depot.edit_van(depot.van_2, van => van.salesperson_id = none)
-    depot.edit_van(depot.van_1, van => van.salesperson_id = depot.sita_id)
+    depot.van_2.update(van => van.salesperson_id = none)
+    depot.van_1.update(van => van.salesperson_id = depot.sita_id)
     expect depot.ravi.send(selling) fails e and e.message == "That isn't your van."
     expect depot.sita.send(selling) == 1
-    expect depot.left()[1] == "Tea: 1 carton"
+    expect depot.van_1.left()[1] == "Tea: 1 carton"
   })
 }
 
@@ -69,10 +73,10 @@ test "of several sales at once that were each told to open a carton, only one do
   play(() => {
     depot = loaded_depot()
     simulate(only: [], () => {
-      selling = depot.sale(depot.tea, 1, :strip)
+      selling = depot.van_1.selling(depot.tea, 1, :strip)
       replies = tasks.map_index(4, _ => depot.ravi.post_call(selling))
       expect replies.count(reply => reply.status() == 200) == 1
-      expect depot.left()[1] == "Tea: 1 carton + 4 strips"
+      expect depot.van_1.left()[1] == "Tea: 1 carton + 4 strips"
     })
   })
 }
@@ -80,32 +84,34 @@ test "of several sales at once that were each told to open a carton, only one do
 test "a bill is saved whole and once, even if the server crashes or its disk fails" {
   play(() => {
     depot = loaded_depot()
+    van = depot.van_1
     (same_call, selling) =
       (depot.ravi.with_header("idempotency-key", "first-sale"), depot.patils_order())
     _ = simulate(() => same_call.post_call(selling))
-    expect depot.left() == as_loaded or depot.left() == after_patil
+    expect van.left() == as_loaded or van.left() == after_patil
     expect same_call.send(selling) == 1
     kill()
     start([])
     expect same_call.send(selling) == 1
-    expect depot.left() == after_patil
+    expect van.left() == after_patil
   })
 }
 
 test "a van remembers the shops of its last seven days" {
   play(() => {
     depot = loaded_depot()
+    van = depot.van_1
     var date = monday
     for day in 1..=8 {
-      depot.sell(depot.tea, 1, :sachet, shop: "Shop {day}", date: date)
+      van.sell(depot.tea, 1, :sachet, shop: "Shop {day}", date: date)
       if day == 8 { break }
-      depot.kiran.send(depot.closing_as_booked(date: date))
+      van.close_as_booked(date: date)
       wait(24h)
       date = date.plus_days(1) else never
-      depot.kiran.send(Server.days.start(depot.van_1, date))
+      van.start(date)
     }
 
-    expect depot.ravi.send(Server.sales.recent_shops(depot.van_1))
+    expect depot.ravi.send(Server.sales.recent_shops(van.id))
       == ["Shop 8", "Shop 7", "Shop 6", "Shop 5", "Shop 4", "Shop 3", "Shop 2"]
   })
 }
@@ -116,80 +122,84 @@ test "a bill has several products, each in any mix of units" {
   play(() => {
     depot = loaded_depot()
     expect depot.ravi.send(depot.patils_order()) == 1
-    expect depot.bill_text(1) == [
+    expect depot.van_1.bill_text(1) == [
       "Shampoo: opened nothing, gave 1 carton + 2 strips + 4 sachets, ₹351.60",
       "Tea: opened 1 carton, gave 2 strips, ₹215.00",
       "₹567.00",
     ]
-    expect depot.left() == after_patil
+    expect depot.van_1.left() == after_patil
   })
 }
 
 test "a shop pays for the units that it ordered, whatever is handed over" {
   play(() => {
     depot = loaded_depot()
-    _ = depot.ravi.send(depot.billing([
-      depot.item(depot.tea, Stock { strips: 4, sachets: 12 }),
-      depot.item(depot.shampoo, Stock { sachets: 20 }),
+    van = depot.van_1
+    _ = depot.ravi.send(van.billing([
+      van.item(depot.tea, Stock { strips: 4, sachets: 12 }),
+      van.item(depot.shampoo, Stock { sachets: 20 }),
     ]))
-    expect depot.bill_text(1) == [
+    expect van.bill_text(1) == [
       "Tea: opened nothing, gave 1 carton, ₹541.00",
       "Shampoo: opened nothing, gave 1 strip + 4 sachets, ₹18.00",
       "₹559.00",
     ]
 
-    depot.load([row_of(depot.tea, 1, 7, 0)])
-    _ = depot.ravi.send(depot.billing([depot.item(depot.tea, Stock { cartons: 1, strips: 6 })]))
-    expect depot.bill_text(2)
+    van.load([row_of(depot.tea, 1, 7, 0)])
+    _ = depot.ravi.send(van.billing([van.item(depot.tea, Stock { cartons: 1, strips: 6 })]))
+    expect van.bill_text(2)
       == ["Tea: opened nothing, gave 1 carton + 6 strips, ₹1,165.00", "₹1,165.00"]
-    expect depot.left()[1] == "Tea: 1 carton + 1 strip"
+    expect van.left()[1] == "Tea: 1 carton + 1 strip"
   })
 }
 
 test "loose goods go before a carton that nobody ordered, even if a strip then goes as sachets" {
   play(() => {
     depot = loaded_depot()
-    depot.load([row_of(depot.shampoo, 0, 21, 11)])
-    depot.sell(depot.shampoo, 24, :strip)
-    expect depot.bill_text(1)
+    van = depot.van_1
+    van.load([row_of(depot.shampoo, 0, 21, 11)])
+    van.sell(depot.shampoo, 24, :strip)
+    expect van.bill_text(1)
       == ["Shampoo: opened nothing, gave 23 strips + 16 sachets, ₹336.00", "₹336.00"]
-    expect depot.left()[0] == "Shampoo: 3 cartons"
+    expect van.left()[0] == "Shampoo: 3 cartons"
   })
 }
 
 test "a bad bill is refused whole, and takes no number" {
   play(() => {
     depot = loaded_depot()
+    van = depot.van_1
     (some_shampoo, some_tea) =
-      (depot.item(depot.shampoo, Stock { strips: 1 }), depot.item(depot.tea, Stock { strips: 1 }))
-    too_much = depot.item(depot.tea, Stock { cartons: 2, sachets: 1 })
-    expect depot.ravi.send(depot.billing([some_shampoo, too_much])) fails e
+      (van.item(depot.shampoo, Stock { strips: 1 }), van.item(depot.tea, Stock { strips: 1 }))
+    too_much = van.item(depot.tea, Stock { cartons: 2, sachets: 1 })
+    expect depot.ravi.send(van.billing([some_shampoo, too_much])) fails e
       and e.message == "There isn't enough Tea. The van has 2 cartons."
-    expect depot.ravi.send(depot.billing([])) fails e
+    expect depot.ravi.send(van.billing([])) fails e
       and e.message == "A bill needs at least one item."
-    expect depot.ravi.send(depot.billing([some_tea, some_shampoo, some_tea])) fails e
+    expect depot.ravi.send(van.billing([some_tea, some_shampoo, some_tea])) fails e
       and e.message == "A product can be on a bill only once."
     for shop in ["", " ", "\u{a0}\u{200b}"] {
-      expect depot.ravi.send(depot.billing([some_tea], payment: :credit, shop: shop)) fails e
+      expect depot.ravi.send(van.billing([some_tea], payment: :credit, shop: shop)) fails e
         and e.message == "A bill on credit needs the shop's name."
     }
 
     // An order's type rules out an item of nothing, so this one is written by hand.
-    var of_nothing = depot.ravi.new_call(depot.billing([some_tea]))
+    var of_nothing = depot.ravi.new_call(van.billing([some_tea]))
     of_nothing.body = of_nothing.body.replace(`"strips":1`, `"strips":0`)
     expect of_nothing.send().contains("Enter how many the shop wants.")
 
-    expect depot.left() == as_loaded
-    expect depot.ravi.send(depot.billing([some_tea], payment: :credit, shop: "Balaji")) == 1
+    expect van.left() == as_loaded
+    expect depot.ravi.send(van.billing([some_tea], payment: :credit, shop: "Balaji")) == 1
   })
 }
 
 test "a bill for too much of two products names both" {
   play(() => {
     depot = loaded_depot()
+    van = depot.van_1
     nine = Stock { cartons: 9 }
-    items = [depot.item(depot.shampoo, nine), depot.item(depot.tea, nine)]
-    expect depot.ravi.send(depot.billing(items)) fails e
+    items = [van.item(depot.shampoo, nine), van.item(depot.tea, nine)]
+    expect depot.ravi.send(van.billing(items)) fails e
       and e.message
         == "There isn't enough Shampoo. The van has 3 cartons + 2 strips + 5 sachets. There isn't enough Tea. The van has 2 cartons."
   })
@@ -200,13 +210,14 @@ type Fault = all_there_is | too_much | out_of_date | never_loaded
 test "whatever is wrong with a bill's items, the refusal names each of those, and no other" {
   play(() => {
     depot = new_depot()
-    depot.kiran.send(Server.days.start(depot.van_1, monday))
+    van = depot.van_1
+    van.start(monday)
     var items = List<NewItem>(), at_fault = List<Text>()
     (names, carton) = (["Chai", "Oil", "Soap"], Stock { cartons: 1 })
     for name in names {
       fault = each(Fault.all_there_is, :too_much, :out_of_date, :never_loaded)
       id = add_product(depot.kiran, name)
-      if fault is not :never_loaded { depot.load([row_of(id, 1, 0, 0)]) }
+      if fault is not :never_loaded { van.load([row_of(id, 1, 0, 0)]) }
       if fault is not :all_there_is { at_fault.push(name) }
       items.push(NewItem {
         product_id: id,
@@ -218,31 +229,35 @@ test "whatever is wrong with a bill's items, the refusal names each of those, an
       })
     }
 
-    reply = depot.ravi.post_call(depot.billing(items))
+    reply = depot.ravi.post_call(van.billing(items))
     expect names.filter(name => reply.contains(name)).join(" ") == at_fault.join(" ")
-    expect depot.book().takings.bills_made == Int(at_fault.is_empty())
+    expect van.book().takings.bills_made == Int(at_fault.is_empty())
   })
 }
 
 test "a bill is refused if a price has changed on its way, and earlier bills stay as they were" {
   play(() => {
     depot = loaded_depot()
-    depot.sell(depot.tea, 1, :strip)
-    as_shown = depot.sale(depot.tea, 1, :strip)
+    van = depot.van_1
+    van.sell(depot.tea, 1, :strip)
+    as_shown = van.selling(depot.tea, 1, :strip)
     depot.reprice(depot.tea, Prices { ..tea_prices, strip: 110 })
     expect depot.ravi.send(as_shown) fails e
       and e.message == "The prices of Tea have just changed. Check the bill, and try again."
-    expect depot.ravi.send(depot.sale(depot.tea, 1, :strip)) == 2
-    expect depot.bill_text(1) == ["Tea: opened 1 carton, gave 1 strip, ₹107.50", "₹108.00"]
-    expect depot.bill_text(2)[1] == "₹110.00"
-    expect depot.book().takings.cash == 218_00
+    expect depot.ravi.send(van.selling(depot.tea, 1, :strip)) == 2
+    expect van.bill_text(1) == ["Tea: opened 1 carton, gave 1 strip, ₹107.50", "₹108.00"]
+    expect van.bill_text(2)[1] == "₹110.00"
+    expect van.book().takings.cash == 218_00
   })
 }
 
 test "bills that arrive together get numbers of their own" {
   play(() => {
     depot = loaded_depot()
-    both = [depot.sale(depot.tea, 1, :carton), depot.sale(depot.shampoo, 1, :carton)]
+    both = [
+      depot.van_1.selling(depot.tea, 1, :carton),
+      depot.van_1.selling(depot.shampoo, 1, :carton),
+    ]
     simulate(only: [], () => {
       expect tasks.map_index(2, i => depot.ravi.send(both[i])).sorted() == [1, 2]
     })
@@ -292,7 +307,7 @@ test "the salesperson is told what to open and what to hand over" with test_tabs
 test "a carton that can only be made up of loose strips comes with a warning" with test_tabs {
   play(() => {
     depot = loaded_depot()
-    depot.load([row_of(depot.tea, 0, 5, 0)])
+    depot.van_1.load([row_of(depot.tea, 0, 5, 0)])
     tab = depot.ravi.open_tab("/")
     tab.click("Sell Tea")
     expect advice_for(tab, "3", "Cartons") == [
@@ -309,11 +324,11 @@ test "a carton that can only be made up of loose strips comes with a warning" wi
 test "the last shop is one press away" with test_tabs {
   play(() => {
     depot = loaded_depot()
-    depot.sell(depot.tea, 1, :strip, shop: "Balaji Kirana")
-    depot.sell(depot.shampoo, 1, :strip, shop: " Patil Stores ")
-    depot.sell(depot.shampoo, 1, :strip)
-    expect depot.ravi.send(Server.sales.recent_shops(depot.van_1))
-      == ["Patil Stores", "Balaji Kirana"]
+    van = depot.van_1
+    van.sell(depot.tea, 1, :strip, shop: "Balaji Kirana")
+    van.sell(depot.shampoo, 1, :strip, shop: " Patil Stores ")
+    van.sell(depot.shampoo, 1, :strip)
+    expect depot.ravi.send(Server.sales.recent_shops(van.id)) == ["Patil Stores", "Balaji Kirana"]
     tab = depot.ravi.open_tab("/")
     tab.click("Sell Tea")
     tab.click("Patil Stores again")
@@ -329,7 +344,7 @@ test "a sale is recorded once, whatever the network does" with test_tabs {
     tab.set_network(each(:lost_request(1), :lost_reply(1), :repeat(5s)))
     tab.click("Record the bill")
     wait(45s)
-    expect depot.left()[0] == "Shampoo: 3 cartons + 1 strip + 5 sachets"
+    expect depot.van_1.left()[0] == "Shampoo: 3 cartons + 1 strip + 5 sachets"
     expect not tab.is_visible("Record the bill")
   })
 }
@@ -342,10 +357,11 @@ test "a sale is stopped if its advice went out of date on the way" with test_tab
     expect tab.is_visible("Open 1 carton")
     tab.set_network(:late_request(2s))
     tab.click("Record the bill")
-    depot.load([row_of(depot.tea, 0, 2, 0)])
+    depot.van_1.load([row_of(depot.tea, 0, 2, 0)])
     wait(15s)
     expect tab.has_text(css("dialog"), "The van's stock of Tea has just changed.")
-    expect tab.is_visible("Don't open anything") and depot.left()[1] == "Tea: 2 cartons + 2 strips"
+    expect tab.is_visible("Don't open anything")
+      and depot.van_1.left()[1] == "Tea: 2 cartons + 2 strips"
   })
 }
 
@@ -356,7 +372,7 @@ test "a long list of products can be searched, and the van's page fits a small p
     for size in 1..=5 {
       name = "Neem Anti-Dandruff Shampoo with Conditioner {size} ml"
       id = add_product(depot.kiran, name)
-      depot.load([row_of(id, 120, 1_200, 12_000)])
+      depot.van_1.load([row_of(id, 120, 1_200, 12_000)])
     }
 
     tab = depot.ravi.open_tab("/")
@@ -412,7 +428,7 @@ test "before recording, the salesperson sees each item's advice and amount, and 
     tab.click("Record the bill")
     expect tab.has_text(css(".toast"), "Recorded Bill 1, for ₹567.00.")
       and tab.has_text(css(".toast"), "Open 1 carton. Hand over 2 strips of Tea.")
-    expect depot.left() == after_patil and depot.book().takings.cash == 567_00
+    expect depot.van_1.left() == after_patil and depot.van_1.book().takings.cash == 567_00
   })
 }
 
@@ -437,7 +453,7 @@ test "items can be changed and dropped, and a bill on credit needs its shop" wit
     expect tab.is_visible("A bill on credit needs the shop's name.")
     tab.type("Shop", "Balaji")
     tab.click("Record the bill")
-    expect depot.book().takings == billing.Takings { credit: 3_60, bills_made: 1 }
+    expect depot.van_1.book().takings == billing.Takings { credit: 3_60, bills_made: 1 }
   })
 }
 
@@ -450,7 +466,7 @@ test "a cash sale of one carton takes three taps, even with no price" with test_
     tab.click("Cartons")
     expect tab.texts(css(".amount, .total")) == ["No price", "Total Cash ₹0.00"]
     tab.click("Record the bill")
-    expect depot.left()[1] == "Tea: 1 carton"
+    expect depot.van_1.left()[1] == "Tea: 1 carton"
   })
 }
 
@@ -462,12 +478,12 @@ test "a figure that doesn't read isn't sold as 0, and Enter in the search record
     tab.click("Sell Tea")
     tab.type("Add a product", "soap")
     tab.press_in("Add a product", "enter")
-    expect depot.left() == as_loaded
+    expect depot.van_1.left() == as_loaded
 
     tab.click("Mix units")
     tab.type("Sachets", each("1.5", "-1"))
     tab.press_in("Sachets", "enter")
-    expect depot.left() == as_loaded
+    expect depot.van_1.left() == as_loaded
   })
 }
 
@@ -475,6 +491,7 @@ test "a new price stops a bill once, whether or not the page has had it, and wha
     with test_tabs {
   play(() => {
     depot = loaded_depot()
+    van = depot.van_1
     tab = depot.ravi.open_tab("/")
     type_patils_order(tab)
     is_on_its_way = each(true, false)
@@ -487,12 +504,12 @@ test "a new price stops a bill once, whether or not the page has had it, and wha
     wait(15s)
     if not is_on_its_way { tab.click("Record the bill") }
     expect tab.is_visible("The prices of Tea have just changed. Check the bill, and try again.")
-    expect depot.left() == as_loaded and tab.value("Shop, if you like") == "Patil Kirana"
+    expect van.left() == as_loaded and tab.value("Shop, if you like") == "Patil Kirana"
     expect tab.texts(css(".amount, .total")) == ["₹351.60", "₹220.00", "Total Cash ₹572.00"]
 
     tab.set_network(:ok)
     tab.click("Record the bill")
-    expect depot.left() == after_patil and depot.book().takings.cash == 572_00
+    expect van.left() == after_patil and van.book().takings.cash == 572_00
   })
 }
 
@@ -529,7 +546,7 @@ test "a cash bill shows its round-off only if it has one, and its items aren't r
     tab.click("Sachets")
     tab.type("How many", "5")
     expect_recorded_with(tab, 4, ["Total Cash ₹112.00"])
-    expect depot.book().takings.cash == 243_00
+    expect depot.van_1.book().takings.cash == 243_00
   })
 }
 
@@ -544,7 +561,7 @@ test "a cash bill that rounds to nothing is recorded, and leaves no cash due" wi
     expect_recorded_with(tab, 1, ["Round-off −₹0.49", "Total Cash ₹0.00"])
 
     counts = [row_of(depot.shampoo, 3, 2, 4), row_of(depot.tea, 2, 0, 0)]
-    depot.kiran.send(depot.closing(counts, none))
+    depot.kiran.send(depot.van_1.closing(counts, none))
     expect depot.kiran.open_tab("/").texts(css(".remarks li")) == ["Matches the book"]
   })
 }

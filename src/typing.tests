@@ -5,8 +5,9 @@ import ../share/billing { Takings }
 import ../share/handover { Order }
 import ../share/packs { Stock, Unit }
 import ./bills
-import ./helpers/depot { loaded_depot, monday, row_of }
+import ./helpers/depot { loaded_depot }
 import ./helpers/screens { add_item }
+import ./helpers/test_van { monday, row_of }
 import ./main { play }
 
 with scenarios, test_tabs
@@ -33,8 +34,9 @@ test "a figure that doesn't read holds up the bill until it's mended, though an 
     expect tab.value("Cartons") == "2."
     tab.type("Cartons", "2")
     tab.click("Record the bill")
-    expect depot.bill_text(1).last() == "₹762.00"
-    expect depot.left() == ["Shampoo: 1 carton + 1 strip + 5 sachets", "Tea: 1 carton + 4 strips"]
+    expect depot.van_1.bill_text(1).last() == "₹762.00"
+    expect depot.van_1.left()
+      == ["Shampoo: 1 carton + 1 strip + 5 sachets", "Tea: 1 carton + 4 strips"]
   })
 }
 
@@ -58,14 +60,14 @@ test "a figure that doesn't read holds up the bill until it's cleared, or its it
     }
 
     tab.click("Record the bill")
-    expect depot.book().takings.cash == if is_dropped { 108_00 } else { 122_00 }
+    expect depot.van_1.book().takings.cash == if is_dropped { 108_00 } else { 122_00 }
   })
 }
 
 test "a figure that doesn't read isn't counted as 0, though another row is filled in by a press" {
   play(() => {
     depot = loaded_depot()
-    tab = depot.kiran.open_tab("/vans/{depot.van_1}/{monday}/count")
+    tab = depot.kiran.open_tab("/vans/{depot.van_1.id}/{monday}/count")
     tab.type("Cartons of Tea", "2")
     field = each("Strips of Tea", "Cash handed in, ₹")
     tab.type(field, "3x")
@@ -92,7 +94,7 @@ test "a figure may have the digits of the phone's language" {
     tab.click("Sell Tea")
     tab.type("How many", "२")
     tab.click("Record the bill")
-    expect depot.left()[1] == "Tea: 1 carton + 3 strips"
+    expect depot.van_1.left()[1] == "Tea: 1 carton + 3 strips"
   })
 }
 
@@ -142,7 +144,7 @@ test "whatever is typed and pressed, a bill has every figure as typed, or can't 
   set_time_limit(3m)
   play(() => {
     depot = loaded_depot()
-    depot.load([row_of(depot.tea, 1, 0, 0)])
+    depot.van_1.load([row_of(depot.tea, 1, 0, 0)])
     tab = depot.ravi.open_tab("/")
     tab.click("Sell Shampoo")
     tab.click("Mix units")
@@ -171,7 +173,7 @@ test "whatever is typed and pressed, a bill has every figure as typed, or can't 
 
     if tab.is_disabled("Record the bill") { return }
     tab.click("Record the bill")
-    bill = depot.ravi.send(Server.bills.get(depot.van_1, monday, 1))
+    bill = depot.ravi.send(Server.bills.get(depot.van_1.id, monday, 1))
     expect bill.items.map(item => some(item.order)) == items.map(order_of)
   })
 }
@@ -184,8 +186,9 @@ test "whatever is typed, a count has every figure as typed, or can't be closed" 
   set_time_limit(3m)
   play(() => {
     depot = loaded_depot()
-    depot.load([row_of(depot.tea, 1, 0, 0)])
-    tab = depot.kiran.open_tab("/vans/{depot.van_1}/{monday}/count")
+    van = depot.van_1
+    van.load([row_of(depot.tea, 1, 0, 0)])
+    tab = depot.kiran.open_tab("/vans/{van.id}/{monday}/count")
     tab.click("Tea is as in the book")
     tab.type("Cartons of Tea", "1")
     var figures: Figures = [:one, :zero, :zero]
@@ -202,7 +205,7 @@ test "whatever is typed, a count has every figure as typed, or can't be closed" 
       tab.click("Close it")
     }
 
-    expect depot.book().lines[1].line.counted == meaning_of(figures)
+    expect van.book().lines[1].line.counted == meaning_of(figures)
   })
 }
 
@@ -211,23 +214,24 @@ test "whatever is typed, a count has every figure as typed, or can't be closed" 
 test "Enter in a field records nothing, and picks a shop only if it's highlighted" {
   play(() => {
     depot = loaded_depot()
-    _ = depot.ravi.send(depot.sale(depot.tea, 1, :strip, shop: "Balaji Stores", payment: :credit))
+    van = depot.van_1
+    _ = depot.ravi.send(van.selling(depot.tea, 1, :strip, shop: "Balaji Stores", payment: :credit))
     (tab, shop) = (depot.ravi.open_tab("/"), "Shop, if you like")
     tab.click("Sell Shampoo")
     tab.press_in("How many", "enter")
-    expect depot.book().takings.bills_made == 1
+    expect van.book().takings.bills_made == 1
     tab.type(shop, "Bala")
     tab.press("enter")
-    expect depot.book().takings.bills_made == 1 and tab.value(shop) == "Bala"
+    expect van.book().takings.bills_made == 1 and tab.value(shop) == "Bala"
 
     tab.press("down")
     tab.press("enter")
-    expect depot.book().takings.bills_made == 1 and tab.value(shop) == "Balaji Stores"
+    expect van.book().takings.bills_made == 1 and tab.value(shop) == "Balaji Stores"
 
     tab.click("Credit")
     tab.press_in("Record the bill", "enter")
-    expect depot.bill_text(2).last() == "₹14.00"
-    expect depot.book().takings == Takings { credit: 121_50, bills_made: 2 }
+    expect van.bill_text(2).last() == "₹14.00"
+    expect van.book().takings == Takings { credit: 121_50, bills_made: 2 }
   })
 }
 
@@ -246,7 +250,7 @@ test "of all a bill's controls, only Record the bill records it from the keyboar
       for _ in 0..place { tab.press("tab") }
       is_last = tab.is_focused("Record the bill")
       tab.press(key)
-      expect depot.book().takings.bills_made == Int(is_last)
+      expect depot.van_1.book().takings.bills_made == Int(is_last)
       if is_last { return }
       tab.reload()
     }

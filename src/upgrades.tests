@@ -5,11 +5,12 @@ import test_tabs { css }
 import server/scenarios { anonymous, kill, start, wait }
 import ../share/money { shampoo_prices, tea_prices }
 import ./account { signed_in }
-import ./helpers/depot { Depot, monday, tuesday }
+import ./bills
+import ./helpers/depot { Depot }
+import ./helpers/test_van { TestVan, monday, tuesday }
 import ./main { play_on }
 import ./products
 import ./vans
-import ./bills
 
 with scenarios, test_tabs
 
@@ -21,18 +22,18 @@ fn play_saved(folder: [(Str, [u8])], scene: fn(Depot)) {
   for i, (_, contents) in folder { files.push((paths[i], contents)) }
   play_on(files, () => {
     wait(24h * 10)  // so that the store forgets the old scene's request keys, which this one reuses
-    kiran = signed_in("kiran")
+    (kiran, ravi, sita) = (signed_in("kiran"), signed_in("ravi"), signed_in("sita"))
     (fleet, listed) = (kiran.send(Server.vans.fleet()).vans, kiran.send(Server.products.list()))
     scene(Depot {
-      kiran,
-      ravi: signed_in("ravi"),
-      sita: signed_in("sita"),
       ravi_id: fleet[0].details.salesperson_id else never,
       sita_id: fleet[1].details.salesperson_id else never,
-      van_1: fleet[0].id,
-      van_2: fleet[1].id,
+      van_1: TestVan { id: fleet[0].id, keeper: kiran, seller: ravi },
+      van_2: TestVan { id: fleet[1].id, keeper: kiran, seller: sita },
       shampoo: listed[0].id,
       tea: listed[1].id,
+      kiran,
+      ravi,
+      sita,
     })
   })
 }
@@ -48,23 +49,24 @@ test "a day that was closed before there were bills still matches, and has no su
     tab.click("Entries")
     expect tab.texts(css(".sale-text"))
       == ["Sold 14 sachets as 1 strip + 2 sachets Opened 1 carton + 1 strip"]
-    expect depot.kiran.send(depot.cancelling_newest(date: monday)) fails e
+    expect depot.kiran.send(depot.van_1.cancelling_newest(date: monday)) fails e
       and e.message.contains("has closed this day")
   })
 }
 
 test "an earlier sale is on no bill, and can still be cancelled" {
   play_saved(old_book, depot => {
-    cancelling = depot.cancelling_newest(date: tuesday)
+    van = depot.van_1
+    cancelling = van.cancelling_newest(date: tuesday)
     expect depot.sita.send(cancelling) fails e and e.message == "That isn't your van."
     expect anonymous().send(cancelling) fails e and e.kind is :signed_out
 
     depot.reprice(depot.tea, tea_prices)
     items = [copy depot.shampoo, copy depot.tea].map(
-      id => depot.item(id, Stock { cartons: 1 }, date: tuesday)
+      id => van.item(id, Stock { cartons: 1 }, date: tuesday)
     )
-    expect depot.ravi.send(depot.billing(items, date: tuesday)) == 1
-    expect depot.book(date: tuesday).takings
+    expect depot.ravi.send(van.billing(items, date: tuesday)) == 1
+    expect van.book(date: tuesday).takings
       == Takings { cash: 520_00, unpriced_items: 1, bills_made: 1 }
 
     depot.reprice(depot.shampoo, shampoo_prices)
@@ -83,8 +85,8 @@ test "an earlier sale is on no bill, and can still be cancelled" {
 
     kill()
     start([])
-    expect depot.left(date: tuesday)[0] == "Shampoo: 2 cartons + 2 strips + 5 sachets"
-    depot.kiran.send(depot.closing_as_booked(date: tuesday))
+    expect van.left(date: tuesday)[0] == "Shampoo: 2 cartons + 2 strips + 5 sachets"
+    van.close_as_booked(date: tuesday)
   })
 }
 
@@ -107,17 +109,16 @@ test "a day that was closed before there was rounding keeps its paise, and still
 
 test "a bill from before there was rounding keeps its total beside new ones, and can be cancelled" {
   play_saved(unrounded_book, depot => {
-    depot.sell(depot.tea, 1, :strip, date: tuesday)
-    bills = depot.ravi.send(Server.bills.list(depot.van_1, tuesday))
+    van = depot.van_1
+    van.sell(depot.tea, 1, :strip, date: tuesday)
+    bills = depot.ravi.send(Server.bills.list(van.id, tuesday))
     expect bills.map(bill => bill.total) == [108_00, 107_50]
 
     is_cancelled = each(false, true)
-    if is_cancelled {
-      depot.ravi.send(Server.bills.cancel(depot.van_1, tuesday, 1))
-    }
+    if is_cancelled { depot.ravi.send(Server.bills.cancel(van.id, tuesday, 1)) }
 
-    depot.kiran.send(depot.closing_as_booked(date: tuesday))
-    expect depot.book(date: tuesday).closing?.cashing?.takings.cash
+    van.close_as_booked(date: tuesday)
+    expect van.book(date: tuesday).closing?.cashing?.takings.cash
       == if is_cancelled { 108_00 } else { 215_50 }
   })
 }

@@ -1,8 +1,9 @@
 import test_tabs { css }
 import server/scenarios { wait }
 import ./account { joined }
-import ./helpers/depot { Depot, loaded_depot, new_depot, row_of, tuesday }
+import ./helpers/depot { loaded_depot, new_depot }
 import ./helpers/sample_products { tea }
+import ./helpers/test_van { row_of, tuesday }
 import ./main { play }
 import ./people
 import ./products { ProductDetails }
@@ -37,10 +38,11 @@ test "a storekeeper adds a van, but can't give one person two" with test_tabs {
 test "a salesperson sees only their own van, and can't take another" with test_tabs {
   play(() => {
     depot = new_depot()
-    expect depot.ravi.send(Server.vans.fleet()).vans.map(van => van.id) == [depot.van_1]
+    expect depot.ravi.send(Server.vans.fleet()).vans.map(van => van.id) == [depot.van_1.id]
     sitas = depot.sita.send(Server.vans.fleet()).vans[0].details
     taking = Edit.of(sitas, VanDetails { ..sitas, salesperson_id: depot.ravi_id })
-    expect depot.ravi.send(Server.vans.update(depot.van_2, taking)) fails e and e.kind is :forbidden
+    expect depot.ravi.send(Server.vans.update(depot.van_2.id, taking)) fails e
+      and e.kind is :forbidden
     expect joined("anil").open_tab("/").is_visible("You have no van yet")
   })
 }
@@ -50,7 +52,7 @@ test "someone who is disabled comes off their van, and can't be given one" {
     depot = new_depot()
     depot.kiran.send(Server.people.set_disabled(depot.ravi_id, true))
     expect depot.kiran.send(Server.vans.fleet()).vans[0].salesperson is none
-    expect depot.edit_van(depot.van_1, van => van.salesperson_id = depot.ravi_id) fails e
+    expect depot.van_1.update(van => van.salesperson_id = depot.ravi_id) fails e
       and e.message == "That person can no longer sign in."
   })
 }
@@ -58,7 +60,7 @@ test "someone who is disabled comes off their van, and can't be given one" {
 test "two vans can't have the same name, however it's typed" {
   play(() => {
     depot = new_depot()
-    expect depot.edit_van(depot.van_2, van => van.name = " VAN 1") fails e
+    expect depot.van_2.update(van => van.name = " VAN 1") fails e
       and e.message == "Another van has that name."
   })
 }
@@ -105,7 +107,7 @@ test "someone whose invitation is withdrawn comes off their van" {
     depot = new_depot()
     depot.kiran.send(Server.people.invite("Anil", "anil@example.com", :salesperson))
     anil = depot.kiran.send(Server.people.list()).first_where(it => it.is_invited) else never
-    depot.edit_van(depot.van_1, van => van.salesperson_id = anil.id)
+    depot.van_1.update(van => van.salesperson_id = anil.id)
     depot.kiran.send(Server.people.withdraw(anil.id))
     expect depot.kiran.send(Server.vans.fleet()).vans[0].details.salesperson_id is none
   })
@@ -114,15 +116,16 @@ test "someone whose invitation is withdrawn comes off their van" {
 test "each van's card follows its day, from loading to closing" with test_tabs {
   play(() => {
     depot = loaded_depot()
-    depot.sell(depot.tea, 1, :strip)
-    depot.sell(depot.shampoo, 1, :carton)
-    depot.sell(depot.shampoo, 1, :sachet)
-    depot.ravi.send(depot.cancelling_newest())
+    van = depot.van_1
+    van.sell(depot.tea, 1, :strip)
+    van.sell(depot.shampoo, 1, :carton)
+    van.sell(depot.shampoo, 1, :sachet)
+    depot.ravi.send(van.cancelling_newest())
     tab = depot.kiran.open_tab("/")
     expect tab.texts(css(".badge")) == ["Open today", "Not loaded yet"]
     expect tab.texts(css("dd")) == ["2", "1 carton", "3 cartons"]
 
-    depot.close([row_of(depot.shampoo, 1, 26, 5), row_of(depot.tea, 1, 4, 1)])
+    van.close([row_of(depot.shampoo, 1, 26, 5), row_of(depot.tea, 1, 4, 1)])
     wait(15s)
     expect tab.texts(css(".badge"))[0] == "Closed Mon 1 Mar"
       and tab.texts(css("dd"))[2] == "2 cartons"
@@ -157,24 +160,23 @@ test "a van's card counts bills, and not their items" with test_tabs {
 test "a storekeeper can still cancel a sale and close the day of a van that's off the road" {
   play(() => {
     depot = loaded_depot()
-    depot.sell(depot.tea, 1, :carton)
-    depot.edit_van(depot.van_1, van => van.is_retired = true)
-    book = depot.book()
+    depot.van_1.sell(depot.tea, 1, :carton)
+    depot.van_1.update(van => van.is_retired = true)
+    book = depot.van_1.book()
     expect book.may_cancel_sales and book.may_keep_stock and not book.may_sell
-    depot.kiran.send(depot.cancelling_newest())
-    depot.kiran.send(depot.closing_as_booked())
-    expect depot.book().lines[1].line.counted?.text() == "2 cartons"
+    depot.kiran.send(depot.van_1.cancelling_newest())
+    depot.van_1.close_as_booked()
+    expect depot.van_1.book().lines[1].line.counted?.text() == "2 cartons"
   })
 }
 
 test "a van that's off the road starts no more days" {
   play(() => {
     depot = loaded_depot()
-    depot.kiran.send(depot.closing_as_booked())
-    depot.edit_van(depot.van_1, van => van.is_retired = true)
+    depot.van_1.close_as_booked()
+    depot.van_1.update(van => van.is_retired = true)
     last = copy depot.kiran.send(Server.vans.fleet()).vans[1]
-    expect last.id == depot.van_1 and last.next_date is none
-    expect depot.kiran.send(Server.days.start(depot.van_1, tuesday)) fails e
-      and e.message == "That van is off the road."
+    expect last.id == depot.van_1.id and last.next_date is none
+    expect depot.van_1.start(tuesday) fails e and e.message == "That van is off the road."
   })
 }
