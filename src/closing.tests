@@ -197,7 +197,7 @@ test "a carton that was opened for a cancelled sale isn't hidden by an unload or
     depot = loaded_depot()
     van = depot.van_1
     van.sell(depot.tea, 1, :strip)
-    depot.ravi.send(van.cancelling_newest())
+    van.cancel_newest()
     if each(false, true) {
       van.unload([row_of(depot.tea, 0, 5, 0)])
       van.close_as_booked()
@@ -214,7 +214,7 @@ test "nobody is blamed for a carton that a sale needed, though loose strips were
     depot = loaded_depot()
     van = depot.van_1
     van.sell(depot.tea, 1, :strip, shop: "The wrong shop")
-    depot.ravi.send(van.cancelling_newest())
+    van.cancel_newest()
     van.sell(depot.tea, 1, :strip)
     van.load([row_of(depot.tea, 0, 2, 0)])
     van.close_as_booked()
@@ -227,7 +227,7 @@ test "a carton that was opened for a cancelled sale is pointed out, unless it wa
     depot = loaded_depot()
     van = depot.van_1
     van.sell(depot.shampoo, 3, :strip)
-    depot.ravi.send(van.cancelling_newest())
+    van.cancel_newest()
     (strips, blamed) = each((2, 1), (3, 0))
     van.sell(depot.shampoo, strips, :strip)
     van.close_as_booked()
@@ -244,7 +244,7 @@ test "a carton that was opened for a cancelled sale is pointed out late in a lon
     for _ in 0..24 { van.sell(depot.tea, 1, :sachet) }
     expect van.left()[1] == "Tea: 2 cartons"
     van.sell(depot.tea, 1, :strip)
-    depot.ravi.send(van.cancelling_newest())
+    van.cancel_newest()
 
     tab = open_count(depot)
     tab.click("Shampoo is as in the book")
@@ -275,11 +275,9 @@ fn take_step(depot: Depot, step: Step) {
     :sell_sachets(few) => depot.van_1.sell(depot.tea, 1 + few * 7, :sachet, date: tuesday)
     :sell_carton => depot.van_1.sell(depot.tea, 1, :carton, date: tuesday)
     :cancel(nth) => {
-      standing = depot.kiran.send(Server.entries.list(depot.van_1.id, tuesday))
-        .filter(entry => entry.movement is :sale(sale) and sale.cancelled is none)
+      standing = depot.van_1.standing_sales(date: tuesday)
       if standing.is_empty() { return }
-      :sale(sale) = standing[nth % standing.size].movement else never
-      depot.ravi.send(Server.bills.cancel(depot.van_1.id, tuesday, sale.bill else never))
+      depot.ravi.send(depot.van_1.cancelling(standing[nth % standing.size], date: tuesday))
     }
     :load(strips) => depot.van_1.load([row_of(depot.tea, 0, strips, 1)], date: tuesday)
     :unload(strips) => {
@@ -325,7 +323,7 @@ test "whatever happens in a day, the cartons pointed out are those that the shop
     for step in steps { take_step(depot, step) }
     van.close_as_booked(date: tuesday)
 
-    entries = depot.kiran.send(Server.entries.list(van.id, tuesday)).reversed()
+    entries = van.entries(date: tuesday).reversed()
     needed = fewest_cartons(strips_brought_forward * 12, entries.map(entry => entry.movement))
     opened = van.book(date: tuesday).lines[1].line.opened.cartons
     expect needed == opened - cartons_blamed(depot)
@@ -473,7 +471,7 @@ test "a carton that the book opened for a mistyped sale can be counted as sealed
     van = depot.van_1
     van.sell(depot.shampoo, 1, :strip)
     van.sell(depot.tea, 1, :strip)
-    depot.ravi.send(van.cancelling_newest())
+    van.cancel_newest()
     van.close([row_of(depot.shampoo, 3, 2, 5), row_of(depot.tea, 2, 0, 0)])
     expect depot.ravi.open_tab("/").texts(css(".remarks li")) == [
       "1 more whole strip than the book expects",
@@ -590,7 +588,7 @@ test "a cancelled sale's carton that's found sealed is neither over nor opened" 
   play(() => {
     depot = loaded_depot()
     depot.van_1.sell(depot.tea, 1, :strip)
-    depot.ravi.send(depot.van_1.cancelling_newest())
+    depot.van_1.cancel_newest()
     tab = open_count(depot)
     tab.click("Shampoo is as in the book")
     type_count(tab, "Tea", 2, 0, 0)
@@ -733,7 +731,7 @@ test "a bill that's made and then cancelled during the count stops the closing" 
     van = depot.van_1
     closing = van.closing_as_booked()
     van.sell(depot.tea, 1, :carton)
-    depot.ravi.send(van.cancelling_newest())
+    van.cancel_newest()
     expect depot.kiran.send(closing) fails e and e.code == "changed_elsewhere"
   })
 }
@@ -748,7 +746,7 @@ test "a cash bill that's redone by UPI during the count stops the closing" with 
     tab.click("Tea is as in the book")
     tab.type(cash_field, "520")
     expect last_question(tab) == ["The count matches the book.", no_way_back]
-    depot.ravi.send(van.cancelling_newest())
+    van.cancel_newest()
     expect depot.ravi.send(van.selling(depot.tea, 1, :carton, payment: :upi)) == 2
     wait(each(0s, 15s))
     tab.click("Close it")
@@ -766,7 +764,7 @@ test "the cash comes after extra sealed cartons, and just before smaller differe
   play(() => {
     depot = loaded_depot()
     depot.van_1.sell(depot.tea, 1, :strip)
-    depot.ravi.send(depot.van_1.cancelling_newest())
+    depot.van_1.cancel_newest()
     tab = open_count(depot)
     type_count(tab, "Shampoo", 3, 1, 21)
     type_count(tab, "Tea", 2, 0, 0)

@@ -79,14 +79,6 @@ fn sell_in_both(depot: Depot, edit van: HandKept, date: Date, order: Stock, paym
   van.paise_taken.push(if payment is :cash { rupees * 100 } else { 0 })
 }
 
-fn cancel_last_sale(depot: Depot, date: Date) {
-  standing = depot.ravi.send(Server.entries.list(depot.van_1.id, date))
-      .first_where(entry => entry.movement is :sale(sale) and sale.cancelled is none)
-    else never
-  :sale(sale) = standing.movement else never
-  depot.ravi.send(Server.bills.cancel(depot.van_1.id, date, sale.bill else never))
-}
-
 // Opens some cartons behind the book's back, has the van counted, and starts the next day.
 fn end_day(depot: Depot, edit van: HandKept, date: Date, needless: Int) -> Date {
   opened = min(needless, van.cartons)
@@ -126,7 +118,7 @@ test "over several days, the book agrees with a van that's kept by hand" (steps:
         :cancel => {
           van.add(van.handed_over.pop() else continue)
           _ = van.paise_taken.pop()
-          cancel_last_sale(depot, date)
+          depot.van_1.cancel_newest(date: date)
         }
         :close(needless) => date = end_day(depot, edit van, date, needless)
       }

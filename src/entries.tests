@@ -13,7 +13,7 @@ test "a cancelled sale's goods come back, and the carton that was opened for it 
     depot = loaded_depot()
     van = depot.van_1
     van.sell(depot.tea, 1, :sachet)
-    depot.ravi.send(van.cancelling_newest())
+    van.cancel_newest()
     expect van.left()[1] == "Tea: 1 carton + 4 strips + 12 sachets"
   })
 }
@@ -37,7 +37,7 @@ test "a salesperson can't cancel a load, or touch another van's sales" {
   play(() => {
     depot = loaded_depot()
     van = depot.van_1
-    expect depot.ravi.send(van.cancelling_newest()) fails e
+    expect depot.ravi.send(van.cancelling(van.entries()[0])) fails e
       and e.message == "Only a sale can be cancelled."
     van.sell(depot.tea, 1, :carton)
     expect depot.sita.send(van.cancelling_newest()) fails e and e.kind is :not_found

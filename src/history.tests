@@ -23,7 +23,7 @@ fn after_two_days() -> Depot {
   depot.van_1.start(tuesday)
   depot.van_2.start(tuesday)
   depot.van_1.sell(depot.tea, 2, :strip, date: tuesday)
-  depot.ravi.send(depot.van_1.cancelling_newest(date: tuesday))
+  depot.van_1.cancel_newest(date: tuesday)
   depot.van_1.close([row_of(depot.shampoo, 1, 50, 0), row_of(depot.tea, 0, 6, 0)], date: tuesday)
   depot.van_2.close_as_booked(date: tuesday)
   depot
@@ -122,7 +122,7 @@ test "a month has its sales, and one day's excess cash doesn't offset another's 
     depot = loaded_depot()
     van = depot.van_1
     van.sell(depot.tea, 1, :carton)
-    depot.ravi.send(van.cancelling_newest())
+    van.cancel_newest()
     _ = depot.ravi.send(van.selling(depot.tea, 1, :carton, payment: :upi))
     tea_left = row_of(depot.tea, 1, 0, 0)
     depot.kiran.send(van.closing([row_of(depot.shampoo, 3, 2, 5), tea_left], 5))
@@ -178,7 +178,7 @@ test "a carton that only a cancelled sale needed wasn't opened for sales, whatev
     van.sell(depot.tea, 1, :strip)
     tab = depot.kiran.open_tab("/")
     expect opened_on_card(tab) == "1 carton"
-    depot.ravi.send(van.cancelling_newest())
+    van.cancel_newest()
     expect opened_on_card(tab) == "0 cartons"
 
     tab.click("See Van 1's book")

@@ -287,7 +287,7 @@ test "whatever happens, a sheet is refused just if others have moved its product
         }
         :sell_tea_and_cancel => {
           van.sell(depot.tea, 1, :carton)
-          depot.ravi.send(van.cancelling_newest())
+          van.cancel_newest()
         }
         :send(sheet, choice) => {
           tab = tabs[Int(sheet)]

@@ -120,7 +120,7 @@ test "each van's card follows its day, from loading to closing" with test_tabs {
     van.sell(depot.tea, 1, :strip)
     van.sell(depot.shampoo, 1, :carton)
     van.sell(depot.shampoo, 1, :sachet)
-    depot.ravi.send(van.cancelling_newest())
+    van.cancel_newest()
     tab = depot.kiran.open_tab("/")
     expect tab.texts(css(".badge")) == ["Open today", "Not loaded yet"]
     expect tab.texts(css("dd")) == ["2", "1 carton", "3 cartons"]

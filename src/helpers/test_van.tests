@@ -12,7 +12,7 @@ import ../../share/restocking { Restocked }
 import ../bills
 import ../closing { Expected }
 import ../days { Book }
-import ../entries
+import ../entries { ShownEntry }
 import ../loading
 import ../sales
 import ../state { Note }
@@ -132,14 +132,33 @@ pub fn TestVan.bill_text(self, number: Int) -> List<Text> {
   items + [money.text(bill.summary.total)]
 }
 
-// The call that would cancel the van's newest entry, along with the rest of its bill.
-pub fn TestVan.cancelling_newest(self, date: Date = monday) -> ExportCall<()> {
-  newest = copy @keeper.send(Server.entries.list(@id, date))[0]
-  if newest.movement is :sale(sale) and sale.bill is some(number) {
+// ## Cancelling
+
+// The newest come first.
+pub fn TestVan.entries(self, date: Date = monday) -> List<ShownEntry> {
+  @keeper.send(Server.entries.list(@id, date))
+}
+
+// The sales that haven't been cancelled, newest first.
+pub fn TestVan.standing_sales(self, date: Date = monday) -> List<ShownEntry> {
+  @entries(date).filter(entry => entry.movement is :sale(sale) and sale.cancelled is none)
+}
+
+// The call that would cancel this entry, along with the rest of its bill if it has one.
+pub fn TestVan.cancelling(self, entry: ShownEntry, date: Date = monday) -> ExportCall<()> {
+  if entry.movement is :sale(sale) and sale.bill is some(number) {
     return Server.bills.cancel(@id, date, number)
   }
 
-  Server.entries.cancel_sale(@id, date, newest.product_id, newest.id)
+  Server.entries.cancel_sale(@id, date, entry.product_id, entry.id)
+}
+
+pub fn TestVan.cancelling_newest(self, date: Date = monday) -> ExportCall<()> {
+  @cancelling(@standing_sales(date)[0], date: date)
+}
+
+pub fn TestVan.cancel_newest(self, date: Date = monday) {
+  @seller.send(@cancelling_newest(date: date))
 }
 
 // ## Closing
