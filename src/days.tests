@@ -4,8 +4,6 @@ import server/scenarios { wait }
 import ../share/billing { Payment }
 import ../share/findings
 import ../share/packs { Stock, Unit }
-import ./bills
-import ./entries
 import ./helpers/depot { Depot, loaded_depot }
 import ./helpers/test_van { monday, row_of }
 import ./main { play }

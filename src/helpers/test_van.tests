@@ -163,6 +163,8 @@ pub fn TestVan.cancel_newest(self, date: Date = monday) {
 
 // ## Closing
 
+pub const day_is_closed = "The storekeeper has closed this day, so nothing in it can change."
+
 pub fn seen_in(book: Book) -> Seen<Expected> {
   Seen.of(Expected { lines: book.lines, takings: book.takings })
 }
