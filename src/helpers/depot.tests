@@ -51,6 +51,10 @@ pub fn loaded_depot() -> Depot {
   depot
 }
 
+// What Van 1 has left then, and after `patils_order`.
+pub const as_loaded: List<Text> = ["Shampoo: 3 cartons + 2 strips + 5 sachets", "Tea: 2 cartons"]
+pub const after_patil: List<Text> = ["Shampoo: 2 cartons + 1 sachet", "Tea: 1 carton + 3 strips"]
+
 // Van 1's Monday has Patil's cash bill, one by UPI, one on credit, and a cash bill that opened a
 // carton of shampoo and was cancelled.
 pub fn depot_with_bills() -> Depot {

@@ -10,6 +10,18 @@ pub fn add_item(tab: BrowserTab, product: Str) {
   tab.click(css("[role=option]", text: product))
 }
 
+// Types in Patil's order, and leaves Tea's controls showing.
+pub fn type_patils_order(tab: BrowserTab) {
+  tab.click("Sell Shampoo")
+  tab.click("Mix units")
+  tab.click("One more carton")
+  tab.click("One more strip")
+  tab.type("Sachets", "4")
+  add_item(tab, "Tea")
+  tab.click("One more")
+  tab.type("Shop, if you like", "Patil Kirana")
+}
+
 // ## The count
 
 pub const cash_field = "Cash handed in, ₹"

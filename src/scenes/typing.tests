@@ -1,14 +1,14 @@
 // What's typed into a bill or a count is saved as it was typed, and only when that's asked for.
 import test_tabs { BrowserTab, css }
 import server/scenarios
-import ../share/billing { Takings }
-import ../share/handover { Order }
-import ../share/packs { Stock, Unit }
-import ./bills
-import ./helpers/depot { loaded_depot }
-import ./helpers/screens { add_item }
-import ./helpers/test_van { monday, row_of }
-import ./main { play }
+import ../../share/billing { Takings }
+import ../../share/handover { Order }
+import ../../share/packs { Stock, Unit }
+import ../bills
+import ../helpers/depot { loaded_depot }
+import ../helpers/screens { add_item }
+import ../helpers/test_van { monday, row_of }
+import ../main { play }
 
 with scenarios, test_tabs
 
