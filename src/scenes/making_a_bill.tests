@@ -205,23 +205,6 @@ test "a cash sale of one carton takes three taps, even with no price" with test_
   })
 }
 
-test "a figure that doesn't read isn't sold as 0, and Enter in the search records nothing"
-    with test_tabs {
-  play(() => {
-    depot = loaded_depot()
-    tab = depot.ravi.open_tab("/")
-    tab.click("Sell Tea")
-    tab.type("Add a product", "soap")
-    tab.press_in("Add a product", "enter")
-    expect depot.van_1.left() == as_loaded
-
-    tab.click("Mix units")
-    tab.type("Sachets", each("1.5", "-1"))
-    tab.press_in("Sachets", "enter")
-    expect depot.van_1.left() == as_loaded
-  })
-}
-
 test "a new price stops a bill once, whether or not the page has had it, and what was typed stays"
     with test_tabs {
   play(() => {

@@ -5,7 +5,7 @@ import ../../share/billing { Takings }
 import ../../share/handover { Order }
 import ../../share/packs { Stock, Unit }
 import ../bills
-import ../helpers/depot { loaded_depot }
+import ../helpers/depot { as_loaded, loaded_depot }
 import ../helpers/screens { add_item }
 import ../helpers/test_van { monday, row_of }
 import ../main { play }
@@ -15,6 +15,24 @@ with scenarios, test_tabs
 // All that a bill's item says, apart from its controls.
 fn item_text(tab: BrowserTab, product: Str) -> List<Text> {
   tab.texts(css(".item[aria-label='{product}'] :is(hgroup p, .amount, .advice li, .danger)"))
+}
+
+test "a figure that doesn't read isn't sold as 0" {
+  play(() => {
+    depot = loaded_depot()
+    tab = depot.ravi.open_tab("/")
+    tab.click("Sell Tea")
+    tab.click("Mix units")
+    expect tab.is_enabled("Record the bill")
+
+    typed = each("1.5", "-1")
+    tab.type("Sachets", typed)
+    expect tab.is_disabled("Record the bill")
+    expect item_text(tab, "Tea")[1..]
+      == ["Check “{typed}” under Sachets. Enter a whole number, or clear it."]
+    tab.press_in("Sachets", "enter")
+    expect depot.van_1.left() == as_loaded and tab.value("Sachets") == typed
+  })
 }
 
 test "a figure that doesn't read holds up the bill until it's mended, though an item is added" {
@@ -232,6 +250,17 @@ test "Enter in a field records nothing, and picks a shop only if it's highlighte
     tab.press_in("Record the bill", "enter")
     expect van.bill_text(2).last() == "₹14.00"
     expect van.book().takings == Takings { credit: 121_50, bills_made: 2 }
+  })
+}
+
+test "Enter in a search that finds no product records nothing" {
+  play(() => {
+    depot = loaded_depot()
+    tab = depot.ravi.open_tab("/")
+    tab.click("Sell Tea")
+    tab.type("Add a product", "soap")
+    tab.press_in("Add a product", "enter")
+    expect depot.van_1.left() == as_loaded
   })
 }
 
