@@ -1,8 +1,10 @@
 import test_tabs { css }
 import server/scenarios
 import ./helpers/depot { depot_with_bills, loaded_depot }
+import ./helpers/sample_products { tea }
 import ./helpers/test_van { monday }
 import ./main { play }
+import ./products { ProductDetails }
 
 with scenarios
 
@@ -106,5 +108,24 @@ test "a bill is opened to show the shop, and can be cancelled from there" with t
     tab.click("Done")
     expect tab.texts(css(".takings dd"))[0] == "₹0.00"
       and not tab.is_visible("1 item had no price.")
+  })
+}
+
+test "a closed day's bill has its product's and its van's new names, and its old total"
+    with test_tabs {
+  play(() => {
+    depot = loaded_depot()
+    van = depot.van_1
+    van.sell(depot.tea, 1, :strip)
+    van.close_as_booked()
+    renaming = calls.Edit.of(tea, ProductDetails { ..tea, name: "Chai" })
+    _ = depot.kiran.send(Server.products.update(depot.tea, renaming))
+    van.update(details => details.name = "Van 9")
+
+    tab = depot.ravi.open_tab("/")
+    tab.click("Bills")
+    tab.click("Bill 1")
+    expect tab.texts(css(".receipt hgroup p, .receipt li, .total"))
+      == ["Van 9 · Mon 1 Mar", "Chai 1 strip × ₹107.50 ₹107.50", "Total Cash ₹108.00"]
   })
 }

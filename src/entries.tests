@@ -80,3 +80,21 @@ test "the entries are listed newest first, and a sale is struck out when it's ca
     expect tab.texts(css(".tile"))[3..] == ["1 carton", "4 strips", "12 sachets"]
   })
 }
+
+test "the entries can be searched by shop or by product" with test_tabs {
+  play(() => {
+    depot = loaded_depot()
+    depot.van_1.sell(depot.tea, 1, :strip, shop: "Patil Kirana")
+    depot.van_1.sell(depot.shampoo, 1, :strip, shop: "Balaji Stores")
+    tab = depot.ravi.open_tab("/")
+    tab.click("Entries")
+    shown = css("tbody td:nth-child(-n+2)")
+    tab.type("Find a product or a shop", "patil")
+    wait(1s)
+    expect tab.texts(shown) == ["Tea", "Sold 1 strip Opened 1 carton"]
+    tab.type("Find a product or a shop", "shampoo")
+    wait(1s)
+    expect tab.texts(shown)
+      == ["Shampoo", "Sold 1 strip", "Shampoo", "Loaded 3 cartons + 2 strips + 5 sachets"]
+  })
+}

@@ -5,7 +5,8 @@ import server/scenarios { becomes_true, wait }
 import ../share/packs { Packing }
 import ./helpers/depot { Depot, loaded_depot, new_depot }
 import ./helpers/sample_products { add_product, tea }
-import ./helpers/test_van { monday, row_of }
+import ./helpers/screens { last_question, no_way_back, open_count }
+import ./helpers/test_van { monday, row_of, tuesday }
 import ./main { play }
 import ./products { ProductDetails }
 
@@ -43,6 +44,15 @@ test "if one row of a load is refused, none of it is saved" {
     rows = [row_of(depot.tea, 1, 0, 0), row_of(depot.shampoo, 99_999_999, 0, 0)]
     expect depot.van_1.load(rows) fails e
       and e.message == "That's more Shampoo than a van can hold."
+    expect depot.van_1.left()[1] == "Tea: 2 cartons"
+  })
+}
+
+test "an unload is refused whole if it has a product that was never loaded" {
+  play(() => {
+    depot = loaded_depot()
+    rows = [row_of(depot.tea, 1, 0, 0), row_of(add_product(depot.kiran, "Soap"), 1, 0, 0)]
+    expect depot.van_1.unload(rows) fails e and e.message == "That product isn't on the van."
     expect depot.van_1.left()[1] == "Tea: 2 cartons"
   })
 }
@@ -148,6 +158,23 @@ test "a storekeeper takes back what was loaded by mistake" with test_tabs {
     tab.type("Cartons of Tea", "1")
     tab.click("Unload the van")
     expect tab.texts(css(".tile.carton")) == ["3 cartons", "1 carton"]
+  })
+}
+
+test "a van that has been emptied is closed with nothing typed, and starts with nothing"
+    with test_tabs {
+  play(() => {
+    depot = loaded_depot()
+    van = depot.van_1
+    van.unload([row_of(depot.shampoo, 3, 2, 5), row_of(depot.tea, 2, 0, 0)])
+    expect depot.kiran.open_tab("/vans/{van.id}/{monday}/unload").is_visible("The van is empty.")
+
+    tab = open_count(van)
+    expect last_question(tab) == ["The count matches the book.", no_way_back]
+    tab.click("Close it")
+    van.start(tuesday)
+    expect van.left(date: tuesday).is_empty()
+    expect depot.ravi.open_tab("/").is_visible("Nothing has been loaded yet.")
   })
 }
 

@@ -6,7 +6,7 @@ import ../../share/money { Prices, tea_prices }
 import ../../share/packs { Stock }
 import ../helpers/depot { after_patil, as_loaded, loaded_depot }
 import ../helpers/sample_products { add_product }
-import ../helpers/screens { type_patils_order }
+import ../helpers/screens { add_item, type_patils_order }
 import ../helpers/test_van { row_of }
 import ../main { play }
 import ../sales
@@ -65,6 +65,22 @@ test "a carton that can only be made up of loose strips comes with a warning" wi
     ]
     tab.click("Record the bill")
     expect tab.is_visible("None left") and not tab.is_visible("Sell Tea")
+  })
+}
+
+test "strips that partly go as sachets come with a warning" with test_tabs {
+  play(() => {
+    depot = loaded_depot()
+    depot.van_1.load([row_of(depot.shampoo, 0, 21, 11)])
+    tab = depot.ravi.open_tab("/")
+    tab.click("Sell Shampoo")
+    expect advice_for(tab, "24", "Strips") == [
+      "Don't open anything",
+      "Hand over 23 strips + 16 sachets",
+      "Tell the shop that it won't all be in sealed strips.",
+      "That leaves 3 cartons.",
+    ]
+    expect tab.texts(css(".amount")) == ["₹336.00"]
   })
 }
 
@@ -167,6 +183,27 @@ test "before recording, the salesperson sees each item's advice and amount, and 
   })
 }
 
+test "Mix keeps the figure that was typed, under its own unit" with test_tabs {
+  play(() => {
+    tab = loaded_depot().ravi.open_tab("/")
+    tab.click("Sell Shampoo")
+    tab.type("How many", "3")
+    tab.click("Mix units")
+    expect tab.value("Strips") == "3" and tab.value("Cartons") == ""
+    tab.type("Sachets", "6")
+    expect draft_text(tab) == [
+      "Shampoo",
+      "₹47.40",
+      "Open 1 carton",
+      "Open 1 strip",
+      "Hand over 3 strips + 6 sachets",
+      "Round-off −₹0.40",
+      "Total Cash ₹47.00",
+    ]
+    expect tab.is_visible("That leaves 2 cartons + 22 strips + 15 sachets.")
+  })
+}
+
 test "items can be changed and dropped, and a bill on credit needs its shop" with test_tabs {
   play(() => {
     depot = loaded_depot()
@@ -189,6 +226,19 @@ test "items can be changed and dropped, and a bill on credit needs its shop" wit
     tab.type("Shop", "Balaji")
     tab.click("Record the bill")
     expect depot.van_1.book().takings == billing.Takings { credit: 3_60, bills_made: 1 }
+  })
+}
+
+test "a bill that's thrown away leaves the van as it was" with test_tabs {
+  play(() => {
+    depot = loaded_depot()
+    tab = depot.ravi.open_tab("/")
+    tab.click("Sell Shampoo")
+    add_item(tab, "Tea")
+    tab.press("escape")
+    tab.click("Throw it away")
+    expect not tab.is_visible("Record the bill")
+    expect depot.van_1.book().takings.bills_made == 0 and depot.van_1.left() == as_loaded
   })
 }
 
