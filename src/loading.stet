@@ -8,7 +8,7 @@ import ../share/packs { Stock }
 import ../share/restocking { Restocked }
 import ./access { Permit }
 import ./days
-import ./state { State }
+import ./state { Movement, State }
 
 export mutation load(
   user: User,
@@ -23,20 +23,7 @@ export mutation load(
   claim if succeeds { has_missed_nothing(rows, seen, old db, van_id, date) }
 
   permit = access.permit(db, user, :keep_stock, van_id)
-  _ = permit.open_day(db, date)
-  check_as_seen(db, permit, date, rows, seen)
-  for row in filled_in(rows) {
-    invariant db.only_restocked(old db, (van_id, date))
-    invariant db.only_added_entries(old db, (van_id, date), tx.user_id)
-    invariant if (old db).is_balanced() { db.is_balanced() }
-
-    spec before = db
-    load_product(edit db, edit tx, permit, date, row)
-    proof state.restock_one(old db, before, db, (van_id, date, row.product_id))
-    proof state.add_more(old db, before, db, (van_id, date), tx.user_id)
-  }
-
-  proof state.leave_bills_alone(old db, db)
+  restock(edit db, edit tx, permit, date, :load, rows, seen)
 }
 
 export mutation unload(
@@ -52,17 +39,42 @@ export mutation unload(
   claim if succeeds { has_missed_nothing(rows, seen, old db, van_id, date) }
 
   permit = access.permit(db, user, :keep_stock, van_id)
+  restock(edit db, edit tx, permit, date, :unload, rows, seen)
+}
+
+type Direction = load | unload
+
+fn restock(
+  edit db: State,
+  edit tx: Tx,
+  permit: Permit,
+  date: Date,
+  direction: Direction,
+  rows: [Goods],
+  seen: Restocked,
+) {
+  spec day = (permit.van_id, date)
+  claim if succeeds { has_missed_nothing(rows, seen, old db, permit.van_id, date) }
+  claim if succeeds {
+    not (old db).is_closed(permit.van_id, date)
+      and db.only_restocked(old db, day)
+      and db.only_added_entries(old db, day, tx.user_id)
+  }
+
+  claim if succeeds and (old db).is_balanced() { db.is_balanced() }
+  claim if succeeds and (old db).has_whole_bills() { db.has_whole_bills() }
+
   _ = permit.open_day(db, date)
   check_as_seen(db, permit, date, rows, seen)
   for row in filled_in(rows) {
-    invariant db.only_restocked(old db, (van_id, date))
-    invariant db.only_added_entries(old db, (van_id, date), tx.user_id)
+    invariant db.only_restocked(old db, day)
+    invariant db.only_added_entries(old db, day, tx.user_id)
     invariant if (old db).is_balanced() { db.is_balanced() }
 
     spec before = db
-    unload_product(edit db, edit tx, permit, date, row)
-    proof state.restock_one(old db, before, db, (van_id, date, row.product_id))
-    proof state.add_more(old db, before, db, (van_id, date), tx.user_id)
+    restock_product(edit db, edit tx, permit, date, direction, row)
+    proof state.restock_one(old db, before, db, (permit.van_id, date, row.product_id))
+    proof state.add_more(old db, before, db, day, tx.user_id)
   }
 
   proof state.leave_bills_alone(old db, db)
@@ -108,7 +120,14 @@ fn filled_in(rows: [Goods]) -> List<Goods> {
   filled
 }
 
-fn load_product(edit db: State, edit tx: Tx, permit: Permit, date: Date, row: Goods) {
+fn restock_product(
+  edit db: State,
+  edit tx: Tx,
+  permit: Permit,
+  date: Date,
+  direction: Direction,
+  row: Goods,
+) {
   spec key = (permit.van_id, date, row.product_id)
   claim if succeeds {
     db.lines.differs_only_at(old db.lines, key) and db.has_restocked(old db, key)
@@ -120,41 +139,35 @@ fn load_product(edit db: State, edit tx: Tx, permit: Permit, date: Date, row: Go
 
   claim if succeeds and (old db).is_balanced() { db.is_balanced() }
 
+  on_van = permit.line(db, date, row.product_id)
+  (line, movement) = match direction {
+    :load => (loaded(db, on_van, row), Movement.load(row.stock()))
+    :unload => (unloaded(db, on_van, row), Movement.unload(row.stock()))
+  }
+
+  prove state.move_together(db.line_at(key), line, none, movement)
+  proof state.restock_without_recounting(db, key, line, movement)
+  _ = permit.record(edit db, edit tx, date, row.product_id, movement, line)
+}
+
+// A product's first load of the day may be what starts its line.
+fn loaded(db: State, on_van: Line?, row: Goods) -> Line {
   product = db.products.get(row.product_id) else fail calls.invalid("There's no such product.")
   if product.is_retired {
     fail calls.invalid("{product.name} is retired, so it can't be loaded.")
   }
 
-  on_van = permit.line(db, date, row.product_id) else Line(product.packing, Stock {})
-  loaded = on_van.after_loading(row.stock())
+  line = on_van else Line(product.packing, Stock {})
+  line.after_loading(row.stock())
     else fail calls.invalid("That's more {product.name} than a van can hold.")
-  prove state.move_together(db.line_at(key), loaded, none, :load(row.stock()))
-  proof state.restock_without_recounting(db, key, loaded, :load(row.stock()))
-  _ = permit.record(edit db, edit tx, date, row.product_id, :load(row.stock()), loaded)
 }
 
-fn unload_product(edit db: State, edit tx: Tx, permit: Permit, date: Date, row: Goods) {
-  spec key = (permit.van_id, date, row.product_id)
-  claim if succeeds {
-    db.lines.differs_only_at(old db.lines, key) and db.has_restocked(old db, key)
-  }
-
-  claim if succeeds {
-    db.only_added_entries(old db, (permit.van_id, date), tx.user_id)
-  }
-
-  claim if succeeds and (old db).is_balanced() { db.is_balanced() }
-
-  on_van =
-    permit.line(db, date, row.product_id) else fail calls.invalid("That product isn't on the van.")
-  unloaded = on_van.after_unloading(row.stock()) else {
+fn unloaded(db: State, on_van: Line?, row: Goods) -> Line {
+  line = on_van else fail calls.invalid("That product isn't on the van.")
+  line.after_unloading(row.stock()) else {
     name = days.product_name(db, row.product_id)
     fail calls.invalid(
-      "The van has {on_van.left.text()} of {name}, so {row.stock().text()} can't come off."
+      "The van has {line.left.text()} of {name}, so {row.stock().text()} can't come off."
     )
   }
-
-  prove state.move_together(db.line_at(key), unloaded, none, :unload(row.stock()))
-  proof state.restock_without_recounting(db, key, unloaded, :unload(row.stock()))
-  _ = permit.record(edit db, edit tx, date, row.product_id, :unload(row.stock()), unloaded)
 }
