@@ -1,5 +1,5 @@
 // What the page and the server both need to know about a bill.
-import calls { CallError }
+import calls
 import ./handover { Order }
 import ./money { Cash, Paise, Prices }
 import ./packs { Stock }
@@ -14,17 +14,13 @@ pub table Payment | title: Str {
 pub data Offer { stock: Stock, prices: Prices? }
 
 // Has a sentence for each thing that's different `now`.
-pub fn Offer.changes(self, now: Offer, product: Str) -> Text {
+pub fn Offer.changes(self, now: Offer, product: Str) -> List<Text> {
   claim result.is_empty() == (self == now)
 
-  var said = ""
-  if @stock != now.stock { said.add("The van's stock of {product} has just changed. ") }
-  if @prices != now.prices { said.add("The prices of {product} have just changed. ") }
+  var said = List<Text>()
+  if @stock != now.stock { said.push("The van's stock of {product} has just changed.") }
+  if @prices != now.prices { said.push("The prices of {product} have just changed.") }
   said
-}
-
-pub fn out_of_date(changes: Str) -> CallError {
-  calls.invalid("{changes}Check the bill, and try again.").with_code("changed_elsewhere")
 }
 
 // An item of a bill that hasn't been recorded yet.

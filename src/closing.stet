@@ -7,6 +7,7 @@ import ../share/goods { Goods }
 import ../share/india
 import ../share/line { Line }
 import ../share/money { Cash }
+import ../share/refusals
 import ./access { Permit }
 import ./days { NamedLine }
 import ./state { Closing, Day, LineKey, Stamp, State }
@@ -72,8 +73,7 @@ spec fn are_distinct(counts: [Goods]) -> Bool {
   }
 }
 
-// A line takes one row, so any other row's goods would be lost. This names every such product,
-// once.
+// A line takes one row, so any other row's goods would be lost.
 fn check_rows(db: State, permit: Permit, date: Date, counts: [Goods]) {
   claim if succeeds {
     are_distinct(counts) and every row in counts {
@@ -81,18 +81,18 @@ fn check_rows(db: State, permit: Permit, date: Date, counts: [Goods]) {
     }
   }
 
-  var listed = Set<Text>(), faults = Set<Text>()
+  var listed = Set<Text>(), faults = List<Text>()
   for row in counts {
     if not row.stock().is_empty() and permit.line(db, date, row.product_id) is none {
-      faults.add("{name_in(db, row)} isn't in this day's book.")
+      faults.push("{name_in(db, row)} isn't in this day's book.")
     } else if listed.has(row.product_id) {
-      faults.add("{name_in(db, row)} is counted more than once.")
+      faults.push("{name_in(db, row)} is counted more than once.")
     }
 
     listed.add(row.product_id)
   }
 
-  if not faults.is_empty() { fail calls.invalid(faults.keys().join(" ")) }
+  if not faults.is_empty() { fail calls.invalid(refusals.text(faults)) }
 }
 
 fn name_in(db: State, row: Goods) -> Text {

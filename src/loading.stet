@@ -95,20 +95,14 @@ spec fn has_missed_nothing(
   }
 }
 
-// Someone else may have entered these same goods. This names every such product, once.
+// Someone else may have entered these same goods.
 fn check_as_seen(db: State, permit: Permit, date: Date, rows: [Goods], seen: Restocked) {
   claim succeeds == has_missed_nothing(rows, seen, db, permit.van_id, date)
 
-  var changes = Map<Text, Text>()
-  for row in rows {
-    if row.stock().is_empty() { continue }
-    line = permit.line(db, date, row.product_id) else continue
-    if restocking.has_changed(seen, row.product_id, line) {
-      changes[row.product_id] = restocking.change_text(days.product_name(db, row.product_id), line)
-    }
+  missed = restocking.missed_lines(rows, seen, id => permit.line(db, date, id))
+  if not missed.is_empty() {
+    fail restocking.refusal(missed.map((id, line) => (days.product_name(db, id), line)))
   }
-
-  if not changes.is_empty() { fail restocking.out_of_date(changes.values()) }
 }
 
 fn filled_in(rows: [Goods]) -> List<Goods> {

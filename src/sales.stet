@@ -4,6 +4,7 @@ import time { Date }
 import server/backend { Tx, User }
 import ../share/billing { NewItem, Offer, Payment }
 import ../share/india
+import ../share/refusals
 import ./access { Permit }
 import ./days
 import ./names
@@ -76,26 +77,27 @@ fn check_is_complete(wanted: [NewItem], shop: Str, payment: Payment) {
 }
 
 // The van has to have enough, and to be as the salesperson had `seen` it, or else what they were
-// told to hand over and to charge may be wrong. This names every such product, so that one look
-// will do.
+// told to hand over and to charge may be wrong.
 fn check_against_van(db: State, permit: Permit, date: Date, wanted: [NewItem]) {
-  var lacking = "", changes = ""
+  var lacking = List<Text>(), changes = List<Text>()
   for NewItem { product_id, order, seen } in wanted {
     product = db.products.get(product_id) else fail calls.invalid("There's no such product.")
     on_van = permit.line(db, date, product_id) else {
-      lacking.add("{product.name} isn't on the van. ")
+      lacking.push("{product.name} isn't on the van.")
       continue
     }
 
     changed = seen.changes(Offer { stock: on_van.left, prices: product.prices }, product.name)
-    changes.add(changed)
+    changes.extend(changed)
     if changed.is_empty() and on_van.after_selling(order) is none {
-      lacking.add("There isn't enough {product.name}. The van has {on_van.left.text()}. ")
+      lacking.push("There isn't enough {product.name}. The van has {on_van.left.text()}.")
     }
   }
 
-  if not changes.is_empty() { fail billing.out_of_date(lacking + changes) }
-  if not lacking.is_empty() { fail calls.invalid(lacking.trim()) }
+  if not changes.is_empty() { fail refusals.out_of_date(:bill, lacking + changes) }
+
+  // The first product's name may have been typed with a space before it.
+  if not lacking.is_empty() { fail calls.invalid(refusals.text(lacking).trim()) }
 }
 
 fn sell_items(

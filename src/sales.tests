@@ -200,6 +200,28 @@ test "a bill for too much of two products names both" {
   })
 }
 
+test "a bill's refusal gives what's lacking, and then what has changed" {
+  play(() => {
+    depot = loaded_depot()
+    van = depot.van_1
+    items = [
+      van.item(depot.shampoo, Stock { strips: 1 }),
+      van.item(depot.tea, Stock { cartons: 9 }),
+    ]
+    van.sell(depot.shampoo, 1, :sachet)
+    depot.reprice(depot.shampoo, none)
+    expect depot.ravi.send(van.billing(items)) fails e
+      and e.code == "changed_elsewhere"
+      and e.message
+        == [
+          "There isn't enough Tea. The van has 2 cartons.",
+          "The van's stock of Shampoo has just changed.",
+          "The prices of Shampoo have just changed.",
+          "Check the bill, and try again.",
+        ].join(" ")
+  })
+}
+
 type Fault = all_there_is | too_much | out_of_date | never_loaded
 
 test "whatever is wrong with a bill's items, the refusal names each of those, and no other" {

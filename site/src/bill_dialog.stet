@@ -7,6 +7,7 @@ import widgets/toasts
 import ../../share/billing { NewItem, Offer, Payment }
 import ../../share/handover { Handover }
 import ../../share/money
+import ../../share/refusals
 import ../../src/days { Book, NamedLine }
 import ../../src/sales
 import ./item_editor { Advice, DraftItem, NoOrder, Quantities }
@@ -25,7 +26,7 @@ fn new_item(book: Book, product_id: Str) -> DraftItem {
   DraftItem { product_id, seen: offer_of(book, product_id) }
 }
 
-fn changes_to(book: Book, draft: DraftItem) -> Text {
+fn changes_to(book: Book, draft: DraftItem) -> List<Text> {
   draft.seen.changes(offer_of(book, draft.product_id), line_of(book, draft.product_id).product)
 }
 
@@ -60,19 +61,17 @@ pub view BillDialog(book: Book, first_product_id: Text, on.close) {
   // since nobody may have noticed. Either way it has then been named, and doesn't stop the next
   // press.
   fn record() {
-    changes = @items.map(draft => changes_to(book, draft)).join("")
+    changes = @items.flat_map(draft => changes_to(book, draft))
     if not changes.is_empty() {
       go_by(book)
-      fail billing.out_of_date(changes)
+      fail refusals.out_of_date(:bill, changes)
     }
 
     (wanted, summary) = (@ready.map(it => it.item), "{money.text(@total)}. {reminder(@ready)}")
     number = await Server.sales.sell(
       book.van_id, book.date, wanted, @shop, @payment,
     ) catch refusal {
-      if refusal.code == "changed_elsewhere" {
-        go_by(await Server.days.book(book.van_id, book.date))
-      }
+      if refusals.is_out_of_date(refusal) { go_by(await Server.days.book(book.van_id, book.date)) }
 
       fail refusal
     }

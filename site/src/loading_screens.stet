@@ -1,9 +1,11 @@
 // The storekeeper's forms for putting goods on a van and taking them off.
+import calls { CallError }
 import router
 import time { Date }
 import widgets/toasts
 import ../../share/goods { Goods }
 import ../../share/packs { Unit }
+import ../../share/refusals
 import ../../share/restocking { Restocked }
 import ../../src/days { Book }
 import ../../src/loading
@@ -67,14 +69,12 @@ fn restocked_in(book: Book) -> Restocked {
   Map.of(book.lines, it => (it.product_id, it.line.restocked()))
 }
 
-fn changes_under(sheet: Sheet, book: Book) -> List<Text> {
-  moved =
-    Set.of(sheet.rows.filter(row => not row.stock().is_empty()).map(row => copy row.product_id))
-  book.lines
-    .filter(
-      it => moved.has(it.product_id) and restocking.has_changed(sheet.seen, it.product_id, it.line)
-    )
-    .map(it => restocking.change_text(it.product, it.line))
+// The server's refusal, as it would be for this book.
+fn refusal_for(sheet: Sheet, book: Book) -> CallError {
+  lines = Map.of(book.lines, it => (it.product_id, it.line))
+  missed = restocking.missed_lines(sheet.rows, sheet.seen, id => lines.get(id))
+  named = book.lines.filter(it => missed.has(it.product_id))
+  restocking.refusal(named.map(it => (it.product, it.line)))
 }
 
 // `children` is shown if there are no choices.
@@ -88,10 +88,10 @@ view GoodsForm(book: Book, verb: Str, choices: List<Choice>, children: view(), o
   fn send(rows: List<Goods>) {
     sheet = Sheet { rows, seen: @seen }
     await on.send(sheet) catch refusal {
-      if refusal.code != "changed_elsewhere" { fail refusal }
+      if not refusals.is_out_of_date(refusal) { fail refusal }
       latest = await Server.days.book(book.van_id, book.date)
       @seen = restocked_in(latest)
-      fail restocking.out_of_date(changes_under(sheet, latest))
+      fail refusal_for(sheet, latest)
     }
   }
 
