@@ -5,39 +5,40 @@ import ./money { Paise }
 import ./packs { Count, Stock }
 
 pub data Findings {
-  needless_cartons: Count = 0,   // opened although the book didn't ask for it
-  cancelled_cartons: Count = 0,  // opened by the book, but only a cancelled sale needed them
+  unasked_cartons: Count = 0,  // opened although the book didn't ask for it
+  spare_cartons: Count = 0,    // the line's spare cartons, less any that the count lets off
   needless_strips: Count = 0,
   extra_sealed_cartons: Count = 0,
   extra_whole_strips: Count = 0,
   surplus: Int = 0,  // in sachets, and negative if the van is short
 }
 
-pub fn Findings.cartons_opened_without_need(self) -> Int { @needless_cartons + @cancelled_cartons }
+// What the screens call "opened without need".
+pub fn Findings.needless_cartons(self) -> Int { @unasked_cartons + @spare_cartons }
 
 fn Findings.is_serious(self) -> Bool {
-  @cartons_opened_without_need() > 0 or @extra_sealed_cartons > 0 or @surplus != 0
+  @needless_cartons() > 0 or @extra_sealed_cartons > 0 or @surplus != 0
 }
 
 pub fn compare(line: Line, counted: Stock) -> Findings {
   claim result.surplus == counted.total(line.packing) - line.left.total(line.packing)
 
   // Nobody is blamed for a van that matches its book, except for its spare cartons.
-  claim if counted == line.left { result == Findings { cancelled_cartons: line.spare_cartons } }
+  claim if counted == line.left { result == Findings { spare_cartons: line.spare_cartons } }
 
   // And if it doesn't match, something is always said.
   claim if counted != line.left { result != Findings {} }
 
   // Nobody is blamed for more cartons than have lost their seals.
-  claim 0 <= result.needless_cartons <= max(0, line.left.cartons - counted.cartons)
-  claim result.cancelled_cartons
+  claim 0 <= result.unasked_cartons <= max(0, line.left.cartons - counted.cartons)
+  claim result.spare_cartons
     <= max(0, line.spare_cartons - max(0, counted.cartons - line.left.cartons))
 
   // A spare carton is only let off if it's found sealed, or over half a carton's worth has gone.
   claim if counted.cartons <= line.left.cartons
       and 2 * (line.left.loose(line.packing) - counted.loose(line.packing))
         <= line.packing.sachets_per_carton() {
-    result.cancelled_cartons == line.spare_cartons
+    result.spare_cartons == line.spare_cartons
   }
 
   (packing, left) = (line.packing, line.left)
@@ -45,8 +46,8 @@ pub fn compare(line: Line, counted: Stock) -> Findings {
   extra_loose = counted.loose(packing) - left.loose(packing)
   extra_sealed_cartons = max(0, counted.cartons - left.cartons)
   Findings {
-    needless_cartons: packs_emptied(left.cartons - counted.cartons, extra_loose, carton_size),
-    cancelled_cartons: packs_emptied(
+    unasked_cartons: packs_emptied(left.cartons - counted.cartons, extra_loose, carton_size),
+    spare_cartons: packs_emptied(
       line.spare_cartons - extra_sealed_cartons,
       line.spare_cartons * carton_size + extra_loose,
       carton_size,
@@ -81,7 +82,7 @@ pub proof fn finds_what_was_opened(line: Line, counted: Stock, cartons: Count, s
   require counted.strips == line.left.strips + cartons * line.packing.strips_per_carton - strips
   require counted.sachets == line.left.sachets + strips * line.packing.sachets_per_strip
 
-  claim compare(line, counted).needless_cartons == cartons
+  claim compare(line, counted).unasked_cartons == cartons
   claim compare(line, counted).needless_strips == strips
   claim compare(line, counted).surplus == 0
 }
@@ -90,15 +91,14 @@ pub proof fn finds_what_was_opened(line: Line, counted: Stock, cartons: Count, s
 pub proof fn a_loss_is_only_a_shortage(line: Line, counted: Stock) {
   require line.left.has(counted) and counted != line.left
 
-  claim compare(line, counted).needless_cartons == 0 and compare(line, counted).needless_strips == 0
+  claim compare(line, counted).unasked_cartons == 0 and compare(line, counted).needless_strips == 0
   claim compare(line, counted).surplus < 0
 }
 
 // No carton counts both as opened for sales and as opened without need. Together they're no more
 // than the cartons that the book opened, and those that the count finds have lost their seals too.
 pub proof fn no_carton_counts_twice(line: Line, counted: Stock) {
-  spec in_all =
-    line.cartons_opened_for_sales() + compare(line, counted).cartons_opened_without_need()
+  spec in_all = line.cartons_opened_for_sales() + compare(line, counted).needless_cartons()
 
   claim in_all <= line.opened.cartons + max(0, line.left.cartons - counted.cartons)
 
@@ -118,7 +118,7 @@ pub data Tally {
 
 pub fn Tally.of(all: [Findings], cash_surplus: Paise) -> Tally {
   Tally {
-    needless_cartons: all.sum(found => found.cartons_opened_without_need()),
+    needless_cartons: all.sum(found => found.needless_cartons()),
     products_short: all.count(found => found.surplus < 0),
     products_over: all.count(found => found.surplus > 0),
     extra_sealed_cartons: all.sum(found => Int(found.extra_sealed_cartons)),

@@ -13,9 +13,9 @@ fn found(cartons: Count, strips: Count, sachets: Count) -> Findings {
 
 test "packs that were opened without need are found, though nothing is missing" {
   expect found(3, 2, 5) == Findings {}
-  expect found(2, 26, 5) == Findings { needless_cartons: 1 }
+  expect found(2, 26, 5) == Findings { unasked_cartons: 1 }
   expect found(3, 1, 21) == Findings { needless_strips: 1 }
-  expect found(1, 49, 21) == Findings { needless_cartons: 2, needless_strips: 1 }
+  expect found(1, 49, 21) == Findings { unasked_cartons: 2, needless_strips: 1 }
 }
 
 test "a strip that's whole, where the book has its sachets loose, is pointed out" {
@@ -26,8 +26,8 @@ test "a strip that's whole, where the book has its sachets loose, is pointed out
 test "a carton that has gone is a shortage, and one that's partly there was opened" {
   expect found(2, 2, 5) == Findings { surplus: -384 }
   expect found(2, 13, 5) == Findings { surplus: -208 }
-  expect found(2, 14, 5) == Findings { needless_cartons: 1, surplus: -192 }
-  expect found(1, 25, 5) == Findings { needless_cartons: 1, surplus: -400 }
+  expect found(2, 14, 5) == Findings { unasked_cartons: 1, surplus: -192 }
+  expect found(1, 25, 5) == Findings { unasked_cartons: 1, surplus: -400 }
 }
 
 test "extra loose goods don't mean that a pack was opened, if every pack is there" {
@@ -44,9 +44,9 @@ fn after_a_cancelled_sale() -> Line {
 
 test "a spare carton is pointed out, unless over half of it has gone" {
   line = after_a_cancelled_sale()
-  expect compare(line, line.left) == Findings { cancelled_cartons: 1 }
+  expect compare(line, line.left) == Findings { spare_cartons: 1 }
   expect compare(line, Stock { cartons: 1, strips: 14 })
-    == Findings { cancelled_cartons: 1, surplus: -192 }
+    == Findings { spare_cartons: 1, surplus: -192 }
   expect compare(line, Stock { cartons: 1, strips: 13 }) == Findings { surplus: -208 }
 }
 

@@ -144,14 +144,14 @@ pub fn Line.could_hold(self, count: Stock) -> Bool {
 pub proof fn a_count_makes_no_new_packs(line: Line, count: Stock) {
   require line.could_hold(count)
 
-  // Spare cartons may have been opened, which is the only way to get more strips.
-  spec spare_cartons =
+  // The cartons that weren't found may have been opened, which is the only way to get more strips.
+  spec cartons_gone =
     line.brought_forward.cartons + line.loaded.cartons - line.unloaded.cartons - count.cartons
-  claim spare_cartons >= 0
+  claim cartons_gone >= 0
   claim count.strips + line.unloaded.strips
     <= line.brought_forward.strips
       + line.loaded.strips
-      + spare_cartons * line.packing.strips_per_carton
+      + cartons_gone * line.packing.strips_per_carton
 }
 
 // However many packs were opened behind the book's back, and whatever was lost.

@@ -86,7 +86,7 @@ fn end_day(depot: Depot, edit van: HandKept, date: Date, needless: Int) -> Date 
   counts = [row_of(depot.shampoo, 3, 2, 5), row_of(depot.tea, van.cartons, van.strips, van.sachets)]
   depot.van_1.close(counts, date: date)
   found = depot.van_1.book(date).lines.map(named => findings.at_closing(named.line))
-  expect found.sum(it => Int(it.needless_cartons)) == opened and found.all(it => it.surplus == 0)
+  expect found.sum(it => Int(it.unasked_cartons)) == opened and found.all(it => it.surplus == 0)
 
   wait(24h)
   next = date.plus_days(1) else never

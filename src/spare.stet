@@ -51,8 +51,7 @@ pub proof fn cancelling_hides_no_carton(
       and recounted(sold, earlier + [:sale(sale)]) returns saved
       and saved.after_cancelling(sale.handover) returns restored
       and recounted(restored, earlier + [:sale(undone)]) returns cancelled {
-    findings.compare(cancelled, cancelled.left).cartons_opened_without_need()
-      == before.spare_cartons + 1
+    findings.compare(cancelled, cancelled.left).needless_cartons() == before.spare_cartons + 1
   }
 
   cancelling_spares_one(line, earlier, undone)

@@ -2,13 +2,13 @@
 // saves a change, and this says it afresh so that it can be proved. None of it is ever run.
 part of state
 
-// All that a line has, apart from what's brought forward, spare, counted and left. Its type says
-// what's left, given the others.
-pub type Figure = loaded(Unit) | unloaded(Unit) | sold(Unit) | cartons_opened | strips_opened
+// Each figure of a line that's a sum of its entries. That leaves out what's brought forward, spare,
+// counted and left. Its type says what's left, given the others.
+pub type Flow = loaded(Unit) | unloaded(Unit) | sold(Unit) | cartons_opened | strips_opened
 
-pub spec fn in_line(found: Line?, figure: Figure) -> Int {
+pub spec fn in_line(found: Line?, flow: Flow) -> Int {
   line = found else return 0
-  match figure {
+  match flow {
     :loaded(unit) => line.loaded.at(unit)
     :unloaded(unit) => line.unloaded.at(unit)
     :sold(unit) => line.sold.at(unit)
@@ -17,9 +17,9 @@ pub spec fn in_line(found: Line?, figure: Figure) -> Int {
   }
 }
 
-pub spec fn in_movement(found: Movement?, figure: Figure) -> Int {
+pub spec fn in_movement(found: Movement?, flow: Flow) -> Int {
   movement = found else return 0
-  match (movement, figure) {
+  match (movement, flow) {
     (:load(goods), :loaded(unit)) | (:unload(goods), :unloaded(unit)) => goods.at(unit)
     (:sale(sale), :sold(unit)) if sale.cancelled is none => sale.handover.goods.at(unit)
     (:sale(sale), :cartons_opened) => Int(sale.handover.opens_carton)
@@ -31,25 +31,25 @@ pub spec fn in_movement(found: Movement?, figure: Figure) -> Int {
 pub type LineTable = store.Table<LineKey, Private<Line>, store.InMemory, LineIndexes>
 pub type EntryTable = store.Table<EntryKey, Private<Entry>, store.OnDisk>
 
-// What the entry at `at` adds to a figure of the line at `key`.
-spec fn part_in(at: EntryKey, row: Private<Entry>?, key: LineKey, figure: Figure) -> Int {
+// What the entry at `at` adds to a flow of the line at `key`.
+spec fn part_in(at: EntryKey, row: Private<Entry>?, key: LineKey, flow: Flow) -> Int {
   opaque
 
   claim if row is none { result == 0 }
 
-  if (at.0, at.1, at.2) == key { in_movement(inside(row)?.movement, figure) } else { 0 }
+  if (at.0, at.1, at.2) == key { in_movement(inside(row)?.movement, flow) } else { 0 }
 }
 
-spec fn in_entries(entries: EntryTable, key: LineKey, figure: Figure) -> Int {
+spec fn in_entries(entries: EntryTable, key: LineKey, flow: Flow) -> Int {
   opaque
-  entries.entries().sum(((at, row)) => part_in(at, some(row), key, figure))
+  entries.entries().sum(((at, row)) => part_in(at, some(row), key, flow))
 }
 
 spec fn agree(lines: LineTable, entries: EntryTable) -> Bool {
   opaque
   every key: LineKey {
-    every figure: Figure {
-      in_line(inside(lines.row(key)), figure) == in_entries(entries, key, figure)
+    every flow: Flow {
+      in_line(inside(lines.row(key)), flow) == in_entries(entries, key, flow)
     }
   }
 }
@@ -66,9 +66,8 @@ pub proof fn a_new_book_is_balanced() { claim State {}.is_balanced() }
 // Whether a line has moved by as much as one of its entries has.
 pub spec fn move_together(was: Line?, now: Line, earlier: Movement?, later: Movement?) -> Bool {
   opaque
-  every figure: Figure {
-    in_line(now, figure) - in_line(was, figure)
-      == in_movement(later, figure) - in_movement(earlier, figure)
+  every flow: Flow {
+    in_line(now, flow) - in_line(was, flow) == in_movement(later, flow) - in_movement(earlier, flow)
   }
 }
 
@@ -91,13 +90,13 @@ pub proof fn balance_entry(before: State, after: State, at: EntryKey) {
   }
 
   prove every other: LineKey {
-    every figure: Figure {
-      in_entries(after.entries, other, figure) - in_entries(before.entries, other, figure)
-        == part_in(at, after.entries.row(at), other, figure)
-          - part_in(at, before.entries.row(at), other, figure)
+    every flow: Flow {
+      in_entries(after.entries, other, flow) - in_entries(before.entries, other, flow)
+        == part_in(at, after.entries.row(at), other, flow)
+          - part_in(at, before.entries.row(at), other, flow)
     }
   } by {
-    sum_moves(before.entries, after.entries, at, other, figure)
+    sum_moves(before.entries, after.entries, at, other, flow)
   }
 
   prove every other: LineKey {
@@ -109,16 +108,10 @@ pub proof fn balance_entry(before: State, after: State, at: EntryKey) {
   }
 }
 
-proof fn sum_moves(
-  before: EntryTable,
-  after: EntryTable,
-  at: EntryKey,
-  key: LineKey,
-  figure: Figure,
-) {
+proof fn sum_moves(before: EntryTable, after: EntryTable, at: EntryKey, key: LineKey, flow: Flow) {
   require after.differs_only_at(before, at)
-  claim in_entries(after, key, figure) - in_entries(before, key, figure)
-    == part_in(at, after.row(at), key, figure) - part_in(at, before.row(at), key, figure)
+  claim in_entries(after, key, flow) - in_entries(before, key, flow)
+    == part_in(at, after.row(at), key, flow) - part_in(at, before.row(at), key, flow)
 }
 
 // A line is brought forward or counted with no entry.

@@ -11,7 +11,7 @@ import ../../share/refusals
 import ../../src/days { Book, NamedLine }
 import ../../src/sales
 import ./item_editor { Advice, DraftItem, NoOrder, Quantities }
-import ./receipt { Total, amount_text }
+import ./receipt { Total, charge_text }
 import ./shop_field { ShopField }
 
 fn line_of(book: Book, product_id: Str) -> NamedLine {
@@ -159,7 +159,7 @@ view ItemCard(
         </p>
       </hgroup>
       if @order is some(order) and @outcome is not none {
-        <span class="amount">{amount_text(order, book.prices.get(@item.product_id))}</span>
+        <span class="amount">{charge_text(order, book.prices.get(@item.product_id))}</span>
       }
     </header>
     if is_editing { <Quantities item={edit @item}/> }

@@ -17,13 +17,13 @@ pub view EveningSheet(book: Book) {
   live has_unloading = book.lines.any(named => not named.line.unloaded.is_empty())
   live columns = [
     data_table.column("product", "Product", sortable: false, cell_class: "wrap"),
-    figure("brought_forward", "Brought forward"),
-    figure("loaded", "Loaded"),
-    figure("unloaded", "Unloaded", is_shown: @has_unloading),
-    figure("sold", "Handed over"),
-    figure("opened", "Opened in the book"),
-    figure("left", "Should be left"),
-    figure("counted", "Counted", is_shown: book.closing is not none),
+    stock_column("brought_forward", "Brought forward"),
+    stock_column("loaded", "Loaded"),
+    stock_column("unloaded", "Unloaded", is_shown: @has_unloading),
+    stock_column("sold", "Handed over"),
+    stock_column("opened", "Opened in the book"),
+    stock_column("left", "Should be left"),
+    stock_column("counted", "Counted", is_shown: book.closing is not none),
   ].filter(column => not column.hidden)
   live rows = book.lines.map(named => Row { id: named.product_id, product: named.product })
   live table = data_table.table(@rows, row => row.id, @columns, is_paged: false)
@@ -54,7 +54,7 @@ pub view EveningSheet(book: Book) {
   </data_table.Table>
 }
 
-fn figure(field: Str, label: Str, is_shown: Bool = true) -> data_table.Column {
+fn stock_column(field: Str, label: Str, is_shown: Bool = true) -> data_table.Column {
   data_table.column(field, label, hidden: not is_shown, has_data: false)
 }
 

@@ -15,21 +15,19 @@ pub fn remarks(found: Findings, packing: Packing, prices: Prices?) -> List<Remar
 
   // Each finding about cartons or about the amount looks serious, and nothing else does.
   claim result.count(remark => remark.is_serious)
-    == Int(found.needless_cartons > 0)
-      + Int(found.cancelled_cartons > 0)
+    == Int(found.unasked_cartons > 0)
+      + Int(found.spare_cartons > 0)
       + Int(found.extra_sealed_cartons > 0)
       + Int(found.surplus != 0)
 
   var all = List<Remark>()
-  if found.needless_cartons > 0 {
-    all.push(serious("{Unit.carton.text(found.needless_cartons)} opened without need"))
+  if found.unasked_cartons > 0 {
+    all.push(serious("{Unit.carton.text(found.unasked_cartons)} opened without need"))
   }
 
-  if found.cancelled_cartons > 0 {
+  if found.spare_cartons > 0 {
     all.push(
-      serious(
-        "{Unit.carton.text(found.cancelled_cartons)} opened without need, for a cancelled sale"
-      )
+      serious("{Unit.carton.text(found.spare_cartons)} opened without need, for a cancelled sale")
     )
   }
 
@@ -50,7 +48,7 @@ pub fn remarks(found: Findings, packing: Packing, prices: Prices?) -> List<Remar
   }
 
   if found.surplus > 0 {
-    all.push(serious("Over by {amount_text(found.surplus, packing)}"))
+    all.push(serious("Over by {sachets_text(found.surplus, packing)}"))
   }
 
   all
@@ -130,13 +128,13 @@ fn more_than_expected(count: Int, pack: Str) -> Text {
 }
 
 fn shortage_text(sachets: Count, packing: Packing, prices: Prices?) -> Text {
-  short = "Short by {amount_text(sachets, packing)}"
+  short = "Short by {sachets_text(sachets, packing)}"
   worth = prices?.of_goods(packing.in_packs(sachets)) else return short
   "{short}, worth {money.text(worth)}"
 }
 
 // Says "32 sachets (2 strips)", since a large number of sachets is hard to picture.
-fn amount_text(sachets: Int, packing: Packing) -> Text {
+fn sachets_text(sachets: Int, packing: Packing) -> Text {
   plain = Unit.sachet.text(sachets)
   unit = Unit.all.first_where(it => sachets % packing.sachets_in(it) == 0) else return plain
   if unit is :sachet { plain } else { "{plain} ({unit.text(sachets / packing.sachets_in(unit))})" }

@@ -70,10 +70,10 @@ view ItemRow(item: ShownItem) {
       }
     </div>
     " "
-    <span class="amount">{amount_text(item.order, item.prices)}</span>
+    <span class="amount">{charge_text(item.order, item.prices)}</span>
   </li>
 }
 
-pub fn amount_text(order: Order, prices: Prices?) -> Text {
+pub fn charge_text(order: Order, prices: Prices?) -> Text {
   if prices is none { "No price" } else { money.text(billing.amount(order, prices)) }
 }

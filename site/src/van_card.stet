@@ -26,7 +26,7 @@ pub view VanCard(van: ListedVan, today: Date) {
     </header>
     <p><Status van={van} today={today}/></p>
     if van.latest_day is some(day) {
-      <Figures day={day} bill_count={van.bill_count}/>
+      <DayFigures day={day} bill_count={van.bill_count}/>
       if day.is_closed { <RemarkList remarks={tally_remarks(day.tally)}/> }
     }
     <VanButtons van={van} today={today}/>
@@ -52,7 +52,7 @@ view Status(van: ListedVan, today: Date) {
   }
 }
 
-view Figures(day: DaySummary, bill_count: Int) {
+view DayFigures(day: DaySummary, bill_count: Int) {
   <dl class="figures">
     <div><dt>"Bills"</dt><dd>"{bill_count}"</dd></div>
     <div><dt>"Opened for sales"</dt><dd>{Unit.carton.text(day.cartons_opened_for_sales)}</dd></div>
