@@ -1,8 +1,11 @@
 // What the server saves. rules.stet has the rules that every change to it has to keep.
 part batches
-part bill_rules
 part recounts
 part rules
+part rules/bills
+part rules/days
+part rules/people
+part rules/stock
 part takings
 part totals
 part upgrades
