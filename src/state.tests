@@ -1,5 +1,5 @@
-// These tests break each rule in rules.stet on purpose. The mutations never do, so nothing else
-// would notice if a rule were weakened or removed.
+// These tests break each rule in rules.stet and rules/ on purpose. The mutations never do, so
+// nothing else would notice if a rule were weakened or removed.
 import ../share/money { tea_prices }
 import ../share/packs { Unit }
 
@@ -118,6 +118,8 @@ fn broken_by(user_id: Str, is_closed: Bool = false, make_edit: fn(edit State)) -
   if tx.broken_rule is some(rule) { "{rule.text()}" } else { "" }
 }
 
+// ## People
+
 test "only a storekeeper can set someone else's name" {
   expect broken_by(each("ravi", "keeper"), it => it.names.put("ravi", "Ravi K")) == ""
   expect broken_by("sita", it => it.names.put("ravi", "Ravi K")).contains("someone else's name")
@@ -159,6 +161,72 @@ test "only a storekeeper changes products, vans and days" {
   })) == rule
 }
 
+test "salespeople change only their own van's stock" {
+  order = Stock { sachets: 1 }
+  expect broken_by("ravi", it => sell(edit it, "new", "ravi", order)) == ""
+  expect broken_by("sita", it => sell(edit it, "new", "sita", order)).contains("own van")
+  expect broken_by("sita", it => put_entry(edit it, "new", "sita", :load(Stock {})))
+    .contains("own van")
+}
+
+test "only a storekeeper loads, unloads or counts a van" {
+  unloaded = tea_line(sample_state()).after_unloading(Stock { strips: 1 }) else never
+  expect broken_by("ravi", it => load(edit it, "new", "ravi", Stock { cartons: 1 }))
+    .contains("loads, unloads or counts")
+  expect broken_by("ravi", it => put_line(edit it, unloaded)).contains("loads, unloads or counts")
+  expect broken_by("ravi", it => put_line(edit it, Line { ..tea_line(it), counted: Stock {} }))
+    .contains("loads, unloads or counts")
+}
+
+test "only a van's own salesperson enters its sales" {
+  order = Stock { strips: 1 }
+  expect broken_by("keeper", it => sell(edit it, "new", "keeper", order))
+    == "only a van's own salesperson enters its sales"
+}
+
+test "an entry is in its maker's name, and is never rubbed out" {
+  carton = Stock { cartons: 1 }
+  expect broken_by("keeper", it => load(edit it, "new", "keeper", carton)) == ""
+  expect broken_by("keeper", it => load(edit it, "new", "ravi", carton)).contains("maker's name")
+  expect broken_by("keeper", it => put_entry(edit it, "first", "keeper", :load(carton)))
+    .contains("rubbed out")
+  expect broken_by("keeper", it => it.entries.remove(("van", monday, "tea", "first")))
+    .contains("rubbed out")
+}
+
+test "a sale can be cancelled in one's own name, but not altered" {
+  cancelled = Sale { ..ravis_sale(), cancelled: stamp("ravi") }
+  expect broken_by("ravi", it => cancel(edit it, cancelled)) == ""
+  expect broken_by("keeper", it => cancel(edit it, cancelled)).contains("maker's name")
+  expect broken_by("ravi", it => cancel(edit it, Sale { ..cancelled, shop: "Elsewhere" }))
+    .contains("rubbed out")
+}
+
+test "a new sale can't come already cancelled, in someone else's name" {
+  order = Stock { strips: 1 }
+  handover = Handover { goods: Stock { strips: 1 }, opens_carton: false, opens_strip: false }
+  sale = Sale { order, shop: "", handover, cancelled: stamp("keeper") }
+  expect broken_by("ravi", it => put_entry(edit it, "new", "ravi", :sale(sale)))
+    .contains("maker's name")
+}
+
+test "lines, entries and bills are private to their own van" {
+  expect broken_by("keeper", it => {
+    key: BillKey = ("van", monday, 1)
+    it.bills.put(key, Private("other van", inside(it.bills.get(key)) else never))
+  }).contains("private")
+
+  expect broken_by("keeper", it => it.lines.put(tea_key, Private("other van", tea_line(it))))
+    .contains("private")
+  expect broken_by("keeper", it => {
+    load(edit it, "new", "keeper", Stock { cartons: 1 })
+    entry = inside(it.entries.get(("van", monday, "tea", "new"))) else never
+    it.entries.put(("van", monday, "tea", "new"), Private("other van", entry))
+  }).contains("private")
+}
+
+// ## Stock
+
 test "a product's pack sizes don't change once it has been on a van" {
   resized = Product { ..tea, packing: Packing { strips_per_carton: 6, sachets_per_strip: 12 } }
   expect broken_by("keeper", it => it.products.put("tea", Product { ..tea, name: "Chai" })) == ""
@@ -182,23 +250,6 @@ test "products, vans and days are never deleted" {
   expect broken_by("keeper", it => it.products.remove("soap")) == rule
   expect broken_by("keeper", it => it.vans.remove("van")) == rule
   expect broken_by("keeper", it => it.days.remove(("van", monday))) == rule
-}
-
-test "salespeople change only their own van's stock" {
-  order = Stock { sachets: 1 }
-  expect broken_by("ravi", it => sell(edit it, "new", "ravi", order)) == ""
-  expect broken_by("sita", it => sell(edit it, "new", "sita", order)).contains("own van")
-  expect broken_by("sita", it => put_entry(edit it, "new", "sita", :load(Stock {})))
-    .contains("own van")
-}
-
-test "only a storekeeper loads, unloads or counts a van" {
-  unloaded = tea_line(sample_state()).after_unloading(Stock { strips: 1 }) else never
-  expect broken_by("ravi", it => load(edit it, "new", "ravi", Stock { cartons: 1 }))
-    .contains("loads, unloads or counts")
-  expect broken_by("ravi", it => put_line(edit it, unloaded)).contains("loads, unloads or counts")
-  expect broken_by("ravi", it => put_line(edit it, Line { ..tea_line(it), counted: Stock {} }))
-    .contains("loads, unloads or counts")
 }
 
 test "a pack is opened only when the loose goods can't cover a sale" {
@@ -255,24 +306,6 @@ test "a carton isn't opened when tearing a strip would do" {
     .contains("opened only when")
 }
 
-test "a shop gets exactly as much as it ordered" {
-  two_strips = Handover { goods: Stock { strips: 2 }, opens_carton: false, opens_strip: false }
-  (quantity, unit, rule) = each(
-    (2, Unit.strip, ""),
-    (24, Unit.sachet, ""),
-    (23, Unit.sachet, "a shop gets exactly as much as it ordered"),
-    (25, Unit.sachet, "a shop gets exactly as much as it ordered"),
-    (2, Unit.carton, "a shop gets exactly as much as it ordered"),
-  )
-  expect broken_by("ravi", it => hand_over(edit it, unit.times(quantity), two_strips)) == rule
-}
-
-test "only a van's own salesperson enters its sales" {
-  order = Stock { strips: 1 }
-  expect broken_by("keeper", it => sell(edit it, "new", "keeper", order))
-    == "only a van's own salesperson enters its sales"
-}
-
 test "loose goods never turn back into a sealed pack" {
   as_loaded = Line {
     ..tea_line(sample_state()),
@@ -288,45 +321,6 @@ test "loose goods never turn back into a sealed pack" {
   expect broken_by("keeper", it => close(edit it, Stock { cartons: 3 })).contains("never turn back")
 }
 
-test "a closed day never changes" {
-  rule = "a closed day never changes"
-  order = Stock { sachets: 1 }
-  reopened = Day { started: stamp("keeper") }
-  expect broken_by(
-    "ravi",
-    is_closed: true,
-    it => edit_bill(edit it, 1, bill => bill.cancelled = stamp("ravi")),
-  ) == rule
-  expect broken_by("ravi", is_closed: true, it => sell(edit it, "new", "ravi", order)) == rule
-  expect broken_by(
-    "keeper",
-    is_closed: true,
-    it => put_entry(edit it, "new", "keeper", :load(Stock {})),
-  ) == rule
-  expect broken_by("keeper", is_closed: true, it => close(edit it, Stock { strips: 8 })) == rule
-  expect broken_by("keeper", is_closed: true, it => it.days.put(("van", monday), reopened)) == rule
-}
-
-test "a line belongs to a day, and is counted only as that day is closed" {
-  rule = "a line belongs to a day, and is counted only as that day is closed"
-  empty = Private("other van", Line(tea.packing, Stock {}))
-  expect broken_by("keeper", it => put_line(edit it, Line { ..tea_line(it), counted: Stock {} }))
-    == rule
-  expect broken_by("keeper", it => it.lines.put(("other van", monday, "tea"), empty)) == rule
-  expect broken_by("keeper", it => {
-    close(edit it, Stock { strips: 9 })
-    it.lines.put(("van", monday, "soap"), Private("van", Line(tea.packing, Stock {})))
-  }) == rule
-}
-
-test "every line of a closed day has been counted" {
-  expect broken_by("keeper", it => {
-    uncounted = tea_line(it)
-    close(edit it, Stock {})
-    put_line(edit it, uncounted)
-  }) == "every line of a closed day has been counted"
-}
-
 test "a count can't find sealed packs of a product that the van was never given" {
   found = Line { ..Line(tea.packing, Stock {}), counted: Stock { cartons: 1 } }
   expect broken_by("keeper", it => {
@@ -335,79 +329,16 @@ test "a count can't find sealed packs of a product that the van was never given"
   }).contains("never turn back")
 }
 
-test "a day starts with what was last counted" {
-  rule = "a day starts with what was last counted"
-  resealed = Stock { cartons: 1, strips: 4 }
-  expect broken_by("keeper", is_closed: true, it => start_tuesday(edit it, Stock { strips: 9 }))
-    == ""
-  expect broken_by("keeper", is_closed: true, it => start_tuesday(edit it, resealed)) == rule
-  expect broken_by("keeper", is_closed: true, it => start_tuesday(edit it, none)) == rule
-  expect broken_by("keeper", is_closed: true, it => {
-    start_tuesday(edit it, Stock { strips: 9 })
-    it.lines.put(("van", tuesday, "soap"), Private("van", Line(tea.packing, resealed)))
-  }) == rule
-}
-
-test "what a day started with can't be changed later, or added to" {
-  rule = "a day starts with what was last counted"
-  carton = Stock { cartons: 1 }
-  expect broken_by("keeper", it => {
-    was = tea_line(it)
-    put_line(edit it, Line { ..was, brought_forward: carton, left: was.left.plus(carton) })
-  }) == rule
-
-  expect broken_by("keeper", it => {
-    it.lines.put(("van", monday, "soap"), Private("van", Line(tea.packing, carton)))
-  }) == rule
-}
-
-test "a van's next day comes after its last, once that is closed" {
-  rule = "a van's next day comes after its last, once that is closed"
-  (sunday, wednesday) = (monday.plus_days(-1) else never, monday.plus_days(2) else never)
-  day = Day { started: stamp("keeper") }
-  expect broken_by("keeper", it => start_tuesday(edit it, none)) == rule
-  expect broken_by("keeper", is_closed: true, it => it.days.put(("van", sunday), day)) == rule
-  expect broken_by("keeper", is_closed: true, it => {
-    start_tuesday(edit it, Stock { strips: 9 })
-    it.days.put(("van", wednesday), day)
-  }) == rule
-}
-
-test "an entry is in its maker's name, and is never rubbed out" {
-  carton = Stock { cartons: 1 }
-  expect broken_by("keeper", it => load(edit it, "new", "keeper", carton)) == ""
-  expect broken_by("keeper", it => load(edit it, "new", "ravi", carton)).contains("maker's name")
-  expect broken_by("keeper", it => put_entry(edit it, "first", "keeper", :load(carton)))
-    .contains("rubbed out")
-  expect broken_by("keeper", it => it.entries.remove(("van", monday, "tea", "first")))
-    .contains("rubbed out")
-}
-
-test "a day is started and closed in the name of whoever did that" {
-  rule = "a day is started and closed in the name of whoever did that"
-  closing = Closing { made: stamp("ravi"), note: "", seller_ids: [] }
-  (van_id, day) = each(
-    ("other van", Day { started: stamp("ravi") }),
-    ("van", Day { started: stamp("ravi") }),
-    ("van", Day { started: stamp("keeper"), closing }),
+test "a shop gets exactly as much as it ordered" {
+  two_strips = Handover { goods: Stock { strips: 2 }, opens_carton: false, opens_strip: false }
+  (quantity, unit, rule) = each(
+    (2, Unit.strip, ""),
+    (24, Unit.sachet, ""),
+    (23, Unit.sachet, "a shop gets exactly as much as it ordered"),
+    (25, Unit.sachet, "a shop gets exactly as much as it ordered"),
+    (2, Unit.carton, "a shop gets exactly as much as it ordered"),
   )
-  expect broken_by("keeper", it => it.days.put((van_id, monday), day)) == rule
-}
-
-test "a sale can be cancelled in one's own name, but not altered" {
-  cancelled = Sale { ..ravis_sale(), cancelled: stamp("ravi") }
-  expect broken_by("ravi", it => cancel(edit it, cancelled)) == ""
-  expect broken_by("keeper", it => cancel(edit it, cancelled)).contains("maker's name")
-  expect broken_by("ravi", it => cancel(edit it, Sale { ..cancelled, shop: "Elsewhere" }))
-    .contains("rubbed out")
-}
-
-test "a new sale can't come already cancelled, in someone else's name" {
-  order = Stock { strips: 1 }
-  handover = Handover { goods: Stock { strips: 1 }, opens_carton: false, opens_strip: false }
-  sale = Sale { order, shop: "", handover, cancelled: stamp("keeper") }
-  expect broken_by("ravi", it => put_entry(edit it, "new", "ravi", :sale(sale)))
-    .contains("maker's name")
+  expect broken_by("ravi", it => hand_over(edit it, unit.times(quantity), two_strips)) == rule
 }
 
 test "stock moves only with an entry in the book" {
@@ -441,19 +372,94 @@ test "an entry is the newest only if its id sorts after all of its own line's" {
   expect sample_state().would_be_newest(("van", monday, product_id, id)) == is_newest
 }
 
-test "lines, entries and bills are private to their own van" {
-  expect broken_by("keeper", it => {
-    key: BillKey = ("van", monday, 1)
-    it.bills.put(key, Private("other van", inside(it.bills.get(key)) else never))
-  }).contains("private")
+// ## Days
 
-  expect broken_by("keeper", it => it.lines.put(tea_key, Private("other van", tea_line(it))))
-    .contains("private")
+test "a closed day never changes" {
+  rule = "a closed day never changes"
+  order = Stock { sachets: 1 }
+  reopened = Day { started: stamp("keeper") }
+  expect broken_by(
+    "ravi",
+    is_closed: true,
+    it => edit_bill(edit it, 1, bill => bill.cancelled = stamp("ravi")),
+  ) == rule
+  expect broken_by("ravi", is_closed: true, it => sell(edit it, "new", "ravi", order)) == rule
+  expect broken_by(
+    "keeper",
+    is_closed: true,
+    it => put_entry(edit it, "new", "keeper", :load(Stock {})),
+  ) == rule
+  expect broken_by("keeper", is_closed: true, it => close(edit it, Stock { strips: 8 })) == rule
+  expect broken_by("keeper", is_closed: true, it => it.days.put(("van", monday), reopened)) == rule
+}
+
+test "a day is started and closed in the name of whoever did that" {
+  rule = "a day is started and closed in the name of whoever did that"
+  closing = Closing { made: stamp("ravi"), note: "", seller_ids: [] }
+  (van_id, day) = each(
+    ("other van", Day { started: stamp("ravi") }),
+    ("van", Day { started: stamp("ravi") }),
+    ("van", Day { started: stamp("keeper"), closing }),
+  )
+  expect broken_by("keeper", it => it.days.put((van_id, monday), day)) == rule
+}
+
+test "a van's next day comes after its last, once that is closed" {
+  rule = "a van's next day comes after its last, once that is closed"
+  (sunday, wednesday) = (monday.plus_days(-1) else never, monday.plus_days(2) else never)
+  day = Day { started: stamp("keeper") }
+  expect broken_by("keeper", it => start_tuesday(edit it, none)) == rule
+  expect broken_by("keeper", is_closed: true, it => it.days.put(("van", sunday), day)) == rule
+  expect broken_by("keeper", is_closed: true, it => {
+    start_tuesday(edit it, Stock { strips: 9 })
+    it.days.put(("van", wednesday), day)
+  }) == rule
+}
+
+test "a day starts with what was last counted" {
+  rule = "a day starts with what was last counted"
+  resealed = Stock { cartons: 1, strips: 4 }
+  expect broken_by("keeper", is_closed: true, it => start_tuesday(edit it, Stock { strips: 9 }))
+    == ""
+  expect broken_by("keeper", is_closed: true, it => start_tuesday(edit it, resealed)) == rule
+  expect broken_by("keeper", is_closed: true, it => start_tuesday(edit it, none)) == rule
+  expect broken_by("keeper", is_closed: true, it => {
+    start_tuesday(edit it, Stock { strips: 9 })
+    it.lines.put(("van", tuesday, "soap"), Private("van", Line(tea.packing, resealed)))
+  }) == rule
+}
+
+test "what a day started with can't be changed later, or added to" {
+  rule = "a day starts with what was last counted"
+  carton = Stock { cartons: 1 }
   expect broken_by("keeper", it => {
-    load(edit it, "new", "keeper", Stock { cartons: 1 })
-    entry = inside(it.entries.get(("van", monday, "tea", "new"))) else never
-    it.entries.put(("van", monday, "tea", "new"), Private("other van", entry))
-  }).contains("private")
+    was = tea_line(it)
+    put_line(edit it, Line { ..was, brought_forward: carton, left: was.left.plus(carton) })
+  }) == rule
+
+  expect broken_by("keeper", it => {
+    it.lines.put(("van", monday, "soap"), Private("van", Line(tea.packing, carton)))
+  }) == rule
+}
+
+test "a line belongs to a day, and is counted only as that day is closed" {
+  rule = "a line belongs to a day, and is counted only as that day is closed"
+  empty = Private("other van", Line(tea.packing, Stock {}))
+  expect broken_by("keeper", it => put_line(edit it, Line { ..tea_line(it), counted: Stock {} }))
+    == rule
+  expect broken_by("keeper", it => it.lines.put(("other van", monday, "tea"), empty)) == rule
+  expect broken_by("keeper", it => {
+    close(edit it, Stock { strips: 9 })
+    it.lines.put(("van", monday, "soap"), Private("van", Line(tea.packing, Stock {})))
+  }) == rule
+}
+
+test "every line of a closed day has been counted" {
+  expect broken_by("keeper", it => {
+    uncounted = tea_line(it)
+    close(edit it, Stock {})
+    put_line(edit it, uncounted)
+  }) == "every line of a closed day has been counted"
 }
 
 // ## Bills
@@ -496,23 +502,6 @@ fn broken_by_selling(tamper: fn(edit State)) -> Text {
   })
 }
 
-test "a new cash bill is rounded to the nearest rupee, and no other is" {
-  rule = "a new cash bill is rounded to the nearest rupee, and no other is"
-  (payment, round_off, broken) = each(
-    (Payment.cash, 50, ""),
-    (Payment.cash, 49, rule),
-    (Payment.cash, 0, rule),
-    (Payment.cash, -50, rule),
-    (Payment.upi, 0, ""),
-    (Payment.upi, 50, rule),
-    (Payment.credit, 50, rule),
-  )
-  expect broken_by_selling(it => edit_bill(edit it, 2, bill => {
-    bill.payment = payment
-    bill.round_off = round_off
-  })) == broken
-}
-
 test "a bill charges for just what left the book" {
   expect broken_by_selling(_ => {}) == ""
   expect broken_by_selling(it => it.bills.remove(("van", monday, 2))) == whole_bills
@@ -535,6 +524,32 @@ test "a bill isn't cancelled without its sales, nor a sale without its bill" {
   }) == whole_bills
 }
 
+test "every new sale is on a bill" {
+  order = Stock { strips: 1 }
+  expect broken_by("ravi", it => {
+    (changed, handover) = tea_line(it).after_selling(order) else never
+    put_entry(edit it, "third", "ravi", :sale(Sale { order, shop: "", handover }))
+    put_line(edit it, changed)
+  }) == "every new sale is on a bill"
+}
+
+test "a new cash bill is rounded to the nearest rupee, and no other is" {
+  rule = "a new cash bill is rounded to the nearest rupee, and no other is"
+  (payment, round_off, broken) = each(
+    (Payment.cash, 50, ""),
+    (Payment.cash, 49, rule),
+    (Payment.cash, 0, rule),
+    (Payment.cash, -50, rule),
+    (Payment.upi, 0, ""),
+    (Payment.upi, 50, rule),
+    (Payment.credit, 50, rule),
+  )
+  expect broken_by_selling(it => edit_bill(edit it, 2, bill => {
+    bill.payment = payment
+    bill.round_off = round_off
+  })) == broken
+}
+
 test "a day is closed with what its bills come to" {
   understated = Cashing { takings: Takings { cash: 400_00, bills_made: 1 }, handed_in: 400 }
   closing = Closing {
@@ -548,13 +563,4 @@ test "a day is closed with what its bills come to" {
     close(edit it, Stock { strips: 9 })
     it.days.put(("van", monday), Day { started: stamp("keeper"), closing })
   }) == "a day is closed with what its bills come to"
-}
-
-test "every new sale is on a bill" {
-  order = Stock { strips: 1 }
-  expect broken_by("ravi", it => {
-    (changed, handover) = tea_line(it).after_selling(order) else never
-    put_entry(edit it, "third", "ravi", :sale(Sale { order, shop: "", handover }))
-    put_line(edit it, changed)
-  }) == "every new sale is on a bill"
 }
