@@ -1,6 +1,6 @@
 // Cartons hold strips, and strips hold sachets. Stock is always counted at all three levels, since
 // a sealed carton isn't the same thing as its contents lying loose.
-part sums
+part proofs/packs_add_up
 
 pub table Unit | plural: Str | heading: Str {
   carton       | "cartons"   | "Cartons"

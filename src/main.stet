@@ -15,7 +15,7 @@ import server/saved_state
 import server/saved_state_disk
 import ./access
 import ./people
-import ./privacy
+import ./proofs/other_vans_stay_private
 import ./routes
 import ./state { database }
 

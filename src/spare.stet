@@ -1,7 +1,7 @@
 // A carton is spare if the book opened it, but the sales that still stand didn't need it. Only
 // cancelling a sale brings that about, and it needn't be the sale that the carton was opened for.
 // So this goes through the day again, as if the cancelled sales had never taken anything.
-part fewest
+part proofs/replay_opens_fewest
 
 import ../share/findings
 import ../share/line { Line }

@@ -1,15 +1,23 @@
 // What the server saves. rules.stet has the rules that every change to it has to keep.
-part batches
-part recounts
 part rules
 part rules/bills
 part rules/days
 part rules/people
 part rules/stock
 part takings
-part totals
 part upgrades
-part whole_bills
+
+// Nothing in proofs/ is ever run.
+part proofs/bills_stay_whole
+part proofs/cancelling_keeps_the_rules
+part proofs/counting_keeps_the_rules
+part proofs/entries_stay_in_order
+part proofs/lines_add_up
+part proofs/loading_keeps_the_rules
+part proofs/saved_rows
+part proofs/selling_keeps_the_rules
+part proofs/spare_cartons_follow_entries
+part proofs/starting_keeps_the_rules
 
 import time { Date }
 import server/members
@@ -79,6 +87,7 @@ pub data Sale {
 
 pub type Movement = load(Stock) | unload(Stock) | sale(Sale)
 pub data Entry { made: Stamp, movement: Movement }
+pub type EntryRow = (EntryKey, Private<Entry>)
 
 // A bill's key adds its number to its day's.
 pub type BillKey = (Text, Date, Int)

@@ -1,10 +1,6 @@
-// A bill's items and its sales in the book match one for one. bill_rules.stet checks that as a
-// change is saved, and this says it afresh so that it can be proved. None of it is ever run.
+// A bill's items and its sales in the book match one for one. rules/bills.stet checks that as a
+// change is saved, and this says it afresh so that it can be proved.
 part of state
-
-pub type BillTable = store.Table<BillKey, Private<Bill>, store.OnDisk>
-
-pub spec fn State.bill_at(self, key: BillKey) -> Bill? { inside(@bills.row(key)) }
 
 pub spec fn Item.key_in(self, bill: BillKey) -> EntryKey { (bill.0, bill.1, @product_id, @sale_id) }
 

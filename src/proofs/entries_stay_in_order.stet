@@ -1,8 +1,5 @@
-// A line's spare cartons follow from its entries too. They aren't a sum, as the figures in
-// totals.stet are, so this has to follow the entries' order. None of it is ever run.
+// A line's entries have just one order, which a new entry adds to at its end.
 part of state
-
-pub type EntryRow = (EntryKey, Private<Entry>)
 
 // A line's entries, oldest first.
 spec fn rows_of(entries: EntryTable, key: LineKey) -> List<EntryRow> {
@@ -16,38 +13,6 @@ pub spec fn movements_of(entries: EntryTable, key: LineKey) -> List<Movement> {
 }
 
 spec fn movement_in(row: Private<Entry>) -> Movement { (inside(some(row)) else never).movement }
-
-pub spec fn is_recounted(found: Line?, movements: [Movement]) -> Bool {
-  opaque
-  line = found else return movements.is_empty()
-  spare.are_spare(line.spare_cartons, line, movements)
-}
-
-spec fn are_recounted(lines: LineTable, entries: EntryTable) -> Bool {
-  opaque
-  every key: LineKey {
-    is_recounted(inside(lines.row(key)), movements_of(entries, key))
-  }
-}
-
-// ## Changes that needn't recount
-
-// Whether the figure is as it was, and so is what its replay starts from.
-pub spec fn keeps_spare(was: Line?, now: Line) -> Bool {
-  earlier = was else return now.spare_cartons == 0
-  (now.spare_cartons, now.packing, now.brought_forward)
-    == (earlier.spare_cartons, earlier.packing, earlier.brought_forward)
-}
-
-// A load or an unload that comes last makes no carton spare, and hides none.
-pub proof fn restock_without_recounting(db: State, key: LineKey, line: Line, movement: Movement) {
-  require keeps_spare(db.line_at(key), line) and movement is not :sale(_)
-  claim if db.is_balanced() {
-    is_recounted(line, movements_of(db.entries, key) + [movement])
-  }
-}
-
-// ## The order of a line's entries
 
 // Whether these are all of the line's entries, and no others, in the order of their keys.
 spec fn lists_in_order(rows: [EntryRow], entries: EntryTable, key: LineKey) -> Bool {

@@ -1,5 +1,5 @@
-// A line's figures are the sums of its entries. rules.stet checks that by adding them up as it
-// saves a change, and this says it afresh so that it can be proved. None of it is ever run.
+// A line's figures are the sums of its entries. rules/stock.stet checks that by adding them up as a
+// change is saved, and this says it afresh so that it can be proved.
 part of state
 
 // Each figure of a line that's a sum of its entries. That leaves out what's brought forward, spare,
@@ -28,9 +28,6 @@ pub spec fn in_movement(found: Movement?, flow: Flow) -> Int {
   }
 }
 
-pub type LineTable = store.Table<LineKey, Private<Line>, store.InMemory, LineIndexes>
-pub type EntryTable = store.Table<EntryKey, Private<Entry>, store.OnDisk>
-
 // What the entry at `at` adds to a flow of the line at `key`.
 spec fn part_in(at: EntryKey, row: Private<Entry>?, key: LineKey, flow: Flow) -> Int {
   opaque
@@ -54,7 +51,7 @@ spec fn agree(lines: LineTable, entries: EntryTable) -> Bool {
   }
 }
 
-// Each line's figures follow from its entries. recounts.stet has the one that isn't a sum.
+// Each line's figures follow from its entries, including its spare cartons, which aren't a sum.
 pub spec fn State.is_balanced(self) -> Bool {
   agree(@lines, @entries) and are_recounted(@lines, @entries)
 }

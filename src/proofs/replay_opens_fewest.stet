@@ -1,5 +1,5 @@
 // Says which cartons are spare by looking at every way that the day could have gone, and shows that
-// the replay in spare.stet finds them. None of it is ever run.
+// the replay in spare.stet finds them.
 part of spare
 
 // Whether the book opened just this many cartons more than the fewest that would have done.

@@ -2,17 +2,17 @@
 import calls { CallError, Seen }
 import time { Date }
 import server/backend { Now, Tx, User }
-import ../share/billing { NewItem, Payment }
-import ../share/goods { Goods }
-import ../share/money { Cash }
-import ../share/restocking { Restocked }
-import ./bills
-import ./closing { Expected }
-import ./days
-import ./entries
-import ./loading
-import ./sales
-import ./state { Note, State }
+import ../../share/billing { NewItem, Payment }
+import ../../share/goods { Goods }
+import ../../share/money { Cash }
+import ../../share/restocking { Restocked }
+import ../bills
+import ../closing { Expected }
+import ../days
+import ../entries
+import ../loading
+import ../sales
+import ../state { Note, State }
 
 // Every export that a salesperson can call with a van's id. Add a case for each new one.
 pub type Call =
