@@ -10,8 +10,8 @@ import ../../share/money
 import ../../share/refusals
 import ../../src/days { Book, NamedLine }
 import ../../src/sales
+import ./common/money_views { Total, charge_text }
 import ./item_editor { Advice, DraftItem, NoOrder, Quantities }
-import ./receipt { Total, charge_text }
 import ./shop_field { ShopField }
 
 fn line_of(book: Book, product_id: Str) -> NamedLine {

@@ -4,7 +4,8 @@ import extra/data_table
 import ../../share/money
 import ../../src/bills { BillSummary }
 import ../../src/days { Book }
-import ./pack_views { time_text }
+import ./common/dates { time_text }
+import ./common/money_views { TakingsFigures }
 import ./receipt { Receipt }
 
 data Row { number: Int, shop: Text, payment: Text, total: Text, at: Moment, is_cancelled: Bool }
@@ -54,25 +55,5 @@ pub view BillsTable(book: Book) {
   if @table.page_count > 1 { <data_table.Footer table={@table}/> }
   if @shown_number is some(number) {
     <Receipt book={book} number={number} on.close={@shown_number = none}/>
-  }
-}
-
-pub view TakingsFigures(book: Book) {
-  // A day that was closed before there were bills may well have had sales.
-  if book.closing is some(closing) and closing.cashing is none { return }
-
-  takings = book.takings
-
-  <dl class="figures takings">
-    <div><dt>"Sales"</dt><dd>{money.text(takings.total())}</dd></div>
-    <div><dt>"Cash due"</dt><dd>{money.text(takings.cash)}</dd></div>
-    <div><dt>"UPI"</dt><dd>{money.text(takings.upi)}</dd></div>
-    <div><dt>"Credit"</dt><dd>{money.text(takings.credit)}</dd></div>
-    if book.closing?.cashing is some(cashing) {
-      <div><dt>"Cash handed in"</dt><dd>{money.text(cashing.handed_in.units)}</dd></div>
-    }
-  </dl>
-  if takings.unpriced_items > 0 {
-    <p class="warning">"{takings.unpriced_items.with_noun("item", "items")} had no price."</p>
   }
 }

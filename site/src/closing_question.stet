@@ -1,6 +1,6 @@
 // The question before a day is closed, which sums up the count.
 import widgets/dialog
-import ./findings_views { Remark, RemarkList }
+import ./common/findings_views { Remark, RemarkList }
 
 pub data FlaggedProduct { key product_id: Text, product: Text, remarks: List<Remark> }
 

@@ -12,11 +12,11 @@ import ../../share/packs { Stock }
 import ../../src/closing { Expected }
 import ../../src/days { Book, NamedLine }
 import ./closing_question { ClosingQuestion, FlaggedProduct, Warning }
-import ./figure { Figure, is_mistyped }
-import ./findings_views { Remark, RemarkList, cash_remark, remarks, serious, tally_remarks }
+import ./common/dates { day_text }
+import ./common/figure { Figure, is_mistyped }
+import ./common/findings_views { Remark, RemarkList, cash_remark, remarks, serious, tally_remarks }
+import ./common/sheet_views { CantKeepStock, LevelField }
 import ./layout { Field, Shell }
-import ./loading_screens { CantKeepStock, LevelField }
-import ./pack_views { day_text }
 
 view CountScreen(van_id: Text, date: Date) at "/vans/{van_id}/{date}/count" in Shell {
   live book = await Server.days.book(van_id, date)

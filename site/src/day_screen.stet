@@ -4,10 +4,10 @@ import time { Date }
 import widgets/tabs
 import ../../src/days { Book }
 import ./bills_table { BillsTable }
+import ./common/dates { day_text, time_text }
 import ./entries_table { EntriesTable }
 import ./evening_sheet { EveningSheet }
 import ./layout { Shell }
-import ./pack_views { day_text, time_text }
 import ./stock_cards { StockCards }
 
 view DayScreen(van_id: Text, date: Date) at "/vans/{van_id}/{date}" in Shell {

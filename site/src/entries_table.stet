@@ -5,7 +5,7 @@ import ../../src/bills
 import ../../src/days { Book }
 import ../../src/entries { ShownEntry, ShownSale }
 import ./cancelling
-import ./pack_views { time_text }
+import ./common/dates { time_text }
 
 data Row { id: Text, what: Text, product: Text, shop: Text, by: Text, at: Moment }
 

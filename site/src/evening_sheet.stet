@@ -4,9 +4,9 @@ import extra/data_table
 import ../../share/line { Line }
 import ../../share/packs { Stock }
 import ../../src/days { Book }
-import ./bills_table { TakingsFigures }
-import ./findings_views { FindingsPanel }
-import ./pack_views { StockText }
+import ./common/findings_views { FindingsPanel }
+import ./common/money_views { TakingsFigures }
+import ./common/pack_views { StockText }
 
 data Row { id: Text, product: Text }
 

@@ -7,9 +7,9 @@ import extra/data_table
 import ../../share/findings { Tally }
 import ../../share/money { Paise }
 import ../../src/history { DaySummary, Month }
-import ./findings_views { RemarkList, tally_remarks }
+import ./common/dates { day_text }
+import ./common/findings_views { RemarkList, tally_remarks }
 import ./layout { Shell }
-import ./pack_views { day_text }
 
 view HistoryScreen(month: YearMonth? = none) at "/past-days" in Shell {
   live shown = await Server.history.month(month)

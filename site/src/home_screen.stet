@@ -3,9 +3,9 @@ import icons { Icon }
 import ../../src/account
 import ../../src/days
 import ../../src/vans { Fleet }
+import ./common/dates { day_text }
 import ./day_screen { DayPage }
 import ./layout { Shell }
-import ./pack_views { day_text }
 import ./van_card { VanCard }
 import ./van_forms { NewVan }
 

@@ -4,8 +4,8 @@ import ../../share/billing { Offer }
 import ../../share/handover { Handover, Order }
 import ../../share/line { Line }
 import ../../share/packs { Count, Packing, Stock, Unit, max_sachets }
-import ./figure { Figure, is_mistyped }
-import ./pack_views { PackPicture }
+import ./common/figure { Figure, is_mistyped }
+import ./common/pack_views { PackPicture }
 
 // Most items are in one `unit`, which is none once the salesperson has asked to mix them.
 pub data DraftItem {

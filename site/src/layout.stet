@@ -7,7 +7,7 @@ import widgets/menus
 import widgets/toasts
 import ../../share/packs { Unit }
 import ../../src/account
-import ./pack_views { PackPicture }
+import ./common/pack_views { PackPicture }
 import ./sign_in { SignInAgain }
 
 // Goes around every screen.

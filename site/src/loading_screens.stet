@@ -4,14 +4,15 @@ import router
 import time { Date }
 import widgets/toasts
 import ../../share/goods { Goods }
-import ../../share/packs { Unit }
 import ../../share/refusals
 import ../../share/restocking { Restocked }
 import ../../src/days { Book }
 import ../../src/loading
 import ../../src/products
+import ./common/dates { day_text }
+import ./common/pack_views { packing_text }
+import ./common/sheet_views { CantKeepStock, LevelField }
 import ./layout { Shell }
-import ./pack_views { PackPicture, day_text, packing_text }
 
 data Choice { key product_id: Text, name: Text, hint: Text }
 data Sheet { rows: List<Goods>, seen: Restocked }
@@ -130,28 +131,5 @@ view GoodsRow(row: Int, choice: Choice) {
       <LevelField unit={:strip} product={choice.name} name="rows[{row}].strips"/>
       <LevelField unit={:sachet} product={choice.name} name="rows[{row}].sachets"/>
     </div>
-  </div>
-}
-
-pub view LevelField(unit: Unit, product: Str, ...input) {
-  <div>
-    <label>
-      <span><PackPicture unit={unit}/>{unit.heading}</span>
-      <input aria-label="{unit.heading} of {product}" inputmode="numeric" autocomplete="off" .../>
-    </label>
-  </div>
-}
-
-// Takes the place of a storekeeper's form.
-pub view CantKeepStock(book: Book) {
-  <div class="empty">
-    <p>
-      if book.closing is none {
-        "Only a storekeeper can do that."
-      } else {
-        "This day has been closed."
-      }
-    </p>
-    <a href="/vans/{book.van_id}/{book.date}">"See the book"</a>
   </div>
 }

@@ -1,13 +1,12 @@
 // A recorded bill, as it's shown to the shop.
 import widgets/dialog
-import ../../share/billing { Payment, RoundOff }
-import ../../share/handover { Order }
-import ../../share/money { Paise, Prices }
+import ../../share/money
 import ../../share/packs { Unit }
 import ../../src/bills { ShownBill, ShownItem }
 import ../../src/days { Book }
 import ./cancelling
-import ./pack_views { day_text, time_text }
+import ./common/dates { day_text, time_text }
+import ./common/money_views { Total, charge_text }
 
 pub view Receipt(book: Book, number: Int, on.close) {
   live loaded = Server.bills.get(book.van_id, book.date, number)
@@ -43,20 +42,6 @@ view Details(book: Book, bill: ShownBill) {
   <Total total={@summary.total} round_off={bill.round_off} payment={@summary.payment}/>
 }
 
-// `total` includes the round-off.
-pub view Total(total: Paise, round_off: RoundOff, payment: Payment) {
-  <div class="bill-end">
-    if round_off != 0 {
-      sign = if round_off > 0 { "+" } else { "−" }
-      <p class="round-off">"Round-off " <span>"{sign}{money.text(round_off.abs())}"</span></p>
-    }
-    <p class="total">
-      <span>"Total " <span class="badge">{payment.title}</span></span> " "
-      <b>{money.text(total)}</b>
-    </p>
-  </div>
-}
-
 view ItemRow(item: ShownItem) {
   <li>
     <div>
@@ -72,8 +57,4 @@ view ItemRow(item: ShownItem) {
     " "
     <span class="amount">{charge_text(item.order, item.prices)}</span>
   </li>
-}
-
-pub fn charge_text(order: Order, prices: Prices?) -> Text {
-  if prices is none { "No price" } else { money.text(billing.amount(order, prices)) }
 }

@@ -2,7 +2,7 @@
 import text_search
 import ../../src/days { Book, NamedLine }
 import ./bill_dialog { BillDialog }
-import ./pack_views { StockTiles, packing_text }
+import ./common/pack_views { StockTiles, packing_text }
 
 // Up to this many products are quicker to scroll through than to search.
 const few_products = 6

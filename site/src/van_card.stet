@@ -6,8 +6,8 @@ import ../../share/packs { Unit }
 import ../../src/days
 import ../../src/history { DaySummary }
 import ../../src/vans { ListedVan }
-import ./findings_views { RemarkList, tally_remarks }
-import ./pack_views { day_text }
+import ./common/dates { day_text }
+import ./common/findings_views { RemarkList, tally_remarks }
 import ./van_forms { VanEditor }
 
 pub view VanCard(van: ListedVan, today: Date) {

@@ -1,8 +1,6 @@
-// Drawings of packs, and the words for dates and times.
+// Packs and stock, in drawings and in words.
 import locale
-import time { Date }
-import ../../share/india
-import ../../share/packs { Packing, Stock, Unit }
+import ../../../share/packs { Packing, Stock, Unit }
 
 pub view PackPicture(unit: Unit) {
   <svg class="pack {unit.name}" viewBox="0 0 32 32" aria-hidden="true">
@@ -51,15 +49,4 @@ pub view StockText(stock: Stock, ...span) {
 
 pub fn packing_text(packing: Packing) -> Text {
   "{packing.strips_per_carton} strips × {packing.sachets_per_strip} sachets"
-}
-
-// Says "Mon 1 Mar".
-pub fn day_text(date: Date) -> Text {
-  "{locale.weekday_name(date.weekday(), short: true)} {date.day} {locale.month_name(date.month, short: true)}"
-}
-
-// Gives the time, and the day too if it isn't `usual_day`.
-pub fn time_text(at: Moment, usual_day: Date) -> Text {
-  clock = locale.time(india.time_of_day(at))
-  if india.date(at) == usual_day { clock } else { "{day_text(india.date(at))}, {clock}" }
 }

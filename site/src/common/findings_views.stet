@@ -1,11 +1,11 @@
 // Puts what the evening's count found into words.
 import icons { Icon }
-import ../../share/billing { Cashing }
-import ../../share/findings { Findings, Tally }
-import ../../share/line { Line }
-import ../../share/money { Paise, Prices }
-import ../../share/packs { Count, Packing, Stock, Unit }
-import ../../src/days { NamedLine }
+import ../../../share/billing { Cashing }
+import ../../../share/findings { Findings, Tally }
+import ../../../share/line { Line }
+import ../../../share/money { Paise, Prices }
+import ../../../share/packs { Count, Packing, Stock, Unit }
+import ../../../src/days { NamedLine }
 
 pub data Remark { text: Text, is_serious: Bool }
 

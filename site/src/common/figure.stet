@@ -2,7 +2,7 @@
 // would be none for text that doesn't read, just as for a blank, and the next press would wipe that
 // text.
 import editing { Draft }
-import ../../share/packs { Count }
+import ../../../share/packs { Count }
 
 pub type Figure = Draft<Count?>
 
