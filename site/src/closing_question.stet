@@ -1,6 +1,7 @@
 // The question before a day is closed, which sums up the count.
 import widgets/dialog
-import ./common/findings_views { Remark, RemarkList }
+import ./common/findings_views { RemarkList }
+import ./common/findings_words { Remark }
 
 pub data FlaggedProduct { key product_id: Text, product: Text, remarks: List<Remark> }
 

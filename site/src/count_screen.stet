@@ -14,7 +14,8 @@ import ../../src/days { Book, NamedLine }
 import ./closing_question { ClosingQuestion, FlaggedProduct, Warning }
 import ./common/dates { day_text }
 import ./common/figure { Figure, is_mistyped }
-import ./common/findings_views { Remark, RemarkList, cash_remark, remarks, serious, tally_remarks }
+import ./common/findings_views { RemarkList }
+import ./common/findings_words { Remark, cash_remark, remarks, serious, tally_remarks }
 import ./common/sheet_views { CantKeepStock, LevelField }
 import ./layout { Field, Shell }
 

@@ -8,7 +8,8 @@ import ../../share/findings { Tally }
 import ../../share/money { Paise }
 import ../../src/history { DaySummary, Month }
 import ./common/dates { day_text }
-import ./common/findings_views { RemarkList, tally_remarks }
+import ./common/findings_views { RemarkList }
+import ./common/findings_words { tally_remarks }
 import ./layout { Shell }
 
 view HistoryScreen(month: YearMonth? = none) at "/past-days" in Shell {

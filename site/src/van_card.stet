@@ -7,7 +7,8 @@ import ../../src/days
 import ../../src/history { DaySummary }
 import ../../src/vans { ListedVan }
 import ./common/dates { day_text }
-import ./common/findings_views { RemarkList, tally_remarks }
+import ./common/findings_views { RemarkList }
+import ./common/findings_words { tally_remarks }
 import ./van_forms { VanEditor }
 
 pub view VanCard(van: ListedVan, today: Date) {
