@@ -9,7 +9,7 @@ pub fn Goods.stock(self) -> Stock {
 }
 
 // Returns none if the whole row is blank.
-pub fn Goods.entered(self) -> Stock? {
+fn Goods.entered(self) -> Stock? {
   if @cartons is none and @strips is none and @sachets is none { none } else { @stock() }
 }
 

@@ -13,7 +13,7 @@ import ../../src/closing { Expected }
 import ../../src/days { Book, NamedLine }
 import ./closing_question { ClosingQuestion, FlaggedProduct, Warning }
 import ./common/dates { day_text }
-import ./common/figure { Figure, is_mistyped }
+import ./common/figure { TypedStock }
 import ./common/findings_views { RemarkList }
 import ./common/findings_words { Remark, cash_remark, remarks, serious, tally_remarks }
 import ./common/sheet_views { CantKeepStock, LevelField }
@@ -103,24 +103,8 @@ fn row_remarks(line: Line, counted: Stock, prices: Prices?) -> List<Remark> {
 }
 
 view CountRow(row: Int, named: NamedLine, prices: Prices?) {
-  var cartons = Figure.blank()
-  var strips = Figure.blank()
-  var sachets = Figure.blank()
+  var typed = TypedStock.blank()
   live line = named.line
-  live counted = Goods {
-    product_id: named.product_id,
-    cartons: @cartons.value(),
-    strips: @strips.value(),
-    sachets: @sachets.value(),
-  }.entered()
-
-  live has_mistake = [@cartons, @strips, @sachets].any(is_mistyped)
-
-  fn copy_book() {
-    @cartons.set(@line.left.cartons)
-    @strips.set(@line.left.strips)
-    @sachets.set(@line.left.sachets)
-  }
 
   <div class="sheet-row">
     <hgroup><h2>{named.product}</h2><p>"Should be left: {@line.left.text()}"</p></hgroup>
@@ -130,29 +114,29 @@ view CountRow(row: Int, named: NamedLine, prices: Prices?) {
         unit={:carton}
         product={named.product}
         name="counts[{row}].cartons"
-        value={edit @cartons}
+        value={edit @typed.figures[:carton]}
       />
       <LevelField
         unit={:strip}
         product={named.product}
         name="counts[{row}].strips"
-        value={edit @strips}
+        value={edit @typed.figures[:strip]}
       />
       <LevelField
         unit={:sachet}
         product={named.product}
         name="counts[{row}].sachets"
-        value={edit @sachets}
+        value={edit @typed.figures[:sachet]}
       />
     </div>
     <div class="verdict" role="status">
-      match @counted {
-        some(stock) if not @has_mistake => <RemarkList remarks={row_remarks(@line, stock, prices)}/>
-        else => <button
+      match @typed.stock() {
+        some(stock) => <RemarkList remarks={row_remarks(@line, stock, prices)}/>
+        none => <button
           type="button"
           class="small"
           aria-label="{named.product} is as in the book"
-          on.click={copy_book()}
+          on.click={@typed.set(@line.left)}
         >
           "As in the book"
         </button>

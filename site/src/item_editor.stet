@@ -4,7 +4,7 @@ import ../../share/billing { Offer }
 import ../../share/handover { Handover, Order }
 import ../../share/line { Line }
 import ../../share/packs { Count, Packing, Stock, Unit, max_sachets }
-import ./common/figure { Figure, is_mistyped }
+import ./common/figure { Figure, TypedStock }
 import ./common/pack_views { PackPicture }
 
 // Most items are in one `unit`, which is none once the salesperson has asked to mix them.
@@ -12,34 +12,21 @@ pub data DraftItem {
   key product_id: Text,
   seen: Offer,  // as it was when the item was added, or when a change to it was last pointed out
   unit: Unit? = :strip,
-  counts: List<Figure> = [Figure.blank(), Figure.of(1), Figure.blank()],  // one for each unit
+  typed: TypedStock = TypedStock.only(1, :strip),
 }
 
-pub fn DraftItem.mistyped_unit(self) -> Unit? {
-  Unit.all.first_where(unit => is_mistyped(@counts[Int(unit)]))
-}
-
-// A blank beside a figure means 0.
-pub fn DraftItem.order(self) -> Order? {
-  if @mistyped_unit() is not none { return none }
-  Order.of(Stock {
-    cartons: @counts[0].value() else 0,
-    strips: @counts[1].value() else 0,
-    sachets: @counts[2].value() else 0,
-  })
-}
+pub fn DraftItem.order(self) -> Order? { Order.of(try @typed.stock()) }
 
 pub view Quantities(edit item: DraftItem) {
   if @item.unit is some(only) {
-    // allow(old-index): A Stepper never waits, so it writes to the unit that it was drawn for.
-    <Stepper label="How many" least={1} has_focus={true} count={edit @item.counts[Int(only)]}/>
+    <Stepper label="How many" least={1} has_focus={true} count={edit @item.typed.figures[only]}/>
     <div class="segmented units" role="group" aria-label="Unit">
       for choice in Unit.all {
         <button
           type="button"
           aria-pressed={choice == only}
           on.click={
-            @item.counts.swap(Int(only), Int(choice))
+            @item.typed.swap(only, choice)
             @item.unit = choice
           }
         >
@@ -54,13 +41,12 @@ pub view Quantities(edit item: DraftItem) {
     for unit in Unit.all {
       <div class="mixed">
         <span><PackPicture unit={unit}/>{unit.heading}</span>
-        // allow(old-index): Each unit's count has a fixed place.
         <Stepper
           label={unit.heading}
           noun=" {unit.name}"
           least={0}
           has_focus={unit is :carton}
-          count={edit @item.counts[Int(unit)]}
+          count={edit @item.typed.figures[unit]}
         />
       </div>
     }
@@ -111,11 +97,11 @@ pub view Advice(order: Order, sale: Handover, after: Line) {
 
 // Takes the advice's place. An item that's only blank isn't marked until it has been left.
 pub view NoOrder(item: DraftItem, is_editing: Bool) {
-  live mistyped = item.mistyped_unit()
+  live mistyped = item.typed.mistyped_unit()
 
   <p class={if is_editing and @mistyped is none { "muted" } else { "alert danger" }}>
     if item.unit is none and @mistyped is some(unit) {
-      "Check “{item.counts[Int(unit)].text()}” under {unit.heading}. Enter a whole number, or clear it."
+      "Check “{item.typed.figures[unit].text()}” under {unit.heading}. Enter a whole number, or clear it."
     } else {
       "Enter how many the shop wants."
     }
