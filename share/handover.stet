@@ -2,7 +2,7 @@
 // to advise the salesperson as they type, and the server uses it again to decide.
 must only panic explicitly
 
-import ./packs { Count, Packing, Stock, Unit, max_sachets }
+import ./packs { Count, Packing, Stock, max_sachets }
 
 pub type Quantity = Int where 1 <= it <= max_sachets, "Enter a whole number, from 1 up."
 
@@ -92,18 +92,6 @@ fn draw(wanted: Count, packs: Count, pack_size: Quantity, loose: Count, ordered:
   Draw { whole, opens_one, rest: wanted - whole * pack_size }
 }
 
-// The harm that must never happen, put without the rule: if there's any way at all to serve the
-// shop from what's on the van as it stands, then nothing is opened.
-pub proof fn never_opens_in_vain(stock: Stock, packing: Packing, order: Order, other_way: Stock) {
-  require stock.total(packing) <= max_sachets
-  require other_way.total(packing) == order.total(packing)
-  require every unit: Unit { other_way.at(unit) <= stock.at(unit) }
-
-  claim plan(stock, packing, order) is some(handover)
-    and not handover.opens_carton
-    and not handover.opens_strip
-}
-
 // Any way at all of serving a shop, however many packs it opens.
 pub data Way { goods: Stock, cartons_opened: Count, strips_opened: Count }
 
@@ -114,8 +102,9 @@ pub spec fn Way.can_serve(self, wanted: Int, stock: Stock, packing: Packing) -> 
     and @goods.sachets <= stock.sachets + @strips_opened * packing.sachets_per_strip
 }
 
-// The same harm, for each kind of pack by itself. A carton stays sealed if tearing strips would do,
-// and a strip stays whole if opening cartons would.
+// The harm that must never happen, put without the rule: some other way would have opened less. So
+// nothing is opened if the shop can be served from the van as it stands, a carton stays sealed if
+// tearing strips would do, and a strip stays whole if opening cartons would.
 pub proof fn no_way_opens_fewer(stock: Stock, packing: Packing, order: Order, other: Way) {
   require stock.total(packing) <= max_sachets
   require other.can_serve(order.total(packing), stock, packing)

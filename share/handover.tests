@@ -1,3 +1,5 @@
+import ./packs { Unit }
+
 const shampoo = Packing { strips_per_carton: 24, sachets_per_strip: 16 }
 
 // Describes the plan for a van that has these cartons, strips and sachets of shampoo.

@@ -33,7 +33,8 @@ pub fn cartons(line: Line, movements: [Movement]) -> Int {
 }
 
 // Cancelling a sale is no way to get a carton opened. If the van is then counted as the book has
-// it, that carton is pointed out. These are the steps that `sell` and then `cancel_sale` take.
+// it, that carton is pointed out. These are the steps that `sales.sell_item` and then
+// `entries.undo_sale` take, as a bill is recorded and cancelled.
 pub proof fn cancelling_hides_no_carton(
   line: Line,
   earlier: [Movement],
