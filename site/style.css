@@ -9,7 +9,6 @@
 .sign-in-again[open] { display: grid; gap: 1rem }
 .sign-in-again > .row { order: -1 }
 .sign-in-again::backdrop { background: var(--background) }
-fieldset[name=code] { display: contents }
 
 /* The bar is dark in both themes, like the cloth on a book's spine. */
 .shell > header, .shell > header > nav { background: #16295a; color: var(--foreground) }
