@@ -10,9 +10,7 @@ import ../share/money { Cash }
 import ../share/refusals
 import ./access { Permit }
 import ./days { NamedLine }
-import ./state { Closing, Day, LineKey, Stamp, State }
-
-pub type Note = state.Note
+import ./state { Closing, Day, LineKey, Note, Stamp, State }
 
 // What the evening's count is judged against. Every bill that's made or cancelled changes
 // `takings`.

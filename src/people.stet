@@ -9,12 +9,11 @@ import server/backend { After, Staff, Tx }
 import server/members
 import server/password_reset
 import ./account
-import ./account { UserName }
 import ./account_mail
 import ./names
 import ./roles
 import ./roles { Role }
-import ./state { database, State }
+import ./state { database, State, UserName }
 import ./vans
 
 // If the role went to whoever joined first, a stranger could take over a new server. If no owner

@@ -11,6 +11,7 @@ import ../../share/money { Cash, Prices }
 import ../../share/packs { Stock }
 import ../../src/closing { Expected }
 import ../../src/days { Book, NamedLine }
+import ../../src/state { Note }
 import ./closing_question { ClosingQuestion, FlaggedProduct, Warning }
 import ./common/dates { day_text }
 import ./common/figure { TypedStock }
@@ -41,7 +42,7 @@ view CountForm(book: Book) {
 
   fn go_back() { router.push("/vans/{book.van_id}/{book.date}") }
 
-  fn close_day(counts: List<Goods>, cash: Cash?, note: closing.Note) {
+  fn close_day(counts: List<Goods>, cash: Cash?, note: Note) {
     seen = @decision.seen
     @asking = last_warning(book, counts, cash)
     await until @asking is none
